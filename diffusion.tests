@@ -1,0 +1,69 @@
+import ./helpers { healthy_head, ink_with }
+import ./printer { Head }
+
+// Returns each column's average drop, in picoliters, when every row is planned the same.
+fn average_picoliters(heads: [Head], planned: [u32], rows: Size = 400) -> List<Int> {
+  bar = Bar(ink_with(heads), planned.size)
+  var diffusion = Diffusion(bar), totals = List.filled(planned.size, 0)
+  for row in 0..rows {
+    diffusion.place_row(bar, planned, row, 0)
+    for x, drop in diffusion.drops { totals[x] += drop.volume }
+  }
+
+  totals.map(total => (total / rows + 500) / 1000)
+}
+
+test "an amount is made of the two drops on either side of it" {
+  (amount, codes) = each((u32(9000), [0, 1]), (u32(40_000), [1, 2]), (u32(56_000), [2, 2]))
+  bar = Bar(ink_with([healthy_head(64)]), 64)
+  var diffusion = Diffusion(bar)
+  for row in 0..8 {
+    diffusion.place_row(bar, List.filled(64, amount), row, 0)
+    expect Int(diffusion.drops.map(drop => drop.code).min() else 9) == codes[0]
+    expect Int(diffusion.drops.map(drop => drop.code).max() else 9) == codes[1]
+  }
+}
+
+test "weak and strong nozzles lay as much as their neighbors" {
+  picoliters = each(3, 10, 20, 28, 45)
+  strengths: List<u16> = [1000, 1000, 600, 1000, 850, 700, 1000, 1300, 1000, 1000]
+  planned = List.filled(10, u32(picoliters * 1000))
+  for average in average_picoliters([Head { overlap: 0, strengths }], planned) {
+    expect average == picoliters
+  }
+}
+
+test "a pale hairline down the tile is printed at its tone" {
+  expect average_picoliters([healthy_head(3)], [0, 2000, 0]) == [0, 2, 0]
+}
+
+// It comes out somewhat dark, since the row that would make up for its drops is bare.
+test "a pale hairline across the tile doesn't vanish" {
+  bar = Bar(ink_with([healthy_head(1000)]), 1000)
+  var diffusion = Diffusion(bar)
+  diffusion.place_row(bar, List.filled(1000, u32(2000)), 0, 0)
+  expect 2_000_000 <= diffusion.placed <= 3_200_000
+}
+
+test "ink that couldn't be placed doesn't bleed into the pale area after it" {
+  bar = Bar(ink_with([healthy_head(16)]), 16)
+  var diffusion = Diffusion(bar)
+  for row in 0..100 {
+    diffusion.place_row(bar, List.filled(16, u32(100_000)), row, 0)
+  }
+
+  solid = diffusion.placed
+  for row in 100..200 { diffusion.place_row(bar, List.filled(16, u32(1)), row, 0) }
+  expect diffusion.placed - solid <= 16 * 3 * 28_000  // That's three small drops a column.
+}
+
+test "what's planned is placed, owed or abandoned" (rows: List<[u32; 5]>, strengths: [u16; 5]) {
+  bar = Bar(ink_with([Head { overlap: 0, strengths: copy strengths[..] }]), 5)
+  var diffusion = Diffusion(bar), total = 0
+  for row, planned in rows {
+    diffusion.place_row(bar, planned, row, 0)
+    total += planned.sum(amount => Int(amount))
+  }
+
+  expect total == diffusion.placed + diffusion.owed.sum() + diffusion.abandoned
+}
