@@ -1,5 +1,58 @@
 // Turns a tile's artwork into drop sizes for each nozzle of a single-pass inkjet printer.
+//
+// A column is a line along the tile's travel, which one nozzle prints, and a row is a line across
+// it. A spot is where the two cross.
 
-import ./bar
-import ./diffusion
-import ./printer
+import ./channel { Balance, Channel }
+import ./packing { buffer_size, pack }
+import ./printer { BadSetup, Printer }
+
+// Why a call on a job was refused. It has then changed nothing.
+pub type BadCall = wrong_plane_count | wrong_plane_width | no_such_head | wrong_buffer_size
+
+BadCall is Shown {
+  fn text(self) -> Text {
+    match self {
+      :wrong_plane_count => "a row needs one plane for each ink"
+      :wrong_plane_width => "a plane's row needs one tone for each column"
+      :no_such_head => "the printer has no such ink or head"
+      :wrong_buffer_size => "a firing buffer needs one byte for each two nozzles"
+    }
+  }
+}
+
+// The preparation of one tile, a row at a time.
+pub type Job { width: Size, channels: List<Channel>, rows: Size = 0 }
+
+// Begins a tile that's `width` columns wide. The job keeps its own copy of what it needs.
+export fn Job.new(printer: Printer, width: Int) -> Job fails BadSetup {
+  printer.check(width)
+  Job { width, channels: printer.inks.map(ink => Channel(ink, width)) }
+}
+
+// Chooses the drops for the tile's next row. `planes` has that row of each ink's plane, with a tone
+// for each column. A tone of 0 is bare.
+export fn Job.add_row(edit self, planes: [[u8]]) fails BadCall {
+  if planes.size != @channels.size { fail :wrong_plane_count }
+  if planes.any(tones => tones.size != @width) { fail :wrong_plane_width }
+
+  for ink, tones in planes {
+    @channels[ink].plan_row(tones)
+    @channels[ink].place_row(@rows, ink)
+  }
+
+  @rows += 1
+}
+
+// Fills one head's firing buffer for the latest row. Each byte has the codes of two nozzles, with
+// the left one's in its high four bits. Code 0 fires nothing, and 1 fires the smallest drop.
+export fn Job.fill_buffer(self, ink: Int, head: Int, edit buffer: [u8]) fails BadCall {
+  channel = @channels.get(ink) else fail :no_such_head
+  placed = channel.bar.heads.get(head) else fail :no_such_head
+  if buffer.size != buffer_size(placed.strengths.size) { fail :wrong_buffer_size }
+
+  pack(channel.diffusion.drops, head, placed.first_column, edit buffer)
+}
+
+// Returns each ink's account, for the rows so far.
+export fn Job.balances(self) -> List<Balance> { @channels.map(channel => channel.balance()) }

@@ -1,0 +1,61 @@
+// A test bench that stands in for the printer. It works out what lands on the tile from just the
+// firing buffers and the printer's description, and checks the rules on that.
+import ./nozzles { Job }
+import ./printer { Ink, Printer }
+
+// `landed[ink][x]` is all the ink that column x got, in femtoliters.
+pub data Print { job: Job, landed: List<List<Int>> }
+
+// Prints a tile whose tones are given by `tone_at(ink, x, row)`.
+pub fn print_tile(
+  printer: Printer,
+  width: Size,
+  rows: Size,
+  tone_at: fn(Int, Int, Int) -> u8,
+) -> Print {
+  inks = printer.inks.size
+  var job = Job(printer, width)
+  var landed = List.filled(inks, List.filled(width, 0)), requested = List.filled(inks, 0)
+  for row in 0..rows {
+    planes = List.filled_by(inks, ink => List.filled_by(width, x => tone_at(ink, x, row)))
+    job.add_row(planes.map(tones => tones[..]))
+
+    for index, ink in printer.inks {
+      for x, amount in fire_row(job, ink, index, width) {
+        if planes[index][x] == 0 { expect amount == 0 }
+        landed[index][x] += amount
+        requested[index] += Int(planes[index][x]) * ink.tone_femtoliters
+      }
+    }
+  }
+
+  for ink, balance in job.balances() {
+    expect balance.requested == requested[ink] and balance.placed == landed[ink].sum()
+    expect balance.requested == balance.placed + balance.remainder
+  }
+
+  Print { job, landed }
+}
+
+// Returns how much of one ink the latest row's buffers put on each column.
+fn fire_row(job: Job, ink: Ink, ink_index: Int, width: Size) -> List<Int> {
+  var amounts = List.filled(width, 0), x = -Int(ink.margin)
+  for index, head in ink.heads {
+    var buffer = List.filled(head.strengths.size.ceil_div(2), u8(0xFF))
+    job.fill_buffer(ink_index, index, edit buffer)
+    codes = buffer.flat_map(byte => [Int(byte >> 4), Int(byte & 15)])
+    expect codes[head.strengths.size..].all(code => code == 0)
+
+    x -= head.overlap
+    for nozzle, strength in head.strengths {
+      if codes[nozzle] != 0 {
+        expect strength > 0 and 0 <= x < width
+        amounts[x] += Int(ink.drop_picoliters[codes[nozzle] - 1]) * strength
+      }
+
+      x += 1
+    }
+  }
+
+  amounts
+}
