@@ -20,13 +20,17 @@ pub fn print_tile(
     planes = List.filled_by(inks, ink => List.filled_by(width, x => tone_at(ink, x, row)))
     job.add_row(planes.map(tones => tones[..]))
 
+    var totals = List.filled(width, 0)
     for index, ink in printer.inks {
       for x, amount in fire_row(job, ink, index, width) {
         if planes[index][x] == 0 { expect amount == 0 }
+        totals[x] += amount
         landed[index][x] += amount
         requested[index] += Int(planes[index][x]) * ink.tone_femtoliters
       }
     }
+
+    expect totals.all(total => total <= printer.limit_femtoliters)
   }
 
   for ink, balance in job.balances() {

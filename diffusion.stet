@@ -45,8 +45,15 @@ fn widest_step(bar: Bar) -> Int {
 
 // Chooses a row's drops, to average the `planned` amounts. This is Floyd and Steinberg's diffusion,
 // which goes right on even rows and left on odd ones. `ink` only varies the pattern, so that inks
-// with the same artwork don't land on the same spots.
-pub fn Diffusion.place_row(edit self, bar: Bar, planned: [u32], row: Size, ink: Size) {
+// with the same artwork don't land on the same spots. Each drop comes out of its spot's `room`.
+pub fn Diffusion.place_row(
+  edit self,
+  bar: Bar,
+  planned: [u32],
+  edit room: [u32],
+  row: Size,
+  ink: Size,
+) {
   width = planned.size
   is_leftward = row % 2 == 1
 
@@ -59,8 +66,12 @@ pub fn Diffusion.place_row(edit self, bar: Bar, planned: [u32], row: Size, ink: 
     nozzle = bar.columns[x].nozzle(turn_at(x, row))
     due = planned[x] + @owed[x] + ahead
     target = due + @lags[x] / 8
-    code = choose_code(bar.drops, nozzle.strength, planned[x], target, threshold_at(x, row, ink))
+    var code =
+      choose_code(bar.drops, nozzle.strength, planned[x], target, threshold_at(x, row, ink))
+    while u32(bar.drops[code]) * nozzle.strength > room[x] { code -= 1 }
+
     volume = u32(bar.drops[code]) * nozzle.strength
+    room[x] -= volume
     @drops[x] = Drop { head: nozzle.head, code, volume }
     @placed += volume
 

@@ -1,12 +1,17 @@
 import ./helpers { healthy_head, ink_with }
 import ./printer { Head }
 
+fn Diffusion.place_freely(edit self, bar: Bar, planned: [u32], row: Size) {
+  var room = List.filled(planned.size, u32.max_value())
+  @place_row(bar, planned, edit room, row, 0)
+}
+
 // Returns each column's average drop, in picoliters, when every row is planned the same.
 fn average_picoliters(heads: [Head], planned: [u32], rows: Size = 400) -> List<Int> {
   bar = Bar(ink_with(heads), planned.size)
   var diffusion = Diffusion(bar), totals = List.filled(planned.size, 0)
   for row in 0..rows {
-    diffusion.place_row(bar, planned, row, 0)
+    diffusion.place_freely(bar, planned, row)
     for x, drop in diffusion.drops { totals[x] += drop.volume }
   }
 
@@ -18,7 +23,7 @@ test "an amount is made of the two drops on either side of it" {
   bar = Bar(ink_with([healthy_head(64)]), 64)
   var diffusion = Diffusion(bar)
   for row in 0..8 {
-    diffusion.place_row(bar, List.filled(64, amount), row, 0)
+    diffusion.place_freely(bar, List.filled(64, amount), row)
     expect Int(diffusion.drops.map(drop => drop.code).min() else 9) == codes[0]
     expect Int(diffusion.drops.map(drop => drop.code).max() else 9) == codes[1]
   }
@@ -41,7 +46,7 @@ test "a pale hairline down the tile is printed at its tone" {
 test "a pale hairline across the tile doesn't vanish" {
   bar = Bar(ink_with([healthy_head(1000)]), 1000)
   var diffusion = Diffusion(bar)
-  diffusion.place_row(bar, List.filled(1000, u32(2000)), 0, 0)
+  diffusion.place_freely(bar, List.filled(1000, u32(2000)), 0)
   expect 2_000_000 <= diffusion.placed <= 3_200_000
 }
 
@@ -49,11 +54,11 @@ test "ink that couldn't be placed doesn't bleed into the pale area after it" {
   bar = Bar(ink_with([healthy_head(16)]), 16)
   var diffusion = Diffusion(bar)
   for row in 0..100 {
-    diffusion.place_row(bar, List.filled(16, u32(100_000)), row, 0)
+    diffusion.place_freely(bar, List.filled(16, u32(100_000)), row)
   }
 
   solid = diffusion.placed
-  for row in 100..200 { diffusion.place_row(bar, List.filled(16, u32(1)), row, 0) }
+  for row in 100..200 { diffusion.place_freely(bar, List.filled(16, u32(1)), row) }
   expect diffusion.placed - solid <= 16 * 3 * 28_000  // That's three small drops a column.
 }
 
@@ -61,7 +66,7 @@ test "what's planned is placed, owed or abandoned" (rows: List<[u32; 5]>, streng
   bar = Bar(ink_with([Head { overlap: 0, strengths: copy strengths[..] }]), 5)
   var diffusion = Diffusion(bar), total = 0
   for row, planned in rows {
-    diffusion.place_row(bar, planned, row, 0)
+    diffusion.place_freely(bar, planned, row)
     total += planned.sum(amount => Int(amount))
   }
 

@@ -4,6 +4,7 @@
 // it. A spot is where the two cross.
 
 import ./channel { Balance, Channel }
+import ./limit { ink_for_turn }
 import ./packing { buffer_size, pack }
 import ./printer { BadSetup, Printer }
 
@@ -22,12 +23,27 @@ BadCall is Shown {
 }
 
 // The preparation of one tile, a row at a time.
-pub type Job { width: Size, channels: List<Channel>, rows: Size = 0 }
+pub type Job {
+  width: Size,
+  limit: u32,
+  channels: List<Channel>,
+  rows: Size = 0,
+  // These are for the current row. `totals` is what each spot asks for, of all inks together.
+  totals: List<Int>,
+  // How far each spot's drops are under the limit.
+  room: List<u32>,
+}
 
 // Begins a tile that's `width` columns wide. The job keeps its own copy of what it needs.
 export fn Job.new(printer: Printer, width: Int) -> Job fails BadSetup {
   printer.check(width)
-  Job { width, channels: printer.inks.map(ink => Channel(ink, width)) }
+  Job {
+    width,
+    limit: printer.limit_femtoliters,
+    channels: printer.inks.map(ink => Channel(ink, width)),
+    totals: List.filled(width, 0),
+    room: List.filled(width, printer.limit_femtoliters),
+  }
 }
 
 // Chooses the drops for the tile's next row. `planes` has that row of each ink's plane, with a tone
@@ -36,9 +52,14 @@ export fn Job.add_row(edit self, planes: [[u8]]) fails BadCall {
   if planes.size != @channels.size { fail :wrong_plane_count }
   if planes.any(tones => tones.size != @width) { fail :wrong_plane_width }
 
-  for ink, tones in planes {
-    @channels[ink].plan_row(tones)
-    @channels[ink].place_row(@rows, ink)
+  @totals.fill(0)
+  for ink, tones in planes { @channels[ink].request_row(tones, edit @totals) }
+  for edit channel in @channels { channel.limit_row(@totals, @limit) }
+
+  @room.fill(@limit)
+  for turn in 0..@channels.size {
+    ink = ink_for_turn(turn, @channels.size, @rows)
+    @channels[ink].place_row(edit @room, @rows, ink)
   }
 
   @rows += 1

@@ -95,8 +95,9 @@ test "the rules hold for any printer and artwork" (
   inks: AnyInks,
   width: AnyWidth,
   art: List<AnyTone>,
+  limit: u32,
 ) {
-  printer = printer_with(inks.map(ink => ink.ink(width)))
+  printer = printer_with(inks.map(ink => ink.ink(width)), each(max(limit, 1), 60_000))
   tones = art + [AnyTone.solid]
   _ = print_tile(printer, width, 6, (ink, x, row) => {
     match tones[(ink * 5 + x + row * 3) % tones.size] {

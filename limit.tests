@@ -1,0 +1,65 @@
+import ./bench { print_tile }
+import ./helpers { healthy_head, ink_with, printer_with }
+
+test limited {
+  30, 100, 100 => 30
+  30, 101, 100 => 29
+  30, 300, 100 => 10
+  0, 0, 100    => 0
+}
+
+test "each ink has one turn in a row, and goes before each other one on half of the rows" {
+  inks = each(1..6)
+  orders = List.filled_by(
+    2 * inks,
+    row => List.filled_by(inks, turn => Int(ink_for_turn(turn, inks, row))),
+  )
+  for order in orders {
+    expect order.sorted() == List.filled_by(inks, ink => Int(ink))
+  }
+
+  for a in 0..inks {
+    expect orders.count(order => order.last() == a) == 2
+    for b in 0..a {
+      expect orders.count(order => (order.find(a) else 0) < (order.find(b) else 0)) == inks
+    }
+  }
+}
+
+// Prints a flat color, and returns each ink's average at a spot, in picoliters.
+fn average_picoliters(tones: [u8], limit: u32) -> List<Int> {
+  printer = printer_with(tones.map(_ => ink_with([healthy_head(20)])), limit)
+  print = print_tile(printer, 20, 100, (ink, _, _) => tones[ink])
+  print.landed.map(columns => (columns.sum() / 2000 + 500) / 1000)
+}
+
+test "a color that's under the limit is left alone" {
+  expect average_picoliters([100, 50, 10], 200_000) == [40, 20, 4]
+}
+
+test "a color that's over the limit keeps its proportions" {
+  expect average_picoliters([210, 140, 70], 84_000) == [42, 28, 14]
+}
+
+test "inks share the loss when their drops can't add up to the limit" {
+  expect average_picoliters([200, 200, 200, 200], 100_000) == [21, 21, 21, 21]
+}
+
+test "a faint ink isn't crowded out by a heavy one" {
+  expect average_picoliters([210, 10], 100_000)[1] == 4
+}
+
+test "what the limit removes is reported" {
+  printer = printer_with([ink_with([healthy_head(2)])], 56_000)
+  balance = print_tile(printer, 2, 5, (_, _, _) => 210).job.balances()[0]
+  expect balance.placed == 560_000
+    and balance.over_limit == 280_000
+    and balance.remainder == 280_000
+}
+
+test "the limit counts a strong nozzle's drops at their real size" {
+  var ink = ink_with([healthy_head(2)])
+  ink.heads[0].strengths[1] = 1001
+  expect print_tile(printer_with([ink], 84_000), 2, 1, (_, _, _) => 210).landed[0]
+    == [84_000, 56_056]
+}
