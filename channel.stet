@@ -4,6 +4,7 @@ import ./bar { Bar }
 import ./diffusion { Diffusion }
 import ./limit { limited }
 import ./printer { Ink }
+import ./sideways { capacities_of, shift_row }
 
 // Where one ink has gone, in femtoliters. `requested` is always `placed + remainder`.
 pub data Balance {
@@ -15,22 +16,27 @@ pub data Balance {
   remainder: Int,
   // The part of the remainder that was removed from spots that asked for more than the limit.
   over_limit: Int,
+  // The part that dead or weak nozzles couldn't lay, and their neighbors had no room for.
+  unshifted: Int,
 }
 
 pub type Channel {
   pub readonly bar: Bar,
   pub readonly diffusion: Diffusion,
   tone_femtoliters: u16,
+  capacities: List<u32>,
   // What each spot of the current row should get.
   planned: List<u32>,
   requested: Int = 0,
   over_limit: Int = 0,
+  unshifted: Int = 0,
 }
 
-pub fn Channel.new(ink: Ink, width: Size) -> Channel {
+pub fn Channel.new(ink: Ink, width: Size, limit: u32) -> Channel {
   bar = Bar(ink, width)
   Channel {
     diffusion: Diffusion(bar),
+    capacities: capacities_of(bar, limit),
     bar,
     tone_femtoliters: ink.tone_femtoliters,
     planned: List.filled(width, u32(0)),
@@ -46,11 +52,19 @@ pub fn Channel.request_row(edit self, tones: [u8], edit totals: [Int]) {
   }
 }
 
-pub fn Channel.limit_row(edit self, totals: [Int], limit: u32) {
+// Reduces the spots that ask for too much, and takes this ink's plan out of their `spare`.
+pub fn Channel.limit_row(edit self, totals: [Int], limit: u32, edit spare: [Int]) {
   for x, total in totals {
     amount = limited(@planned[x], total, limit)
     @over_limit += @planned[x] - amount
     @planned[x] = amount
+    spare[x] -= amount
+  }
+}
+
+pub fn Channel.shift_row(edit self, edit spare: [Int], reach: u8) {
+  for shortfall in shift_row(edit @planned, @capacities, edit spare, reach) {
+    @unshifted += shortfall.missing
   }
 }
 
@@ -59,6 +73,12 @@ pub fn Channel.place_row(edit self, edit room: [u32], row: Size, ink: Size) {
 }
 
 pub fn Channel.balance(self) -> Balance {
-  remainder = @over_limit + @diffusion.abandoned + @diffusion.owed.sum()
-  Balance { requested: @requested, placed: @diffusion.placed, remainder, over_limit: @over_limit }
+  remainder = @over_limit + @unshifted + @diffusion.abandoned + @diffusion.owed.sum()
+  Balance {
+    requested: @requested,
+    placed: @diffusion.placed,
+    remainder,
+    over_limit: @over_limit,
+    unshifted: @unshifted,
+  }
 }

@@ -26,11 +26,13 @@ BadCall is Shown {
 pub type Job {
   width: Size,
   limit: u32,
+  reach: u8,
   channels: List<Channel>,
   rows: Size = 0,
   // These are for the current row. `totals` is what each spot asks for, of all inks together.
   totals: List<Int>,
-  // How far each spot's drops are under the limit.
+  // How far each spot's planned amounts are under the limit, and how far its drops are.
+  spare: List<Int>,
   room: List<u32>,
 }
 
@@ -40,8 +42,10 @@ export fn Job.new(printer: Printer, width: Int) -> Job fails BadSetup {
   Job {
     width,
     limit: printer.limit_femtoliters,
-    channels: printer.inks.map(ink => Channel(ink, width)),
+    reach: printer.reach,
+    channels: printer.inks.map(ink => Channel(ink, width, printer.limit_femtoliters)),
     totals: List.filled(width, 0),
+    spare: List.filled(width, 0),
     room: List.filled(width, printer.limit_femtoliters),
   }
 }
@@ -54,11 +58,14 @@ export fn Job.add_row(edit self, planes: [[u8]]) fails BadCall {
 
   @totals.fill(0)
   for ink, tones in planes { @channels[ink].request_row(tones, edit @totals) }
-  for edit channel in @channels { channel.limit_row(@totals, @limit) }
+
+  @spare.fill(@limit)
+  for edit channel in @channels { channel.limit_row(@totals, @limit, edit @spare) }
 
   @room.fill(@limit)
   for turn in 0..@channels.size {
     ink = ink_for_turn(turn, @channels.size, @rows)
+    @channels[ink].shift_row(edit @spare, @reach)
     @channels[ink].place_row(edit @room, @rows, ink)
   }
 

@@ -96,8 +96,10 @@ test "the rules hold for any printer and artwork" (
   width: AnyWidth,
   art: List<AnyTone>,
   limit: u32,
+  reach: u8,
 ) {
-  printer = printer_with(inks.map(ink => ink.ink(width)), each(max(limit, 1), 60_000))
+  var printer = printer_with(inks.map(ink => ink.ink(width)), each(max(limit, 1), 60_000))
+  printer.reach = reach
   tones = art + [AnyTone.solid]
   _ = print_tile(printer, width, 6, (ink, x, row) => {
     match tones[(ink * 5 + x + row * 3) % tones.size] {

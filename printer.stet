@@ -29,6 +29,9 @@ pub data Printer {
   inks: List<Ink>,
   // The most that one spot may receive, of all inks together.
   limit_femtoliters: u32,
+  // How many columns to either side a nozzle's ink may be shifted. That's about as far as a drop
+  // spreads in the glaze, which is usually 1 or 2. With 0, nothing is shifted.
+  reach: u8,
 }
 
 pub data HeadId { ink: Int, head: Int }

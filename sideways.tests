@@ -1,0 +1,64 @@
+import ./bench { print_tile }
+import ./helpers { ink_with, printer_with }
+import ./printer { Head }
+
+// Returns the new plan, and all that's missing from it.
+fn shifted(wanted: [u32], capacities: [u32], reach: u8 = 1, limit: Int = 999) -> (List<u32>, Int) {
+  var planned = copy wanted, spare = wanted.map(amount => limit - amount)
+  shortfalls = shift_row(edit planned, capacities, edit spare, reach)
+  expect spare == planned.map(amount => limit - amount)
+  (planned, shortfalls.sum(shortfall => Int(shortfall.missing)))
+}
+
+test "a dead nozzle's share goes to both neighbors, and a weak one keeps what it can lay" {
+  expect shifted([40, 40, 40], [90, 0, 90]) == ([60, 0, 60], 0)
+  expect shifted([40, 40, 40], [90, 30, 90]) == ([45, 30, 45], 0)
+}
+
+test "one side takes what the other can't" {
+  expect shifted([40, 40, 40], [45, 0, 90]) == ([45, 0, 75], 0)
+  expect shifted([40, 40, 40], [90, 0, 45]) == ([75, 0, 45], 0)
+  expect shifted([40, 40, 40, 40], [90, 0, 0, 90]) == ([80, 0, 0, 80], 0)
+  expect shifted([40, 40], [0, 90]) == ([0, 80], 0)
+}
+
+test "nothing is shifted to a bare spot, or over the limit" {
+  expect shifted([0, 40, 0], [90, 0, 90]) == ([0, 0, 0], 40)
+  expect shifted([40, 40, 40], [90, 0, 90], limit: 50) == ([50, 0, 50], 20)
+}
+
+test "ink goes no farther than it has to, or than the reach" {
+  wanted: List<u32> = [70, 70, 70, 70, 70]
+  expect shifted(wanted, [90, 90, 0, 90, 90], reach: 0) == ([70, 70, 0, 70, 70], 70)
+  expect shifted(wanted, [90, 90, 0, 90, 90], reach: 1) == ([70, 90, 0, 90, 70], 30)
+  expect shifted(wanted, [90, 90, 0, 90, 90], reach: each(2, 255)) == ([85, 90, 0, 90, 85], 0)
+}
+
+test "a spot's nearest neighbor isn't filled from farther away first" {
+  expect shifted([40, 40, 40, 40], [0, 40, 80, 0], reach: 2) == ([0, 40, 80, 0], 40)
+  var planned: List<u32> = [40, 40, 40, 40], spare = [999; 4]
+  expect shift_row(edit planned, [0, 40, 80, 0], edit spare, 2).map(each => each.column) == [0]
+}
+
+test "a column's capacity is its largest drop that fits the limit" {
+  bar = Bar(ink_with([Head { overlap: 0, strengths: [1000, 0, 500, 1100, 4000] }]), 5)
+  expect capacities_of(bar, 90_000) == [84_000, 0, 42_000, 61_600, 0]
+}
+
+// Prints a flat 40 picoliters, and returns each column's average.
+fn average_picoliters(heads: [Head], width: Size) -> List<Int> {
+  print = print_tile(printer_with([ink_with(heads)]), width, 400, (_, _, _) => 100)
+  expect print.job.balances()[0].unshifted == 0
+  print.landed[0].map(total => (total / 400 + 500) / 1000)
+}
+
+test "the neighbors' drops make up for dead and weak nozzles" {
+  head = Head { overlap: 0, strengths: [1000, 900, 0, 1100, 1000, 1000, 238, 1000] }
+  expect average_picoliters([head], 8) == [40, 60, 0, 60, 40, 50, 20, 50]
+}
+
+test "in an overlap, the other head stands in for a dead nozzle" {
+  left = Head { overlap: 0, strengths: [1000, 0, 1000, 1000] }
+  right = Head { overlap: 3, strengths: [1000, 1000, 0, 1000] }
+  expect average_picoliters([left, right], 5) == [40, 40, 40, 40, 40]
+}
