@@ -79,3 +79,14 @@ fn share_of(part: Int, whole: Int) -> Share {
 pub fn Column.nozzle(self, turn: u16) -> Nozzle {
   if turn < @right_share { @right } else { @left }
 }
+
+// Returns the most that two successive drop sizes differ by, in femtoliters, for any nozzle.
+pub fn Bar.widest_step(self) -> u32 {
+  var step: u16 = 0, strength: u16 = 0
+  for code in 1..@drops.size { step = max(step, @drops[code] - @drops[code - 1]) }
+  for column in @columns {
+    strength = max(strength, max(column.left.strength, column.right.strength))
+  }
+
+  u32(step) * strength
+}

@@ -3,8 +3,9 @@
 import ./bar { Bar }
 import ./diffusion { Diffusion }
 import ./limit { limited }
-import ./printer { Ink }
+import ./printer { Ink, Printer }
 import ./sideways { capacities_of, shift_row }
+import ./stripes { Watch }
 
 // Where one ink has gone, in femtoliters. `requested` is always `placed + remainder`.
 pub data Balance {
@@ -23,6 +24,7 @@ pub data Balance {
 pub type Channel {
   pub readonly bar: Bar,
   pub readonly diffusion: Diffusion,
+  pub readonly watch: Watch,
   tone_femtoliters: u16,
   capacities: List<u32>,
   // What each spot of the current row should get.
@@ -32,11 +34,12 @@ pub type Channel {
   unshifted: Int = 0,
 }
 
-pub fn Channel.new(ink: Ink, width: Size, limit: u32) -> Channel {
+pub fn Channel.new(printer: Printer, ink: Ink, width: Size) -> Channel {
   bar = Bar(ink, width)
   Channel {
     diffusion: Diffusion(bar),
-    capacities: capacities_of(bar, limit),
+    capacities: capacities_of(bar, printer.limit_femtoliters),
+    watch: Watch(width, printer.tolerance_percent, bar.widest_step()),
     bar,
     tone_femtoliters: ink.tone_femtoliters,
     planned: List.filled(width, u32(0)),
@@ -62,14 +65,16 @@ pub fn Channel.limit_row(edit self, totals: [Int], limit: u32, edit spare: [Int]
   }
 }
 
-pub fn Channel.shift_row(edit self, edit spare: [Int], reach: u8) {
+pub fn Channel.shift_row(edit self, edit spare: [Int], reach: u8, row: Size) {
   for shortfall in shift_row(edit @planned, @capacities, edit spare, reach) {
     @unshifted += shortfall.missing
+    @watch.note_shortfall(shortfall, row)
   }
 }
 
 pub fn Channel.place_row(edit self, edit room: [u32], row: Size, ink: Size) {
   @diffusion.place_row(@bar, @planned, edit room, row, ink)
+  @watch.note_drops(@planned, @diffusion.drops, row)
 }
 
 pub fn Channel.balance(self) -> Balance {

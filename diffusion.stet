@@ -28,19 +28,8 @@ pub fn Diffusion.new(bar: Bar) -> Diffusion {
     drops: List.filled(width, Drop { head: 0, code: 0, volume: 0 }),
     owed: List.filled(width, 0),
     lags: List.filled(width, 0),
-    max_error: 2 * widest_step(bar),
+    max_error: 2 * Int(bar.widest_step()),
   }
-}
-
-// Returns the most that two successive drop sizes differ by, for any of the bar's nozzles.
-fn widest_step(bar: Bar) -> Int {
-  var step = 0, strength = 0
-  for code in 1..bar.drops.size { step = max(step, Int(bar.drops[code]) - bar.drops[code - 1]) }
-  for column in bar.columns {
-    strength = max(strength, Int(max(column.left.strength, column.right.strength)))
-  }
-
-  step * strength
 }
 
 // Chooses a row's drops, to average the `planned` amounts. This is Floyd and Steinberg's diffusion,

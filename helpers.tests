@@ -11,5 +11,5 @@ pub fn ink_with(heads: [Head]) -> Ink {
 }
 
 pub fn printer_with(inks: [Ink], limit: u32 = 1_000_000) -> Printer {
-  Printer { inks, limit_femtoliters: limit, reach: 1 }
+  Printer { inks, limit_femtoliters: limit, reach: 1, tolerance_percent: 10 }
 }

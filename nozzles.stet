@@ -7,6 +7,7 @@ import ./channel { Balance, Channel }
 import ./limit { ink_for_turn }
 import ./packing { buffer_size, pack }
 import ./printer { BadSetup, Printer }
+import ./stripes { Stripe }
 
 // Why a call on a job was refused. It has then changed nothing.
 pub type BadCall = wrong_plane_count | wrong_plane_width | no_such_head | wrong_buffer_size
@@ -43,7 +44,7 @@ export fn Job.new(printer: Printer, width: Int) -> Job fails BadSetup {
     width,
     limit: printer.limit_femtoliters,
     reach: printer.reach,
-    channels: printer.inks.map(ink => Channel(ink, width, printer.limit_femtoliters)),
+    channels: printer.inks.map(ink => Channel(printer, ink, width)),
     totals: List.filled(width, 0),
     spare: List.filled(width, 0),
     room: List.filled(width, printer.limit_femtoliters),
@@ -65,7 +66,7 @@ export fn Job.add_row(edit self, planes: [[u8]]) fails BadCall {
   @room.fill(@limit)
   for turn in 0..@channels.size {
     ink = ink_for_turn(turn, @channels.size, @rows)
-    @channels[ink].shift_row(edit @spare, @reach)
+    @channels[ink].shift_row(edit @spare, @reach, @rows)
     @channels[ink].place_row(edit @room, @rows, ink)
   }
 
@@ -84,3 +85,10 @@ export fn Job.fill_buffer(self, ink: Int, head: Int, edit buffer: [u8]) fails Ba
 
 // Returns each ink's account, for the rows so far.
 export fn Job.balances(self) -> List<Balance> { @channels.map(channel => channel.balance()) }
+
+// Lists the stripes that couldn't be hidden in the rows so far, by ink, cause and column.
+export fn Job.stripes(self) -> List<Stripe> {
+  var stripes = List<Stripe>()
+  for ink, channel in @channels { stripes.append(channel.watch.stripes(ink)) }
+  stripes
+}

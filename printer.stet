@@ -32,6 +32,8 @@ pub data Printer {
   // How many columns to either side a nozzle's ink may be shifted. That's about as far as a drop
   // spreads in the glaze, which is usually 1 or 2. With 0, nothing is shifted.
   reach: u8,
+  // A column is listed as a stripe where it lacks more than this much of its ink, from 0 to 99.
+  tolerance_percent: u8,
 }
 
 pub data HeadId { ink: Int, head: Int }
@@ -41,6 +43,7 @@ pub type BadSetup =
   | no_width
   | no_inks
   | zero_limit
+  | bad_tolerance
   | zero_tone(Int)
   | bad_drop_sizes(Int)
   | empty_head(HeadId)
@@ -53,6 +56,7 @@ BadSetup is Shown {
       :no_width => "the tile has to be at least one column wide"
       :no_inks => "the printer has no inks"
       :zero_limit => "the ink limit is 0"
+      :bad_tolerance => "the tolerance has to be under 100 percent"
       :zero_tone(ink) => "ink {ink} has a tone_femtoliters of 0"
       :bad_drop_sizes(ink) => "ink {ink} needs 1 to {max_drop_sizes} rising drop sizes, above 0"
       :empty_head(id) => "head {id.head} of ink {id.ink} has no nozzles"
@@ -69,6 +73,9 @@ pub fn Printer.check(self, width: Int) fails BadSetup {
 
   // C leaves a forgotten field at 0, and a limit or a tone of 0 would print blank tiles.
   if @limit_femtoliters == 0 { fail :zero_limit }
+
+  // A tolerance of 100 would pass a column that has no ink at all.
+  if @tolerance_percent >= 100 { fail :bad_tolerance }
 
   for index, ink in @inks {
     if ink.tone_femtoliters == 0 { fail :zero_tone(index) }

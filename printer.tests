@@ -14,6 +14,12 @@ test "a printer needs a tile, an ink, a limit and a tone" {
   expect check_ink(Ink { ..ink, tone_femtoliters: 0 }) fails :zero_tone(1)
 }
 
+test "a tolerance can't excuse a column that has no ink" {
+  printer = printer_with([ink_with([healthy_head(8)])])
+  expect Printer { ..printer, tolerance_percent: 99 }.check(8) succeeds
+  expect Printer { ..printer, tolerance_percent: 100 }.check(8) fails :bad_tolerance
+}
+
 test "drop sizes have to rise, and to fit a firing code" {
   ink = ink_with([healthy_head(8)])
   sixteen = List.filled_by(16, i => u16(i + 1))

@@ -1,0 +1,129 @@
+// Finds the columns of one ink that come out visibly light.
+
+import ./diffusion { Drop }
+import ./sideways { Shortfall }
+
+pub type Cause =
+  | nozzle    // It's dead or too weak, and its neighbors had no room for its ink.
+  | crowding  // The amounts fit under the limit, but whole drops of them didn't.
+
+// Adjacent columns that are short of one ink. The ranges include both ends, and some of the rows
+// between may be sound.
+pub data Stripe {
+  ink: Int,
+  cause: Cause,
+  first_column: Int,
+  last_column: Int,
+  first_row: Int,
+  last_row: Int,
+  // The ink that it lacks, in femtoliters.
+  missing: Int,
+}
+
+// One column's loss.
+data Gap { first_row: Size, last_row: Size, missing: Int }
+
+// A run of rows in which a column's drops have been falling behind its plan.
+data Slump {
+  first_row: Size = 0,
+  missing: Int = 0,
+  // How much more it has lost than the tolerance allows.
+  excess: Int = 0,
+}
+
+pub type Watch {
+  tolerance_percent: u8,
+  // The excess that rounding to drops can't explain.
+  alarm: Int,
+  // These have an item for each column.
+  nozzle_gaps: List<Gap?>,
+  crowding_gaps: List<Gap?>,
+  slumps: List<Slump>,
+}
+
+// `step` is the most that two successive drop sizes differ by.
+pub fn Watch.new(width: Size, tolerance_percent: u8, step: u32) -> Watch {
+  Watch {
+    tolerance_percent,
+    alarm: 12 * Int(step),
+    nozzle_gaps: List<Gap?>.filled(width, none),
+    crowding_gaps: List<Gap?>.filled(width, none),
+    slumps: List.filled(width, Slump {}),
+  }
+}
+
+pub fn Watch.note_shortfall(edit self, shortfall: Shortfall, row: Size) {
+  if Int(shortfall.missing) * 100 > Int(shortfall.wanted) * @tolerance_percent {
+    extend(edit @nozzle_gaps[shortfall.column], Gap {
+      first_row: row,
+      last_row: row,
+      missing: shortfall.missing,
+    })
+  }
+}
+
+// Compares a row's drops with its plan. One row says little, since drops only average their plan,
+// so a column's losses are added up until they're too large to be chance.
+pub fn Watch.note_drops(edit self, planned: [u32], drops: [Drop], row: Size) {
+  for x, drop in drops {
+    edit slump = @slumps[x]
+    lost = Int(planned[x]) - drop.volume
+    slump.missing += lost
+    slump.excess += lost - Int(planned[x]) * @tolerance_percent / 100
+    if slump.excess <= 0 {
+      slump = Slump { first_row: row + 1 }
+    } else if slump.excess > @alarm {
+      extend(edit @crowding_gaps[x], Gap {
+        first_row: slump.first_row,
+        last_row: row,
+        missing: slump.missing,
+      })
+
+      slump = Slump { first_row: row + 1, missing: 0, excess: @alarm }
+    }
+  }
+}
+
+fn extend(edit gap: Gap?, later: Gap) {
+  gap = if gap is some(earlier) {
+    Gap { ..later, first_row: earlier.first_row, missing: earlier.missing + later.missing }
+  } else {
+    later
+  }
+}
+
+pub fn Watch.stripes(self, ink: Int) -> List<Stripe> {
+  join_columns(@nozzle_gaps, ink, :nozzle) + join_columns(@crowding_gaps, ink, :crowding)
+}
+
+// Makes one stripe of adjacent columns whose gaps have rows in common.
+fn join_columns(gaps: [Gap?], ink: Int, cause: Cause) -> List<Stripe> {
+  var stripes = List<Stripe>()
+  for x, found in gaps {
+    Gap { first_row, last_row, missing } = found else continue
+    stripe = Stripe { ink, cause, first_column: x, last_column: x, first_row, last_row, missing }
+    if stripes.last() is some(left) and left.touches(stripe) {
+      stripes[stripes.size - 1] = left.joined(stripe)
+    } else {
+      stripes.push(stripe)
+    }
+  }
+
+  stripes
+}
+
+fn Stripe.touches(self, right: Stripe) -> Bool {
+  @last_column + 1 == right.first_column
+    and @first_row <= right.last_row
+    and right.first_row <= @last_row
+}
+
+fn Stripe.joined(self, right: Stripe) -> Stripe {
+  Stripe {
+    ..self,
+    last_column: right.last_column,
+    first_row: min(@first_row, right.first_row),
+    last_row: max(@last_row, right.last_row),
+    missing: @missing + right.missing,
+  }
+}

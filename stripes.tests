@@ -1,0 +1,94 @@
+import ./bench { print_tile }
+import ./helpers { healthy_head, ink_with, printer_with }
+import ./printer { Head, Ink, Printer }
+
+fn ink_of(strengths: [u16]) -> Ink { ink_with([Head { overlap: 0, strengths }]) }
+
+fn flat_stripes(strengths: [u16], tone: u8, tolerance_percent: u8 = 10) -> List<Stripe> {
+  printer = Printer { ..printer_with([ink_of(strengths)]), tolerance_percent }
+  print_tile(printer, strengths.size, 10, (_, _, _) => tone).job.stripes()
+}
+
+fn nozzle_stripe(columns: (Int, Int), rows: (Int, Int), missing: Int, ink: Int = 0) -> Stripe {
+  (first_column, last_column) = columns
+  (first_row, last_row) = rows
+  Stripe { ink, cause: :nozzle, first_column, last_column, first_row, last_row, missing }
+}
+
+test "a dead nozzle is hidden in a middle tone, and listed in a solid one" {
+  expect flat_stripes([1000, 0, 1000], 140) == []
+  expect flat_stripes([1000, 0, 1000], 210) == [nozzle_stripe((1, 1), (0, 9), 840_000)]
+}
+
+test "the part of a dead patch that's out of reach is one stripe" {
+  expect flat_stripes([1000, 0, 0, 0, 0, 1000], 10) == [nozzle_stripe((2, 3), (0, 9), 80_000)]
+}
+
+test "a loss is listed only if it's over the tolerance" {
+  expect flat_stripes([1000, 900, 1000], 210) == []
+  expect flat_stripes([1000, 899, 1000], 210) == [nozzle_stripe((1, 1), (0, 9), 84_840)]
+  expect flat_stripes([1000, 999, 1000], 210, 0) == [nozzle_stripe((1, 1), (0, 9), 840)]
+}
+
+test "a hairline under a dead nozzle is listed with its ink and rows" {
+  printer = printer_with([ink_with([healthy_head(4)]), ink_of([1000, 0, 0, 1000])])
+  print = print_tile(printer, 4, 12, (_, x, row) => {
+    if (x == 1 and 2 <= row <= 4) or (x == 2 and row is 7 | 9) { 50 } else { 0 }
+  })
+
+  expect print.job.stripes()
+    == [nozzle_stripe((1, 1), (2, 4), 60_000, 1), nozzle_stripe((2, 2), (7, 9), 40_000, 1)]
+}
+
+test "neighbors whose larger drops don't fit under the limit are listed" {
+  // Each neighbor's plan is 60 + 40, but no two drops come to more than 84 and fit.
+  printer = printer_with([ink_of([1000, 0, 1000]), ink_with([healthy_head(3)])], 100_000)
+  print = print_tile(printer, 3, 400, (_, _, _) => 100)
+  stripes = print.job.stripes()
+  expect print.job.balances()[0].unshifted == 0 and stripes.all(stripe => stripe.cause == :crowding)
+  for x in [0, 2] {
+    expect stripes.any(
+      stripe => stripe.first_column <= x <= stripe.last_column and stripe.last_row > 390
+    )
+  }
+}
+
+test "rounding to drops is never taken for a stripe" {
+  tone = each(u8(1), 5, 35, 69, 71, 120)
+  printer = Printer {
+    ..printer_with([ink_of([1000, 700, 1200, 0, 1000, 950, 1000, 1000])]),
+    tolerance_percent: 0,
+  }
+
+  expect print_tile(printer, 8, 1000, (_, _, _) => tone).job.stripes() == []
+}
+
+type Strength = u16 where it <= 1500
+type Limit = u32 where 20_000 <= it <= 200_000
+
+// This looks only at what landed, and not at how the library finds stripes.
+test "where no stripe is listed, the ink is there" (
+  strengths: [Strength; 7],
+  tones: [u8; 2],
+  limit: Limit,
+) {
+  inks = [ink_of(strengths.map(strength => u16(strength))), ink_with([healthy_head(7)])]
+  print = print_tile(printer_with(inks, limit), 7, 300, (ink, _, _) => tones[ink])
+  asked = 400 * (Int(tones[0]) + tones[1])
+  wanted = 300 * 400 * Int(tones[0]) * limit / max(asked, Int(limit))
+  for x in 1..6 {
+    is_listed = print.job.stripes().any(stripe => {
+      stripe.ink == 0 and stripe.first_column - 1 <= x <= stripe.last_column + 1
+    })
+
+    // A neighbor that can't lay its own ink would shift some out of these three columns.
+    are_neighbors_sound = [strengths[x - 1], strengths[x + 1]].all(strength => {
+      [28, 56, 84].any(drop => wanted <= 300 * drop * strength <= 300 * Int(limit))
+    })
+
+    // Shifting and rounding may each lose the tolerance, and chance may lose 12 small drops.
+    if not is_listed and are_neighbors_sound {
+      expect print.landed[0][x - 1..x + 2].sum() >= 3 * (wanted * 85 / 100 - 12 * 42_000)
+    }
+  }
+}
