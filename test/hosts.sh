@@ -12,3 +12,6 @@ compile demo
 dist/demo dist/tile.ppm > dist/demo.txt
 cat dist/demo.txt
 test "$(grep stripe dist/demo.txt)" = "stripe in ochre: columns 542-543, rows 38-562 (nozzle)"
+
+compile test
+dist/test

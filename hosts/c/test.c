@@ -1,0 +1,137 @@
+// Tests the library from C. It prepares a tile for a full-size printer, checks the rules on each
+// firing buffer, and prints the time that the library took. An argument sets the number of rows.
+#include <stdio.h>
+#include <stdlib.h>
+#include <time.h>
+#include "nozzles.h"
+
+// At 360 spots to the inch, this tile is 60 cm wide, and 120 cm long if it has 17,000 rows.
+enum { INKS = 6, HEADS = 9, NOZZLES = 1001, OVERLAP = 40, WIDTH = 8500, LIMIT = 130000, TONE = 280 };
+enum { BUFFER_SIZE = (NOZZLES + 1) / 2 };
+
+#define EXPECT(condition) \
+  do { if (!(condition)) { printf("FAILED on line %d: %s\n", __LINE__, #condition); exit(1); } } while (0)
+
+static uint16_t drops[] = {12, 24, 36, 48, 60, 72, 84};
+static uint16_t strengths[INKS][HEADS][NOZZLES];
+static nozzles_Head heads[INKS][HEADS];
+static nozzles_Ink inks[INKS];
+static uint8_t tones[INKS][WIDTH], buffers[INKS][HEADS][BUFFER_SIZE];
+static nozzles_Bytes planes[INKS];
+static int64_t requested[INKS], placed[INKS];
+
+static uint32_t random_below(uint32_t end) {
+  static uint64_t state = 1;
+  state = state * 6364136223846793005u + 1442695040888963407u;
+  return (uint32_t)(((state >> 32) * end) >> 32);
+}
+
+static nozzles_Printer worn_printer(void) {
+  for (int ink = 0; ink < INKS; ink++) {
+    for (int head = 0; head < HEADS; head++) {
+      for (int n = 0; n < NOZZLES; n++) {
+        uint32_t luck = random_below(200);
+        strengths[ink][head][n] = (uint16_t)(luck == 0 ? 0 : luck == 1 ? random_below(900) : 900 + random_below(200));
+      }
+      heads[ink][head] = (nozzles_Head){head == 0 ? 0 : OVERLAP, {strengths[ink][head], NOZZLES, 0}};
+    }
+    inks[ink] = (nozzles_Ink){
+      .drop_picoliters = {drops, 7, 0}, .tone_femtoliters = TONE, .margin = 50 + (uint32_t)ink, .heads = {heads[ink], HEADS, 0},
+    };
+    planes[ink] = (nozzles_Bytes){tones[ink], WIDTH};
+  }
+  return (nozzles_Printer){.inks = {inks, INKS, 0}, .limit_femtoliters = LIMIT, .reach = 2, .tolerance_percent = 15};
+}
+
+// Grainy patches, from bare to far over the limit.
+static void draw_row(int y) {
+  for (int ink = 0; ink < INKS; ink++)
+    for (int x = 0; x < WIDTH; x++) {
+      int patch = (x / 300 * (ink + 2) + y / 200 + ink) % 7;
+      tones[ink][x] = (uint8_t)(patch == 0 ? 0 : patch * patch * 6 + (int)random_below(40));
+      requested[ink] += tones[ink][x] * TONE;
+    }
+}
+
+static void check_row(void) {
+  int64_t totals[WIDTH] = {0};
+  for (int ink = 0; ink < INKS; ink++)
+    for (int head = 0; head < HEADS; head++)
+      for (int n = 0; n < 2 * BUFFER_SIZE; n++) {
+        int code = (buffers[ink][head][n / 2] >> (n % 2 == 0 ? 4 : 0)) & 15;
+        int x = head * (NOZZLES - OVERLAP) + n - (int)inks[ink].margin;
+        if (code == 0) continue;
+        EXPECT(code <= 7 && n < NOZZLES && 0 <= x && x < WIDTH);
+        EXPECT(strengths[ink][head][n] != 0);
+        EXPECT(tones[ink][x] != 0);
+        int volume = drops[code - 1] * strengths[ink][head][n];
+        placed[ink] += volume;
+        totals[x] += volume;
+        EXPECT(totals[x] <= LIMIT);
+      }
+}
+
+static void test_refusals(nozzles_Printer printer) {
+  nozzles_JobOrBadSetup made = nozzles_Job_new(&printer, -1);
+  EXPECT(made.kind == nozzles_JobOrBadSetup_failed && made.failed.kind == nozzles_BadSetup_no_width);
+  made = nozzles_Job_new(&printer, INT64_MAX);
+  EXPECT(made.kind == nozzles_JobOrBadSetup_failed && made.failed.kind == nozzles_BadSetup_tile_not_covered);
+
+  heads[4][2].overlap = UINT32_MAX;
+  made = nozzles_Job_new(&printer, WIDTH);
+  EXPECT(made.kind == nozzles_JobOrBadSetup_failed && made.failed.kind == nozzles_BadSetup_bad_overlap);
+  EXPECT(made.failed.bad_overlap.ink == 4 && made.failed.bad_overlap.head == 2);
+  heads[4][2].overlap = OVERLAP;
+
+  made = nozzles_Job_new(&printer, WIDTH - 1);
+  EXPECT(made.kind == nozzles_JobOrBadSetup_ok);
+  nozzles_NothingOrBadCall call = nozzles_Job_add_row(&made.ok, (nozzles_BytesSlice){planes, INKS});
+  EXPECT(call.kind == nozzles_NothingOrBadCall_failed && call.failed == nozzles_BadCall_wrong_plane_width);
+  call = nozzles_Job_fill_buffer(&made.ok, 0, 0, (nozzles_MutableBytes){buffers[0][0], BUFFER_SIZE - 1});
+  EXPECT(call.kind == nozzles_NothingOrBadCall_failed && call.failed == nozzles_BadCall_wrong_buffer_size);
+  nozzles_drop_Job(&made.ok);
+}
+
+static void test_tile(nozzles_Printer printer, int rows) {
+  nozzles_JobOrBadSetup made = nozzles_Job_new(&printer, WIDTH);
+  EXPECT(made.kind == nozzles_JobOrBadSetup_ok && nozzles_buffer_size(NOZZLES) == BUFFER_SIZE);
+
+  clock_t spent = 0;
+  for (int y = 0; y < rows; y++) {
+    draw_row(y);
+    clock_t start = clock();
+    EXPECT(nozzles_Job_add_row(&made.ok, (nozzles_BytesSlice){planes, INKS}).kind == nozzles_NothingOrBadCall_ok);
+    for (int ink = 0; ink < INKS; ink++)
+      for (int head = 0; head < HEADS; head++) {
+        nozzles_MutableBytes buffer = {buffers[ink][head], BUFFER_SIZE};
+        EXPECT(nozzles_Job_fill_buffer(&made.ok, ink, head, buffer).kind == nozzles_NothingOrBadCall_ok);
+      }
+    spent += clock() - start;
+    check_row();
+  }
+
+  nozzles_BalanceList balances = nozzles_Job_balances(&made.ok);
+  EXPECT(balances.size == INKS);
+  for (int ink = 0; ink < INKS; ink++) {
+    nozzles_Balance balance = balances.data[ink];
+    EXPECT(balance.requested == requested[ink] && balance.placed == placed[ink]);
+    EXPECT(requested[ink] == placed[ink] + balance.remainder);
+    EXPECT(placed[ink] >= (requested[ink] - balance.over_limit) / 100 * 90);
+  }
+
+  nozzles_StripeList stripes = nozzles_Job_stripes(&made.ok);
+  EXPECT(stripes.size > 0);
+  double seconds = (double)spent / CLOCKS_PER_SEC;
+  printf("%d rows and %zu stripes in %.2f s, or %.1f ns for each ink at each spot\n", rows, stripes.size, seconds,
+         seconds * 1e9 / rows / WIDTH / INKS);
+
+  nozzles_drop_StripeList(&stripes);
+  nozzles_drop_BalanceList(&balances);
+  nozzles_drop_Job(&made.ok);
+}
+
+int main(int argc, char **argv) {
+  nozzles_Printer printer = worn_printer();
+  test_refusals(printer);
+  test_tile(printer, argc > 1 ? atoi(argv[1]) : 1400);
+}
