@@ -13,14 +13,15 @@ pub type Share = u32 where it <= whole_share
 // A head, and the column that its first nozzle is over. That's negative in the margin.
 pub data PlacedHead { first_column: Int, strengths: List<u16> }
 
-pub data Nozzle { head: Size, strength: u16 }
+// The nozzles over one column. `left` is the strength of the one in `head`, and `right` of the one
+// in the next head. Outside an overlap, that has no strength and no share.
+pub data Column { head: u32, left: u16, right: u16, right_share: Share }
 
-// The nozzles over one column. Outside an overlap, both are the same one.
-pub data Column { left: Nozzle, right: Nozzle, right_share: Share }
+// Each firing code's drop from a normal nozzle. That's 0 for code 0, and for those after the last.
+pub data DropTable { picoliters: [u16; 16], last_code: Code }
 
 pub type Bar {
-  // Each firing code's drop, in picoliters, so it begins with 0.
-  pub readonly drops: List<u16>,
+  pub readonly drops: DropTable,
   pub readonly heads: List<PlacedHead>,
   pub readonly columns: List<Column>,
 }
@@ -34,8 +35,8 @@ pub fn Bar.new(ink: Ink, width: Size) -> Bar {
     columns.push(column_at(heads, head, x))
   }
 
-  var drops: List<u16> = [0]
-  drops.extend(ink.drop_picoliters)
+  var drops = DropTable { picoliters: [0; 16], last_code: u8(ink.drop_picoliters.size) }
+  for index, drop in ink.drop_picoliters { drops.picoliters[index + 1] = drop }
   Bar { drops, heads, columns }
 }
 
@@ -52,41 +53,45 @@ fn place_heads(ink: Ink) -> List<PlacedHead> {
 
 fn PlacedHead.end_column(self) -> Int { @first_column + @strengths.size }
 
-fn nozzle_at(heads: [PlacedHead], head: Size, x: Size) -> Nozzle {
-  Nozzle { head, strength: heads[head].strengths[x - heads[head].first_column] }
+fn strength_at(heads: [PlacedHead], head: Size, x: Size) -> u16 {
+  heads[head].strengths[x - heads[head].first_column]
 }
 
 // `head` is the first one that covers column x.
 fn column_at(heads: [PlacedHead], head: Size, x: Size) -> Column {
-  left = nozzle_at(heads, head, x)
+  left = strength_at(heads, head, x)
   if head + 1 == heads.size or x < heads[head + 1].first_column {
-    return Column { left, right: left, right_share: 0 }
+    return Column { head: u32(head), left, right: 0, right_share: 0 }
   }
 
   // One head fades out as the other fades in. Weighting that by strength leans on the better
   // nozzle, and gives a dead one no share at all.
-  right = nozzle_at(heads, head + 1, x)
-  left_weight = (heads[head].end_column() - x) * left.strength
-  right_weight = (x - heads[head + 1].first_column + 1) * right.strength
-  Column { left, right, right_share: share_of(right_weight, left_weight + right_weight) }
+  right = strength_at(heads, head + 1, x)
+  left_weight = (heads[head].end_column() - x) * left
+  right_weight = (x - heads[head + 1].first_column + 1) * right
+  Column {
+    head: u32(head),
+    left,
+    right,
+    right_share: share_of(right_weight, left_weight + right_weight),
+  }
 }
 
 fn share_of(part: Int, whole: Int) -> Share {
   if part == 0 { 0 } else { u32(i128(part) * whole_share / whole) }
 }
 
-// Returns the nozzle whose turn it is, given a number that's evenly spread over the rows.
-pub fn Column.nozzle(self, turn: u16) -> Nozzle {
-  if turn < @right_share { @right } else { @left }
-}
+// Says whose turn it is, given a number that's evenly spread over the rows.
+pub fn Column.is_right_turn(self, turn: u16) -> Bool { turn < @right_share }
 
 // Returns the most that two successive drop sizes differ by, in femtoliters, for any nozzle.
 pub fn Bar.widest_step(self) -> u32 {
   var step: u16 = 0, strength: u16 = 0
-  for code in 1..@drops.size { step = max(step, @drops[code] - @drops[code - 1]) }
-  for column in @columns {
-    strength = max(strength, max(column.left.strength, column.right.strength))
+  for code in 0..Int(@drops.last_code) {
+    step = max(step, @drops.picoliters[code + 1] - @drops.picoliters[code])
   }
+
+  for column in @columns { strength = max(strength, max(column.left, column.right)) }
 
   u32(step) * strength
 }

@@ -2,7 +2,8 @@
 
 import ./bar { Bar }
 import ./diffusion { Diffusion }
-import ./limit { limited }
+import ./limit { Scale, scaled }
+import ./options { Options }
 import ./printer { Ink, Printer }
 import ./sideways { capacities_of, shift_row }
 import ./stripes { Watch }
@@ -46,23 +47,29 @@ pub fn Channel.new(printer: Printer, ink: Ink, width: Size) -> Channel {
   }
 }
 
-// Begins a row, and adds what each spot asks for to its total of all inks.
-pub fn Channel.request_row(edit self, tones: [u8], edit totals: [Int]) {
-  for x, tone in tones {
-    @planned[x] = u32(tone) * @tone_femtoliters
-    @requested += @planned[x]
-    totals[x] += @planned[x]
-  }
+// Adds what each spot asks for to its total of all inks.
+pub simd fn Channel.add_request(self, tones: [u8], edit totals: [Int]) {
+  require totals.size == tones.size
+
+  for x, tone in tones { totals[x] += u32(tone) * @tone_femtoliters }
 }
 
-// Reduces the spots that ask for too much, and takes this ink's plan out of their `spare`.
-pub fn Channel.limit_row(edit self, totals: [Int], limit: u32, edit spare: [Int]) {
-  for x, total in totals {
-    amount = limited(@planned[x], total, limit)
-    @over_limit += @planned[x] - amount
+// Begins a row, whose plan comes out of each spot's `spare`.
+pub simd fn Channel.plan_row(edit self, tones: [u8], scales: [Scale], edit spare: [Int]) {
+  require scales.size == tones.size, spare.size == tones.size, @planned.size == tones.size
+
+  var requested = 0, planned = 0
+  for x, tone in tones {
+    request = u32(tone) * @tone_femtoliters
+    amount = scaled(request, scales[x])
     @planned[x] = amount
     spare[x] -= amount
+    requested += request
+    planned += amount
   }
+
+  @requested += requested
+  @over_limit += requested - planned
 }
 
 pub fn Channel.shift_row(edit self, edit spare: [Int], reach: u8, row: Size) {
@@ -72,9 +79,10 @@ pub fn Channel.shift_row(edit self, edit spare: [Int], reach: u8, row: Size) {
   }
 }
 
-pub fn Channel.place_row(edit self, edit room: [u32], row: Size, ink: Size) {
-  @diffusion.place_row(@bar, @planned, edit room, row, ink)
-  @watch.note_drops(@planned, @diffusion.drops, row)
+pub fn Channel.place_row(edit self, edit options: Options, edit room: [u32], row: Size, ink: Size) {
+  options.find(@bar, @planned, room, row, ink)
+  @diffusion.place_row(options, @planned, edit room, row)
+  @watch.note_drops(@planned, @diffusion.volumes, row)
 }
 
 pub fn Channel.balance(self) -> Balance {

@@ -3,7 +3,9 @@ import ./printer { Head }
 
 fn Diffusion.place_freely(edit self, bar: Bar, planned: [u32], row: Size) {
   var room = List.filled(planned.size, u32.max_value())
-  @place_row(bar, planned, edit room, row, 0)
+  var options = Options(planned.size)
+  options.find(bar, planned, room, row, 0)
+  @place_row(options, planned, edit room, row)
 }
 
 // Returns each column's average drop, in picoliters, when every row is planned the same.
@@ -12,7 +14,7 @@ fn average_picoliters(heads: [Head], planned: [u32], rows: Size = 400) -> List<I
   var diffusion = Diffusion(bar), totals = List.filled(planned.size, 0)
   for row in 0..rows {
     diffusion.place_freely(bar, planned, row)
-    for x, drop in diffusion.drops { totals[x] += drop.volume }
+    for x, volume in diffusion.volumes { totals[x] += volume }
   }
 
   totals.map(total => (total / rows + 500) / 1000)
@@ -24,8 +26,8 @@ test "an amount is made of the two drops on either side of it" {
   var diffusion = Diffusion(bar)
   for row in 0..8 {
     diffusion.place_freely(bar, List.filled(64, amount), row)
-    expect Int(diffusion.drops.map(drop => drop.code).min() else 9) == codes[0]
-    expect Int(diffusion.drops.map(drop => drop.code).max() else 9) == codes[1]
+    expect Int(diffusion.codes.min() else 9) == codes[0]
+    expect Int(diffusion.codes.max() else 9) == codes[1]
   }
 }
 

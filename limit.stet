@@ -1,10 +1,16 @@
 // Keeps a spot's inks under the total limit, without changing its color.
 
-// Returns an ink's part of the limit, at a spot where all inks together ask for `total`. Each ink
-// is reduced in the same proportion.
-pub fn limited(amount: u32, total: Int, limit: u32) -> u32 {
-  if total <= limit { amount } else { u32(u64(amount) * limit / u64(total)) }
+// The part of what a spot asks for that it may have, in units of 2^-31.
+pub type Scale = u32 where it <= 1 << 31
+
+// Returns the scale for a spot where all inks together ask for `total`. It's the largest at which
+// they round down to within the limit, so an ink that's alone gets all of the limit.
+pub fn scale_for(total: Int, limit: u32) -> Scale {
+  if total <= limit { 1 << 31 } else { u32(((Int(limit) << 31) + ((1 << 31) - 1)) / total) }
 }
+
+// Each of a spot's inks is reduced in the same proportion.
+pub fn scaled(amount: u32, scale: Scale) -> u32 { u32((u64(amount) * scale) >> 31) }
 
 // Amounts that fit the limit can still round to drops that don't, and then the inks that go last
 // get less. So the order changes with each row: every ink is last equally often, and each of any

@@ -1,11 +1,9 @@
 import ./bench { print_tile }
 import ./helpers { healthy_head, ink_with, printer_with }
 
-test limited {
-  30, 100, 100 => 30
-  30, 101, 100 => 29
-  30, 300, 100 => 10
-  0, 0, 100    => 0
+test "only a spot that's over the limit is scaled, and it rounds down" {
+  (amount, total, expected) = each((30, 100, 30), (30, 101, 29), (30, 400, 7), (0, 0, 0))
+  expect scaled(u32(amount), scale_for(total, 100)) == expected
 }
 
 test "each ink has one turn in a row, and goes before each other one on half of the rows" {

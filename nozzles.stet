@@ -4,7 +4,8 @@
 // it. A spot is where the two cross.
 
 import ./channel { Balance, Channel }
-import ./limit { ink_for_turn }
+import ./limit { Scale, ink_for_turn, scale_for }
+import ./options { Options }
 import ./packing { buffer_size, pack }
 import ./printer { BadSetup, Printer }
 import ./stripes { Stripe }
@@ -32,9 +33,11 @@ pub type Job {
   rows: Size = 0,
   // These are for the current row. `totals` is what each spot asks for, of all inks together.
   totals: List<Int>,
+  scales: List<Scale>,
   // How far each spot's planned amounts are under the limit, and how far its drops are.
   spare: List<Int>,
   room: List<u32>,
+  options: Options,
 }
 
 // Begins a tile that's `width` columns wide. The job keeps its own copy of what it needs.
@@ -46,8 +49,10 @@ export fn Job.new(printer: Printer, width: Int) -> Job fails BadSetup {
     reach: printer.reach,
     channels: printer.inks.map(ink => Channel(printer, ink, width)),
     totals: List.filled(width, 0),
+    scales: List<Scale>.filled(width, 0),
     spare: List.filled(width, 0),
     room: List.filled(width, printer.limit_femtoliters),
+    options: Options(width),
   }
 }
 
@@ -58,16 +63,17 @@ export fn Job.add_row(edit self, planes: [[u8]]) fails BadCall {
   if planes.any(tones => tones.size != @width) { fail :wrong_plane_width }
 
   @totals.fill(0)
-  for ink, tones in planes { @channels[ink].request_row(tones, edit @totals) }
+  for ink, tones in planes { @channels[ink].add_request(tones, edit @totals) }
+  for x, total in @totals { @scales[x] = scale_for(total, @limit) }
 
   @spare.fill(@limit)
-  for edit channel in @channels { channel.limit_row(@totals, @limit, edit @spare) }
+  for ink, tones in planes { @channels[ink].plan_row(tones, @scales, edit @spare) }
 
   @room.fill(@limit)
   for turn in 0..@channels.size {
     ink = ink_for_turn(turn, @channels.size, @rows)
     @channels[ink].shift_row(edit @spare, @reach, @rows)
-    @channels[ink].place_row(edit @room, @rows, ink)
+    @channels[ink].place_row(edit @options, edit @room, @rows, ink)
   }
 
   @rows += 1
@@ -80,7 +86,7 @@ export fn Job.fill_buffer(self, ink: Int, head: Int, edit buffer: [u8]) fails Ba
   placed = channel.bar.heads.get(head) else fail :no_such_head
   if buffer.size != buffer_size(placed.strengths.size) { fail :wrong_buffer_size }
 
-  pack(channel.diffusion.drops, head, placed.first_column, edit buffer)
+  pack(channel.diffusion.heads, channel.diffusion.codes, head, placed.first_column, edit buffer)
 }
 
 // Returns each ink's account, for the rows so far.

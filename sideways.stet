@@ -7,19 +7,19 @@ pub data Shortfall { column: Size, wanted: u32, missing: u32 }
 
 // Returns the most that each column can lay at a spot, on average.
 pub fn capacities_of(bar: Bar, limit: u32) -> List<u32> {
-  bar.columns.map(column => capacity_of(column, bar.drops, limit))
+  bar.columns.map(column => capacity_of(column, bar.drops.picoliters, limit))
 }
 
 fn capacity_of(column: Column, drops: [u16], limit: u32) -> u32 {
-  left = largest_drop(drops, column.left.strength, limit)
-  right = largest_drop(drops, column.right.strength, limit)
+  left = largest_drop(drops, column.left, limit)
+  right = largest_drop(drops, column.right, limit)
   u32((left * (whole_share - column.right_share) + right * column.right_share) / whole_share)
 }
 
 fn largest_drop(drops: [u16], strength: u16, limit: u32) -> Int {
   var largest = 0
   for drop in drops {
-    if Int(drop) * strength <= limit { largest = Int(drop) * strength }
+    if Int(drop) * strength <= limit { largest = max(largest, Int(drop) * strength) }
   }
 
   largest

@@ -1,6 +1,5 @@
 // Finds the columns of one ink that come out visibly light.
 
-import ./diffusion { Drop }
 import ./sideways { Shortfall }
 
 pub type Cause =
@@ -31,14 +30,20 @@ data Slump {
   excess: Int = 0,
 }
 
+// Crowding is judged in bands of this many rows, which is much faster than judging each row.
+const band_rows = 16
+
 pub type Watch {
   tolerance_percent: u8,
   // The excess that rounding to drops can't explain.
   alarm: Int,
+  rows: Size = 0,
   // These have an item for each column.
   nozzle_gaps: List<Gap?>,
   crowding_gaps: List<Gap?>,
   slumps: List<Slump>,
+  band_planned: List<Int>,
+  band_placed: List<Int>,
 }
 
 // `step` is the most that two successive drop sizes differ by.
@@ -49,6 +54,8 @@ pub fn Watch.new(width: Size, tolerance_percent: u8, step: u32) -> Watch {
     nozzle_gaps: List<Gap?>.filled(width, none),
     crowding_gaps: List<Gap?>.filled(width, none),
     slumps: List.filled(width, Slump {}),
+    band_planned: List.filled(width, 0),
+    band_placed: List.filled(width, 0),
   }
 }
 
@@ -62,26 +69,39 @@ pub fn Watch.note_shortfall(edit self, shortfall: Shortfall, row: Size) {
   }
 }
 
-// Compares a row's drops with its plan. One row says little, since drops only average their plan,
-// so a column's losses are added up until they're too large to be chance.
-pub fn Watch.note_drops(edit self, planned: [u32], drops: [Drop], row: Size) {
-  for x, drop in drops {
-    edit slump = @slumps[x]
-    lost = Int(planned[x]) - drop.volume
-    slump.missing += lost
-    slump.excess += lost - Int(planned[x]) * @tolerance_percent / 100
-    if slump.excess <= 0 {
-      slump = Slump { first_row: row + 1 }
-    } else if slump.excess > @alarm {
-      extend(edit @crowding_gaps[x], Gap {
-        first_row: slump.first_row,
-        last_row: row,
-        missing: slump.missing,
-      })
+// Adds a row's plan and drops to the current band.
+pub fn Watch.note_drops(edit self, planned: [u32], volumes: [u32], row: Size) {
+  add_to(edit @band_planned, planned)
+  add_to(edit @band_placed, volumes)
+  @rows = row + 1
+  if @rows % band_rows == 0 { @end_band() }
+}
 
-      slump = Slump { first_row: row + 1, missing: 0, excess: @alarm }
+simd fn add_to(edit totals: [Int], amounts: [u32]) {
+  require totals.size == amounts.size
+
+  for x, amount in amounts { totals[x] += amount }
+}
+
+// Drops only average their plan, so a column's losses are added up until they're too large to be
+// chance.
+fn Watch.end_band(edit self) {
+  for x, planned in @band_planned {
+    edit slump = @slumps[x]
+    lost = planned - @band_placed[x]
+    slump.missing += lost
+    slump.excess += lost - planned * @tolerance_percent / 100
+    if slump.excess <= 0 {
+      slump = Slump { first_row: @rows }
+    } else if slump.excess > @alarm {
+      gap = Gap { first_row: slump.first_row, last_row: @rows - 1, missing: slump.missing }
+      extend(edit @crowding_gaps[x], gap)
+      slump = Slump { first_row: @rows, missing: 0, excess: @alarm }
     }
   }
+
+  @band_planned.fill(0)
+  @band_placed.fill(0)
 }
 
 fn extend(edit gap: Gap?, later: Gap) {
@@ -93,7 +113,10 @@ fn extend(edit gap: Gap?, later: Gap) {
 }
 
 pub fn Watch.stripes(self, ink: Int) -> List<Stripe> {
-  join_columns(@nozzle_gaps, ink, :nozzle) + join_columns(@crowding_gaps, ink, :crowding)
+  // The last band may be unfinished, and asking mustn't change what's listed later.
+  var ended = copy self
+  ended.end_band()
+  join_columns(@nozzle_gaps, ink, :nozzle) + join_columns(ended.crowding_gaps, ink, :crowding)
 }
 
 // Makes one stripe of adjacent columns whose gaps have rows in common.

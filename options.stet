@@ -1,0 +1,103 @@
+// Finds the two drops that each spot of a row may choose between. That doesn't depend on what the
+// other spots choose, so it's done for the whole row at once, with vector instructions.
+
+import ./bar { Bar, Code, DropTable }
+
+// Each list has an item for each column. Volumes are in femtoliters, at the nozzle's own strength,
+// which is what evens out a weak one.
+pub data Options {
+  // The nozzle whose turn it is. Only one of an ink's heads fires at a spot, even in an overlap.
+  heads: List<u32>,
+  strengths: List<u16>,
+  // The largest drop that's within both the plan and the limit, and its code.
+  smaller: List<u32>,
+  codes: List<Code>,
+  // The next drop up, or the same one if that would be over the limit. Any other would be grainier.
+  larger: List<u32>,
+  // The larger drop is chosen if more than this is due.
+  thresholds: List<u32>,
+}
+
+pub fn Options.new(width: Size) -> Options {
+  Options {
+    heads: List.filled(width, u32(0)),
+    strengths: List.filled(width, u16(0)),
+    smaller: List.filled(width, u32(0)),
+    codes: List<Code>.filled(width, 0),
+    larger: List.filled(width, u32(0)),
+    thresholds: List.filled(width, u32(0)),
+  }
+}
+
+// `room` is how far each spot is under the limit. `ink` only varies the pattern, so that inks with
+// the same artwork don't land on the same spots.
+pub fn Options.find(edit self, bar: Bar, planned: [u32], room: [u32], row: Size, ink: Size) {
+  take_turns(bar, row, edit @heads, edit @strengths)
+  find_drops(bar.drops, @strengths, planned, room, edit @codes, edit @smaller, edit @larger)
+  set_thresholds(@smaller, @larger, row, ink, edit @thresholds)
+}
+
+// The steps here, the fractions of the roots of 2 and 3, are unrelated to the thresholds' steps, so
+// neither head of an overlap gets more than its share of the larger drops.
+fn take_turns(bar: Bar, row: Size, edit heads: [u32], edit strengths: [u16]) {
+  require heads.size == bar.columns.size, strengths.size == bar.columns.size
+
+  for x, column in bar.columns {
+    is_right =
+      column.is_right_turn(u16((u32.wrap(x) *% 0xBB67_AE85 +% u32.wrap(row) *% 0x6A09_E667) >> 16))
+    heads[x] = column.head + u32(Int(is_right))
+    strengths[x] = if is_right { column.right } else { column.left }
+  }
+}
+
+simd fn find_drops(
+  drops: DropTable,
+  strengths: [u16],
+  planned: [u32],
+  room: [u32],
+  edit codes: [Code],
+  edit smaller: [u32],
+  edit larger: [u32],
+) {
+  require planned.size == strengths.size, room.size == strengths.size, codes.size == strengths.size
+  require smaller.size == strengths.size, larger.size == strengths.size
+
+  sizes = drops.picoliters
+  last = u32(drops.last_code)
+  for x in 0..strengths.size {
+    strength = u32(strengths[x])
+    top = if planned[x] == 0 or strength == 0 { 0 } else { last }
+    most = min(planned[x], room[x])
+
+    // A binary search
+    var code: u32 = 0
+    code = if code + 8 <= top and u32(sizes[code + 8]) * strength <= most { code + 8 } else { code }
+    code = if code + 4 <= top and u32(sizes[code + 4]) * strength <= most { code + 4 } else { code }
+    code = if code + 2 <= top and u32(sizes[code + 2]) * strength <= most { code + 2 } else { code }
+    code = if code + 1 <= top and u32(sizes[code + 1]) * strength <= most { code + 1 } else { code }
+
+    volume = u32(sizes[code]) * strength
+    next = u32(sizes[min(code + 1, top)]) * strength
+    codes[x] = u8(code)
+    smaller[x] = volume
+    larger[x] = if next <= room[x] { next } else { volume }
+  }
+}
+
+// With a fixed threshold, a pale area would start late and a pale hairline would never print.
+// These are spread evenly over any small patch, by Roberts' R2 sequence.
+simd fn set_thresholds(
+  smaller: [u32],
+  larger: [u32],
+  row: Size,
+  ink: Size,
+  edit thresholds: [u32],
+) {
+  require larger.size == smaller.size, thresholds.size == smaller.size
+
+  start = u32.wrap(row) *% 0x91E1_0DA5 +% u32.wrap(ink) *% 0x9E37_79B9
+  for x in 0..smaller.size {
+    fraction = (start +% u32.wrap(x) *% 0xC13F_A9A9) >> 16
+    thresholds[x] = smaller[x] + u32((u64(larger[x] - smaller[x]) * fraction) >> 16)
+  }
+}
