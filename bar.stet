@@ -25,24 +25,81 @@ pub type Bar {
   pub readonly heads: List<PlacedHead>,
   pub readonly columns: List<Column>,
 }
+  claim @drops.picoliters[0] == 0
+  claim every x, column in @columns { column.is_over(@heads, x) }
+
+// The strength of a head's nozzle over column x, or 0 if it has none there.
+pub spec fn strength_over(heads: [PlacedHead], head: Int, x: Int) -> Int {
+  claim 0 <= result <= 65_535
+
+  if 0 <= head < heads.size and 0 <= x - heads[head].first_column < heads[head].strengths.size {
+    heads[head].strengths[x - heads[head].first_column]
+  } else {
+    0
+  }
+}
+
+pub spec fn Column.is_over(self, heads: [PlacedHead], x: Int) -> Bool {
+  @left == strength_over(heads, @head, x)
+    and (@right_share == 0 or @right == strength_over(heads, @head + 1, x))
+}
+
+// These are the caller's heads, where the caller said that they are.
+pub spec fn are_heads_of(heads: [PlacedHead], ink: Ink, count: Int) -> Bool {
+  heads.size == count <= ink.heads.size and every i, head in heads {
+    head.strengths == ink.heads[i].strengths
+      and head.first_column + ink.heads[i].overlap
+        == if i == 0 {
+          -Int(ink.margin)
+        } else {
+          heads[i - 1].first_column + heads[i - 1].strengths.size
+        }
+  }
+}
+
+pub spec fn Bar.is_for(self, ink: Ink) -> Bool {
+  are_heads_of(@heads, ink, ink.heads.size)
+    and @drops.last_code == ink.drop_picoliters.size
+    and every i, drop in ink.drop_picoliters { @drops.picoliters[i + 1] == drop }
+}
 
 // The ink has to have passed `Printer.check` for this width.
 pub fn Bar.new(ink: Ink, width: Size) -> Bar {
+  claim result.is_for(ink) and result.columns.size == width
+
   heads = place_heads(ink)
   var columns = List<Column>(), head = 0
   for x in 0..width {
+    invariant columns.size == x and every i, column in columns { column.is_over(heads, i) }
+
     while x >= heads[head].end_column() { head += 1 }
     columns.push(column_at(heads, head, x))
   }
 
   var drops = DropTable { picoliters: [0; 16], last_code: u8(ink.drop_picoliters.size) }
-  for index, drop in ink.drop_picoliters { drops.picoliters[index + 1] = drop }
+  for index, drop in ink.drop_picoliters {
+    invariant drops.picoliters[0] == 0 and drops.last_code == ink.drop_picoliters.size
+    invariant every i in 0..index { drops.picoliters[i + 1] == ink.drop_picoliters[i] }
+
+    drops.picoliters[index + 1] = drop
+  }
+
   Bar { drops, heads, columns }
 }
 
 fn place_heads(ink: Ink) -> List<PlacedHead> {
+  claim are_heads_of(result, ink, ink.heads.size)
+
   var heads = List<PlacedHead>(), end = -Int(ink.margin)
-  for head in ink.heads {
+  for index, head in ink.heads {
+    invariant are_heads_of(heads, ink, index)
+    invariant end
+      == if index == 0 {
+        -Int(ink.margin)
+      } else {
+        heads[index - 1].first_column + heads[index - 1].strengths.size
+      }
+
     first_column = end - head.overlap
     heads.push(PlacedHead { first_column, strengths: head.strengths })
     end = first_column + head.strengths.size
@@ -59,6 +116,8 @@ fn strength_at(heads: [PlacedHead], head: Size, x: Size) -> u16 {
 
 // `head` is the first one that covers column x.
 fn column_at(heads: [PlacedHead], head: Size, x: Size) -> Column {
+  claim result.is_over(heads, x)
+
   left = strength_at(heads, head, x)
   if head + 1 == heads.size or x < heads[head + 1].first_column {
     return Column { head: u32(head), left, right: 0, right_share: 0 }

@@ -24,6 +24,9 @@ pub type Diffusion {
   max_error: MaxError,
 }
 
+// All the ink that it has been given.
+pub spec fn Diffusion.total(self) -> Int { @placed + @abandoned + @owed.sum() }
+
 pub fn Diffusion.new(bar: Bar) -> Diffusion {
   width = bar.columns.size
   Diffusion {
@@ -45,6 +48,20 @@ pub fn Diffusion.place_row(
   edit room: [u32],
   row: Size,
 ) {
+  claim @total() == (old self).total() + planned.sum()
+  claim @placed == old @placed + @volumes.sum()
+  claim @heads == options.heads and @codes.size == planned.size and @volumes.size == planned.size
+  claim room.size == planned.size and options.codes.size == planned.size
+  claim options.smaller.size == planned.size and options.larger.size == planned.size
+  claim every x in 0..planned.size {
+    room[x] + @volumes[x] == (old room)[x]
+      and if @volumes[x] == options.smaller[x] {
+        @codes[x] == options.codes[x]
+      } else {
+        @codes[x] == options.codes[x] + 1 and @volumes[x] == options.larger[x]
+      }
+  }
+
   @abandoned += if row % 2 == 0 {
     diffuse(1, options, planned, @max_error, edit @owed, edit @lags, edit @volumes)
   } else {
@@ -68,12 +85,25 @@ inline fn diffuse(
   require owed.size == planned.size, lags.size == planned.size, volumes.size == planned.size
   require options.smaller.size == planned.size, options.larger.size == planned.size
   require options.thresholds.size == planned.size
+  proved require direction == 1 or direction == -1
+  claim volumes.sum() + owed.sum() + result == (old owed).sum() + planned.sum()
+  claim every x, volume in volumes { volume == options.smaller[x] or volume == options.larger[x] }
 
   width = planned.size
 
   // `ahead` goes to the next spot in this row, and `ahead_below` to the one under that.
   var ahead = 0, ahead_below = 0, abandoned = 0
   for step in 0..width {
+    spec from = if direction > 0 { 0 } else { width - step }
+    spec to = if direction > 0 { step } else { width }
+
+    invariant step < width or (ahead == 0 and ahead_below == 0)
+    invariant volumes[from..to].sum() + owed.sum() + ahead + ahead_below + abandoned
+      == (old owed).sum() + planned[from..to].sum()
+    invariant every i in from..to {
+      volumes[i] == options.smaller[i] or volumes[i] == options.larger[i]
+    }
+
     x = if direction > 0 { step } else { width - 1 - step }
     amount = planned[x]
     due = amount + owed[x] + ahead
@@ -117,6 +147,10 @@ simd fn fire(
     smaller.size == volumes.size,
     codes.size == volumes.size,
     room.size == volumes.size
+  claim result == volumes.sum()
+  claim every x, volume in volumes {
+    room[x] + volume == (old room)[x] and codes[x] == smaller_codes[x] + Int(volume != smaller[x])
+  }
 
   var total = 0
   for x, volume in volumes {

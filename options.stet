@@ -1,7 +1,7 @@
 // Finds the two drops that each spot of a row may choose between. That doesn't depend on what the
 // other spots choose, so it's done for the whole row at once, with vector instructions.
 
-import ./bar { Bar, Code, DropTable }
+import ./bar { Bar, Code, DropTable, strength_over }
 
 // Each list has an item for each column. Volumes are in femtoliters, at the nozzle's own strength,
 // which is what evens out a weak one.
@@ -18,6 +18,34 @@ pub data Options {
   thresholds: List<u32>,
 }
 
+// A spot's two drops are ones that its nozzle has, and that fit. There are none if it's bare, or
+// if its nozzle is dead.
+pub spec fn are_options(
+  drops: DropTable,
+  strength: Int,
+  planned: Int,
+  room: Int,
+  code: Int,
+  smaller: Int,
+  larger: Int,
+) -> Bool {
+  0 <= code <= drops.last_code
+    and smaller == drops.picoliters[code] * strength
+    and (larger == smaller
+      or (code < drops.last_code and larger == drops.picoliters[code + 1] * strength))
+    and smaller <= room
+    and larger <= room
+    and ((planned > 0 and strength > 0) or (code == 0 and larger == smaller))
+}
+
+pub spec fn Options.has_width(self, width: Int) -> Bool {
+  @heads.size == width
+    and @strengths.size == width
+    and @smaller.size == width
+    and @codes.size == width
+    and @larger.size == width
+}
+
 pub fn Options.new(width: Size) -> Options {
   Options {
     heads: List.filled(width, u32(0)),
@@ -32,6 +60,21 @@ pub fn Options.new(width: Size) -> Options {
 // `room` is how far each spot is under the limit. `ink` only varies the pattern, so that inks with
 // the same artwork don't land on the same spots.
 pub fn Options.find(edit self, bar: Bar, planned: [u32], room: [u32], row: Size, ink: Size) {
+  claim @has_width(bar.columns.size)
+    and planned.size == bar.columns.size
+    and room.size == planned.size
+  claim every x in 0..planned.size {
+    are_options(
+      bar.drops,
+      strength_over(bar.heads, @heads[x], x),
+      planned[x],
+      room[x],
+      @codes[x],
+      @smaller[x],
+      @larger[x],
+    )
+  }
+
   take_turns(bar, row, edit @heads, edit @strengths)
   find_drops(bar.drops, @strengths, planned, room, edit @codes, edit @smaller, edit @larger)
   set_thresholds(@smaller, @larger, row, ink, edit @thresholds)
@@ -41,8 +84,11 @@ pub fn Options.find(edit self, bar: Bar, planned: [u32], room: [u32], row: Size,
 // neither head of an overlap gets more than its share of the larger drops.
 fn take_turns(bar: Bar, row: Size, edit heads: [u32], edit strengths: [u16]) {
   require heads.size == bar.columns.size, strengths.size == bar.columns.size
+  claim every x in 0..heads.size { strengths[x] == strength_over(bar.heads, heads[x], x) }
 
   for x, column in bar.columns {
+    invariant every i in 0..x { strengths[i] == strength_over(bar.heads, heads[i], i) }
+
     is_right =
       column.is_right_turn(u16((u32.wrap(x) *% 0xBB67_AE85 +% u32.wrap(row) *% 0x6A09_E667) >> 16))
     heads[x] = column.head + u32(Int(is_right))
@@ -61,10 +107,18 @@ simd fn find_drops(
 ) {
   require planned.size == strengths.size, room.size == strengths.size, codes.size == strengths.size
   require smaller.size == strengths.size, larger.size == strengths.size
+  proved require drops.picoliters[0] == 0
+  claim every x in 0..strengths.size {
+    are_options(drops, strengths[x], planned[x], room[x], codes[x], smaller[x], larger[x])
+  }
 
   sizes = drops.picoliters
   last = u32(drops.last_code)
   for x in 0..strengths.size {
+    invariant every i in 0..x {
+      are_options(drops, strengths[i], planned[i], room[i], codes[i], smaller[i], larger[i])
+    }
+
     strength = u32(strengths[x])
     top = if planned[x] == 0 or strength == 0 { 0 } else { last }
     most = min(planned[x], room[x])
