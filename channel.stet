@@ -1,11 +1,11 @@
 // One ink's part of a job, from its tones to its drops, with an account of where the ink went.
 
-import ./bar { Bar }
+import ./bar { Bar, Code, strength_over }
 import ./diffusion { Diffusion }
 import ./limit { Scale, scaled }
 import ./options { Options }
 import ./printer { Ink, Printer }
-import ./sideways { capacities_of, shift_row }
+import ./sideways { capacities_of, keeps_bare, shift_row, total_missing }
 import ./stripes { Watch }
 
 // Where one ink has gone, in femtoliters. `requested` is always `placed + remainder`.
@@ -26,16 +26,46 @@ pub type Channel {
   pub readonly bar: Bar,
   pub readonly diffusion: Diffusion,
   pub readonly watch: Watch,
-  tone_femtoliters: u16,
+  pub readonly tone_femtoliters: u16,
   capacities: List<u32>,
   // What each spot of the current row should get.
-  planned: List<u32>,
-  requested: Int = 0,
+  pub readonly planned: List<u32>,
+  pub readonly requested: Int = 0,
   over_limit: Int = 0,
   unshifted: Int = 0,
 }
+  claim @diffusion.heads.size == @width()
+    and @diffusion.codes.size == @width()
+    and @diffusion.volumes.size == @width()
+  claim every x, code in @diffusion.codes {
+    is_drop(@bar, @diffusion.heads[x], x, code, @diffusion.volumes[x])
+  }
+
+pub spec fn Channel.width(self) -> Int { @bar.columns.size }
+
+// The code is one that the ink has, for a nozzle that's alive, and this is what it really lays.
+spec fn is_drop(bar: Bar, head: Int, x: Int, code: Code, volume: Int) -> Bool {
+  code <= bar.drops.last_code
+    and (code == 0 or strength_over(bar.heads, head, x) > 0)
+    and volume == bar.drops.picoliters[code] * strength_over(bar.heads, head, x)
+}
+
+// Ink that's requested, and isn't yet either placed or in the remainder.
+pub spec fn Channel.pending(self) -> Int {
+  @requested - @over_limit - @unshifted - @diffusion.total()
+}
+
+pub spec fn Channel.has_setup_of(self, other: Channel) -> Bool {
+  identical(@bar, other.bar) and @tone_femtoliters == other.tone_femtoliters
+}
 
 pub fn Channel.new(printer: Printer, ink: Ink, width: Size) -> Channel {
+  claim result.bar.is_for(ink)
+    and result.width() == width
+    and result.tone_femtoliters == ink.tone_femtoliters
+  claim result.pending() == 0 and result.requested == 0 and result.diffusion.placed == 0
+  claim every volume in result.diffusion.volumes { volume == 0 }
+
   bar = Bar(ink, width)
   Channel {
     diffusion: Diffusion(bar),
@@ -55,11 +85,22 @@ pub simd fn Channel.add_request(self, tones: [u8], edit totals: [Int]) {
 }
 
 // Begins a row, whose plan comes out of each spot's `spare`.
-pub simd fn Channel.plan_row(edit self, tones: [u8], scales: [Scale], edit spare: [Int]) {
+pub simd fn Channel.plan_row(edit self, tones: [u8], scales: [Scale], edit spare: [u32]) {
   require scales.size == tones.size, spare.size == tones.size, @planned.size == tones.size
+  claim @has_setup_of(old self) and identical(@diffusion, old @diffusion)
+  claim @requested == old @requested + tones.sum() * @tone_femtoliters
+  claim @pending() == (old self).pending() + @planned.sum()
+  claim @planned.size == tones.size and every x, tone in tones {
+    if tone == 0 { @planned[x] == 0 }
+  }
 
   var requested = 0, planned = 0
   for x, tone in tones {
+    invariant requested == tones[..x].sum() * @tone_femtoliters and planned == @planned[..x].sum()
+    invariant every i in 0..x {
+      if tones[i] == 0 { @planned[i] == 0 }
+    }
+
     request = u32(tone) * @tone_femtoliters
     amount = scaled(request, scales[x])
     @planned[x] = amount
@@ -72,20 +113,41 @@ pub simd fn Channel.plan_row(edit self, tones: [u8], scales: [Scale], edit spare
   @over_limit += requested - planned
 }
 
-pub fn Channel.shift_row(edit self, edit spare: [Int], reach: u8, row: Size) {
-  for shortfall in shift_row(edit @planned, @capacities, edit spare, reach) {
+pub fn Channel.shift_row(edit self, edit spare: [u32], reach: u8, row: Size) {
+  claim @has_setup_of(old self)
+    and identical(@diffusion, old @diffusion)
+    and @requested == old @requested
+  claim @pending() - @planned.sum() == (old self).pending() - (old @planned).sum()
+  claim keeps_bare(old @planned, @planned)
+
+  shortfalls = shift_row(edit @planned, @capacities, edit spare, reach)
+  for index, shortfall in shortfalls {
+    invariant @unshifted == old @unshifted + total_missing(shortfalls[..index])
+
     @unshifted += shortfall.missing
     @watch.note_shortfall(shortfall, row)
   }
 }
 
 pub fn Channel.place_row(edit self, edit options: Options, edit room: [u32], row: Size, ink: Size) {
+  claim @has_setup_of(old self) and @requested == old @requested
+  claim @pending() == (old self).pending() - (old @planned).sum()
+  claim @diffusion.placed == old @diffusion.placed + @diffusion.volumes.sum()
+  claim room.size == @width() and old @planned.size == @width()
+  claim every x, volume in @diffusion.volumes { room[x] + volume == (old room)[x] }
+  claim every x, amount in old @planned {
+    if amount == 0 { @diffusion.codes[x] == 0 }
+  }
+
   options.find(@bar, @planned, room, row, ink)
   @diffusion.place_row(options, @planned, edit room, row)
   @watch.note_drops(@planned, @diffusion.volumes, row)
 }
 
 pub fn Channel.balance(self) -> Balance {
+  claim result.requested == @requested and result.placed == @diffusion.placed
+  claim result.requested == result.placed + result.remainder + @pending()
+
   remainder = @over_limit + @unshifted + @diffusion.abandoned + @diffusion.owed.sum()
   Balance {
     requested: @requested,

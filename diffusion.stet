@@ -28,6 +28,12 @@ pub type Diffusion {
 pub spec fn Diffusion.total(self) -> Int { @placed + @abandoned + @owed.sum() }
 
 pub fn Diffusion.new(bar: Bar) -> Diffusion {
+  claim result.total() == 0 and result.placed == 0
+  claim result.heads.size == bar.columns.size
+    and result.codes.size == bar.columns.size
+    and result.volumes.size == bar.columns.size
+  claim every x in 0..bar.columns.size { result.codes[x] == 0 and result.volumes[x] == 0 }
+
   width = bar.columns.size
   Diffusion {
     heads: List.filled(width, u32(0)),

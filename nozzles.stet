@@ -35,7 +35,7 @@ pub type Job {
   totals: List<Int>,
   scales: List<Scale>,
   // How far each spot's planned amounts are under the limit, and how far its drops are.
-  spare: List<Int>,
+  spare: List<u32>,
   room: List<u32>,
   options: Options,
 }
@@ -50,7 +50,7 @@ export fn Job.new(printer: Printer, width: Int) -> Job fails BadSetup {
     channels: printer.inks.map(ink => Channel(printer, ink, width)),
     totals: List.filled(width, 0),
     scales: List<Scale>.filled(width, 0),
-    spare: List.filled(width, 0),
+    spare: List.filled(width, printer.limit_femtoliters),
     room: List.filled(width, printer.limit_femtoliters),
     options: Options(width),
   }

@@ -5,6 +5,19 @@ import ./bar { Bar, Column, whole_share }
 // A spot that asked for `wanted`, of which `missing` has found no place.
 pub data Shortfall { column: Size, wanted: u32, missing: u32 }
 
+pub spec fn total_missing(shortfalls: [Shortfall]) -> Int {
+  shortfalls.sum(shortfall => Int(shortfall.missing))
+}
+
+// No spot that was planned to be bare has gained any ink.
+pub spec fn keeps_bare(before: [u32], after: [u32]) -> Bool {
+  after.size == before.size and every x, amount in before { amount > 0 or after[x] == 0 }
+}
+
+spec fn fits(planned: [u32], capacities: [u32]) -> Bool {
+  planned.size == capacities.size and every x, amount in planned { amount <= capacities[x] }
+}
+
 // Returns the most that each column can lay at a spot, on average.
 pub fn capacities_of(bar: Bar, limit: u32) -> List<u32> {
   bar.columns.map(column => capacity_of(column, bar.drops.picoliters, limit))
@@ -31,11 +44,19 @@ fn largest_drop(drops: [u16], strength: u16, limit: u32) -> Int {
 pub fn shift_row(
   edit planned: [u32],
   capacities: [u32],
-  edit spare: [Int],
+  edit spare: [u32],
   reach: u8,
 ) -> List<Shortfall> {
+  require planned.size == capacities.size
+  claim planned.sum() + total_missing(result) == (old planned).sum()
+  claim keeps_bare(old planned, planned)
+
   var shortfalls = List<Shortfall>()
   for column, capacity in capacities {
+    invariant planned.sum() + total_missing(shortfalls) == (old planned).sum()
+    invariant keeps_bare(old planned, planned)
+    invariant every x in 0..column { planned[x] <= capacities[x] }
+
     wanted = planned[column]
     if wanted > capacity {
       shortfalls.push(Shortfall { column, wanted, missing: wanted - capacity })
@@ -45,8 +66,16 @@ pub fn shift_row(
   }
 
   // Every spot tries its nearest neighbors before any tries farther ones.
-  for distance in 1..=Int(reach) {
+  for distance in 1..Int(reach) + 1 {
+    invariant planned.sum() + total_missing(shortfalls) == (old planned).sum()
+    invariant keeps_bare(old planned, planned)
+    invariant fits(planned, capacities)
+
     for edit shortfall in shortfalls {
+      invariant planned.sum() + total_missing(shortfalls) == (old planned).sum()
+      invariant keeps_bare(old planned, planned)
+      invariant fits(planned, capacities)
+
       shift(edit shortfall, distance, edit planned, capacities, edit spare)
     }
 
@@ -62,8 +91,13 @@ fn shift(
   distance: Int,
   edit planned: [u32],
   capacities: [u32],
-  edit spare: [Int],
+  edit spare: [u32],
 ) {
+  proved require distance > 0 and fits(planned, capacities)
+  claim fits(planned, capacities)
+  claim planned.sum() + shortfall.missing == (old planned).sum() + old shortfall.missing
+  claim keeps_bare(old planned, planned)
+
   left = shortfall.column - distance
   right = shortfall.column + distance
   missing = Int(shortfall.missing)
@@ -71,18 +105,18 @@ fn shift(
   right_room = room_at(right, planned, capacities, spare)
   to_left = min(left_room, max(missing / 2, missing - right_room))
   to_right = min(right_room, missing - to_left)
-  if to_left > 0 { give(left, to_left, edit planned, edit spare) }
-  if to_right > 0 { give(right, to_right, edit planned, edit spare) }
+  if to_left > 0 { give(left, u32(to_left), edit planned, edit spare) }
+  if to_right > 0 { give(right, u32(to_right), edit planned, edit spare) }
   shortfall.missing = u32(missing - to_left - to_right)
 }
 
 // There's no room beside the tile, or at a spot that's meant to stay bare.
-fn room_at(x: Int, planned: [u32], capacities: [u32], spare: [Int]) -> Int {
+fn room_at(x: Int, planned: [u32], capacities: [u32], spare: [u32]) -> Int {
   if not 0 <= x < planned.size or planned[x] == 0 { return 0 }
-  min(Int(capacities[x]) - planned[x], spare[x])
+  min(Int(capacities[x]) - planned[x], Int(spare[x]))
 }
 
-fn give(x: Size, amount: Int, edit planned: [u32], edit spare: [Int]) {
-  planned[x] = u32(planned[x] + amount)
+fn give(x: Size, amount: u32, edit planned: [u32], edit spare: [u32]) {
+  planned[x] += amount
   spare[x] -= amount
 }

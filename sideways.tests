@@ -3,7 +3,7 @@ import ./helpers { ink_with, printer_with }
 import ./printer { Head }
 
 // Returns the new plan, and all that's missing from it.
-fn shifted(wanted: [u32], capacities: [u32], reach: u8 = 1, limit: Int = 999) -> (List<u32>, Int) {
+fn shifted(wanted: [u32], capacities: [u32], reach: u8 = 1, limit: u32 = 999) -> (List<u32>, Int) {
   var planned = copy wanted, spare = wanted.map(amount => limit - amount)
   shortfalls = shift_row(edit planned, capacities, edit spare, reach)
   expect spare == planned.map(amount => limit - amount)
@@ -36,7 +36,7 @@ test "ink goes no farther than it has to, or than the reach" {
 
 test "a spot's nearest neighbor isn't filled from farther away first" {
   expect shifted([40, 40, 40, 40], [0, 40, 80, 0], reach: 2) == ([0, 40, 80, 0], 40)
-  var planned: List<u32> = [40, 40, 40, 40], spare = [999; 4]
+  var planned: List<u32> = [40, 40, 40, 40], spare = [u32(999); 4]
   expect shift_row(edit planned, [0, 40, 80, 0], edit spare, 2).map(each => each.column) == [0]
 }
 
