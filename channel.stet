@@ -1,9 +1,12 @@
 // One ink's part of a job, from its tones to its drops, with an account of where the ink went.
 
+part proofs/channel
+
 import ./bar { Bar, Code, strength_over }
 import ./diffusion { Diffusion }
 import ./limit { Scale, scaled }
 import ./options { Options }
+import ./packing { code_at }
 import ./printer { Ink, Printer }
 import ./sideways { capacities_of, keeps_bare, shift_row, total_missing }
 import ./stripes { Watch }
@@ -50,6 +53,31 @@ spec fn is_drop(bar: Bar, head: Int, x: Int, code: Code, volume: Int) -> Bool {
     and volume == bar.drops.picoliters[code] * strength_over(bar.heads, head, x)
 }
 
+// The code that a head fires at column x in the latest row.
+pub spec fn Channel.code(self, head: Int, x: Int) -> Code {
+  code_at(@diffusion.heads, @diffusion.codes, head, x)
+}
+
+// The nozzle is alive and over the tile, and the ink has a drop for this code.
+pub spec fn Channel.may_fire(self, head: Int, nozzle: Int, code: Int) -> Bool {
+  @bar.heads.get(head) is some(placed)
+    and placed.strengths.get(nozzle) is some(strength)
+    and strength > 0
+    and 0 <= placed.first_column + nozzle < @width()
+    and code <= @bar.drops.last_code
+}
+
+pub spec fn Channel.laid_by(self, head: Int, x: Int) -> Int {
+  @bar.drops.picoliters[@code(head, x)] * strength_over(@bar.heads, head, x)
+}
+
+// What all of the heads' codes put on column x, at their nozzles' measured strengths.
+pub spec fn Channel.ink_at(self, x: Int) -> Int {
+  range_list(0, @bar.heads.size).sum(head => @laid_by(head, x))
+}
+
+pub spec fn Channel.ink_in_row(self) -> Int { range_list(0, @width()).sum(x => @ink_at(x)) }
+
 // Ink that's requested, and isn't yet either placed or in the remainder.
 pub spec fn Channel.pending(self) -> Int {
   @requested - @over_limit - @unshifted - @diffusion.total()
@@ -59,12 +87,34 @@ pub spec fn Channel.has_setup_of(self, other: Channel) -> Bool {
   identical(@bar, other.bar) and @tone_femtoliters == other.tone_femtoliters
 }
 
+// This is `before` with a row of tones planned, and not yet placed.
+pub spec fn Channel.has_planned(self, tones: [u8], before: Channel) -> Bool {
+  @has_setup_of(before)
+    and @requested == before.requested + tones.sum() * @tone_femtoliters
+    and @diffusion.placed == before.diffusion.placed
+    and @pending() == before.pending() + @planned.sum()
+    and @planned.size == tones.size
+    and every x, tone in tones { tone > 0 or @planned[x] == 0 }
+}
+
+// This is `before` with a row of tones printed.
+pub spec fn Channel.has_printed(self, tones: [u8], before: Channel) -> Bool {
+  @has_setup_of(before)
+    and @requested == before.requested + tones.sum() * @tone_femtoliters
+    and @diffusion.placed == before.diffusion.placed + @ink_in_row()
+    and @pending() == before.pending()
+    // Areas meant to stay bare get no drops.
+    and every x, tone in tones {
+      tone > 0 or every head in 0..@bar.heads.size { @code(head, x) == 0 }
+    }
+}
+
 pub fn Channel.new(printer: Printer, ink: Ink, width: Size) -> Channel {
   claim result.bar.is_for(ink)
     and result.width() == width
     and result.tone_femtoliters == ink.tone_femtoliters
   claim result.pending() == 0 and result.requested == 0 and result.diffusion.placed == 0
-  claim every volume in result.diffusion.volumes { volume == 0 }
+  claim every x in 0..width { result.ink_at(x) == 0 } by { volumes_are_real(result) }
 
   bar = Bar(ink, width)
   Channel {
@@ -87,12 +137,7 @@ pub simd fn Channel.add_request(self, tones: [u8], edit totals: [Int]) {
 // Begins a row, whose plan comes out of each spot's `spare`.
 pub simd fn Channel.plan_row(edit self, tones: [u8], scales: [Scale], edit spare: [u32]) {
   require scales.size == tones.size, spare.size == tones.size, @planned.size == tones.size
-  claim @has_setup_of(old self) and identical(@diffusion, old @diffusion)
-  claim @requested == old @requested + tones.sum() * @tone_femtoliters
-  claim @pending() == (old self).pending() + @planned.sum()
-  claim @planned.size == tones.size and every x, tone in tones {
-    if tone == 0 { @planned[x] == 0 }
-  }
+  claim @has_planned(tones, old self)
 
   var requested = 0, planned = 0
   for x, tone in tones {
@@ -132,9 +177,12 @@ pub fn Channel.shift_row(edit self, edit spare: [u32], reach: u8, row: Size) {
 pub fn Channel.place_row(edit self, edit options: Options, edit room: [u32], row: Size, ink: Size) {
   claim @has_setup_of(old self) and @requested == old @requested
   claim @pending() == (old self).pending() - (old @planned).sum()
-  claim @diffusion.placed == old @diffusion.placed + @diffusion.volumes.sum()
+  claim @diffusion.placed == old @diffusion.placed + @ink_in_row() by { volumes_are_real(self) }
   claim room.size == @width() and old @planned.size == @width()
-  claim every x, volume in @diffusion.volumes { room[x] + volume == (old room)[x] }
+  claim every x in 0..room.size { room[x] + @ink_at(x) == (old room)[x] } by {
+    volumes_are_real(self)
+  }
+
   claim every x, amount in old @planned {
     if amount == 0 { @diffusion.codes[x] == 0 }
   }

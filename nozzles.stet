@@ -3,10 +3,12 @@
 // A column is a line along the tile's travel, which one nozzle prints, and a row is a line across
 // it. A spot is where the two cross.
 
+part proofs/nozzles
+
 import ./channel { Balance, Channel }
-import ./limit { Scale, ink_for_turn, scale_for }
+import ./limit { Scale, ink_for_turn, scale_for, turn_of }
 import ./options { Options }
-import ./packing { buffer_size, pack }
+import ./packing { buffer_size, code_in, pack }
 import ./printer { BadSetup, Printer }
 import ./stripes { Stripe }
 
@@ -39,9 +41,26 @@ pub type Job {
   room: List<u32>,
   options: Options,
 }
+  claim every channel in @channels { channel.width() == @width and channel.pending() == 0 }
+  claim @room.size == @width
+  // No spot receives more than the total ink limit.
+  claim every x in 0..@width { @channels.sum(channel => channel.ink_at(x)) <= @limit }
 
 // Begins a tile that's `width` columns wide. The job keeps its own copy of what it needs.
 export fn Job.new(printer: Printer, width: Int) -> Job fails BadSetup {
+  claim fails == (printer.check(width) fails _)
+  claim if succeeds {
+    result.width == width
+      and result.limit == printer.limit_femtoliters
+      and result.channels.size == printer.inks.size
+      and every ink, channel in result.channels {
+        channel.bar.is_for(printer.inks[ink])
+          and channel.tone_femtoliters == printer.inks[ink].tone_femtoliters
+          and channel.requested == 0
+          and channel.diffusion.placed == 0
+      }
+  }
+
   printer.check(width)
   Job {
     width,
@@ -59,6 +78,14 @@ export fn Job.new(printer: Printer, width: Int) -> Job fails BadSetup {
 // Chooses the drops for the tile's next row. `planes` has that row of each ink's plane, with a tone
 // for each column. A tone of 0 is bare.
 export fn Job.add_row(edit self, planes: [[u8]]) fails BadCall {
+  claim succeeds
+    == (planes.size == old @channels.size and every tones in planes { tones.size == old @width })
+  claim if fails { identical(self, old self) }
+  claim @width == old @width and @limit == old @limit and @channels.size == old @channels.size
+  claim if succeeds {
+    every ink, tones in planes { @channels[ink].has_printed(tones, (old @channels)[ink]) }
+  }
+
   if planes.size != @channels.size { fail :wrong_plane_count }
   if planes.any(tones => tones.size != @width) { fail :wrong_plane_width }
 
@@ -67,13 +94,43 @@ export fn Job.add_row(edit self, planes: [[u8]]) fails BadCall {
   for x, total in @totals { @scales[x] = scale_for(total, @limit) }
 
   @spare.fill(@limit)
-  for ink, tones in planes { @channels[ink].plan_row(tones, @scales, edit @spare) }
+  for ink, tones in planes {
+    invariant @channels.size == planes.size
+    invariant every i in 0..ink { @channels[i].has_planned(planes[i], (old @channels)[i]) }
+    invariant every i in ink..planes.size { identical(@channels[i], (old @channels)[i]) }
+
+    @channels[ink].plan_row(tones, @scales, edit @spare)
+  }
 
   @room.fill(@limit)
   for turn in 0..@channels.size {
+    invariant @channels.size == planes.size and @room.size == @width
+    invariant every i, tones in planes {
+      if turn_of(i, planes.size, @rows) < turn {
+        @channels[i].has_printed(tones, (old @channels)[i])
+      } else {
+        @channels[i].has_planned(tones, (old @channels)[i])
+      }
+    }
+
+    invariant every x in 0..@width { ink_before(turn, @channels, @rows, x) + @room[x] == @limit }
+
+    spec before = @channels
     ink = ink_for_turn(turn, @channels.size, @rows)
     @channels[ink].shift_row(edit @spare, @reach, @rows)
     @channels[ink].place_row(edit @options, edit @room, @rows, ink)
+    prove every x in 0..@width {
+      ink_before(turn + 1, @channels, @rows, x)
+        == ink_before(turn, before, @rows, x) + @channels[ink].ink_at(x)
+    } by {
+      turn_adds_one_ink(turn, before, @channels, @rows, x, ink)
+    }
+  }
+
+  prove every x in 0..@width {
+    ink_before(@channels.size, @channels, @rows, x) == @channels.sum(channel => channel.ink_at(x))
+  } by {
+    all_inks_have_a_turn(@channels, @rows, x)
   }
 
   @rows += 1
@@ -82,6 +139,26 @@ export fn Job.add_row(edit self, planes: [[u8]]) fails BadCall {
 // Fills one head's firing buffer for the latest row. Each byte has the codes of two nozzles, with
 // the left one's in its high four bits. Code 0 fires nothing, and 1 fires the smallest drop.
 export fn Job.fill_buffer(self, ink: Int, head: Int, edit buffer: [u8]) fails BadCall {
+  claim succeeds
+    == (0 <= ink < @channels.size
+      and 0 <= head < @channels[ink].bar.heads.size
+      and buffer.size == (@channels[ink].bar.heads[head].strengths.size + 1) / 2)
+
+  claim if fails { buffer == old buffer }
+  claim if succeeds {
+    every nozzle in 0..2 * buffer.size {
+      code_in(buffer, nozzle)
+        == @channels[ink].code(head, @channels[ink].bar.heads[head].first_column + nozzle)
+    }
+  }
+
+  // A dead nozzle is never told to fire, and nor is one that's beside the tile or doesn't exist.
+  claim if succeeds {
+    every nozzle in 0..2 * buffer.size {
+      code_in(buffer, nozzle) == 0 or @channels[ink].may_fire(head, nozzle, code_in(buffer, nozzle))
+    }
+  }
+
   channel = @channels.get(ink) else fail :no_such_head
   placed = channel.bar.heads.get(head) else fail :no_such_head
   if buffer.size != buffer_size(placed.strengths.size) { fail :wrong_buffer_size }
@@ -90,7 +167,16 @@ export fn Job.fill_buffer(self, ink: Int, head: Int, edit buffer: [u8]) fails Ba
 }
 
 // Returns each ink's account, for the rows so far.
-export fn Job.balances(self) -> List<Balance> { @channels.map(channel => channel.balance()) }
+export fn Job.balances(self) -> List<Balance> {
+  // For each ink, the requested amount equals what is placed plus the remainder, exactly.
+  claim result.size == @channels.size and every ink, balance in result {
+    balance.requested == balance.placed + balance.remainder
+      and balance.requested == @channels[ink].requested
+      and balance.placed == @channels[ink].diffusion.placed
+  }
+
+  @channels.map(channel => channel.balance())
+}
 
 // Lists the stripes that couldn't be hidden in the rows so far, by ink, cause and column.
 export fn Job.stripes(self) -> List<Stripe> {

@@ -1,0 +1,43 @@
+// Why a spot's inks stay under the limit, whatever order they take their turns in.
+
+part of nozzles
+
+// What the inks whose turns come before `turn` have put on column x.
+spec fn ink_before(turn: Int, channels: [Channel], row: Int, x: Int) -> Int {
+  range_list(0, channels.size).sum(ink => ink_if_before(turn, channels, row, x, ink))
+}
+
+spec fn ink_if_before(turn: Int, channels: [Channel], row: Int, x: Int, ink: Int) -> Int {
+  if 0 <= ink < channels.size and turn_of(ink, channels.size, row) < turn {
+    channels[ink].ink_at(x)
+  } else {
+    0
+  }
+}
+
+proof fn turn_adds_one_ink(
+  turn: Int,
+  before: [Channel],
+  after: [Channel],
+  row: Int,
+  x: Int,
+  ink: Int,
+) {
+  require 0 <= ink < before.size, after.size == before.size
+  require every i in 0..before.size { (turn_of(i, before.size, row) == turn) == (i == ink) }
+  require every i in 0..before.size { i == ink or identical(after[i], before[i]) }
+  claim ink_before(turn + 1, after, row, x)
+    == ink_before(turn, before, row, x) + after[ink].ink_at(x)
+
+  sum_differs_at(
+    range_list(0, before.size),
+    ink,
+    i => ink_if_before(turn + 1, after, row, x, i),
+    i => ink_if_before(turn, before, row, x, i),
+  )
+}
+
+proof fn all_inks_have_a_turn(channels: [Channel], row: Int, x: Int) {
+  require row >= 0
+  claim ink_before(channels.size, channels, row, x) == channels.sum(channel => channel.ink_at(x))
+}
