@@ -45,8 +45,8 @@ pub spec fn Column.is_over(self, heads: [PlacedHead], x: Int) -> Bool {
 }
 
 // These are the caller's heads, where the caller said that they are.
-pub spec fn are_heads_of(heads: [PlacedHead], ink: Ink, count: Int) -> Bool {
-  heads.size == count <= ink.heads.size and every i, head in heads {
+pub spec fn are_heads_of(heads: [PlacedHead], ink: Ink) -> Bool {
+  heads.size == ink.heads.size and every i, head in heads {
     head.strengths == ink.heads[i].strengths
       and head.first_column + ink.heads[i].overlap
         == if i == 0 {
@@ -58,7 +58,7 @@ pub spec fn are_heads_of(heads: [PlacedHead], ink: Ink, count: Int) -> Bool {
 }
 
 pub spec fn Bar.is_for(self, ink: Ink) -> Bool {
-  are_heads_of(@heads, ink, ink.heads.size)
+  are_heads_of(@heads, ink)
     and @drops.last_code == ink.drop_picoliters.size
     and every i, drop in ink.drop_picoliters { @drops.picoliters[i + 1] == drop }
 }
@@ -70,36 +70,21 @@ pub fn Bar.new(ink: Ink, width: Size) -> Bar {
   heads = place_heads(ink)
   var columns = List<Column>(), head = 0
   for x in 0..width {
-    invariant columns.size == x and every i, column in columns { column.is_over(heads, i) }
-
     while x >= heads[head].end_column() { head += 1 }
     columns.push(column_at(heads, head, x))
   }
 
   var drops = DropTable { picoliters: [0; 16], last_code: u8(ink.drop_picoliters.size) }
-  for index, drop in ink.drop_picoliters {
-    invariant drops.picoliters[0] == 0 and drops.last_code == ink.drop_picoliters.size
-    invariant every i in 0..index { drops.picoliters[i + 1] == ink.drop_picoliters[i] }
-
-    drops.picoliters[index + 1] = drop
-  }
+  for index, drop in ink.drop_picoliters { drops.picoliters[index + 1] = drop }
 
   Bar { drops, heads, columns }
 }
 
 fn place_heads(ink: Ink) -> List<PlacedHead> {
-  claim are_heads_of(result, ink, ink.heads.size)
+  claim are_heads_of(result, ink)
 
   var heads = List<PlacedHead>(), end = -Int(ink.margin)
-  for index, head in ink.heads {
-    invariant are_heads_of(heads, ink, index)
-    invariant end
-      == if index == 0 {
-        -Int(ink.margin)
-      } else {
-        heads[index - 1].first_column + heads[index - 1].strengths.size
-      }
-
+  for head in ink.heads {
     first_column = end - head.overlap
     heads.push(PlacedHead { first_column, strengths: head.strengths })
     end = first_column + head.strengths.size

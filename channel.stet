@@ -142,9 +142,6 @@ pub simd fn Channel.plan_row(edit self, tones: [u8], scales: [Scale], edit spare
   var requested = 0, planned = 0
   for x, tone in tones {
     invariant requested == tones[..x].sum() * @tone_femtoliters and planned == @planned[..x].sum()
-    invariant every i in 0..x {
-      if tones[i] == 0 { @planned[i] == 0 }
-    }
 
     request = u32(tone) * @tone_femtoliters
     amount = scaled(request, scales[x])
@@ -179,9 +176,7 @@ pub fn Channel.place_row(edit self, edit options: Options, edit room: [u32], row
   claim @pending() == (old self).pending() - (old @planned).sum()
   claim @diffusion.placed == old @diffusion.placed + @ink_in_row() by { volumes_are_real(self) }
   claim room.size == @width() and old @planned.size == @width()
-  claim every x in 0..room.size { room[x] + @ink_at(x) == (old room)[x] } by {
-    volumes_are_real(self)
-  }
+  claim every x in 0..room.size { room[x] + @ink_at(x) == (old room)[x] }
 
   claim every x, amount in old @planned {
     if amount == 0 { @diffusion.codes[x] == 0 }

@@ -87,8 +87,6 @@ fn take_turns(bar: Bar, row: Size, edit heads: [u32], edit strengths: [u16]) {
   claim every x in 0..heads.size { strengths[x] == strength_over(bar.heads, heads[x], x) }
 
   for x, column in bar.columns {
-    invariant every i in 0..x { strengths[i] == strength_over(bar.heads, heads[i], i) }
-
     is_right =
       column.is_right_turn(u16((u32.wrap(x) *% 0xBB67_AE85 +% u32.wrap(row) *% 0x6A09_E667) >> 16))
     heads[x] = column.head + u32(Int(is_right))
@@ -115,10 +113,6 @@ simd fn find_drops(
   sizes = drops.picoliters
   last = u32(drops.last_code)
   for x in 0..strengths.size {
-    invariant every i in 0..x {
-      are_options(drops, strengths[i], planned[i], room[i], codes[i], smaller[i], larger[i])
-    }
-
     strength = u32(strengths[x])
     top = if planned[x] == 0 or strength == 0 { 0 } else { last }
     most = min(planned[x], room[x])

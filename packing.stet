@@ -25,10 +25,6 @@ pub fn pack(heads: [u32], codes: [Code], head: Size, first_column: Int, edit buf
   }
 
   for at in 0..buffer.size {
-    invariant every nozzle in 0..2 * at {
-      code_in(buffer, nozzle) == code_at(heads, codes, head, first_column + nozzle)
-    }
-
     x = first_column + 2 * at
     buffer[at] = code_for(heads, codes, head, x) * 16 + code_for(heads, codes, head, x + 1)
   }

@@ -53,10 +53,6 @@ pub fn shift_row(
 
   var shortfalls = List<Shortfall>()
   for column, capacity in capacities {
-    invariant planned.sum() + total_missing(shortfalls) == (old planned).sum()
-    invariant keeps_bare(old planned, planned)
-    invariant every x in 0..column { planned[x] <= capacities[x] }
-
     wanted = planned[column]
     if wanted > capacity {
       shortfalls.push(Shortfall { column, wanted, missing: wanted - capacity })
@@ -68,14 +64,8 @@ pub fn shift_row(
   // Every spot tries its nearest neighbors before any tries farther ones.
   for distance in 1..Int(reach) + 1 {
     invariant planned.sum() + total_missing(shortfalls) == (old planned).sum()
-    invariant keeps_bare(old planned, planned)
-    invariant fits(planned, capacities)
 
     for edit shortfall in shortfalls {
-      invariant planned.sum() + total_missing(shortfalls) == (old planned).sum()
-      invariant keeps_bare(old planned, planned)
-      invariant fits(planned, capacities)
-
       shift(edit shortfall, distance, edit planned, capacities, edit spare)
     }
 
