@@ -13,18 +13,14 @@ import ./printer { BadSetup, Printer }
 import ./stripes { Stripe }
 
 // Why a call on a job was refused. It has then changed nothing.
-pub type BadCall = wrong_plane_count | wrong_plane_width | no_such_head | wrong_buffer_size
-
-BadCall is Shown {
-  fn text(self) -> Text {
-    match self {
-      :wrong_plane_count => "a row needs one plane for each ink"
-      :wrong_plane_width => "a plane's row needs one tone for each column"
-      :no_such_head => "the printer has no such ink or head"
-      :wrong_buffer_size => "a firing buffer needs one byte for each two nozzles"
-    }
-  }
-}
+pub type BadCall =
+  // A row needs one plane for each ink.
+  | wrong_plane_count
+  // A plane's row needs one tone for each column.
+  | wrong_plane_width
+  | no_such_head
+  // A firing buffer has to be exactly `buffer_size` bytes.
+  | wrong_buffer_size
 
 // The preparation of one tile, a row at a time.
 pub type Job {

@@ -50,19 +50,18 @@ pub type BadSetup =
   | bad_overlap(HeadId)
   | tile_not_covered(Int)
 
-BadSetup is Shown {
-  fn text(self) -> Text {
-    match self {
-      :no_width => "the tile has to be at least one column wide"
-      :no_inks => "the printer has no inks"
-      :zero_limit => "the ink limit is 0"
-      :bad_tolerance => "the tolerance has to be under 100 percent"
-      :zero_tone(ink) => "ink {ink} has a tone_femtoliters of 0"
-      :bad_drop_sizes(ink) => "ink {ink} needs 1 to {max_drop_sizes} rising drop sizes, above 0"
-      :empty_head(id) => "head {id.head} of ink {id.ink} has no nozzles"
-      :bad_overlap(id) => "head {id.head} of ink {id.ink} has too large an overlap"
-      :tile_not_covered(ink) => "the heads of ink {ink} don't reach the tile's right edge"
-    }
+// Says what's wrong, for the operator to read.
+export fn BadSetup.message(self) -> Text {
+  match self {
+    :no_width => "the tile has to be at least one column wide"
+    :no_inks => "the printer has no inks"
+    :zero_limit => "the ink limit is 0"
+    :bad_tolerance => "the tolerance has to be under 100 percent"
+    :zero_tone(ink) => "ink {ink} has a tone_femtoliters of 0"
+    :bad_drop_sizes(ink) => "ink {ink} needs 1 to {max_drop_sizes} rising drop sizes, above 0"
+    :empty_head(id) => "head {id.head} of ink {id.ink} has no nozzles"
+    :bad_overlap(id) => "head {id.head} of ink {id.ink} has too large an overlap"
+    :tile_not_covered(ink) => "the heads of ink {ink} don't reach the tile's right edge"
   }
 }
 

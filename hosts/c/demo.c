@@ -77,7 +77,12 @@ static nozzles_Job print_tile(int tile, Strengths *strengths) {
     .inks = {.data = inks, .size = INKS}, .limit_femtoliters = 120000, .reach = 2, .tolerance_percent = 15,
   };
   nozzles_JobOrBadSetup made = nozzles_Job_new(&printer, SIDE);
-  check(made.kind == nozzles_JobOrBadSetup_ok, "begin the job");
+  if (made.kind == nozzles_JobOrBadSetup_failed) {
+    nozzles_Text why = nozzles_BadSetup_message(&made.failed);
+    fprintf(stderr, "%.*s\n", (int)why.size, why.data);
+    nozzles_drop_Text(&why);
+    exit(1);
+  }
   nozzles_Job job = made.ok;
 
   for (int y = 0; y < SIDE; y++) {

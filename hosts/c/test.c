@@ -2,6 +2,7 @@
 // firing buffer, and prints the time that the library took. An argument sets the number of rows.
 #include <stdio.h>
 #include <stdlib.h>
+#include <string.h>
 #include <time.h>
 #include "nozzles.h"
 
@@ -82,6 +83,11 @@ static void test_refusals(nozzles_Printer printer) {
   EXPECT(made.kind == nozzles_JobOrBadSetup_failed && made.failed.kind == nozzles_BadSetup_bad_overlap);
   EXPECT(made.failed.bad_overlap.ink == 4 && made.failed.bad_overlap.head == 2);
   heads[4][2].overlap = OVERLAP;
+
+  const char *expected = "head 2 of ink 4 has too large an overlap";
+  nozzles_Text message = nozzles_BadSetup_message(&made.failed);
+  EXPECT(message.size == strlen(expected) && memcmp(message.data, expected, message.size) == 0);
+  nozzles_drop_Text(&message);
 
   made = nozzles_Job_new(&printer, WIDTH - 1);
   EXPECT(made.kind == nozzles_JobOrBadSetup_ok);
