@@ -3,7 +3,7 @@
 import ./sideways { Shortfall }
 
 pub type Cause =
-  | nozzle    // It's dead or too weak, and its neighbors had no room for its ink.
+  | nozzle    // Its drops that fit the limit are too small, and its neighbors had no room.
   | crowding  // The amounts fit under the limit, but whole drops of them didn't.
 
 // Adjacent columns that are short of one ink. The ranges include both ends, and some of the rows

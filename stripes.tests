@@ -53,6 +53,25 @@ test "neighbors whose larger drops don't fit under the limit are listed" {
   }
 }
 
+// Two inks of 40 picoliters fit a limit of 80, but only two drops of 28 do.
+test "a crowded patch is listed with its rows and its loss, even in an unfinished band" {
+  printer = printer_with([ink_with([healthy_head(5)]), ink_with([healthy_head(5)])], 80_000)
+  print =
+    print_tile(printer, 5, 133, (_, x, row) => if 1 <= x <= 3 and row >= 32 { 100 } else { 0 })
+  expected = [0, 1].map(ink => {
+    missing = 3 * 101 * 40_000 - print.landed[ink].sum()
+    Stripe { ..nozzle_stripe((1, 3), (32, 132), missing, ink), cause: :crowding }
+  })
+
+  expect print.job.stripes() == expected
+}
+
+test "what can't be shifted is in the remainder, whether or not it's listed" {
+  printer = printer_with([ink_of([1000, 0, 1000, 950, 1000])])
+  balance = print_tile(printer, 5, 10, (_, _, _) => 210).job.balances()[0]
+  expect balance.unshifted == 882_000 and balance.remainder == 882_000 and balance.over_limit == 0
+}
+
 test "rounding to drops is never taken for a stripe" {
   tone = each(u8(1), 5, 35, 69, 71, 120)
   printer = Printer {
