@@ -1,6 +1,6 @@
 import ./bench { print_tile }
 import ./helpers { healthy_head, ink_with, printer_with }
-import ./printer { Head, Ink }
+import ./printer { Head, Ink, Printer }
 
 fn Job.buffer(self, head: Int, size: Size) -> List<u8> {
   var buffer = List.filled(size, u8(0xFF))
@@ -108,4 +108,20 @@ test "the rules hold for any printer and artwork" (
       :between(tone) => tone
     }
   })
+}
+
+test "the rules hold at the ends of every range" {
+  strengths: List<u16> = [65_535, 0, 1, 65_535, 1000]
+  ink = Ink {
+    drop_picoliters: [1, 65_535],
+    tone_femtoliters: each(1, 65_535),
+    margin: 0,
+    heads: [Head { overlap: 0, strengths }, Head { overlap: 3, strengths }],
+  }
+
+  // So many inks ask for more at one spot than a u32 holds.
+  inks = List.filled(each(1, 300), ink)
+  limit = each(1, u32.max_value())
+  printer = Printer { inks, limit_femtoliters: limit, reach: 255, tolerance_percent: 0 }
+  expect print_tile(printer, 7, 3, (_, _, _) => 255).job.stripes() succeeds
 }
