@@ -13,3 +13,16 @@
 4. For each ink, the requested amount equals what is placed plus the reported signed remainder, exactly.
 5. A weak or dead nozzle either leaves no stripe, or its stripe is listed.
 6. A call that's refused changes nothing.
+
+## Other rules
+- A nozzle's strength scales all of its drop sizes alike.
+- A spot that asks for more than the limit has all of its inks reduced in the same proportion.
+- In an overlap, only one of the two heads fires at a spot. They take turns by a straight ramp that's weighted by their strengths, so a dead nozzle's partner does all the work. No column may have three nozzles.
+- Shifted ink goes to the nearest columns first, half to each side, and only into room that's left under the limit. So a dead nozzle can't be hidden in an area that's already at the limit.
+- A `nozzle` stripe is listed for any spot that still lacks more than the tolerance after shifting. It covers the columns whose ink found no place, which may be just the middle of a dead patch.
+- A `crowding` stripe is listed where drops fall behind their plan by more than the tolerance, plus 12 steps between drop sizes for chance. Its rows are known to within 16. It can be as wide as a whole area that's at the limit.
+- A column has at most one stripe for each ink and cause, from its first bad row to its last. Adjacent columns with rows in common are one stripe.
+- A pale line that's one row high prints heavy (by about half at 7% coverage), since the row that would make up for its drops is bare.
+- The same printer and artwork always give the same drops.
+- A limit or a `tone_femtoliters` of 0 is refused, as a field that was forgotten.
+- Accounts are 64-bit, so a job that asks for over 9,000 liters of one ink stops. Begin a job for each tile.
