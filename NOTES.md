@@ -1,10 +1,7 @@
 # Notes
 
 ## Open questions about the spec
-- **Is "the requested amount" counted before the ink limit, or after?** Before: it's all that the artwork asks for. What the limit removes is part of the remainder, and is also reported by itself.
-- **Does the limit apply to each spot's real drops, or to an area's average?** To each spot's real drops, at the nozzles' measured strengths. So an area that's at the limit prints somewhat under it, unless its drops happen to add up to the limit exactly.
-- **What is "bare"?** A tone of 0, for each ink by itself. A spot gets none of an ink that it didn't ask for, even if it has other inks, and even if that leaves a stripe.
-- **What is "dead"?** A strength of 0. Any other nozzle is used, so the caller should give 0 for one that's crooked or unreliable.
+None.
 
 ## Rules that must always hold
 1. A dead nozzle is never told to fire.
@@ -15,6 +12,10 @@
 6. A call that's refused changes nothing.
 
 ## Other rules
+- The requested amount is all that the artwork asks for, before the ink limit. What the limit removes is part of the remainder, and is also reported by itself.
+- The limit applies to each spot's real drops, at the nozzles' measured strengths. So an area that's at the limit prints somewhat under it, unless its drops happen to add up to the limit exactly.
+- Bare means a tone of 0, for each ink by itself. A spot gets none of an ink that it didn't ask for, even if it has other inks, and even if that leaves a stripe.
+- Dead means a strength of 0. Any other nozzle is used, so the caller should give 0 for one that's crooked or unreliable.
 - A nozzle's strength scales all of its drop sizes alike.
 - A spot that asks for more than the limit has all of its inks reduced in the same proportion.
 - In an overlap, only one of the two heads fires at a spot. They take turns by a straight ramp that's weighted by their strengths, so a dead nozzle's partner does all the work. No column may have three nozzles.
