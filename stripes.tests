@@ -111,3 +111,72 @@ test "where no stripe is listed, the ink is there" (
     }
   }
 }
+
+// Two inks of 15 columns share a limit of 100 picoliters. The first has these strengths in its
+// middle, and every other nozzle is normal.
+fn tight_printer(middle: [u16], tolerance_percent: u8 = 15) -> Printer {
+  var strengths = List.filled(15, u16(1000))
+  for index, strength in middle { strengths[7 - middle.size / 2 + index] = strength }
+  inks = [ink_of(strengths), ink_with([healthy_head(15)])]
+  Printer {
+    ..printer_with(inks.map(ink => Ink { ..ink, tone_femtoliters: 300 }), 100_000),
+    tolerance_percent,
+  }
+}
+
+fn two_ink_stripes(printer: Printer, tones: [u8; 2], rows: Size = 500) -> List<Stripe> {
+  print_tile(printer, 15, rows, (ink, _, _) => tones[ink]).job.stripes()
+}
+
+// The rows may be off by 16, and the amount by 1,000 picoliters.
+fn expect_about(stripes: [Stripe], expected: [Stripe]) {
+  expect stripes.size == expected.size
+  for index, stripe in stripes {
+    Stripe { first_row, last_row, missing, .. } = expected[index]
+    expect Stripe { ..stripe, first_row, last_row, missing } == expected[index]
+    expect (stripe.first_row - first_row).abs() <= 16 and (stripe.last_row - last_row).abs() <= 16
+    expect (stripe.missing - missing).abs() <= 1_000_000
+  }
+}
+
+test "a nozzle is listed if its neighbors took its ink, but didn't lay it" {
+  expect_about(two_ink_stripes(tight_printer([0]), [188, 44]), [
+    nozzle_stripe((7, 7), (0, 499), 13_500_000),
+  ])
+  expect_about(two_ink_stripes(tight_printer([0], 25), [128, 152]), [
+    nozzle_stripe((7, 7), (0, 499), 15_600_000),
+  ])
+  expect_about(two_ink_stripes(tight_printer([100]), [188, 44]), [
+    nozzle_stripe((7, 7), (0, 499), 9_250_000),
+  ])
+}
+
+test "a dead nozzle is listed beside its crowded neighbors" {
+  stripes = two_ink_stripes(tight_printer([0], 10), [120, 150])
+  expect stripes
+      .filter(stripe => stripe.cause == :crowding)
+      .map(stripe => (stripe.ink, stripe.first_column, stripe.last_column, stripe.missing))
+    == [(0, 6, 6, 5_972_000), (0, 8, 8, 5_972_000)]
+  expect_about(stripes.filter(stripe => stripe.cause == :nozzle), [
+    nozzle_stripe((7, 7), (0, 499), 11_900_000),
+  ])
+}
+
+test "a dead nozzle is listed with the rows of the patch where it shows" {
+  print = print_tile(tight_printer([0]), 15, 500, (ink, _, row) => {
+    if 200 <= row < 400 { [u8(188), 44][ink] } else { 0 }
+  })
+
+  expect_about(print.job.stripes(), [nozzle_stripe((7, 7), (200, 399), 5_200_000)])
+}
+
+test "neighbors that lay all that they took leave just the unshifted ink missing" {
+  expect two_ink_stripes(tight_printer([0]), [205, 0])
+    == [nozzle_stripe((7, 7), (0, 499), 8_250_000)]
+}
+
+test "a nozzle isn't listed if its ink is made up to within the tolerance" {
+  expect two_ink_stripes(tight_printer([300]), [188, 44]) == []
+  expect two_ink_stripes(tight_printer([0], 60), [188, 44]) == []
+  expect two_ink_stripes(tight_printer([0], each(15, 0)), [100, 100]) == []
+}
