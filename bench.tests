@@ -3,8 +3,9 @@
 import ./nozzles { Job }
 import ./printer { Ink, Printer }
 
-// `landed[ink][x]` is all the ink that column x got, in femtoliters.
-pub data Print { job: Job, landed: List<List<Int>> }
+// `landed[ink][x]` is all the ink that column x got, in femtoliters, and `drops[ink][row][x]` is
+// what it got in one row.
+pub data Print { job: Job, landed: List<List<Int>>, drops: List<List<List<Int>>> }
 
 // Prints a tile whose tones are given by `tone_at(ink, x, row)`.
 pub fn print_tile(
@@ -16,13 +17,15 @@ pub fn print_tile(
   inks = printer.inks.size
   var job = Job(printer, width)
   var landed = List.filled(inks, List.filled(width, 0)), requested = List.filled(inks, 0)
+  var drops = List.filled(inks, List<List<Int>>())
   for row in 0..rows {
     planes = List.filled_by(inks, ink => List.filled_by(width, x => tone_at(ink, x, row)))
     job.add_row(planes.map(tones => tones[..]))
 
     var totals = List.filled(width, 0)
     for index, ink in printer.inks {
-      for x, amount in fire_row(job, ink, index, width) {
+      drops[index].push(fire_row(job, ink, index, width))
+      for x, amount in drops[index][row] {
         if planes[index][x] == 0 { expect amount == 0 }
         totals[x] += amount
         landed[index][x] += amount
@@ -38,7 +41,7 @@ pub fn print_tile(
     expect balance.requested == balance.placed + balance.remainder
   }
 
-  Print { job, landed }
+  Print { job, landed, drops }
 }
 
 // Returns how much of one ink the latest row's buffers put on each column.

@@ -180,3 +180,110 @@ test "a nozzle isn't listed if its ink is made up to within the tolerance" {
   expect two_ink_stripes(tight_printer([0], 60), [188, 44]) == []
   expect two_ink_stripes(tight_printer([0], each(15, 0)), [100, 100]) == []
 }
+
+// The tests below work out what a column lacks from just the artwork and the drops that landed.
+
+type WeakStrength = u16 where it < 1000
+type Tolerance = u8 where it <= 99
+
+// Two inks that ask for 60 to 105 picoliters together, which is where drops crowd each other.
+data DarkTones { first: u8, total: DarkTotal }
+type DarkTotal = Int where 200 <= it <= 350
+
+fn DarkTones.tones(self) -> [u8; 2] { [@first, u8((@total - @first).clamp(0, 255))] }
+
+// What a spot asks for of the first ink, after the limit.
+fn own_amount(tones: [u8; 2]) -> Int {
+  300 * Int(tones[0]) * 100_000 / max(300 * (Int(tones[0]) + tones[1]), 100_000)
+}
+
+// What the faulty columns lack together in these rows, after all that the columns beside them laid
+// above their own amounts.
+fn lack_in(rows: [List<Int>], faulty: [Int], own: Int) -> Int {
+  var lack = 0
+  for x in 0..15 {
+    if faulty.has(x) {
+      lack += rows.sum(row => own - row[x])
+    } else if faulty.has(x - 1) or faulty.has(x + 1) {
+      lack -= max(rows.sum(row => row[x] - own), 0)
+    }
+  }
+
+  lack
+}
+
+// The most that column 7 lacks beyond the tolerance, in any run of whole bands.
+fn worst_excess(rows: [List<Int>], own: Int, tolerance: u8) -> Int {
+  var worst = 0
+  for start in 0..rows.size by 16 {
+    for end in start + 16..=rows.size by 16 {
+      allowed = (end - start) * own * tolerance / 100
+      worst = max(worst, lack_in(rows[start..end], [7], own) - allowed)
+    }
+  }
+
+  worst
+}
+
+// The allowance for chance is 12 steps between drop sizes. Each of two neighbors may begin a run 2
+// steps ahead or behind.
+const allowance = 12 * 28_000
+const slack = 4 * 28_000
+
+test "a dead or weak nozzle is listed with what it lacks, if that's over the tolerance" (
+  weak: WeakStrength,
+  dark: DarkTones,
+  tolerance: Tolerance,
+) {
+  strength = each(0, u16(weak))
+  tones = dark.tones()
+  own = own_amount(tones)
+  print = print_tile(tight_printer([strength], tolerance), 15, 320, (ink, _, _) => tones[ink])
+  listed = print.job.stripes().filter(stripe => stripe.cause == :nozzle)
+  excess = worst_excess(print.drops[0], own, tolerance)
+  if own <= 84 * Int(strength) {
+    // Its drops are large enough, so only crowding can leave it short.
+    expect listed == []
+  } else if excess > allowance + slack
+      or print.job.balances()[0].unshifted * 100 > 320 * own * tolerance {
+    expect listed.size == 1
+  } else if excess < allowance - slack {
+    expect listed == []
+  }
+
+  for Stripe { ink, first_column, last_column, first_row, last_row, missing, .. } in listed {
+    expect (ink, first_column, last_column) == (0, 7, 7)
+    lack = lack_in(print.drops[0][first_row..last_row + 1], [7], own)
+    expect (missing - lack).abs() <= 1_000_000
+    for rest in [print.drops[0][..first_row], print.drops[0][last_row + 1..]] {
+      expect lack_in(rest, [7], own) <= rest.size * own * tolerance / 100 + allowance + slack
+    }
+  }
+}
+
+test "several dead nozzles are listed with what they lack, and no ink counts twice" (
+  are_dead: [Bool; 5],
+  dark: DarkTones,
+) {
+  tones = dark.tones()
+  own = own_amount(tones)
+  printer = tight_printer(are_dead.map(is_dead => if is_dead { u16(0) } else { 1000 }), 0)
+  print = print_tile(printer, 15, 500, (ink, _, _) => tones[ink])
+  rows = print.drops[0]
+  dead = [5, 6, 7, 8, 9].filter(x => are_dead[x - 5])
+  listed = print.job.stripes().filter(stripe => stripe.cause == :nozzle)
+  covered = List
+    .filled_by(15, x => x)
+    .filter(x => listed.any(stripe => stripe.first_column <= x <= stripe.last_column))
+  expect listed.all(stripe => stripe.ink == 0) and covered.all(x => dead.has(x))
+  expect dead.all(x => covered.has(x) or lack_in(rows, [x], own) <= allowance + slack)
+
+  // However a shared neighbor's ink is divided, each gets all of an unshared one's.
+  most = dead.sum(x => {
+    unshared = [-1, 1].filter(side => not dead.has(x + 2 * side))
+    max(500 * own - unshared.sum(side => max(print.landed[0][x + side] - 500 * own, 0)), 0)
+  })
+
+  chance = dead.size * (allowance + slack)
+  expect lack_in(rows, dead, own) - chance <= listed.sum(stripe => stripe.missing) <= most + chance
+}
