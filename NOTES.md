@@ -1,14 +1,14 @@
 # Notes
 
 ## Open questions about the spec
-None.
+- **Which nozzles are "dead or weak", when their drops are judged?** Any under a strength of 1000, and any so strong that the limit leaves it smaller drops than a normal one, in the bands where it's asked for more than it can lay. An overlap goes by its two nozzles' average, as they take turns. So crowding never puts a `nozzle` stripe on a normal nozzle, but it can on one of 999.
 
 ## Rules that must always hold
 1. A dead nozzle is never told to fire.
 2. No spot receives more than the total ink limit.
 3. Areas meant to stay bare get no drops, and nothing is fired beside the tile.
 4. For each ink, the requested amount equals what is placed plus the reported signed remainder, exactly.
-5. A weak or dead nozzle either leaves no stripe, or its stripe is listed.
+5. A dead or weak nozzle that lacks more than the tolerance, beyond chance, is listed at its own column. One whose ink is all made up isn't listed.
 6. A call that's refused changes nothing.
 
 ## Other rules
@@ -20,7 +20,9 @@ None.
 - A spot that asks for more than the limit has all of its inks reduced in the same proportion.
 - In an overlap, only one of the two heads fires at a spot. They take turns by a straight ramp that's weighted by their strengths, so a dead nozzle's partner does all the work. No column may have three nozzles.
 - Shifted ink goes to the nearest columns first, half to each side, and only into room that's left under the limit. So a dead nozzle can't be hidden in an area that's already at the limit.
-- A `nozzle` stripe is listed for any spot that still lacks more than the tolerance after shifting. It covers the columns whose ink found no place, which may be just the middle of a dead patch.
+- A `nozzle` stripe is listed for any spot that still lacks more than the tolerance after shifting. That has exact rows, and no allowance for chance. It may be just the middle of a dead patch.
+- A `nozzle` stripe is also listed where a dead or weak nozzle lacks more than the tolerance by the drops that were laid, with the same allowance for chance as crowding. Its missing amount includes what crowding took from the column's own drops, which a `crowding` stripe there may report too.
+- Such a stripe's rows are known to within 16, unless the column's loss is so near the tolerance, in them or beside them, that chance decides. At a low tolerance, it may take in a lighter area that's slightly crowded.
 - A `crowding` stripe is listed where drops fall behind their plan by more than the tolerance, plus 12 steps between drop sizes for chance. Its rows are known to within 16. It can be as wide as a whole area that's at the limit.
 - A column has at most one stripe for each ink and cause, from its first bad row to its last. Adjacent columns with rows in common are one stripe.
 - A pale line that's one row high prints heavy (by about half at 7% coverage), since the row that would make up for its drops is bare.

@@ -48,7 +48,13 @@ int main(void) {
 - **A buffer** has four bits for each nozzle, with the left one in a byte's high bits. 0 fires nothing, and 1 fires the smallest drop. Its size is `nozzles_buffer_size(nozzles)`. Delaying each head for its place along the belt is the caller's job.
 - **`nozzles_Job_balances`** gives each ink's requested amount, what was placed and the signed remainder, in femtoliters. **`nozzles_Job_stripes`** lists what couldn't be hidden. Free each list with its `nozzles_drop_` function.
 - **A bad printer or call is refused** with a reason. `nozzles_BadSetup_message` puts a printer's into words.
-- **Speed.** A 60 by 120 cm tile in six inks (8,500 by 17,000 spots) takes 13 to 20 seconds on one core, and under 10 MB. Jobs share nothing, so each tile can have its own thread.
+- **Speed.** A 60 by 120 cm tile in six inks (8,500 by 17,000 spots) takes 13 to 20 seconds on one core, and under 15 MB. Jobs share nothing, so each tile can have its own thread.
+
+## When a nozzle is listed
+
+A spot's own amount is what it asks for, after the ink limit and before shifting. Ink that's shifted from a dead or weak nozzle counts as hidden only as far as the neighbors that took it really lay more than their own amounts. Where the column then lacks more than the tolerance of its own amount, beyond chance, a `nozzle` stripe covers it, and says what it lacks.
+
+Drops are counted in bands of 16 rows. If several nozzles share a neighbor, what it lays above its own amounts in a band is divided among them in proportion to the ink that it took from each.
 
 ## What's proved
 

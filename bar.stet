@@ -125,6 +125,11 @@ fn share_of(part: Int, whole: Int) -> Share {
   if part == 0 { 0 } else { u32(i128(part) * whole_share / whole) }
 }
 
+// Returns the average strength of the nozzles that print it.
+pub fn Column.strength(self) -> Int {
+  (Int(@left) * (whole_share - @right_share) + Int(@right) * @right_share) / whole_share
+}
+
 // Says whose turn it is, given a number that's evenly spread over the rows.
 pub fn Column.is_right_turn(self, turn: u16) -> Bool { turn < @right_share }
 

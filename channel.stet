@@ -8,7 +8,7 @@ import ./limit { Scale, scaled }
 import ./options { Options }
 import ./packing { code_at }
 import ./printer { Ink, Printer }
-import ./sideways { capacities_of, keeps_bare, shift_row, total_missing }
+import ./sideways { Move, capacities_of, faulty_columns, keeps_bare, shift_row, total_missing }
 import ./stripes { Watch }
 
 // Where one ink has gone, in femtoliters. `requested` is always `placed + remainder`.
@@ -120,7 +120,11 @@ pub fn Channel.new(printer: Printer, ink: Ink, width: Size) -> Channel {
   Channel {
     diffusion: Diffusion(bar),
     capacities: capacities_of(bar, printer.limit_femtoliters),
-    watch: Watch(width, printer.tolerance_percent, bar.widest_step()),
+    watch: Watch(
+      faulty_columns(bar, printer.limit_femtoliters),
+      printer.tolerance_percent,
+      bar.widest_step(),
+    ),
     bar,
     tone_femtoliters: ink.tone_femtoliters,
     planned: List.filled(width, u32(0)),
@@ -162,7 +166,9 @@ pub fn Channel.shift_row(edit self, edit spare: [u32], reach: u8, row: Size) {
   claim @pending() - @planned.sum() == (old self).pending() - (old @planned).sum()
   claim keeps_bare(old @planned, @planned)
 
-  shortfalls = shift_row(edit @planned, @capacities, edit spare, reach)
+  var moves = List<Move>()
+  shortfalls = shift_row(edit @planned, @capacities, edit spare, reach, edit moves)
+  @watch.note_moves(moves)
   for index, shortfall in shortfalls {
     invariant @unshifted == old @unshifted + total_missing(shortfalls[..index])
 
@@ -184,7 +190,7 @@ pub fn Channel.place_row(edit self, edit options: Options, edit room: [u32], row
 
   options.find(@bar, @planned, room, row, ink)
   @diffusion.place_row(options, @planned, edit room, row)
-  @watch.note_drops(@planned, @diffusion.volumes, row)
+  @watch.note_drops(@planned, options.larger, @diffusion.volumes, row)
 }
 
 pub fn Channel.balance(self) -> Balance {

@@ -4,8 +4,8 @@ import ./printer { Head }
 
 // Returns the new plan, and all that's missing from it.
 fn shifted(wanted: [u32], capacities: [u32], reach: u8 = 1, limit: u32 = 999) -> (List<u32>, Int) {
-  var planned = copy wanted, spare = wanted.map(amount => limit - amount)
-  shortfalls = shift_row(edit planned, capacities, edit spare, reach)
+  var planned = copy wanted, spare = wanted.map(amount => limit - amount), moves = List<Move>()
+  shortfalls = shift_row(edit planned, capacities, edit spare, reach, edit moves)
   expect spare == planned.map(amount => limit - amount)
   (planned, shortfalls.sum(shortfall => Int(shortfall.missing)))
 }
@@ -36,13 +36,22 @@ test "ink goes no farther than it has to, or than the reach" {
 
 test "a spot's nearest neighbor isn't filled from farther away first" {
   expect shifted([40, 40, 40, 40], [0, 40, 80, 0], reach: 2) == ([0, 40, 80, 0], 40)
-  var planned: List<u32> = [40, 40, 40, 40], spare = [u32(999); 4]
-  expect shift_row(edit planned, [0, 40, 80, 0], edit spare, 2).map(each => each.column) == [0]
+  var planned: List<u32> = [40, 40, 40, 40], spare = [u32(999); 4], moves = List<Move>()
+  shortfalls = shift_row(edit planned, [0, 40, 80, 0], edit spare, 2, edit moves)
+  expect shortfalls.map(each => each.column) == [0]
+  expect moves == [Move { from: 3, to: 2, amount: 40 }]
 }
 
 test "a column's capacity is its largest drop that fits the limit" {
   bar = Bar(ink_with([Head { overlap: 0, strengths: [1000, 0, 500, 1100, 4000] }]), 5)
   expect capacities_of(bar, 90_000) == [84_000, 0, 42_000, 61_600, 0]
+}
+
+test "a column is faulty if it's weaker than normal, or the limit leaves it smaller drops" {
+  left = Head { overlap: 0, strengths: [1000, 999, 0, 1050, 1100, 0, 900] }
+  right = Head { overlap: 2, strengths: [1000, 1000] }
+  expect faulty_columns(Bar(ink_with([left, right]), 7), 90_000)
+    == [false, true, true, false, true, false, true]
 }
 
 // Prints a flat 40 picoliters, and returns each column's average.

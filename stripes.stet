@@ -1,9 +1,10 @@
 // Finds the columns of one ink that come out visibly light.
 
-import ./sideways { Shortfall }
+import ./lacks { Ledger }
+import ./sideways { Move, Shortfall }
 
 pub type Cause =
-  | nozzle    // Its drops that fit the limit are too small, and its neighbors had no room.
+  | nozzle  // Its drops that fit the limit are too small, and its neighbors didn't make up for it.
   | crowding  // The amounts fit under the limit, but whole drops of them didn't.
 
 // Adjacent columns that are short of one ink. The ranges include both ends, and some of the rows
@@ -22,15 +23,21 @@ pub data Stripe {
 // One column's loss.
 data Gap { first_row: Size, last_row: Size, missing: Int }
 
-// A run of rows in which a column's drops have been falling behind its plan.
-data Slump {
+// Drops only average their plan, so a column's losses are added up until they're too large to be
+// chance.
+data Tally {
+  // The loss that's beyond chance.
+  gap: Gap? = none,
+  // The run of rows since then in which the column has been falling behind.
   first_row: Size = 0,
   missing: Int = 0,
   // How much more it has lost than the tolerance allows.
   excess: Int = 0,
+  // A faulty column has been squeezed since it last had no excess.
+  was_squeezed: Bool = false,
 }
 
-// Crowding is judged in bands of this many rows, which is much faster than judging each row.
+// Drops are judged in bands of this many rows, which is much faster than judging each row.
 const band_rows = 16
 
 pub type Watch {
@@ -38,30 +45,43 @@ pub type Watch {
   // The excess that rounding to drops can't explain.
   alarm: Int,
   rows: Size = 0,
+  ledger: Ledger,
+  // What faulty columns lack by their drops, apart from what's in `unshifted_gaps`.
+  unlaid: Map<Size, Tally> = Map(),
   // These have an item for each column.
-  nozzle_gaps: List<Gap?>,
-  crowding_gaps: List<Gap?>,
-  slumps: List<Slump>,
+  is_faulty: List<Bool>,
+  // The spots that lacked too much as soon as they were shifted, which is known exactly.
+  unshifted_gaps: List<Gap?>,
+  crowding: List<Tally>,
   band_planned: List<Int>,
   band_placed: List<Int>,
+  // What this band has added to `unshifted_gaps`.
+  band_listed: List<Int>,
 }
 
 // `step` is the most that two successive drop sizes differ by.
-pub fn Watch.new(width: Size, tolerance_percent: u8, step: u32) -> Watch {
+pub fn Watch.new(take is_faulty: List<Bool>, tolerance_percent: u8, step: u32) -> Watch {
+  width = is_faulty.size
   Watch {
     tolerance_percent,
     alarm: 12 * Int(step),
-    nozzle_gaps: List<Gap?>.filled(width, none),
-    crowding_gaps: List<Gap?>.filled(width, none),
-    slumps: List.filled(width, Slump {}),
+    ledger: Ledger(width, step),
+    is_faulty,
+    unshifted_gaps: List<Gap?>.filled(width, none),
+    crowding: List.filled(width, Tally {}),
     band_planned: List.filled(width, 0),
     band_placed: List.filled(width, 0),
+    band_listed: List.filled(width, 0),
   }
 }
 
+pub fn Watch.note_moves(edit self, moves: [Move]) { @ledger.note_moves(moves) }
+
 pub fn Watch.note_shortfall(edit self, shortfall: Shortfall, row: Size) {
+  @ledger.note_shortfall(shortfall)
   if Int(shortfall.missing) * 100 > Int(shortfall.wanted) * @tolerance_percent {
-    extend(edit @nozzle_gaps[shortfall.column], Gap {
+    @band_listed[shortfall.column] += shortfall.missing
+    extend(edit @unshifted_gaps[shortfall.column], Gap {
       first_row: row,
       last_row: row,
       missing: shortfall.missing,
@@ -69,8 +89,9 @@ pub fn Watch.note_shortfall(edit self, shortfall: Shortfall, row: Size) {
   }
 }
 
-// Adds a row's plan and drops to the current band.
-pub fn Watch.note_drops(edit self, planned: [u32], volumes: [u32], row: Size) {
+// Adds a row's plan and drops to the current band. `largest` is the most that each could have been.
+pub fn Watch.note_drops(edit self, planned: [u32], largest: [u32], volumes: [u32], row: Size) {
+  @ledger.note_options(planned, largest)
   add_to(edit @band_planned, planned)
   add_to(edit @band_placed, volumes)
   @rows = row + 1
@@ -83,40 +104,77 @@ simd fn add_to(edit totals: [Int], amounts: [u32]) {
   for x, amount in amounts { totals[x] += amount }
 }
 
-// Drops only average their plan, so a column's losses are added up until they're too large to be
-// chance.
 fn Watch.end_band(edit self) {
+  last_row = @rows - 1
+  first_row = last_row - last_row % band_rows
   for x, planned in @band_planned {
-    edit slump = @slumps[x]
     lost = planned - @band_placed[x]
-    slump.missing += lost
-    slump.excess += lost - planned * @tolerance_percent / 100
-    if slump.excess <= 0 {
-      slump = Slump { first_row: @rows }
-    } else if slump.excess > @alarm {
-      gap = Gap { first_row: slump.first_row, last_row: @rows - 1, missing: slump.missing }
-      extend(edit @crowding_gaps[x], gap)
-      slump = Slump { first_row: @rows, missing: 0, excess: @alarm }
-    }
+    excess = lost - planned * @tolerance_percent / 100
+    @crowding[x].add(Gap { first_row, last_row, missing: lost }, excess, @alarm)
+  }
+
+  for lack in @ledger.end_band(edit @band_planned, edit @band_placed) {
+    if not @is_faulty[lack.column] { continue }
+    missing = lack.missing - @band_listed[lack.column]
+    excess = lack.missing - lack.own * @tolerance_percent / 100
+    edit tally = @unlaid.get_or_insert(lack.column, Tally {})
+    tally.add_lack(Gap { first_row, last_row, missing }, excess, @alarm, lack.is_squeezed)
   }
 
   @band_planned.fill(0)
   @band_placed.fill(0)
+  @band_listed.fill(0)
 }
 
-fn extend(edit gap: Gap?, later: Gap) {
-  gap = if gap is some(earlier) {
-    Gap { ..later, first_row: earlier.first_row, missing: earlier.missing + later.missing }
+// Adds a band's loss, of which `excess` is over the tolerance.
+fn Tally.add(edit self, band: Gap, excess: Int, alarm: Int) {
+  if @excess == 0 { @first_row = band.first_row }
+  @missing += band.missing
+  @excess += excess
+  if @excess <= 0 {
+    @missing = 0
+    @excess = 0
+  } else if @excess > alarm {
+    extend(edit @gap, Gap { first_row: @first_row, last_row: band.last_row, missing: @missing })
+    @missing = 0
+    @excess = alarm
+  }
+}
+
+// Chance can begin a run long before a squeeze, or drag it on afterward. So the rows on either
+// side are only listed with it if they lose more than the allowance by themselves.
+fn Tally.add_lack(edit self, band: Gap, excess: Int, alarm: Int, is_squeezed: Bool) {
+  if is_squeezed and not @was_squeezed { @first_row = band.first_row }
+  is_after_stripe = not is_squeezed and @was_squeezed and @gap is not none
+  @add(band, excess, if is_after_stripe { 2 * alarm } else { alarm })
+  @was_squeezed = @excess > 0 and (@was_squeezed or is_squeezed)
+}
+
+fn extend(edit gap: Gap?, more: Gap) {
+  gap = if gap is some(known) {
+    Gap {
+      first_row: min(known.first_row, more.first_row),
+      last_row: max(known.last_row, more.last_row),
+      missing: known.missing + more.missing,
+    }
   } else {
-    later
+    more
   }
 }
 
 pub fn Watch.stripes(self, ink: Int) -> List<Stripe> {
   // The last band may be unfinished, and asking mustn't change what's listed later.
   var ended = copy self
-  ended.end_band()
-  join_columns(@nozzle_gaps, ink, :nozzle) + join_columns(ended.crowding_gaps, ink, :crowding)
+  if @rows % band_rows != 0 { ended.end_band() }
+
+  // A gap that's known exactly stays as it is, unless the drops add more than chance to it.
+  var nozzle_gaps = copy @unshifted_gaps
+  for x, tally in ended.unlaid {
+    if tally.gap is some(gap) and gap.missing > @alarm { extend(edit nozzle_gaps[x], gap) }
+  }
+
+  join_columns(nozzle_gaps, ink, :nozzle)
+    + join_columns(ended.crowding.map(tally => tally.gap), ink, :crowding)
 }
 
 // Makes one stripe of adjacent columns whose gaps have rows in common.

@@ -45,11 +45,16 @@ test "neighbors whose larger drops don't fit under the limit are listed" {
   printer = printer_with([ink_of([1000, 0, 1000]), ink_with([healthy_head(3)])], 100_000)
   print = print_tile(printer, 3, 400, (_, _, _) => 100)
   stripes = print.job.stripes()
-  expect print.job.balances()[0].unshifted == 0 and stripes.all(stripe => stripe.cause == :crowding)
+  expect print.job.balances()[0].unshifted == 0
+  expect_about(stripes.filter(stripe => stripe.cause == :nozzle), [
+    nozzle_stripe((1, 1), (0, 399), 3 * 400 * 40_000 - print.landed[0].sum()),
+  ])
   for x in [0, 2] {
-    expect stripes.any(
-      stripe => stripe.first_column <= x <= stripe.last_column and stripe.last_row > 390
-    )
+    expect stripes.any(stripe => {
+      stripe.cause == :crowding
+        and stripe.first_column <= x <= stripe.last_column
+        and stripe.last_row > 390
+    })
   }
 }
 
@@ -151,6 +156,12 @@ test "a nozzle is listed if its neighbors took its ink, but didn't lay it" {
   ])
 }
 
+test "what's missing is the column's own amount, less what its neighbors lay above theirs" {
+  print = print_tile(tight_printer([0]), 15, 500, (ink, _, _) => [u8(188), 44][ink])
+  expect print.landed[0][6..9].sum() - 2 * 28_200_000 == 14_692_000
+  expect print.job.stripes() == [nozzle_stripe((7, 7), (0, 499), 28_200_000 - 14_692_000)]
+}
+
 test "a dead nozzle is listed beside its crowded neighbors" {
   stripes = two_ink_stripes(tight_printer([0], 10), [120, 150])
   expect stripes
@@ -179,6 +190,79 @@ test "a nozzle isn't listed if its ink is made up to within the tolerance" {
   expect two_ink_stripes(tight_printer([300]), [188, 44]) == []
   expect two_ink_stripes(tight_printer([0], 60), [188, 44]) == []
   expect two_ink_stripes(tight_printer([0], each(15, 0)), [100, 100]) == []
+}
+
+test "chance doesn't add up to a stripe on a long tile" {
+  printer = Printer { ..tight_printer(each([u16(0), 1000, 0], [0, 0, 100]), 0), reach: 2 }
+  expect two_ink_stripes(printer, [each(3, 40, 75), 20], 4000) == []
+}
+
+test "chance doesn't hide a stripe on a long tile, where the neighbors lay about their own" {
+  tones: [u8; 2] = [79, 210]
+  print = print_tile(tight_printer([0]), 15, 8000, (ink, _, _) => tones[ink])
+  expect_about(print.job.stripes().filter(stripe => stripe.cause == :nozzle), [
+    nozzle_stripe((7, 7), (0, 7999), lack_in(print.drops[0], [7], own_amount(tones))),
+  ])
+}
+
+fn patch_in_wash(wash: u8, tolerance_percent: u8) -> List<Stripe> {
+  print = print_tile(tight_printer([0], tolerance_percent), 15, 800, (ink, _, row) => {
+    if 200 <= row < 400 { [u8(188), 44][ink] } else { wash }
+  })
+
+  print.job.stripes().filter(stripe => stripe.cause == :nozzle)
+}
+
+test "chance in a wash doesn't lengthen the stripe of a dark patch" {
+  expected = [nozzle_stripe((7, 7), (200, 399), 5_200_000)]
+  expect_about(patch_in_wash(each(1, 4, 20, 43), each(0, 15)), expected)
+  expect_about(patch_in_wash(99, 15), expected)
+}
+
+test "with no tolerance, a stripe may take in a wash that's now and then crowded too" {
+  [stripe] = patch_in_wash(99, 0) else panic("one stripe should be listed")
+  expect_about(
+    [stripe],
+    [nozzle_stripe((7, 7), (min(stripe.first_row, 200), max(stripe.last_row, 399)), 5_200_000)],
+  )
+}
+
+test "short dark bars add up to a stripe, even if each could be chance" {
+  print = print_tile(tight_printer([0]), 15, 512, (ink, _, row) => {
+    if row % 64 < 12 { [u8(188), 44][ink] } else { 0 }
+  })
+
+  expect print.job.stripes().count(stripe => stripe.cause == :nozzle) == 1
+}
+
+test "ink that's shifted past the nearest columns has to be laid too" {
+  print = print_tile(Printer { ..tight_printer([0, 0, 0], 0), reach: 4 }, 15, 500, (ink, _, _) => {
+    [u8(188), 44][ink]
+  })
+
+  // Columns 2 and 12 are within reach, but take nothing.
+  own = 500 * 56_400
+  missing = 3 * own - [3, 4, 5, 9, 10, 11].sum(x => max(print.landed[0][x] - own, 0))
+  expect_about(print.job.stripes().filter(stripe => stripe.cause == :nozzle), [
+    nozzle_stripe((6, 8), (0, 499), missing),
+  ])
+}
+
+test "a nozzle that's too strong for any drop to fit is listed as a dead one is" {
+  listed = two_ink_stripes(tight_printer([4000]), [188, 44])
+  expect_about(listed, [nozzle_stripe((7, 7), (0, 499), 13_500_000)])
+}
+
+// The first ink asks for a little more than its largest drop, which the second often crowds out.
+test "normal nozzles aren't blamed for crowding, but a weak one is listed with all that it lacks" {
+  strength = each(u16(1000), 950)
+  printer = printer_with([ink_of([1000, strength, 1000]), ink_with([healthy_head(3)])], 106_000)
+  print = print_tile(printer, 3, 500, (ink, _, _) => [u8(215), 50][ink])
+  expected = nozzle_stripe((1, 1), (0, 499), 500 * 86_000 - print.landed[0][1])
+  expect_about(
+    print.job.stripes().filter(stripe => stripe.cause == :nozzle),
+    if strength == 1000 { List<Stripe>() } else { [expected] },
+  )
 }
 
 // The tests below work out what a column lacks from just the artwork and the drops that landed.

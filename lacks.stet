@@ -1,0 +1,108 @@
+// Works out what a column really lacks, from its own drops and those of the neighbors that took
+// its ink. Drops only average their plan, so this is done for a band of rows at a time.
+
+import ./sideways { Move, Shortfall }
+
+// A column that was asked for more than it could lay, somewhere in a band.
+pub data Lack {
+  column: Size,
+  // All that it asked for in the band, after the limit.
+  own: Int,
+  // The part of that which nobody laid. It's negative if chance laid too much.
+  missing: Int,
+  // Some of its ink found no place, or was planned for a spot where no drop that large would fit.
+  is_squeezed: Bool,
+}
+
+// What a column has taken from others in this band, and the extra that it has laid for them.
+data Help { taken: Int = 0, extra: Int = 0 }
+
+// The shifting of one ink in the current band.
+pub type Ledger {
+  // A neighbor that's farther behind than this is crowded, and its later drops won't catch up.
+  max_arrears: Int,
+  moves: List<Move> = [],
+  // These have an item for each column. `cut` is all that was taken out of its plan.
+  cut: List<Int>,
+  is_squeezed: List<Bool>,
+  help: List<Help>,
+  // How far its drops are behind its own amounts, from earlier bands. It has to catch up before it
+  // hides any ink, or its lucky bands would count and its unlucky ones wouldn't.
+  arrears: List<Int>,
+}
+
+// `step` is the most that two successive drop sizes differ by.
+pub fn Ledger.new(width: Size, step: u32) -> Ledger {
+  Ledger {
+    max_arrears: 2 * Int(step),
+    cut: List.filled(width, 0),
+    is_squeezed: List.filled(width, false),
+    help: List.filled(width, Help {}),
+    arrears: List.filled(width, 0),
+  }
+}
+
+pub fn Ledger.note_shortfall(edit self, shortfall: Shortfall) {
+  @cut[shortfall.column] += shortfall.missing
+  @is_squeezed[shortfall.column] = true
+}
+
+pub fn Ledger.note_moves(edit self, moves: [Move]) {
+  @moves.extend(moves)
+  for move in moves {
+    @cut[move.from] += move.amount
+    @help[move.to].taken += move.amount
+  }
+}
+
+// `largest` is the largest drop that each spot of a row could choose.
+pub simd fn Ledger.note_options(edit self, planned: [u32], largest: [u32]) {
+  require largest.size == planned.size, @is_squeezed.size == planned.size
+
+  for x, amount in planned { @is_squeezed[x] = @is_squeezed[x] or largest[x] < amount }
+}
+
+// Ends a band, given each column's total plan and drops. It takes what each column did for others
+// out of those totals, and counts the drops for the columns that the ink came from.
+pub fn Ledger.end_band(edit self, edit planned: [Int], edit placed: [Int]) -> List<Lack> {
+  for x, edit help in @help {
+    if help.taken == 0 { continue }
+    planned[x] -= help.taken
+    ahead = placed[x] - planned[x] - @arrears[x]
+    help.extra = max(ahead, 0)
+    @arrears[x] = min(help.extra - ahead, @max_arrears)
+  }
+
+  divide_extras(@moves, edit @help, edit placed)
+  for move in @moves {
+    if @is_squeezed[move.to] { @is_squeezed[move.from] = true }
+  }
+
+  var lacks = List<Lack>()
+  for column, edit cut in @cut {
+    if cut == 0 { continue }
+    own = planned[column] + cut
+    missing = own - placed[column]
+    lacks.push(Lack { column, own, missing, is_squeezed: @is_squeezed[column] })
+    cut = 0
+  }
+
+  @moves.clear()
+  @is_squeezed.fill(false)
+  lacks
+}
+
+// Counts each neighbor's extra for the columns that it took ink from, in proportion to what it took
+// from each. That uses up all of `help`, so rounding loses nothing.
+fn divide_extras(moves: [Move], edit help: [Help], edit placed: [Int]) {
+  // No ink counts twice.
+  claim placed.sum() == (old placed).sum()
+
+  for move in moves {
+    Help { taken, extra } = help[move.to]
+    share = Int(i128(extra) * move.amount / taken)
+    help[move.to] = Help { taken: taken - move.amount, extra: extra - share }
+    placed[move.to] -= share
+    placed[move.from] += share
+  }
+}

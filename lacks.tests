@@ -1,0 +1,45 @@
+import ./sideways { Move }
+
+// Ends a band in which every column asked for 100, and returns what each source of a move lacks.
+fn Ledger.lacks_after(edit self, moves: [Move], placed: [Int]) -> List<Int> {
+  var planned = List.filled(placed.size, 100), totals = copy placed
+  for move in moves {
+    planned[move.from] -= move.amount
+    planned[move.to] += move.amount
+  }
+
+  @note_moves(moves)
+  lacks = @end_band(edit planned, edit totals)
+  expect lacks.all(lack => lack.own == 100)
+  lacks.map(lack => lack.missing)
+}
+
+fn lacks_after(moves: [Move], placed: [Int]) -> List<Int> {
+  var ledger = Ledger(placed.size, 10)
+  ledger.lacks_after(moves, placed)
+}
+
+fn move(from: Size, to: Size, amount: u32) -> Move { Move { from, to, amount } }
+
+test "only a neighbor that took ink hides any, and only with what it lays above its own" {
+  expect lacks_after([move(1, 0, 50), move(1, 2, 50)], [130, 0, 110]) == [60]
+  expect lacks_after([move(1, 0, 50), move(1, 2, 50)], [130, 0, 70]) == [70]
+  expect lacks_after([move(1, 0, 100)], [130, 0, 150]) == [70]
+}
+
+test "a shared neighbor's extra is divided by what it took from each, to the last femtoliter" {
+  expect lacks_after([move(0, 1, 60), move(2, 1, 20)], [40, 140, 80]) == [30, 10]
+  expect lacks_after([move(0, 1, 50), move(2, 1, 50)], [50, 111, 50]) == [45, 44]
+}
+
+test "a weak column can give ink in some rows, and hide another's in the rest" {
+  expect lacks_after([move(0, 1, 30), move(1, 2, 30)], [70, 100, 130]) == [0, 0]
+  expect lacks_after([move(0, 1, 30), move(1, 2, 30)], [70, 100, 100]) == [0, 30]
+}
+
+test "a neighbor that falls behind has to catch up, by at most two steps, before it hides ink" {
+  (first, second_lack) = each((100, 0), (95, 5), (50, 20))
+  var ledger = Ledger(2, 10)
+  expect ledger.lacks_after([move(0, 1, 100)], [0, first]) == [100]
+  expect ledger.lacks_after([move(0, 1, 100)], [0, 200]) == [second_lack]
+}
