@@ -1,7 +1,7 @@
 # Notes
 
 ## Open questions about the spec
-- **Which nozzles are "dead or weak", when their drops are judged?** Any under a strength of 1000, and any so strong that the limit leaves it smaller drops than a normal one, in the bands where it's asked for more than it can lay. An overlap goes by its two nozzles' average, as they take turns. So crowding never puts a `nozzle` stripe on a normal nozzle, but it can on one of 999.
+None.
 
 ## Rules that must always hold
 1. A dead nozzle is never told to fire.
@@ -22,6 +22,7 @@
 - Shifted ink goes to the nearest columns first, half to each side, and only into room that's left under the limit. So a dead nozzle can't be hidden in an area that's already at the limit.
 - A `nozzle` stripe is listed for any spot that still lacks more than the tolerance after shifting. That has exact rows, and no allowance for chance. It may be just the middle of a dead patch.
 - A `nozzle` stripe is also listed where a dead or weak nozzle lacks more than the tolerance by the drops that were laid, with the same allowance for chance as crowding. Its missing amount includes what crowding took from the column's own drops, which a `crowding` stripe there may report too.
+- There, "dead or weak" means any nozzle under a strength of 1000, and any so strong that the limit leaves it smaller drops than a normal one, in the bands where it's asked for more than it can lay. An overlap goes by its two nozzles' average, as they take turns. So crowding never puts a `nozzle` stripe on a normal nozzle, but it can on one of 999.
 - Such a stripe's rows are known to within 16, unless the column's loss is so near the tolerance, in them or beside them, that chance decides. At a low tolerance, it may take in a lighter area that's slightly crowded.
 - A `crowding` stripe is listed where drops fall behind their plan by more than the tolerance, plus 12 steps between drop sizes for chance. Its rows are known to within 16. It can be as wide as a whole area that's at the limit.
 - A column has at most one stripe for each ink and cause, from its first bad row to its last. Adjacent columns with rows in common are one stripe.
