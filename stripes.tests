@@ -371,3 +371,88 @@ test "several dead nozzles are listed with what they lack, and no ink counts twi
   chance = dead.size * (allowance + slack)
   expect lack_in(rows, dead, own) - chance <= listed.sum(stripe => stripe.missing) <= most + chance
 }
+
+// The tests below are of dark figures on a pale ground.
+
+// Both inks have the ground's tone wherever `is_dark(x, row)` is false.
+fn on_ground(
+  printer: Printer,
+  rows: Size,
+  ground: u8,
+  dark: [u8; 2],
+  is_dark: fn(Int, Int) -> Bool,
+) -> List<Stripe> {
+  width = printer.inks[0].heads[0].strengths.size
+  print_tile(printer, width, rows, (ink, x, row) => if is_dark(x, row) {
+    dark[ink]
+  } else {
+    ground
+  }).job.stripes()
+}
+
+// Each ink has one crowding stripe. Its rows may be off by 16, and its amount by 3%.
+fn expect_both_crowded(stripes: [Stripe], columns: (Int, Int), rows: (Int, Int), missing: Int) {
+  expect stripes.size == 2
+  for ink, stripe in stripes {
+    expect stripe.ink == ink and stripe.cause == :crowding
+    expect (stripe.first_column, stripe.last_column) == columns
+    expect_rows(stripe, rows)
+    expect (stripe.missing - missing).abs() * 100 <= 3 * missing
+  }
+}
+
+fn expect_rows(stripe: Stripe, rows: (Int, Int)) {
+  expect rows.0 - 16 <= stripe.first_row <= rows.0 + 16
+  expect rows.1 - 16 <= stripe.last_row <= rows.1 + 16
+}
+
+test "a pale ground doesn't lengthen a crowded patch's stripe" {
+  stripes =
+    on_ground(tight_printer([], 10), 800, each(2, 0, 20), [255, 255], (_, row) => 200 <= row < 400)
+  expect_both_crowded(stripes, (0, 14), (200, 399), 24_000_000)
+}
+
+test "a patch that's a little over the tolerance is listed without its ground" {
+  stripes = on_ground(tight_printer([], 15), 800, 2, [255, 100], (_, row) => 200 <= row < 400)
+  expect stripes.any(stripe => {
+    stripe.ink == 1 and stripe.first_column <= 2 and stripe.last_column >= 11
+  })
+
+  expect stripes.all(stripe => {
+    stripe.cause == :crowding and stripe.first_row >= 184 and stripe.last_row <= 415
+  })
+}
+
+test "a long ground isn't listed with no tolerance, by itself or around a patch" {
+  printer = tight_printer([], 0)
+  stripes = on_ground(printer, 4000, 2, [255, 255], (_, row) => 2000 <= row < 2200)
+  expect_both_crowded(stripes, (0, 14), (2000, 2199), 24_000_000)
+  expect two_ink_stripes(printer, [2, 2], 4000) == []
+}
+
+test "a patch with ground on all sides is listed with its own columns and rows" {
+  ink = Ink { ..ink_with([healthy_head(200)]), tone_femtoliters: 300 }
+  stripes = on_ground(printer_with([ink, ink], 100_000), 800, 2, [255, 255], (x, row) => {
+    50 <= x < 100 and 200 <= row < 400
+  })
+
+  expect_both_crowded(stripes, (50, 99), (200, 399), 80_000_000)
+}
+
+test "two patches on a ground are one stripe, from the first to the last" {
+  stripes = on_ground(tight_printer([], 10), 1200, 4, [255, 255], (_, row) => {
+    200 <= row < 400 or 700 <= row < 900
+  })
+
+  expect_both_crowded(stripes, (0, 14), (200, 899), 48_000_000)
+}
+
+test "a dead nozzle's crowded neighbors are listed without their ground" {
+  stripes = on_ground(tight_printer([0], 10), 800, 4, [120, 150], (_, row) => 200 <= row < 400)
+  expect stripes.size == 3 and stripes[0] == nozzle_stripe((7, 7), (192, 399), 4_788_000)
+  for (stripe, x) in [(stripes[1], 6), (stripes[2], 8)] {
+    expect stripe.ink == 0 and stripe.cause == :crowding
+    expect (stripe.first_column, stripe.last_column) == (x, x)
+    expect_rows(stripe, (200, 399))
+  }
+}
