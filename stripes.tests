@@ -456,3 +456,76 @@ test "a dead nozzle's crowded neighbors are listed without their ground" {
     expect_rows(stripe, (200, 399))
   }
 }
+
+type PaleTone = u8 where it <= 20
+type TightLimit = u32 where 50_000 <= it <= 130_000
+type LowTolerance = u8 where it <= 20
+type BarRows = Int where 1 <= it <= 100
+
+// Dark bars across the middle of a tile of 640 rows. They're one patch if `gap` is 1.
+data Bars { offset: BarRows, height: BarRows, gap: BarRows }
+
+fn Bars.covers(self, row: Int) -> Bool {
+  top = 100 + @offset
+  top <= row < top + 300 and (row - top) % (@height + @gap - 1) < @height
+}
+
+fn Bars.is_near(self, row: Int) -> Bool {
+  List.filled_by(33, i => row - 16 + i).any(near => @covers(near))
+}
+
+// Under the lower limits only one drop fits, so even the ground's drops sometimes crowd each other.
+test "a crowding stripe begins and ends at the dark artwork, whatever the ground" (
+  ground: [PaleTone; 3],
+  dark: [u8; 3],
+  bars: Bars,
+  limit: TightLimit,
+  tolerance: LowTolerance,
+) {
+  ink = Ink { ..ink_with([healthy_head(5)]), tone_femtoliters: 300 }
+  printer = Printer { ..printer_with([ink, ink, ink], limit), tolerance_percent: tolerance }
+  print = print_tile(printer, 5, 640, (index, _, row) => {
+    if bars.covers(row) { dark[index] } else { ground[index] }
+  })
+
+  for stripe in print.job.stripes().filter(stripe => stripe.cause == :crowding) {
+    expect bars.is_near(stripe.first_row) and bars.is_near(stripe.last_row)
+  }
+}
+
+// The most that any run of whole bands adds up to.
+fn worst_run(excesses: [Int]) -> Int {
+  var worst = 0
+  for start in 0..excesses.size by 16 {
+    for end in start + 16..=excesses.size by 16 { worst = max(worst, excesses[start..end].sum()) }
+  }
+
+  worst
+}
+
+test "a column is listed if it's crowded beyond chance, and no such loss is outside its stripe" (
+  ground: PaleTone,
+  dark: DarkTones,
+  bars: Bars,
+  tolerance: LowTolerance,
+) {
+  tones = List.filled_by(640, row => if bars.covers(row) { dark.tones() } else { [u8(ground); 2] })
+  print = print_tile(tight_printer([], tolerance), 15, 640, (ink, _, row) => tones[row][ink])
+  listed = print.job.stripes().filter(stripe => stripe.ink == 0)
+  for x in 0..15 {
+    excesses = List.filled_by(640, row => {
+      own_amount(tones[row]) * (100 - tolerance) / 100 - print.drops[0][row][x]
+    })
+
+    // Each row's own amount and its tolerance may both be rounded by a femtoliter.
+    rounding = 2 * 640
+    if listed.first_where(stripe => stripe.first_column <= x <= stripe.last_column)
+        is some(stripe) {
+      expect worst_run(excesses) > allowance - rounding
+      expect worst_run(excesses[..stripe.first_row]) <= allowance + rounding
+      expect worst_run(excesses[stripe.last_row + 1..]) <= allowance + rounding
+    } else {
+      expect worst_run(excesses) <= allowance + rounding
+    }
+  }
+}
