@@ -48,13 +48,23 @@ int main(void) {
 - **A buffer** has four bits for each nozzle, with the left one in a byte's high bits. 0 fires nothing, and 1 fires the smallest drop. Its size is `nozzles_buffer_size(nozzles)`. Delaying each head for its place along the belt is the caller's job.
 - **`nozzles_Job_balances`** gives each ink's requested amount, what was placed and the signed remainder, in femtoliters. **`nozzles_Job_stripes`** lists what couldn't be hidden. Free each list with its `nozzles_drop_` function.
 - **A bad printer or call is refused** with a reason. `nozzles_BadSetup_message` puts a printer's into words.
-- **Speed.** A 60 by 120 cm tile in six inks (8,500 by 17,000 spots) takes 13 to 20 seconds on one core, and under 15 MB. Jobs share nothing, so each tile can have its own thread.
+- **Speed.** A 60 by 120 cm tile in six inks (8,500 by 17,000 spots) takes 15 to 25 seconds on one core, and under 25 MB. Jobs share nothing, so each tile can have its own thread.
 
 ## When a nozzle is listed
 
 A spot's own amount is what it asks for, after the ink limit and before shifting. Ink that's shifted from a dead or weak nozzle counts as hidden only as far as the neighbors that took it really lay more than their own amounts. Where the column then lacks more than the tolerance of its own amount, beyond chance, a `nozzle` stripe covers it, and says what it lacks.
 
 Drops are counted in bands of 16 rows. If several nozzles share a neighbor, what it lays above its own amounts in a band is divided among them in proportion to the ink that it took from each.
+
+## Where a crowding stripe begins and ends
+
+A column is listed for `crowding` if its drops fall behind their plan by more than the tolerance, plus an allowance for chance. Its stripe runs from the first crowded band that adds to that loss to the last, so it goes no more than 16 rows into a ground that's far under the limit and prints in full. A band is crowded if, over some of its rows, even the largest drops that fit fall short of the plan by more than a spot there is under the limit.
+
+Other rows lengthen the stripe only if the limit refuses some of their drops, and they lose more than the tolerance and the allowance by themselves. That rule has its limits:
+
+- A stripe may leave out slightly crowded rows at either end, where they lose less than that, or lose ink only at the edge of a bare area.
+- It may take in a slightly crowded ground, as far as that has a crowded band, if the column has stayed over the tolerance on the way there. That happens mostly at a tolerance of 0, and in a ground that asks for over a third of the limit.
+- Where a column's loss is so near the tolerance that chance decides, its stripe may cover just part of the dark area.
 
 ## What's proved
 

@@ -177,7 +177,14 @@ pub fn Channel.shift_row(edit self, edit spare: [u32], reach: u8, row: Size) {
   }
 }
 
-pub fn Channel.place_row(edit self, edit options: Options, edit room: [u32], row: Size, ink: Size) {
+pub fn Channel.place_row(
+  edit self,
+  edit options: Options,
+  spare: [u32],
+  edit room: [u32],
+  row: Size,
+  ink: Size,
+) {
   claim @has_setup_of(old self) and @requested == old @requested
   claim @pending() == (old self).pending() - (old @planned).sum()
   claim @diffusion.placed == old @diffusion.placed + @ink_in_row() by { volumes_are_real(self) }
@@ -190,7 +197,8 @@ pub fn Channel.place_row(edit self, edit options: Options, edit room: [u32], row
 
   options.find(@bar, @planned, room, row, ink)
   @diffusion.place_row(options, @planned, edit room, row)
-  @watch.note_drops(@planned, options.larger, @diffusion.volumes, row)
+  @watch.note_options(@planned, options.larger, spare)
+  @watch.note_drops(@planned, @diffusion.volumes, @diffusion.lags, row)
 }
 
 pub fn Channel.balance(self) -> Balance {

@@ -18,7 +18,8 @@ pub type Diffusion {
   pub readonly abandoned: Int = 0,
   // How far each column has fallen behind its own plan. Diffusion alone settles into leaving some
   // columns light and their neighbors dark, which shows as streaks, so this steers it back.
-  lags: List<Int>,
+  // It starts again from 0 wherever ink is abandoned.
+  pub readonly lags: List<Int>,
   // This is more than rounding errs by. Ink that can't be placed would pile up without it, and
   // then bleed into the next pale area.
   max_error: MaxError,

@@ -114,7 +114,7 @@ export fn Job.add_row(edit self, planes: [[u8]]) fails BadCall {
     spec before = @channels
     ink = ink_for_turn(turn, @channels.size, @rows)
     @channels[ink].shift_row(edit @spare, @reach, @rows)
-    @channels[ink].place_row(edit @options, edit @room, @rows, ink)
+    @channels[ink].place_row(edit @options, @spare, edit @room, @rows, ink)
     prove every x in 0..@width {
       ink_before(turn + 1, @channels, @rows, x)
         == ink_before(turn, before, @rows, x) + @channels[ink].ink_at(x)
@@ -177,6 +177,9 @@ export fn Job.balances(self) -> List<Balance> {
 // Lists the stripes that couldn't be hidden in the rows so far, by ink, cause and column.
 export fn Job.stripes(self) -> List<Stripe> {
   var stripes = List<Stripe>()
-  for ink, channel in @channels { stripes.append(channel.watch.stripes(ink)) }
+  for ink, channel in @channels {
+    stripes.append(channel.watch.stripes(ink, channel.diffusion.lags))
+  }
+
   stripes
 }

@@ -1,5 +1,6 @@
 // Finds the columns of one ink that come out visibly light.
 
+import ./crowding { Crowding }
 import ./lacks { Ledger }
 import ./sideways { Move, Shortfall }
 
@@ -21,7 +22,7 @@ pub data Stripe {
 }
 
 // One column's loss.
-data Gap { first_row: Size, last_row: Size, missing: Int }
+pub data Gap { first_row: Size, last_row: Size, missing: Int }
 
 // Drops only average their plan, so a column's losses are added up until they're too large to be
 // chance.
@@ -46,13 +47,13 @@ pub type Watch {
   alarm: Int,
   rows: Size = 0,
   ledger: Ledger,
+  crowding: Crowding,
   // What faulty columns lack by their drops, apart from what's in `unshifted_gaps`.
   unlaid: Map<Size, Tally> = Map(),
   // These have an item for each column.
   is_faulty: List<Bool>,
   // The spots that lacked too much as soon as they were shifted, which is known exactly.
   unshifted_gaps: List<Gap?>,
-  crowding: List<Tally>,
   band_planned: List<Int>,
   band_placed: List<Int>,
   // What this band has added to `unshifted_gaps`.
@@ -66,9 +67,9 @@ pub fn Watch.new(take is_faulty: List<Bool>, tolerance_percent: u8, step: u32) -
     tolerance_percent,
     alarm: 12 * Int(step),
     ledger: Ledger(width, step),
+    crowding: Crowding(width, step),
     is_faulty,
     unshifted_gaps: List<Gap?>.filled(width, none),
-    crowding: List.filled(width, Tally {}),
     band_planned: List.filled(width, 0),
     band_placed: List.filled(width, 0),
     band_listed: List.filled(width, 0),
@@ -89,13 +90,19 @@ pub fn Watch.note_shortfall(edit self, shortfall: Shortfall, row: Size) {
   }
 }
 
-// Adds a row's plan and drops to the current band. `largest` is the most that each could have been.
-pub fn Watch.note_drops(edit self, planned: [u32], largest: [u32], volumes: [u32], row: Size) {
+// `largest` is the largest drop that each spot of a row could choose, and `spare` is how far its
+// plan, for all inks, is under the limit.
+pub fn Watch.note_options(edit self, planned: [u32], largest: [u32], spare: [u32]) {
   @ledger.note_options(planned, largest)
+  @crowding.note_options(planned, largest, spare)
+}
+
+// Adds a row's plan and drops to the current band. `lags` are diffusion's, after that row.
+pub fn Watch.note_drops(edit self, planned: [u32], volumes: [u32], lags: [Int], row: Size) {
   add_to(edit @band_planned, planned)
   add_to(edit @band_placed, volumes)
   @rows = row + 1
-  if @rows % band_rows == 0 { @end_band() }
+  if @rows % band_rows == 0 { @end_band(lags) }
 }
 
 simd fn add_to(edit totals: [Int], amounts: [u32]) {
@@ -104,13 +111,14 @@ simd fn add_to(edit totals: [Int], amounts: [u32]) {
   for x, amount in amounts { totals[x] += amount }
 }
 
-fn Watch.end_band(edit self) {
+fn Watch.end_band(edit self, lags: [Int]) {
   last_row = @rows - 1
   first_row = last_row - last_row % band_rows
   for x, planned in @band_planned {
     lost = planned - @band_placed[x]
     excess = lost - planned * @tolerance_percent / 100
-    @crowding[x].add(Gap { first_row, last_row, missing: lost }, excess, @alarm)
+    band = Gap { first_row, last_row, missing: lost }
+    @crowding.add(x, band, excess, @alarm, lags[x])
   }
 
   for lack in @ledger.end_band(edit @band_planned, edit @band_placed) {
@@ -121,6 +129,7 @@ fn Watch.end_band(edit self) {
     tally.add_lack(Gap { first_row, last_row, missing }, excess, @alarm, lack.is_squeezed)
   }
 
+  @crowding.begin_band()
   @band_planned.fill(0)
   @band_placed.fill(0)
   @band_listed.fill(0)
@@ -150,7 +159,7 @@ fn Tally.add_lack(edit self, band: Gap, excess: Int, alarm: Int, is_squeezed: Bo
   @was_squeezed = @excess > 0 and (@was_squeezed or is_squeezed)
 }
 
-fn extend(edit gap: Gap?, more: Gap) {
+pub fn extend(edit gap: Gap?, more: Gap) {
   gap = if gap is some(known) {
     Gap {
       first_row: min(known.first_row, more.first_row),
@@ -162,10 +171,10 @@ fn extend(edit gap: Gap?, more: Gap) {
   }
 }
 
-pub fn Watch.stripes(self, ink: Int) -> List<Stripe> {
+pub fn Watch.stripes(self, ink: Int, lags: [Int]) -> List<Stripe> {
   // The last band may be unfinished, and asking mustn't change what's listed later.
   var ended = copy self
-  if @rows % band_rows != 0 { ended.end_band() }
+  if @rows % band_rows != 0 { ended.end_band(lags) }
 
   // A gap that's known exactly stays as it is, unless the drops add more than chance to it.
   var nozzle_gaps = copy @unshifted_gaps
@@ -173,8 +182,7 @@ pub fn Watch.stripes(self, ink: Int) -> List<Stripe> {
     if tally.gap is some(gap) and gap.missing > @alarm { extend(edit nozzle_gaps[x], gap) }
   }
 
-  join_columns(nozzle_gaps, ink, :nozzle)
-    + join_columns(ended.crowding.map(tally => tally.gap), ink, :crowding)
+  join_columns(nozzle_gaps, ink, :nozzle) + join_columns(ended.crowding.gaps(), ink, :crowding)
 }
 
 // Makes one stripe of adjacent columns whose gaps have rows in common.

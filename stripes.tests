@@ -1,3 +1,4 @@
+import random
 import ./bench { print_tile }
 import ./helpers { healthy_head, ink_with, printer_with }
 import ./printer { Head, Ink, Printer }
@@ -457,6 +458,74 @@ test "a dead nozzle's crowded neighbors are listed without their ground" {
   }
 }
 
+test "small patches on a ground add up to a stripe, even if each could be chance" {
+  printer = tight_printer([], 0)
+  ground = each(u8(0), 2, 20)
+  expect on_ground(printer, 800, ground, [255, 255], (_, row) => 200 <= row < 224) == []
+  stripes =
+    on_ground(printer, 800, ground, [255, 255], (_, row) => 200 <= row < 600 and row % 100 < 24)
+  expect stripes.size == 2
+  for stripe in stripes { expect_rows(stripe, (200, 523)) }
+}
+
+// Under a limit of 50 picoliters only one drop fits. Under 100, two of the larger ones don't.
+test "a ground whose drops collide now and then doesn't lengthen a stripe" {
+  (limit, ground) = each((u32(50_000), u8(2)), (50_000, 20), (100_000, 99))
+  printer = Printer { ..tight_printer([], 0), limit_femtoliters: limit }
+  stripes = on_ground(printer, 2000, ground, [255, 255], (_, row) => 1000 <= row < 1200)
+  expect stripes.size == 2
+  for stripe in stripes { expect_rows(stripe, (1000, 1199)) }
+}
+
+// Its bare spots gain and lose ink by chance, which adds up without bound.
+test "a grainy ground doesn't lengthen a stripe" {
+  var rng = random.new(u64(each(1..4)))
+  grain = List.filled_by(4000, _ => List.filled_by(15, _ => u8(rng.below(60))))
+  print = print_tile(tight_printer([], 0), 15, 4000, (_, x, row) => {
+    if 200 <= row < 400 { 255 } else { grain[row][x] }
+  })
+
+  expect_both_crowded(print.job.stripes(), (0, 14), (200, 399), 24_000_000)
+}
+
+// The second ink's one huge drop leaves no room for the first, even where they ask for 7% of the
+// limit. There the first loses about 4%.
+test "slight crowding is part of a stripe if it loses too much for chance by itself" {
+  fine = Ink { ..ink_with([healthy_head(15)]), tone_femtoliters: 300 }
+  coarse = Ink { ..fine, drop_picoliters: [975], tone_femtoliters: 4000 }
+  printer = Printer { ..printer_with([fine, coarse], 1_000_000), tolerance_percent: 0 }
+  (rows, last_row) = each((800, 1199), (100, 199))
+  print = print_tile(printer, 15, 1600, (ink, _, row) => {
+    if 100 <= row < 200 { 255 } else if 400 <= row < 400 + rows { [u8(93), 10][ink] } else { 2 }
+  })
+
+  [stripe] = print.job.stripes().filter(stripe => stripe.ink == 0) else panic("one is expected")
+  expect_rows(stripe, (100, last_row))
+}
+
+test "a dark line that's a little crowded is listed from its first row" {
+  stripes = on_ground(tight_printer([], 0), 800, each(0, 2, 20), [100, 200], (x, row) => {
+    x == 7 and 200 <= row < 600
+  })
+
+  // The first ink's loss comes and goes, but the second's lasts to the end.
+  expect stripes.map(stripe => stripe.ink) == [0, 1]
+  expect stripes.all(stripe => 184 <= stripe.first_row <= 216 and stripe.last_row <= 615)
+  expect_rows(stripes[1], (200, 599))
+}
+
+test "what a stripe is missing includes what the ground between its patches made up" {
+  tones = List.filled_by(640, row => if row >= 64 and row % 64 < 32 { u8(255) } else { 20 })
+  print = print_tile(tight_printer([], 0), 15, 640, (_, _, row) => tones[row])
+  expected = [0, 1].map(ink => {
+    own = tones[64..608].sum(tone => own_amount([tone, tone]))
+    missing = 15 * own - print.drops[ink][64..608].sum(row => row.sum())
+    Stripe { ..nozzle_stripe((0, 14), (64, 607), missing, ink), cause: :crowding }
+  })
+
+  expect print.job.stripes() == expected
+}
+
 type PaleTone = u8 where it <= 20
 type TightLimit = u32 where 50_000 <= it <= 130_000
 type LowTolerance = u8 where it <= 20
@@ -474,6 +543,17 @@ fn Bars.is_near(self, row: Int) -> Bool {
   List.filled_by(33, i => row - 16 + i).any(near => @covers(near))
 }
 
+// Prints in three inks, and returns the crowding stripes.
+fn Bars.stripes(self, ground: [u8; 3], dark: [u8; 3], limit: u32, tolerance: u8) -> List<Stripe> {
+  ink = Ink { ..ink_with([healthy_head(5)]), tone_femtoliters: 300 }
+  printer = Printer { ..printer_with([ink, ink, ink], limit), tolerance_percent: tolerance }
+  print = print_tile(printer, 5, 640, (index, _, row) => {
+    if @covers(row) { dark[index] } else { ground[index] }
+  })
+
+  print.job.stripes().filter(stripe => stripe.cause == :crowding)
+}
+
 // Under the lower limits only one drop fits, so even the ground's drops sometimes crowd each other.
 test "a crowding stripe begins and ends at the dark artwork, whatever the ground" (
   ground: [PaleTone; 3],
@@ -482,15 +562,16 @@ test "a crowding stripe begins and ends at the dark artwork, whatever the ground
   limit: TightLimit,
   tolerance: LowTolerance,
 ) {
-  ink = Ink { ..ink_with([healthy_head(5)]), tone_femtoliters: 300 }
-  printer = Printer { ..printer_with([ink, ink, ink], limit), tolerance_percent: tolerance }
-  print = print_tile(printer, 5, 640, (index, _, row) => {
-    if bars.covers(row) { dark[index] } else { ground[index] }
-  })
-
-  for stripe in print.job.stripes().filter(stripe => stripe.cause == :crowding) {
+  for stripe in bars.stripes([ground[0], ground[1], ground[2]], dark, limit, tolerance) {
     expect bars.is_near(stripe.first_row) and bars.is_near(stripe.last_row)
   }
+}
+
+test "ground between bare lines that prints light with no crowding is listed without the rest" {
+  bars = Bars { offset: 4, height: 3, gap: 5 }
+  stripes = bars.stripes([0, 0, 16], [0, 0, 0], 50_000, 0)
+  expect not stripes.is_empty()
+  expect stripes.all(stripe => bars.is_near(stripe.first_row) and bars.is_near(stripe.last_row))
 }
 
 // The most that any run of whole bands adds up to.

@@ -1,0 +1,119 @@
+// Finds the rows in which a column's drops fall behind their plan. In a pale ground the tolerance
+// is worth much less than a drop, so a sum of losses rises and falls there by chance. The sum says
+// whether a column is listed, and the bands that show a cause for it say where.
+
+import ./stripes { Gap, extend }
+
+// Adds up a column's losses, band by band, and lists them from one marked band to another.
+data Trail {
+  gap: Gap? = none,
+  // How much more it has lost than the tolerance allows.
+  excess: Int = 0,
+  // The marked rows that will be added to `gap` if the excess passes the alarm.
+  pending: Gap? = none,
+  // What it has lost since the last marked band, if it has had an excess ever since.
+  missing_since: Int? = none,
+}
+
+data Losses {
+  // This marks the crowded bands, and whatever `slight` lists.
+  crowded: Trail = Trail {},
+  // This covers the bands since the last crowded one, and marks a squeeze that lost ink for good.
+  slight: Trail = Trail {},
+  // This marks all ink that's lost for good, even at a bare spot. A grainy ground loses some there
+  // by chance, so this is only used for a column that `crowded` doesn't list.
+  any: Trail = Trail {},
+}
+
+// The crowding of one ink.
+pub type Crowding {
+  // Chance never gives a column a longer lag than this. Diffusion lets one lead by 8 steps at most,
+  // so none can fall 12 behind without losing some ink for good.
+  max_lag: Int,
+  // These have an item for each column.
+  losses: List<Losses>,
+  // Its trails have an excess. Most haven't, and this saves reading them from memory.
+  has_excess: List<Bool>,
+  // The lag that its drops could still catch up, at the end of the last band.
+  lags: List<Int>,
+  // How far behind its plan it would be in this band, if it always chose the largest drop that fit.
+  arrears: List<u32>,
+  // Somewhere in this band, no drop as large as its plan would fit. That happens now and then even
+  // in a pale ground.
+  is_squeezed: List<Bool>,
+  // Somewhere in this band, its arrears were more than the spot's plan left under the limit.
+  is_crowded: List<Bool>,
+}
+
+// `step` is the most that two successive drop sizes differ by.
+pub fn Crowding.new(width: Size, step: u32) -> Crowding {
+  Crowding {
+    max_lag: 4 * Int(step),
+    losses: List.filled(width, Losses {}),
+    has_excess: List.filled(width, false),
+    lags: List.filled(width, 0),
+    arrears: List.filled(width, u32(0)),
+    is_squeezed: List.filled(width, false),
+    is_crowded: List.filled(width, false),
+  }
+}
+
+pub simd fn Crowding.note_options(edit self, planned: [u32], largest: [u32], spare: [u32]) {
+  require largest.size == planned.size, spare.size == planned.size, @arrears.size == planned.size
+  require @is_squeezed.size == planned.size, @is_crowded.size == planned.size
+
+  for x, amount in planned {
+    // Arrears that saturate are over any `spare`, so the band is crowded either way.
+    short = amount.saturating_sub(largest[x])
+    arrears = @arrears[x].saturating_add(short).saturating_sub(largest[x].saturating_sub(amount))
+    @arrears[x] = arrears
+    @is_squeezed[x] = @is_squeezed[x] or short > 0
+    @is_crowded[x] = @is_crowded[x] or arrears > spare[x]
+  }
+}
+
+// Adds column x's band, given its loss, the part of that over the tolerance, and diffusion's lag.
+pub fn Crowding.add(edit self, x: Size, band: Gap, excess: Int, alarm: Int, lag: Int) {
+  old_lag = replace(edit @lags[x], min(lag, @max_lag))
+  if excess <= 0 and not @has_excess[x] { return }
+
+  edit losses = @losses[x]
+  lost_for_good: Gap? = if band.missing > @lags[x] - old_lag { band } else { none }
+  losses.any.add(band.missing, excess, alarm, lost_for_good)
+  @has_excess[x] = losses.any.excess > 0
+  if @is_crowded[x] {
+    losses.slight = Trail {}
+    losses.crowded.add(band.missing, excess, alarm, band)
+  } else {
+    marked: Gap? = if @is_squeezed[x] { lost_for_good } else { none }
+    losses.slight.add(band.missing, excess, alarm, marked)
+    losses.crowded.add(band.missing, excess, alarm, losses.slight.gap.take())
+  }
+}
+
+pub fn Crowding.begin_band(edit self) {
+  @arrears.fill(0)
+  @is_squeezed.fill(false)
+  @is_crowded.fill(false)
+}
+
+pub fn Crowding.gaps(self) -> List<Gap?> {
+  @losses.map(losses => losses.crowded.gap else losses.any.gap)
+}
+
+// Adds a band's loss, and any marked rows that it brings.
+fn Trail.add(edit self, lost: Int, excess: Int, alarm: Int, marked: Gap?) {
+  if edit @missing_since is some(missing) { missing += lost }
+  if marked is some(rows) {
+    extend(edit @pending, Gap { ..rows, missing: @missing_since else rows.missing })
+    @missing_since = 0
+  }
+
+  @excess += excess
+  if @excess <= 0 {
+    self = Trail { gap: @gap }
+  } else if @excess > alarm {
+    if @pending.take() is some(rows) { extend(edit @gap, rows) }
+    @excess = alarm
+  }
+}
