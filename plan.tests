@@ -1,0 +1,121 @@
+// A plain version of the plan that the drops follow, worked out from just the printer and the
+// artwork. The tests judge the balances and the stripe list by this, and by the drops that landed.
+import ./printer { Ink }
+import ./scenes { Scene, any_scene }
+
+// One ink at one spot, in femtoliters.
+pub data Spot {
+  requested: Int,
+  // What it asks for after the ink limit.
+  own: Int,
+  // The part of that which its own nozzles can lay.
+  kept: Int,
+  // The part that its neighbors had no room for.
+  unshifted: Int,
+  // What it took from others, by their columns.
+  taken: Map<Int, Int> = Map(),
+}
+
+pub fn Spot.planned(self) -> Int { @kept + @taken.values().sum() }
+
+// A nozzle over some column, and its share of that column's rows, in 65,536ths.
+pub data Nozzle { strength: Int, share: Int }
+
+// Returns the one or two nozzles over column x.
+pub fn nozzles_over(ink: Ink, x: Int) -> List<Nozzle> {
+  var found = List<(Int, Int, Int)>(), end = -Int(ink.margin)
+  for head in ink.heads {
+    start = end - head.overlap
+    end = start + head.strengths.size
+    if start <= x < end {
+      found.push((head.strengths[x - start], x - start + 1, end - x))
+    }
+  }
+
+  [(left, _, falling), (right, rising, _)] =
+    found else return [Nozzle { strength: found[0].0, share: 65_536 }]
+  share = if right == 0 { 0 } else { 65_536 * right * rising / (right * rising + left * falling) }
+  [Nozzle { strength: left, share: 65_536 - share }, Nozzle { strength: right, share }]
+}
+
+// The average of the largest drops that these nozzles can fit under the limit.
+pub fn capacity(ink: Ink, nozzles: [Nozzle], limit: Int) -> Int {
+  nozzles.sum(nozzle => {
+    volumes = ink.drop_picoliters.map(drop => Int(drop) * nozzle.strength)
+    nozzle.share * (volumes.last_where(volume => volume <= limit) else 0)
+  }) / 65_536
+}
+
+// Returns `spots[ink][row][x]`.
+pub fn plan_of(scene: Scene) -> List<List<List<Spot>>> {
+  inks = scene.printer.inks
+  limit = Int(scene.printer.limit_femtoliters)
+  capacities =
+    inks.map(ink => List.filled_by(scene.width, x => capacity(ink, nozzles_over(ink, x), limit)))
+  var plan = List.filled(inks.size, List<List<Spot>>())
+  for row in 0..scene.rows {
+    var spare = List.filled(scene.width, limit)
+    for ink in 0..inks.size { plan[ink].push([]) }
+    for x in 0..scene.width {
+      requests = List.filled_by(inks.size, ink => {
+        Int(scene.tones[ink][row][x]) * inks[ink].tone_femtoliters
+      })
+
+      for ink, requested in requests {
+        own = within_limit(requested, requests.sum(), limit)
+        kept = min(own, capacities[ink][x])
+        plan[ink][row].push(Spot { requested, own, kept, unshifted: own - kept })
+        spare[x] -= own
+      }
+    }
+
+    // The inks take turns to go first, and the order is reversed on every other row.
+    var order = List.filled_by(inks.size, turn => (row / 2 + turn) % inks.size)
+    if row % 2 == 1 { order.reverse() }
+    for ink in order {
+      shift(edit plan[ink][row], capacities[ink], edit spare, scene.printer.reach)
+    }
+  }
+
+  plan
+}
+
+// The proportion is rounded down to 31 bits.
+fn within_limit(requested: Int, total: Int, limit: Int) -> Int {
+  if total <= limit { requested } else { (requested * ((((limit + 1) << 31) - 1) / total)) >> 31 }
+}
+
+fn shift(edit spots: [Spot], capacities: [Int], edit spare: [Int], reach: Int) {
+  for x, spot in spots { spare[x] += spot.unshifted }
+  for distance in 1..=reach {
+    for from in 0..spots.size {
+      sides = [from - distance, from + distance]
+      rooms = sides.map(x => {
+        if spots.get(x) is some(spot) and spot.kept > 0 {
+          min(capacities[x] - spot.planned(), spare[x])
+        } else {
+          0
+        }
+      })
+
+      moved = min(spots[from].unshifted, rooms.sum())
+      to_left = (moved / 2).clamp(max(moved - rooms[1], 0), rooms[0])
+      for side, amount in [to_left, moved - to_left] {
+        if amount == 0 { continue }
+        spots[sides[side]].taken[from] = amount
+        spare[sides[side]] -= amount
+        spots[from].unshifted -= amount
+      }
+    }
+  }
+}
+
+test "the remainder's parts are what the limit removed, and what couldn't be shifted" (seed: u64) {
+  scene = any_scene(seed)
+  plan = plan_of(scene)
+  for ink, balance in scene.print().job.balances() {
+    spots = plan[ink].flat_map(row => row)
+    expect balance.over_limit == spots.sum(spot => spot.requested - spot.own)
+    expect balance.unshifted == spots.sum(spot => spot.unshifted)
+  }
+}

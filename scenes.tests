@@ -1,0 +1,91 @@
+// Draws printers and artwork of every kind, at the sizes where stripes show.
+import random
+import ./bench { Print, print_tile }
+import ./printer { Head, Ink, Printer }
+
+// `tones[ink][row][x]` is the artwork.
+pub data Scene { printer: Printer, width: Size, rows: Size, tones: List<List<List<u8>>> }
+
+pub fn Scene.print(self) -> Print {
+  print_tile(@printer, @width, @rows, (ink, x, row) => @tones[ink][row][x])
+}
+
+// A worn printer, and a few dark figures on a ground that's bare, pale or anything.
+pub fn any_scene(seed: u64) -> Scene {
+  var rng = random.new(seed)
+  width = rng.between(1, 12)
+  printer = any_printer(edit rng, width)
+  var scene = on_ground(edit rng, printer, width, one_of(edit rng, [0, 20, 255]))
+  for _ in 0..rng.between(1, 3) { scene.add_figure(edit rng, 0, scene.rows) }
+  scene
+}
+
+// Each ink has a flat tone of at most `darkest`. The last band of rows is usually unfinished.
+pub fn on_ground(edit rng: random.Rng, printer: Printer, width: Size, darkest: Int) -> Scene {
+  rows = rng.between(200, 400)
+  tones = printer.inks.map(_ => List.filled(rows, List.filled(width, u8(rng.between(0, darkest)))))
+  Scene { printer, width, rows, tones }
+}
+
+// Draws a flat, fading or grainy rectangle somewhere in these rows. It may be cut into bars.
+pub fn Scene.add_figure(edit self, edit rng: random.Rng, from: Size, to: Size) {
+  top = rng.between(from, (from + to) / 2)
+  end = rng.between((top + to) / 2, to)
+  left = rng.below(@width) / 2
+  right = @width - rng.below(@width) / 2
+  (height, gap) = (rng.between(1, 40), one_of(edit rng, [0, 0, 3, 30]))
+  (fade, grain) = (one_of(edit rng, [0, 0, 150]), one_of(edit rng, [0, 0, 60]))
+  for edit plane in @tones {
+    tone = rng.between(0, 255)
+    for row in top..end {
+      if (row - top) % (height + gap) >= height { continue }
+      for x in left..right {
+        lighter = fade * (row - top) / (end - top) + rng.between(0, grain)
+        plane[row][x] = u8(max(tone - lighter, 0))
+      }
+    }
+  }
+}
+
+// It has up to six inks, whose drops often crowd each other under its limit.
+pub fn any_printer(edit rng: random.Rng, width: Size) -> Printer {
+  inks = List.filled_by(rng.between(1, 6), _ => any_ink(edit rng, width))
+  solid = inks.sum(ink => 255 * Int(ink.tone_femtoliters))
+  Printer {
+    inks,
+    limit_femtoliters: u32(max(solid * rng.between(15, 80) / 100, 70_000)),
+    reach: u8(rng.between(0, 4)),
+    tolerance_percent: u8(rng.between(0, one_of(edit rng, [0, 10, 30, 99]))),
+  }
+}
+
+// Its drops are unevenly spaced, and its heads overlap by any amount that's allowed.
+fn any_ink(edit rng: random.Rng, width: Size) -> Ink {
+  count = one_of(edit rng, [1, 2, 3, 3, 4, 7, 15])
+  sizes = rng.sample(List.filled_by(90, i => u16(i + 5)), count).sorted()
+  margin = rng.between(0, 3)
+  var heads = List<Head>(), end = -margin, unshared = 0
+  while end < width {
+    strengths = List.filled_by(rng.between(1, 10), _ => any_strength(edit rng))
+    overlap = rng.between(0, min(unshared, strengths.size))
+    unshared = strengths.size - overlap
+    end += unshared
+    heads.push(Head { overlap: u32(overlap), strengths })
+  }
+
+  // A solid tone asks for about the largest drop.
+  tone_femtoliters = u16(Int(sizes[count - 1]) * rng.between(3000, 4500) / 1000)
+  Ink { drop_picoliters: sizes, tone_femtoliters, margin: u32(margin), heads }
+}
+
+fn any_strength(edit rng: random.Rng) -> u16 {
+  u16(match rng.below(20) {
+    0 | 1 => 0
+    2 | 3 => rng.between(1, 999)
+    4 => rng.between(1001, 2000)
+    5..=9 => rng.between(900, 1100)
+    else => 1000
+  })
+}
+
+fn one_of(edit rng: random.Rng, choices: [Int]) -> Int { choices[rng.below(choices.size)] }
