@@ -20,6 +20,29 @@ pub fn any_scene(seed: u64) -> Scene {
   scene
 }
 
+// The same on a middle tone that's somewhat under the limit, with more dead nozzles. That's where
+// neighbors have room for ink in their plans, and then can't lay it.
+pub fn tight_scene(seed: u64) -> Scene {
+  var rng = random.new(seed)
+  width = rng.between(3, 12)
+  var printer = any_printer(edit rng, width)
+  printer.inks.truncate(one_of(edit rng, [2, 2, 3, 6]))
+  printer.reach = max(printer.reach, 1)
+  printer.tolerance_percent /= 4
+  for edit ink in printer.inks {
+    for edit head in ink.heads { head.strengths[rng.below(head.strengths.size)] = 0 }
+  }
+
+  var scene = on_ground(edit rng, printer, width, 170)
+  ground = List.filled_by(printer.inks.size, ink => {
+    Int(scene.tones[ink][0][0]) * printer.inks[ink].tone_femtoliters
+  })
+
+  scene.printer.limit_femtoliters = u32(max(ground.sum() * rng.between(115, 170) / 100, 1))
+  if rng.below(2) == 0 { scene.add_figure(edit rng, 0, scene.rows) }
+  scene
+}
+
 // Each ink has a flat tone of at most `darkest`. The last band of rows is usually unfinished.
 pub fn on_ground(edit rng: random.Rng, printer: Printer, width: Size, darkest: Int) -> Scene {
   rows = rng.between(200, 400)

@@ -1,0 +1,250 @@
+// Judges the stripe list on any printer and artwork, by the plain plan and the drops that landed.
+import random
+import ./plan { Spot, capacity, nozzles_over, plan_of, Nozzle }
+import ./printer { Ink }
+import ./scenes { Scene, any_printer, any_scene, on_ground, tight_scene }
+import ./stripes { Cause, Stripe }
+
+// One ink of a printed scene. The spots and drops are by row, and then column.
+data Plane {
+  spots: List<List<Spot>>,
+  drops: List<List<Int>>,
+  stripes: List<Stripe>,
+  tolerance: Int,
+  // The most that two successive drop sizes differ by, for any nozzle over the tile.
+  step: Int,
+}
+
+fn planes_of(scene: Scene) -> List<Plane> {
+  print = scene.print()
+  plan = plan_of(scene)
+  stripes = print.job.stripes()
+  List.filled_by(plan.size, index => {
+    ink = scene.printer.inks[index]
+    sizes = [0] + ink.drop_picoliters.map(drop => Int(drop))
+    steps = List.filled_by(sizes.size - 1, code => sizes[code + 1] - sizes[code])
+    nozzles = List.filled_by(scene.width, x => nozzles_over(ink, x)).flat_map(over => over)
+    Plane {
+      spots: plan[index],
+      drops: print.drops[index],
+      stripes: stripes.filter(stripe => stripe.ink == index),
+      tolerance: scene.printer.tolerance_percent,
+      step: (steps.max() else 0) * (nozzles.map(nozzle => nozzle.strength).max() else 0),
+    }
+  })
+}
+
+fn Plane.allowance(self) -> Int { 12 * @step }
+
+fn Plane.stripe_at(self, cause: Cause, x: Int) -> Stripe? {
+  @stripes.first_where(stripe => {
+    stripe.cause == cause and stripe.first_column <= x <= stripe.last_column
+  })
+}
+
+// Adds up something of each row, in bands of 16.
+fn Plane.by_band(self, of_row: fn(Int) -> Int) -> List<Int> {
+  List.filled_by(@spots.size, row => of_row(row)).chunks(16).map(band => band.sum())
+}
+
+// How much more than the tolerance column x falls behind its plan, in each band.
+fn Plane.excesses(self, x: Int) -> List<Int> {
+  planned = @by_band(row => @spots[row][x].planned())
+  laid = @by_band(row => @drops[row][x])
+  List.filled_by(laid.size, band => planned[band] - laid[band] - planned[band] * @tolerance / 100)
+}
+
+// The most that any run of them adds up to.
+fn worst_run(amounts: [Int]) -> Int {
+  var worst = 0
+  for start in 0..amounts.size {
+    for end in start + 1..=amounts.size { worst = max(worst, amounts[start..end].sum()) }
+  }
+
+  worst
+}
+
+// The most that column x could be said to lack in a stripe's rows.
+fn Plane.most_lost(self, x: Int, stripe: Stripe) -> Int {
+  lost = @by_band(row => @spots[row][x].planned() - @drops[row][x])
+  lost[stripe.first_row / 16..stripe.last_row / 16 + 1].sum(loss => max(loss, 0))
+}
+
+test "on any printer, a column is listed just if it's crowded beyond chance" (seed: u64) {
+  scene = any_scene(seed)
+  for plane in planes_of(scene) {
+    for x in 0..scene.width {
+      excesses = plane.excesses(x)
+      listed = plane.stripe_at(:crowding, x)
+      expect (listed is not none) == (worst_run(excesses) > plane.allowance())
+
+      // Only ink that's lost at bare spots may be outside the stripe.
+      if listed is some(stripe) and plane.spots.all(row => row[x].kept > 0) {
+        expect worst_run(excesses[..stripe.first_row / 16]) <= plane.allowance()
+        expect worst_run(excesses[stripe.last_row / 16 + 1..]) <= plane.allowance()
+      }
+    }
+
+    for stripe in plane.stripes.filter(stripe => stripe.cause == :crowding) {
+      expect 0 < stripe.missing <= columns_of(stripe).sum(x => plane.most_lost(x, stripe))
+    }
+  }
+}
+
+fn columns_of(stripe: Stripe) -> List<Int> {
+  List.filled_by(stripe.last_column + 1 - stripe.first_column, i => stripe.first_column + i)
+}
+
+// Says whether a column of the ground is within a third of the limit, however its ink is
+// shifted, and keeps up with its plan when the ground is printed by itself for a long way.
+fn is_pale_and_full(ground: Scene, ink: Int, x: Int) -> Bool {
+  rows = 8000
+  tones = ground.tones.map(plane => List.filled(rows, plane[0]))
+  planes = planes_of(Scene { ..ground, rows, tones })
+  asked = planes.sum(plane => max(plane.spots[0][x].own, plane.spots[0][x].planned()))
+  3 * asked <= ground.printer.limit_femtoliters
+    and Plane { ..planes[ink], tolerance: 0 }.excesses(x).sum() <= planes[ink].allowance()
+}
+
+// Prints figures on a pale ground, and returns how many ends of stripes are far from any figure.
+fn ends_in_ground(seed: u64) -> Int {
+  var rng = random.new(seed)
+  width = rng.between(1, 12)
+  printer = any_printer(edit rng, width)
+  ground = on_ground(edit rng, printer, width, 20)
+  var scene = copy ground
+  for _ in 0..rng.between(1, 3) { scene.add_figure(edit rng, 60, scene.rows - 60) }
+  is_dark = List.filled_by(scene.rows, row => {
+    any ink, plane in ground.tones { plane[row] != scene.tones[ink][row] }
+  })
+
+  var count = 0
+  for stripe in scene.print().job.stripes().filter(stripe => stripe.cause == :crowding) {
+    for row in [stripe.first_row, stripe.last_row] {
+      if is_dark[max(row - 16, 0)..min(row + 17, scene.rows)].has(true) { continue }
+      expect not columns_of(stripe).all(x => is_pale_and_full(ground, stripe.ink, x))
+      count += 1
+    }
+  }
+
+  count
+}
+
+test "on any printer, a crowding stripe keeps out of a pale ground that prints in full" (
+  seed: u64,
+) {
+  _ = ends_in_ground(seed)
+}
+
+test "a pale ground that really prints light may be part of a stripe" {
+  seed: u64 = each(
+    // One nozzle of an overlap has turns, but no drop that fits the limit.
+    6385,
+    775_509_391_595_076_959,
+    // Its neighbors' ink brings a column to about half of the limit.
+    15_173_004_178_600_444_176,
+    // The only nozzle is so weak that a drop which the limit refuses is over four steps.
+    49_717,
+    // Another ink's only drop takes all of the limit.
+    303_103,
+  )
+
+  expect ends_in_ground(seed) > 0
+}
+
+// The tests below are of `nozzle` stripes.
+
+// Each share of a neighbor's ink may be rounded by a femtoliter, for 8 neighbors in 400 rows.
+const rounding = 8 * 400
+
+// The spot lacks more than the tolerance as soon as its ink has been shifted.
+fn Plane.is_short(self, x: Int, row: Int) -> Bool {
+  100 * @spots[row][x].unshifted > @tolerance * @spots[row][x].own
+}
+
+// What each column took from column x in each band, by that column and then the band.
+fn Plane.taken_from(self, x: Int) -> List<List<Int>> {
+  List.filled_by(@spots[0].size, to => @by_band(row => @spots[row][to].taken.get(x) else 0))
+}
+
+// How much more than `tolerance` column x lacks, in each band where it had to give up some ink.
+// `hidden` is what each column laid for others, which is divided by what it took from each.
+fn Plane.lacks(self, x: Int, hidden: [List<Int>], tolerance: Int) -> List<Int> {
+  own = @by_band(row => @spots[row][x].own)
+  kept = @by_band(row => @spots[row][x].kept)
+  laid = @by_band(row => @drops[row][x])
+  var lacks = List.filled_by(own.size, band => {
+    own[band] - (laid[band] - hidden[x][band]) - own[band] * tolerance / 100
+  })
+
+  for to, taken in @taken_from(x) {
+    from_all = @by_band(row => @spots[row][to].planned() - @spots[row][to].kept)
+    for band, amount in taken {
+      if amount > 0 { lacks[band] -= hidden[to][band] * amount / from_all[band] }
+    }
+  }
+
+  List.filled_by(own.size, band => if kept[band] < own[band] { lacks[band] } else { 0 })
+}
+
+// What a column lays for others in each band. It has to lay its own ink first, and to catch up by
+// as much as two steps if it fell behind that when it last took some.
+fn Plane.hidden_by(self, x: Int) -> List<Int> {
+  taken = @by_band(row => @spots[row][x].planned() - @spots[row][x].kept)
+  var hidden = List.filled(taken.size, 0), behind = 0
+  for band, ahead in @by_band(row => @drops[row][x] - @spots[row][x].kept) {
+    if taken[band] == 0 { continue }
+    hidden[band] = max(ahead - behind, 0)
+    behind = (behind - ahead).clamp(0, 2 * @step)
+  }
+
+  hidden
+}
+
+fn is_faulty(ink: Ink, x: Int, limit: Int) -> Bool {
+  nozzles = nozzles_over(ink, x)
+  nozzles.sum(nozzle => nozzle.strength * nozzle.share) < 1000 * 65_536
+    or capacity(ink, nozzles, limit)
+      < capacity(ink, [Nozzle { strength: 1000, share: 65_536 }], limit)
+}
+
+test "on any printer, a nozzle is listed just if it lacks more than the tolerance" (seed: u64) {
+  scene = if each(false, true) { tight_scene(seed) } else { any_scene(seed) }
+  for index, plane in planes_of(scene) {
+    hidden = List.filled_by(scene.width, x => plane.hidden_by(x))
+    for x in 0..scene.width {
+      listed = plane.stripe_at(:nozzle, x)
+      short_rows = List.filled_by(scene.rows, row => row).filter(row => plane.is_short(x, row))
+      lack = if is_faulty(scene.printer.inks[index], x, scene.printer.limit_femtoliters) {
+        worst_run(plane.lacks(x, hidden, plane.tolerance))
+      } else {
+        0
+      }
+
+      if listed is some(stripe) {
+        expect not short_rows.is_empty() or lack > plane.allowance() - rounding
+        expect short_rows.all(row => stripe.first_row <= row <= stripe.last_row)
+      } else {
+        expect short_rows.is_empty() and lack <= plane.allowance() + rounding
+      }
+    }
+  }
+}
+
+// This doesn't ask whose ink a drop is. Each of the two nearest neighbors may begin 2 steps behind.
+test "a nozzle isn't listed if its ink is all shifted, and it and its neighbors keep up" (
+  seed: u64,
+) {
+  scene = if each(false, true) { tight_scene(seed) } else { any_scene(seed) }
+  for plane in planes_of(scene) {
+    for x in 0..scene.width {
+      if plane.stripe_at(:nozzle, x) is none { continue }
+      if any row in 0..scene.rows { plane.is_short(x, row) } { continue }
+      exact = Plane { ..plane, tolerance: 0 }
+      taken = plane.taken_from(x)
+      columns = List.filled_by(scene.width, to => to).filter(to => to == x or taken[to].sum() > 0)
+      behind = columns.sum(to => worst_run(exact.excesses(to)))
+      expect plane.spots.sum(row => row[x].unshifted) + behind > 8 * plane.step
+    }
+  }
+}
