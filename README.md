@@ -58,12 +58,12 @@ Drops are counted in bands of 16 rows. If several nozzles share a neighbor, what
 
 ## Where a crowding stripe begins and ends
 
-A column is listed for `crowding` if its drops fall behind their plan by more than the tolerance, plus an allowance for chance. Its stripe runs from the first crowded band that adds to that loss to the last, so it goes no more than 16 rows into a ground that's far under the limit and prints in full. A band is crowded if, over some of its rows, even the largest drops that fit fall short of the plan by more than a spot there is under the limit.
+A column is listed for `crowding` if its drops fall behind their plan by more than the tolerance, plus an allowance for chance. Its stripe runs from the first crowded band that adds to that loss to the last, so it goes no more than 16 rows into a ground that's far under the limit and prints in full. A band is crowded if, over some of its rows, even the largest drops that fit fall short of the plan by more than a spot there is under the limit. A spot whose plan is no more than a third of the limit is never crowded.
 
 Other rows lengthen the stripe only if the limit refuses some of their drops, and they lose more than the tolerance and the allowance by themselves. That rule has its limits:
 
 - A stripe may leave out slightly crowded rows at either end, where they lose less than that, or lose ink only at the edge of a bare area.
-- It may take in a slightly crowded ground, as far as that has a crowded band, if the column has stayed over the tolerance on the way there. That happens mostly at a tolerance of 0, and in a ground that asks for over a third of the limit.
+- It may take in a slightly crowded ground, as far as that has a crowded band, if the column has stayed over the tolerance on the way there. That happens mostly at a tolerance of 0, and only in a ground that asks for over a third of the limit.
 - Where a column's loss is so near the tolerance that chance decides, its stripe may cover just part of the dark area.
 
 ## What's proved

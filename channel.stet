@@ -124,6 +124,7 @@ pub fn Channel.new(printer: Printer, ink: Ink, width: Size) -> Channel {
       faulty_columns(bar, printer.limit_femtoliters),
       printer.tolerance_percent,
       bar.widest_step(),
+      printer.limit_femtoliters,
     ),
     bar,
     tone_femtoliters: ink.tone_femtoliters,

@@ -30,6 +30,9 @@ pub type Crowding {
   // Chance never gives a column a longer lag than this. Diffusion lets one lead by 8 steps at most,
   // so none can fall 12 behind without losing some ink for good.
   max_lag: Int,
+  // A spot with this much to spare asks for no more than a third of the limit, and isn't crowded.
+  // A run of refused drops there is chance, unless it loses enough to count as slight crowding.
+  ample_spare: u32,
   // These have an item for each column.
   losses: List<Losses>,
   // Its trails have an excess. Most haven't, and this saves reading them from memory.
@@ -46,9 +49,10 @@ pub type Crowding {
 }
 
 // `step` is the most that two successive drop sizes differ by.
-pub fn Crowding.new(width: Size, step: u32) -> Crowding {
+pub fn Crowding.new(width: Size, step: u32, limit: u32) -> Crowding {
   Crowding {
     max_lag: 4 * Int(step),
+    ample_spare: limit - limit / 3,
     losses: List.filled(width, Losses {}),
     has_excess: List.filled(width, false),
     lags: List.filled(width, 0),
@@ -68,7 +72,7 @@ pub simd fn Crowding.note_options(edit self, planned: [u32], largest: [u32], spa
     arrears = @arrears[x].saturating_add(short).saturating_sub(largest[x].saturating_sub(amount))
     @arrears[x] = arrears
     @is_squeezed[x] = @is_squeezed[x] or short > 0
-    @is_crowded[x] = @is_crowded[x] or arrears > spare[x]
+    @is_crowded[x] = @is_crowded[x] or spare[x] < min(arrears, @ample_spare)
   }
 }
 

@@ -139,7 +139,7 @@ test "on any printer, a crowding stripe keeps out of a pale ground that prints i
 test "a pale ground that really prints light may be part of a stripe" {
   seed: u64 = each(
     // One nozzle of an overlap has turns, but no drop that fits the limit.
-    6385,
+    6638,
     775_509_391_595_076_959,
     // Its neighbors' ink brings a column to about half of the limit.
     15_173_004_178_600_444_176,
@@ -150,6 +150,16 @@ test "a pale ground that really prints light may be part of a stripe" {
   )
 
   expect ends_in_ground(seed) > 0
+}
+
+// Each asks for 19 to 32% of the limit, and has a drop that takes nearly all of it. Several in a
+// row are sometimes refused, and later ones make up for them.
+test "a pale ground whose drops are often refused doesn't lengthen a stripe" {
+  expect ends_in_ground(each(101_822, 108_071, 116_929, 138_320)) == 0
+}
+
+test "a pale ground that prints light by less than the allowance is left out of a stripe" {
+  expect ends_in_ground(6385) == 0
 }
 
 // The tests below are of `nozzle` stripes.

@@ -61,13 +61,18 @@ pub type Watch {
 }
 
 // `step` is the most that two successive drop sizes differ by.
-pub fn Watch.new(take is_faulty: List<Bool>, tolerance_percent: u8, step: u32) -> Watch {
+pub fn Watch.new(
+  take is_faulty: List<Bool>,
+  tolerance_percent: u8,
+  step: u32,
+  limit: u32,
+) -> Watch {
   width = is_faulty.size
   Watch {
     tolerance_percent,
     alarm: 12 * Int(step),
     ledger: Ledger(width, step),
-    crowding: Crowding(width, step),
+    crowding: Crowding(width, step, limit),
     is_faulty,
     unshifted_gaps: List<Gap?>.filled(width, none),
     band_planned: List.filled(width, 0),
