@@ -241,6 +241,50 @@ test "on any printer, a nozzle is listed just if it lacks more than the toleranc
   }
 }
 
+fn expect_nozzle_rows_and_amounts(scene: Scene) {
+  for index, plane in planes_of(scene) {
+    hidden = List.filled_by(scene.width, x => plane.hidden_by(x))
+    for stripe in plane.stripes.filter(stripe => stripe.cause == :nozzle) {
+      (first_band, end_band) = (stripe.first_row / 16, stripe.last_row / 16 + 1)
+      var least = 0, most = 0
+      for x in columns_of(stripe) {
+        short = plane.by_band(row => if plane.is_short(x, row) {
+          plane.spots[row][x].unshifted
+        } else {
+          0
+        })
+
+        lacks = plane.lacks(x, hidden, 0)
+        least += short.sum()
+        for band in first_band..end_band { most += max(short[band], lacks[band]) }
+
+        // Its amount may take in what chance lost just before its first row.
+        most += plane.allowance() + rounding
+
+        // Rows after a stripe are only added to it if they lose the allowance over again.
+        if is_faulty(scene.printer.inks[index], x, scene.printer.limit_femtoliters) {
+          excesses = plane.lacks(x, hidden, plane.tolerance)
+          expect worst_run(excesses[..first_band]) <= plane.allowance() + rounding
+          expect worst_run(excesses[end_band..]) <= 2 * plane.allowance() + rounding
+        }
+      }
+
+      expect max(least, 1) <= stripe.missing <= most
+    }
+  }
+}
+
+test "on any printer, a nozzle stripe has the rows and the amount that it lacks" (seed: u64) {
+  expect_nozzle_rows_and_amounts(
+    if each(false, true) { tight_scene(seed) } else { any_scene(seed) }
+  )
+}
+
+// In the first 170 rows, one nozzle's drops do better than its plan. After that they do worse.
+test "what drops make up in one part of a stripe doesn't hide what they lose in another" {
+  expect_nozzle_rows_and_amounts(tight_scene(16_746_317_430_047_145_613))
+}
+
 // This doesn't ask whose ink a drop is. Each of the two nearest neighbors may begin 2 steps behind.
 test "a nozzle isn't listed if its ink is all shifted, and it and its neighbors keep up" (
   seed: u64,

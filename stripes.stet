@@ -38,6 +38,14 @@ data Tally {
   was_squeezed: Bool = false,
 }
 
+// What a faulty column lacks by its drops, apart from what's in `unshifted_gaps`.
+data Unlaid {
+  all: Tally = Tally {},
+  // This leaves out the bands that added to `unshifted_gaps`. Drops may beat their plan there,
+  // which offsets a loss elsewhere in `all`.
+  elsewhere: Tally = Tally {},
+}
+
 // Drops are judged in bands of this many rows, which is much faster than judging each row.
 const band_rows = 16
 
@@ -48,8 +56,7 @@ pub type Watch {
   rows: Size = 0,
   ledger: Ledger,
   crowding: Crowding,
-  // What faulty columns lack by their drops, apart from what's in `unshifted_gaps`.
-  unlaid: Map<Size, Tally> = Map(),
+  unlaid: Map<Size, Unlaid> = Map(),
   // These have an item for each column.
   is_faulty: List<Bool>,
   // The spots that lacked too much as soon as they were shifted, which is known exactly.
@@ -128,10 +135,14 @@ fn Watch.end_band(edit self, lags: [Int]) {
 
   for lack in @ledger.end_band(edit @band_planned, edit @band_placed) {
     if not @is_faulty[lack.column] { continue }
-    missing = lack.missing - @band_listed[lack.column]
+    listed = @band_listed[lack.column]
+    band = Gap { first_row, last_row, missing: lack.missing - listed }
     excess = lack.missing - lack.own * @tolerance_percent / 100
-    edit tally = @unlaid.get_or_insert(lack.column, Tally {})
-    tally.add_lack(Gap { first_row, last_row, missing }, excess, @alarm, lack.is_squeezed)
+    edit unlaid = @unlaid.get_or_insert(lack.column, Unlaid {})
+    unlaid.all.add_lack(band, excess, @alarm, lack.is_squeezed)
+    if listed == 0 {
+      unlaid.elsewhere.add_lack(band, excess, @alarm, lack.is_squeezed)
+    }
   }
 
   @crowding.begin_band()
@@ -183,8 +194,12 @@ pub fn Watch.stripes(self, ink: Int, lags: [Int]) -> List<Stripe> {
 
   // A gap that's known exactly stays as it is, unless the drops add more than chance to it.
   var nozzle_gaps = copy @unshifted_gaps
-  for x, tally in ended.unlaid {
-    if tally.gap is some(gap) and gap.missing > @alarm { extend(edit nozzle_gaps[x], gap) }
+  for x, unlaid in ended.unlaid {
+    if unlaid.all.gap is some(gap) and gap.missing > @alarm {
+      extend(edit nozzle_gaps[x], gap)
+    } else if unlaid.elsewhere.gap is some(gap) {
+      extend(edit nozzle_gaps[x], gap)
+    }
   }
 
   join_columns(nozzle_gaps, ink, :nozzle) + join_columns(ended.crowding.gaps(), ink, :crowding)
