@@ -44,7 +44,8 @@ pub type Job {
 
 // Begins a tile that's `width` columns wide. The job keeps its own copy of what it needs.
 export fn Job.new(printer: Printer, width: Int) -> Job fails BadSetup {
-  claim fails == (printer.check(width) fails _)
+  claim succeeds == printer.can_print(width)
+  claim if fails fault { printer.has_fault(fault, width) }
   claim if succeeds {
     result.width == width
       and result.limit == printer.limit_femtoliters

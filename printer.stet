@@ -65,8 +65,82 @@ export fn BadSetup.message(self) -> Text {
   }
 }
 
+// The column just after the last nozzle of the first `count` heads.
+pub spec fn Ink.end_of(self, count: Int) -> Int {
+  require 0 <= count <= @heads.size
+
+  @heads[..count].sum(head => head.strengths.size - head.overlap) - @margin
+}
+
+pub spec fn Ink.start_of(self, head: Int) -> Int {
+  require 0 <= head < @heads.size
+
+  @end_of(head) - @heads[head].overlap
+}
+
+pub spec fn Ink.has_nozzle_over(self, head: Int, x: Int) -> Bool {
+  0 <= head < @heads.size and 0 <= x - @start_of(head) < @heads[head].strengths.size
+}
+
+// The overlap lies inside this head and the one before it, and is clear of any earlier head.
+pub spec fn Ink.has_sound_overlap(self, head: Int) -> Bool {
+  require 0 <= head < @heads.size
+
+  @heads[head].overlap <= @heads[head].strengths.size
+    and @start_of(head) >= @end_of(max(head - 1, 0))
+}
+
+pub spec fn Ink.has_sound_drops(self) -> Bool {
+  1 <= @drop_picoliters.size <= 15 and every i, drop in @drop_picoliters {
+    drop > if i == 0 { 0 } else { @drop_picoliters[i - 1] }
+  }
+}
+
+pub spec fn Ink.has_sound_heads(self, width: Int) -> Bool {
+  @end_of(@heads.size) >= width
+    and every index, head in @heads { head.strengths.size > 0 and @has_sound_overlap(index) }
+}
+
+pub spec fn Ink.can_print(self, width: Int) -> Bool {
+  @tone_femtoliters > 0 and @has_sound_drops() and @has_sound_heads(width)
+}
+
+pub spec fn Printer.can_print(self, width: Int) -> Bool {
+  width > 0
+    and @inks.size > 0
+    and @limit_femtoliters > 0
+    and @tolerance_percent < 100
+    and every ink in @inks { ink.can_print(width) }
+}
+
+// The printer really has this fault, at the ink and the head that it names.
+pub spec fn Printer.has_fault(self, fault: BadSetup, width: Int) -> Bool {
+  match fault {
+    :no_width => width <= 0
+    :no_inks => @inks.size == 0
+    :zero_limit => @limit_femtoliters == 0
+    :bad_tolerance => @tolerance_percent >= 100
+    :zero_tone(index) => @inks.get(index) is some(ink) and ink.tone_femtoliters == 0
+    :bad_drop_sizes(index) => @inks.get(index) is some(ink) and not ink.has_sound_drops()
+    :empty_head(id) => @inks.get(id.ink) is some(ink) and ink.is_empty_head(id.head)
+    :bad_overlap(id) => @inks.get(id.ink) is some(ink) and ink.is_bad_overlap(id.head)
+    :tile_not_covered(index) => @inks.get(index) is some(ink) and ink.end_of(ink.heads.size) < width
+  }
+}
+
+spec fn Ink.is_empty_head(self, head: Int) -> Bool {
+  0 <= head < @heads.size and @heads[head].strengths.size == 0
+}
+
+spec fn Ink.is_bad_overlap(self, head: Int) -> Bool {
+  0 <= head < @heads.size and not @has_sound_overlap(head)
+}
+
 // Fails unless this printer can print a tile that's `width` columns wide.
 pub fn Printer.check(self, width: Int) fails BadSetup {
+  claim succeeds == @can_print(width)
+  claim if fails fault { @has_fault(fault, width) }
+
   if width < 1 { fail :no_width }
   if @inks.is_empty() { fail :no_inks }
 
@@ -90,9 +164,21 @@ fn are_drop_sizes(drops: [u16]) -> Bool {
 }
 
 fn check_heads(ink: Ink, ink_index: Int, width: Int) fails BadSetup {
+  claim succeeds == ink.has_sound_heads(width)
+  claim if fails fault {
+    match fault {
+      :empty_head(id) => id.ink == ink_index and ink.is_empty_head(id.head)
+      :bad_overlap(id) => id.ink == ink_index and ink.is_bad_overlap(id.head)
+      :tile_not_covered(index) => index == ink_index and ink.end_of(ink.heads.size) < width
+      else => false
+    }
+  }
+
   // An overlap may only use nozzles that aren't in another, so a column has at most two.
   var end = -Int(ink.margin), unshared = 0
   for index, head in ink.heads {
+    invariant end == ink.end_of(index) and unshared == end - ink.end_of(max(index - 1, 0))
+
     id = HeadId { ink: ink_index, head: index }
     if head.strengths.is_empty() { fail :empty_head(id) }
     if head.overlap > min(unshared, head.strengths.size) { fail :bad_overlap(id) }
