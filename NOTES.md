@@ -31,4 +31,5 @@
 - A pale line that's one row high prints heavy (by about half at 7% coverage), since the row that would make up for its drops is bare.
 - The same printer and artwork always give the same drops.
 - A limit or a `tone_femtoliters` of 0 is refused, as a field that was forgotten.
+- A printer is refused as `too_large` if there are over 100 million columns, inks, heads for an ink, or nozzles in a head, since a row's totals might not fit in 64 bits.
 - Accounts are 64-bit, so a job that asks for over 9,000 liters of one ink stops. Begin a job for each tile.

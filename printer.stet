@@ -3,6 +3,10 @@
 // A firing code has four bits, and 0 means no drop.
 export const max_drop_sizes = 15
 
+// The most columns, inks, heads for an ink or nozzles in a head. Up to this, a row's totals fit in
+// 64 bits. A tile that's so wide would take over 20 GB for each ink.
+export const max_count = 100_000_000
+
 // One print head, whose nozzles are a column apart.
 pub data Head {
   // How many of its first nozzles print the same columns as the last ones of the head before it.
@@ -49,6 +53,7 @@ pub type BadSetup =
   | empty_head(HeadId)
   | bad_overlap(HeadId)
   | tile_not_covered(Int)
+  | too_large
 
 // Says what's wrong, for the operator to read.
 export fn BadSetup.message(self) -> Text {
@@ -62,6 +67,7 @@ export fn BadSetup.message(self) -> Text {
     :empty_head(id) => "head {id.head} of ink {id.ink} has no nozzles"
     :bad_overlap(id) => "head {id.head} of ink {id.ink} has too large an overlap"
     :tile_not_covered(ink) => "the heads of ink {ink} don't reach the tile's right edge"
+    :too_large => "there are over {max_count} columns, inks, heads or nozzles in a head"
   }
 }
 
@@ -96,8 +102,13 @@ pub spec fn Ink.has_sound_drops(self) -> Bool {
   }
 }
 
+pub spec fn Ink.is_too_large(self) -> Bool {
+  @heads.size > max_count or any head in @heads { head.strengths.size > max_count }
+}
+
 pub spec fn Ink.has_sound_heads(self, width: Int) -> Bool {
-  @end_of(@heads.size) >= width
+  not @is_too_large()
+    and @end_of(@heads.size) >= width
     and every index, head in @heads { head.strengths.size > 0 and @has_sound_overlap(index) }
 }
 
@@ -106,8 +117,8 @@ pub spec fn Ink.can_print(self, width: Int) -> Bool {
 }
 
 pub spec fn Printer.can_print(self, width: Int) -> Bool {
-  width > 0
-    and @inks.size > 0
+  0 < width <= max_count
+    and 0 < @inks.size <= max_count
     and @limit_femtoliters > 0
     and @tolerance_percent < 100
     and every ink in @inks { ink.can_print(width) }
@@ -125,6 +136,7 @@ pub spec fn Printer.has_fault(self, fault: BadSetup, width: Int) -> Bool {
     :empty_head(id) => @inks.get(id.ink) is some(ink) and ink.is_empty_head(id.head)
     :bad_overlap(id) => @inks.get(id.ink) is some(ink) and ink.is_bad_overlap(id.head)
     :tile_not_covered(index) => @inks.get(index) is some(ink) and ink.end_of(ink.heads.size) < width
+    :too_large => max(width, @inks.size) > max_count or any ink in @inks { ink.is_too_large() }
   }
 }
 
@@ -155,6 +167,8 @@ pub fn Printer.check(self, width: Int) fails BadSetup {
     if not are_drop_sizes(ink.drop_picoliters) { fail :bad_drop_sizes(index) }
     check_heads(ink, index, width)
   }
+
+  if max(width, @inks.size) > max_count { fail :too_large }
 }
 
 fn are_drop_sizes(drops: [u16]) -> Bool {
@@ -170,9 +184,12 @@ fn check_heads(ink: Ink, ink_index: Int, width: Int) fails BadSetup {
       :empty_head(id) => id.ink == ink_index and ink.is_empty_head(id.head)
       :bad_overlap(id) => id.ink == ink_index and ink.is_bad_overlap(id.head)
       :tile_not_covered(index) => index == ink_index and ink.end_of(ink.heads.size) < width
+      :too_large => ink.is_too_large()
       else => false
     }
   }
+
+  if ink.heads.size > max_count { fail :too_large }
 
   // An overlap may only use nozzles that aren't in another, so a column has at most two.
   var end = -Int(ink.margin), unshared = 0
@@ -180,6 +197,7 @@ fn check_heads(ink: Ink, ink_index: Int, width: Int) fails BadSetup {
     invariant end == ink.end_of(index) and unshared == end - ink.end_of(max(index - 1, 0))
 
     id = HeadId { ink: ink_index, head: index }
+    if head.strengths.size > max_count { fail :too_large }
     if head.strengths.is_empty() { fail :empty_head(id) }
     if head.overlap > min(unshared, head.strengths.size) { fail :bad_overlap(id) }
 

@@ -78,6 +78,20 @@ static void test_refusals(nozzles_Printer printer) {
   made = nozzles_Job_new(&printer, INT64_MAX);
   EXPECT(made.kind == nozzles_JobOrBadSetup_failed && made.failed.kind == nozzles_BadSetup_tile_not_covered);
 
+  // First the tile is too wide, and then each head is. Their strengths are never read.
+  uint16_t *many = calloc(nozzles_max_count + 1, sizeof *many);
+  EXPECT(many != NULL);
+  for (size_t size = nozzles_max_count; size <= nozzles_max_count + 1; size++) {
+    nozzles_Head wide_heads[] = {{0, {many, size, 0}}, {0, {many, size, 0}}};
+    nozzles_Ink wide_ink = inks[0];
+    wide_ink.heads = (nozzles_HeadList){wide_heads, 2, 0};
+    nozzles_Printer wide = printer;
+    wide.inks = (nozzles_InkList){&wide_ink, 1, 0};
+    made = nozzles_Job_new(&wide, size == nozzles_max_count ? nozzles_max_count + 1 : WIDTH);
+    EXPECT(made.kind == nozzles_JobOrBadSetup_failed && made.failed.kind == nozzles_BadSetup_too_large);
+  }
+  free(many);
+
   heads[4][2].overlap = UINT32_MAX;
   made = nozzles_Job_new(&printer, WIDTH);
   EXPECT(made.kind == nozzles_JobOrBadSetup_failed && made.failed.kind == nozzles_BadSetup_bad_overlap);
