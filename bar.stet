@@ -1,7 +1,7 @@
 // A bar is the row of heads that prints one ink. This module lays it over the tile's columns, and
 // decides how two heads share the columns where they overlap.
 
-import ./printer { Ink, max_drop_sizes }
+import ./printer { Ink, max_count, max_drop_sizes }
 
 // A firing code: 0 for no drop, and then the ink's drop sizes from the smallest up.
 pub type Code = u8 where it <= max_drop_sizes
@@ -11,7 +11,8 @@ pub const whole_share = 1 << 16
 pub type Share = u32 where it <= whole_share
 
 // A head, and the column that its first nozzle is over. That's negative in the margin.
-pub data PlacedHead { first_column: Int, strengths: List<u16> }
+pub data PlacedHead { first_column: FirstColumn, strengths: List<u16> }
+pub type FirstColumn = Int where -(1 << 32) <= it <= max_count * max_count
 
 // The nozzles over one column. `left` is the strength of the one in `head`, and `right` of the one
 // in the next head. Outside an overlap, that has no strength and no share.
@@ -25,8 +26,19 @@ pub type Bar {
   pub readonly heads: List<PlacedHead>,
   pub readonly columns: List<Column>,
 }
-  claim @drops.picoliters[0] == 0
+  claim @drops.picoliters[0] == 0 and @drops.are_rising()
+  claim @heads.size <= max_count and @columns.size <= max_count
   claim every x, column in @columns { column.is_over(@heads, x) }
+
+pub spec fn DropTable.are_rising(self) -> Bool {
+  every code in 0..Int(@last_code) { @step_after(code) > 0 }
+}
+
+pub spec fn DropTable.step_after(self, code: Int) -> Int {
+  require 0 <= code < @last_code
+
+  @picoliters[code + 1] - @picoliters[code]
+}
 
 // The strength of a head's nozzle over column x, or 0 if it has none there.
 pub spec fn strength_over(heads: [PlacedHead], head: Int, x: Int) -> Int {
@@ -39,10 +51,31 @@ pub spec fn strength_over(heads: [PlacedHead], head: Int, x: Int) -> Int {
   }
 }
 
+// These are all of the nozzles over column x.
 pub spec fn Column.is_over(self, heads: [PlacedHead], x: Int) -> Bool {
-  @left == strength_over(heads, @head, x)
-    and (@right_share == 0 or @right == strength_over(heads, @head + 1, x))
+  @head < heads.size
+    and @left == strength_over(heads, @head, x)
+    and @right == strength_over(heads, @head + 1, x)
+    and every head in 0..heads.size {
+      @head <= head <= @head + 1 or strength_over(heads, head, x) == 0
+    }
 }
+
+// Each head begins no earlier than the one before it, ends no earlier, and leaves no gap. It's
+// clear of all the others.
+spec fn are_in_line(heads: [PlacedHead]) -> Bool {
+  heads.size <= max_count and every i, head in heads {
+    head.strengths.size <= max_count
+      and (i == 0 or head.first_column <= heads[i - 1].end())
+      and every j in 0..i {
+        heads[j].first_column <= head.first_column
+          and heads[j].end() <= head.end()
+          and (j == i - 1 or heads[j].end() <= head.first_column)
+      }
+  }
+}
+
+spec fn PlacedHead.end(self) -> Int { @first_column + @strengths.size }
 
 // These are the caller's heads, where the caller said that they are.
 pub spec fn are_heads_of(heads: [PlacedHead], ink: Ink) -> Bool {
@@ -63,14 +96,23 @@ pub spec fn Bar.is_for(self, ink: Ink) -> Bool {
     and every i, drop in ink.drop_picoliters { @drops.picoliters[i + 1] == drop }
 }
 
-// The ink has to have passed `Printer.check` for this width.
 pub fn Bar.new(ink: Ink, width: Size) -> Bar {
+  proved require 0 < width <= max_count and ink.can_print(width)
   claim result.is_for(ink) and result.columns.size == width
 
   heads = place_heads(ink)
   var columns = List<Column>(), head = 0
   for x in 0..width {
-    while x >= heads[head].end_column() { head += 1 }
+    invariant 0 <= head < heads.size and heads[head].first_column <= x
+    invariant head == 0 or heads[head - 1].end() <= x
+
+    while x >= heads[head].end_column() {
+      invariant 0 <= head < heads.size and heads[head].first_column <= x
+      invariant head == 0 or heads[head - 1].end() <= x
+
+      head += 1
+    }
+
     columns.push(column_at(heads, head, x))
   }
 
@@ -81,10 +123,22 @@ pub fn Bar.new(ink: Ink, width: Size) -> Bar {
 }
 
 fn place_heads(ink: Ink) -> List<PlacedHead> {
-  claim are_heads_of(result, ink)
+  proved require ink.has_sound_heads(1)
+  claim are_heads_of(result, ink) and are_in_line(result)
+  claim result.size > 0 and result[0].first_column <= 0
+  claim result[result.size - 1].end() == ink.end_of(result.size)
 
   var heads = List<PlacedHead>(), end = -Int(ink.margin)
-  for head in ink.heads {
+  for index, head in ink.heads {
+    invariant heads.size == index and end == ink.end_of(index)
+    invariant -Int(ink.margin) <= end <= index * max_count
+    invariant -Int(ink.margin) <= ink.end_of(max(index - 1, 0)) <= end
+    invariant every i, placed in heads {
+      placed.first_column == ink.start_of(i) and placed.end() == ink.end_of(i + 1)
+    }
+
+    invariant are_in_line(heads)
+
     first_column = end - head.overlap
     heads.push(PlacedHead { first_column, strengths: head.strengths })
     end = first_column + head.strengths.size
@@ -96,11 +150,16 @@ fn place_heads(ink: Ink) -> List<PlacedHead> {
 fn PlacedHead.end_column(self) -> Int { @first_column + @strengths.size }
 
 fn strength_at(heads: [PlacedHead], head: Size, x: Size) -> u16 {
+  proved require head < heads.size and heads[head].first_column <= x < heads[head].end()
+
   heads[head].strengths[x - heads[head].first_column]
 }
 
 // `head` is the first one that covers column x.
 fn column_at(heads: [PlacedHead], head: Size, x: Size) -> Column {
+  proved require are_in_line(heads) and head < heads.size
+  proved require heads[head].first_column <= x < heads[head].end()
+  proved require head == 0 or heads[head - 1].end() <= x
   claim result.is_over(heads, x)
 
   left = strength_at(heads, head, x)
@@ -122,6 +181,8 @@ fn column_at(heads: [PlacedHead], head: Size, x: Size) -> Column {
 }
 
 fn share_of(part: Int, whole: Int) -> Share {
+  proved require 0 <= part <= whole
+
   if part == 0 { 0 } else { u32(i128(part) * whole_share / whole) }
 }
 
@@ -133,14 +194,40 @@ pub fn Column.strength(self) -> Int {
 // Says whose turn it is, given a number that's evenly spread over the rows.
 pub fn Column.is_right_turn(self, turn: u16) -> Bool { turn < @right_share }
 
+// Some nozzle over the tile has two successive drop sizes that differ by this much, and none has
+// two that differ by more. The smallest drop follows no drop at all.
+pub spec fn Bar.has_widest_step(self, widest: Int) -> Bool {
+  (every code in 0..Int(@drops.last_code), head in 0..@heads.size, x in 0..@columns.size {
+    @drops.step_after(code) * strength_over(@heads, head, x) <= widest
+  })
+    and (widest == 0
+      or any code in 0..Int(@drops.last_code), head in 0..@heads.size, x in 0..@columns.size {
+        @drops.step_after(code) * strength_over(@heads, head, x) == widest
+      })
+}
+
 // Returns the most that two successive drop sizes differ by, in femtoliters, for any nozzle.
 pub fn Bar.widest_step(self) -> u32 {
+  claim @has_widest_step(result)
+
   var step: u16 = 0, strength: u16 = 0
   for code in 0..Int(@drops.last_code) {
+    invariant every done in 0..code { @drops.step_after(done) <= step }
+    invariant step == 0 or any done in 0..code { @drops.step_after(done) == step }
+
     step = max(step, @drops.picoliters[code + 1] - @drops.picoliters[code])
   }
 
-  for column in @columns { strength = max(strength, max(column.left, column.right)) }
+  for x, column in @columns {
+    invariant every done in 0..x, head in 0..@heads.size {
+      strength_over(@heads, head, done) <= strength
+    }
+
+    invariant strength == 0
+      or any done in 0..x, head in 0..@heads.size { strength_over(@heads, head, done) == strength }
+
+    strength = max(strength, max(column.left, column.right))
+  }
 
   u32(step) * strength
 }

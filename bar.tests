@@ -33,3 +33,11 @@ test "in an overlap, a dead nozzle never has a turn and a weak one has fewer" {
     expect bar.columns[0].is_right_turn(turn) and not bar.columns[1].is_right_turn(turn)
   }
 }
+
+test "the widest step is between any two drop sizes, on the strongest nozzle over the tile" {
+  left = Head { overlap: 0, strengths: [9000, 1000, 1000] }
+  right = Head { overlap: 1, strengths: [1200, 1000, 9000] }
+  (drops, step) = each(([u16(30), 35, 40], 30), ([5, 30, 40], 25), ([5, 10, 40], 30))
+  bar = Bar(Ink { ..ink_with([left, right]), margin: 1, drop_picoliters: drops }, 3)
+  expect bar.widest_step() == step * 1200
+}

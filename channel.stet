@@ -7,7 +7,7 @@ import ./diffusion { Diffusion }
 import ./limit { Scale, scaled }
 import ./options { Options }
 import ./packing { code_at }
-import ./printer { Ink, Printer }
+import ./printer { Ink, Printer, max_count }
 import ./sideways { Move, capacities_of, faulty_columns, keeps_bare, shift_row, total_missing }
 import ./stripes { Watch }
 
@@ -110,6 +110,7 @@ pub spec fn Channel.has_printed(self, tones: [u8], before: Channel) -> Bool {
 }
 
 pub fn Channel.new(printer: Printer, ink: Ink, width: Size) -> Channel {
+  proved require 0 < width <= max_count and ink.can_print(width)
   claim result.bar.is_for(ink)
     and result.width() == width
     and result.tone_femtoliters == ink.tone_femtoliters
