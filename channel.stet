@@ -37,9 +37,7 @@ pub type Channel {
   over_limit: Int = 0,
   unshifted: Int = 0,
 }
-  claim @diffusion.heads.size == @width()
-    and @diffusion.codes.size == @width()
-    and @diffusion.volumes.size == @width()
+  claim @diffusion.owed.size == @width() and @planned.size == @width()
   claim every x, code in @diffusion.codes {
     is_drop(@bar, @diffusion.heads[x], x, code, @diffusion.volumes[x])
   }
@@ -187,10 +185,11 @@ pub fn Channel.place_row(
   row: Size,
   ink: Size,
 ) {
+  proved require options.has_width(@width()) and room.size == @width() and spare.size == @width()
+  claim options.has_width(@width())
   claim @has_setup_of(old self) and @requested == old @requested
   claim @pending() == (old self).pending() - (old @planned).sum()
   claim @diffusion.placed == old @diffusion.placed + @ink_in_row() by { volumes_are_real(self) }
-  claim room.size == @width() and old @planned.size == @width()
   claim every x in 0..room.size { room[x] + @ink_at(x) == (old room)[x] }
 
   claim every x, amount in old @planned {

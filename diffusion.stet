@@ -2,6 +2,8 @@
 
 import ./bar { Bar, Code }
 import ./options { Options }
+import ./printer { max_count }
+import ./totals { total_of }
 
 type MaxError = Int where 0 <= it <= 2 * u32.max_value()
 
@@ -22,7 +24,22 @@ pub type Diffusion {
   pub readonly lags: List<Int>,
   // This is more than rounding errs by. Ink that can't be placed would pile up without it, and
   // then bleed into the next pale area.
-  max_error: MaxError,
+  pub readonly max_error: MaxError,
+}
+  claim @owed.size <= max_count and @lags.size == @owed.size and @volumes.size == @owed.size
+  claim @heads.size == @owed.size and @codes.size == @owed.size
+  claim are_within(@owed, 1 << 34) and are_within(@lags, 4 * @max_error)
+
+pub spec fn are_within(amounts: [Int], most: Int) -> Bool {
+  every amount in amounts { -most <= amount <= most }
+}
+
+// Both drops fit, and the larger has a code.
+spec fn can_fire(options: Options, room: [u32]) -> Bool {
+  options.has_width(room.size) and every x, most in room {
+    options.smaller[x] <= options.larger[x] <= most
+      and (options.larger[x] == options.smaller[x] or options.codes[x] < 15)
+  }
 }
 
 // All the ink that it has been given.
@@ -30,9 +47,7 @@ pub spec fn Diffusion.total(self) -> Int { @placed + @abandoned + @owed.sum() }
 
 pub fn Diffusion.new(bar: Bar) -> Diffusion {
   claim result.total() == 0 and result.placed == 0
-  claim result.heads.size == bar.columns.size
-    and result.codes.size == bar.columns.size
-    and result.volumes.size == bar.columns.size
+  claim result.owed.size == bar.columns.size and result.max_error == 2 * bar.widest_step()
   claim every x in 0..bar.columns.size { result.codes[x] == 0 and result.volumes[x] == 0 }
 
   width = bar.columns.size
@@ -55,11 +70,11 @@ pub fn Diffusion.place_row(
   edit room: [u32],
   row: Size,
 ) {
+  proved require planned.size == @owed.size and room.size == @owed.size and can_fire(options, room)
+  claim @max_error == old @max_error and @owed.size == planned.size
   claim @total() == (old self).total() + planned.sum()
   claim @placed == old @placed + @volumes.sum()
-  claim @heads == options.heads and @codes.size == planned.size and @volumes.size == planned.size
-  claim room.size == planned.size and options.codes.size == planned.size
-  claim options.smaller.size == planned.size and options.larger.size == planned.size
+  claim @heads == options.heads
   claim every x in 0..planned.size {
     room[x] + @volumes[x] == (old room)[x]
       and if @volumes[x] == options.smaller[x] {
@@ -69,14 +84,16 @@ pub fn Diffusion.place_row(
       }
   }
 
-  @abandoned += if row % 2 == 0 {
+  abandoned = if row % 2 == 0 {
     diffuse(1, options, planned, @max_error, edit @owed, edit @lags, edit @volumes)
   } else {
     diffuse(-1, options, planned, @max_error, edit @owed, edit @lags, edit @volumes)
   }
 
+  @abandoned = total_of(@abandoned + abandoned)
   @heads.copy_from(options.heads)
-  @placed += fire(options.codes, options.smaller, @volumes, edit @codes, edit room)
+  placed = fire(options.codes, options.smaller, @volumes, edit @codes, edit room)
+  @placed = total_of(@placed + placed)
 }
 
 // Floyd and Steinberg's diffusion, in a direction of 1 or -1. Returns the ink that it abandoned.
@@ -93,6 +110,9 @@ inline fn diffuse(
   require options.smaller.size == planned.size, options.larger.size == planned.size
   require options.thresholds.size == planned.size
   proved require direction == 1 or direction == -1
+  proved require planned.size <= max_count
+  proved require are_within(owed, 1 << 34) and are_within(lags, 4 * max_error)
+  claim are_within(owed, 1 << 34) and are_within(lags, 4 * max_error)
   claim volumes.sum() + owed.sum() + result == (old owed).sum() + planned.sum()
   claim every x, volume in volumes { volume == options.smaller[x] or volume == options.larger[x] }
 
@@ -103,7 +123,12 @@ inline fn diffuse(
   for step in 0..width {
     spec from = if direction > 0 { 0 } else { width - step }
     spec to = if direction > 0 { step } else { width }
+    spec last = if direction > 0 { step - 1 } else { width - step }
 
+    invariant are_within(owed, 1 << 34) and are_within(lags, 4 * max_error)
+    invariant step == 0 or -(3 << 32) <= owed[last] <= 3 << 32
+    invariant -(1 << 32) <= ahead <= 1 << 32 and -(1 << 29) <= ahead_below <= 1 << 29
+    invariant -(step << 35) <= abandoned <= step << 35
     invariant step < width or (ahead == 0 and ahead_below == 0)
     invariant volumes[from..to].sum() + owed.sum() + ahead + ahead_below + abandoned
       == (old owed).sum() + planned[from..to].sum()
@@ -154,6 +179,10 @@ simd fn fire(
     smaller.size == volumes.size,
     codes.size == volumes.size,
     room.size == volumes.size
+  proved require volumes.size <= max_count and every x, volume in volumes {
+    volume <= room[x] and (volume == smaller[x] or smaller_codes[x] < 15)
+  }
+
   claim result == volumes.sum()
   claim every x, volume in volumes {
     room[x] + volume == (old room)[x] and codes[x] == smaller_codes[x] + Int(volume != smaller[x])
@@ -161,6 +190,8 @@ simd fn fire(
 
   var total = 0
   for x, volume in volumes {
+    invariant 0 <= total <= x << 32
+
     codes[x] = if volume == smaller[x] { smaller_codes[x] } else { smaller_codes[x] + 1 }
     room[x] -= volume
     total += volume

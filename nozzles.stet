@@ -38,7 +38,8 @@ pub type Job {
   options: Options,
 }
   claim every channel in @channels { channel.width() == @width and channel.pending() == 0 }
-  claim @room.size == @width
+  claim @totals.size == @width and @scales.size == @width and @options.has_width(@width)
+  claim @spare.size == @width and @room.size == @width
   // No spot receives more than the total ink limit.
   claim every x in 0..@width { @channels.sum(channel => channel.ink_at(x)) <= @limit }
 
@@ -102,6 +103,7 @@ export fn Job.add_row(edit self, planes: [[u8]]) fails BadCall {
   @room.fill(@limit)
   for turn in 0..@channels.size {
     invariant @channels.size == planes.size and @room.size == @width
+    invariant @options.has_width(@width)
     invariant every i, tones in planes {
       if turn_of(i, planes.size, @rows) < turn {
         @channels[i].has_printed(tones, (old @channels)[i])

@@ -33,8 +33,7 @@ pub spec fn are_options(
     and smaller == drops.picoliters[code] * strength
     and (larger == smaller
       or (code < drops.last_code and larger == drops.picoliters[code + 1] * strength))
-    and smaller <= room
-    and larger <= room
+    and smaller <= larger <= room
     and ((planned > 0 and strength > 0) or (code == 0 and larger == smaller))
 }
 
@@ -44,9 +43,12 @@ pub spec fn Options.has_width(self, width: Int) -> Bool {
     and @smaller.size == width
     and @codes.size == width
     and @larger.size == width
+    and @thresholds.size == width
 }
 
 pub fn Options.new(width: Size) -> Options {
+  claim result.has_width(width)
+
   Options {
     heads: List.filled(width, u32(0)),
     strengths: List.filled(width, u16(0)),
@@ -60,9 +62,10 @@ pub fn Options.new(width: Size) -> Options {
 // `room` is how far each spot is under the limit. `ink` only varies the pattern, so that inks with
 // the same artwork don't land on the same spots.
 pub fn Options.find(edit self, bar: Bar, planned: [u32], room: [u32], row: Size, ink: Size) {
-  claim @has_width(bar.columns.size)
+  proved require @has_width(bar.columns.size)
     and planned.size == bar.columns.size
     and room.size == planned.size
+  claim @has_width(bar.columns.size)
   claim every x in 0..planned.size {
     are_options(
       bar.drops,
@@ -105,7 +108,7 @@ simd fn find_drops(
 ) {
   require planned.size == strengths.size, room.size == strengths.size, codes.size == strengths.size
   require smaller.size == strengths.size, larger.size == strengths.size
-  proved require drops.picoliters[0] == 0
+  proved require drops.picoliters[0] == 0 and drops.are_rising()
   claim every x in 0..strengths.size {
     are_options(drops, strengths[x], planned[x], room[x], codes[x], smaller[x], larger[x])
   }
@@ -142,6 +145,7 @@ simd fn set_thresholds(
   edit thresholds: [u32],
 ) {
   require larger.size == smaller.size, thresholds.size == smaller.size
+  proved require every x in 0..smaller.size { smaller[x] <= larger[x] }
 
   start = u32.wrap(row) *% 0x91E1_0DA5 +% u32.wrap(ink) *% 0x9E37_79B9
   for x in 0..smaller.size {

@@ -1,6 +1,6 @@
 // Packs a row's drops into a head's firing buffer.
 
-import ./bar { Code }
+import ./bar { Code, FirstColumn }
 
 // Returns how many bytes a head's firing buffer takes for one row.
 export fn buffer_size(nozzles: Size) -> Size { (nozzles + 1) / 2 }
@@ -19,7 +19,8 @@ pub spec fn code_at(heads: [u32], codes: [Code], head: Int, x: Int) -> Code {
 
 // Writes two firing codes to each byte, with the left nozzle's in the high four bits. If the head
 // has an odd number of nozzles, the last four bits are 0.
-pub fn pack(heads: [u32], codes: [Code], head: Size, first_column: Int, edit buffer: [u8]) {
+pub fn pack(heads: [u32], codes: [Code], head: Size, first_column: FirstColumn, edit buffer: [u8]) {
+  proved require codes.size == heads.size
   claim every nozzle in 0..2 * buffer.size {
     code_in(buffer, nozzle) == code_at(heads, codes, head, first_column + nozzle)
   }
@@ -32,5 +33,7 @@ pub fn pack(heads: [u32], codes: [Code], head: Size, first_column: Int, edit buf
 
 // A head doesn't fire beside the tile, or where it's the other head's turn.
 fn code_for(heads: [u32], codes: [Code], head: Size, x: Int) -> Code {
+  proved require codes.size == heads.size
+
   if 0 <= x < heads.size and heads[x] == head { codes[x] } else { 0 }
 }
