@@ -4,12 +4,13 @@ part proofs/channel
 
 import ./bar { Bar, Code, strength_over }
 import ./diffusion { Diffusion }
-import ./limit { Scale, scaled }
+import ./limit { Scale, is_share, scaled }
 import ./options { Options }
 import ./packing { code_at }
 import ./printer { Ink, Printer, max_count }
 import ./sideways { Move, capacities_of, faulty_columns, keeps_bare, shift_row, total_missing }
 import ./stripes { Watch }
+import ./totals { total_of }
 
 // Where one ink has gone, in femtoliters. `requested` is always `placed + remainder`.
 pub data Balance {
@@ -31,11 +32,12 @@ pub type Channel {
   pub readonly watch: Watch,
   pub readonly tone_femtoliters: u16,
   capacities: List<u32>,
-  // What each spot of the current row should get.
+  // What each spot of the current row asks for after the limit, and what it should get.
+  pub readonly own: ProofOnly<List<u32>> = proof_only([]),
   pub readonly planned: List<u32>,
   pub readonly requested: Int = 0,
-  over_limit: Int = 0,
-  unshifted: Int = 0,
+  pub readonly over_limit: Int = 0,
+  pub readonly unshifted: Int = 0,
 }
   claim @diffusion.owed.size == @width() and @planned.size == @width()
   claim every x, code in @diffusion.codes {
@@ -85,20 +87,27 @@ pub spec fn Channel.has_setup_of(self, other: Channel) -> Bool {
   identical(@bar, other.bar) and @tone_femtoliters == other.tone_femtoliters
 }
 
+// The limit has taken what a row of tones asks for, beyond its own amounts.
+pub spec fn Channel.has_limited(self, tones: [u8], before: Channel) -> Bool {
+  @own.size == tones.size
+    and @requested == before.requested + tones.sum() * @tone_femtoliters
+    and @over_limit == before.over_limit + tones.sum() * @tone_femtoliters - @own.sum()
+}
+
 // This is `before` with a row of tones planned, and not yet placed.
 pub spec fn Channel.has_planned(self, tones: [u8], before: Channel) -> Bool {
   @has_setup_of(before)
-    and @requested == before.requested + tones.sum() * @tone_femtoliters
+    and @has_limited(tones, before)
+    and @planned == @own
     and @diffusion.placed == before.diffusion.placed
     and @pending() == before.pending() + @planned.sum()
-    and @planned.size == tones.size
     and every x, tone in tones { tone > 0 or @planned[x] == 0 }
 }
 
 // This is `before` with a row of tones printed.
 pub spec fn Channel.has_printed(self, tones: [u8], before: Channel) -> Bool {
   @has_setup_of(before)
-    and @requested == before.requested + tones.sum() * @tone_femtoliters
+    and @has_limited(tones, before)
     and @diffusion.placed == before.diffusion.placed + @ink_in_row()
     and @pending() == before.pending()
     // Areas meant to stay bare get no drops.
@@ -113,6 +122,7 @@ pub fn Channel.new(printer: Printer, ink: Ink, width: Size) -> Channel {
     and result.width() == width
     and result.tone_femtoliters == ink.tone_femtoliters
   claim result.pending() == 0 and result.requested == 0 and result.diffusion.placed == 0
+  claim result.over_limit == 0 and result.unshifted == 0
   claim every x in 0..width { result.ink_at(x) == 0 } by { volumes_are_real(result) }
 
   bar = Bar(ink, width)
@@ -134,6 +144,8 @@ pub fn Channel.new(printer: Printer, ink: Ink, width: Size) -> Channel {
 // Adds what each spot asks for to its total of all inks.
 pub simd fn Channel.add_request(self, tones: [u8], edit totals: [Int]) {
   require totals.size == tones.size
+  proved require every total in totals { total <= 1 << 62 }
+  claim every x, tone in tones { totals[x] == (old totals)[x] + tone * @tone_femtoliters }
 
   for x, tone in tones { totals[x] += u32(tone) * @tone_femtoliters }
 }
@@ -141,11 +153,20 @@ pub simd fn Channel.add_request(self, tones: [u8], edit totals: [Int]) {
 // Begins a row, whose plan comes out of each spot's `spare`.
 pub simd fn Channel.plan_row(edit self, tones: [u8], scales: [Scale], edit spare: [u32]) {
   require scales.size == tones.size, spare.size == tones.size, @planned.size == tones.size
+  proved require every x, tone in tones {
+    scaled(u32(tone) * @tone_femtoliters, scales[x]) <= spare[x]
+  }
+
   claim @has_planned(tones, old self)
+  claim every x, tone in tones {
+    @own[x] == scaled(u32(tone) * @tone_femtoliters, scales[x])
+      and spare[x] + @own[x] == (old spare)[x]
+  }
 
   var requested = 0, planned = 0
   for x, tone in tones {
     invariant requested == tones[..x].sum() * @tone_femtoliters and planned == @planned[..x].sum()
+    invariant 0 <= planned <= requested <= x << 24
 
     request = u32(tone) * @tone_femtoliters
     amount = scaled(request, scales[x])
@@ -155,14 +176,16 @@ pub simd fn Channel.plan_row(edit self, tones: [u8], scales: [Scale], edit spare
     planned += amount
   }
 
-  @requested += requested
-  @over_limit += requested - planned
+  @own = proof_only(@planned)
+  @requested = total_of(@requested + requested)
+  @over_limit = total_of(@over_limit + requested - planned)
 }
 
 pub fn Channel.shift_row(edit self, edit spare: [u32], reach: u8, row: Size) {
   claim @has_setup_of(old self)
     and identical(@diffusion, old @diffusion)
     and @requested == old @requested
+  claim @own == old @own and @over_limit == old @over_limit
   claim @pending() - @planned.sum() == (old self).pending() - (old @planned).sum()
   claim keeps_bare(old @planned, @planned)
 
@@ -188,6 +211,7 @@ pub fn Channel.place_row(
   proved require options.has_width(@width()) and room.size == @width() and spare.size == @width()
   claim options.has_width(@width())
   claim @has_setup_of(old self) and @requested == old @requested
+  claim @own == old @own and @over_limit == old @over_limit
   claim @pending() == (old self).pending() - (old @planned).sum()
   claim @diffusion.placed == old @diffusion.placed + @ink_in_row() by { volumes_are_real(self) }
   claim every x in 0..room.size { room[x] + @ink_at(x) == (old room)[x] }
@@ -204,6 +228,7 @@ pub fn Channel.place_row(
 
 pub fn Channel.balance(self) -> Balance {
   claim result.requested == @requested and result.placed == @diffusion.placed
+  claim result.over_limit == @over_limit and result.unshifted == @unshifted
   claim result.requested == result.placed + result.remainder + @pending()
 
   remainder = @over_limit + @unshifted + @diffusion.abandoned + @diffusion.owed.sum()

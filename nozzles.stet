@@ -6,10 +6,12 @@
 part proofs/nozzles
 
 import ./channel { Balance, Channel }
-import ./limit { Scale, ink_for_turn, scale_for, turn_of }
+import ./limit {
+  Scale, ink_for_turn, is_scale_for, is_share, scale_for, scaled, scaling_gives_share, turn_of,
+}
 import ./options { Options }
 import ./packing { buffer_size, code_in, pack }
-import ./printer { BadSetup, Printer }
+import ./printer { BadSetup, Printer, max_count }
 import ./stripes { Stripe }
 
 // Why a call on a job was refused. It has then changed nothing.
@@ -38,10 +40,26 @@ pub type Job {
   options: Options,
 }
   claim every channel in @channels { channel.width() == @width and channel.pending() == 0 }
+  claim @channels.size <= max_count
   claim @totals.size == @width and @scales.size == @width and @options.has_width(@width)
   claim @spare.size == @width and @room.size == @width
   // No spot receives more than the total ink limit.
   claim every x in 0..@width { @channels.sum(channel => channel.ink_at(x)) <= @limit }
+
+// What the first `inks` planes ask for at column x, together.
+spec fn request_at(channels: [Channel], planes: [[u8]], inks: Int, x: Int) -> Int {
+  range_list(0, inks).sum(ink => request_of(channels, planes, ink, x))
+}
+
+spec fn request_of(channels: [Channel], planes: [[u8]], ink: Int, x: Int) -> Int {
+  claim 0 <= result < 1 << 24
+
+  if 0 <= ink < min(channels.size, planes.size) and 0 <= x < planes[ink].size {
+    planes[ink][x] * channels[ink].tone_femtoliters
+  } else {
+    0
+  }
+}
 
 // Begins a tile that's `width` columns wide. The job keeps its own copy of what it needs.
 export fn Job.new(printer: Printer, width: Int) -> Job fails BadSetup {
@@ -56,6 +74,8 @@ export fn Job.new(printer: Printer, width: Int) -> Job fails BadSetup {
           and channel.tone_femtoliters == printer.inks[ink].tone_femtoliters
           and channel.requested == 0
           and channel.diffusion.placed == 0
+          and channel.over_limit == 0
+          and channel.unshifted == 0
       }
   }
 
@@ -84,26 +104,81 @@ export fn Job.add_row(edit self, planes: [[u8]]) fails BadCall {
     every ink, tones in planes { @channels[ink].has_printed(tones, (old @channels)[ink]) }
   }
 
+  // The limit takes nothing from a spot that's within it, and otherwise takes from each ink alike.
+  claim if succeeds {
+    every ink, channel in @channels, x in 0..@width {
+      is_share(
+        channel.own[x],
+        request_of(old @channels, planes, ink, x),
+        request_at(old @channels, planes, planes.size, x),
+        @limit,
+      )
+    }
+  }
+
   if planes.size != @channels.size { fail :wrong_plane_count }
   if planes.any(tones => tones.size != @width) { fail :wrong_plane_width }
 
   @totals.fill(0)
-  for ink, tones in planes { @channels[ink].add_request(tones, edit @totals) }
-  for x, total in @totals { @scales[x] = scale_for(total, @limit) }
+  for ink, tones in planes {
+    invariant every x, total in @totals {
+      total == request_at(@channels, planes, ink, x) and total <= ink << 24
+    }
+
+    @channels[ink].add_request(tones, edit @totals)
+  }
+
+  for x, total in @totals {
+    invariant every done in 0..x { is_scale_for(@scales[done], @totals[done], @limit) }
+
+    @scales[x] = scale_for(total, @limit)
+  }
 
   @spare.fill(@limit)
   for ink, tones in planes {
     invariant @channels.size == planes.size
     invariant every i in 0..ink { @channels[i].has_planned(planes[i], (old @channels)[i]) }
     invariant every i in ink..planes.size { identical(@channels[i], (old @channels)[i]) }
+    invariant every i in 0..ink, x in 0..@width {
+      is_share(@channels[i].own[x], request_of(old @channels, planes, i, x), @totals[x], @limit)
+    }
+
+    invariant every x in 0..@width {
+      (@limit - @spare[x]) << 31 <= request_at(old @channels, planes, ink, x) * @scales[x]
+    }
+
+    spec tone_femtoliters = @channels[ink].tone_femtoliters
+    prove every x, tone in tones {
+      has_room_for(
+        u32(tone) * tone_femtoliters,
+        request_at(old @channels, planes, ink + 1, x),
+        @totals[x],
+        @limit,
+        @scales[x],
+        @spare[x],
+      )
+    } by {
+      requests_add_up(old @channels, planes, ink + 1, planes.size, x)
+      requests_add_up(old @channels, planes, 0, ink, x)
+      next_ink_has_room(
+        u32(tone) * tone_femtoliters,
+        request_at(old @channels, planes, ink, x),
+        @totals[x],
+        @limit,
+        @scales[x],
+        @spare[x],
+      )
+    }
 
     @channels[ink].plan_row(tones, @scales, edit @spare)
   }
 
+  spec limited = @channels
   @room.fill(@limit)
   for turn in 0..@channels.size {
     invariant @channels.size == planes.size and @room.size == @width
     invariant @options.has_width(@width)
+    invariant every i, channel in @channels { channel.own == limited[i].own }
     invariant every i, tones in planes {
       if turn_of(i, planes.size, @rows) < turn {
         @channels[i].has_printed(tones, (old @channels)[i])
@@ -172,6 +247,8 @@ export fn Job.balances(self) -> List<Balance> {
     balance.requested == balance.placed + balance.remainder
       and balance.requested == @channels[ink].requested
       and balance.placed == @channels[ink].diffusion.placed
+      and balance.over_limit == @channels[ink].over_limit
+      and balance.unshifted == @channels[ink].unshifted
   }
 
   @channels.map(channel => channel.balance())

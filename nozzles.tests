@@ -18,6 +18,18 @@ test "a buffer has two nozzles in each byte, and nothing fires beside the tile" 
   expect job.buffer(0, 2) == [0x01, 0x30] and job.buffer(1, 2) == [0x20, 0x10]
 }
 
+// A job has no `==`, since it keeps records for its proofs.
+fn expect_same(a: Job, b: Job) {
+  expect (a.width, a.limit, a.reach, a.rows) == (b.width, b.limit, b.reach, b.rows)
+  expect a.totals == b.totals and a.scales == b.scales and a.options == b.options
+  expect a.spare == b.spare and a.room == b.room
+  expect a.balances() == b.balances() and a.stripes() == b.stripes()
+  for ink, channel in a.channels {
+    expect channel.bar == b.channels[ink].bar and channel.planned == b.channels[ink].planned
+    expect channel.diffusion == b.channels[ink].diffusion
+  }
+}
+
 test "a call that's refused changes nothing" {
   var job = Job(printer_with([ink_with([healthy_head(3)]), ink_with([healthy_head(3)])]), 3)
   tones: List<u8> = [70, 70, 70]
@@ -25,7 +37,7 @@ test "a call that's refused changes nothing" {
   before = job
   expect job.add_row([tones[..]]) fails :wrong_plane_count
   expect job.add_row([tones[..], tones[..2]]) fails :wrong_plane_width
-  expect job == before
+  expect_same(job, before)
 
   var buffer: List<u8> = [7, 7, 7]
   expect job.fill_buffer(each(-1, 2), 0, edit buffer[..2]) fails :no_such_head

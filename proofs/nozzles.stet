@@ -41,3 +41,38 @@ proof fn all_inks_have_a_turn(channels: [Channel], row: Int, x: Int) {
   require row >= 0
   claim ink_before(channels.size, channels, row, x) == channels.sum(channel => channel.ink_at(x))
 }
+
+proof fn requests_add_up(channels: [Channel], planes: [[u8]], some_inks: Int, inks: Int, x: Int) {
+  require 0 <= some_inks <= inks
+  claim 0 <= request_at(channels, planes, some_inks, x) <= request_at(channels, planes, inks, x)
+}
+
+// A request's share fits in `spare`, and leaves enough for the inks after those that ask for
+// `asked`.
+spec fn has_room_for(
+  request: u32,
+  asked: Int,
+  total: Int,
+  limit: u32,
+  scale: Scale,
+  spare: u32,
+) -> Bool {
+  scaled(request, scale) <= spare
+    and is_share(scaled(request, scale), request, total, limit)
+    and (limit - spare + scaled(request, scale)) << 31 <= asked * scale
+}
+
+proof fn next_ink_has_room(
+  request: u32,
+  asked: Int,
+  total: Int,
+  limit: u32,
+  scale: Scale,
+  spare: u32,
+) {
+  require request < 1 << 24, 0 <= asked, asked + request <= total, is_scale_for(scale, total, limit)
+  require (limit - spare) << 31 <= asked * scale
+  claim has_room_for(request, asked + request, total, limit, scale, spare)
+
+  scaling_gives_share(request, total, limit, scale)
+}
