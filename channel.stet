@@ -8,7 +8,10 @@ import ./limit { Scale, is_share, scaled }
 import ./options { Options }
 import ./packing { code_at }
 import ./printer { Ink, Printer, max_count }
-import ./sideways { Move, capacities_of, faulty_columns, keeps_bare, shift_row, total_missing }
+import ./sideways {
+  Move, Shortfall, are_capacities, are_shortfalls, capacities_of, faulty_columns, is_paid_from,
+  keeps_bare, keeps_own, shift_row, total_missing,
+}
 import ./stripes { Watch }
 import ./totals { total_of }
 
@@ -31,15 +34,19 @@ pub type Channel {
   pub readonly diffusion: Diffusion,
   pub readonly watch: Watch,
   pub readonly tone_femtoliters: u16,
-  capacities: List<u32>,
+  pub readonly capacities: List<u32>,
   // What each spot of the current row asks for after the limit, and what it should get.
   pub readonly own: ProofOnly<List<u32>> = proof_only([]),
   pub readonly planned: List<u32>,
+  // The spots of the current row whose ink didn't all find a place.
+  pub readonly shortfalls: ProofOnly<List<Shortfall>> = proof_only([]),
   pub readonly requested: Int = 0,
   pub readonly over_limit: Int = 0,
   pub readonly unshifted: Int = 0,
 }
-  claim @diffusion.owed.size == @width() and @planned.size == @width()
+  claim @diffusion.owed.size == @width()
+    and @planned.size == @width()
+    and @capacities.size == @width()
   claim every x, code in @diffusion.codes {
     is_drop(@bar, @diffusion.heads[x], x, code, @diffusion.volumes[x])
   }
@@ -84,7 +91,9 @@ pub spec fn Channel.pending(self) -> Int {
 }
 
 pub spec fn Channel.has_setup_of(self, other: Channel) -> Bool {
-  identical(@bar, other.bar) and @tone_femtoliters == other.tone_femtoliters
+  identical(@bar, other.bar)
+    and @capacities == other.capacities
+    and @tone_femtoliters == other.tone_femtoliters
 }
 
 // The limit has taken what a row of tones asks for, beyond its own amounts.
@@ -94,11 +103,20 @@ pub spec fn Channel.has_limited(self, tones: [u8], before: Channel) -> Bool {
     and @over_limit == before.over_limit + tones.sum() * @tone_femtoliters - @own.sum()
 }
 
+// What shifting has taken out of the row's plan is what its shortfalls lack, and is counted.
+pub spec fn Channel.has_shifted(self, before: Channel) -> Bool {
+  keeps_own(@own, @planned, @capacities)
+    and are_shortfalls(@shortfalls, @own, @capacities)
+    and total_missing(@shortfalls) == @own.sum() - @planned.sum()
+    and @unshifted == before.unshifted + total_missing(@shortfalls)
+}
+
 // This is `before` with a row of tones planned, and not yet placed.
 pub spec fn Channel.has_planned(self, tones: [u8], before: Channel) -> Bool {
   @has_setup_of(before)
     and @has_limited(tones, before)
     and @planned == @own
+    and @unshifted == before.unshifted
     and @diffusion.placed == before.diffusion.placed
     and @pending() == before.pending() + @planned.sum()
     and every x, tone in tones { tone > 0 or @planned[x] == 0 }
@@ -108,6 +126,7 @@ pub spec fn Channel.has_planned(self, tones: [u8], before: Channel) -> Bool {
 pub spec fn Channel.has_printed(self, tones: [u8], before: Channel) -> Bool {
   @has_setup_of(before)
     and @has_limited(tones, before)
+    and @has_shifted(before)
     and @diffusion.placed == before.diffusion.placed + @ink_in_row()
     and @pending() == before.pending()
     // Areas meant to stay bare get no drops.
@@ -123,6 +142,7 @@ pub fn Channel.new(printer: Printer, ink: Ink, width: Size) -> Channel {
     and result.tone_femtoliters == ink.tone_femtoliters
   claim result.pending() == 0 and result.requested == 0 and result.diffusion.placed == 0
   claim result.over_limit == 0 and result.unshifted == 0
+  claim are_capacities(result.capacities, result.bar, printer.limit_femtoliters)
   claim every x in 0..width { result.ink_at(x) == 0 } by { volumes_are_real(result) }
 
   bar = Bar(ink, width)
@@ -182,6 +202,9 @@ pub simd fn Channel.plan_row(edit self, tones: [u8], scales: [Scale], edit spare
 }
 
 pub fn Channel.shift_row(edit self, edit spare: [u32], reach: u8, row: Size) {
+  proved require @planned == @own and spare.size == @width()
+  proved require every x, amount in @planned { amount + spare[x] <= u32.max_value() }
+  claim @has_shifted(old self) and is_paid_from(@planned, spare, @own, old spare)
   claim @has_setup_of(old self)
     and identical(@diffusion, old @diffusion)
     and @requested == old @requested
@@ -191,11 +214,12 @@ pub fn Channel.shift_row(edit self, edit spare: [u32], reach: u8, row: Size) {
 
   var moves = List<Move>()
   shortfalls = shift_row(edit @planned, @capacities, edit spare, reach, edit moves)
+  @shortfalls = proof_only(shortfalls)
   @watch.note_moves(moves)
   for index, shortfall in shortfalls {
     invariant @unshifted == old @unshifted + total_missing(shortfalls[..index])
 
-    @unshifted += shortfall.missing
+    @unshifted = total_of(@unshifted + shortfall.missing)
     @watch.note_shortfall(shortfall, row)
   }
 }
@@ -212,6 +236,7 @@ pub fn Channel.place_row(
   claim options.has_width(@width())
   claim @has_setup_of(old self) and @requested == old @requested
   claim @own == old @own and @over_limit == old @over_limit
+  claim @planned == old @planned and @shortfalls == old @shortfalls and @unshifted == old @unshifted
   claim @pending() == (old self).pending() - (old @planned).sum()
   claim @diffusion.placed == old @diffusion.placed + @ink_in_row() by { volumes_are_real(self) }
   claim every x in 0..room.size { room[x] + @ink_at(x) == (old room)[x] }
@@ -231,7 +256,7 @@ pub fn Channel.balance(self) -> Balance {
   claim result.over_limit == @over_limit and result.unshifted == @unshifted
   claim result.requested == result.placed + result.remainder + @pending()
 
-  remainder = @over_limit + @unshifted + @diffusion.abandoned + @diffusion.owed.sum()
+  remainder = total_of(@over_limit + @unshifted + @diffusion.abandoned + @diffusion.total_owed())
   Balance {
     requested: @requested,
     placed: @diffusion.placed,

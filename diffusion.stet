@@ -45,6 +45,19 @@ spec fn can_fire(options: Options, room: [u32]) -> Bool {
 // All the ink that it has been given.
 pub spec fn Diffusion.total(self) -> Int { @placed + @abandoned + @owed.sum() }
 
+pub fn Diffusion.total_owed(self) -> Int {
+  claim result == @owed.sum()
+
+  var total = 0
+  for x, amount in @owed {
+    invariant total == @owed[..x].sum() and -(x << 34) <= total <= x << 34
+
+    total += amount
+  }
+
+  total
+}
+
 pub fn Diffusion.new(bar: Bar) -> Diffusion {
   claim result.total() == 0 and result.placed == 0
   claim result.owed.size == bar.columns.size and result.max_error == 2 * bar.widest_step()

@@ -12,6 +12,7 @@ import ./limit {
 import ./options { Options }
 import ./packing { buffer_size, code_in, pack }
 import ./printer { BadSetup, Printer, max_count }
+import ./sideways { are_capacities }
 import ./stripes { Stripe }
 
 // Why a call on a job was refused. It has then changed nothing.
@@ -76,6 +77,7 @@ export fn Job.new(printer: Printer, width: Int) -> Job fails BadSetup {
           and channel.diffusion.placed == 0
           and channel.over_limit == 0
           and channel.unshifted == 0
+          and are_capacities(channel.capacities, channel.bar, result.limit)
       }
   }
 
@@ -143,6 +145,7 @@ export fn Job.add_row(edit self, planes: [[u8]]) fails BadCall {
       is_share(@channels[i].own[x], request_of(old @channels, planes, i, x), @totals[x], @limit)
     }
 
+    invariant every x in 0..@width { planned_before(ink, @channels, x) + @spare[x] == @limit }
     invariant every x in 0..@width {
       (@limit - @spare[x]) << 31 <= request_at(old @channels, planes, ink, x) * @scales[x]
     }
@@ -170,7 +173,13 @@ export fn Job.add_row(edit self, planes: [[u8]]) fails BadCall {
       )
     }
 
+    spec before = @channels
     @channels[ink].plan_row(tones, @scales, edit @spare)
+    prove every x in 0..@width {
+      planned_before(ink, @channels, x) == planned_before(ink, before, x)
+    } by {
+      plans_differ_in_one_ink(ink, before, @channels, x, ink)
+    }
   }
 
   spec limited = @channels
@@ -179,6 +188,10 @@ export fn Job.add_row(edit self, planes: [[u8]]) fails BadCall {
     invariant @channels.size == planes.size and @room.size == @width
     invariant @options.has_width(@width)
     invariant every i, channel in @channels { channel.own == limited[i].own }
+    invariant every x in 0..@width {
+      planned_before(planes.size, @channels, x) + @spare[x] == @limit
+    }
+
     invariant every i, tones in planes {
       if turn_of(i, planes.size, @rows) < turn {
         @channels[i].has_printed(tones, (old @channels)[i])
@@ -191,8 +204,18 @@ export fn Job.add_row(edit self, planes: [[u8]]) fails BadCall {
 
     spec before = @channels
     ink = ink_for_turn(turn, @channels.size, @rows)
+    prove every x, amount in @channels[ink].planned { amount + @spare[x] <= @limit } by {
+      plan_is_part_of_all(@channels, x, ink)
+    }
+
     @channels[ink].shift_row(edit @spare, @reach, @rows)
     @channels[ink].place_row(edit @options, @spare, edit @room, @rows, ink)
+    prove every x in 0..@width {
+      planned_before(planes.size, @channels, x) + @spare[x] == @limit
+    } by {
+      plans_differ_in_one_ink(planes.size, before, @channels, x, ink)
+    }
+
     prove every x in 0..@width {
       ink_before(turn + 1, @channels, @rows, x)
         == ink_before(turn, before, @rows, x) + @channels[ink].ink_at(x)

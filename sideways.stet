@@ -14,6 +14,63 @@ pub spec fn total_missing(shortfalls: [Shortfall]) -> Int {
   shortfalls.sum(shortfall => Int(shortfall.missing))
 }
 
+pub spec fn missing_at(shortfalls: [Shortfall], x: Int) -> Int {
+  shortfalls.sum(shortfall => if shortfall.column == x { Int(shortfall.missing) } else { 0 })
+}
+
+// What the moves add to column x, less what they take from it.
+pub spec fn moved_to(moves: [Move], x: Int) -> Int {
+  moves.sum(move => (Int(move.to == x) - Int(move.from == x)) * move.amount)
+}
+
+pub spec fn are_moves(moves: [Move], width: Int, reach: Int) -> Bool {
+  every move in moves {
+    move.amount > 0
+      and move.from < width
+      and move.to < width
+      and -reach <= move.to - move.from <= reach
+  }
+}
+
+// Each is of a different spot that asked for more than its column can lay, and lacks at most that.
+pub spec fn are_shortfalls(shortfalls: [Shortfall], own: [u32], capacities: [u32]) -> Bool {
+  own.size == capacities.size and every i, shortfall in shortfalls {
+    shortfall.column < own.size
+      and shortfall.wanted == own[shortfall.column]
+      and shortfall.missing <= shortfall.wanted - capacities[shortfall.column]
+      and every earlier in shortfalls[..i] { earlier.column < shortfall.column }
+  }
+}
+
+// Each spot keeps all of its own amount that its column can lay, and is given no more than that
+// can.
+pub spec fn keeps_own(own: [u32], planned: [u32], capacities: [u32]) -> Bool {
+  planned.size == own.size
+    and capacities.size == own.size
+    and every x, amount in planned { min(own[x], capacities[x]) <= amount <= capacities[x] }
+}
+
+// Column x is beside the tile, bare, at its capacity or at the limit.
+spec fn is_full(x: Int, planned: [u32], capacities: [u32], spare: [u32]) -> Bool {
+  not 0 <= x < min(planned.size, min(capacities.size, spare.size))
+    or planned[x] == 0
+    or planned[x] == capacities[x]
+    or spare[x] == 0
+}
+
+// What a spot's plan gains, its spare loses.
+pub spec fn is_paid_from(
+  planned: [u32],
+  spare: [u32],
+  old_planned: [u32],
+  old_spare: [u32],
+) -> Bool {
+  planned.size == spare.size
+    and old_planned.size == spare.size
+    and old_spare.size == spare.size
+    and every x, amount in planned { amount + spare[x] == old_planned[x] + old_spare[x] }
+}
+
 // No spot that was planned to be bare has gained any ink.
 pub spec fn keeps_bare(before: [u32], after: [u32]) -> Bool {
   after.size == before.size and every x, amount in before { amount > 0 or after[x] == 0 }
@@ -23,8 +80,34 @@ spec fn fits(planned: [u32], capacities: [u32]) -> Bool {
   planned.size == capacities.size and every x, amount in planned { amount <= capacities[x] }
 }
 
+// The largest drop of this nozzle's that's within the limit, or 0.
+spec fn largest_fit(drops: [u16], strength: Int, limit: Int) -> Int {
+  claim result == 0 or (0 < result <= limit and any drop in drops { result == drop * strength })
+  claim every drop in drops { drop * strength <= result or drop * strength > limit }
+
+  last = drops.last() else return 0
+  others = largest_fit(drops[..drops.size - 1], strength, limit)
+  if others < last * strength <= limit { last * strength } else { others }
+}
+
+// Each is the average of the largest drops that fit, as the column's nozzles take their turns.
+pub spec fn are_capacities(capacities: [u32], bar: Bar, limit: Int) -> Bool {
+  capacities.size == bar.columns.size and every x, column in bar.columns {
+    capacities[x] == average_fit(column, bar.drops.picoliters, limit)
+  }
+}
+
+spec fn average_fit(column: Column, drops: [u16], limit: Int) -> Int {
+  (
+    largest_fit(drops, column.left, limit) * (whole_share - column.right_share)
+      + largest_fit(drops, column.right, limit) * column.right_share
+  ) / whole_share
+}
+
 // Returns the most that each column can lay at a spot, on average.
 pub fn capacities_of(bar: Bar, limit: u32) -> List<u32> {
+  claim are_capacities(result, bar, limit)
+
   bar.columns.map(column => capacity_of(column, bar.drops.picoliters, limit))
 }
 
@@ -39,14 +122,20 @@ pub fn faulty_columns(bar: Bar, limit: u32) -> List<Bool> {
 }
 
 fn capacity_of(column: Column, drops: [u16], limit: u32) -> u32 {
+  claim result == average_fit(column, drops, limit)
+
   left = largest_drop(drops, column.left, limit)
   right = largest_drop(drops, column.right, limit)
   u32((left * (whole_share - column.right_share) + right * column.right_share) / whole_share)
 }
 
 fn largest_drop(drops: [u16], strength: u16, limit: u32) -> Int {
+  claim result == largest_fit(drops, strength, limit) and 0 <= result <= limit
+
   var largest = 0
-  for drop in drops {
+  for index, drop in drops {
+    invariant largest == largest_fit(drops[..index], strength, limit)
+
     if Int(drop) * strength <= limit { largest = max(largest, Int(drop) * strength) }
   }
 
@@ -64,11 +153,34 @@ pub fn shift_row(
   edit moves: List<Move>,
 ) -> List<Shortfall> {
   require planned.size == capacities.size
+  proved require spare.size == planned.size and moves.size == 0
+  proved require every x, amount in planned { amount + spare[x] <= u32.max_value() }
   claim planned.sum() + total_missing(result) == (old planned).sum()
-  claim keeps_bare(old planned, planned)
+  claim keeps_bare(old planned, planned) and keeps_own(old planned, planned, capacities)
+  claim is_paid_from(planned, spare, old planned, old spare)
+  claim are_shortfalls(result, old planned, capacities) and are_moves(moves, planned.size, reach)
+
+  // Each spot's ink is still there, has been moved, or is missing.
+  claim every x, amount in planned {
+    amount + missing_at(result, x) == (old planned)[x] + moved_to(moves, x)
+  }
+
+  // Ink is only missing if no column within reach has room for it.
+  claim every shortfall in result, x in 0..planned.size {
+    if -Int(reach) <= x - shortfall.column <= reach { is_full(x, planned, capacities, spare) }
+  }
 
   var shortfalls = List<Shortfall>()
   for column, capacity in capacities {
+    invariant is_paid_from(planned, spare, old planned, old spare)
+    invariant every x, amount in planned {
+      amount == if x < column { min((old planned)[x], capacities[x]) } else { (old planned)[x] }
+    }
+
+    invariant are_shortfalls(shortfalls, old planned, capacities)
+    invariant every shortfall in shortfalls { shortfall.column < column }
+    invariant every x, amount in planned { amount + missing_at(shortfalls, x) == (old planned)[x] }
+
     wanted = planned[column]
     if wanted > capacity {
       shortfalls.push(Shortfall { column, wanted, missing: wanted - capacity })
@@ -80,8 +192,35 @@ pub fn shift_row(
   // Every spot tries its nearest neighbors before any tries farther ones.
   for distance in 1..Int(reach) + 1 {
     invariant planned.sum() + total_missing(shortfalls) == (old planned).sum()
+    invariant keeps_own(old planned, planned, capacities)
+      and is_paid_from(planned, spare, old planned, old spare)
+    invariant are_shortfalls(shortfalls, old planned, capacities)
+      and are_moves(moves, planned.size, distance - 1)
+    invariant every x, amount in planned {
+      amount + missing_at(shortfalls, x) == (old planned)[x] + moved_to(moves, x)
+    }
 
-    for edit shortfall in shortfalls {
+    invariant every shortfall in shortfalls, x in 0..planned.size {
+      if -distance < x - shortfall.column < distance { is_full(x, planned, capacities, spare) }
+    }
+
+    for index, edit shortfall in shortfalls {
+      invariant planned.sum() + total_missing(shortfalls) == (old planned).sum()
+      invariant keeps_own(old planned, planned, capacities)
+        and is_paid_from(planned, spare, old planned, old spare)
+      invariant are_shortfalls(shortfalls, old planned, capacities)
+        and are_moves(moves, planned.size, distance)
+      invariant every x, amount in planned {
+        amount + missing_at(shortfalls, x) == (old planned)[x] + moved_to(moves, x)
+      }
+
+      invariant every i, short in shortfalls, x in 0..planned.size {
+        if -distance < x - short.column < distance
+            or (i < index and short.missing > 0 and -distance <= x - short.column <= distance) {
+          is_full(x, planned, capacities, spare)
+        }
+      }
+
       shift(edit shortfall, distance, edit planned, capacities, edit spare, edit moves)
     }
 
@@ -100,8 +239,25 @@ fn shift(
   edit spare: [u32],
   edit moves: List<Move>,
 ) {
-  proved require distance > 0 and fits(planned, capacities)
-  claim fits(planned, capacities)
+  proved require 0 < distance <= 255 and fits(planned, capacities) and spare.size == planned.size
+  proved require shortfall.column < planned.size and are_moves(moves, planned.size, distance)
+  claim fits(planned, capacities) and is_paid_from(planned, spare, old planned, old spare)
+  claim are_moves(moves, planned.size, distance)
+  claim shortfall.column == old shortfall.column and shortfall.wanted == old shortfall.wanted
+  claim shortfall.missing <= old shortfall.missing
+  claim every x, amount in planned {
+    amount >= (old planned)[x]
+      and amount - (old planned)[x]
+        == moved_to(moves, x)
+          - moved_to(old moves, x)
+          + if x == shortfall.column { old shortfall.missing - shortfall.missing } else { 0 }
+  }
+
+  claim if shortfall.missing > 0 {
+    is_full(shortfall.column - distance, planned, capacities, spare)
+      and is_full(shortfall.column + distance, planned, capacities, spare)
+  }
+
   claim planned.sum() + shortfall.missing == (old planned).sum() + old shortfall.missing
   claim keeps_bare(old planned, planned)
 
@@ -126,11 +282,13 @@ fn shift(
 
 // There's no room beside the tile, or at a spot that's meant to stay bare.
 fn room_at(x: Int, planned: [u32], capacities: [u32], spare: [u32]) -> Int {
+  proved require capacities.size == planned.size and spare.size == planned.size
+
   if not 0 <= x < planned.size or planned[x] == 0 { return 0 }
   min(Int(capacities[x]) - planned[x], Int(spare[x]))
 }
 
-fn give(move: Move, edit planned: [u32], edit spare: [u32], edit moves: List<Move>) {
+inline fn give(move: Move, edit planned: [u32], edit spare: [u32], edit moves: List<Move>) {
   planned[move.to] += move.amount
   spare[move.to] -= move.amount
   moves.push(move)

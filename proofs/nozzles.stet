@@ -76,3 +76,32 @@ proof fn next_ink_has_room(
 
   scaling_gives_share(request, total, limit, scale)
 }
+
+// What the first `inks` channels plan to put on column x.
+spec fn planned_before(inks: Int, channels: [Channel], x: Int) -> Int {
+  range_list(0, inks).sum(ink => planned_by(channels, ink, x))
+}
+
+spec fn planned_by(channels: [Channel], ink: Int, x: Int) -> Int {
+  claim result >= 0
+
+  if 0 <= ink < channels.size and 0 <= x < channels[ink].planned.size {
+    channels[ink].planned[x]
+  } else {
+    0
+  }
+}
+
+proof fn plans_differ_in_one_ink(inks: Int, before: [Channel], after: [Channel], x: Int, ink: Int) {
+  require 0 <= ink, 0 <= inks, after.size == before.size
+  require every i in 0..before.size { i == ink or identical(after[i], before[i]) }
+  claim planned_before(inks, after, x) - planned_before(inks, before, x)
+    == if ink < inks { planned_by(after, ink, x) - planned_by(before, ink, x) } else { 0 }
+
+  if inks > 0 { plans_differ_in_one_ink(inks - 1, before, after, x, ink) }
+}
+
+proof fn plan_is_part_of_all(channels: [Channel], x: Int, ink: Int) {
+  require 0 <= ink < channels.size
+  claim planned_by(channels, ink, x) <= planned_before(channels.size, channels, x)
+}
