@@ -47,6 +47,7 @@ pub type Channel {
   claim @diffusion.owed.size == @width()
     and @planned.size == @width()
     and @capacities.size == @width()
+  claim @watch.width() == @width() and @diffusion.max_error == 2 * @watch.step()
   claim every x, code in @diffusion.codes {
     is_drop(@bar, @diffusion.heads[x], x, code, @diffusion.volumes[x])
   }
@@ -90,10 +91,16 @@ pub spec fn Channel.pending(self) -> Int {
   @requested - @over_limit - @unshifted - @diffusion.total()
 }
 
+// The watch has been told of all of these rows, and of no more.
+pub spec fn Channel.has_rows(self, rows: Int) -> Bool {
+  @watch.rows == rows and @watch.is_up_to(rows)
+}
+
 pub spec fn Channel.has_setup_of(self, other: Channel) -> Bool {
   identical(@bar, other.bar)
     and @capacities == other.capacities
     and @tone_femtoliters == other.tone_femtoliters
+    and @watch.has_setup_of(other.watch)
 }
 
 // The limit has taken what a row of tones asks for, beyond its own amounts.
@@ -116,6 +123,7 @@ pub spec fn Channel.has_planned(self, tones: [u8], before: Channel) -> Bool {
   @has_setup_of(before)
     and @has_limited(tones, before)
     and @planned == @own
+    and identical(@watch, before.watch)
     and @unshifted == before.unshifted
     and @diffusion.placed == before.diffusion.placed
     and @pending() == before.pending() + @planned.sum()
@@ -127,6 +135,7 @@ pub spec fn Channel.has_printed(self, tones: [u8], before: Channel) -> Bool {
   @has_setup_of(before)
     and @has_limited(tones, before)
     and @has_shifted(before)
+    and @has_rows(before.watch.rows + 1)
     and @diffusion.placed == before.diffusion.placed + @ink_in_row()
     and @pending() == before.pending()
     // Areas meant to stay bare get no drops.
@@ -142,6 +151,8 @@ pub fn Channel.new(printer: Printer, ink: Ink, width: Size) -> Channel {
     and result.tone_femtoliters == ink.tone_femtoliters
   claim result.pending() == 0 and result.requested == 0 and result.diffusion.placed == 0
   claim result.over_limit == 0 and result.unshifted == 0
+  claim result.has_rows(0) and result.watch.tolerance_percent == printer.tolerance_percent
+  claim result.bar.has_widest_step(result.watch.step())
   claim are_capacities(result.capacities, result.bar, printer.limit_femtoliters)
   claim every x in 0..width { result.ink_at(x) == 0 } by { volumes_are_real(result) }
 
@@ -204,6 +215,8 @@ pub simd fn Channel.plan_row(edit self, tones: [u8], scales: [Scale], edit spare
 pub fn Channel.shift_row(edit self, edit spare: [u32], reach: u8, row: Size) {
   proved require @planned == @own and spare.size == @width()
   proved require every x, amount in @planned { amount + spare[x] <= u32.max_value() }
+  proved require @has_rows(row)
+  claim @watch.rows == row and @watch.is_up_to(row + 1)
   claim @has_shifted(old self) and is_paid_from(@planned, spare, @own, old spare)
   claim @has_setup_of(old self)
     and identical(@diffusion, old @diffusion)
@@ -218,6 +231,7 @@ pub fn Channel.shift_row(edit self, edit spare: [u32], reach: u8, row: Size) {
   @watch.note_moves(moves)
   for index, shortfall in shortfalls {
     invariant @unshifted == old @unshifted + total_missing(shortfalls[..index])
+    invariant @watch.has_setup_of(old @watch) and @watch.rows == row and @watch.is_up_to(row + 1)
 
     @unshifted = total_of(@unshifted + shortfall.missing)
     @watch.note_shortfall(shortfall, row)
@@ -233,7 +247,8 @@ pub fn Channel.place_row(
   ink: Size,
 ) {
   proved require options.has_width(@width()) and room.size == @width() and spare.size == @width()
-  claim options.has_width(@width())
+  proved require @watch.rows == row and @watch.is_up_to(row + 1) and row < 1 << 56
+  claim options.has_width(@width()) and @has_rows(row + 1)
   claim @has_setup_of(old self) and @requested == old @requested
   claim @own == old @own and @over_limit == old @over_limit
   claim @planned == old @planned and @shortfalls == old @shortfalls and @unshifted == old @unshifted

@@ -2,7 +2,8 @@
 // is worth much less than a drop, so a sum of losses rises and falls there by chance. The sum says
 // whether a column is listed, and the bands that show a cause for it say where.
 
-import ./stripes { Gap, extend }
+import ./stripes { Gap, extend, is_above }
+import ./totals { total_of }
 
 // Adds up a column's losses, band by band, and lists them from one marked band to another.
 data Trail {
@@ -25,8 +26,17 @@ data Losses {
   any: Trail = Trail {},
 }
 
+spec fn Trail.is_sound(self, rows: Int, alarm: Int) -> Bool {
+  is_above(@gap, rows) and is_above(@pending, rows) and 0 <= @excess <= alarm
+}
+
+spec fn Losses.is_sound(self, rows: Int, alarm: Int) -> Bool {
+  @crowded.is_sound(rows, alarm) and @slight.is_sound(rows, alarm) and @any.is_sound(rows, alarm)
+}
+
 // The crowding of one ink.
 pub type Crowding {
+  pub readonly step: u32,
   // Chance never gives a column a longer lag than this. Diffusion lets one lead by 8 steps at most,
   // so none can fall 12 behind without losing some ink for good.
   max_lag: Int,
@@ -47,10 +57,27 @@ pub type Crowding {
   // Somewhere in this band, its arrears were more than the spot's plan left under the limit.
   is_crowded: List<Bool>,
 }
+  claim @has_excess.size == @width() and @lags.size == @width() and @arrears.size == @width()
+  claim @is_squeezed.size == @width() and @is_crowded.size == @width()
+  claim @max_lag == 4 * @step and every lag in @lags { -8 * @step <= lag <= @max_lag }
+
+pub spec fn Crowding.width(self) -> Int { @losses.size }
+
+// All that it has noted is in the first `rows` rows.
+pub spec fn Crowding.is_within(self, rows: Int) -> Bool {
+  every losses in @losses { losses.is_sound(rows, 12 * @step) }
+}
+
+pub spec fn Crowding.has_losses_of(self, other: Crowding) -> Bool {
+  @step == other.step and @losses == other.losses
+}
 
 // `step` is the most that two successive drop sizes differ by.
 pub fn Crowding.new(width: Size, step: u32, limit: u32) -> Crowding {
+  claim result.width() == width and result.step == step and result.is_within(0)
+
   Crowding {
+    step,
     max_lag: 4 * Int(step),
     ample_spare: limit - limit / 3,
     losses: List.filled(width, Losses {}),
@@ -65,6 +92,7 @@ pub fn Crowding.new(width: Size, step: u32, limit: u32) -> Crowding {
 pub simd fn Crowding.note_options(edit self, planned: [u32], largest: [u32], spare: [u32]) {
   require largest.size == planned.size, spare.size == planned.size, @arrears.size == planned.size
   require @is_squeezed.size == planned.size, @is_crowded.size == planned.size
+  claim @has_losses_of(old self)
 
   for x, amount in planned {
     // Arrears that saturate are over any `spare`, so the band is crowded either way.
@@ -78,6 +106,11 @@ pub simd fn Crowding.note_options(edit self, planned: [u32], largest: [u32], spa
 
 // Adds column x's band, given its loss, the part of that over the tolerance, and diffusion's lag.
 pub fn Crowding.add(edit self, x: Size, band: Gap, excess: Int, alarm: Int, lag: Int) {
+  proved require x < @width() and @is_within(band.last_row + 1)
+  proved require alarm == 12 * @step and lag >= -8 * @step
+  proved require -(1 << 40) <= excess <= band.missing <= 1 << 40
+  claim @width() == (old self).width() and @step == old @step and @is_within(band.last_row + 1)
+
   old_lag = replace(edit @lags[x], min(lag, @max_lag))
   if excess <= 0 and not @has_excess[x] { return }
 
@@ -96,18 +129,29 @@ pub fn Crowding.add(edit self, x: Size, band: Gap, excess: Int, alarm: Int, lag:
 }
 
 pub fn Crowding.begin_band(edit self) {
+  claim @has_losses_of(old self)
+
   @arrears.fill(0)
   @is_squeezed.fill(false)
   @is_crowded.fill(false)
 }
 
 pub fn Crowding.gaps(self) -> List<Gap?> {
+  claim result.size == @width()
+  claim every rows: Size {
+    if @is_within(rows) {
+      every gap in result { is_above(gap, rows) }
+    }
+  }
+
   @losses.map(losses => losses.crowded.gap else losses.any.gap)
 }
 
 // Adds a band's loss, and any marked rows that it brings.
 fn Trail.add(edit self, lost: Int, excess: Int, alarm: Int, marked: Gap?) {
-  if edit @missing_since is some(missing) { missing += lost }
+  proved require 0 <= @excess <= alarm <= 1 << 40 and -(1 << 40) <= excess <= 1 << 40
+
+  if edit @missing_since is some(missing) { missing = total_of(missing + lost) }
   if marked is some(rows) {
     extend(edit @pending, Gap { ..rows, missing: @missing_since else rows.missing })
     @missing_since = 0

@@ -1,7 +1,8 @@
 // Works out what a column really lacks, from its own drops and those of the neighbors that took
 // its ink. Drops only average their plan, so this is done for a band of rows at a time.
 
-import ./sideways { Move, Shortfall }
+import ./sideways { Move, Shortfall, are_moves }
+import ./totals { total_of }
 
 // A column that was asked for more than it could lay, somewhere in a band.
 pub data Lack {
@@ -30,9 +31,25 @@ pub type Ledger {
   // hides any ink, or its lucky bands would count and its unlucky ones wouldn't.
   arrears: List<Int>,
 }
+  claim @is_squeezed.size == @width() and @help.size == @width() and @arrears.size == @width()
+  claim are_moves(@moves, @width(), 255) and is_help_for(@help, @moves)
+
+pub spec fn Ledger.width(self) -> Int { @cut.size }
+
+spec fn taken_by(moves: [Move], x: Int) -> Int {
+  claim result >= 0
+
+  moves.sum(move => if move.to == x { Int(move.amount) } else { 0 })
+}
+
+spec fn is_help_for(help: [Help], moves: [Move]) -> Bool {
+  every x, each in help { each.taken == taken_by(moves, x) and each.extra >= 0 }
+}
 
 // `step` is the most that two successive drop sizes differ by.
 pub fn Ledger.new(width: Size, step: u32) -> Ledger {
+  claim result.width() == width
+
   Ledger {
     max_arrears: 2 * Int(step),
     cut: List.filled(width, 0),
@@ -43,21 +60,30 @@ pub fn Ledger.new(width: Size, step: u32) -> Ledger {
 }
 
 pub fn Ledger.note_shortfall(edit self, shortfall: Shortfall) {
-  @cut[shortfall.column] += shortfall.missing
+  proved require shortfall.column < @width()
+  claim @width() == (old self).width()
+
+  @cut[shortfall.column] = total_of(@cut[shortfall.column] + shortfall.missing)
   @is_squeezed[shortfall.column] = true
 }
 
 pub fn Ledger.note_moves(edit self, moves: [Move]) {
+  proved require are_moves(moves, @width(), 255)
+  claim @width() == (old self).width()
+
   @moves.extend(moves)
-  for move in moves {
-    @cut[move.from] += move.amount
-    @help[move.to].taken += move.amount
+  for index, move in moves {
+    invariant is_help_for(@help, old @moves + moves[..index])
+
+    @cut[move.from] = total_of(@cut[move.from] + move.amount)
+    @help[move.to].taken = total_of(@help[move.to].taken + move.amount)
   }
 }
 
 // `largest` is the largest drop that each spot of a row could choose.
 pub simd fn Ledger.note_options(edit self, planned: [u32], largest: [u32]) {
   require largest.size == planned.size, @is_squeezed.size == planned.size
+  claim @width() == (old self).width()
 
   for x, amount in planned { @is_squeezed[x] = @is_squeezed[x] or largest[x] < amount }
 }
@@ -65,12 +91,17 @@ pub simd fn Ledger.note_options(edit self, planned: [u32], largest: [u32]) {
 // Ends a band, given each column's total plan and drops. It takes what each column did for others
 // out of those totals, and counts the drops for the columns that the ink came from.
 pub fn Ledger.end_band(edit self, edit planned: [Int], edit placed: [Int]) -> List<Lack> {
+  proved require planned.size == @width() and placed.size == @width()
+  claim @width() == (old self).width() and every lack in result { lack.column < @width() }
+
   for x, edit help in @help {
+    invariant is_help_for(@help, @moves)
+
     if help.taken == 0 { continue }
-    planned[x] -= help.taken
-    ahead = placed[x] - planned[x] - @arrears[x]
+    planned[x] = total_of(planned[x] - help.taken)
+    ahead = total_of(placed[x] - planned[x] - @arrears[x])
     help.extra = max(ahead, 0)
-    @arrears[x] = min(help.extra - ahead, @max_arrears)
+    @arrears[x] = min(total_of(help.extra - ahead), @max_arrears)
   }
 
   divide_extras(@moves, edit @help, edit placed)
@@ -81,8 +112,8 @@ pub fn Ledger.end_band(edit self, edit planned: [Int], edit placed: [Int]) -> Li
   var lacks = List<Lack>()
   for column, edit cut in @cut {
     if cut == 0 { continue }
-    own = planned[column] + cut
-    missing = own - placed[column]
+    own = total_of(planned[column] + cut)
+    missing = total_of(own - placed[column])
     lacks.push(Lack { column, own, missing, is_squeezed: @is_squeezed[column] })
     cut = 0
   }
@@ -95,14 +126,20 @@ pub fn Ledger.end_band(edit self, edit planned: [Int], edit placed: [Int]) -> Li
 // Counts each neighbor's extra for the columns that it took ink from, in proportion to what it took
 // from each. That uses up all of `help`, so rounding loses nothing.
 fn divide_extras(moves: [Move], edit help: [Help], edit placed: [Int]) {
+  proved require placed.size == help.size and are_moves(moves, help.size, 255)
+  proved require is_help_for(help, moves)
+  claim is_help_for(help, [])
+
   // No ink counts twice.
   claim placed.sum() == (old placed).sum()
 
-  for move in moves {
+  for index, move in moves {
+    invariant is_help_for(help, moves[index..])
+
     Help { taken, extra } = help[move.to]
     share = Int(i128(extra) * move.amount / taken)
     help[move.to] = Help { taken: taken - move.amount, extra: extra - share }
-    placed[move.to] -= share
-    placed[move.from] += share
+    placed[move.to] = total_of(placed[move.to] - share)
+    placed[move.from] = total_of(placed[move.from] + share)
   }
 }

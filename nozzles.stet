@@ -13,7 +13,8 @@ import ./options { Options }
 import ./packing { buffer_size, code_in, pack }
 import ./printer { BadSetup, Printer, max_count }
 import ./sideways { are_capacities }
-import ./stripes { Stripe }
+import ./stripes { Stripe, are_in_order }
+import ./totals { too_many_rows }
 
 // Why a call on a job was refused. It has then changed nothing.
 pub type BadCall =
@@ -41,7 +42,7 @@ pub type Job {
   options: Options,
 }
   claim every channel in @channels { channel.width() == @width and channel.pending() == 0 }
-  claim @channels.size <= max_count
+  claim @channels.size <= max_count and every channel in @channels { channel.has_rows(@rows) }
   claim @totals.size == @width and @scales.size == @width and @options.has_width(@width)
   claim @spare.size == @width and @room.size == @width
   // No spot receives more than the total ink limit.
@@ -121,6 +122,7 @@ export fn Job.add_row(edit self, planes: [[u8]]) fails BadCall {
   if planes.size != @channels.size { fail :wrong_plane_count }
   if planes.any(tones => tones.size != @width) { fail :wrong_plane_width }
 
+  next_row = Size.of(@rows + 1) else too_many_rows()
   @totals.fill(0)
   for ink, tones in planes {
     invariant every x, total in @totals {
@@ -230,7 +232,7 @@ export fn Job.add_row(edit self, planes: [[u8]]) fails BadCall {
     all_inks_have_a_turn(@channels, @rows, x)
   }
 
-  @rows += 1
+  @rows = next_row
 }
 
 // Fills one head's firing buffer for the latest row. Each byte has the codes of two nozzles, with
@@ -279,8 +281,14 @@ export fn Job.balances(self) -> List<Balance> {
 
 // Lists the stripes that couldn't be hidden in the rows so far, by ink, cause and column.
 export fn Job.stripes(self) -> List<Stripe> {
+  claim are_in_order(result, @width, @rows)
+  claim every stripe in result { 0 <= stripe.ink < @channels.size }
+
   var stripes = List<Stripe>()
   for ink, channel in @channels {
+    invariant are_in_order(stripes, @width, @rows)
+      and every stripe in stripes { 0 <= stripe.ink < ink }
+
     stripes.append(channel.watch.stripes(ink, channel.diffusion.lags))
   }
 

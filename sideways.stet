@@ -114,6 +114,8 @@ pub fn capacities_of(bar: Bar, limit: u32) -> List<u32> {
 // Says which columns lay less than a normal nozzle would. Those are the dead and the weak, and any
 // that's so strong that the limit rules out its larger drops.
 pub fn faulty_columns(bar: Bar, limit: u32) -> List<Bool> {
+  claim result.size == bar.columns.size
+
   normal_capacity = largest_drop(bar.drops.picoliters, normal_strength, limit)
   bar.columns.map(column => {
     column.strength() < normal_strength

@@ -2,7 +2,8 @@
 
 import ./crowding { Crowding }
 import ./lacks { Ledger }
-import ./sideways { Move, Shortfall }
+import ./sideways { Move, Shortfall, are_moves }
+import ./totals { total_of }
 
 pub type Cause =
   | nozzle  // Its drops that fit the limit are too small, and its neighbors didn't make up for it.
@@ -22,7 +23,27 @@ pub data Stripe {
 }
 
 // One column's loss.
-pub data Gap { first_row: Size, last_row: Size, missing: Int }
+pub data Gap { first_row: Size, last_row: Size, missing: Int } where first_row <= last_row
+
+pub spec fn is_above(gap: Gap?, row: Int) -> Bool {
+  if gap is some(known) { known.last_row < row }
+}
+
+// These are on the tile, and in order of their ink, cause and columns. No two that have the same
+// ink and cause share a column.
+pub spec fn are_in_order(stripes: [Stripe], width: Int, rows: Int) -> Bool {
+  every i, stripe in stripes {
+    0 <= stripe.first_column <= stripe.last_column < width
+      and 0 <= stripe.first_row <= stripe.last_row < rows
+      and (i == 0 or stripes[i - 1].is_before(stripe))
+  }
+}
+
+spec fn Stripe.is_before(self, next: Stripe) -> Bool {
+  @ink < next.ink
+    or (@ink == next.ink
+      and if @cause == next.cause { @last_column < next.first_column } else { @cause == :nozzle })
+}
 
 // Drops only average their plan, so a column's losses are added up until they're too large to be
 // chance.
@@ -38,6 +59,10 @@ data Tally {
   was_squeezed: Bool = false,
 }
 
+spec fn Tally.is_within(self, rows: Int) -> Bool {
+  is_above(@gap, rows) and @first_row <= max(rows - 1, 0)
+}
+
 // What a faulty column lacks by its drops, apart from what's in `unshifted_gaps`.
 data Unlaid {
   all: Tally = Tally {},
@@ -50,10 +75,12 @@ data Unlaid {
 const band_rows = 16
 
 pub type Watch {
-  tolerance_percent: u8,
+  pub readonly tolerance_percent: u8,
   // The excess that rounding to drops can't explain.
   alarm: Int,
-  rows: Size = 0,
+  pub readonly rows: Size = 0,
+  // How many of those are in bands that have ended.
+  judged: ProofOnly<Size> = proof_only(0),
   ledger: Ledger,
   crowding: Crowding,
   unlaid: Map<Size, Unlaid> = Map(),
@@ -66,6 +93,40 @@ pub type Watch {
   // What this band has added to `unshifted_gaps`.
   band_listed: List<Int>,
 }
+  claim @ledger.width() == @width() and @crowding.width() == @width()
+  claim @unshifted_gaps.size == @width() and @band_listed.size == @width()
+  claim @band_planned.size == @width() and @band_placed.size == @width()
+  claim @alarm == 12 * @step()
+  claim @judged <= @rows <= @judged + band_rows
+  claim every total in @band_planned { 0 <= total <= (@rows - @judged) << 32 }
+  claim every total in @band_placed { 0 <= total <= (@rows - @judged) << 32 }
+  claim @crowding.is_within(@judged) and are_within(@unlaid, @width(), @judged)
+
+pub spec fn Watch.width(self) -> Int { @is_faulty.size }
+
+pub spec fn Watch.step(self) -> Int { @crowding.step }
+
+spec fn are_within(unlaid: Map<Size, Unlaid>, width: Int, rows: Int) -> Bool {
+  every x, column in unlaid {
+    x < width and column.all.is_within(rows) and column.elsewhere.is_within(rows)
+  }
+}
+
+// Every whole band has ended, and no shortfall has been noted below the first `rows` rows.
+pub spec fn Watch.is_up_to(self, rows: Int) -> Bool {
+  @judged == @rows - @rows % band_rows and every gap in @unshifted_gaps { is_above(gap, rows) }
+}
+
+pub spec fn Watch.has_setup_of(self, other: Watch) -> Bool {
+  @is_faulty == other.is_faulty
+    and @step() == other.step()
+    and @tolerance_percent == other.tolerance_percent
+}
+
+// These could be diffusion's lags.
+pub spec fn Watch.has_room_for(self, lags: [Int]) -> Bool {
+  lags.size == @width() and every lag in lags { lag >= -8 * @step() }
+}
 
 // `step` is the most that two successive drop sizes differ by.
 pub fn Watch.new(
@@ -74,6 +135,9 @@ pub fn Watch.new(
   step: u32,
   limit: u32,
 ) -> Watch {
+  claim result.width() == (old is_faulty).size and result.step() == step
+  claim result.tolerance_percent == tolerance_percent and result.rows == 0 and result.is_up_to(0)
+
   width = is_faulty.size
   Watch {
     tolerance_percent,
@@ -88,12 +152,20 @@ pub fn Watch.new(
   }
 }
 
-pub fn Watch.note_moves(edit self, moves: [Move]) { @ledger.note_moves(moves) }
+pub fn Watch.note_moves(edit self, moves: [Move]) {
+  proved require are_moves(moves, @width(), 255) and @is_up_to(@rows + 1)
+  claim @has_setup_of(old self) and @rows == old @rows and @is_up_to(@rows + 1)
+
+  @ledger.note_moves(moves)
+}
 
 pub fn Watch.note_shortfall(edit self, shortfall: Shortfall, row: Size) {
+  proved require shortfall.column < @width() and row == @rows and @is_up_to(@rows + 1)
+  claim @has_setup_of(old self) and @rows == old @rows and @is_up_to(@rows + 1)
+
   @ledger.note_shortfall(shortfall)
   if Int(shortfall.missing) * 100 > Int(shortfall.wanted) * @tolerance_percent {
-    @band_listed[shortfall.column] += shortfall.missing
+    @band_listed[shortfall.column] = total_of(@band_listed[shortfall.column] + shortfall.missing)
     extend(edit @unshifted_gaps[shortfall.column], Gap {
       first_row: row,
       last_row: row,
@@ -105,12 +177,20 @@ pub fn Watch.note_shortfall(edit self, shortfall: Shortfall, row: Size) {
 // `largest` is the largest drop that each spot of a row could choose, and `spare` is how far its
 // plan, for all inks, is under the limit.
 pub fn Watch.note_options(edit self, planned: [u32], largest: [u32], spare: [u32]) {
+  proved require planned.size == @width() and largest.size == @width() and spare.size == @width()
+  proved require @is_up_to(@rows + 1)
+  claim @has_setup_of(old self) and @rows == old @rows and @is_up_to(@rows + 1)
+
   @ledger.note_options(planned, largest)
   @crowding.note_options(planned, largest, spare)
 }
 
 // Adds a row's plan and drops to the current band. `lags` are diffusion's, after that row.
 pub fn Watch.note_drops(edit self, planned: [u32], volumes: [u32], lags: [Int], row: Size) {
+  proved require planned.size == @width() and volumes.size == @width() and @has_room_for(lags)
+  proved require row == @rows and row < 1 << 56 and @is_up_to(@rows + 1)
+  claim @has_setup_of(old self) and @rows == old @rows + 1 and @is_up_to(@rows)
+
   add_to(edit @band_planned, planned)
   add_to(edit @band_placed, volumes)
   @rows = row + 1
@@ -119,14 +199,24 @@ pub fn Watch.note_drops(edit self, planned: [u32], volumes: [u32], lags: [Int], 
 
 simd fn add_to(edit totals: [Int], amounts: [u32]) {
   require totals.size == amounts.size
+  proved require every total in totals { total <= 1 << 40 }
+  claim every x, amount in amounts { totals[x] == (old totals)[x] + amount }
 
   for x, amount in amounts { totals[x] += amount }
 }
 
 fn Watch.end_band(edit self, lags: [Int]) {
+  proved require @judged < @rows and @judged % band_rows == 0 and @has_room_for(lags)
+  claim @has_setup_of(old self) and @rows == old @rows and @judged == @rows
+  claim @unshifted_gaps == old @unshifted_gaps
+
   last_row = @rows - 1
   first_row = last_row - last_row % band_rows
   for x, planned in @band_planned {
+    invariant @crowding.is_within(@rows)
+      and @crowding.width() == @width()
+      and @step() == (old self).step()
+
     lost = planned - @band_placed[x]
     excess = lost - planned * @tolerance_percent / 100
     band = Gap { first_row, last_row, missing: lost }
@@ -134,10 +224,12 @@ fn Watch.end_band(edit self, lags: [Int]) {
   }
 
   for lack in @ledger.end_band(edit @band_planned, edit @band_placed) {
+    invariant are_within(@unlaid, @width(), @rows)
+
     if not @is_faulty[lack.column] { continue }
     listed = @band_listed[lack.column]
-    band = Gap { first_row, last_row, missing: lack.missing - listed }
-    excess = lack.missing - lack.own * @tolerance_percent / 100
+    band = Gap { first_row, last_row, missing: total_of(lack.missing - listed) }
+    excess = total_of(lack.missing - i128(lack.own) * @tolerance_percent / 100)
     edit unlaid = @unlaid.get_or_insert(lack.column, Unlaid {})
     unlaid.all.add_lack(band, excess, @alarm, lack.is_squeezed)
     if listed == 0 {
@@ -149,13 +241,17 @@ fn Watch.end_band(edit self, lags: [Int]) {
   @band_planned.fill(0)
   @band_placed.fill(0)
   @band_listed.fill(0)
+  @judged = proof_only(@rows)
 }
 
 // Adds a band's loss, of which `excess` is over the tolerance.
 fn Tally.add(edit self, band: Gap, excess: Int, alarm: Int) {
+  proved require @is_within(band.last_row + 1)
+  claim @is_within(band.last_row + 1)
+
   if @excess == 0 { @first_row = band.first_row }
-  @missing += band.missing
-  @excess += excess
+  @missing = total_of(@missing + band.missing)
+  @excess = total_of(@excess + excess)
   if @excess <= 0 {
     @missing = 0
     @excess = 0
@@ -169,6 +265,9 @@ fn Tally.add(edit self, band: Gap, excess: Int, alarm: Int) {
 // Chance can begin a run long before a squeeze, or drag it on afterward. So the rows on either
 // side are only listed with it if they lose more than the allowance by themselves.
 fn Tally.add_lack(edit self, band: Gap, excess: Int, alarm: Int, is_squeezed: Bool) {
+  proved require @is_within(band.last_row + 1) and 0 <= alarm <= 1 << 40
+  claim @is_within(band.last_row + 1)
+
   if is_squeezed and not @was_squeezed { @first_row = band.first_row }
   is_after_stripe = not is_squeezed and @was_squeezed and @gap is not none
   @add(band, excess, if is_after_stripe { 2 * alarm } else { alarm })
@@ -180,7 +279,7 @@ pub fn extend(edit gap: Gap?, more: Gap) {
     Gap {
       first_row: min(known.first_row, more.first_row),
       last_row: max(known.last_row, more.last_row),
-      missing: known.missing + more.missing,
+      missing: total_of(known.missing + more.missing),
     }
   } else {
     more
@@ -188,6 +287,9 @@ pub fn extend(edit gap: Gap?, more: Gap) {
 }
 
 pub fn Watch.stripes(self, ink: Int, lags: [Int]) -> List<Stripe> {
+  proved require @is_up_to(@rows) and @has_room_for(lags)
+  claim are_in_order(result, @width(), @rows) and every stripe in result { stripe.ink == ink }
+
   // The last band may be unfinished, and asking mustn't change what's listed later.
   var ended = copy self
   if @rows % band_rows != 0 { ended.end_band(lags) }
@@ -195,6 +297,8 @@ pub fn Watch.stripes(self, ink: Int, lags: [Int]) -> List<Stripe> {
   // A gap that's known exactly stays as it is, unless the drops add more than chance to it.
   var nozzle_gaps = copy @unshifted_gaps
   for x, unlaid in ended.unlaid {
+    invariant nozzle_gaps.size == @width() and every gap in nozzle_gaps { is_above(gap, @rows) }
+
     if unlaid.all.gap is some(gap) and gap.missing > @alarm {
       extend(edit nozzle_gaps[x], gap)
     } else if unlaid.elsewhere.gap is some(gap) {
@@ -202,13 +306,21 @@ pub fn Watch.stripes(self, ink: Int, lags: [Int]) -> List<Stripe> {
     }
   }
 
-  join_columns(nozzle_gaps, ink, :nozzle) + join_columns(ended.crowding.gaps(), ink, :crowding)
+  join_columns(nozzle_gaps, ink, :nozzle, proof_only(@rows))
+    + join_columns(ended.crowding.gaps(), ink, :crowding, proof_only(@rows))
 }
 
 // Makes one stripe of adjacent columns whose gaps have rows in common.
-fn join_columns(gaps: [Gap?], ink: Int, cause: Cause) -> List<Stripe> {
+fn join_columns(gaps: [Gap?], ink: Int, cause: Cause, rows: ProofOnly<Size>) -> List<Stripe> {
+  proved require every gap in gaps { is_above(gap, rows) }
+  claim are_in_order(result, gaps.size, rows)
+  claim every stripe in result { stripe.ink == ink and stripe.cause == cause }
+
   var stripes = List<Stripe>()
   for x, found in gaps {
+    invariant are_in_order(stripes, x, rows)
+    invariant every stripe in stripes { stripe.ink == ink and stripe.cause == cause }
+
     Gap { first_row, last_row, missing } = found else continue
     stripe = Stripe { ink, cause, first_column: x, last_column: x, first_row, last_row, missing }
     if stripes.last() is some(left) and left.touches(stripe) {
@@ -222,7 +334,9 @@ fn join_columns(gaps: [Gap?], ink: Int, cause: Cause) -> List<Stripe> {
 }
 
 fn Stripe.touches(self, right: Stripe) -> Bool {
-  @last_column + 1 == right.first_column
+  proved require right.first_column >= 0
+
+  @last_column == right.first_column - 1
     and @first_row <= right.last_row
     and right.first_row <= @last_row
 }
@@ -233,6 +347,6 @@ fn Stripe.joined(self, right: Stripe) -> Stripe {
     last_column: right.last_column,
     first_row: min(@first_row, right.first_row),
     last_row: max(@last_row, right.last_row),
-    missing: @missing + right.missing,
+    missing: total_of(@missing + right.missing),
   }
 }
