@@ -3,6 +3,9 @@
 // A column is a line along the tile's travel, which one nozzle prints, and a row is a line across
 // it. A spot is where the two cross.
 
+// A failed check would end the caller's process, so each has to be proved safe.
+must only panic explicitly
+
 part proofs/nozzles
 
 import ./channel { Balance, Channel }
@@ -14,7 +17,7 @@ import ./packing { buffer_size, code_in, pack }
 import ./printer { BadSetup, Printer, max_count }
 import ./sideways { are_capacities }
 import ./stripes { Stripe, are_in_order }
-import ./totals { too_many_rows }
+import ./totals { too_many_rows, too_much_ink }
 
 // Why a call on a job was refused. It has then changed nothing.
 pub type BadCall =
@@ -65,6 +68,7 @@ spec fn request_of(channels: [Channel], planes: [[u8]], ink: Int, x: Int) -> Int
 
 // Begins a tile that's `width` columns wide. The job keeps its own copy of what it needs.
 export fn Job.new(printer: Printer, width: Int) -> Job fails BadSetup {
+  claim never panics
   claim succeeds == printer.can_print(width)
   claim if fails fault { printer.has_fault(fault, width) }
   claim if succeeds {
@@ -99,6 +103,7 @@ export fn Job.new(printer: Printer, width: Int) -> Job fails BadSetup {
 // Chooses the drops for the tile's next row. `planes` has that row of each ink's plane, with a tone
 // for each column. A tone of 0 is bare.
 export fn Job.add_row(edit self, planes: [[u8]]) fails BadCall {
+  claim never panics except [too_much_ink, too_many_rows]
   claim succeeds
     == (planes.size == old @channels.size and every tones in planes { tones.size == old @width })
   claim if fails { identical(self, old self) }
@@ -238,6 +243,7 @@ export fn Job.add_row(edit self, planes: [[u8]]) fails BadCall {
 // Fills one head's firing buffer for the latest row. Each byte has the codes of two nozzles, with
 // the left one's in its high four bits. Code 0 fires nothing, and 1 fires the smallest drop.
 export fn Job.fill_buffer(self, ink: Int, head: Int, edit buffer: [u8]) fails BadCall {
+  claim never panics
   claim succeeds
     == (0 <= ink < @channels.size
       and 0 <= head < @channels[ink].bar.heads.size
@@ -267,6 +273,8 @@ export fn Job.fill_buffer(self, ink: Int, head: Int, edit buffer: [u8]) fails Ba
 
 // Returns each ink's account, for the rows so far.
 export fn Job.balances(self) -> List<Balance> {
+  claim never panics except [too_much_ink]
+
   // For each ink, the requested amount equals what is placed plus the remainder, exactly.
   claim result.size == @channels.size and every ink, balance in result {
     balance.requested == balance.placed + balance.remainder
@@ -281,6 +289,7 @@ export fn Job.balances(self) -> List<Balance> {
 
 // Lists the stripes that couldn't be hidden in the rows so far, by ink, cause and column.
 export fn Job.stripes(self) -> List<Stripe> {
+  claim never panics except [too_much_ink]
   claim are_in_order(result, @width, @rows)
   claim every stripe in result { 0 <= stripe.ink < @channels.size }
 
