@@ -9,9 +9,10 @@ import ./options { Options }
 import ./packing { code_at }
 import ./printer { Ink, Printer, max_count }
 import ./sideways {
-  Move, Shortfall, are_capacities, are_shortfalls, capacities_of, faulty_columns, is_paid_from,
-  keeps_bare, keeps_own, shift_row, total_missing,
+  Move, Shortfall, are_capacities, are_faulty, are_shortfalls, capacities_of, faulty_columns,
+  is_paid_from, keeps_bare, keeps_own, shift_row, total_missing,
 }
+import ./stripe_rules { spots_in }
 import ./stripes { Watch }
 import ./totals { total_of }
 
@@ -116,6 +117,7 @@ pub spec fn Channel.has_shifted(self, before: Channel) -> Bool {
     and are_shortfalls(@shortfalls, @own, @capacities)
     and total_missing(@shortfalls) == @own.sum() - @planned.sum()
     and @unshifted == before.unshifted + total_missing(@shortfalls)
+    and @watch.short_spots == before.watch.short_spots + spots_in(before.watch.rows, @shortfalls)
 }
 
 // This is `before` with a row of tones planned, and not yet placed.
@@ -153,6 +155,8 @@ pub fn Channel.new(printer: Printer, ink: Ink, width: Size) -> Channel {
   claim result.over_limit == 0 and result.unshifted == 0
   claim result.has_rows(0) and result.watch.tolerance_percent == printer.tolerance_percent
   claim result.bar.has_widest_step(result.watch.step())
+  claim are_faulty(result.watch.is_faulty, result.bar, printer.limit_femtoliters)
+  claim result.watch.short_spots.size == 0
   claim are_capacities(result.capacities, result.bar, printer.limit_femtoliters)
   claim every x in 0..width { result.ink_at(x) == 0 } by { volumes_are_real(result) }
 
@@ -231,6 +235,7 @@ pub fn Channel.shift_row(edit self, edit spare: [u32], reach: u8, row: Size) {
   @watch.note_moves(moves)
   for index, shortfall in shortfalls {
     invariant @unshifted == old @unshifted + total_missing(shortfalls[..index])
+    invariant @watch.short_spots == old @watch.short_spots + spots_in(row, shortfalls[..index])
     invariant @watch.has_setup_of(old @watch) and @watch.rows == row and @watch.is_up_to(row + 1)
 
     @unshifted = total_of(@unshifted + shortfall.missing)
@@ -249,6 +254,7 @@ pub fn Channel.place_row(
   proved require options.has_width(@width()) and room.size == @width() and spare.size == @width()
   proved require @watch.rows == row and @watch.is_up_to(row + 1) and row < 1 << 56
   claim options.has_width(@width()) and @has_rows(row + 1)
+  claim @watch.short_spots == old @watch.short_spots
   claim @has_setup_of(old self) and @requested == old @requested
   claim @own == old @own and @over_limit == old @over_limit
   claim @planned == old @planned and @shortfalls == old @shortfalls and @unshifted == old @unshifted

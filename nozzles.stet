@@ -15,8 +15,9 @@ import ./limit {
 import ./options { Options }
 import ./packing { buffer_size, code_in, pack }
 import ./printer { BadSetup, Printer, max_count }
-import ./sideways { are_capacities }
-import ./stripes { Stripe, are_in_order }
+import ./sideways { are_capacities, are_faulty }
+import ./stripe_rules { are_in_order }
+import ./stripes { Stripe }
 import ./totals { too_many_rows, too_much_ink }
 
 // Why a call on a job was refused. It has then changed nothing.
@@ -83,6 +84,9 @@ export fn Job.new(printer: Printer, width: Int) -> Job fails BadSetup {
           and channel.over_limit == 0
           and channel.unshifted == 0
           and are_capacities(channel.capacities, channel.bar, result.limit)
+          and are_faulty(channel.watch.is_faulty, channel.bar, result.limit)
+          and channel.watch.tolerance_percent == printer.tolerance_percent
+          and channel.watch.short_spots.size == 0
       }
   }
 
@@ -292,11 +296,13 @@ export fn Job.stripes(self) -> List<Stripe> {
   claim never panics except [too_much_ink]
   claim are_in_order(result, @width, @rows)
   claim every stripe in result { 0 <= stripe.ink < @channels.size }
+  claim every ink, channel in @channels { channel.watch.has_nozzles_in(result, ink) }
 
   var stripes = List<Stripe>()
   for ink, channel in @channels {
     invariant are_in_order(stripes, @width, @rows)
       and every stripe in stripes { 0 <= stripe.ink < ink }
+    invariant every i in 0..ink { @channels[i].watch.has_nozzles_in(stripes, i) }
 
     stripes.append(channel.watch.stripes(ink, channel.diffusion.lags))
   }

@@ -104,6 +104,17 @@ spec fn average_fit(column: Column, drops: [u16], limit: Int) -> Int {
   ) / whole_share
 }
 
+// A column is faulty if it's weaker than a normal nozzle, or can lay less.
+pub spec fn are_faulty(is_faulty: [Bool], bar: Bar, limit: Int) -> Bool {
+  is_faulty.size == bar.columns.size and every x, column in bar.columns {
+    is_faulty[x]
+      == (column.left * (whole_share - column.right_share) + column.right * column.right_share
+          < 1000 * whole_share
+        or average_fit(column, bar.drops.picoliters, limit)
+          < largest_fit(bar.drops.picoliters, 1000, limit))
+  }
+}
+
 // Returns the most that each column can lay at a spot, on average.
 pub fn capacities_of(bar: Bar, limit: u32) -> List<u32> {
   claim are_capacities(result, bar, limit)
@@ -114,7 +125,7 @@ pub fn capacities_of(bar: Bar, limit: u32) -> List<u32> {
 // Says which columns lay less than a normal nozzle would. Those are the dead and the weak, and any
 // that's so strong that the limit rules out its larger drops.
 pub fn faulty_columns(bar: Bar, limit: u32) -> List<Bool> {
-  claim result.size == bar.columns.size
+  claim are_faulty(result, bar, limit)
 
   normal_capacity = largest_drop(bar.drops.picoliters, normal_strength, limit)
   bar.columns.map(column => {

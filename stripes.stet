@@ -3,6 +3,7 @@
 import ./crowding { Crowding }
 import ./lacks { Ledger }
 import ./sideways { Move, Shortfall, are_moves }
+import ./stripe_rules { ShortSpot, are_in_order, has_column, has_spot }
 import ./totals { total_of }
 
 pub type Cause =
@@ -29,20 +30,8 @@ pub spec fn is_above(gap: Gap?, row: Int) -> Bool {
   if gap is some(known) { known.last_row < row }
 }
 
-// These are on the tile, and in order of their ink, cause and columns. No two that have the same
-// ink and cause share a column.
-pub spec fn are_in_order(stripes: [Stripe], width: Int, rows: Int) -> Bool {
-  every i, stripe in stripes {
-    0 <= stripe.first_column <= stripe.last_column < width
-      and 0 <= stripe.first_row <= stripe.last_row < rows
-      and (i == 0 or stripes[i - 1].is_before(stripe))
-  }
-}
-
-spec fn Stripe.is_before(self, next: Stripe) -> Bool {
-  @ink < next.ink
-    or (@ink == next.ink
-      and if @cause == next.cause { @last_column < next.first_column } else { @cause == :nozzle })
+spec fn has_row(gap: Gap?, row: Int) -> Bool {
+  gap is some(known) and known.first_row <= row <= known.last_row
 }
 
 // Drops only average their plan, so a column's losses are added up until they're too large to be
@@ -81,11 +70,13 @@ pub type Watch {
   pub readonly rows: Size = 0,
   // How many of those are in bands that have ended.
   judged: ProofOnly<Size> = proof_only(0),
+  // Every shortfall so far.
+  pub readonly short_spots: ProofOnly<List<ShortSpot>> = proof_only([]),
   ledger: Ledger,
   crowding: Crowding,
   unlaid: Map<Size, Unlaid> = Map(),
   // These have an item for each column.
-  is_faulty: List<Bool>,
+  pub readonly is_faulty: List<Bool>,
   // The spots that lacked too much as soon as they were shifted, which is known exactly.
   unshifted_gaps: List<Gap?>,
   band_planned: List<Int>,
@@ -100,16 +91,46 @@ pub type Watch {
   claim @judged <= @rows <= @judged + band_rows
   claim every total in @band_planned { 0 <= total <= (@rows - @judged) << 32 }
   claim every total in @band_placed { 0 <= total <= (@rows - @judged) << 32 }
-  claim @crowding.is_within(@judged) and are_within(@unlaid, @width(), @judged)
+  claim @crowding.is_within(@judged) and are_within(@unlaid, @is_faulty, @judged)
+  claim @has_short_spots_in(@unshifted_gaps)
+  claim every x, gap in @unshifted_gaps { gap is none or @was_short(x) }
 
 pub spec fn Watch.width(self) -> Int { @is_faulty.size }
 
 pub spec fn Watch.step(self) -> Int { @crowding.step }
 
-spec fn are_within(unlaid: Map<Size, Unlaid>, width: Int, rows: Int) -> Bool {
+spec fn are_within(unlaid: Map<Size, Unlaid>, is_faulty: [Bool], rows: Int) -> Bool {
   every x, column in unlaid {
-    x < width and column.all.is_within(rows) and column.elsewhere.is_within(rows)
+    x < is_faulty.size
+      and is_faulty[x]
+      and column.all.is_within(rows)
+      and column.elsewhere.is_within(rows)
   }
+}
+
+spec fn Watch.has_short_spots_in(self, gaps: [Gap?]) -> Bool {
+  every spot in @short_spots {
+    if spot.is_over(@tolerance_percent) {
+      spot.shortfall.column < gaps.size and has_row(gaps[spot.shortfall.column], spot.row)
+    }
+  }
+}
+
+spec fn Watch.was_short(self, x: Int) -> Bool {
+  @short_spots.any(spot => spot.shortfall.column == x and spot.is_over(@tolerance_percent))
+}
+
+// Each spot that lacked more than the tolerance after shifting is inside a `nozzle` stripe. Those
+// cover no other columns, apart from faulty ones.
+pub spec fn Watch.has_nozzles_in(self, stripes: [Stripe], ink: Int) -> Bool {
+  (every spot in @short_spots {
+    if spot.is_over(@tolerance_percent) {
+      has_spot(stripes, ink, :nozzle, spot.shortfall.column, spot.row)
+    }
+  })
+    and every x, is_faulty in @is_faulty {
+      if has_column(stripes, ink, :nozzle, x) { is_faulty or @was_short(x) }
+    }
 }
 
 // Every whole band has ended, and no shortfall has been noted below the first `rows` rows.
@@ -135,7 +156,7 @@ pub fn Watch.new(
   step: u32,
   limit: u32,
 ) -> Watch {
-  claim result.width() == (old is_faulty).size and result.step() == step
+  claim result.is_faulty == old is_faulty and result.step() == step and result.short_spots.size == 0
   claim result.tolerance_percent == tolerance_percent and result.rows == 0 and result.is_up_to(0)
 
   width = is_faulty.size
@@ -155,6 +176,7 @@ pub fn Watch.new(
 pub fn Watch.note_moves(edit self, moves: [Move]) {
   proved require are_moves(moves, @width(), 255) and @is_up_to(@rows + 1)
   claim @has_setup_of(old self) and @rows == old @rows and @is_up_to(@rows + 1)
+  claim @short_spots == old @short_spots
 
   @ledger.note_moves(moves)
 }
@@ -162,7 +184,9 @@ pub fn Watch.note_moves(edit self, moves: [Move]) {
 pub fn Watch.note_shortfall(edit self, shortfall: Shortfall, row: Size) {
   proved require shortfall.column < @width() and row == @rows and @is_up_to(@rows + 1)
   claim @has_setup_of(old self) and @rows == old @rows and @is_up_to(@rows + 1)
+  claim @short_spots == old @short_spots + [ShortSpot { row, shortfall }]
 
+  @short_spots = proof_only(@short_spots + [ShortSpot { row, shortfall }])
   @ledger.note_shortfall(shortfall)
   if Int(shortfall.missing) * 100 > Int(shortfall.wanted) * @tolerance_percent {
     @band_listed[shortfall.column] = total_of(@band_listed[shortfall.column] + shortfall.missing)
@@ -180,6 +204,7 @@ pub fn Watch.note_options(edit self, planned: [u32], largest: [u32], spare: [u32
   proved require planned.size == @width() and largest.size == @width() and spare.size == @width()
   proved require @is_up_to(@rows + 1)
   claim @has_setup_of(old self) and @rows == old @rows and @is_up_to(@rows + 1)
+  claim @short_spots == old @short_spots
 
   @ledger.note_options(planned, largest)
   @crowding.note_options(planned, largest, spare)
@@ -190,6 +215,7 @@ pub fn Watch.note_drops(edit self, planned: [u32], volumes: [u32], lags: [Int], 
   proved require planned.size == @width() and volumes.size == @width() and @has_room_for(lags)
   proved require row == @rows and row < 1 << 56 and @is_up_to(@rows + 1)
   claim @has_setup_of(old self) and @rows == old @rows + 1 and @is_up_to(@rows)
+  claim @short_spots == old @short_spots
 
   add_to(edit @band_planned, planned)
   add_to(edit @band_placed, volumes)
@@ -208,7 +234,7 @@ simd fn add_to(edit totals: [Int], amounts: [u32]) {
 fn Watch.end_band(edit self, lags: [Int]) {
   proved require @judged < @rows and @judged % band_rows == 0 and @has_room_for(lags)
   claim @has_setup_of(old self) and @rows == old @rows and @judged == @rows
-  claim @unshifted_gaps == old @unshifted_gaps
+  claim @unshifted_gaps == old @unshifted_gaps and @short_spots == old @short_spots
 
   last_row = @rows - 1
   first_row = last_row - last_row % band_rows
@@ -224,7 +250,7 @@ fn Watch.end_band(edit self, lags: [Int]) {
   }
 
   for lack in @ledger.end_band(edit @band_planned, edit @band_placed) {
-    invariant are_within(@unlaid, @width(), @rows)
+    invariant are_within(@unlaid, @is_faulty, @rows)
 
     if not @is_faulty[lack.column] { continue }
     listed = @band_listed[lack.column]
@@ -289,6 +315,7 @@ pub fn extend(edit gap: Gap?, more: Gap) {
 pub fn Watch.stripes(self, ink: Int, lags: [Int]) -> List<Stripe> {
   proved require @is_up_to(@rows) and @has_room_for(lags)
   claim are_in_order(result, @width(), @rows) and every stripe in result { stripe.ink == ink }
+  claim @has_nozzles_in(result, ink)
 
   // The last band may be unfinished, and asking mustn't change what's listed later.
   var ended = copy self
@@ -298,6 +325,8 @@ pub fn Watch.stripes(self, ink: Int, lags: [Int]) -> List<Stripe> {
   var nozzle_gaps = copy @unshifted_gaps
   for x, unlaid in ended.unlaid {
     invariant nozzle_gaps.size == @width() and every gap in nozzle_gaps { is_above(gap, @rows) }
+    invariant @has_short_spots_in(nozzle_gaps)
+    invariant every i, gap in nozzle_gaps { gap is none or @is_faulty[i] or @was_short(i) }
 
     if unlaid.all.gap is some(gap) and gap.missing > @alarm {
       extend(edit nozzle_gaps[x], gap)
@@ -315,11 +344,19 @@ fn join_columns(gaps: [Gap?], ink: Int, cause: Cause, rows: ProofOnly<Size>) -> 
   proved require every gap in gaps { is_above(gap, rows) }
   claim are_in_order(result, gaps.size, rows)
   claim every stripe in result { stripe.ink == ink and stripe.cause == cause }
+  claim every x, gap in gaps { has_column(result, ink, cause, x) == (gap is not none) }
+  claim every x, gap in gaps, row in 0..rows {
+    if has_row(gap, row) { has_spot(result, ink, cause, x, row) }
+  }
 
   var stripes = List<Stripe>()
   for x, found in gaps {
     invariant are_in_order(stripes, x, rows)
     invariant every stripe in stripes { stripe.ink == ink and stripe.cause == cause }
+    invariant every i in 0..x { has_column(stripes, ink, cause, i) == (gaps[i] is not none) }
+    invariant every i in 0..x, row in 0..rows {
+      if has_row(gaps[i], row) { has_spot(stripes, ink, cause, i, row) }
+    }
 
     Gap { first_row, last_row, missing } = found else continue
     stripe = Stripe { ink, cause, first_column: x, last_column: x, first_row, last_row, missing }
