@@ -197,6 +197,8 @@ pub fn Column.is_right_turn(self, turn: u16) -> Bool { turn < @right_share }
 // Some nozzle over the tile has two successive drop sizes that differ by this much, and none has
 // two that differ by more. The smallest drop follows no drop at all.
 pub spec fn Bar.has_widest_step(self, widest: Int) -> Bool {
+  opaque
+
   (every code in 0..Int(@drops.last_code), head in 0..@heads.size, x in 0..@columns.size {
     @drops.step_after(code) * strength_over(@heads, head, x) <= widest
   })

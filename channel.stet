@@ -12,7 +12,7 @@ import ./sideways {
   Move, Shortfall, are_capacities, are_faulty, are_shortfalls, capacities_of, faulty_columns,
   is_paid_from, keeps_bare, keeps_own, shift_row, total_missing,
 }
-import ./stripe_rules { spots_in }
+import ./stripe_rules { Row, spots_in }
 import ./stripes { Watch }
 import ./totals { total_of }
 
@@ -120,6 +120,12 @@ pub spec fn Channel.has_shifted(self, before: Channel) -> Bool {
     and @watch.short_spots == before.watch.short_spots + spots_in(before.watch.rows, @shortfalls)
 }
 
+// The watch has been given the row's plan, and what its firing codes really lay.
+pub spec fn Channel.has_watched(self, before: Channel) -> Bool {
+  @watch.history() == before.watch.history() + [Row { planned: @planned, laid: @diffusion.volumes }]
+    and every x, volume in @diffusion.volumes { volume == @ink_at(x) }
+}
+
 // This is `before` with a row of tones planned, and not yet placed.
 pub spec fn Channel.has_planned(self, tones: [u8], before: Channel) -> Bool {
   @has_setup_of(before)
@@ -138,6 +144,7 @@ pub spec fn Channel.has_printed(self, tones: [u8], before: Channel) -> Bool {
     and @has_limited(tones, before)
     and @has_shifted(before)
     and @has_rows(before.watch.rows + 1)
+    and @has_watched(before)
     and @diffusion.placed == before.diffusion.placed + @ink_in_row()
     and @pending() == before.pending()
     // Areas meant to stay bare get no drops.
@@ -220,7 +227,9 @@ pub fn Channel.shift_row(edit self, edit spare: [u32], reach: u8, row: Size) {
   proved require @planned == @own and spare.size == @width()
   proved require every x, amount in @planned { amount + spare[x] <= u32.max_value() }
   proved require @has_rows(row)
-  claim @watch.rows == row and @watch.is_up_to(row + 1)
+  claim @watch.rows == row
+    and @watch.is_up_to(row + 1)
+    and @watch.history() == (old @watch).history()
   claim @has_shifted(old self) and is_paid_from(@planned, spare, @own, old spare)
   claim @has_setup_of(old self)
     and identical(@diffusion, old @diffusion)
@@ -235,6 +244,7 @@ pub fn Channel.shift_row(edit self, edit spare: [u32], reach: u8, row: Size) {
   @watch.note_moves(moves)
   for index, shortfall in shortfalls {
     invariant @unshifted == old @unshifted + total_missing(shortfalls[..index])
+    invariant @watch.history() == (old @watch).history()
     invariant @watch.short_spots == old @watch.short_spots + spots_in(row, shortfalls[..index])
     invariant @watch.has_setup_of(old @watch) and @watch.rows == row and @watch.is_up_to(row + 1)
 
@@ -255,6 +265,7 @@ pub fn Channel.place_row(
   proved require @watch.rows == row and @watch.is_up_to(row + 1) and row < 1 << 56
   claim options.has_width(@width()) and @has_rows(row + 1)
   claim @watch.short_spots == old @watch.short_spots
+  claim @has_watched(old self) by { volumes_are_real(self) }
   claim @has_setup_of(old self) and @requested == old @requested
   claim @own == old @own and @over_limit == old @over_limit
   claim @planned == old @planned and @shortfalls == old @shortfalls and @unshifted == old @unshifted

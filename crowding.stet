@@ -2,6 +2,7 @@
 // is worth much less than a drop, so a sum of losses rises and falls there by chance. The sum says
 // whether a column is listed, and the bands that show a cause for it say where.
 
+import ./stripe_rules { last_run, largest_run }
 import ./stripes { Gap, extend, is_above }
 import ./totals { total_of }
 
@@ -34,6 +35,20 @@ spec fn Losses.is_sound(self, rows: Int, alarm: Int) -> Bool {
   @crowded.is_sound(rows, alarm) and @slight.is_sound(rows, alarm) and @any.is_sound(rows, alarm)
 }
 
+// A column has a gap just if some run of its bands has had an excess over the allowance. Until
+// then, an excess with no marked rows is only lag, which can't grow past the allowance.
+spec fn Losses.follows(self, excesses: [Int], lag: Int, step: Int) -> Bool {
+  @crowded.excess == @any.excess
+    and if largest_run(excesses) > 12 * step {
+      @any.gap is not none
+    } else {
+      @any.gap is none
+        and @crowded.gap is none
+        and @any.excess == last_run(excesses)
+        and (@any.pending is not none or @any.excess <= lag + 8 * step)
+    }
+}
+
 // The crowding of one ink.
 pub type Crowding {
   pub readonly step: u32,
@@ -45,6 +60,8 @@ pub type Crowding {
   ample_spare: u32,
   // These have an item for each column.
   losses: List<Losses>,
+  // Its excess in each band so far.
+  pub readonly excesses: ProofOnly<List<List<Int>>>,
   // Its trails have an excess. Most haven't, and this saves reading them from memory.
   has_excess: List<Bool>,
   // The lag that its drops could still catch up, at the end of the last band.
@@ -60,6 +77,9 @@ pub type Crowding {
   claim @has_excess.size == @width() and @lags.size == @width() and @arrears.size == @width()
   claim @is_squeezed.size == @width() and @is_crowded.size == @width()
   claim @max_lag == 4 * @step and every lag in @lags { -8 * @step <= lag <= @max_lag }
+  claim @excesses.size == @width() and every x, losses in @losses {
+    losses.follows(@excesses[x], @lags[x], @step) and @has_excess[x] == (losses.any.excess > 0)
+  }
 
 pub spec fn Crowding.width(self) -> Int { @losses.size }
 
@@ -69,18 +89,20 @@ pub spec fn Crowding.is_within(self, rows: Int) -> Bool {
 }
 
 pub spec fn Crowding.has_losses_of(self, other: Crowding) -> Bool {
-  @step == other.step and @losses == other.losses
+  @step == other.step and @losses == other.losses and @excesses == other.excesses
 }
 
 // `step` is the most that two successive drop sizes differ by.
 pub fn Crowding.new(width: Size, step: u32, limit: u32) -> Crowding {
   claim result.width() == width and result.step == step and result.is_within(0)
+  claim every excesses in result.excesses { excesses.size == 0 }
 
   Crowding {
     step,
     max_lag: 4 * Int(step),
     ample_spare: limit - limit / 3,
     losses: List.filled(width, Losses {}),
+    excesses: proof_only(range_list(0, width).map(_ => List<Int>())),
     has_excess: List.filled(width, false),
     lags: List.filled(width, 0),
     arrears: List.filled(width, u32(0)),
@@ -110,7 +132,9 @@ pub fn Crowding.add(edit self, x: Size, band: Gap, excess: Int, alarm: Int, lag:
   proved require alarm == 12 * @step and lag >= -8 * @step
   proved require -(1 << 40) <= excess <= band.missing <= 1 << 40
   claim @width() == (old self).width() and @step == old @step and @is_within(band.last_row + 1)
+  claim @excesses == (old @excesses).with_item_at(x, (old @excesses)[x] + [excess])
 
+  @excesses = proof_only(@excesses.with_item_at(x, @excesses[x] + [excess]))
   old_lag = replace(edit @lags[x], min(lag, @max_lag))
   if excess <= 0 and not @has_excess[x] { return }
 
@@ -138,6 +162,10 @@ pub fn Crowding.begin_band(edit self) {
 
 pub fn Crowding.gaps(self) -> List<Gap?> {
   claim result.size == @width()
+  claim every x, gap in result {
+    (gap is not none) == (largest_run(@excesses[x]) > 12 * @step)
+  }
+
   claim every rows: Size {
     if @is_within(rows) {
       every gap in result { is_above(gap, rows) }

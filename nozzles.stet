@@ -86,7 +86,9 @@ export fn Job.new(printer: Printer, width: Int) -> Job fails BadSetup {
           and are_capacities(channel.capacities, channel.bar, result.limit)
           and are_faulty(channel.watch.is_faulty, channel.bar, result.limit)
           and channel.watch.tolerance_percent == printer.tolerance_percent
+          and channel.bar.has_widest_step(channel.watch.step())
           and channel.watch.short_spots.size == 0
+          and channel.watch.history().size == 0
       }
   }
 
@@ -297,12 +299,14 @@ export fn Job.stripes(self) -> List<Stripe> {
   claim are_in_order(result, @width, @rows)
   claim every stripe in result { 0 <= stripe.ink < @channels.size }
   claim every ink, channel in @channels { channel.watch.has_nozzles_in(result, ink) }
+  claim every ink, channel in @channels { channel.watch.has_crowding_in(result, ink) }
 
   var stripes = List<Stripe>()
   for ink, channel in @channels {
     invariant are_in_order(stripes, @width, @rows)
       and every stripe in stripes { 0 <= stripe.ink < ink }
     invariant every i in 0..ink { @channels[i].watch.has_nozzles_in(stripes, i) }
+    invariant every i in 0..ink { @channels[i].watch.has_crowding_in(stripes, i) }
 
     stripes.append(channel.watch.stripes(ink, channel.diffusion.lags))
   }

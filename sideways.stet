@@ -92,6 +92,8 @@ spec fn largest_fit(drops: [u16], strength: Int, limit: Int) -> Int {
 
 // Each is the average of the largest drops that fit, as the column's nozzles take their turns.
 pub spec fn are_capacities(capacities: [u32], bar: Bar, limit: Int) -> Bool {
+  opaque
+
   capacities.size == bar.columns.size and every x, column in bar.columns {
     capacities[x] == average_fit(column, bar.drops.picoliters, limit)
   }
@@ -106,6 +108,8 @@ spec fn average_fit(column: Column, drops: [u16], limit: Int) -> Int {
 
 // A column is faulty if it's weaker than a normal nozzle, or can lay less.
 pub spec fn are_faulty(is_faulty: [Bool], bar: Bar, limit: Int) -> Bool {
+  opaque
+
   is_faulty.size == bar.columns.size and every x, column in bar.columns {
     is_faulty[x]
       == (column.left * (whole_share - column.right_share) + column.right * column.right_share
@@ -117,7 +121,7 @@ pub spec fn are_faulty(is_faulty: [Bool], bar: Bar, limit: Int) -> Bool {
 
 // Returns the most that each column can lay at a spot, on average.
 pub fn capacities_of(bar: Bar, limit: u32) -> List<u32> {
-  claim are_capacities(result, bar, limit)
+  claim result.size == bar.columns.size and are_capacities(result, bar, limit)
 
   bar.columns.map(column => capacity_of(column, bar.drops.picoliters, limit))
 }
@@ -125,7 +129,7 @@ pub fn capacities_of(bar: Bar, limit: u32) -> List<u32> {
 // Says which columns lay less than a normal nozzle would. Those are the dead and the weak, and any
 // that's so strong that the limit rules out its larger drops.
 pub fn faulty_columns(bar: Bar, limit: u32) -> List<Bool> {
-  claim are_faulty(result, bar, limit)
+  claim result.size == bar.columns.size and are_faulty(result, bar, limit)
 
   normal_capacity = largest_drop(bar.drops.picoliters, normal_strength, limit)
   bar.columns.map(column => {

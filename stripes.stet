@@ -3,7 +3,10 @@
 import ./crowding { Crowding }
 import ./lacks { Ledger }
 import ./sideways { Move, Shortfall, are_moves }
-import ./stripe_rules { ShortSpot, are_in_order, has_column, has_spot }
+import ./stripe_rules {
+  Row, ShortSpot, are_in_order, band_excesses, has_column, has_spot, laid_in, next_band, planned_in,
+  largest_run,
+}
 import ./totals { total_of }
 
 pub type Cause =
@@ -68,8 +71,9 @@ pub type Watch {
   // The excess that rounding to drops can't explain.
   alarm: Int,
   pub readonly rows: Size = 0,
-  // How many of those are in bands that have ended.
-  judged: ProofOnly<Size> = proof_only(0),
+  // Those rows, in the bands that have ended and in the current one.
+  judged: ProofOnly<List<Row>> = proof_only([]),
+  band: ProofOnly<List<Row>> = proof_only([]),
   // Every shortfall so far.
   pub readonly short_spots: ProofOnly<List<ShortSpot>> = proof_only([]),
   ledger: Ledger,
@@ -88,14 +92,19 @@ pub type Watch {
   claim @unshifted_gaps.size == @width() and @band_listed.size == @width()
   claim @band_planned.size == @width() and @band_placed.size == @width()
   claim @alarm == 12 * @step()
-  claim @judged <= @rows <= @judged + band_rows
-  claim every total in @band_planned { 0 <= total <= (@rows - @judged) << 32 }
-  claim every total in @band_placed { 0 <= total <= (@rows - @judged) << 32 }
-  claim @crowding.is_within(@judged) and are_within(@unlaid, @is_faulty, @judged)
+  claim @rows == @judged.size + @band.size and @band.size <= band_rows
+  claim every x, total in @band_planned { total == planned_in(@band, x) }
+  claim every x, total in @band_placed { total == laid_in(@band, x) }
+  claim every x, excesses in @crowding.excesses {
+    excesses == band_excesses(@judged, x, @tolerance_percent)
+  }
+  claim @crowding.is_within(@judged.size) and are_within(@unlaid, @is_faulty, @judged.size)
   claim @has_short_spots_in(@unshifted_gaps)
   claim every x, gap in @unshifted_gaps { gap is none or @was_short(x) }
 
 pub spec fn Watch.width(self) -> Int { @is_faulty.size }
+
+pub spec fn Watch.history(self) -> List<Row> { @judged + @band }
 
 pub spec fn Watch.step(self) -> Int { @crowding.step }
 
@@ -133,9 +142,18 @@ pub spec fn Watch.has_nozzles_in(self, stripes: [Stripe], ink: Int) -> Bool {
     }
 }
 
+// A column is in a `crowding` stripe just if, over some run of bands, its drops fell behind their
+// plan by more than the tolerance and 12 steps.
+pub spec fn Watch.has_crowding_in(self, stripes: [Stripe], ink: Int) -> Bool {
+  every x in 0..@width() {
+    has_column(stripes, ink, :crowding, x)
+      == (largest_run(band_excesses(@history(), x, @tolerance_percent)) > 12 * @step())
+  }
+}
+
 // Every whole band has ended, and no shortfall has been noted below the first `rows` rows.
 pub spec fn Watch.is_up_to(self, rows: Int) -> Bool {
-  @judged == @rows - @rows % band_rows and every gap in @unshifted_gaps { is_above(gap, rows) }
+  @band.size == @rows % band_rows and every gap in @unshifted_gaps { is_above(gap, rows) }
 }
 
 pub spec fn Watch.has_setup_of(self, other: Watch) -> Bool {
@@ -176,7 +194,7 @@ pub fn Watch.new(
 pub fn Watch.note_moves(edit self, moves: [Move]) {
   proved require are_moves(moves, @width(), 255) and @is_up_to(@rows + 1)
   claim @has_setup_of(old self) and @rows == old @rows and @is_up_to(@rows + 1)
-  claim @short_spots == old @short_spots
+  claim @short_spots == old @short_spots and @history() == (old self).history()
 
   @ledger.note_moves(moves)
 }
@@ -185,6 +203,7 @@ pub fn Watch.note_shortfall(edit self, shortfall: Shortfall, row: Size) {
   proved require shortfall.column < @width() and row == @rows and @is_up_to(@rows + 1)
   claim @has_setup_of(old self) and @rows == old @rows and @is_up_to(@rows + 1)
   claim @short_spots == old @short_spots + [ShortSpot { row, shortfall }]
+  claim @history() == (old self).history()
 
   @short_spots = proof_only(@short_spots + [ShortSpot { row, shortfall }])
   @ledger.note_shortfall(shortfall)
@@ -204,7 +223,7 @@ pub fn Watch.note_options(edit self, planned: [u32], largest: [u32], spare: [u32
   proved require planned.size == @width() and largest.size == @width() and spare.size == @width()
   proved require @is_up_to(@rows + 1)
   claim @has_setup_of(old self) and @rows == old @rows and @is_up_to(@rows + 1)
-  claim @short_spots == old @short_spots
+  claim @short_spots == old @short_spots and @history() == (old self).history()
 
   @ledger.note_options(planned, largest)
   @crowding.note_options(planned, largest, spare)
@@ -216,7 +235,9 @@ pub fn Watch.note_drops(edit self, planned: [u32], volumes: [u32], lags: [Int], 
   proved require row == @rows and row < 1 << 56 and @is_up_to(@rows + 1)
   claim @has_setup_of(old self) and @rows == old @rows + 1 and @is_up_to(@rows)
   claim @short_spots == old @short_spots
+  claim @history() == (old self).history() + [Row { planned, laid: volumes }]
 
+  @band = proof_only(@band + [Row { planned, laid: volumes }])
   add_to(edit @band_planned, planned)
   add_to(edit @band_placed, volumes)
   @rows = row + 1
@@ -232,8 +253,8 @@ simd fn add_to(edit totals: [Int], amounts: [u32]) {
 }
 
 fn Watch.end_band(edit self, lags: [Int]) {
-  proved require @judged < @rows and @judged % band_rows == 0 and @has_room_for(lags)
-  claim @has_setup_of(old self) and @rows == old @rows and @judged == @rows
+  proved require @band.size > 0 and @judged.size % band_rows == 0 and @has_room_for(lags)
+  claim @has_setup_of(old self) and @rows == old @rows and @judged == (old self).history()
   claim @unshifted_gaps == old @unshifted_gaps and @short_spots == old @short_spots
 
   last_row = @rows - 1
@@ -243,6 +264,12 @@ fn Watch.end_band(edit self, lags: [Int]) {
       and @crowding.width() == @width()
       and @step() == (old self).step()
 
+    invariant every i, excesses in @crowding.excesses {
+      excesses
+        == band_excesses(if i < x { @judged + @band } else { @judged }, i, @tolerance_percent)
+    }
+
+    proof next_band(@judged, @band, x, @tolerance_percent)
     lost = planned - @band_placed[x]
     excess = lost - planned * @tolerance_percent / 100
     band = Gap { first_row, last_row, missing: lost }
@@ -267,7 +294,8 @@ fn Watch.end_band(edit self, lags: [Int]) {
   @band_planned.fill(0)
   @band_placed.fill(0)
   @band_listed.fill(0)
-  @judged = proof_only(@rows)
+  @judged = proof_only(@judged + @band)
+  @band = proof_only([])
 }
 
 // Adds a band's loss, of which `excess` is over the tolerance.
@@ -315,7 +343,7 @@ pub fn extend(edit gap: Gap?, more: Gap) {
 pub fn Watch.stripes(self, ink: Int, lags: [Int]) -> List<Stripe> {
   proved require @is_up_to(@rows) and @has_room_for(lags)
   claim are_in_order(result, @width(), @rows) and every stripe in result { stripe.ink == ink }
-  claim @has_nozzles_in(result, ink)
+  claim @has_nozzles_in(result, ink) and @has_crowding_in(result, ink)
 
   // The last band may be unfinished, and asking mustn't change what's listed later.
   var ended = copy self
