@@ -104,14 +104,8 @@ pub fn Bar.new(ink: Ink, width: Size) -> Bar {
   var columns = List<Column>(), head = 0
   for x in 0..width {
     invariant 0 <= head < heads.size and heads[head].first_column <= x
-    invariant head == 0 or heads[head - 1].end() <= x
 
-    while x >= heads[head].end_column() {
-      invariant 0 <= head < heads.size and heads[head].first_column <= x
-      invariant head == 0 or heads[head - 1].end() <= x
-
-      head += 1
-    }
+    while x >= heads[head].end_column() { head += 1 }
 
     columns.push(column_at(heads, head, x))
   }
@@ -131,13 +125,6 @@ fn place_heads(ink: Ink) -> List<PlacedHead> {
   var heads = List<PlacedHead>(), end = -Int(ink.margin)
   for index, head in ink.heads {
     invariant heads.size == index and end == ink.end_of(index)
-    invariant -Int(ink.margin) <= end <= index * max_count
-    invariant -Int(ink.margin) <= ink.end_of(max(index - 1, 0)) <= end
-    invariant every i, placed in heads {
-      placed.first_column == ink.start_of(i) and placed.end() == ink.end_of(i + 1)
-    }
-
-    invariant are_in_line(heads)
 
     first_column = end - head.overlap
     heads.push(PlacedHead { first_column, strengths: head.strengths })

@@ -244,9 +244,6 @@ pub fn Channel.shift_row(edit self, edit spare: [u32], reach: u8, row: Size) {
   @watch.note_moves(moves)
   for index, shortfall in shortfalls {
     invariant @unshifted == old @unshifted + total_missing(shortfalls[..index])
-    invariant @watch.history() == (old @watch).history()
-    invariant @watch.short_spots == old @watch.short_spots + spots_in(row, shortfalls[..index])
-    invariant @watch.has_setup_of(old @watch) and @watch.rows == row and @watch.is_up_to(row + 1)
 
     @unshifted = total_of(@unshifted + shortfall.missing)
     @watch.note_shortfall(shortfall, row)
@@ -270,7 +267,7 @@ pub fn Channel.place_row(
   claim @own == old @own and @over_limit == old @over_limit
   claim @planned == old @planned and @shortfalls == old @shortfalls and @unshifted == old @unshifted
   claim @pending() == (old self).pending() - (old @planned).sum()
-  claim @diffusion.placed == old @diffusion.placed + @ink_in_row() by { volumes_are_real(self) }
+  claim @diffusion.placed == old @diffusion.placed + @ink_in_row()
   claim every x in 0..room.size { room[x] + @ink_at(x) == (old room)[x] }
 
   claim every x, amount in old @planned {

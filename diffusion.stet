@@ -49,11 +49,7 @@ pub fn Diffusion.total_owed(self) -> Int {
   claim result == @owed.sum()
 
   var total = 0
-  for x, amount in @owed {
-    invariant total == @owed[..x].sum() and -(x << 34) <= total <= x << 34
-
-    total += amount
-  }
+  for amount in @owed { total += amount }
 
   total
 }
@@ -203,8 +199,6 @@ simd fn fire(
 
   var total = 0
   for x, volume in volumes {
-    invariant 0 <= total <= x << 32
-
     codes[x] = if volume == smaller[x] { smaller_codes[x] } else { smaller_codes[x] + 1 }
     room[x] -= volume
     total += volume

@@ -95,8 +95,6 @@ pub fn Ledger.end_band(edit self, edit planned: [Int], edit placed: [Int]) -> Li
   claim @width() == (old self).width() and every lack in result { lack.column < @width() }
 
   for x, edit help in @help {
-    invariant is_help_for(@help, @moves)
-
     if help.taken == 0 { continue }
     planned[x] = total_of(planned[x] - help.taken)
     ahead = total_of(placed[x] - planned[x] - @arrears[x])

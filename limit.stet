@@ -24,11 +24,8 @@ pub proof fn scaling_gives_share(request: u32, total: Int, limit: u32, scale: Sc
   claim is_share(scaled(request, scale), request, total, limit)
 
   own = Int(scaled(request, scale))
-  prove own << 31 <= request * scale < (own + 1) << 31
   if total > limit {
-    prove request * (scale + 1) < (own + 2) << 31
     prove total * request * (scale + 1) < (total * (own + 2)) << 31
-    prove (request * limit) << 31 <= total * request * (scale + 1)
   }
 }
 

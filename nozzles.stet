@@ -306,7 +306,6 @@ export fn Job.stripes(self) -> List<Stripe> {
     invariant are_in_order(stripes, @width, @rows)
       and every stripe in stripes { 0 <= stripe.ink < ink }
     invariant every i in 0..ink { @channels[i].watch.has_nozzles_in(stripes, i) }
-    invariant every i in 0..ink { @channels[i].watch.has_crowding_in(stripes, i) }
 
     stripes.append(channel.watch.stripes(ink, channel.diffusion.lags))
   }

@@ -150,9 +150,7 @@ fn largest_drop(drops: [u16], strength: u16, limit: u32) -> Int {
   claim result == largest_fit(drops, strength, limit) and 0 <= result <= limit
 
   var largest = 0
-  for index, drop in drops {
-    invariant largest == largest_fit(drops[..index], strength, limit)
-
+  for drop in drops {
     if Int(drop) * strength <= limit { largest = max(largest, Int(drop) * strength) }
   }
 
@@ -189,14 +187,7 @@ pub fn shift_row(
 
   var shortfalls = List<Shortfall>()
   for column, capacity in capacities {
-    invariant is_paid_from(planned, spare, old planned, old spare)
-    invariant every x, amount in planned {
-      amount == if x < column { min((old planned)[x], capacities[x]) } else { (old planned)[x] }
-    }
-
-    invariant are_shortfalls(shortfalls, old planned, capacities)
     invariant every shortfall in shortfalls { shortfall.column < column }
-    invariant every x, amount in planned { amount + missing_at(shortfalls, x) == (old planned)[x] }
 
     wanted = planned[column]
     if wanted > capacity {
@@ -208,23 +199,11 @@ pub fn shift_row(
 
   // Every spot tries its nearest neighbors before any tries farther ones.
   for distance in 1..Int(reach) + 1 {
-    invariant planned.sum() + total_missing(shortfalls) == (old planned).sum()
-    invariant keeps_own(old planned, planned, capacities)
-      and is_paid_from(planned, spare, old planned, old spare)
     invariant are_shortfalls(shortfalls, old planned, capacities)
       and are_moves(moves, planned.size, distance - 1)
-    invariant every x, amount in planned {
-      amount + missing_at(shortfalls, x) == (old planned)[x] + moved_to(moves, x)
-    }
-
-    invariant every shortfall in shortfalls, x in 0..planned.size {
-      if -distance < x - shortfall.column < distance { is_full(x, planned, capacities, spare) }
-    }
 
     for index, edit shortfall in shortfalls {
       invariant planned.sum() + total_missing(shortfalls) == (old planned).sum()
-      invariant keeps_own(old planned, planned, capacities)
-        and is_paid_from(planned, spare, old planned, old spare)
       invariant are_shortfalls(shortfalls, old planned, capacities)
         and are_moves(moves, planned.size, distance)
       invariant every x, amount in planned {

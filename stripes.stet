@@ -260,10 +260,6 @@ fn Watch.end_band(edit self, lags: [Int]) {
   last_row = @rows - 1
   first_row = last_row - last_row % band_rows
   for x, planned in @band_planned {
-    invariant @crowding.is_within(@rows)
-      and @crowding.width() == @width()
-      and @step() == (old self).step()
-
     invariant every i, excesses in @crowding.excesses {
       excesses
         == band_excesses(if i < x { @judged + @band } else { @judged }, i, @tolerance_percent)
@@ -381,10 +377,6 @@ fn join_columns(gaps: [Gap?], ink: Int, cause: Cause, rows: ProofOnly<Size>) -> 
   for x, found in gaps {
     invariant are_in_order(stripes, x, rows)
     invariant every stripe in stripes { stripe.ink == ink and stripe.cause == cause }
-    invariant every i in 0..x { has_column(stripes, ink, cause, i) == (gaps[i] is not none) }
-    invariant every i in 0..x, row in 0..rows {
-      if has_row(gaps[i], row) { has_spot(stripes, ink, cause, i, row) }
-    }
 
     Gap { first_row, last_row, missing } = found else continue
     stripe = Stripe { ink, cause, first_column: x, last_column: x, first_row, last_row, missing }
