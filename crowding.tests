@@ -74,3 +74,8 @@ test "larger drops that fit pay off a band's arrears" {
   for drop in [0, largest, 0] { crowding.note_options([300], [u32(drop)], [550]) }
   expect crowding.is_crowded == [is_crowded]
 }
+
+test "slight crowding that's been listed isn't carried on by the bands after it" {
+  expect gap_after([losing(:squeezed, 121), losing(:roomy, 50), losing(:roomy, 50)])
+    == in_bands(0, 0, 121)
+}

@@ -43,3 +43,25 @@ test "a neighbor that falls behind has to catch up, by at most two steps, before
   expect ledger.lacks_after([move(0, 1, 100)], [0, first]) == [100]
   expect ledger.lacks_after([move(0, 1, 100)], [0, 200]) == [second_lack]
 }
+
+test "a column is squeezed in a band where its ink found no place, or no drop that large fitted" {
+  var ledger = Ledger(2, 10)
+  for cause in ["unshifted", "nothing", "own drop", "nothing", "neighbor's drop", "nothing"] {
+    ledger.note_moves([move(0, 1, 50)])
+    if cause == "unshifted" {
+      ledger.note_shortfall(Shortfall { column: 0, wanted: 100, missing: 1 })
+    }
+
+    ledger.note_options(
+      [50, 150],
+      [
+        if cause == "own drop" { 49 } else { 50 },
+        if cause == "neighbor's drop" { 149 } else { 150 },
+      ],
+    )
+
+    var planned: List<Int> = [50, 150], placed: List<Int> = [50, 150]
+    expect ledger.end_band(edit planned, edit placed).map(lack => lack.is_squeezed)
+      == [cause != "nothing"]
+  }
+}

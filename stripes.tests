@@ -610,3 +610,66 @@ test "a column is listed if it's crowded beyond chance, and no such loss is outs
     }
   }
 }
+
+test "a late ink's stripe keeps out of a grainy ground too" {
+  var rng = random.new(1)
+  grain = List.filled_by(2000, _ => List.filled_by(15, _ => u8(rng.below(30))))
+  tight = tight_printer([], 0)
+  printer = Printer { ..tight, inks: List.filled(8, tight.inks[0]) }
+  print = print_tile(printer, 15, 2000, (ink, x, row) => {
+    if ink < 6 { 0 } else if 200 <= row < 400 { 255 } else { grain[row][x] }
+  })
+
+  stripes = print.job.stripes()
+  expect stripes.map(stripe => stripe.ink) == [6, 7]
+  for stripe in stripes { expect_rows(stripe, (200, 399)) }
+}
+
+test "ink is shifted as far as the reach, however far that is" {
+  reach = each(5, 255)
+  strengths =
+    List.filled_by(2 * reach + 5, x => u16(if 1 <= x <= 2 * reach + 3 { 0 } else { 1000 }))
+  printer = Printer {
+    ..printer_with([Ink { ..ink_of(strengths), tone_femtoliters: 1 }]),
+    reach: u8(reach),
+  }
+
+  expect print_tile(printer, strengths.size, 1, (_, _, _) => 100).job.stripes()
+    == [nozzle_stripe((reach + 1, reach + 3), (0, 0), 300)]
+}
+
+test "adjacent columns are one stripe just if they have a row in common" {
+  (first_row, last_row, count) = each((0, 9, 2), (0, 10, 1), (19, 30, 1), (20, 30, 2))
+  gaps: List<Gap?> = [
+    Gap { first_row: 10, last_row: 19, missing: 1 },
+    Gap { first_row, last_row, missing: 1 },
+  ]
+  expect join_columns(gaps, 0, :nozzle, proof_only(31)).size == count
+}
+
+// The tests below are of one faulty column. Each band has what it lacks, and whether it was
+// squeezed.
+
+// There's no tolerance, and the allowance is 120. Returns the first and last bands that are listed.
+fn listed_bands(bands: [(Int, Bool)]) -> (Int, Int)? {
+  var tally = Tally {}
+  for index, (missing, is_squeezed) in bands {
+    band = Gap { first_row: 16 * index, last_row: 16 * index + 15, missing }
+    tally.add_lack(band, missing, 120, is_squeezed)
+  }
+
+  tally.gap.map(gap => (gap.first_row / 16, gap.last_row / 16))
+}
+
+test "a lack is listed from where it was last made up, or from its first squeeze" {
+  expect listed_bands([(50, false), (-50, false), (100, false), (20, false)]) is none
+  expect listed_bands([(50, false), (-50, false), (100, false), (21, false)]) == (2, 3)
+  expect listed_bands([(50, false), (10, true), (10, false), (100, true)]) == (1, 3)
+  expect listed_bands([(50, true), (-50, false), (50, false), (100, true)]) == (3, 3)
+}
+
+test "rows after a squeeze are only added to its stripe if they lose the allowance over again" {
+  expect listed_bands([(121, true), (60, false), (60, false)]) == (0, 0)
+  expect listed_bands([(121, true), (60, false), (61, false)]) == (0, 2)
+  expect listed_bands([(100, true), (21, false)]) == (0, 1)
+}
