@@ -27,6 +27,7 @@ pub type Bar {
   pub readonly columns: List<Column>,
 }
   claim @drops.picoliters[0] == 0 and @drops.are_rising()
+  claim every code in @drops.last_code + 1..16 { @drops.picoliters[code] == 0 }
   claim @heads.size <= max_count and @columns.size <= max_count
   claim every x, column in @columns { column.is_over(@heads, x) }
 

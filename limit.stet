@@ -4,7 +4,7 @@
 pub type Scale = u32 where it <= 1 << 31
 
 // `own` is an ink's part of a spot where it asks for `request`, and all inks ask for `total`.
-// That's all of it, or else its proportion of the limit, give or take a femtoliter for rounding.
+// That's all of it, or else its proportion of the limit, rounded by under 2 femtoliters.
 pub spec fn is_share(own: Int, request: Int, total: Int, limit: Int) -> Bool {
   if total <= limit {
     own == request

@@ -159,33 +159,9 @@ export fn Job.add_row(edit self, planes: [[u8]]) fails BadCall {
     }
 
     invariant every x in 0..@width { planned_before(ink, @channels, x) + @spare[x] == @limit }
-    invariant every x in 0..@width {
-      (@limit - @spare[x]) << 31 <= request_at(old @channels, planes, ink, x) * @scales[x]
-    }
+    invariant has_only_shared(old @channels, planes, ink, @limit, @scales, @spare)
 
-    spec tone_femtoliters = @channels[ink].tone_femtoliters
-    prove every x, tone in tones {
-      has_room_for(
-        u32(tone) * tone_femtoliters,
-        request_at(old @channels, planes, ink + 1, x),
-        @totals[x],
-        @limit,
-        @scales[x],
-        @spare[x],
-      )
-    } by {
-      requests_add_up(old @channels, planes, ink + 1, planes.size, x)
-      requests_add_up(old @channels, planes, 0, ink, x)
-      next_ink_has_room(
-        u32(tone) * tone_femtoliters,
-        request_at(old @channels, planes, ink, x),
-        @totals[x],
-        @limit,
-        @scales[x],
-        @spare[x],
-      )
-    }
-
+    proof next_plane_has_room(old @channels, planes, ink, @limit, @scales, @spare)
     spec before = @channels
     @channels[ink].plan_row(tones, @scales, edit @spare)
     prove every x in 0..@width {
@@ -298,7 +274,11 @@ export fn Job.stripes(self) -> List<Stripe> {
   claim never panics except [too_much_ink]
   claim are_in_order(result, @width, @rows)
   claim every stripe in result { 0 <= stripe.ink < @channels.size }
+
+  // A spot that lacks more than the tolerance after shifting is listed.
   claim every ink, channel in @channels { channel.watch.has_nozzles_in(result, ink) }
+
+  // A column is listed for crowding just if it falls behind by over the tolerance, beyond chance.
   claim every ink, channel in @channels { channel.watch.has_crowding_in(result, ink) }
 
   var stripes = List<Stripe>()

@@ -4,8 +4,8 @@ import ./crowding { Crowding }
 import ./lacks { Ledger }
 import ./sideways { Move, Shortfall, are_moves }
 import ./stripe_rules {
-  Row, ShortSpot, are_in_order, band_excesses, has_column, has_spot, laid_in, next_band, planned_in,
-  largest_run,
+  Row, ShortSpot, are_in_order, band_excesses, has_column, has_spot, laid_in, largest_run,
+  next_band, planned_in,
 }
 import ./totals { total_of }
 
@@ -162,8 +162,8 @@ pub spec fn Watch.has_setup_of(self, other: Watch) -> Bool {
     and @tolerance_percent == other.tolerance_percent
 }
 
-// These could be diffusion's lags.
-pub spec fn Watch.has_room_for(self, lags: [Int]) -> Bool {
+// These could be diffusion's lags, which never lead by more than 8 steps.
+pub spec fn Watch.are_lags(self, lags: [Int]) -> Bool {
   lags.size == @width() and every lag in lags { lag >= -8 * @step() }
 }
 
@@ -231,7 +231,7 @@ pub fn Watch.note_options(edit self, planned: [u32], largest: [u32], spare: [u32
 
 // Adds a row's plan and drops to the current band. `lags` are diffusion's, after that row.
 pub fn Watch.note_drops(edit self, planned: [u32], volumes: [u32], lags: [Int], row: Size) {
-  proved require planned.size == @width() and volumes.size == @width() and @has_room_for(lags)
+  proved require planned.size == @width() and volumes.size == @width() and @are_lags(lags)
   proved require row == @rows and row < 1 << 56 and @is_up_to(@rows + 1)
   claim @has_setup_of(old self) and @rows == old @rows + 1 and @is_up_to(@rows)
   claim @short_spots == old @short_spots
@@ -253,7 +253,7 @@ simd fn add_to(edit totals: [Int], amounts: [u32]) {
 }
 
 fn Watch.end_band(edit self, lags: [Int]) {
-  proved require @band.size > 0 and @judged.size % band_rows == 0 and @has_room_for(lags)
+  proved require @band.size > 0 and @judged.size % band_rows == 0 and @are_lags(lags)
   claim @has_setup_of(old self) and @rows == old @rows and @judged == (old self).history()
   claim @unshifted_gaps == old @unshifted_gaps and @short_spots == old @short_spots
 
@@ -337,7 +337,7 @@ pub fn extend(edit gap: Gap?, more: Gap) {
 }
 
 pub fn Watch.stripes(self, ink: Int, lags: [Int]) -> List<Stripe> {
-  proved require @is_up_to(@rows) and @has_room_for(lags)
+  proved require @is_up_to(@rows) and @are_lags(lags)
   claim are_in_order(result, @width(), @rows) and every stripe in result { stripe.ink == ink }
   claim @has_nozzles_in(result, ink) and @has_crowding_in(result, ink)
 

@@ -1,4 +1,4 @@
-// Why a spot's inks stay under the limit, whatever order they take their turns in.
+// Why a spot's plan and its drops stay under the limit, whatever order the inks take turns in.
 
 part of nozzles
 
@@ -75,6 +75,57 @@ proof fn next_ink_has_room(
   claim has_room_for(request, asked + request, total, limit, scale, spare)
 
   scaling_gives_share(request, total, limit, scale)
+}
+
+// The first `inks` planes have taken no more of any spot than their scaled requests.
+spec fn has_only_shared(
+  channels: [Channel],
+  planes: [[u8]],
+  inks: Int,
+  limit: u32,
+  scales: [Scale],
+  spare: [u32],
+) -> Bool {
+  scales.size == spare.size and every x, scale in scales {
+    (limit - spare[x]) << 31 <= request_at(channels, planes, inks, x) * scale
+  }
+}
+
+proof fn next_plane_has_room(
+  channels: [Channel],
+  planes: [[u8]],
+  ink: Int,
+  limit: u32,
+  scales: [Scale],
+  spare: [u32],
+) {
+  require 0 <= ink < planes.size, channels.size == planes.size, planes[ink].size == scales.size
+  require has_only_shared(channels, planes, ink, limit, scales, spare)
+  require every x, scale in scales {
+    is_scale_for(scale, request_at(channels, planes, planes.size, x), limit)
+  }
+
+  claim every x, tone in planes[ink] {
+    has_room_for(
+      u32(tone) * channels[ink].tone_femtoliters,
+      request_at(channels, planes, ink + 1, x),
+      request_at(channels, planes, planes.size, x),
+      limit,
+      scales[x],
+      spare[x],
+    )
+  } by {
+    requests_add_up(channels, planes, ink + 1, planes.size, x)
+    requests_add_up(channels, planes, 0, ink, x)
+    next_ink_has_room(
+      u32(tone) * channels[ink].tone_femtoliters,
+      request_at(channels, planes, ink, x),
+      request_at(channels, planes, planes.size, x),
+      limit,
+      scales[x],
+      spare[x],
+    )
+  }
 }
 
 // What the first `inks` channels plan to put on column x.
