@@ -2,6 +2,7 @@
 
 ## Open questions about the spec
 - **Should ink that's lost at bare spots, with no crowding, be listed as `crowding`?** It is, in a column that has no other `crowding` stripe, and it never lengthens one that has. Fine lines can really print light that way. But a long, grainy ground with bare spots can also be listed by chance alone.
+- **Should a nozzle whose smallest drop is over the limit have turns in an overlap?** It has them, by its strength, and fires nothing in them. So the column can print light, and is then listed as `crowding`, though the other head could have done the work. Treating it as dead would change those printers' buffers.
 
 ## Rules that must always hold
 1. A dead nozzle is never told to fire.
@@ -11,7 +12,7 @@
 5. A dead or weak nozzle that lacks more than the tolerance, beyond chance, is listed at its own column. One whose ink is all made up isn't listed.
 6. A call that's refused changes nothing.
 7. A column that's crowded by more than the tolerance, beyond chance, is listed.
-8. The stripe of a crowded area begins and ends no more than 16 rows into ground that's far under the limit and prints in full, at any tolerance.
+8. The stripe of a crowded area begins and ends no more than 16 rows into ground that's far under the limit and prints in full, at any tolerance. Ground whose plan is no more than a third of the limit is far under it.
 
 ## Other rules
 - The requested amount is all that the artwork asks for, before the ink limit. What the limit removes is part of the remainder, and is also reported by itself.
@@ -26,10 +27,12 @@
 - A `nozzle` stripe is also listed where a dead or weak nozzle lacks more than the tolerance by the drops that were laid, with the same allowance for chance as crowding. Its missing amount includes what crowding took from the column's own drops, which a `crowding` stripe there may report too.
 - There, "dead or weak" means any nozzle under a strength of 1000, and any so strong that the limit leaves it smaller drops than a normal one, in the bands where it's asked for more than it can lay. An overlap goes by its two nozzles' average, as they take turns. So crowding never puts a `nozzle` stripe on a normal nozzle, but it can on one of 999.
 - Such a stripe's rows are known to within 16, unless the column's loss is so near the tolerance, in them or beside them, that chance decides. At a low tolerance, it may take in a lighter area that's slightly crowded.
+- A `nozzle` stripe that has exact rows also takes in other rows that lack more than the tolerance and the allowance by themselves, even if its drops beat their plan in the exact ones.
+- A step is the widest between two of an ink's drop sizes, counting from no drop, on its strongest nozzle over the tile. So one very strong nozzle widens the allowance for chance in all of that ink's columns.
 - A `crowding` stripe is listed where drops fall behind their plan by more than the tolerance, plus 12 steps between drop sizes for chance. Small crowded patches add up. It can be as wide as a whole area that's at the limit.
 - A column has at most one stripe for each ink and cause, from its first bad row to its last. Adjacent columns with rows in common are one stripe.
 - A pale line that's one row high prints heavy (by about half at 7% coverage), since the row that would make up for its drops is bare.
 - The same printer and artwork always give the same drops.
 - A limit or a `tone_femtoliters` of 0 is refused, as a field that was forgotten.
 - A printer is refused as `too_large` if there are over 100 million columns, inks, heads for an ink, or nozzles in a head, since a row's totals might not fit in 64 bits.
-- Accounts are 64-bit, so a job that asks for over 9,000 liters of one ink stops. Begin a job for each tile.
+- Accounts are 64-bit, so a job that asks for or lays over 9,000 liters of one ink stops. Begin a job for each tile.

@@ -68,16 +68,43 @@ Other rows lengthen the stripe only if the limit refuses some of their drops, an
 
 ## What's proved
 
-These hold for every printer and artwork, whenever a call returns. They're about the codes in the firing buffers, with each drop counted at its nozzle's measured strength.
+These hold for every printer and artwork. Drops are the codes in the firing buffers, each counted at its nozzle's measured strength. A plan is what a spot should get, after the limit and shifting.
+
+**The drops**
 
 - A dead nozzle is never told to fire, and nor is one beside the tile.
 - No spot receives more than the total ink limit, from all inks and heads together.
 - A spot whose tone is 0 gets no drop of that ink.
+
+**The balances**
+
 - For each ink, the requested amount equals what is placed plus the reported remainder, exactly.
-- A row or a buffer is refused only for a wrong size or index, and then nothing changes.
+- `over_limit` is just what the limit removed. It removes nothing from a spot that's within it, and elsewhere leaves each ink its proportion of the limit, to within 2 femtoliters.
+- `unshifted` is just what shifting left out of the plan. It comes only from spots that asked for more than their column's largest drops that fit the limit. The step that shifts a row moves ink no farther than its reach, and leaves some only if no column within reach has room. That it's given the printer's reach, and all the room that there is, is only tested.
+
+**The stripe list**
+
+- A column is in a `crowding` stripe just if, over some run of 16-row bands, its drops fell behind their plan by more than the tolerance plus 12 steps. Which rows the stripe has is only tested.
+- A spot that lacks more than the tolerance after shifting is inside a `nozzle` stripe. Such a stripe covers only columns that have such a spot, or are dead or weak. Listing a nozzle for ink that was shifted and then not laid is only tested, as is leaving out one whose ink was made up.
+- Stripes lie on the rows and columns so far, in order of ink, cause and column, and no column is in two of one ink and cause.
+
+**Refusals**
+
+- A printer is refused just if it has one of the faults in `BadSetup`, and the reason that's given is true of the ink and head that it names.
+- A row or a buffer is refused just for a wrong size or index, and then nothing changes.
+
+**Stops.** Every index, conversion, division and sum in a job is proved safe, apart from the totals below.
+
+## What's checked as it runs
+
+A failed check ends the process, unless the call is inside `nozzles_TRY`.
+
+- Adding a row, and listing balances or stripes, stop if a total of ink doesn't fit in 64 bits, which is over 9,000 liters, or at 2^56 rows. That no smaller job has such a total is only tested. Beginning a job and filling a buffer have no such check.
+- A call stops if memory runs out.
+- `nozzles_buffer_size` stops for a count that's negative or over 2^56, and `nozzles_BadSetup_message` for a value that isn't a `BadSetup`. Nothing checks that C's pointers and sizes are true.
 
 ## What's only tested
 
-A library that fired nothing would keep those rules, so the picture's quality rests on tests: that tones come out right, weak nozzles are evened out, overlaps fade evenly, dead nozzles' ink reaches their neighbors, inks share the limit fairly, and stripes are listed. So do the refusal of bad printers, and the remainder's split into its causes. All of it is tested on a simulated printer, and none on a real one.
+A library that fired nothing, and listed the stripes that this left, would keep the proved rules, so the picture's quality rests on tests: that tones come out right, weak nozzles are evened out, overlaps fade evenly, dead nozzles' ink is divided between their neighbors, and inks share the limit fairly. So do each stripe's missing amount, its rows apart from the above, and which columns are joined into one.
 
-Indexes and sums that aren't proved safe are checked as the library runs, and a failed check ends the process unless the call is inside `nozzles_TRY`. The C programs are only tested, by test/hosts.sh.
+The balances and the stripe list are tested against a plain version of the plan and the drops that landed, on drawn printers with up to six inks, overlapping heads, uneven drops and a reach of up to 4. All of it is tested on a simulated printer, and none on a real one. The C programs are only tested, by test/hosts.sh.
