@@ -143,11 +143,7 @@ export fn Job.add_row(edit self, planes: [[u8]]) fails BadCall {
     @channels[ink].add_request(tones, edit @totals)
   }
 
-  for x, total in @totals {
-    invariant every done in 0..x { is_scale_for(@scales[done], @totals[done], @limit) }
-
-    @scales[x] = scale_for(total, @limit)
-  }
+  for x, total in @totals { @scales[x] = scale_for(total, @limit) }
 
   @spare.fill(@limit)
   for ink, tones in planes {

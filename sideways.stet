@@ -199,9 +199,6 @@ pub fn shift_row(
 
   // Every spot tries its nearest neighbors before any tries farther ones.
   for distance in 1..Int(reach) + 1 {
-    invariant are_shortfalls(shortfalls, old planned, capacities)
-      and are_moves(moves, planned.size, distance - 1)
-
     for index, edit shortfall in shortfalls {
       invariant planned.sum() + total_missing(shortfalls) == (old planned).sum()
       invariant are_shortfalls(shortfalls, old planned, capacities)

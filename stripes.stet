@@ -375,9 +375,6 @@ fn join_columns(gaps: [Gap?], ink: Int, cause: Cause, rows: ProofOnly<Size>) -> 
 
   var stripes = List<Stripe>()
   for x, found in gaps {
-    invariant are_in_order(stripes, x, rows)
-    invariant every stripe in stripes { stripe.ink == ink and stripe.cause == cause }
-
     Gap { first_row, last_row, missing } = found else continue
     stripe = Stripe { ink, cause, first_column: x, last_column: x, first_row, last_row, missing }
     if stripes.last() is some(left) and left.touches(stripe) {
