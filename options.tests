@@ -1,4 +1,5 @@
-import ./helpers { ink_with }
+import ./bench { print_tile }
+import ./helpers { healthy_head, ink_with, printer_with }
 import ./printer { Head, Ink }
 
 // The plain version of `find_drops`, for one spot. It returns a code and two volumes.
@@ -45,4 +46,23 @@ test "it agrees for the largest numbers too" {
     [most, 70_000, most],
     [most, most, 70_000],
   )
+}
+
+// One ink has a tone of 55 picoliters, far under the limit. Column 6 is in the middle of an
+// overlap, where the left head's nozzle has this strength. Returns what that column lays.
+fn picoliters_beside(strength: u16) -> Int {
+  var left = healthy_head(12)
+  left.strengths[6] = strength
+  printer = printer_with([ink_with([left, healthy_head(12, 8)])], 100_000)
+  print = print_tile(printer, 16, 1000, (_, _, _) => 137)
+  expect print.job.stripes() == []
+  (print.landed[0][6] / 1000 + 500) / 1000
+}
+
+test "in an overlap, a weak nozzle's partner lays the tones that are too dark for it" {
+  expect picoliters_beside(each(100, 300, 600)) == 55
+}
+
+test "in an overlap, a nozzle with no drop that fits the limit leaves the work to its partner" {
+  expect picoliters_beside(4000) == 55
 }
