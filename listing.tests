@@ -2,7 +2,7 @@
 import random
 import ./plan { Spot, capacity, nozzles_over, plan_of, Nozzle }
 import ./printer { Ink }
-import ./scenes { Scene, any_printer, any_scene, on_ground, tight_scene }
+import ./scenes { Scene, any_printer, any_scene, lone_ink_scene, on_ground, tight_scene }
 import ./stripes { Cause, Stripe }
 
 // One ink of a printed scene. The spots and drops are by row, and then column.
@@ -89,6 +89,13 @@ test "on any printer, a column is listed just if it's crowded beyond chance" (se
       expect 0 < stripe.missing <= columns_of(stripe).sum(x => plane.most_lost(x, stripe))
     }
   }
+}
+
+// The list can be true and still name a stripe that the library made for itself.
+test "on any printer, each column lays its plan if there's no other ink to crowd it" (seed: u64) {
+  scene = lone_ink_scene(seed)
+  plane = Plane { ..planes_of(scene)[0], tolerance: 0 }
+  for x in 0..scene.width { expect worst_run(plane.excesses(x)) <= plane.allowance() }
 }
 
 fn columns_of(stripe: Stripe) -> List<Int> {

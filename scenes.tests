@@ -43,6 +43,21 @@ pub fn tight_scene(seed: u64) -> Scene {
   scene
 }
 
+// A printer has just one ink, so that no drop can crowd another. No spot is bare.
+pub fn lone_ink_scene(seed: u64) -> Scene {
+  var rng = random.new(seed)
+  width = rng.between(1, 12)
+  var printer = any_printer(edit rng, width)
+  printer.inks.truncate(1)
+  var scene = on_ground(edit rng, printer, width, one_of(edit rng, [20, 255, 255]))
+  if rng.below(2) == 0 { scene.add_figure(edit rng, 0, scene.rows) }
+  for edit row in scene.tones[0] {
+    for edit tone in row { tone = max(tone, 1) }
+  }
+
+  scene
+}
+
 // Each ink has a flat tone of at most `darkest`. The last band of rows is usually unfinished.
 pub fn on_ground(edit rng: random.Rng, printer: Printer, width: Size, darkest: Int) -> Scene {
   rows = rng.between(200, 400)
