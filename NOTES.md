@@ -2,7 +2,7 @@
 
 ## Open questions about the spec
 - **Should ink that's lost at bare spots, with no crowding, be listed as `crowding`?** It is, in a column that has no other `crowding` stripe, and it never lengthens one that has. Fine lines can really print light that way. But a long, grainy ground with bare spots can also be listed by chance alone.
-- **Should a nozzle whose smallest drop is over the limit have turns in an overlap?** It has them, by its strength, and fires nothing in them. So the column can print light, and is then listed as `crowding`, though the other head could have done the work. Treating it as dead would change those printers' buffers.
+- **In an overlap, should a very weak nozzle's partner print the darkest tones in full?** It doesn't. The column is planned no more than the average of the two nozzles' largest drops, by their shares, so a solid fades evenly from a sound head into a weak one. But then one nozzle of 300 can leave a listed stripe in a solid, where one of 0 leaves none. Planning by the better nozzle would hide that stripe, and turn the fade into a step.
 
 ## Rules that must always hold
 1. A dead nozzle is never told to fire.
@@ -21,7 +21,8 @@
 - Dead means a strength of 0. Any other nozzle is used, so the caller should give 0 for one that's crooked or unreliable.
 - A nozzle's strength scales all of its drop sizes alike.
 - A spot that asks for more than the limit has all of its inks reduced in the same proportion.
-- In an overlap, only one of the two heads fires at a spot. They take turns by a straight ramp that's weighted by their strengths, so a dead nozzle's partner does all the work. No column may have three nozzles.
+- In an overlap, only one of the two heads fires at a spot. They take turns by a straight ramp that's weighted by their strengths, so a dead nozzle's partner does all the work. So does the partner of one that has no drop within the limit. No column may have three nozzles.
+- If one nozzle of an overlap can't lay even its partner's second largest drop, the partner also takes every spot that's too dark for it. Only drops within the limit count.
 - Shifted ink goes to the nearest columns first, half to each side, and only into room that's left under the limit. So a dead nozzle can't be hidden in an area that's already at the limit.
 - A `nozzle` stripe is listed for any spot that still lacks more than the tolerance after shifting. That has exact rows, and no allowance for chance. It may be just the middle of a dead patch.
 - A `nozzle` stripe is also listed where a dead or weak nozzle lacks more than the tolerance by the drops that were laid, with the same allowance for chance as crowding. Its missing amount includes what crowding took from the column's own drops, which a `crowding` stripe there may report too.

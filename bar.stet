@@ -16,7 +16,15 @@ pub type FirstColumn = Int where -(1 << 32) <= it <= max_count * max_count
 
 // The nozzles over one column. `left` is the strength of the one in `head`, and `right` of the one
 // in the next head. Outside an overlap, that has no strength and no share.
-pub data Column { head: u32, left: u16, right: u16, right_share: Share }
+pub data Column {
+  head: u32,
+  left: u16,
+  right: u16,
+  right_share: Share = 0,
+  // A spot whose plan is over `handover` goes to the nozzle with the larger drops, out of turn.
+  handover: u32 = u32.max_value(),
+  is_right_larger: Bool = false,
+}
 
 // Each firing code's drop from a normal nozzle. That's 0 for code 0, and for those after the last.
 pub data DropTable { picoliters: [u16; 16], last_code: Code }
@@ -97,7 +105,7 @@ pub spec fn Bar.is_for(self, ink: Ink) -> Bool {
     and every i, drop in ink.drop_picoliters { @drops.picoliters[i + 1] == drop }
 }
 
-pub fn Bar.new(ink: Ink, width: Size) -> Bar {
+pub fn Bar.new(ink: Ink, width: Size, limit: u32) -> Bar {
   proved require 0 < width <= max_count and ink.can_print(width)
   claim result.is_for(ink) and result.columns.size == width
 
@@ -108,7 +116,7 @@ pub fn Bar.new(ink: Ink, width: Size) -> Bar {
 
     while x >= heads[head].end_column() { head += 1 }
 
-    columns.push(column_at(heads, head, x))
+    columns.push(column_at(heads, head, x, ink.drop_picoliters, limit))
   }
 
   var drops = DropTable { picoliters: [0; 16], last_code: u8(ink.drop_picoliters.size) }
@@ -144,7 +152,7 @@ fn strength_at(heads: [PlacedHead], head: Size, x: Size) -> u16 {
 }
 
 // `head` is the first one that covers column x.
-fn column_at(heads: [PlacedHead], head: Size, x: Size) -> Column {
+fn column_at(heads: [PlacedHead], head: Size, x: Size, drops: [u16], limit: u32) -> Column {
   proved require are_in_line(heads) and head < heads.size
   proved require heads[head].first_column <= x < heads[head].end()
   proved require head == 0 or heads[head - 1].end() <= x
@@ -152,20 +160,52 @@ fn column_at(heads: [PlacedHead], head: Size, x: Size) -> Column {
 
   left = strength_at(heads, head, x)
   if head + 1 == heads.size or x < heads[head + 1].first_column {
-    return Column { head: u32(head), left, right: 0, right_share: 0 }
+    return Column { head: u32(head), left, right: 0 }
   }
 
-  // One head fades out as the other fades in. Weighting that by strength leans on the better
-  // nozzle, and gives a dead one no share at all.
   right = strength_at(heads, head + 1, x)
-  left_weight = (heads[head].end_column() - x) * left
-  right_weight = (x - heads[head + 1].first_column + 1) * right
+  left_most = largest_drop(drops, left, limit)
+  right_most = largest_drop(drops, right, limit)
+
+  // One head fades out as the other fades in. Weighting that by strength leans on the better
+  // nozzle. One that's dead, or has no drop that fits, gets no share at all.
+  left_weight = if left_most == 0 { 0 } else { (heads[head].end_column() - x) * left }
+  right_weight = if right_most == 0 { 0 } else { (x - heads[head + 1].first_column + 1) * right }
+
+  // A spot only chooses between the two drops around its plan, so a nozzle can't always make up for
+  // turns in which its partner fell short. It can if the partner reaches its second largest drop.
+  is_right_larger = right_most > left_most
+  (lesser, greater) = (min(left_most, right_most), max(left_most, right_most))
+  second = largest_drop(drops, if is_right_larger { right } else { left }, u32(max(greater - 1, 0)))
   Column {
     head: u32(head),
     left,
     right,
     right_share: share_of(right_weight, left_weight + right_weight),
+    handover: if lesser < second { u32(lesser) } else { u32.max_value() },
+    is_right_larger,
   }
+}
+
+// The largest drop of this nozzle's that's within the limit, or 0.
+pub spec fn largest_fit(drops: [u16], strength: Int, limit: Int) -> Int {
+  claim result == 0 or (0 < result <= limit and any drop in drops { result == drop * strength })
+  claim every drop in drops { drop * strength <= result or drop * strength > limit }
+
+  last = drops.last() else return 0
+  others = largest_fit(drops[..drops.size - 1], strength, limit)
+  if others < last * strength <= limit { last * strength } else { others }
+}
+
+pub fn largest_drop(drops: [u16], strength: u16, limit: u32) -> Int {
+  claim result == largest_fit(drops, strength, limit) and 0 <= result <= limit
+
+  var largest = 0
+  for drop in drops {
+    if Int(drop) * strength <= limit { largest = max(largest, Int(drop) * strength) }
+  }
+
+  largest
 }
 
 fn share_of(part: Int, whole: Int) -> Share {
@@ -179,8 +219,10 @@ pub fn Column.strength(self) -> Int {
   (Int(@left) * (whole_share - @right_share) + Int(@right) * @right_share) / whole_share
 }
 
-// Says whose turn it is, given a number that's evenly spread over the rows.
-pub fn Column.is_right_turn(self, turn: u16) -> Bool { turn < @right_share }
+// Says whose turn it is, given a number that's evenly spread over the rows, and the spot's plan.
+pub fn Column.is_right_turn(self, turn: u16, planned: u32) -> Bool {
+  if planned > @handover { @is_right_larger } else { turn < @right_share }
+}
 
 // Some nozzle over the tile has two successive drop sizes that differ by this much, and none has
 // two that differ by more. The smallest drop follows no drop at all.

@@ -167,7 +167,7 @@ pub fn Channel.new(printer: Printer, ink: Ink, width: Size) -> Channel {
   claim are_capacities(result.capacities, result.bar, printer.limit_femtoliters)
   claim every x in 0..width { result.ink_at(x) == 0 } by { volumes_are_real(result) }
 
-  bar = Bar(ink, width)
+  bar = Bar(ink, width, printer.limit_femtoliters)
   Channel {
     diffusion: Diffusion(bar),
     capacities: capacities_of(bar, printer.limit_femtoliters),

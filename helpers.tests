@@ -1,6 +1,8 @@
 // Small printers for the tests to start from.
 import ./printer { Head, Ink, Printer }
 
+pub const no_limit = u32.max_value()
+
 pub fn healthy_head(nozzles: Size, overlap: u32 = 0) -> Head {
   Head { overlap, strengths: List.filled(nozzles, u16(1000)) }
 }

@@ -19,11 +19,12 @@ fn planes_of(scene: Scene) -> List<Plane> {
   print = scene.print()
   plan = plan_of(scene)
   stripes = print.job.stripes()
+  limit = scene.printer.limit_femtoliters
   List.filled_by(plan.size, index => {
     ink = scene.printer.inks[index]
     sizes = [0] + ink.drop_picoliters.map(drop => Int(drop))
     steps = List.filled_by(sizes.size - 1, code => sizes[code + 1] - sizes[code])
-    nozzles = List.filled_by(scene.width, x => nozzles_over(ink, x)).flat_map(over => over)
+    nozzles = List.filled_by(scene.width, x => nozzles_over(ink, x, limit)).flat_map(over => over)
     Plane {
       spots: plan[index],
       drops: print.drops[index],
@@ -145,10 +146,8 @@ test "on any printer, a crowding stripe keeps out of a pale ground that prints i
 
 test "a pale ground that really prints light may be part of a stripe" {
   seed: u64 = each(
-    // One nozzle of an overlap has turns, but no drop that fits the limit.
-    6638,
-    775_509_391_595_076_959,
     // Its neighbors' ink brings a column to about half of the limit.
+    775_509_391_595_076_959,
     15_173_004_178_600_444_176,
     // The only nozzle is so weak that a drop which the limit refuses is over four steps.
     49_717,
@@ -157,6 +156,10 @@ test "a pale ground that really prints light may be part of a stripe" {
   )
 
   expect ends_in_ground(seed) > 0
+}
+
+test "a pale ground prints in full where one nozzle of an overlap has no drop that fits" {
+  expect ends_in_ground(6638) == 0
 }
 
 // Each asks for 19 to 32% of the limit, and has a drop that takes nearly all of it. Several in a
@@ -219,7 +222,7 @@ fn Plane.hidden_by(self, x: Int) -> List<Int> {
 }
 
 fn is_faulty(ink: Ink, x: Int, limit: Int) -> Bool {
-  nozzles = nozzles_over(ink, x)
+  nozzles = nozzles_over(ink, x, limit)
   nozzles.sum(nozzle => nozzle.strength * nozzle.share) < 1000 * 65_536
     or capacity(ink, nozzles, limit)
       < capacity(ink, [Nozzle { strength: 1000, share: 65_536 }], limit)

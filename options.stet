@@ -78,20 +78,21 @@ pub fn Options.find(edit self, bar: Bar, planned: [u32], room: [u32], row: Size,
     )
   }
 
-  take_turns(bar, row, edit @heads, edit @strengths)
+  take_turns(bar, planned, row, edit @heads, edit @strengths)
   find_drops(bar.drops, @strengths, planned, room, edit @codes, edit @smaller, edit @larger)
   set_thresholds(@smaller, @larger, row, ink, edit @thresholds)
 }
 
 // The steps here, the fractions of the roots of 2 and 3, are unrelated to the thresholds' steps, so
 // neither head of an overlap gets more than its share of the larger drops.
-fn take_turns(bar: Bar, row: Size, edit heads: [u32], edit strengths: [u16]) {
+fn take_turns(bar: Bar, planned: [u32], row: Size, edit heads: [u32], edit strengths: [u16]) {
   require heads.size == bar.columns.size, strengths.size == bar.columns.size
+  require planned.size == bar.columns.size
   claim every x in 0..heads.size { strengths[x] == strength_over(bar.heads, heads[x], x) }
 
   for x, column in bar.columns {
-    is_right =
-      column.is_right_turn(u16((u32.wrap(x) *% 0xBB67_AE85 +% u32.wrap(row) *% 0x6A09_E667) >> 16))
+    turn = u16((u32.wrap(x) *% 0xBB67_AE85 +% u32.wrap(row) *% 0x6A09_E667) >> 16)
+    is_right = column.is_right_turn(turn, planned[x])
     heads[x] = column.head + u32(Int(is_right))
     strengths[x] = if is_right { column.right } else { column.left }
   }

@@ -1,5 +1,5 @@
 import ./bench { print_tile }
-import ./helpers { healthy_head, ink_with, printer_with }
+import ./helpers { healthy_head, ink_with, no_limit, printer_with }
 import ./printer { Head, Ink }
 
 // The plain version of `find_drops`, for one spot. It returns a code and two volumes.
@@ -16,7 +16,11 @@ type Amount = u32 where it <= 100
 type DropCount = Int where 1 <= it <= 15
 
 fn expect_plain_options(drops: [u16], strengths: [u16], planned: [u32], room: [u32]) {
-  bar = Bar(Ink { ..ink_with([Head { overlap: 0, strengths }]), drop_picoliters: drops }, room.size)
+  bar = Bar(
+    Ink { ..ink_with([Head { overlap: 0, strengths }]), drop_picoliters: drops },
+    room.size,
+    no_limit,
+  )
   var options = Options(room.size)
   options.find(bar, planned, room, 0, 0)
   for x, strength in strengths {

@@ -22,7 +22,7 @@ pub fn Spot.planned(self) -> Int { @kept + @taken.values().sum() }
 pub data Nozzle { strength: Int, share: Int }
 
 // Returns the one or two nozzles over column x.
-pub fn nozzles_over(ink: Ink, x: Int) -> List<Nozzle> {
+pub fn nozzles_over(ink: Ink, x: Int, limit: Int) -> List<Nozzle> {
   var found = List<(Int, Int, Int)>(), end = -Int(ink.margin)
   for head in ink.heads {
     start = end - head.overlap
@@ -34,7 +34,11 @@ pub fn nozzles_over(ink: Ink, x: Int) -> List<Nozzle> {
 
   [(left, _, falling), (right, rising, _)] =
     found else return [Nozzle { strength: found[0].0, share: 65_536 }]
-  share = if right == 0 { 0 } else { 65_536 * right * rising / (right * rising + left * falling) }
+  weights = [(left, falling), (right, rising)].map(((strength, ramp)) => {
+    if ink.drop_picoliters[0] * strength <= limit { strength * ramp } else { 0 }
+  })
+
+  share = 65_536 * weights[1] / max(weights.sum(), 1)
   [Nozzle { strength: left, share: 65_536 - share }, Nozzle { strength: right, share }]
 }
 
@@ -50,8 +54,9 @@ pub fn capacity(ink: Ink, nozzles: [Nozzle], limit: Int) -> Int {
 pub fn plan_of(scene: Scene) -> List<List<List<Spot>>> {
   inks = scene.printer.inks
   limit = Int(scene.printer.limit_femtoliters)
-  capacities =
-    inks.map(ink => List.filled_by(scene.width, x => capacity(ink, nozzles_over(ink, x), limit)))
+  capacities = inks.map(
+    ink => List.filled_by(scene.width, x => capacity(ink, nozzles_over(ink, x, limit), limit))
+  )
   var plan = List.filled(inks.size, List<List<Spot>>())
   for row in 0..scene.rows {
     var spare = List.filled(scene.width, limit)

@@ -1,6 +1,6 @@
 // Shifts the ink that a dead or weak nozzle can't lay to the columns beside it.
 
-import ./bar { Bar, Column, whole_share }
+import ./bar { Bar, Column, largest_drop, largest_fit, whole_share }
 
 const normal_strength = 1000
 
@@ -80,16 +80,6 @@ spec fn fits(planned: [u32], capacities: [u32]) -> Bool {
   planned.size == capacities.size and every x, amount in planned { amount <= capacities[x] }
 }
 
-// The largest drop of this nozzle's that's within the limit, or 0.
-spec fn largest_fit(drops: [u16], strength: Int, limit: Int) -> Int {
-  claim result == 0 or (0 < result <= limit and any drop in drops { result == drop * strength })
-  claim every drop in drops { drop * strength <= result or drop * strength > limit }
-
-  last = drops.last() else return 0
-  others = largest_fit(drops[..drops.size - 1], strength, limit)
-  if others < last * strength <= limit { last * strength } else { others }
-}
-
 // Each is the average of the largest drops that fit, as the column's nozzles take their turns.
 pub spec fn are_capacities(capacities: [u32], bar: Bar, limit: Int) -> Bool {
   opaque
@@ -144,17 +134,6 @@ fn capacity_of(column: Column, drops: [u16], limit: u32) -> u32 {
   left = largest_drop(drops, column.left, limit)
   right = largest_drop(drops, column.right, limit)
   u32((left * (whole_share - column.right_share) + right * column.right_share) / whole_share)
-}
-
-fn largest_drop(drops: [u16], strength: u16, limit: u32) -> Int {
-  claim result == largest_fit(drops, strength, limit) and 0 <= result <= limit
-
-  var largest = 0
-  for drop in drops {
-    if Int(drop) * strength <= limit { largest = max(largest, Int(drop) * strength) }
-  }
-
-  largest
 }
 
 // Cuts each planned amount down to its column's capacity, and moves what's cut to columns that are

@@ -43,14 +43,14 @@ test "a spot's nearest neighbor isn't filled from farther away first" {
 }
 
 test "a column's capacity is its largest drop that fits the limit" {
-  bar = Bar(ink_with([Head { overlap: 0, strengths: [1000, 0, 500, 1100, 4000] }]), 5)
+  bar = Bar(ink_with([Head { overlap: 0, strengths: [1000, 0, 500, 1100, 4000] }]), 5, 90_000)
   expect capacities_of(bar, 90_000) == [84_000, 0, 42_000, 61_600, 0]
 }
 
 test "a column is faulty if it's weaker than normal, or the limit leaves it smaller drops" {
   left = Head { overlap: 0, strengths: [1000, 999, 0, 1050, 1100, 0, 900] }
   right = Head { overlap: 2, strengths: [1000, 1000] }
-  expect faulty_columns(Bar(ink_with([left, right]), 7), 90_000)
+  expect faulty_columns(Bar(ink_with([left, right]), 7, 90_000), 90_000)
     == [false, true, true, false, true, false, true]
 }
 
