@@ -673,3 +673,28 @@ test "rows after a squeeze are only added to its stripe if they lose the allowan
   expect listed_bands([(121, true), (60, false), (61, false)]) == (0, 2)
   expect listed_bands([(100, true), (21, false)]) == (0, 1)
 }
+
+// The first ink's last nozzle is misread as 65 times too strong, so it never fires. It's over a
+// bare column, far from the artwork.
+fn with_misread_nozzle(middle: [u16]) -> Printer {
+  var printer = tight_printer(middle)
+  printer.inks[0].heads[0].strengths[14] = 65_535
+  printer
+}
+
+test "a nozzle that never fires doesn't keep a dead one off the list" {
+  print = print_tile(with_misread_nozzle([0]), 15, 500, (ink, x, _) => {
+    if x < 12 { [u8(188), 44][ink] } else { 0 }
+  })
+
+  expect_about(print.job.stripes(), [nozzle_stripe((7, 7), (0, 499), 13_500_000)])
+}
+
+test "a nozzle that never fires doesn't make a dark area bleed into the pale one after it" {
+  print = print_tile(with_misread_nozzle([]), 15, 300, (_, x, row) => {
+    if x >= 12 { 0 } else if row < 200 { 255 } else { 2 }
+  })
+
+  // Those rows ask for two small drops a column.
+  expect print.drops[0][200..].sum(row => row.sum()) <= 12 * 5 * 28_000
+}
