@@ -99,6 +99,37 @@ test "on any printer, each column lays its plan if there's no other ink to crowd
   for x in 0..scene.width { expect worst_run(plane.excesses(x)) <= plane.allowance() }
 }
 
+// Dead nozzles become far too strong to fire, and inks get a drop size that no nozzle can fit.
+fn with_unusable_drops(scene: Scene) -> Scene {
+  limit = scene.printer.limit_femtoliters
+  var changed = copy scene
+  for edit ink in changed.printer.inks {
+    // Which nozzles count as faulty depends on what a normal one can fire.
+    if Int(ink.drop_picoliters[0]) * 1000 > limit { continue }
+    for edit head in ink.heads {
+      for edit strength in head.strengths {
+        if strength == 0 and Int(ink.drop_picoliters[0]) * 65_535 > limit { strength = 65_535 }
+      }
+    }
+
+    strengths = ink.heads.flat_map(head => head.strengths)
+    if ink.drop_picoliters.size < 15 and strengths.all(strength => Int(strength) * 65_535 > limit) {
+      ink.drop_picoliters.push(65_535)
+    }
+  }
+
+  changed
+}
+
+test "on any printer, drops that can never be fired change neither the picture nor the list" (
+  seed: u64,
+) {
+  scene = if each(false, true) { tight_scene(seed) } else { any_scene(seed) }
+  (plain, changed) = (scene.print(), with_unusable_drops(scene).print())
+  expect changed.job.stripes() == plain.job.stripes()
+  expect changed.drops == plain.drops
+}
+
 fn columns_of(stripe: Stripe) -> List<Int> {
   List.filled_by(stripe.last_column + 1 - stripe.first_column, i => stripe.first_column + i)
 }
