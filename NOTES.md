@@ -3,6 +3,7 @@
 ## Open questions about the spec
 - **Should ink that's lost at bare spots, with no crowding, be listed as `crowding`?** It is, in a column that has no other `crowding` stripe, and it never lengthens one that has. Fine lines can really print light that way. But a long, grainy ground with bare spots can also be listed by chance alone.
 - **In an overlap, should a very weak nozzle's partner print the darkest tones in full?** It doesn't. The column is planned no more than the average of the two nozzles' largest drops, by their shares, so a solid fades evenly from a sound head into a weak one. But then one nozzle of 300 can leave a listed stripe in a solid, where one of 0 leaves none. Planning by the better nozzle would hide that stripe, and turn the fade into a step.
+- **Should each column have its own allowance for chance?** An ink has one, set by its widest step. So a nozzle of 3000 whose drops fit the limit triples it in all of that ink's columns, and a short stripe elsewhere may go unlisted. A nozzle of 1100 adds a tenth.
 
 ## Rules that must always hold
 1. A dead nozzle is never told to fire.
@@ -29,7 +30,7 @@
 - There, "dead or weak" means any nozzle under a strength of 1000, and any so strong that the limit leaves it smaller drops than a normal one, in the bands where it's asked for more than it can lay. An overlap goes by its two nozzles' average, as they take turns. So crowding never puts a `nozzle` stripe on a normal nozzle, but it can on one of 999.
 - Such a stripe's rows are known to within 16, unless the column's loss is so near the tolerance, in them or beside them, that chance decides. At a low tolerance, it may take in a lighter area that's slightly crowded.
 - A `nozzle` stripe that has exact rows also takes in other rows that lack more than the tolerance and the allowance by themselves, even if its drops beat their plan in the exact ones.
-- A step is the widest between two of an ink's drop sizes, counting from no drop, on its strongest nozzle over the tile. So one very strong nozzle widens the allowance for chance in all of that ink's columns.
+- A step is the widest between two of an ink's drop sizes, counting from no drop, on any of its nozzles over the tile. Drops that are over the limit don't count.
 - A `crowding` stripe is listed where drops fall behind their plan by more than the tolerance, plus 12 steps between drop sizes for chance. Small crowded patches add up. It can be as wide as a whole area that's at the limit.
 - A column has at most one stripe for each ink and cause, from its first bad row to its last. Adjacent columns with rows in common are one stripe.
 - A pale line that's one row high prints heavy (by about half at 7% coverage), since the row that would make up for its drops is bare.

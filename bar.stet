@@ -224,42 +224,63 @@ pub fn Column.is_right_turn(self, turn: u16, planned: u32) -> Bool {
   if planned > @handover { @is_right_larger } else { turn < @right_share }
 }
 
-// Some nozzle over the tile has two successive drop sizes that differ by this much, and none has
-// two that differ by more. The smallest drop follows no drop at all.
-pub spec fn Bar.has_widest_step(self, widest: Int) -> Bool {
+// What this nozzle's next drop after `code` adds, or 0 if that drop is over the limit.
+spec fn DropTable.step_within(self, code: Int, strength: Int, limit: Int) -> Int {
+  require 0 <= code < @last_code
+
+  if @picoliters[code + 1] * strength <= limit { @step_after(code) * strength } else { 0 }
+}
+
+// Some nozzle over the tile has two successive drops within the limit that differ by this much, and
+// none has two that differ by more. The smallest drop follows no drop at all.
+pub spec fn Bar.has_widest_step(self, widest: Int, limit: Int) -> Bool {
   opaque
 
   (every code in 0..Int(@drops.last_code), head in 0..@heads.size, x in 0..@columns.size {
-    @drops.step_after(code) * strength_over(@heads, head, x) <= widest
+    @drops.step_within(code, strength_over(@heads, head, x), limit) <= widest
   })
     and (widest == 0
       or any code in 0..Int(@drops.last_code), head in 0..@heads.size, x in 0..@columns.size {
-        @drops.step_after(code) * strength_over(@heads, head, x) == widest
+        @drops.step_within(code, strength_over(@heads, head, x), limit) == widest
       })
 }
 
-// Returns the most that two successive drop sizes differ by, in femtoliters, for any nozzle.
-pub fn Bar.widest_step(self) -> u32 {
-  claim @has_widest_step(result)
+// Returns the most that two successive drops within the limit differ by, in femtoliters, for any
+// nozzle.
+pub fn Bar.widest_step(self, limit: u32) -> u32 {
+  claim @has_widest_step(result, limit)
 
-  var step: u16 = 0, strength: u16 = 0
-  for code in 0..Int(@drops.last_code) {
-    invariant every done in 0..code { @drops.step_after(done) <= step }
-    invariant step == 0 or any done in 0..code { @drops.step_after(done) == step }
-
-    step = max(step, @drops.picoliters[code + 1] - @drops.picoliters[code])
-  }
-
+  var widest: u32 = 0
   for x, column in @columns {
-    invariant every done in 0..x, head in 0..@heads.size {
-      strength_over(@heads, head, done) <= strength
+    invariant every code in 0..Int(@drops.last_code), head in 0..@heads.size, done in 0..x {
+      @drops.step_within(code, strength_over(@heads, head, done), limit) <= widest
     }
 
-    invariant strength == 0
-      or any done in 0..x, head in 0..@heads.size { strength_over(@heads, head, done) == strength }
+    invariant widest == 0
+      or any code in 0..Int(@drops.last_code), head in 0..@heads.size, done in 0..x {
+        @drops.step_within(code, strength_over(@heads, head, done), limit) == widest
+      }
 
-    strength = max(strength, max(column.left, column.right))
+    widest = max(widest, @drops.widest_step(column.left, limit))
+    widest = max(widest, @drops.widest_step(column.right, limit))
   }
 
-  u32(step) * strength
+  widest
+}
+
+fn DropTable.widest_step(self, strength: u16, limit: u32) -> u32 {
+  proved require @are_rising()
+  claim every code in 0..Int(@last_code) { @step_within(code, strength, limit) <= result }
+  claim result == 0
+    or any code in 0..Int(@last_code) { @step_within(code, strength, limit) == result }
+
+  var widest: u32 = 0
+  for code in 0..Int(@last_code) {
+    larger = u32(@picoliters[code + 1]) * strength
+    if larger <= limit {
+      widest = max(widest, larger - u32(@picoliters[code]) * strength)
+    }
+  }
+
+  widest
 }

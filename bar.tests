@@ -58,5 +58,11 @@ test "the widest step is between any two drop sizes, on the strongest nozzle ove
   right = Head { overlap: 1, strengths: [1200, 1000, 9000] }
   (drops, step) = each(([u16(30), 35, 40], 30), ([5, 30, 40], 25), ([5, 10, 40], 30))
   bar = Bar(Ink { ..ink_with([left, right]), margin: 1, drop_picoliters: drops }, 3, no_limit)
-  expect bar.widest_step() == step * 1200
+  expect bar.widest_step(no_limit) == step * 1200
+}
+
+test "a step to a drop that's over the limit doesn't count" {
+  ink = Ink { ..ink_with([Head { overlap: 0, strengths: [1000, 2000] }]), drop_picoliters: [5, 40] }
+  (limit, step) = each((80_000, 70_000), (79_999, 35_000), (39_999, 10_000), (4999, 0))
+  expect Bar(ink, 2, u32(limit)).widest_step(u32(limit)) == step
 }

@@ -161,20 +161,21 @@ pub fn Channel.new(printer: Printer, ink: Ink, width: Size) -> Channel {
   claim result.pending() == 0 and result.requested == 0 and result.diffusion.placed == 0
   claim result.over_limit == 0 and result.unshifted == 0
   claim result.has_rows(0) and result.watch.tolerance_percent == printer.tolerance_percent
-  claim result.bar.has_widest_step(result.watch.step())
+  claim result.bar.has_widest_step(result.watch.step(), printer.limit_femtoliters)
   claim are_faulty(result.watch.is_faulty, result.bar, printer.limit_femtoliters)
   claim result.watch.short_spots.size == 0
   claim are_capacities(result.capacities, result.bar, printer.limit_femtoliters)
   claim every x in 0..width { result.ink_at(x) == 0 } by { volumes_are_real(result) }
 
   bar = Bar(ink, width, printer.limit_femtoliters)
+  step = bar.widest_step(printer.limit_femtoliters)
   Channel {
-    diffusion: Diffusion(bar),
+    diffusion: Diffusion(width, step),
     capacities: capacities_of(bar, printer.limit_femtoliters),
     watch: Watch(
       faulty_columns(bar, printer.limit_femtoliters),
       printer.tolerance_percent,
-      bar.widest_step(),
+      step,
       printer.limit_femtoliters,
     ),
     bar,

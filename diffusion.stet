@@ -1,6 +1,6 @@
 // Turns amounts of ink into drops, by error diffusion. All amounts are in femtoliters.
 
-import ./bar { Bar, Code }
+import ./bar { Code }
 import ./options { Options }
 import ./printer { max_count }
 import ./totals { total_of }
@@ -54,19 +54,20 @@ pub fn Diffusion.total_owed(self) -> Int {
   total
 }
 
-pub fn Diffusion.new(bar: Bar) -> Diffusion {
+// `step` is the most that two successive drop sizes differ by.
+pub fn Diffusion.new(width: Size, step: u32) -> Diffusion {
+  proved require width <= max_count
   claim result.total() == 0 and result.placed == 0
-  claim result.owed.size == bar.columns.size and result.max_error == 2 * bar.widest_step()
-  claim every x in 0..bar.columns.size { result.codes[x] == 0 and result.volumes[x] == 0 }
+  claim result.owed.size == width and result.max_error == 2 * step
+  claim every x in 0..width { result.codes[x] == 0 and result.volumes[x] == 0 }
 
-  width = bar.columns.size
   Diffusion {
     heads: List.filled(width, u32(0)),
     codes: List<Code>.filled(width, 0),
     volumes: List.filled(width, u32(0)),
     owed: List.filled(width, 0),
     lags: List.filled(width, 0),
-    max_error: 2 * Int(bar.widest_step()),
+    max_error: 2 * Int(step),
   }
 }
 

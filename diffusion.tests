@@ -1,5 +1,8 @@
+import ./bar { Bar }
 import ./helpers { healthy_head, ink_with, no_limit }
 import ./printer { Head }
+
+fn diffusion_for(bar: Bar) -> Diffusion { Diffusion(bar.columns.size, bar.widest_step(no_limit)) }
 
 fn Diffusion.place_freely(edit self, bar: Bar, planned: [u32], row: Size) {
   var room = List.filled(planned.size, u32.max_value())
@@ -11,7 +14,7 @@ fn Diffusion.place_freely(edit self, bar: Bar, planned: [u32], row: Size) {
 // Returns each column's average drop, in picoliters, when every row is planned the same.
 fn average_picoliters(heads: [Head], planned: [u32], rows: Size = 400) -> List<Int> {
   bar = Bar(ink_with(heads), planned.size, no_limit)
-  var diffusion = Diffusion(bar), totals = List.filled(planned.size, 0)
+  var diffusion = diffusion_for(bar), totals = List.filled(planned.size, 0)
   for row in 0..rows {
     diffusion.place_freely(bar, planned, row)
     for x, volume in diffusion.volumes { totals[x] += volume }
@@ -23,7 +26,7 @@ fn average_picoliters(heads: [Head], planned: [u32], rows: Size = 400) -> List<I
 test "an amount is made of the two drops on either side of it" {
   (amount, codes) = each((u32(9000), [0, 1]), (u32(40_000), [1, 2]), (u32(56_000), [2, 2]))
   bar = Bar(ink_with([healthy_head(64)]), 64, no_limit)
-  var diffusion = Diffusion(bar)
+  var diffusion = diffusion_for(bar)
   for row in 0..8 {
     diffusion.place_freely(bar, List.filled(64, amount), row)
     expect Int(diffusion.codes.min() else 9) == codes[0]
@@ -47,14 +50,14 @@ test "a pale hairline down the tile is printed at its tone" {
 // It comes out somewhat dark, since the row that would make up for its drops is bare.
 test "a pale hairline across the tile doesn't vanish" {
   bar = Bar(ink_with([healthy_head(1000)]), 1000, no_limit)
-  var diffusion = Diffusion(bar)
+  var diffusion = diffusion_for(bar)
   diffusion.place_freely(bar, List.filled(1000, u32(2000)), 0)
   expect 2_000_000 <= diffusion.placed <= 3_200_000
 }
 
 test "ink that couldn't be placed doesn't bleed into the pale area after it" {
   bar = Bar(ink_with([healthy_head(16)]), 16, no_limit)
-  var diffusion = Diffusion(bar)
+  var diffusion = diffusion_for(bar)
   for row in 0..100 {
     diffusion.place_freely(bar, List.filled(16, u32(100_000)), row)
   }
@@ -66,7 +69,7 @@ test "ink that couldn't be placed doesn't bleed into the pale area after it" {
 
 test "what's planned is placed, owed or abandoned" (rows: List<[u32; 5]>, strengths: [u16; 5]) {
   bar = Bar(ink_with([Head { overlap: 0, strengths: copy strengths[..] }]), 5, no_limit)
-  var diffusion = Diffusion(bar), total = 0
+  var diffusion = diffusion_for(bar), total = 0
   for row, planned in rows {
     diffusion.place_freely(bar, planned, row)
     total += planned.sum(amount => Int(amount))

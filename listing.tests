@@ -11,7 +11,7 @@ data Plane {
   drops: List<List<Int>>,
   stripes: List<Stripe>,
   tolerance: Int,
-  // The most that two successive drop sizes differ by, for any nozzle over the tile.
+  // The most that two successive drops within the limit differ by, for any nozzle over the tile.
   step: Int,
 }
 
@@ -23,14 +23,18 @@ fn planes_of(scene: Scene) -> List<Plane> {
   List.filled_by(plan.size, index => {
     ink = scene.printer.inks[index]
     sizes = [0] + ink.drop_picoliters.map(drop => Int(drop))
-    steps = List.filled_by(sizes.size - 1, code => sizes[code + 1] - sizes[code])
     nozzles = List.filled_by(scene.width, x => nozzles_over(ink, x, limit)).flat_map(over => over)
+    steps = nozzles.flat_map(nozzle => {
+      volumes = sizes.map(size => size * nozzle.strength).filter(volume => volume <= limit)
+      List.filled_by(volumes.size - 1, code => volumes[code + 1] - volumes[code])
+    })
+
     Plane {
       spots: plan[index],
       drops: print.drops[index],
       stripes: stripes.filter(stripe => stripe.ink == index),
       tolerance: scene.printer.tolerance_percent,
-      step: (steps.max() else 0) * (nozzles.map(nozzle => nozzle.strength).max() else 0),
+      step: steps.max() else 0,
     }
   })
 }

@@ -86,7 +86,7 @@ export fn Job.new(printer: Printer, width: Int) -> Job fails BadSetup {
           and are_capacities(channel.capacities, channel.bar, result.limit)
           and are_faulty(channel.watch.is_faulty, channel.bar, result.limit)
           and channel.watch.tolerance_percent == printer.tolerance_percent
-          and channel.bar.has_widest_step(channel.watch.step())
+          and channel.bar.has_widest_step(channel.watch.step(), result.limit)
           and channel.watch.short_spots.size == 0
           and channel.watch.history().size == 0
       }
