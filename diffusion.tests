@@ -1,5 +1,6 @@
 import ./bar { Bar }
-import ./helpers { healthy_head, ink_with, no_limit }
+import ./bench { Print, print_tile }
+import ./helpers { healthy_head, ink_with, no_limit, printer_with }
 import ./printer { Head }
 
 fn diffusion_for(bar: Bar) -> Diffusion { Diffusion(bar.columns.size, bar.widest_step(no_limit)) }
@@ -53,6 +54,22 @@ test "a pale hairline across the tile doesn't vanish" {
   var diffusion = diffusion_for(bar)
   diffusion.place_freely(bar, List.filled(1000, u32(2000)), 0)
   expect 2_000_000 <= diffusion.placed <= 3_200_000
+}
+
+// Prints dots of 2 by 2 spots, 8 apart, on a bare tile with a perfect printer.
+fn print_dots(tone: u8) -> Print {
+  print_tile(printer_with([ink_with([healthy_head(40)])]), 40, 6000, (_, x, row) => {
+    if x % 8 < 2 and row % 8 < 2 { tone } else { 0 }
+  })
+}
+
+test "a pale pattern on a bare tile is printed at its tone" {
+  balance = print_dots(each(5, 15)).job.balances()[0]
+  expect 100 * balance.remainder.abs() <= 5 * balance.requested
+}
+
+test "a pattern on a bare tile leaves no stripe on a perfect printer" {
+  expect print_dots(55).job.stripes() == []
 }
 
 test "ink that couldn't be placed doesn't bleed into the pale area after it" {
