@@ -2,7 +2,9 @@
 import random
 import ./plan { Spot, capacity, nozzles_over, plan_of, Nozzle }
 import ./printer { Ink }
-import ./scenes { Scene, any_printer, any_scene, lone_ink_scene, on_ground, tight_scene }
+import ./scenes {
+  Scene, any_printer, any_scene, broken_scene, lone_ink_scene, on_ground, tight_scene,
+}
 import ./stripes { Cause, Stripe }
 
 // One ink of a printed scene. The spots and drops are by row, and then column.
@@ -101,6 +103,23 @@ test "on any printer, each column lays its plan if there's no other ink to crowd
   scene = lone_ink_scene(seed)
   plane = Plane { ..planes_of(scene)[0], tolerance: 0 }
   for x in 0..scene.width { expect worst_run(plane.excesses(x)) <= plane.allowance() }
+}
+
+test "on any printer, bare spots leave a column neither lighter nor darker than its plan" (
+  seed: u64,
+) {
+  scene = broken_scene(seed)
+  (ink, limit) = (scene.printer.inks[0], Int(scene.printer.limit_femtoliters))
+  plane = Plane { ..planes_of(scene)[0], tolerance: 0 }
+  for x in 0..scene.width {
+    // A pattern can fall in step with an overlap's turns, which shows if one nozzle is too weak.
+    is_too_weak = nozzles_over(ink, x, limit).any(nozzle => {
+      most = capacity(ink, [Nozzle { ..nozzle, share: 65_536 }], limit)
+      nozzle.share > 0 and plane.spots.any(row => row[x].planned() > most)
+    })
+
+    expect is_too_weak or plane.excesses(x).sum().abs() <= plane.allowance()
+  }
 }
 
 // Dead nozzles become far too strong to fire, and inks get a drop size that no nozzle can fit.

@@ -58,6 +58,21 @@ pub fn lone_ink_scene(seed: u64) -> Scene {
   scene
 }
 
+// One ink prints a flat tone that's broken up by bare spots, at random or in a small pattern.
+pub fn broken_scene(seed: u64) -> Scene {
+  var rng = random.new(seed)
+  width = rng.between(1, 12)
+  var printer = any_printer(edit rng, width)
+  printer.inks.truncate(1)
+  rows = 2000
+  tone = rng.between(1, one_of(edit rng, [20, 255]))
+  pattern = List.filled_by(if rng.below(4) == 0 { rows } else { rng.between(2, 12) }, _ => {
+    List.filled_by(width, _ => u8(one_of(edit rng, [0, tone, tone])))
+  })
+
+  Scene { printer, width, rows, tones: [List.filled_by(rows, row => pattern[row % pattern.size])] }
+}
+
 // Each ink has a flat tone of at most `darkest`. The last band of rows is usually unfinished.
 pub fn on_ground(edit rng: random.Rng, printer: Printer, width: Size, darkest: Int) -> Scene {
   rows = rng.between(200, 400)
