@@ -1,7 +1,6 @@
 # Notes
 
 ## Open questions about the spec
-- **Should ink that's lost at bare spots, with no crowding, be listed as `crowding`?** It is, in a column that has no other `crowding` stripe, and it never lengthens one that has. Fine lines can really print light that way. But a long, grainy ground with bare spots can also be listed by chance alone.
 - **In an overlap, should a very weak nozzle's partner print the darkest tones in full?** It doesn't. The column is planned no more than the average of the two nozzles' largest drops, by their shares, so a solid fades evenly from a sound head into a weak one. But then one nozzle of 300 can leave a listed stripe in a solid, where one of 0 leaves none. Planning by the better nozzle would hide that stripe, and turn the fade into a step.
 - **Should each column have its own allowance for chance?** An ink has one, set by its widest step. So a nozzle of 3000 whose drops fit the limit triples it in all of that ink's columns, and a short stripe elsewhere may go unlisted. A nozzle of 1100 adds a tenth.
 
@@ -33,7 +32,8 @@
 - A step is the widest between two of an ink's drop sizes, counting from no drop, on any of its nozzles over the tile. Drops that are over the limit don't count.
 - A `crowding` stripe is listed where drops fall behind their plan by more than the tolerance, plus 12 steps between drop sizes for chance. Small crowded patches add up. It can be as wide as a whole area that's at the limit.
 - A column has at most one stripe for each ink and cause, from its first bad row to its last. Adjacent columns with rows in common are one stripe.
-- A pale line that's one row high prints heavy (by about half at 7% coverage), since the row that would make up for its drops is bare.
+- A pale line that's one row high prints heavy (by about half at 7% coverage), since the row that would make up for its drops is bare. Later rows of the same columns make up for it, even across a bare area. So a pattern of lines or dots begins heavy, and is right over a long tile.
+- A repeating pattern can fall in step with an overlap's turns. If one of the nozzles is too weak for its tone, the column may print a few percent light, which is listed as `crowding` if it's over the tolerance.
 - The same printer and artwork always give the same drops.
 - A limit or a `tone_femtoliters` of 0 is refused, as a field that was forgotten.
 - A printer is refused as `too_large` if there are over 100 million columns, inks, heads for an ink, or nozzles in a head, since a row's totals might not fit in 64 bits.

@@ -22,8 +22,8 @@ data Losses {
   crowded: Trail = Trail {},
   // This covers the bands since the last crowded one, and marks a squeeze that lost ink for good.
   slight: Trail = Trail {},
-  // This marks all ink that's lost for good, even at a bare spot. A grainy ground loses some there
-  // by chance, so this is only used for a column that `crowded` doesn't list.
+  // This marks all ink that's lost for good, even with no squeeze. That may be chance, so this is
+  // only used for a column that `crowded` doesn't list.
   any: Trail = Trail {},
 }
 

@@ -20,7 +20,8 @@ pub type Diffusion {
   pub readonly abandoned: Int = 0,
   // How far each column has fallen behind its own plan. Diffusion alone settles into leaving some
   // columns light and their neighbors dark, which shows as streaks, so this steers it back.
-  // It starts again from 0 wherever ink is abandoned.
+  // It's kept across bare spots, to make up for what's abandoned there. It starts again from 0
+  // where more than `max_error` is owed.
   pub readonly lags: List<Int>,
   // This is more than rounding errs by. Ink that can't be placed would pile up without it, and
   // then bleed into the next pale area.
@@ -158,7 +159,7 @@ inline fn diffuse(
     error = min(max(due - volume, -bound), bound)
     abandoned += due - volume - error
     lag = min(max(lags[x] + amount - volume, -4 * max_error), 4 * max_error)
-    lags[x] = if error == due - volume { lag } else { 0 }
+    lags[x] = if amount == 0 or error == due - volume { lag } else { 0 }
 
     // The spot below takes what the other three shares leave, so their rounding loses nothing. It
     // also takes the shares of a column that prints nothing here, which keeps an edge's ink.

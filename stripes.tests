@@ -477,7 +477,7 @@ test "a ground whose drops collide now and then doesn't lengthen a stripe" {
   for stripe in stripes { expect_rows(stripe, (1000, 1199)) }
 }
 
-// Its bare spots gain and lose ink by chance, which adds up without bound.
+// Its bare spots gain and lose ink by chance.
 test "a grainy ground doesn't lengthen a stripe" {
   var rng = random.new(u64(each(1..4)))
   grain = List.filled_by(4000, _ => List.filled_by(15, _ => u8(rng.below(60))))
@@ -567,11 +567,8 @@ test "a crowding stripe begins and ends at the dark artwork, whatever the ground
   }
 }
 
-test "ground between bare lines that prints light with no crowding is listed without the rest" {
-  bars = Bars { offset: 4, height: 3, gap: 5 }
-  stripes = bars.stripes([0, 0, 16], [0, 0, 0], 50_000, 0)
-  expect not stripes.is_empty()
-  expect stripes.all(stripe => bars.is_near(stripe.first_row) and bars.is_near(stripe.last_row))
+test "ground between bare lines isn't listed, even with no tolerance" {
+  expect Bars { offset: 4, height: 3, gap: 5 }.stripes([0, 0, 16], [0, 0, 0], 50_000, 0) == []
 }
 
 // The most that any run of whole bands adds up to.
