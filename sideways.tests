@@ -1,6 +1,6 @@
 import ./bench { print_tile }
-import ./helpers { ink_with, printer_with }
-import ./printer { Head }
+import ./helpers { healthy_head, ink_with, printer_with }
+import ./printer { Head, Printer }
 
 // Returns the new plan, and all that's missing from it.
 fn shifted(wanted: [u32], capacities: [u32], reach: u8 = 1, limit: u32 = 999) -> (List<u32>, Int) {
@@ -70,4 +70,14 @@ test "in an overlap, the other head stands in for a dead nozzle" {
   left = Head { overlap: 0, strengths: [1000, 0, 1000, 1000] }
   right = Head { overlap: 3, strengths: [1000, 1000, 0, 1000] }
   expect average_picoliters([left, right], 5) == [40, 40, 40, 40, 40]
+}
+
+// The second ink asks for 102 picoliters and can only lay 84, which leaves room for 61 of the
+// first.
+test "a dead nozzle's ink can use the room that another ink's nozzles leave" {
+  inks = [ink_with([Head { overlap: 0, strengths: [1000, 0, 1000] }]), ink_with([healthy_head(3)])]
+  printer = Printer { ..printer_with(inks, 145_000), tolerance_percent: 20 }
+  print = print_tile(printer, 3, 400, (ink, _, _) => [u8(90), 255][ink])
+  expect print.job.stripes() == []
+  expect print.landed[0].map(total => (total / 400 + 500) / 1000) == [54, 0, 54]
 }
