@@ -9,8 +9,8 @@ import ./options { Options }
 import ./packing { code_at }
 import ./printer { Ink, Printer, max_count }
 import ./sideways {
-  Move, Shortfall, are_capacities, are_faulty, are_shortfalls, capacities_of, faulty_columns,
-  is_paid_from, keeps_bare, keeps_own, shift_row, total_missing,
+  Move, Shortfall, are_capacities, are_faulty, are_hemmed_in, are_shortfalls, capacities_of,
+  faulty_columns, is_paid_from, keeps_bare, keeps_own, shift_row, total_missing,
 }
 import ./stripe_rules { Row, spots_in }
 import ./stripes { Watch }
@@ -118,6 +118,11 @@ pub spec fn Channel.has_shifted(self, before: Channel) -> Bool {
     and total_missing(@shortfalls) == @own.sum() - @planned.sum()
     and @unshifted == before.unshifted + total_missing(@shortfalls)
     and @watch.short_spots == before.watch.short_spots + spots_in(before.watch.rows, @shortfalls)
+}
+
+// The row's ink is only left unshifted where `spare` leaves no room for it within reach.
+pub spec fn Channel.has_used_room(self, spare: [u32], reach: Int) -> Bool {
+  are_hemmed_in(@shortfalls, reach, @planned, @capacities, spare)
 }
 
 // The watch has been given the row's plan, and what its firing codes really lay.
@@ -237,7 +242,7 @@ pub fn Channel.shift_row(edit self, edit spare: [u32], reach: u8, row: Size) {
     and @requested == old @requested
   claim @own == old @own and @over_limit == old @over_limit
   claim @pending() - @planned.sum() == (old self).pending() - (old @planned).sum()
-  claim keeps_bare(old @planned, @planned)
+  claim keeps_bare(old @planned, @planned) and @has_used_room(spare, reach)
 
   var moves = List<Move>()
   shortfalls = shift_row(edit @planned, @capacities, edit spare, reach, edit moves)

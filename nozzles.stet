@@ -75,6 +75,7 @@ export fn Job.new(printer: Printer, width: Int) -> Job fails BadSetup {
   claim if succeeds {
     result.width == width
       and result.limit == printer.limit_femtoliters
+      and result.reach == printer.reach
       and result.channels.size == printer.inks.size
       and every ink, channel in result.channels {
         channel.bar.is_for(printer.inks[ink])
@@ -113,7 +114,8 @@ export fn Job.add_row(edit self, planes: [[u8]]) fails BadCall {
   claim succeeds
     == (planes.size == old @channels.size and every tones in planes { tones.size == old @width })
   claim if fails { identical(self, old self) }
-  claim @width == old @width and @limit == old @limit and @channels.size == old @channels.size
+  claim @width == old @width and @limit == old @limit and @reach == old @reach
+  claim @channels.size == old @channels.size
   claim if succeeds {
     every ink, tones in planes { @channels[ink].has_printed(tones, (old @channels)[ink]) }
   }
@@ -128,6 +130,13 @@ export fn Job.add_row(edit self, planes: [[u8]]) fails BadCall {
         @limit,
       )
     }
+  }
+
+  // Ink is only left unshifted if, once all inks are planned, no column within reach has room.
+  claim if succeeds {
+    (every x in 0..@width {
+      planned_before(planes.size, @channels, x) + @spare[x] == @limit
+    }) and every channel in @channels { channel.has_used_room(@spare, @reach) }
   }
 
   if planes.size != @channels.size { fail :wrong_plane_count }
@@ -183,6 +192,10 @@ export fn Job.add_row(edit self, planes: [[u8]]) fails BadCall {
       } else {
         @channels[i].has_planned(tones, (old @channels)[i])
       }
+    }
+
+    invariant every i, channel in @channels {
+      if turn_of(i, planes.size, @rows) < turn { channel.has_used_room(@spare, @reach) }
     }
 
     invariant every x in 0..@width { ink_before(turn, @channels, @rows, x) + @room[x] == @limit }

@@ -58,6 +58,19 @@ spec fn is_full(x: Int, planned: [u32], capacities: [u32], spare: [u32]) -> Bool
     or spare[x] == 0
 }
 
+// No column within reach of a shortfall has room for any of it.
+pub spec fn are_hemmed_in(
+  shortfalls: [Shortfall],
+  reach: Int,
+  planned: [u32],
+  capacities: [u32],
+  spare: [u32],
+) -> Bool {
+  every shortfall in shortfalls, x in 0..planned.size {
+    if -reach <= x - shortfall.column <= reach { is_full(x, planned, capacities, spare) }
+  }
+}
+
 // What a spot's plan gains, its spare loses.
 pub spec fn is_paid_from(
   planned: [u32],
@@ -160,9 +173,7 @@ pub fn shift_row(
   }
 
   // Ink is only missing if no column within reach has room for it.
-  claim every shortfall in result, x in 0..planned.size {
-    if -Int(reach) <= x - shortfall.column <= reach { is_full(x, planned, capacities, spare) }
-  }
+  claim are_hemmed_in(result, reach, planned, capacities, spare)
 
   var shortfalls = List<Shortfall>()
   for column, capacity in capacities {
