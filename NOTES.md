@@ -23,7 +23,7 @@
 - A spot that asks for more than the limit has all of its inks reduced in the same proportion.
 - In an overlap, only one of the two heads fires at a spot. They take turns by a straight ramp that's weighted by their strengths, so a dead nozzle's partner does all the work. So does the partner of one that has no drop within the limit. No column may have three nozzles.
 - If one nozzle of an overlap can't lay even its partner's second largest drop, the partner also takes every spot that's too dark for it. Only drops within the limit count.
-- Shifted ink goes to the nearest columns first, half to each side, and only into room that's left under the limit. So a dead nozzle can't be hidden in an area that's already at the limit.
+- Shifted ink goes to the nearest columns first, half to each side, and only into room that's left under the limit. Ink that a nozzle can't lay takes up no room. So a dead nozzle can't be hidden in an area that's already at the limit.
 - A `nozzle` stripe is listed for any spot that still lacks more than the tolerance after shifting. That has exact rows, and no allowance for chance. It may be just the middle of a dead patch.
 - A `nozzle` stripe is also listed where a dead or weak nozzle lacks more than the tolerance by the drops that were laid, with the same allowance for chance as crowding. Its missing amount includes what crowding took from the column's own drops, which a `crowding` stripe there may report too.
 - There, "dead or weak" means any nozzle under a strength of 1000, and any so strong that the limit leaves it smaller drops than a normal one, in the bands where it's asked for more than it can lay. An overlap goes by its two nozzles' average, as they take turns. So crowding never puts a `nozzle` stripe on a normal nozzle, but it can on one of 999.

@@ -80,7 +80,7 @@ These hold for every printer and artwork. Drops are the codes in the firing buff
 
 - For each ink, the requested amount equals what is placed plus the reported remainder, exactly.
 - `over_limit` is just what the limit removed. It removes nothing from a spot that's within it, and elsewhere leaves each ink its proportion of the limit, to within 2 femtoliters.
-- `unshifted` is just what shifting left out of the plan. It comes only from spots that asked for more than their column's largest drops that fit the limit. The step that shifts a row moves ink no farther than its reach, and leaves some only if no column within reach has room. That it's given the printer's reach, and all the room that there is, is only tested.
+- `unshifted` is just what shifting left out of the plan. It comes only from spots that asked for more than their column's largest drop that fits the limit, or in an overlap the average of two. Some is left only if no column within the printer's reach has room, once every ink of the row is planned. That ink goes no farther than the printer's reach is only tested.
 
 **The stripe list**
 

@@ -198,9 +198,11 @@ pub simd fn Channel.add_request(self, tones: [u8], edit totals: [Int]) {
   for x, tone in tones { totals[x] += u32(tone) * @tone_femtoliters }
 }
 
-// Begins a row, whose plan comes out of each spot's `spare`.
+// Begins a row, whose plan comes out of each spot's `spare`. What its nozzles can't lay takes no
+// room, so that any ink can be shifted there, whichever goes first.
 pub simd fn Channel.plan_row(edit self, tones: [u8], scales: [Scale], edit spare: [u32]) {
   require scales.size == tones.size, spare.size == tones.size, @planned.size == tones.size
+  require @capacities.size == tones.size
   proved require every x, tone in tones {
     scaled(u32(tone) * @tone_femtoliters, scales[x]) <= spare[x]
   }
@@ -208,7 +210,7 @@ pub simd fn Channel.plan_row(edit self, tones: [u8], scales: [Scale], edit spare
   claim @has_planned(tones, old self)
   claim every x, tone in tones {
     @own[x] == scaled(u32(tone) * @tone_femtoliters, scales[x])
-      and spare[x] + @own[x] == (old spare)[x]
+      and spare[x] + min(@own[x], @capacities[x]) == (old spare)[x]
   }
 
   var requested = 0, planned = 0
@@ -219,7 +221,7 @@ pub simd fn Channel.plan_row(edit self, tones: [u8], scales: [Scale], edit spare
     request = u32(tone) * @tone_femtoliters
     amount = scaled(request, scales[x])
     @planned[x] = amount
-    spare[x] -= amount
+    spare[x] -= min(amount, @capacities[x])
     requested += request
     planned += amount
   }
@@ -231,12 +233,11 @@ pub simd fn Channel.plan_row(edit self, tones: [u8], scales: [Scale], edit spare
 
 pub fn Channel.shift_row(edit self, edit spare: [u32], reach: u8, row: Size) {
   proved require @planned == @own and spare.size == @width()
-  proved require every x, amount in @planned { amount + spare[x] <= u32.max_value() }
   proved require @has_rows(row)
   claim @watch.rows == row
     and @watch.is_up_to(row + 1)
     and @watch.history() == (old @watch).history()
-  claim @has_shifted(old self) and is_paid_from(@planned, spare, @own, old spare)
+  claim @has_shifted(old self) and is_paid_from(@planned, spare, @own, old spare, @capacities)
   claim @has_setup_of(old self)
     and identical(@diffusion, old @diffusion)
     and @requested == old @requested

@@ -202,10 +202,6 @@ export fn Job.add_row(edit self, planes: [[u8]]) fails BadCall {
 
     spec before = @channels
     ink = ink_for_turn(turn, @channels.size, @rows)
-    prove every x, amount in @channels[ink].planned { amount + @spare[x] <= @limit } by {
-      plan_is_part_of_all(@channels, x, ink)
-    }
-
     @channels[ink].shift_row(edit @spare, @reach, @rows)
     @channels[ink].place_row(edit @options, @spare, edit @room, @rows, ink)
     prove every x in 0..@width {

@@ -70,7 +70,7 @@ pub fn plan_of(scene: Scene) -> List<List<List<Spot>>> {
         own = within_limit(requested, requests.sum(), limit)
         kept = min(own, capacities[ink][x])
         plan[ink][row].push(Spot { requested, own, kept, unshifted: own - kept })
-        spare[x] -= own
+        spare[x] -= kept
       }
     }
 
@@ -91,7 +91,6 @@ fn within_limit(requested: Int, total: Int, limit: Int) -> Int {
 }
 
 fn shift(edit spots: [Spot], capacities: [Int], edit spare: [Int], reach: Int) {
-  for x, spot in spots { spare[x] += spot.unshifted }
   for distance in 1..=reach {
     for from in 0..spots.size {
       sides = [from - distance, from + distance]

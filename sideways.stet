@@ -71,17 +71,22 @@ pub spec fn are_hemmed_in(
   }
 }
 
-// What a spot's plan gains, its spare loses.
+// What a spot's plan gains, its spare loses. What it had over its capacity was never taken from
+// that.
 pub spec fn is_paid_from(
   planned: [u32],
   spare: [u32],
   old_planned: [u32],
   old_spare: [u32],
+  capacities: [u32],
 ) -> Bool {
   planned.size == spare.size
+    and capacities.size == spare.size
     and old_planned.size == spare.size
     and old_spare.size == spare.size
-    and every x, amount in planned { amount + spare[x] == old_planned[x] + old_spare[x] }
+    and every x, amount in planned {
+      amount + spare[x] == min(old_planned[x], capacities[x]) + old_spare[x]
+    }
 }
 
 // No spot that was planned to be bare has gained any ink.
@@ -150,8 +155,9 @@ fn capacity_of(column: Column, drops: [u16], limit: u32) -> u32 {
 }
 
 // Cuts each planned amount down to its column's capacity, and moves what's cut to columns that are
-// at most `reach` away. `spare` is how far each spot's plan, for all inks, is under the limit.
-// Adds each move to `moves`, and returns the spots whose ink didn't all find a place.
+// at most `reach` away. `spare` is how far each spot's plan, for all inks and after such cuts, is
+// under the limit. Adds each move to `moves`, and returns the spots whose ink didn't all find a
+// place.
 pub fn shift_row(
   edit planned: [u32],
   capacities: [u32],
@@ -161,10 +167,9 @@ pub fn shift_row(
 ) -> List<Shortfall> {
   require planned.size == capacities.size
   proved require spare.size == planned.size and moves.size == 0
-  proved require every x, amount in planned { amount + spare[x] <= u32.max_value() }
   claim planned.sum() + total_missing(result) == (old planned).sum()
   claim keeps_bare(old planned, planned) and keeps_own(old planned, planned, capacities)
-  claim is_paid_from(planned, spare, old planned, old spare)
+  claim is_paid_from(planned, spare, old planned, old spare, capacities)
   claim are_shortfalls(result, old planned, capacities) and are_moves(moves, planned.size, reach)
 
   // Each spot's ink is still there, has been moved, or is missing.
@@ -183,7 +188,6 @@ pub fn shift_row(
     if wanted > capacity {
       shortfalls.push(Shortfall { column, wanted, missing: wanted - capacity })
       planned[column] = capacity
-      spare[column] += wanted - capacity
     }
   }
 
@@ -224,7 +228,8 @@ fn shift(
 ) {
   proved require 0 < distance <= 255 and fits(planned, capacities) and spare.size == planned.size
   proved require shortfall.column < planned.size and are_moves(moves, planned.size, distance)
-  claim fits(planned, capacities) and is_paid_from(planned, spare, old planned, old spare)
+  claim fits(planned, capacities)
+    and is_paid_from(planned, spare, old planned, old spare, capacities)
   claim are_moves(moves, planned.size, distance)
   claim shortfall.column == old shortfall.column and shortfall.wanted == old shortfall.wanted
   claim shortfall.missing <= old shortfall.missing

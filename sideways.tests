@@ -4,7 +4,8 @@ import ./printer { Head, Printer }
 
 // Returns the new plan, and all that's missing from it.
 fn shifted(wanted: [u32], capacities: [u32], reach: u8 = 1, limit: u32 = 999) -> (List<u32>, Int) {
-  var planned = copy wanted, spare = wanted.map(amount => limit - amount), moves = List<Move>()
+  var planned = copy wanted, moves = List<Move>()
+  var spare = List.filled_by(wanted.size, x => limit - min(wanted[x], capacities[x]))
   shortfalls = shift_row(edit planned, capacities, edit spare, reach, edit moves)
   expect spare == planned.map(amount => limit - amount)
   (planned, shortfalls.sum(shortfall => Int(shortfall.missing)))

@@ -128,7 +128,7 @@ proof fn next_plane_has_room(
   }
 }
 
-// What the first `inks` channels plan to put on column x.
+// What the first `inks` channels plan to put on column x, as far as their nozzles can lay it.
 spec fn planned_before(inks: Int, channels: [Channel], x: Int) -> Int {
   range_list(0, inks).sum(ink => planned_by(channels, ink, x))
 }
@@ -137,7 +137,7 @@ spec fn planned_by(channels: [Channel], ink: Int, x: Int) -> Int {
   claim result >= 0
 
   if 0 <= ink < channels.size and 0 <= x < channels[ink].planned.size {
-    channels[ink].planned[x]
+    min(channels[ink].planned[x], channels[ink].capacities[x])
   } else {
     0
   }
@@ -150,9 +150,4 @@ proof fn plans_differ_in_one_ink(inks: Int, before: [Channel], after: [Channel],
     == if ink < inks { planned_by(after, ink, x) - planned_by(before, ink, x) } else { 0 }
 
   if inks > 0 { plans_differ_in_one_ink(inks - 1, before, after, x, ink) }
-}
-
-proof fn plan_is_part_of_all(channels: [Channel], x: Int, ink: Int) {
-  require 0 <= ink < channels.size
-  claim planned_by(channels, ink, x) <= planned_before(channels.size, channels, x)
 }
