@@ -3,6 +3,8 @@
 ## Open questions about the spec
 - **In an overlap, should a very weak nozzle's partner print the darkest tones in full?** It doesn't. The column is planned no more than the average of the two nozzles' largest drops, by their shares, so a solid fades evenly from a sound head into a weak one. But then one nozzle of 300 can leave a listed stripe in a solid, where one of 0 leaves none. Planning by the better nozzle would hide that stripe, and turn the fade into a step.
 - **Should each column have its own allowance for chance?** An ink has one, set by its widest step. So a nozzle of 3000 whose drops fit the limit triples it in all of that ink's columns, and a short stripe elsewhere may go unlisted. A nozzle of 1100 adds a tenth.
+- **Should a normal nozzle's two kinds of loss be added up?** They aren't. What it's asked for beyond its largest drop, and what crowding then takes, may each be just under the tolerance. So a solid can print 18% light, at a tolerance of 10, with nothing listed. For a dead or weak nozzle they are added.
+- **Should the inks' order vary along a row?** It changes only from row to row, and the ink that goes last loses most to crowding. So crowded lines that repeat every 4 rows can get all of one ink and 75% of another, where a flat area gets 87% of each. That's listed if it's over the tolerance. Varying the order would change the drops in every crowded area.
 
 ## Rules that must always hold
 1. A dead nozzle is never told to fire.

@@ -105,6 +105,6 @@ A failed check ends the process, unless the call is inside `nozzles_TRY`.
 
 ## What's only tested
 
-A library that fired nothing, and listed the stripes that this left, would keep the proved rules, so the picture's quality rests on tests: that tones come out right, weak nozzles are evened out, overlaps fade evenly, dead nozzles' ink is divided between their neighbors, and inks share the limit fairly. So do each stripe's missing amount, its rows apart from the above, and which columns are joined into one.
+A library that fired nothing, and listed the stripes that this left, would keep the proved rules, so the picture's quality rests on tests: that tones come out right, weak nozzles are evened out, overlaps fade evenly, patterns with bare spots keep their tone, dead nozzles' ink is divided between their neighbors, and inks share the limit fairly. So do each stripe's missing amount, its rows apart from the above, and which columns are joined into one.
 
 The balances and the stripe list are tested against a plain version of the plan and the drops that landed, on drawn printers with up to six inks, overlapping heads, uneven drops and a reach of up to 4. All of it is tested on a simulated printer, and none on a real one. The C programs are only tested, by test/hosts.sh.

@@ -26,7 +26,7 @@ pub data Balance {
   remainder: Int,
   // The part of the remainder that was removed from spots that asked for more than the limit.
   over_limit: Int,
-  // The part that dead or weak nozzles couldn't lay, and their neighbors had no room for.
+  // The part that was too much for its own nozzles, and their neighbors had no room for.
   unshifted: Int,
 }
 
