@@ -7,6 +7,18 @@ import ./printer { Ink, Printer }
 // what it got in one row.
 pub data Print { job: Job, landed: List<List<Int>>, drops: List<List<List<Int>>> }
 
+// A hash of every drop, for a test that has to notice if any of them changes.
+pub fn Print.fingerprint(self) -> Int {
+  var hash = 0
+  for plane in @drops {
+    for row in plane {
+      for amount in row { hash = (hash * 65_599 + amount) % 1_000_000_007 }
+    }
+  }
+
+  hash
+}
+
 // Prints a tile whose tones are given by `tone_at(ink, x, row)`.
 pub fn print_tile(
   printer: Printer,
