@@ -105,9 +105,39 @@ pub spec fn Bar.is_for(self, ink: Ink) -> Bool {
     and every i, drop in ink.drop_picoliters { @drops.picoliters[i + 1] == drop }
 }
 
+// Two nozzles are ill matched if one can lay less than nine tenths of what the other can.
+pub spec fn is_outdone(most: Int, other_most: Int) -> Bool { 10 * most < 9 * other_most }
+
+// If it has two ill matched nozzles that can both fire, it hands over just the spots that the
+// lesser can't lay.
+spec fn Column.hands_over(self, drops: [u16], limit: Int) -> Bool {
+  left = largest_fit(drops, @left, limit)
+  right = largest_fit(drops, @right, limit)
+  (lesser, greater) = (min(left, right), max(left, right))
+  if lesser > 0 and is_outdone(lesser, greater) {
+    @handover == lesser and @is_right_larger == (right == greater)
+  }
+}
+
+pub spec fn Bar.hands_over(self, drops: [u16], limit: Int) -> Bool {
+  opaque
+
+  every column in @columns { column.hands_over(drops, limit) }
+}
+
+// Each spot that's over its column's handover has the head with the larger drops.
+pub spec fn Bar.has_handed_over(self, planned: [u32], heads: [u32]) -> Bool {
+  opaque
+
+  planned.size == @columns.size and heads.size == @columns.size and every x, column in @columns {
+    if planned[x] > column.handover { heads[x] == column.head + Int(column.is_right_larger) }
+  }
+}
+
 pub fn Bar.new(ink: Ink, width: Size, limit: u32) -> Bar {
   proved require 0 < width <= max_count and ink.can_print(width)
   claim result.is_for(ink) and result.columns.size == width
+  claim result.hands_over(ink.drop_picoliters, limit)
 
   heads = place_heads(ink)
   var columns = List<Column>(), head = 0
@@ -156,7 +186,7 @@ fn column_at(heads: [PlacedHead], head: Size, x: Size, drops: [u16], limit: u32)
   proved require are_in_line(heads) and head < heads.size
   proved require heads[head].first_column <= x < heads[head].end()
   proved require head == 0 or heads[head - 1].end() <= x
-  claim result.is_over(heads, x)
+  claim result.is_over(heads, x) and result.hands_over(drops, limit)
 
   left = strength_at(heads, head, x)
   if head + 1 == heads.size or x < heads[head + 1].first_column {

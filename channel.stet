@@ -150,6 +150,7 @@ pub spec fn Channel.has_printed(self, tones: [u8], before: Channel) -> Bool {
     and @has_shifted(before)
     and @has_rows(before.watch.rows + 1)
     and @has_watched(before)
+    and @bar.has_handed_over(@planned, @diffusion.heads)
     and @diffusion.placed == before.diffusion.placed + @ink_in_row()
     and @pending() == before.pending()
     // Areas meant to stay bare get no drops.
@@ -170,6 +171,7 @@ pub fn Channel.new(printer: Printer, ink: Ink, width: Size) -> Channel {
   claim are_faulty(result.watch.is_faulty, result.bar, printer.limit_femtoliters)
   claim result.watch.short_spots.size == 0
   claim are_capacities(result.capacities, result.bar, printer.limit_femtoliters)
+  claim result.bar.hands_over(ink.drop_picoliters, printer.limit_femtoliters)
   claim every x in 0..width { result.ink_at(x) == 0 } by { volumes_are_real(result) }
 
   bar = Bar(ink, width, printer.limit_femtoliters)
@@ -270,6 +272,7 @@ pub fn Channel.place_row(
   claim options.has_width(@width()) and @has_rows(row + 1)
   claim @watch.short_spots == old @watch.short_spots
   claim @has_watched(old self) by { volumes_are_real(self) }
+  claim @bar.has_handed_over(@planned, @diffusion.heads)
   claim @has_setup_of(old self) and @requested == old @requested
   claim @own == old @own and @over_limit == old @over_limit
   claim @planned == old @planned and @shortfalls == old @shortfalls and @unshifted == old @unshifted

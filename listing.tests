@@ -1,9 +1,10 @@
 // Judges the stripe list on any printer and artwork, by the plain plan and the drops that landed.
 import random
-import ./plan { Spot, capacity, nozzles_over, plan_of, Nozzle }
+import ./plan { Spot, capacity, ill_matched, nozzles_over, plan_of, Nozzle }
 import ./printer { Ink }
 import ./scenes {
-  Scene, any_printer, any_scene, broken_scene, lone_ink_scene, on_ground, tight_scene,
+  Scene, any_printer, any_scene, broken_scene, lone_ink_scene, on_ground, overlap_scene,
+  tight_scene,
 }
 import ./stripes { Cause, Stripe }
 
@@ -112,13 +113,41 @@ test "on any printer, bare spots leave a column neither lighter nor darker than 
   (ink, limit) = (scene.printer.inks[0], Int(scene.printer.limit_femtoliters))
   plane = Plane { ..planes_of(scene)[0], tolerance: 0 }
   for x in 0..scene.width {
-    // A pattern can fall in step with an overlap's turns, which shows if one nozzle is too weak.
-    is_too_weak = nozzles_over(ink, x, limit).any(nozzle => {
-      most = capacity(ink, [Nozzle { ..nozzle, share: 65_536 }], limit)
-      nozzle.share > 0 and plane.spots.any(row => row[x].planned() > most)
-    })
+    // A pattern can fall in step with the turns of well matched nozzles, which shows if one of them
+    // is too weak for its tone.
+    nozzles = nozzles_over(ink, x, limit)
+    is_too_weak = ill_matched(ink, nozzles, limit) is none
+      and nozzles.any(nozzle => plane.spots.any(row => row[x].planned() > nozzle.most(ink, limit)))
 
     expect is_too_weak or plane.excesses(x).sum().abs() <= plane.allowance()
+  }
+}
+
+// Marks the lesser nozzle of each ill matched pair as dead, in a scene from `overlap_scene`.
+fn without_lesser_nozzles(scene: Scene) -> Scene {
+  (ink, limit) = (scene.printer.inks[0], Int(scene.printer.limit_femtoliters))
+  var changed = copy scene
+  for x in 0..scene.width {
+    if ill_matched(ink, nozzles_over(ink, x, limit), limit) is some(head) {
+      changed.printer.inks[0].heads[head].strengths[x] = 0
+    }
+  }
+
+  changed
+}
+
+test "on any printer, a column with an ill matched nozzle prints as fully as if that were dead" (
+  seed: u64,
+) {
+  scene = overlap_scene(seed)
+  (ink, limit) = (scene.printer.inks[0], Int(scene.printer.limit_femtoliters))
+  dead = without_lesser_nozzles(scene)
+  expect scene.print().job.balances()[0].unshifted == dead.print().job.balances()[0].unshifted
+
+  plane = Plane { ..planes_of(scene)[0], spots: plan_of(dead)[0], tolerance: 0 }
+  for x in 0..scene.width {
+    if ill_matched(ink, nozzles_over(ink, x, limit), limit) is none { continue }
+    expect worst_run(plane.excesses(x)) <= plane.allowance()
   }
 }
 

@@ -85,6 +85,7 @@ export fn Job.new(printer: Printer, width: Int) -> Job fails BadSetup {
           and channel.over_limit == 0
           and channel.unshifted == 0
           and are_capacities(channel.capacities, channel.bar, result.limit)
+          and channel.bar.hands_over(printer.inks[ink].drop_picoliters, result.limit)
           and are_faulty(channel.watch.is_faulty, channel.bar, result.limit)
           and channel.watch.tolerance_percent == printer.tolerance_percent
           and channel.bar.has_widest_step(channel.watch.step(), result.limit)

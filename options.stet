@@ -65,7 +65,7 @@ pub fn Options.find(edit self, bar: Bar, planned: [u32], room: [u32], row: Size,
   proved require @has_width(bar.columns.size)
     and planned.size == bar.columns.size
     and room.size == planned.size
-  claim @has_width(bar.columns.size)
+  claim @has_width(bar.columns.size) and bar.has_handed_over(planned, @heads)
   claim every x in 0..planned.size {
     are_options(
       bar.drops,
@@ -89,6 +89,7 @@ fn take_turns(bar: Bar, planned: [u32], row: Size, edit heads: [u32], edit stren
   require heads.size == bar.columns.size, strengths.size == bar.columns.size
   require planned.size == bar.columns.size
   claim every x in 0..heads.size { strengths[x] == strength_over(bar.heads, heads[x], x) }
+  claim bar.has_handed_over(planned, heads)
 
   for x, column in bar.columns {
     turn = u16((u32.wrap(x) *% 0xBB67_AE85 +% u32.wrap(row) *% 0x6A09_E667) >> 16)

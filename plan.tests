@@ -42,12 +42,26 @@ pub fn nozzles_over(ink: Ink, x: Int, limit: Int) -> List<Nozzle> {
   [Nozzle { strength: left, share: 65_536 - share }, Nozzle { strength: right, share }]
 }
 
-// The average of the largest drops that these nozzles can fit under the limit.
+// Its largest drop that fits the limit.
+pub fn Nozzle.most(self, ink: Ink, limit: Int) -> Int {
+  volumes = ink.drop_picoliters.map(drop => Int(drop) * @strength)
+  volumes.last_where(volume => volume <= limit) else 0
+}
+
+// Returns the position of one that can lay less than nine tenths of what the other can.
+pub fn ill_matched(ink: Ink, nozzles: [Nozzle], limit: Int) -> Int? {
+  nozzles.find_where(nozzle => {
+    nozzles.any(other => 10 * nozzle.most(ink, limit) < 9 * other.most(ink, limit))
+  })
+}
+
+// What the better of two ill matched nozzles can lay, or else the average by their shares.
 pub fn capacity(ink: Ink, nozzles: [Nozzle], limit: Int) -> Int {
-  nozzles.sum(nozzle => {
-    volumes = ink.drop_picoliters.map(drop => Int(drop) * nozzle.strength)
-    nozzle.share * (volumes.last_where(volume => volume <= limit) else 0)
-  }) / 65_536
+  if ill_matched(ink, nozzles, limit) is some(lesser) {
+    return nozzles[1 - lesser].most(ink, limit)
+  }
+
+  nozzles.sum(nozzle => nozzle.share * nozzle.most(ink, limit)) / 65_536
 }
 
 // Returns `spots[ink][row][x]`.

@@ -73,6 +73,31 @@ pub fn broken_scene(seed: u64) -> Scene {
   Scene { printer, width, rows, tones: [List.filled_by(rows, row => pattern[row % pattern.size])] }
 }
 
+// One ink's two heads overlap across the whole tile, and many of their nozzles are partly blocked.
+// It prints a flat tone, all over or in evenly spaced lines, and perhaps a figure.
+pub fn overlap_scene(seed: u64) -> Scene {
+  var rng = random.new(seed)
+  width = rng.between(1, 12)
+  var printer = any_printer(edit rng, width)
+  printer.inks.truncate(1)
+  printer.inks[0].margin = 0
+  printer.inks[0].heads = [0, width].map(overlap => {
+    strengths = List.filled_by(width, _ => {
+      if rng.below(3) == 0 { u16(rng.between(500, 999)) } else { any_strength(edit rng) }
+    })
+
+    Head { overlap: u32(overlap), strengths }
+  })
+
+  // Lines that are 12, 29 or 70 rows apart keep meeting the same nozzle's turn.
+  (rows, spacing) = (1500, one_of(edit rng, [1, 1, 2, 12, 29, 70]))
+  tone = u8(rng.between(one_of(edit rng, [1, 200]), 255))
+  lines = List.filled_by(rows, row => List.filled(width, if row % spacing == 0 { tone } else { 0 }))
+  var scene = Scene { printer, width, rows, tones: [lines] }
+  if rng.below(2) == 0 { scene.add_figure(edit rng, 0, rows) }
+  scene
+}
+
 // Each ink has a flat tone of at most `darkest`. The last band of rows is usually unfinished.
 pub fn on_ground(edit rng: random.Rng, printer: Printer, width: Size, darkest: Int) -> Scene {
   rows = rng.between(200, 400)

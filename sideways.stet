@@ -1,6 +1,6 @@
 // Shifts the ink that a dead or weak nozzle can't lay to the columns beside it.
 
-import ./bar { Bar, Column, largest_drop, largest_fit, whole_share }
+import ./bar { Bar, Column, is_outdone, largest_drop, largest_fit, whole_share }
 
 const normal_strength = 1000
 
@@ -98,20 +98,27 @@ spec fn fits(planned: [u32], capacities: [u32]) -> Bool {
   planned.size == capacities.size and every x, amount in planned { amount <= capacities[x] }
 }
 
-// Each is the average of the largest drops that fit, as the column's nozzles take their turns.
+// Each is what its column can lay.
 pub spec fn are_capacities(capacities: [u32], bar: Bar, limit: Int) -> Bool {
   opaque
 
   capacities.size == bar.columns.size and every x, column in bar.columns {
-    capacities[x] == average_fit(column, bar.drops.picoliters, limit)
+    capacities[x] == column_fit(column, bar.drops.picoliters, limit)
   }
 }
 
-spec fn average_fit(column: Column, drops: [u16], limit: Int) -> Int {
-  (
-    largest_fit(drops, column.left, limit) * (whole_share - column.right_share)
-      + largest_fit(drops, column.right, limit) * column.right_share
-  ) / whole_share
+// The better nozzle's largest drop that fits, if the two are ill matched. Otherwise it's the
+// average of theirs, as they take their turns.
+spec fn column_fit(column: Column, drops: [u16], limit: Int) -> Int {
+  left = largest_fit(drops, column.left, limit)
+  right = largest_fit(drops, column.right, limit)
+  if is_outdone(left, right) {
+    right
+  } else if is_outdone(right, left) {
+    left
+  } else {
+    (left * (whole_share - column.right_share) + right * column.right_share) / whole_share
+  }
 }
 
 // A column is faulty if it's weaker than a normal nozzle, or can lay less.
@@ -122,7 +129,7 @@ pub spec fn are_faulty(is_faulty: [Bool], bar: Bar, limit: Int) -> Bool {
     is_faulty[x]
       == (column.left * (whole_share - column.right_share) + column.right * column.right_share
           < 1000 * whole_share
-        or average_fit(column, bar.drops.picoliters, limit)
+        or column_fit(column, bar.drops.picoliters, limit)
           < largest_fit(bar.drops.picoliters, 1000, limit))
   }
 }
@@ -147,7 +154,11 @@ pub fn faulty_columns(bar: Bar, limit: u32) -> List<Bool> {
 }
 
 fn capacity_of(column: Column, drops: [u16], limit: u32) -> u32 {
-  claim result == average_fit(column, drops, limit)
+  claim result == column_fit(column, drops, limit)
+
+  // No nozzle costs its column more than a tenth of what its partner could lay alone.
+  claim result >= 9 * largest_fit(drops, column.left, limit) / 10
+  claim result >= 9 * largest_fit(drops, column.right, limit) / 10
 
   left = largest_drop(drops, column.left, limit)
   right = largest_drop(drops, column.right, limit)
