@@ -1,7 +1,6 @@
 # Notes
 
 ## Open questions about the spec
-- **In an overlap, should a very weak nozzle's partner print the darkest tones in full?** It doesn't. The column is planned no more than the average of the two nozzles' largest drops, by their shares, so a solid fades evenly from a sound head into a weak one. But then one nozzle of 300 can leave a listed stripe in a solid, where one of 0 leaves none. Planning by the better nozzle would hide that stripe, and turn the fade into a step.
 - **Should each column have its own allowance for chance?** An ink has one, set by its widest step. So a nozzle of 3000 whose drops fit the limit triples it in all of that ink's columns, and a short stripe elsewhere may go unlisted. A nozzle of 1100 adds a tenth.
 - **Should a normal nozzle's two kinds of loss be added up?** They aren't. What it's asked for beyond its largest drop, and what crowding then takes, may each be just under the tolerance. So a solid can print 18% light, at a tolerance of 10, with nothing listed. For a dead or weak nozzle they are added.
 - **Should the inks' order vary along a row?** It changes only from row to row, and the ink that goes last loses most to crowding. So crowded lines that repeat every 4 rows can get all of one ink and 75% of another, where a flat area gets 87% of each. That's listed if it's over the tolerance. Varying the order would change the drops in every crowded area.
@@ -15,6 +14,7 @@
 6. A call that's refused changes nothing.
 7. A column that's crowded by more than the tolerance, beyond chance, is listed.
 8. The stripe of a crowded area begins and ends no more than 16 rows into ground that's far under the limit and prints in full, at any tolerance. Ground whose plan is no more than a third of the limit is far under it.
+9. Where an overlap's nozzles are ill matched, the column lays its plan up to what the better one can lay, beyond chance, unless other inks crowd it.
 
 ## Other rules
 - The requested amount is all that the artwork asks for, before the ink limit. What the limit removes is part of the remainder, and is also reported by itself.
@@ -24,7 +24,7 @@
 - A nozzle's strength scales all of its drop sizes alike.
 - A spot that asks for more than the limit has all of its inks reduced in the same proportion.
 - In an overlap, only one of the two heads fires at a spot. They take turns by a straight ramp that's weighted by their strengths, so a dead nozzle's partner does all the work. So does the partner of one that has no drop within the limit. No column may have three nozzles.
-- If one nozzle of an overlap can't lay even its partner's second largest drop, the partner also takes every spot that's too dark for it. Only drops within the limit count.
+- A column whose nozzles are well matched can lay the average of what they can, as they take turns. If one of them can't lay even its partner's second largest drop, the partner also takes every spot that's too dark for it. Only drops within the limit count.
 - Shifted ink goes to the nearest columns first, half to each side, and only into room that's left under the limit. Ink that a nozzle can't lay takes up no room. So a dead nozzle can't be hidden in an area that's already at the limit.
 - A `nozzle` stripe is listed for any spot that still lacks more than the tolerance after shifting. That has exact rows, and no allowance for chance. It may be just the middle of a dead patch.
 - A `nozzle` stripe is also listed where a dead or weak nozzle lacks more than the tolerance by the drops that were laid, with the same allowance for chance as crowding. Its missing amount includes what crowding took from the column's own drops, which a `crowding` stripe there may report too.
@@ -35,7 +35,7 @@
 - A `crowding` stripe is listed where drops fall behind their plan by more than the tolerance, plus 12 steps between drop sizes for chance. Small crowded patches add up. It can be as wide as a whole area that's at the limit.
 - A column has at most one stripe for each ink and cause, from its first bad row to its last. Adjacent columns with rows in common are one stripe.
 - A pale line that's one row high prints heavy (by about half at 7% coverage), since the row that would make up for its drops is bare. Later rows of the same columns make up for it, even across a bare area. So a pattern of lines or dots begins heavy, and is right over a long tile.
-- A repeating pattern can fall in step with an overlap's turns. If one of the nozzles is too weak for its tone, the column may print a few percent light, which is listed as `crowding` if it's over the tolerance.
+- A repeating pattern can fall in step with an overlap's turns. If the nozzles are well matched and one is too weak for its tone, the column may print a few percent light, which is listed as `crowding` if it's over the tolerance.
 - The same printer and artwork always give the same drops.
 - A limit or a `tone_femtoliters` of 0 is refused, as a field that was forgotten.
 - A printer is refused as `too_large` if there are over 100 million columns, inks, heads for an ink, or nozzles in a head, since a row's totals might not fit in 64 bits.

@@ -50,6 +50,15 @@ int main(void) {
 - **A bad printer or call is refused** with a reason. `nozzles_BadSetup_message` puts a printer's into words.
 - **Speed.** A 60 by 120 cm tile in six inks (8,500 by 17,000 spots) takes 15 to 25 seconds on one core, and under 25 MB. Jobs share nothing, so each tile can have its own thread.
 
+## Where heads overlap
+
+What a nozzle can lay is its largest drop that fits the limit. An overlap's two nozzles are ill matched if one can lay less than nine tenths of what the other can.
+
+- **Well matched nozzles** take turns by a ramp, so a solid fades from one sound head into the next.
+- **A column with ill matched nozzles** can take as much as the better one can lay, of its own ink or of ink that's shifted to it. Every spot whose plan is too much for the lesser nozzle goes to the better one. In spots that both can lay, they take turns by the ramp.
+
+So if a whole head is ill matched with the next, a solid that it can't lay has a step where the overlap begins, and no fade.
+
 ## When a nozzle is listed
 
 A spot's own amount is what it asks for, after the ink limit and before shifting. Ink that's shifted from a dead or weak nozzle counts as hidden only as far as the neighbors that took it really lay more than their own amounts. Where the column then lacks more than the tolerance of its own amount, beyond chance, a `nozzle` stripe covers it, and says what it lacks.
@@ -75,12 +84,13 @@ These hold for every printer and artwork. Drops are the codes in the firing buff
 - A dead nozzle is never told to fire, and nor is one beside the tile.
 - No spot receives more than the total ink limit, from all inks and heads together.
 - A spot whose tone is 0 gets no drop of that ink.
+- Where two ill matched nozzles can both fire, every spot whose plan is too much for the lesser one goes to the better one. That the column's drops then add up to its plan is only tested.
 
 **The balances**
 
 - For each ink, the requested amount equals what is placed plus the reported remainder, exactly.
 - `over_limit` is just what the limit removed. It removes nothing from a spot that's within it, and elsewhere leaves each ink its proportion of the limit, to within 2 femtoliters.
-- `unshifted` is just what shifting left out of the plan. It comes only from spots that asked for more than their column's largest drop that fits the limit, or in an overlap the average of two. Some is left only if no column within the printer's reach has room, once every ink of the row is planned. That ink goes no farther than the printer's reach is only tested.
+- `unshifted` is just what shifting left out of the plan. It comes only from spots that asked for more than their column can lay. That's its nozzle's largest drop that fits the limit, the better of two that are ill matched, or the average of two that are well matched. Some is left only if no column within the printer's reach has room, once every ink of the row is planned. That ink goes no farther than the printer's reach is only tested.
 
 **The stripe list**
 

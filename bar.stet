@@ -203,18 +203,26 @@ fn column_at(heads: [PlacedHead], head: Size, x: Size, drops: [u16], limit: u32)
   right_weight = if right_most == 0 { 0 } else { (x - heads[head + 1].first_column + 1) * right }
 
   // A spot only chooses between the two drops around its plan, so a nozzle can't always make up for
-  // turns in which its partner fell short. It can if the partner reaches its second largest drop.
+  // turns in which its partner fell short. It can if the two are well matched, and the partner
+  // reaches its second largest drop.
   is_right_larger = right_most > left_most
   (lesser, greater) = (min(left_most, right_most), max(left_most, right_most))
   second = largest_drop(drops, if is_right_larger { right } else { left }, u32(max(greater - 1, 0)))
+  can_make_up = lesser >= second and not are_ill_matched(u32(left_most), u32(right_most))
   Column {
     head: u32(head),
     left,
     right,
     right_share: share_of(right_weight, left_weight + right_weight),
-    handover: if lesser < second { u32(lesser) } else { u32.max_value() },
+    handover: if can_make_up { u32.max_value() } else { u32(lesser) },
     is_right_larger,
   }
+}
+
+// Judges two nozzles by their largest drops that fit. If they're ill matched, the better one prints
+// the darkest tones alone. Otherwise a solid fades from one into the other.
+pub fn are_ill_matched(left_most: u32, right_most: u32) -> Bool {
+  10 * Int(min(left_most, right_most)) < 9 * Int(max(left_most, right_most))
 }
 
 // The largest drop of this nozzle's that's within the limit, or 0.

@@ -35,16 +35,32 @@ test "in an overlap, a dead nozzle never has a turn and a weak one has fewer" {
   }
 }
 
-// A normal nozzle's two largest drops are 56 and 84 picoliters.
-test "a nozzle whose largest drop is under its partner's two largest only takes spots it can lay" {
-  (strength, planned, has_turns) =
-    each((666, 55_944, true), (666, 55_945, false), (667, 84_000, true))
-  (weak, normal) = (Head { overlap: 0, strengths: [u16(strength)] }, healthy_head(1))
+// Expects whether a nozzle that's beside a normal one, in either head, has turns at such a spot.
+fn expect_turns(drops: [u16], strength: u16, planned: u32, has_turns: Bool) {
+  (weak, normal) = (Head { overlap: 0, strengths: [strength] }, healthy_head(1))
   is_right = each(false, true)
   (left, right) = if is_right { (normal, weak) } else { (weak, normal) }
-  column = Bar(ink_with([left, Head { ..right, overlap: 1 }]), 1, no_limit).columns[0]
-  expect [u16(0), 65_535].any(turn => column.is_right_turn(turn, u32(planned)) == is_right)
-    == has_turns
+  ink = Ink { ..ink_with([left, Head { ..right, overlap: 1 }]), drop_picoliters: drops }
+  column = Bar(ink, 1, no_limit).columns[0]
+  expect [u16(0), 65_535].any(turn => column.is_right_turn(turn, planned) == is_right) == has_turns
+}
+
+test "the lesser of two ill matched nozzles only takes spots that it can lay" {
+  (strength, planned, has_turns) = each(
+    (666, 55_944, true),
+    (666, 55_945, false),
+    (899, 75_516, true),
+    (899, 75_517, false),
+    (900, 84_000, true),
+  )
+
+  expect_turns([28, 56, 84], u16(strength), u32(planned), has_turns)
+}
+
+test "a nozzle whose largest drop is under its partner's two largest only takes spots it can lay" {
+  (strength, planned, has_turns) =
+    each((952, 79_968, true), (952, 79_969, false), (953, 84_000, true))
+  expect_turns([40, 80, 84], u16(strength), u32(planned), has_turns)
 }
 
 test "in an overlap, a nozzle has no share unless one of its drops fits the limit" {

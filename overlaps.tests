@@ -38,6 +38,11 @@ test "a half-blocked nozzle's partner prints a solid in full, as a dead one's do
   expect_solid_in_full(Printer { ..two_heads([(0, 12, each(0, 300))]), reach: 1 })
 }
 
+test "a half-blocked nozzle's column takes the ink of a dead one beside it" {
+  print = print_flat(Printer { ..two_heads([(0, 11, 0), (0, 12, 300)]), reach: 1 }, 180)
+  expect is_near(print.landed[0][12], 600 * 81_000, 2) and print.job.stripes() == []
+}
+
 test "the first head makes up for the second too" { expect_solid_in_full(two_heads([(1, 7, 700)])) }
 
 test "a partner makes up for a weak nozzle in an ink with one drop size" {

@@ -1,6 +1,6 @@
 // Shifts the ink that a dead or weak nozzle can't lay to the columns beside it.
 
-import ./bar { Bar, Column, is_outdone, largest_drop, largest_fit, whole_share }
+import ./bar { Bar, Column, are_ill_matched, is_outdone, largest_drop, largest_fit, whole_share }
 
 const normal_strength = 1000
 
@@ -162,6 +162,7 @@ fn capacity_of(column: Column, drops: [u16], limit: u32) -> u32 {
 
   left = largest_drop(drops, column.left, limit)
   right = largest_drop(drops, column.right, limit)
+  if are_ill_matched(u32(left), u32(right)) { return u32(max(left, right)) }
   u32((left * (whole_share - column.right_share) + right * column.right_share) / whole_share)
 }
 

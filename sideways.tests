@@ -48,6 +48,17 @@ test "a column's capacity is its largest drop that fits the limit" {
   expect capacities_of(bar, 90_000) == [84_000, 0, 42_000, 61_600, 0]
 }
 
+// The limit leaves a nozzle of 1100 only 61.6 picoliters, so it's the lesser of its pair.
+test "an overlap's capacity is the better nozzle's if they're ill matched, or else their average" {
+  (left, right, capacity) =
+    each((300, 1000, 84_000), (1100, 850, 71_400), (1000, 899, 84_000), (1000, 900, 80_021))
+  heads = [
+    Head { overlap: 0, strengths: [u16(left)] },
+    Head { overlap: 1, strengths: [u16(right)] },
+  ]
+  expect capacities_of(Bar(ink_with(heads), 1, 90_000), 90_000) == [u32(capacity)]
+}
+
 test "a column is faulty if it's weaker than normal, or the limit leaves it smaller drops" {
   left = Head { overlap: 0, strengths: [1000, 999, 0, 1050, 1100, 0, 900] }
   right = Head { overlap: 2, strengths: [1000, 1000] }
