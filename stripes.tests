@@ -266,6 +266,43 @@ test "normal nozzles aren't blamed for crowding, but a weak one is listed with a
   )
 }
 
+// Under a limit of 80 picoliters, no nozzle can lay more than about 56.
+fn solid_printer(strength: u16, tolerance_percent: u8) -> Printer {
+  ink = Ink { ..ink_of(List.filled(15, strength)), tone_femtoliters: 300 }
+  Printer { ..printer_with([ink, ink], 80_000), tolerance_percent }
+}
+
+// The first ink asks for 9% more than it can lay, and the second crowds out another 10%.
+test "a solid's two losses are added up, on either side of a normal strength" {
+  printer = solid_printer(each(1000, 999, 1001), 10)
+  stripes = two_ink_stripes(printer, [205, 20]).filter(stripe => stripe.cause == :nozzle)
+  [stripe] = stripes else panic("one stripe should be listed")
+  expect (stripe.ink, stripe.first_column, stripe.last_column) == (0, 0, 14)
+  expect_rows(stripe, (0, 499))
+  expect (stripe.missing - 86_190_000).abs() * 100 <= 3 * 86_190_000
+}
+
+test "a light solid's drops and balance are the same whether or not it's listed" {
+  (tolerance, count) = each((u8(10), 1), (25, 0))
+  print = print_tile(solid_printer(1000, tolerance), 15, 500, (ink, _, _) => [u8(205), 20][ink])
+  balance = print.job.balances()[0]
+  expect (balance.requested, balance.remainder) == (461_250_000, 86_190_000)
+  expect print.fingerprint() == 620_002_602
+  expect print.job.stripes().size == count
+}
+
+test "a solid that's too dark for its nozzles isn't listed if it's within the tolerance" {
+  print = print_tile(solid_printer(1000, 10), 15, 500, (ink, _, _) => [u8(205), 0][ink])
+  expect print.job.balances()[0].remainder == 15 * 500 * 5500 and print.job.stripes() == []
+  expect print.fingerprint() == 237_692_630
+}
+
+test "a crowded solid that its nozzles could lay has no nozzle stripe" {
+  print = print_tile(tight_printer([], 10), 15, 500, (_, _, _) => 255)
+  expect_both_crowded(print.job.stripes(), (0, 14), (0, 499), 60_000_000)
+  expect print.fingerprint() == 382_322_063
+}
+
 // The tests below work out what a column lacks from just the artwork and the drops that landed.
 
 type WeakStrength = u16 where it < 1000
