@@ -1,10 +1,9 @@
 // Judges the stripe list on any printer and artwork, by the plain plan and the drops that landed.
 import random
-import ./plan { Spot, capacity, ill_matched, nozzles_over, plan_of, Nozzle }
-import ./printer { Ink }
+import ./plan { Spot, ill_matched, nozzles_over, plan_of }
 import ./scenes {
   Scene, any_printer, any_scene, broken_scene, lone_ink_scene, on_ground, overlap_scene,
-  tight_scene,
+  solid_scene, tight_scene,
 }
 import ./stripes { Cause, Stripe }
 
@@ -257,6 +256,15 @@ test "a pale ground that prints light by less than the allowance is left out of 
 
 // The tests below are of `nozzle` stripes.
 
+// Tries each kind of scene in which a column may be asked for more than it can lay.
+fn lacking_scene(seed: u64) -> Scene {
+  match each(0..3) {
+    0 => any_scene(seed)
+    1 => tight_scene(seed)
+    else => solid_scene(seed)
+  }
+}
+
 // Each share of a neighbor's ink may be rounded by a femtoliter, for 8 neighbors in 400 rows.
 const rounding = 8 * 400
 
@@ -304,27 +312,16 @@ fn Plane.hidden_by(self, x: Int) -> List<Int> {
   hidden
 }
 
-fn is_faulty(ink: Ink, x: Int, limit: Int) -> Bool {
-  nozzles = nozzles_over(ink, x, limit)
-  nozzles.sum(nozzle => nozzle.strength * nozzle.share) < 1000 * 65_536
-    or capacity(ink, nozzles, limit)
-      < capacity(ink, [Nozzle { strength: 1000, share: 65_536 }], limit)
-}
-
 test "on any printer, a nozzle is listed just if it lacks more than the tolerance" (seed: u64) {
-  scene = if each(false, true) { tight_scene(seed) } else { any_scene(seed) }
-  for index, plane in planes_of(scene) {
+  scene = lacking_scene(seed)
+  for plane in planes_of(scene) {
     hidden = List.filled_by(scene.width, x => plane.hidden_by(x))
     for x in 0..scene.width {
       listed = plane.stripe_at(:nozzle, x)
       short_rows = List.filled_by(scene.rows, row => row).filter(row => plane.is_short(x, row))
-      lack = if is_faulty(scene.printer.inks[index], x, scene.printer.limit_femtoliters) {
-        worst_run(plane.lacks(x, hidden, plane.tolerance))
-      } else {
-        0
-      }
-
+      lack = worst_run(plane.lacks(x, hidden, plane.tolerance))
       if listed is some(stripe) {
+        expect plane.spots.any(row => row[x].kept < row[x].own)
         expect not short_rows.is_empty() or lack > plane.allowance() - rounding
         expect short_rows.all(row => stripe.first_row <= row <= stripe.last_row)
       } else {
@@ -334,8 +331,29 @@ test "on any printer, a nozzle is listed just if it lacks more than the toleranc
   }
 }
 
+// Describes the same drops twice, first as sizes that are twice as large, and then as coming from
+// nozzles that are twice as strong.
+test "on any printer, the list doesn't depend on which strength is called normal" (seed: u64) {
+  var larger = lacking_scene(seed)
+  larger.printer.limit_femtoliters *= 2
+  for edit ink in larger.printer.inks { ink.tone_femtoliters *= 2 }
+
+  var stronger = copy larger
+  for edit ink in larger.printer.inks {
+    for edit drop in ink.drop_picoliters { drop *= 2 }
+  }
+
+  for edit ink in stronger.printer.inks {
+    for edit head in ink.heads {
+      for edit strength in head.strengths { strength *= 2 }
+    }
+  }
+
+  expect stronger.print().job.stripes() == larger.print().job.stripes()
+}
+
 fn expect_nozzle_rows_and_amounts(scene: Scene) {
-  for index, plane in planes_of(scene) {
+  for plane in planes_of(scene) {
     hidden = List.filled_by(scene.width, x => plane.hidden_by(x))
     for stripe in plane.stripes.filter(stripe => stripe.cause == :nozzle) {
       (first_band, end_band) = (stripe.first_row / 16, stripe.last_row / 16 + 1)
@@ -355,11 +373,9 @@ fn expect_nozzle_rows_and_amounts(scene: Scene) {
         most += plane.allowance() + rounding
 
         // Rows after a stripe are only added to it if they lose the allowance over again.
-        if is_faulty(scene.printer.inks[index], x, scene.printer.limit_femtoliters) {
-          excesses = plane.lacks(x, hidden, plane.tolerance)
-          expect worst_run(excesses[..first_band]) <= plane.allowance() + rounding
-          expect worst_run(excesses[end_band..]) <= 2 * plane.allowance() + rounding
-        }
+        excesses = plane.lacks(x, hidden, plane.tolerance)
+        expect worst_run(excesses[..first_band]) <= plane.allowance() + rounding
+        expect worst_run(excesses[end_band..]) <= 2 * plane.allowance() + rounding
       }
 
       expect max(least, 1) <= stripe.missing <= most
@@ -368,9 +384,7 @@ fn expect_nozzle_rows_and_amounts(scene: Scene) {
 }
 
 test "on any printer, a nozzle stripe has the rows and the amount that it lacks" (seed: u64) {
-  expect_nozzle_rows_and_amounts(
-    if each(false, true) { tight_scene(seed) } else { any_scene(seed) }
-  )
+  expect_nozzle_rows_and_amounts(lacking_scene(seed))
 }
 
 // In the first 170 rows, one nozzle's drops do better than its plan. After that they do worse.
@@ -382,7 +396,7 @@ test "what drops make up in one part of a stripe doesn't hide what they lose in 
 test "a nozzle isn't listed if its ink is all shifted, and it and its neighbors keep up" (
   seed: u64,
 ) {
-  scene = if each(false, true) { tight_scene(seed) } else { any_scene(seed) }
+  scene = lacking_scene(seed)
   for plane in planes_of(scene) {
     for x in 0..scene.width {
       if plane.stripe_at(:nozzle, x) is none { continue }

@@ -43,6 +43,24 @@ pub fn tight_scene(seed: u64) -> Scene {
   scene
 }
 
+// The first ink's solid asks for a little more than a normal nozzle can lay, and the other inks'
+// pale drops sometimes crowd it. Either loss may be within the tolerance while their sum isn't.
+pub fn solid_scene(seed: u64) -> Scene {
+  var rng = random.new(seed)
+  width = rng.between(1, 12)
+  var printer = any_printer(edit rng, width)
+  largest = Int(printer.inks[0].drop_picoliters.max() else panic("an ink has drops")) * 1000
+  printer.inks[0].tone_femtoliters = u16(largest * rng.between(101, 120) / 100 / 255)
+  printer.limit_femtoliters = u32(largest * rng.between(105, 180) / 100)
+  printer.tolerance_percent = u8(rng.between(0, 25))
+
+  var scene = on_ground(edit rng, printer, width, 40)
+  top = one_of(edit rng, [0, scene.rows / 3])
+  for row in top..scene.rows - top { scene.tones[0][row].fill(255) }
+  if rng.below(2) == 0 { scene.add_figure(edit rng, 0, scene.rows) }
+  scene
+}
+
 // A printer has just one ink, so that no drop can crowd another. No spot is bare.
 pub fn lone_ink_scene(seed: u64) -> Scene {
   var rng = random.new(seed)
