@@ -2,7 +2,6 @@
 
 ## Open questions about the spec
 - **Should each column have its own allowance for chance?** An ink has one, set by its widest step. So a nozzle of 3000 whose drops fit the limit triples it in all of that ink's columns, and a short stripe elsewhere may go unlisted. A nozzle of 1100 adds a tenth.
-- **Should a normal nozzle's two kinds of loss be added up?** They aren't. What it's asked for beyond its largest drop, and what crowding then takes, may each be just under the tolerance. So a solid can print 18% light, at a tolerance of 10, with nothing listed. For a dead or weak nozzle they are added.
 - **Should the inks' order vary along a row?** It changes only from row to row, and the ink that goes last loses most to crowding. So crowded lines that repeat every 4 rows can get all of one ink and 75% of another, where a flat area gets 87% of each. That's listed if it's over the tolerance. Varying the order would change the drops in every crowded area.
 
 ## Rules that must always hold
@@ -10,11 +9,12 @@
 2. No spot receives more than the total ink limit.
 3. Areas meant to stay bare get no drops, and nothing is fired beside the tile.
 4. For each ink, the requested amount equals what is placed plus the reported signed remainder, exactly.
-5. A dead or weak nozzle that lacks more than the tolerance, beyond chance, is listed at its own column. One whose ink is all made up isn't listed.
+5. A column that's asked for more than it can lay, and lacks more than the tolerance there, beyond chance, is listed at its own place, whatever its strength. One whose ink is all made up isn't listed.
 6. A call that's refused changes nothing.
 7. A column that's crowded by more than the tolerance, beyond chance, is listed.
 8. The stripe of a crowded area begins and ends no more than 16 rows into ground that's far under the limit and prints in full, at any tolerance. Ground whose plan is no more than a third of the limit is far under it.
 9. Where an overlap's nozzles are ill matched, the column lays its plan up to what the better one can lay, beyond chance, unless other inks crowd it.
+10. A column that's never asked for more than it can lay is in no `nozzle` stripe.
 
 ## Other rules
 - The requested amount is all that the artwork asks for, before the ink limit. What the limit removes is part of the remainder, and is also reported by itself.
@@ -27,8 +27,7 @@
 - A column whose nozzles are well matched can lay the average of what they can, as they take turns. If one of them can't lay even its partner's second largest drop, the partner also takes every spot that's too dark for it. Only drops within the limit count.
 - Shifted ink goes to the nearest columns first, half to each side, and only into room that's left under the limit. Ink that a nozzle can't lay takes up no room. So a dead nozzle can't be hidden in an area that's already at the limit.
 - A `nozzle` stripe is listed for any spot that still lacks more than the tolerance after shifting. That has exact rows, and no allowance for chance. It may be just the middle of a dead patch.
-- A `nozzle` stripe is also listed where a dead or weak nozzle lacks more than the tolerance by the drops that were laid, with the same allowance for chance as crowding. Its missing amount includes what crowding took from the column's own drops, which a `crowding` stripe there may report too.
-- There, "dead or weak" means any nozzle under a strength of 1000, and any so strong that the limit leaves it smaller drops than a normal one, in the bands where it's asked for more than it can lay. An overlap goes by its two nozzles' average, as they take turns. So crowding never puts a `nozzle` stripe on a normal nozzle, but it can on one of 999.
+- A `nozzle` stripe is also listed where a column lacks more than the tolerance by the drops that were laid, in the bands where it's asked for more than it can lay, with the same allowance for chance as crowding. Its missing amount includes what crowding took from the column's own drops, which a `crowding` stripe there may report too.
 - Such a stripe's rows are known to within 16, unless the column's loss is so near the tolerance, in them or beside them, that chance decides. At a low tolerance, it may take in a lighter area that's slightly crowded.
 - A `nozzle` stripe that has exact rows also takes in other rows that lack more than the tolerance and the allowance by themselves, even if its drops beat their plan in the exact ones.
 - A step is the widest between two of an ink's drop sizes, counting from no drop, on any of its nozzles over the tile. Drops that are over the limit don't count.

@@ -48,7 +48,7 @@ int main(void) {
 - **A buffer** has four bits for each nozzle, with the left one in a byte's high bits. 0 fires nothing, and 1 fires the smallest drop. Its size is `nozzles_buffer_size(nozzles)`. Delaying each head for its place along the belt is the caller's job.
 - **`nozzles_Job_balances`** gives each ink's requested amount, what was placed and the signed remainder, in femtoliters. **`nozzles_Job_stripes`** lists what couldn't be hidden. Free each list with its `nozzles_drop_` function.
 - **A bad printer or call is refused** with a reason. `nozzles_BadSetup_message` puts a printer's into words.
-- **Speed.** A 60 by 120 cm tile in six inks (8,500 by 17,000 spots) takes 15 to 25 seconds on one core, and under 25 MB. Jobs share nothing, so each tile can have its own thread.
+- **Speed.** A 60 by 120 cm tile in six inks (8,500 by 17,000 spots) takes 15 to 25 seconds on one core, and under 25 MB. One that's too dark for every nozzle takes about 35 seconds and 32 MB. Jobs share nothing, so each tile can have its own thread.
 
 ## Where heads overlap
 
@@ -61,7 +61,7 @@ So if a whole head is ill matched with the next, a solid that it can't lay has a
 
 ## When a nozzle is listed
 
-A spot's own amount is what it asks for, after the ink limit and before shifting. Ink that's shifted from a dead or weak nozzle counts as hidden only as far as the neighbors that took it really lay more than their own amounts. Where the column then lacks more than the tolerance of its own amount, beyond chance, a `nozzle` stripe covers it, and says what it lacks.
+A spot's own amount is what it asks for, after the ink limit and before shifting. A column is judged in the bands of rows where that's more than it can lay, whatever its strength, so a sound nozzle can be listed in a solid that's too dark for its drops. Ink that's shifted away counts as hidden only as far as the neighbors that took it really lay more than their own amounts. What isn't hidden is added to what crowding takes from the column's own drops. Where together they're more than the tolerance of its own amount, beyond chance, a `nozzle` stripe covers the column, and says what it lacks.
 
 Drops are counted in bands of 16 rows. If several nozzles share a neighbor, what it lays above its own amounts in a band is divided among them in proportion to the ink that it took from each.
 
@@ -95,7 +95,7 @@ These hold for every printer and artwork. Drops are the codes in the firing buff
 **The stripe list**
 
 - A column is in a `crowding` stripe just if, over some run of 16-row bands, its drops fell behind their plan by more than the tolerance plus 12 steps. Which rows the stripe has is only tested.
-- A spot that lacks more than the tolerance after shifting is inside a `nozzle` stripe. Such a stripe covers only columns that have such a spot, or are dead or weak. Listing a nozzle for ink that was shifted and then not laid is only tested, as is leaving out one whose ink was made up.
+- A spot that lacks more than the tolerance after shifting is inside a `nozzle` stripe. A column that's never asked for more than it can lay is in none. Listing a column for its two losses together, or for ink that was shifted and then not laid, is only tested, as is leaving out one that's within the tolerance.
 - Stripes lie on the rows and columns so far, in order of ink, cause and column, and no column is in two of one ink and cause.
 
 **Refusals**

@@ -252,11 +252,6 @@ fn share_of(part: Int, whole: Int) -> Share {
   if part == 0 { 0 } else { u32(i128(part) * whole_share / whole) }
 }
 
-// Returns the average strength of the nozzles that print it.
-pub fn Column.strength(self) -> Int {
-  (Int(@left) * (whole_share - @right_share) + Int(@right) * @right_share) / whole_share
-}
-
 // Says whose turn it is, given a number that's evenly spread over the rows, and the spot's plan.
 pub fn Column.is_right_turn(self, turn: u16, planned: u32) -> Bool {
   if planned > @handover { @is_right_larger } else { turn < @right_share }

@@ -9,8 +9,8 @@ import ./options { Options }
 import ./packing { code_at }
 import ./printer { Ink, Printer, max_count }
 import ./sideways {
-  Move, Shortfall, are_capacities, are_faulty, are_hemmed_in, are_shortfalls, capacities_of,
-  faulty_columns, is_paid_from, keeps_bare, keeps_own, shift_row, total_missing,
+  Move, Shortfall, are_capacities, are_hemmed_in, are_shortfalls, capacities_of, is_paid_from,
+  keeps_bare, keeps_own, shift_row, total_missing,
 }
 import ./stripe_rules { Row, spots_in }
 import ./stripes { Watch }
@@ -118,6 +118,13 @@ pub spec fn Channel.has_shifted(self, before: Channel) -> Bool {
     and total_missing(@shortfalls) == @own.sum() - @planned.sum()
     and @unshifted == before.unshifted + total_missing(@shortfalls)
     and @watch.short_spots == before.watch.short_spots + spots_in(before.watch.rows, @shortfalls)
+    and @watch.was_overasked == @overasked_after(before.watch.was_overasked)
+}
+
+// Says which columns have been asked for more than they can lay, in earlier rows or in this one.
+spec fn Channel.overasked_after(self, earlier: [Bool]) -> List<Bool> {
+  range_list(0, min(earlier.size, min(@own.size, @capacities.size)))
+    .map(x => earlier[x] or @own[x] > @capacities[x])
 }
 
 // The row's ink is only left unshifted where `spare` leaves no room for it within reach.
@@ -168,8 +175,7 @@ pub fn Channel.new(printer: Printer, ink: Ink, width: Size) -> Channel {
   claim result.over_limit == 0 and result.unshifted == 0
   claim result.has_rows(0) and result.watch.tolerance_percent == printer.tolerance_percent
   claim result.bar.has_widest_step(result.watch.step(), printer.limit_femtoliters)
-  claim are_faulty(result.watch.is_faulty, result.bar, printer.limit_femtoliters)
-  claim result.watch.short_spots.size == 0
+  claim result.watch.short_spots.size == 0 and not result.watch.was_overasked.has(true)
   claim are_capacities(result.capacities, result.bar, printer.limit_femtoliters)
   claim result.bar.hands_over(ink.drop_picoliters, printer.limit_femtoliters)
   claim every x in 0..width { result.ink_at(x) == 0 } by { volumes_are_real(result) }
@@ -179,12 +185,7 @@ pub fn Channel.new(printer: Printer, ink: Ink, width: Size) -> Channel {
   Channel {
     diffusion: Diffusion(width, step),
     capacities: capacities_of(bar, printer.limit_femtoliters),
-    watch: Watch(
-      faulty_columns(bar, printer.limit_femtoliters),
-      printer.tolerance_percent,
-      step,
-      printer.limit_femtoliters,
-    ),
+    watch: Watch(width, printer.tolerance_percent, step, printer.limit_femtoliters),
     bar,
     tone_femtoliters: ink.tone_femtoliters,
     planned: List.filled(width, u32(0)),
@@ -250,7 +251,7 @@ pub fn Channel.shift_row(edit self, edit spare: [u32], reach: u8, row: Size) {
   var moves = List<Move>()
   shortfalls = shift_row(edit @planned, @capacities, edit spare, reach, edit moves)
   @shortfalls = proof_only(shortfalls)
-  @watch.note_moves(moves)
+  @watch.note_moves(moves, proof_only(@overasked_after(@watch.was_overasked)))
   for index, shortfall in shortfalls {
     invariant @unshifted == old @unshifted + total_missing(shortfalls[..index])
 
@@ -270,7 +271,7 @@ pub fn Channel.place_row(
   proved require options.has_width(@width()) and room.size == @width() and spare.size == @width()
   proved require @watch.rows == row and @watch.is_up_to(row + 1) and row < 1 << 56
   claim options.has_width(@width()) and @has_rows(row + 1)
-  claim @watch.short_spots == old @watch.short_spots
+  claim @watch.has_shifts_of(old @watch)
   claim @has_watched(old self) by { volumes_are_real(self) }
   claim @bar.has_handed_over(@planned, @diffusion.heads)
   claim @has_setup_of(old self) and @requested == old @requested

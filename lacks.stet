@@ -24,7 +24,7 @@ pub type Ledger {
   max_arrears: Int,
   moves: List<Move> = [],
   // These have an item for each column. `cut` is all that was taken out of its plan.
-  cut: List<Int>,
+  pub readonly cut: List<Int>,
   is_squeezed: List<Bool>,
   help: List<Help>,
   // How far its drops are behind its own amounts, from earlier bands. It has to catch up before it
@@ -48,7 +48,7 @@ spec fn is_help_for(help: [Help], moves: [Move]) -> Bool {
 
 // `step` is the most that two successive drop sizes differ by.
 pub fn Ledger.new(width: Size, step: u32) -> Ledger {
-  claim result.width() == width
+  claim result.width() == width and every cut in result.cut { cut == 0 }
 
   Ledger {
     max_arrears: 2 * Int(step),
@@ -62,6 +62,7 @@ pub fn Ledger.new(width: Size, step: u32) -> Ledger {
 pub fn Ledger.note_shortfall(edit self, shortfall: Shortfall) {
   proved require shortfall.column < @width()
   claim @width() == (old self).width()
+  claim every x, cut in @cut { cut == (old @cut)[x] or x == shortfall.column }
 
   @cut[shortfall.column] = total_of(@cut[shortfall.column] + shortfall.missing)
   @is_squeezed[shortfall.column] = true
@@ -70,6 +71,9 @@ pub fn Ledger.note_shortfall(edit self, shortfall: Shortfall) {
 pub fn Ledger.note_moves(edit self, moves: [Move]) {
   proved require are_moves(moves, @width(), 255)
   claim @width() == (old self).width()
+  claim every x, cut in @cut {
+    cut == (old @cut)[x] or any move in moves { move.from == x }
+  }
 
   @moves.extend(moves)
   for index, move in moves {
@@ -83,7 +87,7 @@ pub fn Ledger.note_moves(edit self, moves: [Move]) {
 // `largest` is the largest drop that each spot of a row could choose.
 pub simd fn Ledger.note_options(edit self, planned: [u32], largest: [u32]) {
   require largest.size == planned.size, @is_squeezed.size == planned.size
-  claim @width() == (old self).width()
+  claim @cut == old @cut
 
   for x, amount in planned { @is_squeezed[x] = @is_squeezed[x] or largest[x] < amount }
 }
@@ -92,7 +96,8 @@ pub simd fn Ledger.note_options(edit self, planned: [u32], largest: [u32]) {
 // out of those totals, and counts the drops for the columns that the ink came from.
 pub fn Ledger.end_band(edit self, edit planned: [Int], edit placed: [Int]) -> List<Lack> {
   proved require planned.size == @width() and placed.size == @width()
-  claim @width() == (old self).width() and every lack in result { lack.column < @width() }
+  claim @width() == (old self).width() and every cut in @cut { cut == 0 }
+  claim every lack in result { lack.column < @width() and (old @cut)[lack.column] != 0 }
 
   for x, edit help in @help {
     if help.taken == 0 { continue }

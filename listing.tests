@@ -155,8 +155,6 @@ fn with_unusable_drops(scene: Scene) -> Scene {
   limit = scene.printer.limit_femtoliters
   var changed = copy scene
   for edit ink in changed.printer.inks {
-    // Which nozzles count as faulty depends on what a normal one can fire.
-    if Int(ink.drop_picoliters[0]) * 1000 > limit { continue }
     for edit head in ink.heads {
       for edit strength in head.strengths {
         if strength == 0 and Int(ink.drop_picoliters[0]) * 65_535 > limit { strength = 65_535 }

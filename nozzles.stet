@@ -15,7 +15,7 @@ import ./limit {
 import ./options { Options }
 import ./packing { buffer_size, code_in, pack }
 import ./printer { BadSetup, Printer, max_count }
-import ./sideways { are_capacities, are_faulty }
+import ./sideways { are_capacities }
 import ./stripe_rules { are_in_order }
 import ./stripes { Stripe }
 import ./totals { too_many_rows, too_much_ink }
@@ -86,10 +86,10 @@ export fn Job.new(printer: Printer, width: Int) -> Job fails BadSetup {
           and channel.unshifted == 0
           and are_capacities(channel.capacities, channel.bar, result.limit)
           and channel.bar.hands_over(printer.inks[ink].drop_picoliters, result.limit)
-          and are_faulty(channel.watch.is_faulty, channel.bar, result.limit)
           and channel.watch.tolerance_percent == printer.tolerance_percent
           and channel.bar.has_widest_step(channel.watch.step(), result.limit)
           and channel.watch.short_spots.size == 0
+          and not channel.watch.was_overasked.has(true)
           and channel.watch.history().size == 0
       }
   }
@@ -281,7 +281,8 @@ export fn Job.stripes(self) -> List<Stripe> {
   claim are_in_order(result, @width, @rows)
   claim every stripe in result { 0 <= stripe.ink < @channels.size }
 
-  // A spot that lacks more than the tolerance after shifting is listed.
+  // A spot that lacks more than the tolerance after shifting is listed. A column that was never
+  // asked for more than it can lay is in no `nozzle` stripe.
   claim every ink, channel in @channels { channel.watch.has_nozzles_in(result, ink) }
 
   // A column is listed for crowding just if it falls behind by over the tolerance, beyond chance.

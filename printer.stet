@@ -37,7 +37,7 @@ pub data Printer {
   // spreads in the glaze, which is usually 1 or 2. With 0, nothing is shifted.
   reach: u8,
   // A column is listed as a stripe where it lacks more than this much of its ink, from 0 to 99.
-  // For a normal nozzle, what's too much for its drops and what's crowded out are judged apart.
+  // Where it's asked for more than it can lay, that loss and what's crowded out are added up.
   tolerance_percent: u8,
 }
 

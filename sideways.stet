@@ -2,8 +2,6 @@
 
 import ./bar { Bar, Column, are_ill_matched, is_outdone, largest_drop, largest_fit, whole_share }
 
-const normal_strength = 1000
-
 // A spot that asked for `wanted`, of which `missing` has found no place.
 pub data Shortfall { column: Size, wanted: u32, missing: u32 }
 
@@ -36,7 +34,7 @@ pub spec fn are_moves(moves: [Move], width: Int, reach: Int) -> Bool {
 pub spec fn are_shortfalls(shortfalls: [Shortfall], own: [u32], capacities: [u32]) -> Bool {
   own.size == capacities.size and every i, shortfall in shortfalls {
     shortfall.column < own.size
-      and shortfall.wanted == own[shortfall.column]
+      and shortfall.wanted == own[shortfall.column] > capacities[shortfall.column]
       and shortfall.missing <= shortfall.wanted - capacities[shortfall.column]
       and every earlier in shortfalls[..i] { earlier.column < shortfall.column }
   }
@@ -121,36 +119,11 @@ spec fn column_fit(column: Column, drops: [u16], limit: Int) -> Int {
   }
 }
 
-// A column is faulty if it's weaker than a normal nozzle, or can lay less.
-pub spec fn are_faulty(is_faulty: [Bool], bar: Bar, limit: Int) -> Bool {
-  opaque
-
-  is_faulty.size == bar.columns.size and every x, column in bar.columns {
-    is_faulty[x]
-      == (column.left * (whole_share - column.right_share) + column.right * column.right_share
-          < 1000 * whole_share
-        or column_fit(column, bar.drops.picoliters, limit)
-          < largest_fit(bar.drops.picoliters, 1000, limit))
-  }
-}
-
 // Returns the most that each column can lay at a spot, on average.
 pub fn capacities_of(bar: Bar, limit: u32) -> List<u32> {
   claim result.size == bar.columns.size and are_capacities(result, bar, limit)
 
   bar.columns.map(column => capacity_of(column, bar.drops.picoliters, limit))
-}
-
-// Says which columns lay less than a normal nozzle would. Those are the dead and the weak, and any
-// that's so strong that the limit rules out its larger drops.
-pub fn faulty_columns(bar: Bar, limit: u32) -> List<Bool> {
-  claim result.size == bar.columns.size and are_faulty(result, bar, limit)
-
-  normal_capacity = largest_drop(bar.drops.picoliters, normal_strength, limit)
-  bar.columns.map(column => {
-    column.strength() < normal_strength
-      or capacity_of(column, bar.drops.picoliters, limit) < normal_capacity
-  })
 }
 
 fn capacity_of(column: Column, drops: [u16], limit: u32) -> u32 {
@@ -183,6 +156,7 @@ pub fn shift_row(
   claim keeps_bare(old planned, planned) and keeps_own(old planned, planned, capacities)
   claim is_paid_from(planned, spare, old planned, old spare, capacities)
   claim are_shortfalls(result, old planned, capacities) and are_moves(moves, planned.size, reach)
+  claim every move in moves { (old planned)[move.from] > capacities[move.from] }
 
   // Each spot's ink is still there, has been moved, or is missing.
   claim every x, amount in planned {
@@ -209,6 +183,7 @@ pub fn shift_row(
       invariant planned.sum() + total_missing(shortfalls) == (old planned).sum()
       invariant are_shortfalls(shortfalls, old planned, capacities)
         and are_moves(moves, planned.size, distance)
+      invariant every move in moves { (old planned)[move.from] > capacities[move.from] }
       invariant every x, amount in planned {
         amount + missing_at(shortfalls, x) == (old planned)[x] + moved_to(moves, x)
       }
@@ -243,6 +218,7 @@ fn shift(
   claim fits(planned, capacities)
     and is_paid_from(planned, spare, old planned, old spare, capacities)
   claim are_moves(moves, planned.size, distance)
+  claim every move in moves { move.from == shortfall.column or (old moves).has(move) }
   claim shortfall.column == old shortfall.column and shortfall.wanted == old shortfall.wanted
   claim shortfall.missing <= old shortfall.missing
   claim every x, amount in planned {

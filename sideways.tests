@@ -59,13 +59,6 @@ test "an overlap's capacity is the better nozzle's if they're ill matched, or el
   expect capacities_of(Bar(ink_with(heads), 1, 90_000), 90_000) == [u32(capacity)]
 }
 
-test "a column is faulty if it's weaker than normal, or the limit leaves it smaller drops" {
-  left = Head { overlap: 0, strengths: [1000, 999, 0, 1050, 1100, 0, 900] }
-  right = Head { overlap: 2, strengths: [1000, 1000] }
-  expect faulty_columns(Bar(ink_with([left, right]), 7, 90_000), 90_000)
-    == [false, true, true, false, true, false, true]
-}
-
 // Prints a flat 40 picoliters, and returns each column's average.
 fn average_picoliters(heads: [Head], width: Size) -> List<Int> {
   print = print_tile(printer_with([ink_with(heads)]), width, 400, (_, _, _) => 100)

@@ -47,7 +47,7 @@ data Tally {
   missing: Int = 0,
   // How much more it has lost than the tolerance allows.
   excess: Int = 0,
-  // A faulty column has been squeezed since it last had no excess.
+  // The column has been squeezed since it last had no excess.
   was_squeezed: Bool = false,
 }
 
@@ -55,7 +55,8 @@ spec fn Tally.is_within(self, rows: Int) -> Bool {
   is_above(@gap, rows) and @first_row <= max(rows - 1, 0)
 }
 
-// What a faulty column lacks by its drops, apart from what's in `unshifted_gaps`.
+// What a column lacks by its drops, in the bands where it's asked for more than it can lay, apart
+// from what's in `unshifted_gaps`.
 data Unlaid {
   all: Tally = Tally {},
   // This leaves out the bands that added to `unshifted_gaps`. Drops may beat their plan there,
@@ -79,8 +80,8 @@ pub type Watch {
   ledger: Ledger,
   crowding: Crowding,
   unlaid: Map<Size, Unlaid> = Map(),
-  // These have an item for each column.
-  pub readonly is_faulty: List<Bool>,
+  // These have an item for each column. It's overasked where it's asked for more than it can lay.
+  pub readonly was_overasked: ProofOnly<List<Bool>>,
   // The spots that lacked too much as soon as they were shifted, which is known exactly.
   unshifted_gaps: List<Gap?>,
   band_planned: List<Int>,
@@ -89,7 +90,7 @@ pub type Watch {
   band_listed: List<Int>,
 }
   claim @ledger.width() == @width() and @crowding.width() == @width()
-  claim @unshifted_gaps.size == @width() and @band_listed.size == @width()
+  claim @was_overasked.size == @width() and @band_listed.size == @width()
   claim @band_planned.size == @width() and @band_placed.size == @width()
   claim @alarm == 12 * @step()
   claim @rows == @judged.size + @band.size and @band.size <= band_rows
@@ -98,20 +99,21 @@ pub type Watch {
   claim every x, excesses in @crowding.excesses {
     excesses == band_excesses(@judged, x, @tolerance_percent)
   }
-  claim @crowding.is_within(@judged.size) and are_within(@unlaid, @is_faulty, @judged.size)
+  claim @crowding.is_within(@judged.size) and are_within(@unlaid, @was_overasked, @judged.size)
   claim @has_short_spots_in(@unshifted_gaps)
-  claim every x, gap in @unshifted_gaps { gap is none or @was_short(x) }
+  claim every x, gap in @unshifted_gaps { gap is none or @was_overasked[x] }
+  claim every x, cut in @ledger.cut { cut == 0 or @was_overasked[x] }
 
-pub spec fn Watch.width(self) -> Int { @is_faulty.size }
+pub spec fn Watch.width(self) -> Int { @unshifted_gaps.size }
 
 pub spec fn Watch.history(self) -> List<Row> { @judged + @band }
 
 pub spec fn Watch.step(self) -> Int { @crowding.step }
 
-spec fn are_within(unlaid: Map<Size, Unlaid>, is_faulty: [Bool], rows: Int) -> Bool {
+spec fn are_within(unlaid: Map<Size, Unlaid>, was_overasked: [Bool], rows: Int) -> Bool {
   every x, column in unlaid {
-    x < is_faulty.size
-      and is_faulty[x]
+    x < was_overasked.size
+      and was_overasked[x]
       and column.all.is_within(rows)
       and column.elsewhere.is_within(rows)
   }
@@ -125,20 +127,16 @@ spec fn Watch.has_short_spots_in(self, gaps: [Gap?]) -> Bool {
   }
 }
 
-spec fn Watch.was_short(self, x: Int) -> Bool {
-  @short_spots.any(spot => spot.shortfall.column == x and spot.is_over(@tolerance_percent))
-}
-
 // Each spot that lacked more than the tolerance after shifting is inside a `nozzle` stripe. Those
-// cover no other columns, apart from faulty ones.
+// cover no column that was never asked for more than it can lay.
 pub spec fn Watch.has_nozzles_in(self, stripes: [Stripe], ink: Int) -> Bool {
   (every spot in @short_spots {
     if spot.is_over(@tolerance_percent) {
       has_spot(stripes, ink, :nozzle, spot.shortfall.column, spot.row)
     }
   })
-    and every x, is_faulty in @is_faulty {
-      if has_column(stripes, ink, :nozzle, x) { is_faulty or @was_short(x) }
+    and every x, was_overasked in @was_overasked {
+      if has_column(stripes, ink, :nozzle, x) { was_overasked }
     }
 }
 
@@ -157,9 +155,13 @@ pub spec fn Watch.is_up_to(self, rows: Int) -> Bool {
 }
 
 pub spec fn Watch.has_setup_of(self, other: Watch) -> Bool {
-  @is_faulty == other.is_faulty
+  @width() == other.width()
     and @step() == other.step()
     and @tolerance_percent == other.tolerance_percent
+}
+
+pub spec fn Watch.has_shifts_of(self, other: Watch) -> Bool {
+  @short_spots == other.short_spots and @was_overasked == other.was_overasked
 }
 
 // These could be diffusion's lags, which never lead by more than 8 steps.
@@ -168,22 +170,17 @@ pub spec fn Watch.are_lags(self, lags: [Int]) -> Bool {
 }
 
 // `step` is the most that two successive drop sizes differ by.
-pub fn Watch.new(
-  take is_faulty: List<Bool>,
-  tolerance_percent: u8,
-  step: u32,
-  limit: u32,
-) -> Watch {
-  claim result.is_faulty == old is_faulty and result.step() == step and result.short_spots.size == 0
+pub fn Watch.new(width: Size, tolerance_percent: u8, step: u32, limit: u32) -> Watch {
+  claim result.width() == width and result.step() == step
+  claim result.short_spots.size == 0 and not result.was_overasked.has(true)
   claim result.tolerance_percent == tolerance_percent and result.rows == 0 and result.is_up_to(0)
 
-  width = is_faulty.size
   Watch {
     tolerance_percent,
     alarm: 12 * Int(step),
     ledger: Ledger(width, step),
     crowding: Crowding(width, step, limit),
-    is_faulty,
+    was_overasked: proof_only(range_list(0, width).map(_ => false)),
     unshifted_gaps: List<Gap?>.filled(width, none),
     band_planned: List.filled(width, 0),
     band_placed: List.filled(width, 0),
@@ -191,19 +188,28 @@ pub fn Watch.new(
   }
 }
 
-pub fn Watch.note_moves(edit self, moves: [Move]) {
+// Begins a row. `was_overasked` counts that row as well as the earlier ones.
+pub fn Watch.note_moves(edit self, moves: [Move], was_overasked: ProofOnly<List<Bool>>) {
   proved require are_moves(moves, @width(), 255) and @is_up_to(@rows + 1)
+  proved require was_overasked.size == @width() and every move in moves { was_overasked[move.from] }
+  proved require every x in 0..@width() {
+    if @was_overasked[x] { was_overasked[x] }
+  }
+
+  claim @was_overasked == was_overasked
   claim @has_setup_of(old self) and @rows == old @rows and @is_up_to(@rows + 1)
   claim @short_spots == old @short_spots and @history() == (old self).history()
 
+  @was_overasked = was_overasked
   @ledger.note_moves(moves)
 }
 
 pub fn Watch.note_shortfall(edit self, shortfall: Shortfall, row: Size) {
-  proved require shortfall.column < @width() and row == @rows and @is_up_to(@rows + 1)
+  proved require shortfall.column < @width() and @was_overasked[shortfall.column]
+  proved require row == @rows and @is_up_to(@rows + 1)
   claim @has_setup_of(old self) and @rows == old @rows and @is_up_to(@rows + 1)
   claim @short_spots == old @short_spots + [ShortSpot { row, shortfall }]
-  claim @history() == (old self).history()
+  claim @was_overasked == old @was_overasked and @history() == (old self).history()
 
   @short_spots = proof_only(@short_spots + [ShortSpot { row, shortfall }])
   @ledger.note_shortfall(shortfall)
@@ -223,7 +229,7 @@ pub fn Watch.note_options(edit self, planned: [u32], largest: [u32], spare: [u32
   proved require planned.size == @width() and largest.size == @width() and spare.size == @width()
   proved require @is_up_to(@rows + 1)
   claim @has_setup_of(old self) and @rows == old @rows and @is_up_to(@rows + 1)
-  claim @short_spots == old @short_spots and @history() == (old self).history()
+  claim @has_shifts_of(old self) and @history() == (old self).history()
 
   @ledger.note_options(planned, largest)
   @crowding.note_options(planned, largest, spare)
@@ -234,7 +240,7 @@ pub fn Watch.note_drops(edit self, planned: [u32], volumes: [u32], lags: [Int], 
   proved require planned.size == @width() and volumes.size == @width() and @are_lags(lags)
   proved require row == @rows and row < 1 << 56 and @is_up_to(@rows + 1)
   claim @has_setup_of(old self) and @rows == old @rows + 1 and @is_up_to(@rows)
-  claim @short_spots == old @short_spots
+  claim @has_shifts_of(old self)
   claim @history() == (old self).history() + [Row { planned, laid: volumes }]
 
   @band = proof_only(@band + [Row { planned, laid: volumes }])
@@ -255,7 +261,7 @@ simd fn add_to(edit totals: [Int], amounts: [u32]) {
 fn Watch.end_band(edit self, lags: [Int]) {
   proved require @band.size > 0 and @judged.size % band_rows == 0 and @are_lags(lags)
   claim @has_setup_of(old self) and @rows == old @rows and @judged == (old self).history()
-  claim @unshifted_gaps == old @unshifted_gaps and @short_spots == old @short_spots
+  claim @unshifted_gaps == old @unshifted_gaps and @has_shifts_of(old self)
 
   last_row = @rows - 1
   first_row = last_row - last_row % band_rows
@@ -273,9 +279,8 @@ fn Watch.end_band(edit self, lags: [Int]) {
   }
 
   for lack in @ledger.end_band(edit @band_planned, edit @band_placed) {
-    invariant are_within(@unlaid, @is_faulty, @rows)
+    invariant are_within(@unlaid, @was_overasked, @rows)
 
-    if not @is_faulty[lack.column] { continue }
     listed = @band_listed[lack.column]
     band = Gap { first_row, last_row, missing: total_of(lack.missing - listed) }
     excess = total_of(lack.missing - i128(lack.own) * @tolerance_percent / 100)
@@ -350,7 +355,7 @@ pub fn Watch.stripes(self, ink: Int, lags: [Int]) -> List<Stripe> {
   for x, unlaid in ended.unlaid {
     invariant nozzle_gaps.size == @width() and every gap in nozzle_gaps { is_above(gap, @rows) }
     invariant @has_short_spots_in(nozzle_gaps)
-    invariant every i, gap in nozzle_gaps { gap is none or @is_faulty[i] or @was_short(i) }
+    invariant every i, gap in nozzle_gaps { gap is none or @was_overasked[i] }
 
     if unlaid.all.gap is some(gap) and gap.missing > @alarm {
       extend(edit nozzle_gaps[x], gap)

@@ -255,15 +255,13 @@ test "a nozzle that's too strong for any drop to fit is listed as a dead one is"
 }
 
 // The first ink asks for a little more than its largest drop, which the second often crowds out.
-test "normal nozzles aren't blamed for crowding, but a weak one is listed with all that it lacks" {
+test "normal and weak nozzles that are asked for too much are listed with all that they lack" {
   strength = each(u16(1000), 950)
   printer = printer_with([ink_of([1000, strength, 1000]), ink_with([healthy_head(3)])], 106_000)
   print = print_tile(printer, 3, 500, (ink, _, _) => [u8(215), 50][ink])
-  expected = nozzle_stripe((1, 1), (0, 499), 500 * 86_000 - print.landed[0][1])
-  expect_about(
-    print.job.stripes().filter(stripe => stripe.cause == :nozzle),
-    if strength == 1000 { List<Stripe>() } else { [expected] },
-  )
+  expect_about(print.job.stripes().filter(stripe => stripe.cause == :nozzle), [
+    nozzle_stripe((0, 2), (0, 499), 3 * 500 * 86_000 - print.landed[0].sum()),
+  ])
 }
 
 // Under a limit of 80 picoliters, no nozzle can lay more than about 56.
@@ -681,8 +679,8 @@ test "adjacent columns are one stripe just if they have a row in common" {
   expect join_columns(gaps, 0, :nozzle, proof_only(31)).size == count
 }
 
-// The tests below are of one faulty column. Each band has what it lacks, and whether it was
-// squeezed.
+// The tests below are of one column that can't lay all of its ink. Each band has what it lacks, and
+// whether it was squeezed.
 
 // There's no tolerance, and the allowance is 120. Returns the first and last bands that are listed.
 fn listed_bands(bands: [(Int, Bool)]) -> (Int, Int)? {
