@@ -1,8 +1,7 @@
 # Notes
 
 ## Open questions about the spec
-- **Should each column have its own allowance for chance?** An ink has one, set by its widest step. So a nozzle of 3000 whose drops fit the limit triples it in all of that ink's columns, and a short stripe elsewhere may go unlisted. A nozzle of 1100 adds a tenth.
-- **Should the inks' order vary along a row?** It changes only from row to row, and the ink that goes last loses most to crowding. So crowded lines that repeat every 4 rows can get all of one ink and 75% of another, where a flat area gets 87% of each. That's listed if it's over the tolerance. Varying the order would change the drops in every crowded area.
+None.
 
 ## Rules that must always hold
 1. A dead nozzle is never told to fire.
@@ -31,8 +30,11 @@
 - Such a stripe's rows are known to within 16, unless the column's loss is so near the tolerance, in them or beside them, that chance decides. At a low tolerance, it may take in a lighter area that's slightly crowded.
 - A `nozzle` stripe that has exact rows also takes in other rows that lack more than the tolerance and the allowance by themselves, even if its drops beat their plan in the exact ones.
 - A step is the widest between two of an ink's drop sizes, counting from no drop, on any of its nozzles over the tile. Drops that are over the limit don't count.
+- An ink has one allowance for chance, set by its widest step. So a nozzle of 3000 whose drops fit the limit triples it in all of that ink's columns, and a short stripe elsewhere may go unlisted. A nozzle of 1100 adds a tenth.
 - A `crowding` stripe is listed where drops fall behind their plan by more than the tolerance, plus 12 steps between drop sizes for chance. Small crowded patches add up. It can be as wide as a whole area that's at the limit.
 - A column has at most one stripe for each ink and cause, from its first bad row to its last. Adjacent columns with rows in common are one stripe.
+- The inks' order changes only from row to row, and doesn't vary along a row. The ink that goes last loses most to crowding. README.md says how much that can be.
+- A pale column beside a crowded figure may take some of that figure's ink, and print darker than its tone.
 - A pale line that's one row high prints heavy (by about half at 7% coverage), since the row that would make up for its drops is bare. Later rows of the same columns make up for it, even across a bare area. So a pattern of lines or dots begins heavy, and is right over a long tile.
 - A repeating pattern can fall in step with an overlap's turns. If the nozzles are well matched and one is too weak for its tone, the column may print a few percent light, which is listed as `crowding` if it's over the tolerance.
 - The same printer and artwork always give the same drops.

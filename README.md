@@ -59,6 +59,10 @@ What a nozzle can lay is its largest drop that fits the limit. An overlap's two 
 
 So if a whole head is ill matched with the next, a solid that it can't lay has a step where the overlap begins, and no fade.
 
+## When inks crowd each other
+
+Amounts that fit the limit can still round to drops that don't, and then the ink that goes last loses most. The inks' order changes from row to row, so they share that loss in a flat area. It doesn't vary along a row, so in lines that repeat in step with it, the same ink is always last. With four inks at tone 100 in every eighth row, and a limit of 100,000 femtoliters, three inks print 99% of their own amounts, and the fourth 38%. That's over 800 rows, with drops of 28, 56 and 84 picoliters, and 300 femtoliters to a step of tone. It can be worse: under a limit of 111,000, the fourth prints 3%. Such a loss is listed as `crowding` if it's over the tolerance.
+
 ## When a nozzle is listed
 
 A spot's own amount is what it asks for, after the ink limit and before shifting. A column is judged in the bands of rows where that's more than it can lay, whatever its strength, so a sound nozzle can be listed in a solid that's too dark for its drops. Ink that's shifted away counts as hidden only as far as the neighbors that took it really lay more than their own amounts. What isn't hidden is added to what crowding takes from the column's own drops. Where together they're more than the tolerance of its own amount, beyond chance, a `nozzle` stripe covers the column, and says what it lacks.
@@ -115,6 +119,6 @@ A failed check ends the process, unless the call is inside `nozzles_TRY`.
 
 ## What's only tested
 
-A library that fired nothing, and listed the stripes that this left, would keep the proved rules, so the picture's quality rests on tests: that tones come out right, weak nozzles are evened out, overlaps fade evenly, patterns with bare spots keep their tone, dead nozzles' ink is divided between their neighbors, and inks share the limit fairly. So do each stripe's missing amount, its rows apart from the above, and which columns are joined into one.
+A library that fired nothing, and listed the stripes that this left, would keep the proved rules, so the picture's quality rests on tests: that tones come out right, weak nozzles are evened out, overlaps fade evenly, patterns with bare spots keep their tone, dead nozzles' ink is divided between their neighbors, and inks share the limit fairly in a flat area. So do each stripe's missing amount, its rows apart from the above, and which columns are joined into one.
 
 The balances and the stripe list are tested against a plain version of the plan and the drops that landed, on drawn printers with up to six inks, overlapping heads, uneven drops and a reach of up to 4. All of it is tested on a simulated printer, and none on a real one. The C programs are only tested, by test/hosts.sh.

@@ -1,5 +1,6 @@
 import ./bench { print_tile }
 import ./helpers { healthy_head, ink_with, printer_with }
+import ./printer { Ink }
 
 test "only a spot that's over the limit is scaled, and it rounds down" {
   (amount, total, expected) = each((30, 100, 30), (30, 101, 29), (30, 400, 7), (0, 0, 0))
@@ -41,6 +42,19 @@ test "a color that's over the limit keeps its proportions" {
 
 test "inks share the loss when their drops can't add up to the limit" {
   expect average_picoliters([200, 200, 200, 200], 100_000) == [21, 21, 21, 21]
+}
+
+// Only three small drops fit a spot, and each ink's own amount is a quarter of the limit.
+test "in lines that are in step with the inks' order, one ink takes the loss and is listed" {
+  (limit, expected) = each((100_000, [99, 99, 99, 38]), (111_000, [100, 100, 100, 3]))
+  ink = Ink { ..ink_with([healthy_head(15)]), tone_femtoliters: 300 }
+  print = print_tile(printer_with(List.filled(4, ink), u32(limit)), 15, 800, (_, _, row) => {
+    if row % 8 == 0 { 100 } else { 0 }
+  })
+
+  own = 15 * 100 * limit / 4
+  expect print.landed.map(columns => (100 * columns.sum() + own / 2) / own) == expected
+  expect print.job.stripes().map(stripe => (stripe.ink, stripe.cause)) == [(3, :crowding)]
 }
 
 test "a faint ink isn't crowded out by a heavy one" {
