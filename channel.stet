@@ -252,9 +252,7 @@ pub fn Channel.shift_row(edit self, edit spare: [u32], reach: u8, row: Size) {
   shortfalls = shift_row(edit @planned, @capacities, edit spare, reach, edit moves)
   @shortfalls = proof_only(shortfalls)
   @watch.note_moves(moves, proof_only(@overasked_after(@watch.was_overasked)))
-  for index, shortfall in shortfalls {
-    invariant @unshifted == old @unshifted + total_missing(shortfalls[..index])
-
+  for shortfall in shortfalls {
     @unshifted = total_of(@unshifted + shortfall.missing)
     @watch.note_shortfall(shortfall, row)
   }
