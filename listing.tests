@@ -385,9 +385,11 @@ test "on any printer, a nozzle stripe has the rows and the amount that it lacks"
   expect_nozzle_rows_and_amounts(lacking_scene(seed))
 }
 
-// In the first 170 rows, one nozzle's drops do better than its plan. After that they do worse.
+// A nozzle's drops do better than its plan in some rows, and worse in others.
 test "what drops make up in one part of a stripe doesn't hide what they lose in another" {
-  expect_nozzle_rows_and_amounts(tight_scene(16_746_317_430_047_145_613))
+  expect_nozzle_rows_and_amounts(
+    tight_scene(each(16_746_317_430_047_145_613, 7_367_650_333_118_443_453))
+  )
 }
 
 // This doesn't ask whose ink a drop is. Each of the two nearest neighbors may begin 2 steps behind.
