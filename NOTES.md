@@ -6,26 +6,34 @@ None.
 ## Rules that must always hold
 1. A dead nozzle is never told to fire.
 2. No spot receives more than the total ink limit.
-3. Areas meant to stay bare get no drops, and nothing is fired beside the tile.
+3. A spot that asks for nothing gets nothing, and nothing is fired beside the tile. A spot gets an ink whose tone there is 0 only as a stand-in for one that it asked for and couldn't get.
 4. For each ink, the requested amount equals what is placed plus the reported signed remainder, exactly.
-5. A column that's asked for more than it can lay, and lacks more than the tolerance there, beyond chance, is listed at its own place, whatever its strength. One whose ink is all made up isn't listed.
+5. A column that's asked for more than it can lay, and still lacks more than the tolerance there after shifting and replacing, beyond chance, is listed at its own place, whatever its strength. One whose ink is all made up isn't listed.
 6. A call that's refused changes nothing.
 7. A column that's crowded by more than the tolerance, beyond chance, is listed.
 8. The stripe of a crowded area begins and ends no more than 16 rows into ground that's far under the limit and prints in full, at any tolerance. Ground whose plan is no more than a third of the limit is far under it.
 9. Where an overlap's nozzles are ill matched, the column lays its plan up to what the better one can lay, beyond chance, unless other inks crowd it.
 10. A column that's never asked for more than it can lay is in no `nozzle` stripe.
+11. No more is replaced than was left unshifted, always in the mix's proportions, and within the limit.
 
 ## Other rules
 - The requested amount is all that the artwork asks for, before the ink limit. What the limit removes is part of the remainder, and is also reported by itself.
 - The limit applies to each spot's real drops, at the nozzles' measured strengths. So an area that's at the limit prints somewhat under it, unless its drops happen to add up to the limit exactly.
-- Bare means a tone of 0, for each ink by itself. A spot gets none of an ink that it didn't ask for, even if it has other inks, and even if that leaves a stripe.
+- Bare means a tone of 0, for each ink by itself. A spot gets none of an ink that it didn't ask for, even if it has other inks, and even if that leaves a stripe. The one exception is a stand-in.
 - Dead means a strength of 0. Any other nozzle is used, so the caller should give 0 for one that's crooked or unreliable.
 - A nozzle's strength scales all of its drop sizes alike.
 - A spot that asks for more than the limit has all of its inks reduced in the same proportion.
 - In an overlap, only one of the two heads fires at a spot. They take turns by a straight ramp that's weighted by their strengths, so a dead nozzle's partner does all the work. So does the partner of one that has no drop within the limit. No column may have three nozzles.
 - A column whose nozzles are well matched can lay the average of what they can, as they take turns. If one of them can't lay even its partner's second largest drop, the partner also takes every spot that's too dark for it. Only drops within the limit count.
 - Shifted ink goes to the nearest columns first, half to each side, and only into room that's left under the limit. Ink that a nozzle can't lay takes up no room. So a dead nozzle can't be hidden in an area that's already at the limit.
-- A `nozzle` stripe is listed for any spot that still lacks more than the tolerance after shifting. That has exact rows, and no allowance for chance. It may be just the middle of a dead patch.
+- An ink's mix names other inks, each once, with a whole percentage from 1 to 1,000. Any other mix is refused as `bad_mix`, which names its owner. Two inks may name each other.
+- Every ink of a row is shifted before any is replaced. Only what's then unshifted is replaced, whatever the nozzle's strength, and never what the limit removed. The lowest numbered ink goes first, in every row.
+- The amount replaced at a spot is the most whole femtoliters for which each part fits what its column can still lay, and all parts together fit under the limit. Each part is then rounded down, and added to the plan at that spot. It's never shifted, or replaced in its turn.
+- What's replaced no longer counts as unshifted. A stand-in's parts aren't requested, so its remainder may be negative.
+- Replaced ink is hidden only as far as the stand-ins really lay more than their own amounts in that column. Their parts count together. A column that takes ink for several others, of any ink, divides its extra in proportion to what it took.
+- Where ink was replaced, the allowance for chance may grow by what 12 steps of each stand-in would hide. A stand-in's crowding is judged against its whole plan.
+- Replacements are listed apart from the stripes, with exact rows and amounts, and are ordered and joined as stripes are.
+- A `nozzle` stripe is listed for any spot that still lacks more than the tolerance after shifting and replacing. That has exact rows, and no allowance for chance. It may be just the middle of a dead patch.
 - A `nozzle` stripe is also listed where a column lacks more than the tolerance by the drops that were laid, in the bands where it's asked for more than it can lay, with the same allowance for chance as crowding. Its missing amount includes what crowding took from the column's own drops, which a `crowding` stripe there may report too.
 - Such a stripe's rows are known to within 16, unless the column's loss is so near the tolerance, in them or beside them, that chance decides. At a low tolerance, it may take in a lighter area that's slightly crowded.
 - A `nozzle` stripe that has exact rows also takes in other rows that lack more than the tolerance and the allowance by themselves, even if its drops beat their plan in the exact ones.
