@@ -1,5 +1,5 @@
 // Small printers for the tests to start from.
-import ./printer { Head, Ink, Printer }
+import ./printer { Head, Ink, Printer, StandIn }
 
 pub const no_limit = u32.max_value()
 
@@ -14,4 +14,9 @@ pub fn ink_with(heads: [Head]) -> Ink {
 
 pub fn printer_with(inks: [Ink], limit: u32 = 1_000_000) -> Printer {
   Printer { inks, limit_femtoliters: limit, reach: 1, tolerance_percent: 10 }
+}
+
+// Each pair is an ink and its percentage.
+pub fn mix_of(pairs: [(Int, Int)]) -> List<StandIn> {
+  pairs.map(((ink, percent)) => StandIn { ink, percent })
 }

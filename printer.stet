@@ -17,6 +17,14 @@ pub data Head {
   strengths: List<u16>,
 }
 
+// One of the inks that together replace another.
+pub data StandIn {
+  // Its index in the printer's inks.
+  ink: Int,
+  // How many femtoliters of it go into replacing 100 of the other, from 1 to 1,000.
+  percent: Int,
+}
+
 // One ink, and the row of heads that prints it.
 pub data Ink {
   // The drops that a normal nozzle fires, smallest first. Firing code 1 means the first of them.
@@ -27,6 +35,8 @@ pub data Ink {
   margin: u32,
   // From left to right. They have to reach the tile's right edge, and may go past it.
   heads: List<Head>,
+  // The other inks that replace what can't be shifted of this one. If it's empty, none do.
+  mix: List<StandIn> = [],
 }
 
 pub data Printer {
@@ -55,6 +65,7 @@ pub type BadSetup =
   | bad_overlap(HeadId)
   | tile_not_covered(Int)
   | too_large
+  | bad_mix(Int)
 
 // Says what's wrong, for the operator to read.
 export fn BadSetup.message(self) -> Text {
@@ -69,6 +80,7 @@ export fn BadSetup.message(self) -> Text {
     :bad_overlap(id) => "head {id.head} of ink {id.ink} has too large an overlap"
     :tile_not_covered(ink) => "the heads of ink {ink} don't reach the tile's right edge"
     :too_large => "there are over {max_count} columns, inks, heads or nozzles in a head"
+    :bad_mix(ink) => "the mix of ink {ink} has to name other inks, once each, at 1 to 1000 percent"
   }
 }
 
@@ -117,12 +129,22 @@ pub spec fn Ink.can_print(self, width: Int) -> Bool {
   @tone_femtoliters > 0 and @has_sound_drops() and @has_sound_heads(width)
 }
 
+// It names other inks than its owner, each once, and each with a percentage that's in range.
+pub spec fn is_mix(mix: [StandIn], owner: Int, inks: Int) -> Bool {
+  every i, stand_in in mix {
+    0 <= stand_in.ink < inks
+      and stand_in.ink != owner
+      and 1 <= stand_in.percent <= 1000
+      and every earlier in mix[..i] { earlier.ink != stand_in.ink }
+  }
+}
+
 pub spec fn Printer.can_print(self, width: Int) -> Bool {
   0 < width <= max_count
     and 0 < @inks.size <= max_count
     and @limit_femtoliters > 0
     and @tolerance_percent < 100
-    and every ink in @inks { ink.can_print(width) }
+    and every index, ink in @inks { ink.can_print(width) and is_mix(ink.mix, index, @inks.size) }
 }
 
 // The printer really has this fault, at the ink and the head that it names.
@@ -138,6 +160,7 @@ pub spec fn Printer.has_fault(self, fault: BadSetup, width: Int) -> Bool {
     :bad_overlap(id) => @inks.get(id.ink) is some(ink) and ink.is_bad_overlap(id.head)
     :tile_not_covered(index) => @inks.get(index) is some(ink) and ink.end_of(ink.heads.size) < width
     :too_large => max(width, @inks.size) > max_count or any ink in @inks { ink.is_too_large() }
+    :bad_mix(index) => @inks.get(index) is some(ink) and not is_mix(ink.mix, index, @inks.size)
   }
 }
 
@@ -167,6 +190,7 @@ pub fn Printer.check(self, width: Int) fails BadSetup {
     if ink.tone_femtoliters == 0 { fail :zero_tone(index) }
     if not are_drop_sizes(ink.drop_picoliters) { fail :bad_drop_sizes(index) }
     check_heads(ink, index, width)
+    if not are_stand_ins(ink.mix, index, @inks.size) { fail :bad_mix(index) }
   }
 
   if max(width, @inks.size) > max_count { fail :too_large }
@@ -176,6 +200,19 @@ fn are_drop_sizes(drops: [u16]) -> Bool {
   1 <= drops.size <= max_drop_sizes
     and drops[0] > 0
     and every i in 1..drops.size { drops[i - 1] < drops[i] }
+}
+
+fn are_stand_ins(mix: [StandIn], owner: Int, inks: Int) -> Bool {
+  claim result == is_mix(mix, owner, inks)
+
+  var named = Set<Int>()
+  for StandIn { ink, percent } in mix {
+    if not 0 <= ink < inks or ink == owner or named.has(ink) { return false }
+    if not 1 <= percent <= 1000 { return false }
+    named.add(ink)
+  }
+
+  true
 }
 
 fn check_heads(ink: Ink, ink_index: Int, width: Int) fails BadSetup {

@@ -1,4 +1,4 @@
-import ./helpers { healthy_head, ink_with, printer_with }
+import ./helpers { healthy_head, ink_with, mix_of, printer_with }
 
 // Checks a printer whose first ink is sound, so that a failure has to name the second.
 fn check_ink(ink: Ink, width: Int = 8) {
@@ -59,3 +59,19 @@ test "the heads have to cover the tile, after their overlaps and margin" {
   expect check_ink(ink, 9) fails :tile_not_covered(1)
   expect check_ink(ink_with([])) fails :tile_not_covered(1)
 }
+
+// Checks a printer of three inks, where the first one's mix names the other two.
+fn check_second_mix(pairs: [(Int, Int)]) {
+  ink = ink_with([healthy_head(8)])
+  first = Ink { ..ink, mix: mix_of([(1, 50), (2, 30)]) }
+  printer_with([first, Ink { ..ink, mix: mix_of(pairs) }, ink]).check(8)
+}
+
+test "a mix has to name other inks, once each, at 1 to 1,000 percent" {
+  expect check_second_mix([(each(1, 3, -1), 50)]) fails :bad_mix(1)
+  expect check_second_mix([(2, 50), (2, 20)]) fails :bad_mix(1)
+  expect check_second_mix([(2, 50), (0, 50), (2, 50)]) fails :bad_mix(1)
+  expect check_second_mix([(2, each(0, 1001, -50))]) fails :bad_mix(1)
+}
+
+test "two inks may name each other" { expect check_second_mix([(0, 1000), (2, 1)]) succeeds }

@@ -103,6 +103,16 @@ static void test_refusals(nozzles_Printer printer) {
   EXPECT(message.size == strlen(expected) && memcmp(message.data, expected, message.size) == 0);
   nozzles_drop_Text(&message);
 
+  nozzles_StandIn itself = {.ink = 3, .percent = 50};
+  inks[3].mix = (nozzles_StandInList){&itself, 1, 0};
+  made = nozzles_Job_new(&printer, WIDTH);
+  EXPECT(made.kind == nozzles_JobOrBadSetup_failed && made.failed.kind == nozzles_BadSetup_bad_mix);
+  EXPECT(made.failed.bad_mix == 3);
+  inks[3].mix.size = 0;
+
+  // A new reason goes last, since callers may have logged the others by number.
+  EXPECT(nozzles_BadSetup_no_width == 0 && nozzles_BadSetup_too_large == 9 && nozzles_BadSetup_bad_mix == 10);
+
   made = nozzles_Job_new(&printer, WIDTH - 1);
   EXPECT(made.kind == nozzles_JobOrBadSetup_ok);
   nozzles_NothingOrBadCall call = nozzles_Job_add_row(&made.ok, (nozzles_BytesSlice){planes, INKS});
