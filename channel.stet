@@ -97,11 +97,23 @@ pub spec fn Channel.has_rows(self, rows: Int) -> Bool {
   @watch.rows == rows and @watch.is_up_to(rows)
 }
 
+// The watch has been told of the rows before this one, and perhaps of its plan.
+pub spec fn Channel.is_in(self, row: Int) -> Bool {
+  @watch.rows == row and @watch.is_up_to(row + 1)
+}
+
 pub spec fn Channel.has_setup_of(self, other: Channel) -> Bool {
   identical(@bar, other.bar)
     and @capacities == other.capacities
     and @tone_femtoliters == other.tone_femtoliters
     and @watch.has_setup_of(other.watch)
+}
+
+spec fn Channel.has_request_of(self, other: Channel) -> Bool {
+  @has_setup_of(other)
+    and @own == other.own
+    and @requested == other.requested
+    and @over_limit == other.over_limit
 }
 
 // The limit has taken what a row of tones asks for, beyond its own amounts.
@@ -148,6 +160,32 @@ pub spec fn Channel.has_planned(self, tones: [u8], before: Channel) -> Bool {
     and @diffusion.placed == before.diffusion.placed
     and @pending() == before.pending() + @planned.sum()
     and every x, tone in tones { tone > 0 or @planned[x] == 0 }
+}
+
+// This is `before` with its planned row shifted.
+pub spec fn Channel.is_shift_of(self, before: Channel) -> Bool {
+  @has_request_of(before)
+    and @has_shifted(before)
+    and keeps_bare(@own, @planned)
+    and @is_in(before.watch.rows)
+    and @watch.history() == before.watch.history()
+    and identical(@diffusion, before.diffusion)
+    and @pending() - @planned.sum() == before.pending() - before.planned.sum()
+}
+
+// This is `before` with its planned row placed.
+pub spec fn Channel.is_placing_of(self, before: Channel) -> Bool {
+  @has_request_of(before)
+    and @planned == before.planned
+    and @shortfalls == before.shortfalls
+    and @unshifted == before.unshifted
+    and @watch.has_shifts_of(before.watch)
+    and @has_rows(before.watch.rows + 1)
+    and @has_watched(before)
+    and @bar.has_handed_over(@planned, @diffusion.heads)
+    and @diffusion.placed == before.diffusion.placed + @ink_in_row()
+    and @pending() == before.pending() - @planned.sum()
+    and every x, amount in @planned { amount > 0 or @diffusion.codes[x] == 0 }
 }
 
 // This is `before` with a row of tones printed.
@@ -237,16 +275,8 @@ pub simd fn Channel.plan_row(edit self, tones: [u8], scales: [Scale], edit spare
 pub fn Channel.shift_row(edit self, edit spare: [u32], reach: u8, row: Size) {
   proved require @planned == @own and spare.size == @width()
   proved require @has_rows(row)
-  claim @watch.rows == row
-    and @watch.is_up_to(row + 1)
-    and @watch.history() == (old @watch).history()
-  claim @has_shifted(old self) and is_paid_from(@planned, spare, @own, old spare, @capacities)
-  claim @has_setup_of(old self)
-    and identical(@diffusion, old @diffusion)
-    and @requested == old @requested
-  claim @own == old @own and @over_limit == old @over_limit
-  claim @pending() - @planned.sum() == (old self).pending() - (old @planned).sum()
-  claim keeps_bare(old @planned, @planned) and @has_used_room(spare, reach)
+  claim @is_shift_of(old self) and @has_used_room(spare, reach)
+  claim is_paid_from(@planned, spare, @own, old spare, @capacities)
 
   var moves = List<Move>()
   shortfalls = shift_row(edit @planned, @capacities, edit spare, reach, edit moves)
@@ -267,21 +297,10 @@ pub fn Channel.place_row(
   ink: Size,
 ) {
   proved require options.has_width(@width()) and room.size == @width() and spare.size == @width()
-  proved require @watch.rows == row and @watch.is_up_to(row + 1) and row < 1 << 56
-  claim options.has_width(@width()) and @has_rows(row + 1)
-  claim @watch.has_shifts_of(old @watch)
-  claim @has_watched(old self) by { volumes_are_real(self) }
-  claim @bar.has_handed_over(@planned, @diffusion.heads)
-  claim @has_setup_of(old self) and @requested == old @requested
-  claim @own == old @own and @over_limit == old @over_limit
-  claim @planned == old @planned and @shortfalls == old @shortfalls and @unshifted == old @unshifted
-  claim @pending() == (old self).pending() - (old @planned).sum()
-  claim @diffusion.placed == old @diffusion.placed + @ink_in_row()
+  proved require @is_in(row) and row < 1 << 56
+  claim options.has_width(@width())
+  claim @is_placing_of(old self) by { volumes_are_real(self) }
   claim every x in 0..room.size { room[x] + @ink_at(x) == (old room)[x] }
-
-  claim every x, amount in old @planned {
-    if amount == 0 { @diffusion.codes[x] == 0 }
-  }
 
   options.find(@bar, @planned, room, row, ink)
   @diffusion.place_row(options, @planned, edit room, row)

@@ -177,55 +177,95 @@ export fn Job.add_row(edit self, planes: [[u8]]) fails BadCall {
     }
   }
 
-  spec limited = @channels
+  shift_inks(edit @channels, edit @spare, @reach, @rows)
   @room.fill(@limit)
-  for turn in 0..@channels.size {
-    invariant @channels.size == planes.size and @room.size == @width
-    invariant @options.has_width(@width)
-    invariant every i, channel in @channels { channel.own == limited[i].own }
-    invariant every x in 0..@width {
-      planned_before(planes.size, @channels, x) + @spare[x] == @limit
-    }
+  place_inks(edit @channels, edit @options, @spare, edit @room, @rows)
+  @rows = next_row
+}
 
-    invariant every i, tones in planes {
-      if turn_of(i, planes.size, @rows) < turn {
-        @channels[i].has_printed(tones, (old @channels)[i])
+// The inks take turns to shift what their nozzles can't lay, into each spot's `spare`.
+fn shift_inks(edit channels: [Channel], edit spare: [u32], reach: u8, row: Size) {
+  proved require every channel in channels {
+    channel.width() == spare.size and channel.planned == channel.own and channel.has_rows(row)
+  }
+
+  claim every ink, channel in channels {
+    channel.is_shift_of((old channels)[ink]) and channel.has_used_room(spare, reach)
+  }
+
+  claim every x in 0..spare.size {
+    planned_before(channels.size, channels, x) + spare[x]
+      == planned_before(channels.size, old channels, x) + (old spare)[x]
+  }
+
+  for turn in 0..channels.size {
+    invariant every i, channel in channels {
+      if turn_of(i, channels.size, row) < turn {
+        channel.is_shift_of((old channels)[i]) and channel.has_used_room(spare, reach)
       } else {
-        @channels[i].has_planned(tones, (old @channels)[i])
+        identical(channel, (old channels)[i])
       }
     }
 
-    invariant every i, channel in @channels {
-      if turn_of(i, planes.size, @rows) < turn { channel.has_used_room(@spare, @reach) }
+    invariant every x in 0..spare.size {
+      planned_before(channels.size, channels, x) + spare[x]
+        == planned_before(channels.size, old channels, x) + (old spare)[x]
     }
 
-    invariant every x in 0..@width { ink_before(turn, @channels, @rows, x) + @room[x] == @limit }
-
-    spec before = @channels
-    ink = ink_for_turn(turn, @channels.size, @rows)
-    @channels[ink].shift_row(edit @spare, @reach, @rows)
-    @channels[ink].place_row(edit @options, @spare, edit @room, @rows, ink)
-    prove every x in 0..@width {
-      planned_before(planes.size, @channels, x) + @spare[x] == @limit
+    spec before = channels
+    ink = ink_for_turn(turn, channels.size, row)
+    channels[ink].shift_row(edit spare, reach, row)
+    prove every x in 0..spare.size {
+      planned_before(channels.size, channels, x) - planned_before(channels.size, before, x)
+        == planned_by(channels, ink, x) - planned_by(before, ink, x)
     } by {
-      plans_differ_in_one_ink(planes.size, before, @channels, x, ink)
-    }
-
-    prove every x in 0..@width {
-      ink_before(turn + 1, @channels, @rows, x)
-        == ink_before(turn, before, @rows, x) + @channels[ink].ink_at(x)
-    } by {
-      turn_adds_one_ink(turn, before, @channels, @rows, x, ink)
+      plans_differ_in_one_ink(channels.size, before, channels, x, ink)
     }
   }
+}
 
-  prove every x in 0..@width {
-    ink_before(@channels.size, @channels, @rows, x) == @channels.sum(channel => channel.ink_at(x))
+// The inks take turns to choose their drops, out of each spot's `room`.
+fn place_inks(
+  edit channels: [Channel],
+  edit options: Options,
+  spare: [u32],
+  edit room: [u32],
+  row: Size,
+) {
+  proved require options.has_width(room.size) and spare.size == room.size and row < 1 << 56
+  proved require every channel in channels { channel.width() == room.size and channel.is_in(row) }
+  claim options.has_width(room.size)
+  claim every ink, channel in channels { channel.is_placing_of((old channels)[ink]) }
+  claim every x in 0..room.size {
+    channels.sum(channel => channel.ink_at(x)) + room[x] == (old room)[x]
   } by {
-    all_inks_have_a_turn(@channels, @rows, x)
+    all_inks_have_a_turn(channels, row, x)
   }
 
-  @rows = next_row
+  for turn in 0..channels.size {
+    invariant options.has_width(room.size)
+    invariant every i, channel in channels {
+      if turn_of(i, channels.size, row) < turn {
+        channel.is_placing_of((old channels)[i])
+      } else {
+        identical(channel, (old channels)[i])
+      }
+    }
+
+    invariant every x in 0..room.size {
+      ink_before(turn, channels, row, x) + room[x] == (old room)[x]
+    }
+
+    spec before = channels
+    ink = ink_for_turn(turn, channels.size, row)
+    channels[ink].place_row(edit options, spare, edit room, row, ink)
+    prove every x in 0..room.size {
+      ink_before(turn + 1, channels, row, x)
+        == ink_before(turn, before, row, x) + channels[ink].ink_at(x)
+    } by {
+      turn_adds_one_ink(turn, before, channels, row, x, ink)
+    }
+  }
 }
 
 // Fills one head's firing buffer for the latest row. Each byte has the codes of two nozzles, with
