@@ -38,7 +38,7 @@ pub fn print_tile(
     for index, ink in printer.inks {
       drops[index].push(fire_row(job, ink, index, width))
       for x, amount in drops[index][row] {
-        if planes[index][x] == 0 { expect amount == 0 }
+        if amount != 0 { expect is_asked_for(printer, planes, index, x) }
         totals[x] += amount
         landed[index][x] += amount
         requested[index] += Int(planes[index][x]) * ink.tone_femtoliters
@@ -54,6 +54,13 @@ pub fn print_tile(
   }
 
   Print { job, landed, drops }
+}
+
+// Spot x asks for this ink, or for one whose mix names it.
+fn is_asked_for(printer: Printer, planes: [List<u8>], ink: Int, x: Int) -> Bool {
+  planes[ink][x] > 0 or any owner, tones in planes {
+    tones[x] > 0 and printer.inks[owner].mix.any(stand_in => stand_in.ink == ink)
+  }
 }
 
 // Returns how much of one ink the latest row's buffers put on each column.

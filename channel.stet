@@ -26,8 +26,14 @@ pub data Balance {
   remainder: Int,
   // The part of the remainder that was removed from spots that asked for more than the limit.
   over_limit: Int,
-  // The part that was too much for its own nozzles, and their neighbors had no room for.
+  // The part that was too much for its own nozzles, and that neither their neighbors nor its
+  // stand-ins had room for.
   unshifted: Int,
+  // The part that couldn't be shifted, and was replaced by its mix.
+  replaced: Int,
+  // How much of it was planned to stand in for other inks. That isn't part of `requested`, so it
+  // lowers the remainder.
+  stood_in: Int,
 }
 
 pub type Channel {
@@ -39,15 +45,20 @@ pub type Channel {
   // What each spot of the current row asks for after the limit, and what it should get.
   pub readonly own: ProofOnly<List<u32>> = proof_only([]),
   pub readonly planned: List<u32>,
-  // The spots of the current row whose ink didn't all find a place.
-  pub readonly shortfalls: ProofOnly<List<Shortfall>> = proof_only([]),
+  // The spots of the current row whose ink couldn't all be shifted, and how much is replaced at
+  // each column.
+  pub readonly shortfalls: List<Shortfall> = [],
+  pub readonly replacing: List<u32>,
   pub readonly requested: Int = 0,
   pub readonly over_limit: Int = 0,
   pub readonly unshifted: Int = 0,
+  pub readonly replaced: Int = 0,
+  pub readonly stood_in: Int = 0,
 }
   claim @diffusion.owed.size == @width()
     and @planned.size == @width()
     and @capacities.size == @width()
+    and @replacing.size == @width()
   claim @watch.width() == @width() and @diffusion.max_error == 2 * @watch.step()
   claim every x, code in @diffusion.codes {
     is_drop(@bar, @diffusion.heads[x], x, code, @diffusion.volumes[x])
@@ -87,9 +98,9 @@ pub spec fn Channel.ink_at(self, x: Int) -> Int {
 
 pub spec fn Channel.ink_in_row(self) -> Int { range_list(0, @width()).sum(x => @ink_at(x)) }
 
-// Ink that's requested, and isn't yet either placed or in the remainder.
+// Ink that's requested or stands in, and isn't yet either placed or in the remainder.
 pub spec fn Channel.pending(self) -> Int {
-  @requested - @over_limit - @unshifted - @diffusion.total()
+  @requested + @stood_in - @over_limit - @unshifted - @replaced - @diffusion.total()
 }
 
 // The watch has been told of all of these rows, and of no more.
@@ -129,7 +140,6 @@ pub spec fn Channel.has_shifted(self, before: Channel) -> Bool {
     and are_shortfalls(@shortfalls, @own, @capacities)
     and total_missing(@shortfalls) == @own.sum() - @planned.sum()
     and @unshifted == before.unshifted + total_missing(@shortfalls)
-    and @watch.short_spots == before.watch.short_spots + spots_in(before.watch.rows, @shortfalls)
     and @watch.was_overasked == @overasked_after(before.watch.was_overasked)
 }
 
@@ -144,9 +154,11 @@ pub spec fn Channel.has_used_room(self, spare: [u32], reach: Int) -> Bool {
   are_hemmed_in(@shortfalls, reach, @planned, @capacities, spare)
 }
 
-// The watch has been given the row's plan, and what its firing codes really lay.
+// The watch has been given the row's shortfalls and plan, and what its firing codes really lay.
 pub spec fn Channel.has_watched(self, before: Channel) -> Bool {
   @watch.history() == before.watch.history() + [Row { planned: @planned, laid: @diffusion.volumes }]
+    and @watch.short_spots
+      == before.watch.short_spots + spots_in(before.watch.rows, @shortfalls, @replacing)
     and every x, volume in @diffusion.volumes { volume == @ink_at(x) }
 }
 
@@ -179,7 +191,7 @@ pub spec fn Channel.is_placing_of(self, before: Channel) -> Bool {
     and @planned == before.planned
     and @shortfalls == before.shortfalls
     and @unshifted == before.unshifted
-    and @watch.has_shifts_of(before.watch)
+    and @watch.was_overasked == before.watch.was_overasked
     and @has_rows(before.watch.rows + 1)
     and @has_watched(before)
     and @bar.has_handed_over(@planned, @diffusion.heads)
@@ -198,9 +210,9 @@ pub spec fn Channel.has_printed(self, tones: [u8], before: Channel) -> Bool {
     and @bar.has_handed_over(@planned, @diffusion.heads)
     and @diffusion.placed == before.diffusion.placed + @ink_in_row()
     and @pending() == before.pending()
-    // Areas meant to stay bare get no drops.
-    and every x, tone in tones {
-      tone > 0 or every head in 0..@bar.heads.size { @code(head, x) == 0 }
+    // A spot that has no plan gets no drops.
+    and every x, amount in @planned {
+      amount > 0 or every head in 0..@bar.heads.size { @code(head, x) == 0 }
     }
 }
 
@@ -211,6 +223,7 @@ pub fn Channel.new(printer: Printer, ink: Ink, width: Size) -> Channel {
     and result.tone_femtoliters == ink.tone_femtoliters
   claim result.pending() == 0 and result.requested == 0 and result.diffusion.placed == 0
   claim result.over_limit == 0 and result.unshifted == 0
+  claim result.replaced == 0 and result.stood_in == 0
   claim result.has_rows(0) and result.watch.tolerance_percent == printer.tolerance_percent
   claim result.bar.has_widest_step(result.watch.step(), printer.limit_femtoliters)
   claim result.watch.short_spots.size == 0 and not result.watch.was_overasked.has(true)
@@ -227,6 +240,7 @@ pub fn Channel.new(printer: Printer, ink: Ink, width: Size) -> Channel {
     bar,
     tone_femtoliters: ink.tone_femtoliters,
     planned: List.filled(width, u32(0)),
+    replacing: List.filled(width, u32(0)),
   }
 }
 
@@ -279,12 +293,39 @@ pub fn Channel.shift_row(edit self, edit spare: [u32], reach: u8, row: Size) {
   claim is_paid_from(@planned, spare, @own, old spare, @capacities)
 
   var moves = List<Move>()
-  shortfalls = shift_row(edit @planned, @capacities, edit spare, reach, edit moves)
-  @shortfalls = proof_only(shortfalls)
+  @shortfalls = shift_row(edit @planned, @capacities, edit spare, reach, edit moves)
+  @replacing.fill(0)
   @watch.note_moves(moves, proof_only(@overasked_after(@watch.was_overasked)))
-  for shortfall in shortfalls {
-    @unshifted = total_of(@unshifted + shortfall.missing)
-    @watch.note_shortfall(shortfall, row)
+  for shortfall in @shortfalls { @unshifted = total_of(@unshifted + shortfall.missing) }
+}
+
+// How much more column x can lay than is planned for it.
+pub fn Channel.room_at(self, x: Size) -> Int {
+  proved require x < @width()
+
+  Int(@capacities[x]) - @planned[x]
+}
+
+// Counts these amounts of each spot's shortfall as replaced.
+pub fn Channel.replace(edit self, amounts: [u32]) {
+  proved require amounts.size == @width()
+
+  total = amounts.sum(amount => Int(amount))
+  @replacing.copy_from(amounts)
+  @replaced = total_of(@replaced + total)
+  @unshifted = total_of(@unshifted - total)
+}
+
+// Adds its part of what's replaced of another ink to each spot's plan, out of that spot's `spare`.
+pub fn Channel.stand_in(edit self, amounts: [u32], percent: Int, edit spare: [u32]) {
+  proved require amounts.size == @width() and spare.size == @width() and 1 <= percent <= 1000
+
+  for x, amount in amounts {
+    if amount == 0 { continue }
+    part = u32(amount * percent / 100)
+    @planned[x] += part
+    spare[x] -= part
+    @stood_in = total_of(@stood_in + part)
   }
 }
 
@@ -302,6 +343,10 @@ pub fn Channel.place_row(
   claim @is_placing_of(old self) by { volumes_are_real(self) }
   claim every x in 0..room.size { room[x] + @ink_at(x) == (old room)[x] }
 
+  for shortfall in @shortfalls {
+    @watch.note_shortfall(shortfall, @replacing[shortfall.column], row)
+  }
+
   options.find(@bar, @planned, room, row, ink)
   @diffusion.place_row(options, @planned, edit room, row)
   @watch.note_options(@planned, options.larger, spare)
@@ -311,14 +356,18 @@ pub fn Channel.place_row(
 pub fn Channel.balance(self) -> Balance {
   claim result.requested == @requested and result.placed == @diffusion.placed
   claim result.over_limit == @over_limit and result.unshifted == @unshifted
+  claim result.replaced == @replaced and result.stood_in == @stood_in
   claim result.requested == result.placed + result.remainder + @pending()
 
-  remainder = total_of(@over_limit + @unshifted + @diffusion.abandoned + @diffusion.total_owed())
+  unplanned = total_of(@over_limit + @unshifted + @replaced - @stood_in)
+  remainder = total_of(unplanned + @diffusion.abandoned + @diffusion.total_owed())
   Balance {
     requested: @requested,
     placed: @diffusion.placed,
     remainder,
     over_limit: @over_limit,
     unshifted: @unshifted,
+    replaced: @replaced,
+    stood_in: @stood_in,
   }
 }

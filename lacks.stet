@@ -9,7 +9,8 @@ pub data Lack {
   column: Size,
   // All that it asked for in the band, after the limit.
   own: Int,
-  // The part of that which nobody laid. It's negative if chance laid too much.
+  // The part of that which wasn't replaced, and which nobody laid. It's negative if chance laid too
+  // much.
   missing: Int,
   // Some of its ink found no place, or was planned for a spot where no drop that large would fit.
   is_squeezed: Bool,
@@ -23,8 +24,10 @@ pub type Ledger {
   // A neighbor that's farther behind than this is crowded, and its later drops won't catch up.
   max_arrears: Int,
   moves: List<Move> = [],
-  // These have an item for each column. `cut` is all that was taken out of its plan.
+  // These have an item for each column. `cut` is all that was taken out of its plan, and
+  // `replaced` is part of that.
   pub readonly cut: List<Int>,
+  replaced: List<Int>,
   is_squeezed: List<Bool>,
   help: List<Help>,
   // How far its drops are behind its own amounts, from earlier bands. It has to catch up before it
@@ -32,6 +35,7 @@ pub type Ledger {
   arrears: List<Int>,
 }
   claim @is_squeezed.size == @width() and @help.size == @width() and @arrears.size == @width()
+  claim @replaced.size == @width()
   claim are_moves(@moves, @width(), 255) and is_help_for(@help, @moves)
 
 pub spec fn Ledger.width(self) -> Int { @cut.size }
@@ -53,19 +57,22 @@ pub fn Ledger.new(width: Size, step: u32) -> Ledger {
   Ledger {
     max_arrears: 2 * Int(step),
     cut: List.filled(width, 0),
+    replaced: List.filled(width, 0),
     is_squeezed: List.filled(width, false),
     help: List.filled(width, Help {}),
     arrears: List.filled(width, 0),
   }
 }
 
-pub fn Ledger.note_shortfall(edit self, shortfall: Shortfall) {
+pub fn Ledger.note_shortfall(edit self, shortfall: Shortfall, replaced: u32) {
   proved require shortfall.column < @width()
   claim @width() == (old self).width()
   claim every x, cut in @cut { cut == (old @cut)[x] or x == shortfall.column }
 
-  @cut[shortfall.column] = total_of(@cut[shortfall.column] + shortfall.missing)
-  @is_squeezed[shortfall.column] = true
+  x = shortfall.column
+  @cut[x] = total_of(@cut[x] + shortfall.missing)
+  @replaced[x] = total_of(@replaced[x] + replaced)
+  if replaced < shortfall.missing { @is_squeezed[x] = true }
 }
 
 pub fn Ledger.note_moves(edit self, moves: [Move]) {
@@ -116,12 +123,13 @@ pub fn Ledger.end_band(edit self, edit planned: [Int], edit placed: [Int]) -> Li
   for column, edit cut in @cut {
     if cut == 0 { continue }
     own = total_of(planned[column] + cut)
-    missing = total_of(own - placed[column])
+    missing = total_of(own - placed[column] - @replaced[column])
     lacks.push(Lack { column, own, missing, is_squeezed: @is_squeezed[column] })
     cut = 0
   }
 
   @moves.clear()
+  @replaced.fill(0)
   @is_squeezed.fill(false)
   lacks
 }

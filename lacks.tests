@@ -49,7 +49,7 @@ test "a column is squeezed in a band where its ink found no place, or no drop th
   for cause in ["unshifted", "nothing", "own drop", "nothing", "neighbor's drop", "nothing"] {
     ledger.note_moves([move(0, 1, 50)])
     if cause == "unshifted" {
-      ledger.note_shortfall(Shortfall { column: 0, wanted: 100, missing: 1 })
+      ledger.note_shortfall(Shortfall { column: 0, wanted: 100, missing: 1 }, 0)
     }
 
     ledger.note_options(

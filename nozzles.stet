@@ -12,9 +12,10 @@ import ./channel { Balance, Channel }
 import ./limit {
   Scale, ink_for_turn, is_scale_for, is_share, scale_for, scaled, scaling_gives_share, turn_of,
 }
+import ./mixing { are_mixes, replace_inks }
 import ./options { Options }
 import ./packing { buffer_size, code_in, pack }
-import ./printer { BadSetup, Printer, max_count }
+import ./printer { BadSetup, Printer, StandIn, max_count }
 import ./sideways { are_capacities }
 import ./stripe_rules { are_in_order }
 import ./stripes { Stripe }
@@ -36,6 +37,7 @@ pub type Job {
   limit: u32,
   reach: u8,
   channels: List<Channel>,
+  mixes: List<List<StandIn>>,
   rows: Size = 0,
   // These are for the current row. `totals` is what each spot asks for, of all inks together.
   totals: List<Int>,
@@ -48,7 +50,7 @@ pub type Job {
   claim every channel in @channels { channel.width() == @width and channel.pending() == 0 }
   claim @channels.size <= max_count and every channel in @channels { channel.has_rows(@rows) }
   claim @totals.size == @width and @scales.size == @width and @options.has_width(@width)
-  claim @spare.size == @width and @room.size == @width
+  claim @spare.size == @width and @room.size == @width and are_mixes(@mixes, @channels.size)
   // No spot receives more than the total ink limit.
   claim every x in 0..@width { @channels.sum(channel => channel.ink_at(x)) <= @limit }
 
@@ -84,6 +86,9 @@ export fn Job.new(printer: Printer, width: Int) -> Job fails BadSetup {
           and channel.diffusion.placed == 0
           and channel.over_limit == 0
           and channel.unshifted == 0
+          and channel.replaced == 0
+          and channel.stood_in == 0
+          and result.mixes[ink] == printer.inks[ink].mix
           and are_capacities(channel.capacities, channel.bar, result.limit)
           and channel.bar.hands_over(printer.inks[ink].drop_picoliters, result.limit)
           and channel.watch.tolerance_percent == printer.tolerance_percent
@@ -100,6 +105,7 @@ export fn Job.new(printer: Printer, width: Int) -> Job fails BadSetup {
     limit: printer.limit_femtoliters,
     reach: printer.reach,
     channels: printer.inks.map(ink => Channel(printer, ink, width)),
+    mixes: printer.inks.map(ink => ink.mix),
     totals: List.filled(width, 0),
     scales: List<Scale>.filled(width, 0),
     spare: List.filled(width, printer.limit_femtoliters),
@@ -116,7 +122,7 @@ export fn Job.add_row(edit self, planes: [[u8]]) fails BadCall {
     == (planes.size == old @channels.size and every tones in planes { tones.size == old @width })
   claim if fails { identical(self, old self) }
   claim @width == old @width and @limit == old @limit and @reach == old @reach
-  claim @channels.size == old @channels.size
+  claim @channels.size == old @channels.size and @mixes == old @mixes
   claim if succeeds {
     every ink, tones in planes { @channels[ink].has_printed(tones, (old @channels)[ink]) }
   }
@@ -178,6 +184,7 @@ export fn Job.add_row(edit self, planes: [[u8]]) fails BadCall {
   }
 
   shift_inks(edit @channels, edit @spare, @reach, @rows)
+  replace_inks(edit @channels, @mixes, edit @spare)
   @room.fill(@limit)
   place_inks(edit @channels, edit @options, @spare, edit @room, @rows)
   @rows = next_row
@@ -310,6 +317,8 @@ export fn Job.balances(self) -> List<Balance> {
       and balance.placed == @channels[ink].diffusion.placed
       and balance.over_limit == @channels[ink].over_limit
       and balance.unshifted == @channels[ink].unshifted
+      and balance.replaced == @channels[ink].replaced
+      and balance.stood_in == @channels[ink].stood_in
   }
 
   @channels.map(channel => channel.balance())
@@ -321,7 +330,7 @@ export fn Job.stripes(self) -> List<Stripe> {
   claim are_in_order(result, @width, @rows)
   claim every stripe in result { 0 <= stripe.ink < @channels.size }
 
-  // A spot that lacks more than the tolerance after shifting is listed. A column that was never
+  // A spot that lacks more than the tolerance after replacing is listed. A column that was never
   // asked for more than it can lay is in no `nozzle` stripe.
   claim every ink, channel in @channels { channel.watch.has_nozzles_in(result, ink) }
 

@@ -1,6 +1,6 @@
 import ./bench { print_tile }
 import ./helpers { healthy_head, ink_with, printer_with }
-import ./printer { Head, Ink, Printer }
+import ./printer { Head, Ink, Printer, StandIn }
 
 fn Job.buffer(self, head: Int, size: Size) -> List<u8> {
   var buffer = List.filled(size, u8(0xFF))
@@ -136,4 +136,24 @@ test "the rules hold at the ends of every range" {
   limit = each(1, u32.max_value())
   printer = Printer { inks, limit_femtoliters: limit, reach: 255, tolerance_percent: 0 }
   expect print_tile(printer, 7, 3, (_, _, _) => 255).job.stripes() succeeds
+}
+
+test "the rules hold at the ends of every range of a mix" {
+  (count, percent) = (each(2, 300), each(1, 1000))
+  inks = List.filled_by(count, owner => {
+    others = List.filled_by(count - 1, i => (owner + 1 + i) % count)
+    Ink {
+      drop_picoliters: [1, 65_535],
+      tone_femtoliters: 65_535,
+      margin: 0,
+      heads: [Head { overlap: 0, strengths: [if owner == 0 { 0 } else { 65_535 }, 1] }],
+      mix: others.map(ink => StandIn { ink, percent }),
+    }
+  })
+
+  limit = each(1, u32.max_value())
+  printer = Printer { inks, limit_femtoliters: limit, reach: 0, tolerance_percent: 0 }
+  print = print_tile(printer, 2, 17, (ink, _, _) => if ink == 0 { 255 } else { 0 })
+  expect print.job.stripes() succeeds
+  expect (print.job.balances()[0].replaced > 0) == (limit > 1)
 }

@@ -1,7 +1,7 @@
 // A plain version of the plan that the drops follow, worked out from just the printer and the
 // artwork. The tests judge the balances and the stripe list by this, and by the drops that landed.
 import ./printer { Ink }
-import ./scenes { Scene, any_scene }
+import ./scenes { Scene, any_scene, mixed_scene }
 
 // One ink at one spot, in femtoliters.
 pub data Spot {
@@ -10,13 +10,16 @@ pub data Spot {
   own: Int,
   // The part of that which its own nozzles can lay.
   kept: Int,
-  // The part that its neighbors had no room for.
+  // The part that neither its neighbors nor its stand-ins had room for.
   unshifted: Int,
+  replaced: Int = 0,
   // What it took from others, by their columns.
   taken: Map<Int, Int> = Map(),
+  // Its parts of other inks' mixes, by those inks.
+  parts: Map<Int, Int> = Map(),
 }
 
-pub fn Spot.planned(self) -> Int { @kept + @taken.values().sum() }
+pub fn Spot.planned(self) -> Int { @kept + @taken.values().sum() + @parts.values().sum() }
 
 // A nozzle over some column, and its share of that column's rows, in 65,536ths.
 pub data Nozzle { strength: Int, share: Int }
@@ -94,9 +97,40 @@ pub fn plan_of(scene: Scene) -> List<List<List<Spot>>> {
     for ink in order {
       shift(edit plan[ink][row], capacities[ink], edit spare, scene.printer.reach)
     }
+
+    for owner, ink in inks {
+      if ink.mix.is_empty() { continue }
+      for x in 0..scene.width {
+        amount = largest_where(plan[owner][row][x].unshifted, amount => {
+          amount * ink.mix.sum(part => part.percent) <= 100 * spare[x] and ink.mix.all(part => {
+            100 * plan[part.ink][row][x].planned() + amount * part.percent
+              <= 100 * capacities[part.ink][x]
+          })
+        })
+
+        if amount == 0 { continue }
+        plan[owner][row][x].unshifted -= amount
+        plan[owner][row][x].replaced = amount
+        for part in ink.mix {
+          plan[part.ink][row][x].parts[owner] = amount * part.percent / 100
+          spare[x] -= amount * part.percent / 100
+        }
+      }
+    }
   }
 
   plan
+}
+
+// Searches for the largest amount that fits, from 0 to `most`.
+fn largest_where(most: Int, fits: fn(Int) -> Bool) -> Int {
+  var low = 0, high = most
+  while low < high {
+    middle = (low + high + 1) / 2
+    if fits(middle) { low = middle } else { high = middle - 1 }
+  }
+
+  low
 }
 
 // The proportion is rounded down to 31 bits.
@@ -129,11 +163,29 @@ fn shift(edit spots: [Spot], capacities: [Int], edit spare: [Int], reach: Int) {
 }
 
 test "the remainder's parts are what the limit removed, and what couldn't be shifted" (seed: u64) {
-  scene = any_scene(seed)
+  scene = if each(false, true) { mixed_scene(seed) } else { any_scene(seed) }
   plan = plan_of(scene)
   for ink, balance in scene.print().job.balances() {
     spots = plan[ink].flat_map(row => row)
     expect balance.over_limit == spots.sum(spot => spot.requested - spot.own)
     expect balance.unshifted == spots.sum(spot => spot.unshifted)
+    expect balance.replaced == spots.sum(spot => spot.replaced)
+    expect balance.stood_in == spots.sum(spot => spot.parts.values().sum())
+  }
+}
+
+test "a spot only gets an ink that it didn't ask for in place of one that it couldn't get" (
+  seed: u64,
+) {
+  scene = mixed_scene(seed)
+  plan = plan_of(scene)
+  for ink, rows in scene.print().drops {
+    for row, amounts in rows {
+      for x, amount in amounts {
+        spot = plan[ink][row][x]
+        if amount == 0 or spot.requested > 0 { continue }
+        expect spot.parts.keys().any(owner => plan[owner][row][x].kept < plan[owner][row][x].own)
+      }
+    }
   }
 }

@@ -1,7 +1,7 @@
 // Draws printers and artwork of every kind, at the sizes where stripes show.
 import random
 import ./bench { Print, print_tile }
-import ./printer { Head, Ink, Printer }
+import ./printer { Head, Ink, Printer, StandIn }
 
 // `tones[ink][row][x]` is the artwork.
 pub data Scene { printer: Printer, width: Size, rows: Size, tones: List<List<List<u8>>> }
@@ -58,6 +58,31 @@ pub fn solid_scene(seed: u64) -> Scene {
   top = one_of(edit rng, [0, scene.rows / 3])
   for row in top..scene.rows - top { scene.tones[0][row].fill(255) }
   if rng.below(2) == 0 { scene.add_figure(edit rng, 0, scene.rows) }
+  scene
+}
+
+// One of the three above, where most inks have a mix. Some are bare but for where they stand in.
+pub fn mixed_scene(seed: u64) -> Scene {
+  var rng = random.new(~seed)
+  var scene = match rng.below(3) {
+    0 => any_scene(seed)
+    1 => tight_scene(seed)
+    else => solid_scene(seed)
+  }
+
+  inks = scene.printer.inks.size
+  for owner, edit ink in scene.printer.inks {
+    others = List.filled_by(inks, index => index).filter(index => index != owner)
+    ink.mix = rng.sample(others, min(one_of(edit rng, [0, 1, 1, 2, 2, 5]), others.size))
+      .map(other => {
+        StandIn { ink: other, percent: rng.between(1, one_of(edit rng, [5, 100, 100, 200, 1000])) }
+      })
+
+    if rng.below(6) == 0 {
+      for edit row in scene.tones[owner] { row.fill(0) }
+    }
+  }
+
   scene
 }
 

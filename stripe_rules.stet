@@ -37,15 +37,18 @@ pub spec fn has_spot(stripes: [Stripe], ink: Int, cause: Cause, x: Int, row: Int
   )
 }
 
-// A spot of some row whose ink didn't all find a place.
-pub spec data ShortSpot { row: Int, shortfall: Shortfall }
+// A spot of some row whose ink couldn't all be shifted, and how much of that was replaced.
+pub spec data ShortSpot { row: Int, shortfall: Shortfall, replaced: Int }
 
 pub spec fn ShortSpot.is_over(self, tolerance_percent: Int) -> Bool {
-  100 * @shortfall.missing > tolerance_percent * @shortfall.wanted
+  100 * (@shortfall.missing - @replaced) > tolerance_percent * @shortfall.wanted
 }
 
-pub spec fn spots_in(row: Int, shortfalls: [Shortfall]) -> List<ShortSpot> {
-  shortfalls.map(shortfall => ShortSpot { row, shortfall })
+// `replacing` has an amount for each column.
+pub spec fn spots_in(row: Int, shortfalls: [Shortfall], replacing: [u32]) -> List<ShortSpot> {
+  shortfalls.map(shortfall => {
+    ShortSpot { row, shortfall, replaced: replacing.get(shortfall.column) else 0 }
+  })
 }
 
 // One ink's plan for a row, and what its drops laid, by column.

@@ -10,7 +10,7 @@ import ./stripe_rules {
 import ./totals { total_of }
 
 pub type Cause =
-  | nozzle  // Its drops that fit the limit are too small, and its neighbors didn't make up for it.
+  | nozzle    // Its drops that fit the limit are too small, and nothing else made up for it.
   | crowding  // The amounts fit under the limit, but whole drops of them didn't.
 
 // Adjacent columns that are short of one ink. The ranges include both ends, and some of the rows
@@ -82,7 +82,7 @@ pub type Watch {
   unlaid: Map<Size, Unlaid> = Map(),
   // These have an item for each column. It's overasked where it's asked for more than it can lay.
   pub readonly was_overasked: ProofOnly<List<Bool>>,
-  // The spots that lacked too much as soon as they were shifted, which is known exactly.
+  // The spots that lacked too much after shifting and replacing, which is known exactly.
   unshifted_gaps: List<Gap?>,
   band_planned: List<Int>,
   band_placed: List<Int>,
@@ -127,7 +127,7 @@ spec fn Watch.has_short_spots_in(self, gaps: [Gap?]) -> Bool {
   }
 }
 
-// Each spot that lacked more than the tolerance after shifting is inside a `nozzle` stripe. Those
+// Each spot that lacked more than the tolerance after replacing is inside a `nozzle` stripe. Those
 // cover no column that was never asked for more than it can lay.
 pub spec fn Watch.has_nozzles_in(self, stripes: [Stripe], ink: Int) -> Bool {
   (every spot in @short_spots {
@@ -204,22 +204,20 @@ pub fn Watch.note_moves(edit self, moves: [Move], was_overasked: ProofOnly<List<
   @ledger.note_moves(moves)
 }
 
-pub fn Watch.note_shortfall(edit self, shortfall: Shortfall, row: Size) {
+// Notes what a spot couldn't shift, and how much of that was replaced.
+pub fn Watch.note_shortfall(edit self, shortfall: Shortfall, replaced: u32, row: Size) {
   proved require shortfall.column < @width() and @was_overasked[shortfall.column]
-  proved require row == @rows and @is_up_to(@rows + 1)
+  proved require row == @rows and @is_up_to(@rows + 1) and replaced <= shortfall.missing
   claim @has_setup_of(old self) and @rows == old @rows and @is_up_to(@rows + 1)
-  claim @short_spots == old @short_spots + [ShortSpot { row, shortfall }]
+  claim @short_spots == old @short_spots + [ShortSpot { row, shortfall, replaced }]
   claim @was_overasked == old @was_overasked and @history() == (old self).history()
 
-  @short_spots = proof_only(@short_spots + [ShortSpot { row, shortfall }])
-  @ledger.note_shortfall(shortfall)
-  if Int(shortfall.missing) * 100 > Int(shortfall.wanted) * @tolerance_percent {
-    @band_listed[shortfall.column] = total_of(@band_listed[shortfall.column] + shortfall.missing)
-    extend(edit @unshifted_gaps[shortfall.column], Gap {
-      first_row: row,
-      last_row: row,
-      missing: shortfall.missing,
-    })
+  @short_spots = proof_only(@short_spots + [ShortSpot { row, shortfall, replaced }])
+  @ledger.note_shortfall(shortfall, replaced)
+  missing = Int(shortfall.missing) - replaced
+  if missing * 100 > Int(shortfall.wanted) * @tolerance_percent {
+    @band_listed[shortfall.column] = total_of(@band_listed[shortfall.column] + missing)
+    extend(edit @unshifted_gaps[shortfall.column], Gap { first_row: row, last_row: row, missing })
   }
 }
 
