@@ -1,7 +1,7 @@
 import ./bench { Print, print_tile }
 import ./helpers { healthy_head, ink_with, mix_of, printer_with }
 import ./printer { Ink, Printer }
-import ./stripes { Stripe }
+import ./stripes { Replacement, Stripe }
 
 const brown = 0
 const yellow = 1
@@ -39,6 +39,11 @@ fn Print.replaced(self) -> List<Int> { @job.balances().map(balance => balance.re
 fn Print.unshifted(self) -> List<Int> { @job.balances().map(balance => balance.unshifted) }
 fn Print.stood_in(self) -> List<Int> { @job.balances().map(balance => balance.stood_in) }
 
+fn replacement(ink: Int, columns: (Int, Int), rows: (Int, Int), amount: Int) -> Replacement {
+  ((first_column, last_column), (first_row, last_row)) = (columns, rows)
+  Replacement { ink, first_column, last_column, first_row, last_row, amount }
+}
+
 fn expect_near(amount: Int, expected: Int, percent: Int) {
   expect 100 * (amount - expected).abs() <= percent * expected
 }
@@ -59,6 +64,7 @@ test "yellow and black stand in for the brown that a dead nozzle's neighbors can
   expect print.replaced() == [24_000_000, 0, 0] and print.unshifted() == [0, 0, 0]
   expect print.stood_in() == [0, 12_000_000, 7_200_000]
   expect print.job.stripes() == []
+  expect print.job.replacements() == [replacement(brown, (7, 7), (0, 499), 24_000_000)]
 
   balance = print.job.balances()[black]
   expect balance.requested == 0 and balance.remainder == -balance.placed
@@ -74,12 +80,14 @@ test "a faint mix's rare drops aren't taken for a stripe, even with no tolerance
 test "nothing is replaced if the neighbors take it all" {
   print = walnut().flat([120, 40, 0])
   expect print.replaced() == [0, 0, 0] and print.job.stripes() == []
+  expect print.job.replacements() == []
   expect print.drops == walnut([]).flat([120, 40, 0]).drops
 }
 
 test "a hairline under a dead nozzle is printed in the mix, and nothing falls outside it" {
   print = walnut().line(100, 100, 300)
   expect print.stood_in() == [0, 3_000_000, 1_800_000] and print.job.stripes() == []
+  expect print.job.replacements() == [replacement(brown, (7, 7), (100, 299), 6_000_000)]
   for ink, rows in print.drops {
     expect rows[100..300].sum(row => row[7]) == print.landed[ink].sum()
   }
@@ -151,4 +159,25 @@ test "a part has to fit before it's rounded down" {
   printer.inks[yellow].tone_femtoliters = 837
   print = print_tile(printer, 15, 1, (ink, _, _) => [u8(100), 100, 0][ink])
   expect print.replaced() == [428, 0, 0] and print.stood_in() == [0, 299, 141]
+}
+
+test "replacements are in order of ink and column, and joined where they have a row in common" {
+  printer = two_dead([(black, 100)]).with_dead(brown, 8).with_dead(brown, 9)
+  print = print_tile(printer, 15, 20, (ink, x, row) => {
+    is_inked = match (ink, x) {
+      (0, 7) => row is 3 | 9
+      (0, 8) => row is 9 | 12
+      (0, 9) => row == 13
+      (1, 7) => row == 0
+      else => false
+    }
+
+    if is_inked { 10 } else { 0 }
+  })
+
+  expect print.job.replacements() == [
+    replacement(brown, (7, 8), (3, 12), 12_000),
+    replacement(brown, (9, 9), (13, 13), 3000),
+    replacement(yellow, (7, 7), (0, 0), 3000),
+  ]
 }

@@ -18,7 +18,7 @@ import ./packing { buffer_size, code_in, pack }
 import ./printer { BadSetup, Printer, StandIn, max_count }
 import ./sideways { are_capacities }
 import ./stripe_rules { are_in_order }
-import ./stripes { Stripe }
+import ./stripes { Replacement, Stripe }
 import ./totals { too_many_rows, too_much_ink }
 
 // Why a call on a job was refused. It has then changed nothing.
@@ -347,4 +347,14 @@ export fn Job.stripes(self) -> List<Stripe> {
   }
 
   stripes
+}
+
+// Lists where ink was replaced by its mix in the rows so far, by ink and column.
+export fn Job.replacements(self) -> List<Replacement> {
+  claim never panics except [too_much_ink]
+
+  var replacements = List<Replacement>()
+  for ink, channel in @channels { replacements.append(channel.watch.replacements(ink)) }
+
+  replacements
 }

@@ -24,6 +24,7 @@ fn expect_same(a: Job, b: Job) {
   expect a.totals == b.totals and a.scales == b.scales and a.options == b.options
   expect a.spare == b.spare and a.room == b.room
   expect a.balances() == b.balances() and a.stripes() == b.stripes()
+  expect a.replacements() == b.replacements()
   for ink, channel in a.channels {
     expect channel.bar == b.channels[ink].bar and channel.planned == b.channels[ink].planned
     expect channel.diffusion == b.channels[ink].diffusion

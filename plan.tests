@@ -2,6 +2,7 @@
 // artwork. The tests judge the balances and the stripe list by this, and by the drops that landed.
 import ./printer { Ink }
 import ./scenes { Scene, any_scene, mixed_scene }
+import ./stripes { Replacement }
 
 // One ink at one spot, in femtoliters.
 pub data Spot {
@@ -188,4 +189,31 @@ test "a spot only gets an ink that it didn't ask for in place of one that it cou
       }
     }
   }
+}
+
+test "the list of replacements has just the columns, rows and amounts that were replaced" (
+  seed: u64,
+) {
+  scene = mixed_scene(seed)
+  var expected = List<Replacement>()
+  for ink, spots in plan_of(scene) {
+    for x in 0..scene.width {
+      var first_row = spots.find_where(row => row[x].replaced > 0) else continue
+      var last_row = spots.find_last_where(row => row[x].replaced > 0) else continue
+      var first_column = x, amount = spots.sum(row => row[x].replaced)
+      if expected.last() is some(left)
+          and (left.ink, left.last_column) == (ink, x - 1)
+          and max(left.first_row, first_row) <= min(left.last_row, last_row) {
+        first_column = left.first_column
+        first_row = min(left.first_row, first_row)
+        last_row = max(left.last_row, last_row)
+        amount += left.amount
+        _ = expected.pop()
+      }
+
+      expected.push(Replacement { ink, first_column, last_column: x, first_row, last_row, amount })
+    }
+  }
+
+  expect scene.print().job.replacements() == expected
 }

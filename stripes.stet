@@ -26,6 +26,18 @@ pub data Stripe {
   missing: Int,
 }
 
+// Adjacent columns where some of one ink was replaced by its mix, so that the hue may be off. The
+// ranges are exact and include both ends, and some of the rows between may have had none replaced.
+pub data Replacement {
+  ink: Int,
+  first_column: Int,
+  last_column: Int,
+  first_row: Int,
+  last_row: Int,
+  // The ink that was replaced, in femtoliters.
+  amount: Int,
+}
+
 // One column's loss.
 pub data Gap { first_row: Size, last_row: Size, missing: Int } where first_row <= last_row
 
@@ -84,6 +96,8 @@ pub type Watch {
   pub readonly was_overasked: ProofOnly<List<Bool>>,
   // The spots that lacked too much after shifting and replacing, which is known exactly.
   unshifted_gaps: List<Gap?>,
+  // The spots where some ink was replaced.
+  replaced_gaps: List<Gap?>,
   band_planned: List<Int>,
   band_placed: List<Int>,
   // What this band has added to `unshifted_gaps`.
@@ -100,7 +114,7 @@ pub type Watch {
     excesses == band_excesses(@judged, x, @tolerance_percent)
   }
   claim @crowding.is_within(@judged.size) and are_within(@unlaid, @was_overasked, @judged.size)
-  claim @has_short_spots_in(@unshifted_gaps)
+  claim @has_short_spots_in(@unshifted_gaps) and @replaced_gaps.size == @width()
   claim every x, gap in @unshifted_gaps { gap is none or @was_overasked[x] }
   claim every x, cut in @ledger.cut { cut == 0 or @was_overasked[x] }
 
@@ -151,7 +165,9 @@ pub spec fn Watch.has_crowding_in(self, stripes: [Stripe], ink: Int) -> Bool {
 
 // Every whole band has ended, and no shortfall has been noted below the first `rows` rows.
 pub spec fn Watch.is_up_to(self, rows: Int) -> Bool {
-  @band.size == @rows % band_rows and every gap in @unshifted_gaps { is_above(gap, rows) }
+  @band.size == @rows % band_rows
+    and (every gap in @unshifted_gaps { is_above(gap, rows) })
+    and every gap in @replaced_gaps { is_above(gap, rows) }
 }
 
 pub spec fn Watch.has_setup_of(self, other: Watch) -> Bool {
@@ -182,6 +198,7 @@ pub fn Watch.new(width: Size, tolerance_percent: u8, step: u32, limit: u32) -> W
     crowding: Crowding(width, step, limit),
     was_overasked: proof_only(range_list(0, width).map(_ => false)),
     unshifted_gaps: List<Gap?>.filled(width, none),
+    replaced_gaps: List<Gap?>.filled(width, none),
     band_planned: List.filled(width, 0),
     band_placed: List.filled(width, 0),
     band_listed: List.filled(width, 0),
@@ -214,6 +231,11 @@ pub fn Watch.note_shortfall(edit self, shortfall: Shortfall, replaced: u32, row:
 
   @short_spots = proof_only(@short_spots + [ShortSpot { row, shortfall, replaced }])
   @ledger.note_shortfall(shortfall, replaced)
+  if replaced > 0 {
+    gap = Gap { first_row: row, last_row: row, missing: replaced }
+    extend(edit @replaced_gaps[shortfall.column], gap)
+  }
+
   missing = Int(shortfall.missing) - replaced
   if missing * 100 > Int(shortfall.wanted) * @tolerance_percent {
     @band_listed[shortfall.column] = total_of(@band_listed[shortfall.column] + missing)
@@ -364,6 +386,15 @@ pub fn Watch.stripes(self, ink: Int, lags: [Int]) -> List<Stripe> {
 
   join_columns(nozzle_gaps, ink, :nozzle, proof_only(@rows))
     + join_columns(ended.crowding.gaps(), ink, :crowding, proof_only(@rows))
+}
+
+pub fn Watch.replacements(self, ink: Int) -> List<Replacement> {
+  proved require @is_up_to(@rows)
+
+  join_columns(@replaced_gaps, ink, :nozzle, proof_only(@rows)).map(joined => {
+    Stripe { first_column, last_column, first_row, last_row, missing, .. } = joined
+    Replacement { ink, first_column, last_column, first_row, last_row, amount: missing }
+  })
 }
 
 // Makes one stripe of adjacent columns whose gaps have rows in common.
