@@ -4,6 +4,7 @@ part proofs/channel
 
 import ./bar { Bar, Code, strength_over }
 import ./diffusion { Diffusion }
+import ./lacks { Covers }
 import ./limit { Scale, is_share, scaled }
 import ./options { Options }
 import ./packing { code_at }
@@ -192,7 +193,8 @@ pub spec fn Channel.is_placing_of(self, before: Channel) -> Bool {
     and @shortfalls == before.shortfalls
     and @unshifted == before.unshifted
     and @watch.was_overasked == before.watch.was_overasked
-    and @has_rows(before.watch.rows + 1)
+    and @watch.rows == before.watch.rows + 1
+    and @watch.is_in_band()
     and @has_watched(before)
     and @bar.has_handed_over(@planned, @diffusion.heads)
     and @diffusion.placed == before.diffusion.placed + @ink_in_row()
@@ -316,16 +318,18 @@ pub fn Channel.replace(edit self, amounts: [u32]) {
   @unshifted = total_of(@unshifted - total)
 }
 
-// Adds its part of what's replaced of another ink to each spot's plan, out of that spot's `spare`.
-pub fn Channel.stand_in(edit self, amounts: [u32], percent: Int, edit spare: [u32]) {
+// Adds its part of what's replaced of the ink `owner` to each spot's plan, out of that spot's
+// `spare`.
+pub fn Channel.stand_in(edit self, owner: Size, amounts: [u32], percent: Int, edit spare: [u32]) {
   proved require amounts.size == @width() and spare.size == @width() and 1 <= percent <= 1000
 
   for x, amount in amounts {
-    if amount == 0 { continue }
+    if amount * percent < 100 { continue }
     part = u32(amount * percent / 100)
     @planned[x] += part
     spare[x] -= part
     @stood_in = total_of(@stood_in + part)
+    @watch.note_part(owner, x, part)
   }
 }
 
@@ -350,7 +354,13 @@ pub fn Channel.place_row(
   options.find(@bar, @planned, room, row, ink)
   @diffusion.place_row(options, @planned, edit room, row)
   @watch.note_options(@planned, options.larger, spare)
-  @watch.note_drops(@planned, @diffusion.volumes, @diffusion.lags, row)
+  @watch.note_drops(@planned, @diffusion.volumes, row)
+}
+
+pub fn Channel.end_band(edit self, covers: Covers) {
+  proved require @watch.is_in_band()
+
+  @watch.end_band(@diffusion.lags, covers)
 }
 
 pub fn Channel.balance(self) -> Balance {

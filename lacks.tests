@@ -9,7 +9,7 @@ fn Ledger.lacks_after(edit self, moves: [Move], placed: [Int]) -> List<Int> {
   }
 
   @note_moves(moves)
-  lacks = @end_band(edit planned, edit totals)
+  lacks = @end_band(edit planned, edit totals, Covers {})
   expect lacks.all(lack => lack.own == 100)
   lacks.map(lack => lack.missing)
 }
@@ -61,7 +61,32 @@ test "a column is squeezed in a band where its ink found no place, or no drop th
     )
 
     var planned: List<Int> = [50, 150], placed: List<Int> = [50, 150]
-    expect ledger.end_band(edit planned, edit placed).map(lack => lack.is_squeezed)
+    expect ledger.end_band(edit planned, edit placed, Covers {}).map(lack => lack.is_squeezed)
       == [cause != "nothing"]
   }
+}
+
+// Column 1 takes 30 from column 0, and stands in with 20 for ink 5 and 10 for ink 6.
+test "a column's extra is divided among its neighbors and the inks that it stands in for" {
+  var ledger = Ledger(2, 10)
+  ledger.note_moves([move(0, 1, 30)])
+  for (owner, amount) in [(5, 15), (6, 10), (5, 5)] { ledger.note_part(owner, 1, u32(amount)) }
+
+  var planned: List<Int> = [70, 160], placed: List<Int> = [70, 130]
+  for (owner, laid) in [(5, 10), (6, 5)] {
+    var covers = Map<Size, Cover>()
+    ledger.add_covers(owner, planned, placed, edit covers)
+    expect covers == Map.of_pairs([(1, Cover { laid })])
+  }
+
+  expect ledger.end_band(edit planned, edit placed, Covers {}).map(lack => lack.missing) == [15]
+}
+
+test "the parts of a mix count together, so that 80 of an 80% mix hides 100" {
+  (laid, unhidden, is_squeezed) = each((80, 0, false), (60, 25, true))
+  var ledger = Ledger(1, 10), planned: List<Int> = [0], placed: List<Int> = [0]
+  ledger.note_shortfall(Shortfall { column: 0, wanted: 100, missing: 100 }, 100)
+  covers = Covers { percent: 80, columns: Map.of_pairs([(0, Cover { laid, is_squeezed })]) }
+  expect ledger.end_band(edit planned, edit placed, covers)
+    == [Lack { column: 0, own: 100, missing: 0, unhidden, is_squeezed }]
 }

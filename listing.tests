@@ -1,14 +1,17 @@
 // Judges the stripe list on any printer and artwork, by the plain plan and the drops that landed.
 import random
 import ./plan { Spot, ill_matched, nozzles_over, plan_of }
+import ./printer { StandIn }
 import ./scenes {
-  Scene, any_printer, any_scene, broken_scene, lone_ink_scene, on_ground, overlap_scene,
-  solid_scene, tight_scene,
+  Scene, any_printer, any_scene, broken_scene, lone_ink_scene, mixed_scene, on_ground,
+  overlap_scene, solid_scene, tight_scene,
 }
 import ./stripes { Cause, Stripe }
 
 // One ink of a printed scene. The spots and drops are by row, and then column.
 data Plane {
+  ink: Int,
+  mix: List<StandIn>,
   spots: List<List<Spot>>,
   drops: List<List<Int>>,
   stripes: List<Stripe>,
@@ -32,6 +35,8 @@ fn planes_of(scene: Scene) -> List<Plane> {
     })
 
     Plane {
+      ink: index,
+      mix: ink.mix,
       spots: plan[index],
       drops: print.drops[index],
       stripes: stripes.filter(stripe => stripe.ink == index),
@@ -78,7 +83,7 @@ fn Plane.most_lost(self, x: Int, stripe: Stripe) -> Int {
 }
 
 test "on any printer, a column is listed just if it's crowded beyond chance" (seed: u64) {
-  scene = any_scene(seed)
+  scene = if each(false, true) { mixed_scene(seed) } else { any_scene(seed) }
   for plane in planes_of(scene) {
     for x in 0..scene.width {
       excesses = plane.excesses(x)
@@ -256,9 +261,10 @@ test "a pale ground that prints light by less than the allowance is left out of 
 
 // Tries each kind of scene in which a column may be asked for more than it can lay.
 fn lacking_scene(seed: u64) -> Scene {
-  match each(0..3) {
+  match each(0..4) {
     0 => any_scene(seed)
     1 => tight_scene(seed)
+    2 => mixed_scene(seed)
     else => solid_scene(seed)
   }
 }
@@ -266,7 +272,7 @@ fn lacking_scene(seed: u64) -> Scene {
 // Each share of a neighbor's ink may be rounded by a femtoliter, for 8 neighbors in 400 rows.
 const rounding = 8 * 400
 
-// The spot lacks more than the tolerance as soon as its ink has been shifted.
+// The spot lacks more than the tolerance as soon as its ink has been shifted and replaced.
 fn Plane.is_short(self, x: Int, row: Int) -> Bool {
   100 * @spots[row][x].unshifted > @tolerance * @spots[row][x].own
 }
@@ -278,12 +284,14 @@ fn Plane.taken_from(self, x: Int) -> List<List<Int>> {
 
 // How much more than `tolerance` column x lacks, in each band where it had to give up some ink.
 // `hidden` is what each column laid for others, which is divided by what it took from each.
+// Replaced ink isn't counted as lacking.
 fn Plane.lacks(self, x: Int, hidden: [List<Int>], tolerance: Int) -> List<Int> {
   own = @by_band(row => @spots[row][x].own)
   kept = @by_band(row => @spots[row][x].kept)
   laid = @by_band(row => @drops[row][x])
+  replaced = @by_band(row => @spots[row][x].replaced)
   var lacks = List.filled_by(own.size, band => {
-    own[band] - (laid[band] - hidden[x][band]) - own[band] * tolerance / 100
+    own[band] - replaced[band] - (laid[band] - hidden[x][band]) - own[band] * tolerance / 100
   })
 
   for to, taken in @taken_from(x) {
@@ -310,20 +318,56 @@ fn Plane.hidden_by(self, x: Int) -> List<Int> {
   hidden
 }
 
+// How much of this ink is hidden by that much of its stand-ins together.
+fn Plane.in_own_ink(self, amount: Int) -> Int {
+  if @mix.is_empty() { 0 } else { 100 * amount / @mix.sum(stand_in => stand_in.percent) }
+}
+
+// What was replaced in each band of column x, less what the stand-ins' extra hides there.
+fn Plane.unhidden(self, x: Int, planes: [Plane]) -> List<Int> {
+  shares = @mix.map(stand_in => {
+    other = planes[stand_in.ink]
+    part = other.by_band(row => other.spots[row][x].parts.get(@ink) else 0)
+    from_all = other.by_band(row => other.spots[row][x].planned() - other.spots[row][x].kept)
+    hidden = other.hidden_by(x)
+    List.filled_by(part.size, band => hidden[band] * part[band] / max(from_all[band], 1))
+  })
+
+  replaced = @by_band(row => @spots[row][x].replaced)
+  List.filled_by(replaced.size, band => {
+    replaced[band] - @in_own_ink(shares.sum(share => share[band]))
+  })
+}
+
+// Where ink was replaced, the allowance may grow by what 12 steps of each stand-in would hide.
+fn Plane.most_allowed(self, x: Int, planes: [Plane]) -> Int {
+  if @spots.all(row => row[x].replaced == 0) { return @allowance() }
+  @allowance() + @in_own_ink(@mix.sum(stand_in => planes[stand_in.ink].allowance()))
+}
+
+fn added(a: [Int], b: [Int]) -> List<Int> { List.filled_by(a.size, i => a[i] + b[i]) }
+
 test "on any printer, a nozzle is listed just if it lacks more than the tolerance" (seed: u64) {
   scene = lacking_scene(seed)
-  for plane in planes_of(scene) {
+  planes = planes_of(scene)
+  for plane in planes {
     hidden = List.filled_by(scene.width, x => plane.hidden_by(x))
     for x in 0..scene.width {
       listed = plane.stripe_at(:nozzle, x)
       short_rows = List.filled_by(scene.rows, row => row).filter(row => plane.is_short(x, row))
-      lack = worst_run(plane.lacks(x, hidden, plane.tolerance))
+      excesses = plane.lacks(x, hidden, plane.tolerance)
+      unhidden = plane.unhidden(x, planes)
+      lack = worst_run(excesses)
+      most_allowed = plane.most_allowed(x, planes)
       if listed is some(stripe) {
         expect plane.spots.any(row => row[x].kept < row[x].own)
-        expect not short_rows.is_empty() or lack > plane.allowance() - rounding
+        expect not short_rows.is_empty()
+          or lack > plane.allowance() - rounding
+          or lack + worst_run(unhidden) > most_allowed - rounding
         expect short_rows.all(row => stripe.first_row <= row <= stripe.last_row)
       } else {
         expect short_rows.is_empty() and lack <= plane.allowance() + rounding
+        expect worst_run(added(excesses, unhidden)) <= most_allowed + rounding
       }
     }
   }
@@ -351,7 +395,8 @@ test "on any printer, the list doesn't depend on which strength is called normal
 }
 
 fn expect_nozzle_rows_and_amounts(scene: Scene) {
-  for plane in planes_of(scene) {
+  planes = planes_of(scene)
+  for plane in planes {
     hidden = List.filled_by(scene.width, x => plane.hidden_by(x))
     for stripe in plane.stripes.filter(stripe => stripe.cause == :nozzle) {
       (first_band, end_band) = (stripe.first_row / 16, stripe.last_row / 16 + 1)
@@ -364,16 +409,20 @@ fn expect_nozzle_rows_and_amounts(scene: Scene) {
         })
 
         lacks = plane.lacks(x, hidden, 0)
+        unhidden = plane.unhidden(x, planes)
         least += short.sum()
-        for band in first_band..end_band { most += max(short[band], lacks[band]) }
+        for band in first_band..end_band {
+          most += max(short[band], lacks[band] + max(unhidden[band], 0))
+        }
 
         // Its amount may take in what chance lost just before its first row.
-        most += plane.allowance() + rounding
+        allowance = plane.most_allowed(x, planes)
+        most += allowance + rounding
 
         // Rows after a stripe are only added to it if they lose the allowance over again.
-        excesses = plane.lacks(x, hidden, plane.tolerance)
-        expect worst_run(excesses[..first_band]) <= plane.allowance() + rounding
-        expect worst_run(excesses[end_band..]) <= 2 * plane.allowance() + rounding
+        excesses = added(plane.lacks(x, hidden, plane.tolerance), unhidden)
+        expect worst_run(excesses[..first_band]) <= allowance + rounding
+        expect worst_run(excesses[end_band..]) <= 2 * allowance + rounding
       }
 
       expect max(least, 1) <= stripe.missing <= most
@@ -392,12 +441,14 @@ test "what drops make up in one part of a stripe doesn't hide what they lose in 
   )
 }
 
-// This doesn't ask whose ink a drop is. Each of the two nearest neighbors may begin 2 steps behind.
+// This doesn't ask whose ink a drop is. Each of the two nearest neighbors may begin 2 steps behind,
+// and so may each stand-in.
 test "a nozzle isn't listed if its ink is all shifted, and it and its neighbors keep up" (
   seed: u64,
 ) {
   scene = lacking_scene(seed)
-  for plane in planes_of(scene) {
+  planes = planes_of(scene)
+  for plane in planes {
     for x in 0..scene.width {
       if plane.stripe_at(:nozzle, x) is none { continue }
       if any row in 0..scene.rows { plane.is_short(x, row) } { continue }
@@ -405,7 +456,14 @@ test "a nozzle isn't listed if its ink is all shifted, and it and its neighbors 
       taken = plane.taken_from(x)
       columns = List.filled_by(scene.width, to => to).filter(to => to == x or taken[to].sum() > 0)
       behind = columns.sum(to => worst_run(exact.excesses(to)))
-      expect plane.spots.sum(row => row[x].unshifted) + behind > 8 * plane.step
+      if plane.spots.sum(row => row[x].unshifted) + behind > 8 * plane.step { continue }
+
+      // Then it has to be a stand-in that fell behind.
+      expect plane.spots.any(row => row[x].replaced > 0)
+      expect plane.mix.any(stand_in => {
+        other = Plane { ..planes[stand_in.ink], tolerance: 0 }
+        worst_run(other.excesses(x)) > 8 * other.step
+      })
     }
   }
 }

@@ -1,8 +1,10 @@
 // Replaces the ink that couldn't be shifted with a mix of other inks, at the same spot.
 
 import ./channel { Channel }
+import ./lacks { Covers }
 import ./printer { StandIn, is_mix }
 import ./sideways { Shortfall }
+import ./totals { total_of }
 
 // Each ink has one, which may be empty.
 pub spec fn are_mixes(mixes: [List<StandIn>], inks: Int) -> Bool {
@@ -19,7 +21,7 @@ pub fn replace_inks(edit channels: [Channel], mixes: [List<StandIn>], edit spare
     amounts = replaceable(channels[owner].shortfalls, mix, channels, spare)
     channels[owner].replace(amounts)
     for stand_in in mix {
-      channels[stand_in.ink].stand_in(amounts, stand_in.percent, edit spare)
+      channels[stand_in.ink].stand_in(owner, amounts, stand_in.percent, edit spare)
     }
   }
 }
@@ -43,4 +45,26 @@ fn replaceable(
   }
 
   amounts
+}
+
+// Returns what each ink's stand-ins have laid for it in the current band.
+pub fn covers_of(channels: [Channel], mixes: [List<StandIn>]) -> List<Covers> {
+  proved require are_mixes(mixes, channels.size)
+  claim result.size == channels.size
+
+  List.filled_by(mixes.size, owner => covers_for(owner, mixes[owner], channels))
+}
+
+fn covers_for(owner: Size, mix: [StandIn], channels: [Channel]) -> Covers {
+  proved require is_mix(mix, owner, channels.size)
+
+  if mix.is_empty() { return Covers {} }
+  var covers = Covers { percent: mix.sum(stand_in => stand_in.percent) }
+  for stand_in in mix {
+    watch = channels[stand_in.ink].watch
+    covers.allowance = total_of(covers.allowance + watch.alarm)
+    watch.add_covers(owner, edit covers.columns)
+  }
+
+  covers
 }

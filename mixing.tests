@@ -121,6 +121,26 @@ test "the parts have to fit under the limit together" {
   expect print.stood_in() == [0, 30_000_000, 20_000_000]
 }
 
+test "ink that's all replaced is listed if its stand-ins' drops don't fit" {
+  print = heavy_walnut().line(130)
+  expect print.replaced() == [19_500_000, 0, 0] and print.unshifted() == [0, 0, 0]
+  stripes = print.job.stripes()
+  expect_stripe(stripes.filter(stripe => stripe.ink == brown), brown, 2_700_000, 10)
+  for stripe in stripes.filter(stripe => stripe.ink != brown) {
+    expect (stripe.cause, stripe.first_column, stripe.last_column) == (:crowding, 7, 7)
+  }
+}
+
+test "chance in a mix doesn't add up to a stripe on a long tile" {
+  printer = Printer { ..walnut([(each(yellow, black), each(1, 5, 150))]), tolerance_percent: 0 }
+  gap = each(0, 23)
+  print = print_tile(printer, 15, 4000, (ink, _, row) => {
+    if ink == brown and row % 50 < gap { 30 } else { [u8(240), 40, 0][ink] }
+  })
+
+  expect print.job.stripes() == []
+}
+
 // Brown and yellow are both dead in column 7, and black stands in for yellow. Nothing is shifted.
 fn two_dead(browns_mix: [(Int, Int)]) -> Printer {
   var printer = Printer { ..walnut(browns_mix).with_dead(yellow, 7), reach: 0 }

@@ -12,13 +12,13 @@ import ./channel { Balance, Channel }
 import ./limit {
   Scale, ink_for_turn, is_scale_for, is_share, scale_for, scaled, scaling_gives_share, turn_of,
 }
-import ./mixing { are_mixes, replace_inks }
+import ./mixing { are_mixes, covers_of, replace_inks }
 import ./options { Options }
 import ./packing { buffer_size, code_in, pack }
 import ./printer { BadSetup, Printer, StandIn, max_count }
 import ./sideways { are_capacities }
 import ./stripe_rules { are_in_order }
-import ./stripes { Replacement, Stripe }
+import ./stripes { Replacement, Stripe, band_rows }
 import ./totals { too_many_rows, too_much_ink }
 
 // Why a call on a job was refused. It has then changed nothing.
@@ -187,6 +187,7 @@ export fn Job.add_row(edit self, planes: [[u8]]) fails BadCall {
   replace_inks(edit @channels, @mixes, edit @spare)
   @room.fill(@limit)
   place_inks(edit @channels, edit @options, @spare, edit @room, @rows)
+  if next_row % band_rows == 0 { end_band(edit @channels, @mixes) }
   @rows = next_row
 }
 
@@ -275,6 +276,15 @@ fn place_inks(
   }
 }
 
+// An ink is judged by its stand-ins' drops too, so those are counted before any ink's band ends.
+fn end_band(edit channels: [Channel], mixes: [List<StandIn>]) {
+  proved require are_mixes(mixes, channels.size)
+  proved require every channel in channels { channel.watch.is_in_band() }
+
+  covers = covers_of(channels, mixes)
+  for ink, edit channel in channels { channel.end_band(covers[ink]) }
+}
+
 // Fills one head's firing buffer for the latest row. Each byte has the codes of two nozzles, with
 // the left one's in its high four bits. Code 0 fires nothing, and 1 fires the smallest drop.
 export fn Job.fill_buffer(self, ink: Int, head: Int, edit buffer: [u8]) fails BadCall {
@@ -337,13 +347,14 @@ export fn Job.stripes(self) -> List<Stripe> {
   // A column is listed for crowding just if it falls behind by over the tolerance, beyond chance.
   claim every ink, channel in @channels { channel.watch.has_crowding_in(result, ink) }
 
+  covers = covers_of(@channels, @mixes)
   var stripes = List<Stripe>()
   for ink, channel in @channels {
     invariant are_in_order(stripes, @width, @rows)
       and every stripe in stripes { 0 <= stripe.ink < ink }
     invariant every i in 0..ink { @channels[i].watch.has_nozzles_in(stripes, i) }
 
-    stripes.append(channel.watch.stripes(ink, channel.diffusion.lags))
+    stripes.append(channel.watch.stripes(ink, channel.diffusion.lags, covers[ink]))
   }
 
   stripes

@@ -1,7 +1,7 @@
 // Finds the columns of one ink that come out visibly light.
 
 import ./crowding { Crowding }
-import ./lacks { Ledger }
+import ./lacks { Cover, Covers, Lack, Ledger }
 import ./sideways { Move, Shortfall, are_moves }
 import ./stripe_rules {
   Row, ShortSpot, are_in_order, band_excesses, has_column, has_spot, laid_in, largest_run,
@@ -59,6 +59,8 @@ data Tally {
   missing: Int = 0,
   // How much more it has lost than the tolerance allows.
   excess: Int = 0,
+  // The part of that which was replaced, and not hidden.
+  unhidden: Int = 0,
   // The column has been squeezed since it last had no excess.
   was_squeezed: Bool = false,
 }
@@ -77,12 +79,12 @@ data Unlaid {
 }
 
 // Drops are judged in bands of this many rows, which is much faster than judging each row.
-const band_rows = 16
+pub const band_rows = 16
 
 pub type Watch {
   pub readonly tolerance_percent: u8,
   // The excess that rounding to drops can't explain.
-  alarm: Int,
+  pub readonly alarm: Int,
   pub readonly rows: Size = 0,
   // Those rows, in the bands that have ended and in the current one.
   judged: ProofOnly<List<Row>> = proof_only([]),
@@ -165,9 +167,17 @@ pub spec fn Watch.has_crowding_in(self, stripes: [Stripe], ink: Int) -> Bool {
 
 // Every whole band has ended, and no shortfall has been noted below the first `rows` rows.
 pub spec fn Watch.is_up_to(self, rows: Int) -> Bool {
-  @band.size == @rows % band_rows
-    and (every gap in @unshifted_gaps { is_above(gap, rows) })
-    and every gap in @replaced_gaps { is_above(gap, rows) }
+  @band.size == @rows % band_rows and @has_gaps_above(rows)
+}
+
+// The latest row has been noted, and its band hasn't ended.
+pub spec fn Watch.is_in_band(self) -> Bool {
+  @band.size > 0 and @judged.size % band_rows == 0 and @has_gaps_above(@rows)
+}
+
+spec fn Watch.has_gaps_above(self, row: Int) -> Bool {
+  (every gap in @unshifted_gaps { is_above(gap, row) })
+    and every gap in @replaced_gaps { is_above(gap, row) }
 }
 
 pub spec fn Watch.has_setup_of(self, other: Watch) -> Bool {
@@ -243,6 +253,15 @@ pub fn Watch.note_shortfall(edit self, shortfall: Shortfall, replaced: u32, row:
   }
 }
 
+// Notes that column x has planned this much in place of the ink `owner`.
+pub fn Watch.note_part(edit self, owner: Size, x: Size, amount: u32) {
+  proved require x < @width() and amount > 0 and @is_up_to(@rows + 1)
+  claim @has_setup_of(old self) and @rows == old @rows and @is_up_to(@rows + 1)
+  claim @has_shifts_of(old self) and @history() == (old self).history()
+
+  @ledger.note_part(owner, x, amount)
+}
+
 // `largest` is the largest drop that each spot of a row could choose, and `spare` is how far its
 // plan, for all inks, is under the limit.
 pub fn Watch.note_options(edit self, planned: [u32], largest: [u32], spare: [u32]) {
@@ -255,11 +274,11 @@ pub fn Watch.note_options(edit self, planned: [u32], largest: [u32], spare: [u32
   @crowding.note_options(planned, largest, spare)
 }
 
-// Adds a row's plan and drops to the current band. `lags` are diffusion's, after that row.
-pub fn Watch.note_drops(edit self, planned: [u32], volumes: [u32], lags: [Int], row: Size) {
-  proved require planned.size == @width() and volumes.size == @width() and @are_lags(lags)
+// Adds a row's plan and drops to the current band.
+pub fn Watch.note_drops(edit self, planned: [u32], volumes: [u32], row: Size) {
+  proved require planned.size == @width() and volumes.size == @width()
   proved require row == @rows and row < 1 << 56 and @is_up_to(@rows + 1)
-  claim @has_setup_of(old self) and @rows == old @rows + 1 and @is_up_to(@rows)
+  claim @has_setup_of(old self) and @rows == old @rows + 1 and @is_in_band()
   claim @has_shifts_of(old self)
   claim @history() == (old self).history() + [Row { planned, laid: volumes }]
 
@@ -267,7 +286,6 @@ pub fn Watch.note_drops(edit self, planned: [u32], volumes: [u32], lags: [Int], 
   add_to(edit @band_planned, planned)
   add_to(edit @band_placed, volumes)
   @rows = row + 1
-  if @rows % band_rows == 0 { @end_band(lags) }
 }
 
 simd fn add_to(edit totals: [Int], amounts: [u32]) {
@@ -278,9 +296,16 @@ simd fn add_to(edit totals: [Int], amounts: [u32]) {
   for x, amount in amounts { totals[x] += amount }
 }
 
-fn Watch.end_band(edit self, lags: [Int]) {
-  proved require @band.size > 0 and @judged.size % band_rows == 0 and @are_lags(lags)
-  claim @has_setup_of(old self) and @rows == old @rows and @judged == (old self).history()
+// Adds what its columns have laid in the current band in place of the ink `owner`.
+pub fn Watch.add_covers(self, owner: Size, edit covers: Map<Size, Cover>) {
+  @ledger.add_covers(owner, @band_planned, @band_placed, edit covers)
+}
+
+// `lags` are diffusion's, after the latest row.
+pub fn Watch.end_band(edit self, lags: [Int], covers: Covers) {
+  proved require @is_in_band() and @are_lags(lags)
+  claim @has_setup_of(old self) and @rows == old @rows and @history() == (old self).history()
+  claim @judged == @history() and if @rows % band_rows == 0 { @is_up_to(@rows) }
   claim @unshifted_gaps == old @unshifted_gaps and @has_shifts_of(old self)
 
   last_row = @rows - 1
@@ -298,16 +323,17 @@ fn Watch.end_band(edit self, lags: [Int]) {
     @crowding.add(x, band, excess, @alarm, lags[x])
   }
 
-  for lack in @ledger.end_band(edit @band_planned, edit @band_placed) {
+  leeway = covers.hidden_by(covers.allowance)
+  for lack in @ledger.end_band(edit @band_planned, edit @band_placed, covers) {
     invariant are_within(@unlaid, @was_overasked, @rows)
 
     listed = @band_listed[lack.column]
     band = Gap { first_row, last_row, missing: total_of(lack.missing - listed) }
     excess = total_of(lack.missing - i128(lack.own) * @tolerance_percent / 100)
     edit unlaid = @unlaid.get_or_insert(lack.column, Unlaid {})
-    unlaid.all.add_lack(band, excess, @alarm, lack.is_squeezed)
+    unlaid.all.add_with_mix(band, excess, @alarm, lack, leeway)
     if listed == 0 {
-      unlaid.elsewhere.add_lack(band, excess, @alarm, lack.is_squeezed)
+      unlaid.elsewhere.add_with_mix(band, excess, @alarm, lack, leeway)
     }
   }
 
@@ -340,13 +366,31 @@ fn Tally.add(edit self, band: Gap, excess: Int, alarm: Int) {
 // Chance can begin a run long before a squeeze, or drag it on afterward. So the rows on either
 // side are only listed with it if they lose more than the allowance by themselves.
 fn Tally.add_lack(edit self, band: Gap, excess: Int, alarm: Int, is_squeezed: Bool) {
-  proved require @is_within(band.last_row + 1) and 0 <= alarm <= 1 << 40
+  proved require @is_within(band.last_row + 1)
   claim @is_within(band.last_row + 1)
 
   if is_squeezed and not @was_squeezed { @first_row = band.first_row }
   is_after_stripe = not is_squeezed and @was_squeezed and @gap is not none
-  @add(band, excess, if is_after_stripe { 2 * alarm } else { alarm })
+  @add(band, excess, if is_after_stripe { total_of(2 * alarm) } else { alarm })
   @was_squeezed = @excess > 0 and (@was_squeezed or is_squeezed)
+}
+
+// Adds what the stand-ins didn't hide to a band's loss and excess. A faint mix's drop hides a lot
+// of ink, so their chance is kept from excusing any other loss. A lucky band only makes up for what
+// they've left unhidden, and only that much is added to the allowance, up to `leeway`.
+fn Tally.add_with_mix(edit self, band: Gap, excess: Int, alarm: Int, lack: Lack, leeway: Int) {
+  proved require @is_within(band.last_row + 1)
+  claim @is_within(band.last_row + 1)
+
+  unhidden = max(total_of(@unhidden + lack.unhidden), 0)
+  lost = total_of(unhidden - @unhidden)
+  @add_lack(
+    Gap { ..band, missing: total_of(band.missing + lost) },
+    total_of(excess + lost),
+    total_of(alarm + min(unhidden, leeway)),
+    lack.is_squeezed,
+  )
+  @unhidden = min(unhidden, @excess)
 }
 
 pub fn extend(edit gap: Gap?, more: Gap) {
@@ -361,14 +405,14 @@ pub fn extend(edit gap: Gap?, more: Gap) {
   }
 }
 
-pub fn Watch.stripes(self, ink: Int, lags: [Int]) -> List<Stripe> {
+pub fn Watch.stripes(self, ink: Int, lags: [Int], covers: Covers) -> List<Stripe> {
   proved require @is_up_to(@rows) and @are_lags(lags)
   claim are_in_order(result, @width(), @rows) and every stripe in result { stripe.ink == ink }
   claim @has_nozzles_in(result, ink) and @has_crowding_in(result, ink)
 
   // The last band may be unfinished, and asking mustn't change what's listed later.
   var ended = copy self
-  if @rows % band_rows != 0 { ended.end_band(lags) }
+  if @rows % band_rows != 0 { ended.end_band(lags, covers) }
 
   // A gap that's known exactly stays as it is, unless the drops add more than chance to it.
   var nozzle_gaps = copy @unshifted_gaps
@@ -377,7 +421,9 @@ pub fn Watch.stripes(self, ink: Int, lags: [Int]) -> List<Stripe> {
     invariant @has_short_spots_in(nozzle_gaps)
     invariant every i, gap in nozzle_gaps { gap is none or @was_overasked[i] }
 
-    if unlaid.all.gap is some(gap) and gap.missing > @alarm {
+    replaced = @replaced_gaps[x]?.missing else 0
+    chance = total_of(@alarm + min(replaced, covers.hidden_by(covers.allowance)))
+    if unlaid.all.gap is some(gap) and gap.missing > chance {
       extend(edit nozzle_gaps[x], gap)
     } else if unlaid.elsewhere.gap is some(gap) {
       extend(edit nozzle_gaps[x], gap)

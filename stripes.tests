@@ -706,6 +706,32 @@ test "rows after a squeeze are only added to its stripe if they lose the allowan
   expect listed_bands([(100, true), (21, false)]) == (0, 1)
 }
 
+// Each band has what stand-ins left unhidden, and what else was lost. There's no tolerance, the
+// allowance is 120, and they may add 1,000 to it. Returns what's listed as missing.
+fn listed_with_mix(bands: [(Int, Int)]) -> Int? {
+  var tally = Tally {}
+  for index, (unhidden, missing) in bands {
+    band = Gap { first_row: 16 * index, last_row: 16 * index + 15, missing }
+    lack = Lack { column: 0, own: 5000, missing, unhidden, is_squeezed: true }
+    tally.add_with_mix(band, missing, 120, lack, 1000)
+  }
+
+  tally.gap?.missing
+}
+
+test "what stand-ins leave unhidden is listed if it's over the allowance and their own" {
+  expect listed_with_mix([(600, 0), (520, 0)]) is none
+  expect listed_with_mix([(600, 0), (521, 0)]) == 1121
+  expect listed_with_mix([(600, 0), (-300, 0), (820, 0)]) is none
+}
+
+test "the stand-ins' luck, good or bad, doesn't excuse ink that wasn't replaced" {
+  luck = each(-900, 0, 900)
+  expect listed_with_mix([(luck, 60), (0, 60)]) is none
+  expect listed_with_mix([(luck, 60), (0, 61)]) == 121 + max(luck, 0)
+  expect listed_with_mix([(900, 0), (0, -800), (0, 121)]) == 221
+}
+
 // The first ink's last nozzle is misread as 65 times too strong, so it never fires. It's over a
 // bare column, far from the artwork.
 fn with_misread_nozzle(middle: [u16]) -> Printer {
