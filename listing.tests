@@ -199,14 +199,20 @@ fn is_pale_and_full(ground: Scene, ink: Int, x: Int) -> Bool {
     and Plane { ..planes[ink], tolerance: 0 }.excesses(x).sum() <= planes[ink].allowance()
 }
 
-// Prints figures on a pale ground, and returns how many ends of stripes are far from any figure.
-fn ends_in_ground(seed: u64) -> Int {
+// Returns a pale ground, and the same with figures on it.
+fn figures_on_ground(seed: u64) -> (Scene, Scene) {
   var rng = random.new(seed)
   width = rng.between(1, 12)
   printer = any_printer(edit rng, width)
   ground = on_ground(edit rng, printer, width, 20)
   var scene = copy ground
   for _ in 0..rng.between(1, 3) { scene.add_figure(edit rng, 60, scene.rows - 60) }
+  (ground, scene)
+}
+
+// Prints figures on a pale ground, and returns how many ends of stripes are far from any figure.
+fn ends_in_ground(seed: u64) -> Int {
+  (ground, scene) = figures_on_ground(seed)
   is_dark = List.filled_by(scene.rows, row => {
     any ink, plane in ground.tones { plane[row] != scene.tones[ink][row] }
   })
@@ -250,7 +256,14 @@ test "a pale ground prints in full where one nozzle of an overlap has no drop th
 // Each asks for 19 to 32% of the limit, and has a drop that takes nearly all of it. Several in a
 // row are sometimes refused, and later ones make up for them.
 test "a pale ground whose drops are often refused doesn't lengthen a stripe" {
-  expect ends_in_ground(each(101_822, 108_071, 116_929, 138_320)) == 0
+  expect ends_in_ground(each(101_822, 108_071, 116_929, 138_320, 105_401, 140_676)) == 0
+}
+
+// The last two above need the rule that a spot within a third of the limit is never crowded, as
+// only one scene in 240,000 does. If their drops change, check that they still fail without it.
+test "the scenes that guard a pale ground still have the drops that they were picked for" {
+  (seed, fingerprint) = each((u64(105_401), 873_131_574), (140_676, 681_618_833))
+  expect figures_on_ground(seed).1.print().fingerprint() == fingerprint
 }
 
 test "a pale ground that prints light by less than the allowance is left out of a stripe" {
