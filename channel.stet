@@ -10,11 +10,11 @@ import ./options { Options }
 import ./packing { code_at }
 import ./printer { Ink, Printer, max_count }
 import ./sideways {
-  Move, Shortfall, are_capacities, are_hemmed_in, are_shortfalls, capacities_of, is_paid_from,
-  keeps_bare, keeps_own, shift_row, total_missing,
+  Move, Shortfall, are_capacities, are_hemmed_in, are_parts_of, are_shortfalls, capacities_of,
+  is_paid_from, keeps_bare, keeps_own, shift_row, total_missing,
 }
 import ./stripe_rules { Row, spots_in }
-import ./stripes { Watch }
+import ./stripes { Watch, band_rows }
 import ./totals { total_of }
 
 // Where one ink has gone, in femtoliters. `requested` is always `placed + remainder`.
@@ -43,8 +43,10 @@ pub type Channel {
   pub readonly watch: Watch,
   pub readonly tone_femtoliters: u16,
   pub readonly capacities: List<u32>,
-  // What each spot of the current row asks for after the limit, and what it should get.
+  // What each spot of the current row asks for after the limit, what it has after shifting, and
+  // what it should get once it stands in for other inks.
   pub readonly own: ProofOnly<List<u32>> = proof_only([]),
+  pub readonly shifted: ProofOnly<List<u32>> = proof_only([]),
   pub readonly planned: List<u32>,
   // The spots of the current row whose ink couldn't all be shifted, and how much is replaced at
   // each column.
@@ -137,11 +139,39 @@ pub spec fn Channel.has_limited(self, tones: [u8], before: Channel) -> Bool {
 
 // What shifting has taken out of the row's plan is what its shortfalls lack, and is counted.
 pub spec fn Channel.has_shifted(self, before: Channel) -> Bool {
-  keeps_own(@own, @planned, @capacities)
+  keeps_own(@own, @shifted, @capacities)
+    and keeps_bare(@own, @shifted)
     and are_shortfalls(@shortfalls, @own, @capacities)
-    and total_missing(@shortfalls) == @own.sum() - @planned.sum()
-    and @unshifted == before.unshifted + total_missing(@shortfalls)
+    and total_missing(@shortfalls) == @own.sum() - @shifted.sum()
+    and @unshifted + @replaced == before.unshifted + before.replaced + total_missing(@shortfalls)
     and @watch.was_overasked == @overasked_after(before.watch.was_overasked)
+}
+
+// No more of the row is replaced than was left unshifted, and its parts of other inks' mixes fit
+// what its columns can lay.
+pub spec fn Channel.is_mixed(self) -> Bool {
+  are_parts_of(@replacing, @shortfalls)
+    and @shifted.size == @width()
+    and every x, amount in @planned { @shifted[x] <= amount <= @capacities[x] }
+}
+
+// What's replaced in the row, and what stands in, are counted.
+pub spec fn Channel.has_mixed(self, before: Channel) -> Bool {
+  @is_mixed()
+    and @replaced == before.replaced + @replacing.sum()
+    and @stood_in == before.stood_in + @planned.sum() - @shifted.sum()
+}
+
+// It has the other's plan for the row, at every stage, and the same account of it.
+pub spec fn Channel.has_plan_of(self, other: Channel) -> Bool {
+  @has_request_of(other)
+    and @shifted == other.shifted
+    and @planned == other.planned
+    and @shortfalls == other.shortfalls
+    and @replacing == other.replacing
+    and @unshifted == other.unshifted
+    and @replaced == other.replaced
+    and @stood_in == other.stood_in
 }
 
 // Says which columns have been asked for more than they can lay, in earlier rows or in this one.
@@ -152,7 +182,7 @@ spec fn Channel.overasked_after(self, earlier: [Bool]) -> List<Bool> {
 
 // The row's ink is only left unshifted where `spare` leaves no room for it within reach.
 pub spec fn Channel.has_used_room(self, spare: [u32], reach: Int) -> Bool {
-  are_hemmed_in(@shortfalls, reach, @planned, @capacities, spare)
+  are_hemmed_in(@shortfalls, reach, @shifted, @capacities, spare)
 }
 
 // The watch has been given the row's shortfalls and plan, and what its firing codes really lay.
@@ -170,6 +200,8 @@ pub spec fn Channel.has_planned(self, tones: [u8], before: Channel) -> Bool {
     and @planned == @own
     and identical(@watch, before.watch)
     and @unshifted == before.unshifted
+    and @replaced == before.replaced
+    and @stood_in == before.stood_in
     and @diffusion.placed == before.diffusion.placed
     and @pending() == before.pending() + @planned.sum()
     and every x, tone in tones { tone > 0 or @planned[x] == 0 }
@@ -179,19 +211,43 @@ pub spec fn Channel.has_planned(self, tones: [u8], before: Channel) -> Bool {
 pub spec fn Channel.is_shift_of(self, before: Channel) -> Bool {
   @has_request_of(before)
     and @has_shifted(before)
-    and keeps_bare(@own, @planned)
+    and @has_mixed(before)
+    and @planned == @shifted
+    and (every amount in @replacing { amount == 0 })
+    and @watch.short_spots == before.watch.short_spots
     and @is_in(before.watch.rows)
     and @watch.history() == before.watch.history()
     and identical(@diffusion, before.diffusion)
     and @pending() - @planned.sum() == before.pending() - before.planned.sum()
 }
 
+// This is `before` with some of its shifted row replaced, or with parts of other inks' mixes added.
+pub spec fn Channel.is_mixing_of(self, before: Channel) -> Bool {
+  @has_request_of(before)
+    and @is_mixed()
+    and @shifted == before.shifted
+    and @shortfalls == before.shortfalls
+    and @unshifted + @replaced == before.unshifted + before.replaced
+    and @replaced - @replacing.sum() == before.replaced - before.replacing.sum()
+    and @stood_in - @planned.sum() == before.stood_in - before.planned.sum()
+    and @is_in(before.watch.rows)
+    and @watch.has_shifts_of(before.watch)
+    and @watch.history() == before.watch.history()
+    and identical(@diffusion, before.diffusion)
+}
+
+// The watch can be told of the row's shortfalls.
+pub spec fn Channel.can_place(self) -> Bool {
+  every shortfall in @shortfalls {
+    shortfall.column < @width()
+      and @watch.was_overasked[shortfall.column]
+      and @replacing[shortfall.column] <= shortfall.missing
+  }
+}
+
 // This is `before` with its planned row placed.
 pub spec fn Channel.is_placing_of(self, before: Channel) -> Bool {
-  @has_request_of(before)
-    and @planned == before.planned
-    and @shortfalls == before.shortfalls
-    and @unshifted == before.unshifted
+  @has_plan_of(before)
     and @watch.was_overasked == before.watch.was_overasked
     and @watch.rows == before.watch.rows + 1
     and @watch.is_in_band()
@@ -202,16 +258,27 @@ pub spec fn Channel.is_placing_of(self, before: Channel) -> Bool {
     and every x, amount in @planned { amount > 0 or @diffusion.codes[x] == 0 }
 }
 
+// This is `before` with its latest row done, and with that row's band ended if it's whole.
+pub spec fn Channel.is_ending_of(self, before: Channel) -> Bool {
+  @has_plan_of(before)
+    and @has_rows(before.watch.rows)
+    and @watch.has_shifts_of(before.watch)
+    and @watch.history() == before.watch.history()
+    and identical(@diffusion, before.diffusion)
+}
+
 // This is `before` with a row of tones printed.
 pub spec fn Channel.has_printed(self, tones: [u8], before: Channel) -> Bool {
   @has_setup_of(before)
     and @has_limited(tones, before)
     and @has_shifted(before)
+    and @has_mixed(before)
     and @has_rows(before.watch.rows + 1)
     and @has_watched(before)
     and @bar.has_handed_over(@planned, @diffusion.heads)
     and @diffusion.placed == before.diffusion.placed + @ink_in_row()
     and @pending() == before.pending()
+    and (every x, tone in tones { tone > 0 or @own[x] == 0 })
     // A spot that has no plan gets no drops.
     and every x, amount in @planned {
       amount > 0 or every head in 0..@bar.heads.size { @code(head, x) == 0 }
@@ -296,6 +363,7 @@ pub fn Channel.shift_row(edit self, edit spare: [u32], reach: u8, row: Size) {
 
   var moves = List<Move>()
   @shortfalls = shift_row(edit @planned, @capacities, edit spare, reach, edit moves)
+  @shifted = proof_only(@planned)
   @replacing.fill(0)
   @watch.note_moves(moves, proof_only(@overasked_after(@watch.was_overasked)))
   for shortfall in @shortfalls { @unshifted = total_of(@unshifted + shortfall.missing) }
@@ -310,7 +378,9 @@ pub fn Channel.room_at(self, x: Size) -> Int {
 
 // Counts these amounts of each spot's shortfall as replaced.
 pub fn Channel.replace(edit self, amounts: [u32]) {
-  proved require amounts.size == @width()
+  proved require amounts.size == @width() and are_parts_of(amounts, @shortfalls)
+  proved require @is_mixed() and @is_in(@watch.rows) and every amount in @replacing { amount == 0 }
+  claim @is_mixing_of(old self) and @replacing == amounts and @planned == old @planned
 
   total = amounts.sum(amount => Int(amount))
   @replacing.copy_from(amounts)
@@ -322,8 +392,28 @@ pub fn Channel.replace(edit self, amounts: [u32]) {
 // `spare`.
 pub fn Channel.stand_in(edit self, owner: Size, amounts: [u32], percent: Int, edit spare: [u32]) {
   proved require amounts.size == @width() and spare.size == @width() and 1 <= percent <= 1000
+  proved require @is_mixed() and @is_in(@watch.rows)
+  proved require every x, amount in amounts {
+    amount * percent <= 100 * min(@capacities[x] - @planned[x], spare[x])
+  }
+
+  claim @is_mixing_of(old self) and @replacing == old @replacing
+  claim every x, amount in amounts {
+    @planned[x] == (old @planned)[x] + amount * percent / 100
+      and spare[x] == (old spare)[x] - amount * percent / 100
+  }
 
   for x, amount in amounts {
+    invariant @is_mixing_of(old self) and @replacing == old @replacing
+    invariant every i in 0..x {
+      @planned[i] == (old @planned)[i] + amounts[i] * percent / 100
+        and spare[i] == (old spare)[i] - amounts[i] * percent / 100
+    }
+
+    invariant every i in x..amounts.size {
+      @planned[i] == (old @planned)[i] and spare[i] == (old spare)[i]
+    }
+
     if amount * percent < 100 { continue }
     part = u32(amount * percent / 100)
     @planned[x] += part
@@ -342,12 +432,18 @@ pub fn Channel.place_row(
   ink: Size,
 ) {
   proved require options.has_width(@width()) and room.size == @width() and spare.size == @width()
-  proved require @is_in(row) and row < 1 << 56
+  proved require @is_in(row) and row < 1 << 56 and @can_place()
   claim options.has_width(@width())
   claim @is_placing_of(old self) by { volumes_are_real(self) }
   claim every x in 0..room.size { room[x] + @ink_at(x) == (old room)[x] }
 
-  for shortfall in @shortfalls {
+  for index, shortfall in @shortfalls {
+    invariant @watch.has_setup_of(old @watch) and @watch.rows == row and @watch.is_up_to(row + 1)
+    invariant @watch.was_overasked == old @watch.was_overasked
+    invariant @watch.history() == (old @watch).history()
+    invariant @watch.short_spots
+      == old @watch.short_spots + spots_in(row, @shortfalls[..index], @replacing)
+
     @watch.note_shortfall(shortfall, @replacing[shortfall.column], row)
   }
 
@@ -358,7 +454,8 @@ pub fn Channel.place_row(
 }
 
 pub fn Channel.end_band(edit self, covers: Covers) {
-  proved require @watch.is_in_band()
+  proved require @watch.is_in_band() and @watch.rows % band_rows == 0
+  claim @is_ending_of(old self)
 
   @watch.end_band(@diffusion.lags, covers)
 }

@@ -8,11 +8,16 @@ must only panic explicitly
 
 part proofs/nozzles
 
-import ./channel { Balance, Channel }
+import ./channel {
+  Balance, Channel, planned_before, planned_by, plans_differ_in_one_ink, volumes_are_real,
+}
 import ./limit {
   Scale, ink_for_turn, is_scale_for, is_share, scale_for, scaled, scaling_gives_share, turn_of,
 }
-import ./mixing { are_mixes, covers_of, replace_inks }
+import ./mixing {
+  are_mixes, can_mix, covers_of, have_parts, keeps_parts, parts_have_owners, replace_inks,
+  stands_in_at,
+}
 import ./options { Options }
 import ./packing { buffer_size, code_in, pack }
 import ./printer { BadSetup, Printer, StandIn, max_count }
@@ -45,6 +50,8 @@ pub type Job {
   // How far each spot's planned amounts are under the limit, and how far its drops are.
   spare: List<u32>,
   room: List<u32>,
+  // What `spare` was once all inks were shifted, and before any was replaced.
+  shifted_spare: ProofOnly<List<u32>> = proof_only([]),
   options: Options,
 }
   claim every channel in @channels { channel.width() == @width and channel.pending() == 0 }
@@ -66,6 +73,34 @@ spec fn request_of(channels: [Channel], planes: [[u8]], ink: Int, x: Int) -> Int
     planes[ink][x] * channels[ink].tone_femtoliters
   } else {
     0
+  }
+}
+
+// `spare` is what all inks' shifted plans leave under the limit, and it has no room for a
+// shortfall.
+spec fn have_used_room(channels: [Channel], spare: [u32], reach: Int, limit: Int) -> Bool {
+  opaque
+
+  (every x, left in spare { shifted_before(channels.size, channels, x) + left == limit })
+    and every channel in channels {
+      channel.width() == spare.size and channel.has_used_room(spare, reach)
+    }
+}
+
+// What's replaced at a spot was asked for there, and is more than its column can lay. A spot whose
+// tone is 0 only has a drop of that ink if it stands in for one of those.
+spec fn are_asked_for(channels: [Channel], mixes: [List<StandIn>], planes: [[u8]]) -> Bool {
+  opaque
+
+  planes.size == channels.size and every ink, channel in channels {
+    planes[ink].size == channel.width()
+      and channel.own.size == channel.width()
+      and every x, tone in planes[ink] {
+        (channel.replacing[x] == 0 or (tone > 0 and channel.own[x] > channel.capacities[x]))
+          and (tone > 0
+            or stands_in_at(ink, x, channels, mixes)
+            or every head in 0..channel.bar.heads.size { channel.code(head, x) == 0 })
+      }
   }
 }
 
@@ -139,12 +174,20 @@ export fn Job.add_row(edit self, planes: [[u8]]) fails BadCall {
     }
   }
 
-  // Ink is only left unshifted if, once all inks are planned, no column within reach has room.
+  // Ink is only left unshifted, or replaced, if no column within reach has room once all inks are
+  // shifted.
+  claim if succeeds { have_used_room(@channels, @shifted_spare, @reach, @limit) }
+
+  // Replacing adds just the mixes' parts to the plan, and keeps it within the limit.
   claim if succeeds {
-    (every x in 0..@width {
+    have_parts(@channels, @mixes, planes.size) and every x in 0..@width {
       planned_before(planes.size, @channels, x) + @spare[x] == @limit
-    }) and every channel in @channels { channel.has_used_room(@spare, @reach) }
+    }
   }
+
+  // A spot gets an ink whose tone is 0 only as a stand-in for one that it asked for and couldn't
+  // get.
+  claim if succeeds { are_asked_for(@channels, @mixes, planes) }
 
   if planes.size != @channels.size { fail :wrong_plane_count }
   if planes.any(tones => tones.size != @width) { fail :wrong_plane_width }
@@ -183,11 +226,34 @@ export fn Job.add_row(edit self, planes: [[u8]]) fails BadCall {
     }
   }
 
+  spec limited = @channels
   shift_inks(edit @channels, edit @spare, @reach, @rows)
+  spec shifted = @channels
+  @shifted_spare = proof_only(@spare)
+  proof can_be_mixed(old @channels, limited, shifted, planes, @width, @rows)
   replace_inks(edit @channels, @mixes, edit @spare)
+  spec mixed = @channels
+  proof can_be_placed(limited, shifted, mixed, @width, @rows)
   @room.fill(@limit)
   place_inks(edit @channels, edit @options, @spare, edit @room, @rows)
-  if next_row % band_rows == 0 { end_band(edit @channels, @mixes) }
+  spec placed = @channels
+  end_row(edit @channels, @mixes, next_row)
+  proof stages_print(old @channels, limited, shifted, mixed, placed, @channels, planes)
+  proof keeps_parts(mixed, @channels, @mixes)
+  proof keeps_room_used(shifted, @channels, @shifted_spare, @reach, @limit)
+  proof only_stand_ins_are_unasked(old @channels, @channels, @mixes, planes)
+  prove every x in 0..@width {
+    planned_before(planes.size, @channels, x) == planned_before(planes.size, mixed, x)
+  } by {
+    same_plans(planes.size, mixed, @channels, x)
+  }
+
+  prove every x in 0..@width {
+    @channels.sum(channel => channel.ink_at(x)) == placed.sum(channel => channel.ink_at(x))
+  } by {
+    same_drops(placed, @channels, x)
+  }
+
   @rows = next_row
 }
 
@@ -241,7 +307,10 @@ fn place_inks(
   row: Size,
 ) {
   proved require options.has_width(room.size) and spare.size == room.size and row < 1 << 56
-  proved require every channel in channels { channel.width() == room.size and channel.is_in(row) }
+  proved require every channel in channels {
+    channel.width() == room.size and channel.is_in(row) and channel.can_place()
+  }
+
   claim options.has_width(room.size)
   claim every ink, channel in channels { channel.is_placing_of((old channels)[ink]) }
   claim every x in 0..room.size {
@@ -276,13 +345,24 @@ fn place_inks(
   }
 }
 
-// An ink is judged by its stand-ins' drops too, so those are counted before any ink's band ends.
-fn end_band(edit channels: [Channel], mixes: [List<StandIn>]) {
+// Ends the band if it's whole. An ink is judged by its stand-ins' drops too, so those are counted
+// before any ink's band ends.
+fn end_row(edit channels: [Channel], mixes: [List<StandIn>], rows: Size) {
   proved require are_mixes(mixes, channels.size)
-  proved require every channel in channels { channel.watch.is_in_band() }
+  proved require every channel in channels {
+    channel.watch.rows == rows and channel.watch.is_in_band()
+  }
 
+  claim every ink, channel in channels { channel.is_ending_of((old channels)[ink]) }
+
+  if rows % band_rows != 0 { return }
   covers = covers_of(channels, mixes)
-  for ink, edit channel in channels { channel.end_band(covers[ink]) }
+  for ink, edit channel in channels {
+    invariant every i in 0..ink { channels[i].is_ending_of((old channels)[i]) }
+    invariant every i in ink..channels.size { identical(channels[i], (old channels)[i]) }
+
+    channel.end_band(covers[ink])
+  }
 }
 
 // Fills one head's firing buffer for the latest row. Each byte has the codes of two nozzles, with
@@ -363,9 +443,14 @@ export fn Job.stripes(self) -> List<Stripe> {
 // Lists where ink was replaced by its mix in the rows so far, by ink and column.
 export fn Job.replacements(self) -> List<Replacement> {
   claim never panics except [too_much_ink]
+  claim every ink, channel in @channels { channel.watch.has_replaced_in(result, ink) }
 
   var replacements = List<Replacement>()
-  for ink, channel in @channels { replacements.append(channel.watch.replacements(ink)) }
+  for ink, channel in @channels {
+    invariant every i in 0..ink { @channels[i].watch.has_replaced_in(replacements, i) }
+
+    replacements.append(channel.watch.replacements(ink))
+  }
 
   replacements
 }

@@ -206,7 +206,12 @@ fn are_stand_ins(mix: [StandIn], owner: Int, inks: Int) -> Bool {
   claim result == is_mix(mix, owner, inks)
 
   var named = Set<Int>()
-  for StandIn { ink, percent } in mix {
+  for index, StandIn { ink, percent } in mix {
+    invariant is_mix(mix[..index], owner, inks)
+    invariant every other: Int {
+      named.has(other) == mix[..index].any(each => each.ink == other)
+    }
+
     if not 0 <= ink < inks or ink == owner or named.has(ink) { return false }
     if not 1 <= percent <= 1000 { return false }
     named.add(ink)

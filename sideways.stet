@@ -40,6 +40,16 @@ pub spec fn are_shortfalls(shortfalls: [Shortfall], own: [u32], capacities: [u32
   }
 }
 
+// These have an amount for each column, which is no more than its spot is missing.
+pub spec fn are_parts_of(amounts: [u32], shortfalls: [Shortfall]) -> Bool {
+  (every shortfall in shortfalls {
+    shortfall.column < amounts.size and amounts[shortfall.column] <= shortfall.missing
+  })
+    and every x, amount in amounts {
+      amount == 0 or any shortfall in shortfalls { shortfall.column == x }
+    }
+}
+
 // Each spot keeps all of its own amount that its column can lay, and is given no more than that
 // can.
 pub spec fn keeps_own(own: [u32], planned: [u32], capacities: [u32]) -> Bool {

@@ -1,7 +1,7 @@
 // The terms in which the stripe list is proved. None of this is built into the library.
 
 import ./sideways { Shortfall }
-import ./stripes { Cause, Stripe }
+import ./stripes { Cause, Replacement, Stripe }
 
 // These are on the tile, and in order of their ink, cause and columns. No two that have the same
 // ink and cause share a column.
@@ -35,6 +35,14 @@ pub spec fn has_spot(stripes: [Stripe], ink: Int, cause: Cause, x: Int, row: Int
   stripes.any(
     stripe => is_over(stripe, ink, cause, x) and stripe.first_row <= row <= stripe.last_row
   )
+}
+
+pub spec fn has_replacement(replacements: [Replacement], ink: Int, x: Int, row: Int) -> Bool {
+  replacements.any(each => {
+    each.ink == ink
+      and each.first_column <= x <= each.last_column
+      and each.first_row <= row <= each.last_row
+  })
 }
 
 // A spot of some row whose ink couldn't all be shifted, and how much of that was replaced.

@@ -4,8 +4,8 @@ import ./crowding { Crowding }
 import ./lacks { Cover, Covers, Lack, Ledger }
 import ./sideways { Move, Shortfall, are_moves }
 import ./stripe_rules {
-  Row, ShortSpot, are_in_order, band_excesses, has_column, has_spot, laid_in, largest_run,
-  next_band, planned_in,
+  Row, ShortSpot, are_in_order, band_excesses, has_column, has_replacement, has_spot, laid_in,
+  largest_run, next_band, planned_in,
 }
 import ./totals { total_of }
 
@@ -117,6 +117,11 @@ pub type Watch {
   }
   claim @crowding.is_within(@judged.size) and are_within(@unlaid, @was_overasked, @judged.size)
   claim @has_short_spots_in(@unshifted_gaps) and @replaced_gaps.size == @width()
+  claim every spot in @short_spots {
+    if spot.replaced > 0 {
+      spot.shortfall.column < @width() and has_row(@replaced_gaps[spot.shortfall.column], spot.row)
+    }
+  }
   claim every x, gap in @unshifted_gaps { gap is none or @was_overasked[x] }
   claim every x, cut in @ledger.cut { cut == 0 or @was_overasked[x] }
 
@@ -154,6 +159,15 @@ pub spec fn Watch.has_nozzles_in(self, stripes: [Stripe], ink: Int) -> Bool {
     and every x, was_overasked in @was_overasked {
       if has_column(stripes, ink, :nozzle, x) { was_overasked }
     }
+}
+
+// Each spot where some ink was replaced is inside a replacement.
+pub spec fn Watch.has_replaced_in(self, replacements: [Replacement], ink: Int) -> Bool {
+  every spot in @short_spots {
+    if spot.replaced > 0 {
+      has_replacement(replacements, ink, spot.shortfall.column, spot.row)
+    }
+  }
 }
 
 // A column is in a `crowding` stripe just if, over some run of bands, its drops fell behind their
@@ -436,6 +450,7 @@ pub fn Watch.stripes(self, ink: Int, lags: [Int], covers: Covers) -> List<Stripe
 
 pub fn Watch.replacements(self, ink: Int) -> List<Replacement> {
   proved require @is_up_to(@rows)
+  claim @has_replaced_in(result, ink)
 
   join_columns(@replaced_gaps, ink, :nozzle, proof_only(@rows)).map(joined => {
     Stripe { first_column, last_column, first_row, last_row, missing, .. } = joined

@@ -1,8 +1,9 @@
-// The volumes that the diffusion counts are the ones that the firing codes really lay.
+// The volumes that the diffusion counts are the ones that the firing codes really lay, and how the
+// inks' plans add up at a spot.
 
 part of channel
 
-proof fn volumes_are_real(channel: Channel) {
+pub proof fn volumes_are_real(channel: Channel) {
   claim every x in 0..channel.width() { channel.ink_at(x) == channel.diffusion.volumes[x] } by {
     one_head_fires(channel, x, channel.bar.heads.size)
   }
@@ -16,4 +17,34 @@ proof fn one_head_fires(channel: Channel, x: Int, heads: Int) {
     == if channel.diffusion.heads[x] < heads { Int(channel.diffusion.volumes[x]) } else { 0 }
 
   if heads > 0 { one_head_fires(channel, x, heads - 1) }
+}
+
+// What the first `inks` channels plan to put on column x, as far as their nozzles can lay it.
+pub spec fn planned_before(inks: Int, channels: [Channel], x: Int) -> Int {
+  range_list(0, inks).sum(ink => planned_by(channels, ink, x))
+}
+
+pub spec fn planned_by(channels: [Channel], ink: Int, x: Int) -> Int {
+  claim result >= 0
+
+  if 0 <= ink < channels.size and 0 <= x < channels[ink].planned.size {
+    min(channels[ink].planned[x], channels[ink].capacities[x])
+  } else {
+    0
+  }
+}
+
+pub proof fn plans_differ_in_one_ink(
+  inks: Int,
+  before: [Channel],
+  after: [Channel],
+  x: Int,
+  ink: Int,
+) {
+  require 0 <= ink, 0 <= inks, after.size == before.size
+  require every i in 0..before.size { i == ink or identical(after[i], before[i]) }
+  claim planned_before(inks, after, x) - planned_before(inks, before, x)
+    == if ink < inks { planned_by(after, ink, x) - planned_by(before, ink, x) } else { 0 }
+
+  if inks > 0 { plans_differ_in_one_ink(inks - 1, before, after, x, ink) }
 }

@@ -128,26 +128,178 @@ proof fn next_plane_has_room(
   }
 }
 
-// What the first `inks` channels plan to put on column x, as far as their nozzles can lay it.
-spec fn planned_before(inks: Int, channels: [Channel], x: Int) -> Int {
-  range_list(0, inks).sum(ink => planned_by(channels, ink, x))
+// What the first `inks` channels have at column x after shifting.
+spec fn shifted_before(inks: Int, channels: [Channel], x: Int) -> Int {
+  range_list(0, inks).sum(ink => shifted_by(channels, ink, x))
 }
 
-spec fn planned_by(channels: [Channel], ink: Int, x: Int) -> Int {
-  claim result >= 0
-
-  if 0 <= ink < channels.size and 0 <= x < channels[ink].planned.size {
-    min(channels[ink].planned[x], channels[ink].capacities[x])
+spec fn shifted_by(channels: [Channel], ink: Int, x: Int) -> Int {
+  if 0 <= ink < channels.size and 0 <= x < channels[ink].shifted.size {
+    channels[ink].shifted[x]
   } else {
     0
   }
 }
 
-proof fn plans_differ_in_one_ink(inks: Int, before: [Channel], after: [Channel], x: Int, ink: Int) {
-  require 0 <= ink, 0 <= inks, after.size == before.size
-  require every i in 0..before.size { i == ink or identical(after[i], before[i]) }
-  claim planned_before(inks, after, x) - planned_before(inks, before, x)
-    == if ink < inks { planned_by(after, ink, x) - planned_by(before, ink, x) } else { 0 }
+proof fn shifted_was_planned(inks: Int, shifted: [Channel], done: [Channel], x: Int) {
+  require 0 <= inks <= shifted.size, done.size == shifted.size
+  require every ink, channel in shifted {
+    channel.is_mixed() and done[ink].shifted == channel.planned
+  }
 
-  if inks > 0 { plans_differ_in_one_ink(inks - 1, before, after, x, ink) }
+  claim shifted_before(inks, done, x) == planned_before(inks, shifted, x)
+
+  if inks > 0 { shifted_was_planned(inks - 1, shifted, done, x) }
+}
+
+proof fn keeps_room_used(
+  shifted: [Channel],
+  done: [Channel],
+  spare: [u32],
+  reach: Int,
+  limit: Int,
+) {
+  require done.size == shifted.size
+  require every x, left in spare { planned_before(shifted.size, shifted, x) + left == limit }
+  require every ink, channel in shifted {
+    channel.is_mixed()
+      and channel.width() == spare.size
+      and channel.has_used_room(spare, reach)
+      and channel.planned == channel.shifted
+      and done[ink].shifted == channel.shifted
+      and done[ink].shortfalls == channel.shortfalls
+      and done[ink].capacities == channel.capacities
+  }
+
+  claim have_used_room(done, spare, reach, limit)
+
+  prove every x in 0..spare.size {
+    shifted_before(done.size, done, x) == planned_before(done.size, shifted, x)
+  } by {
+    shifted_was_planned(done.size, shifted, done, x)
+  }
+}
+
+proof fn same_plans(inks: Int, before: [Channel], after: [Channel], x: Int) {
+  require 0 <= inks <= before.size, after.size == before.size
+  require every ink, channel in after { channel.has_plan_of(before[ink]) }
+  claim planned_before(inks, after, x) == planned_before(inks, before, x)
+
+  if inks > 0 { same_plans(inks - 1, before, after, x) }
+}
+
+proof fn same_drops(before: [Channel], after: [Channel], x: Int) {
+  require after.size == before.size
+  require every ink, channel in after { channel.is_ending_of(before[ink]) }
+  claim after.sum(channel => channel.ink_at(x)) == before.sum(channel => channel.ink_at(x))
+
+  prove every ink, channel in after { channel.ink_at(x) == before[ink].ink_at(x) }
+}
+
+proof fn can_be_mixed(
+  start: [Channel],
+  limited: [Channel],
+  shifted: [Channel],
+  planes: [[u8]],
+  width: Int,
+  row: Int,
+) {
+  require limited.size == start.size, shifted.size == start.size, planes.size == start.size
+  require every ink, channel in start {
+    channel.width() == width
+      and channel.has_rows(row)
+      and limited[ink].has_planned(planes[ink], channel)
+      and shifted[ink].is_shift_of(limited[ink])
+  }
+
+  claim can_mix(shifted, width)
+}
+
+proof fn can_be_placed(
+  limited: [Channel],
+  shifted: [Channel],
+  mixed: [Channel],
+  width: Int,
+  row: Int,
+) {
+  require shifted.size == limited.size, mixed.size == limited.size
+  require every ink, channel in limited {
+    channel.width() == width
+      and channel.watch.rows == row
+      and shifted[ink].is_shift_of(channel)
+      and mixed[ink].is_mixing_of(shifted[ink])
+  }
+
+  claim every channel in mixed {
+    channel.width() == width and channel.is_in(row) and channel.can_place()
+  }
+}
+
+// Each list has the channels after one more stage of a row.
+proof fn stages_print(
+  start: [Channel],
+  limited: [Channel],
+  shifted: [Channel],
+  mixed: [Channel],
+  placed: [Channel],
+  done: [Channel],
+  planes: [[u8]],
+) {
+  require start.size == planes.size, limited.size == planes.size, shifted.size == planes.size
+  require mixed.size == planes.size, placed.size == planes.size, done.size == planes.size
+  require every ink, tones in planes {
+    limited[ink].has_planned(tones, start[ink])
+      and shifted[ink].is_shift_of(limited[ink])
+      and mixed[ink].is_mixing_of(shifted[ink])
+      and placed[ink].is_placing_of(mixed[ink])
+      and done[ink].is_ending_of(placed[ink])
+  }
+
+  claim every ink, tones in planes { done[ink].has_printed(tones, start[ink]) } by {
+    stages_print_ink(
+      start[ink],
+      limited[ink],
+      shifted[ink],
+      mixed[ink],
+      placed[ink],
+      done[ink],
+      tones,
+    )
+  }
+
+  claim every ink, channel in done {
+    channel.has_plan_of(mixed[ink]) and channel.own == limited[ink].own
+  }
+}
+
+proof fn stages_print_ink(
+  start: Channel,
+  limited: Channel,
+  shifted: Channel,
+  mixed: Channel,
+  placed: Channel,
+  done: Channel,
+  tones: [u8],
+) {
+  require limited.has_planned(tones, start),
+    shifted.is_shift_of(limited),
+    mixed.is_mixing_of(shifted)
+  require placed.is_placing_of(mixed), done.is_ending_of(placed)
+  claim done.has_printed(tones, start)
+
+  volumes_are_real(placed)
+  volumes_are_real(done)
+}
+
+proof fn only_stand_ins_are_unasked(
+  start: [Channel],
+  done: [Channel],
+  mixes: [List<StandIn>],
+  planes: [[u8]],
+) {
+  require start.size == planes.size, done.size == planes.size, have_parts(done, mixes, done.size)
+  require every ink, tones in planes { done[ink].has_printed(tones, start[ink]) }
+  claim are_asked_for(done, mixes, planes)
+
+  parts_have_owners(done, mixes)
 }
