@@ -404,16 +404,6 @@ pub fn Channel.stand_in(edit self, owner: Size, amounts: [u32], percent: Int, ed
   }
 
   for x, amount in amounts {
-    invariant @is_mixing_of(old self) and @replacing == old @replacing
-    invariant every i in 0..x {
-      @planned[i] == (old @planned)[i] + amounts[i] * percent / 100
-        and spare[i] == (old spare)[i] - amounts[i] * percent / 100
-    }
-
-    invariant every i in x..amounts.size {
-      @planned[i] == (old @planned)[i] and spare[i] == (old spare)[i]
-    }
-
     if amount * percent < 100 { continue }
     part = u32(amount * percent / 100)
     @planned[x] += part
@@ -438,9 +428,6 @@ pub fn Channel.place_row(
   claim every x in 0..room.size { room[x] + @ink_at(x) == (old room)[x] }
 
   for index, shortfall in @shortfalls {
-    invariant @watch.has_setup_of(old @watch) and @watch.rows == row and @watch.is_up_to(row + 1)
-    invariant @watch.was_overasked == old @watch.was_overasked
-    invariant @watch.history() == (old @watch).history()
     invariant @watch.short_spots
       == old @watch.short_spots + spots_in(row, @shortfalls[..index], @replacing)
 

@@ -210,10 +210,7 @@ fn replaceable(
   claim result.size == spare.size and are_most(result, shortfalls, mix, channels, spare)
 
   var amounts = List.filled(spare.size, u32(0))
-  for index, shortfall in shortfalls {
-    invariant amounts.size == spare.size
-      and are_most(amounts, shortfalls[..index], mix, channels, spare)
-
+  for shortfall in shortfalls {
     amounts[shortfall.column] = most_of(shortfall, mix, channels, spare)
   }
 
@@ -238,8 +235,6 @@ fn most_of(shortfall: Shortfall, mix: [StandIn], channels: [Channel], spare: [u3
       most * done.percent
         <= 100 * (channels[done.ink].capacities[x] - channels[done.ink].planned[x])
     }
-
-    invariant most == shortfall.missing or not fits(most + 1, x, mix, channels, spare)
 
     most = min(most, 100 * channels[ink].room_at(x) / percent)
   }

@@ -446,11 +446,7 @@ export fn Job.replacements(self) -> List<Replacement> {
   claim every ink, channel in @channels { channel.watch.has_replaced_in(result, ink) }
 
   var replacements = List<Replacement>()
-  for ink, channel in @channels {
-    invariant every i in 0..ink { @channels[i].watch.has_replaced_in(replacements, i) }
-
-    replacements.append(channel.watch.replacements(ink))
-  }
+  for ink, channel in @channels { replacements.append(channel.watch.replacements(ink)) }
 
   replacements
 }

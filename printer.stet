@@ -207,7 +207,6 @@ fn are_stand_ins(mix: [StandIn], owner: Int, inks: Int) -> Bool {
 
   var named = Set<Int>()
   for index, StandIn { ink, percent } in mix {
-    invariant is_mix(mix[..index], owner, inks)
     invariant every other: Int {
       named.has(other) == mix[..index].any(each => each.ink == other)
     }
