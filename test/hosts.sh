@@ -13,5 +13,8 @@ dist/demo dist/tile.ppm > dist/demo.txt
 cat dist/demo.txt
 test "$(grep stripe dist/demo.txt)" = "stripe in ochre: columns 542-543, rows 38-562 (nozzle)"
 
+# Blue and ochre stand in for the 33 rows of the stem, whose brown nozzle is dead.
+test "$(grep hue dist/demo.txt)" = "check the hue of brown: columns 300-300, rows 530-562 (1973400 fL)"
+
 compile test
 dist/test

@@ -11,10 +11,11 @@ typedef struct { uint16_t of[INKS][HEADS][NOZZLES]; } Strengths;
 
 static const char *const ink_names[INKS] = {"blue", "ochre", "brown"};
 static uint16_t drop_picoliters[] = {12, 24, 36, 48, 60, 72, 84};
+static nozzles_StandIn brown_mix[] = {{.ink = 0, .percent = 30}, {.ink = 1, .percent = 80}};
 static Strengths healthy, measured;
 static float landed[2][INKS][SIDE][SIDE];  // Picoliters, for each of the two tiles.
 
-// The artwork is an eight-petaled flower on a wash, inside a border with a bare edge.
+// The artwork is an eight-petaled flower with a hairline stem, on a wash, inside a border with a bare edge.
 static uint8_t tone_at(int ink, int x, int y) {
   double dx = x - SIDE / 2, dy = y - SIDE / 2, radius = hypot(dx, dy), square = fmax(fabs(dx), fabs(dy));
   double petal = 150 + 80 * fabs(cos(4 * atan2(dy, dx)));
@@ -22,6 +23,7 @@ static uint8_t tone_at(int ink, int x, int y) {
   if (square > 262) return (uint8_t[]){200, 0, 160}[ink];
   if (radius < 55) return (uint8_t[]){0, 150, 30}[ink];
   if (radius < petal) return ink == 0 ? (uint8_t)(20 + 130 * radius / petal) : 0;
+  if (dy > 0 && fabs(dx) < 4) return dx == 0 && ink == 2 ? 230 : 0;
   if (radius < petal + 8) return 0;
   return (uint8_t[]){0, 90, 14}[ink];
 }
@@ -38,6 +40,7 @@ static void measure_nozzles(void) {
   measured.of[0][0][140] = measured.of[0][1][70] = measured.of[1][0][70] = 0;       // Dead, and alone
   measured.of[0][0][205] = 0;                                                       // Dead, in an overlap
   for (int n = 160; n < 166; n++) measured.of[1][2][n] = 0;                         // Too wide to hide
+  measured.of[2][1][112] = 0;                                                       // Dead, under the stem
 }
 
 static void check(bool is_ok, const char *what) {
@@ -72,6 +75,7 @@ static nozzles_Job print_tile(int tile, Strengths *strengths) {
       .heads = {.data = heads[ink], .size = HEADS},
     };
   }
+  inks[2].mix = (nozzles_StandInList){.data = brown_mix, .size = 2};
 
   nozzles_Printer printer = {
     .inks = {.data = inks, .size = INKS}, .limit_femtoliters = 120000, .reach = 2, .tolerance_percent = 15,
@@ -111,6 +115,8 @@ static void report(const nozzles_Job *job) {
     nozzles_Balance balance = balances.data[ink];
     printf("%s: %lld fL requested = %lld placed + %lld remainder\n", ink_names[ink],
            (long long)balance.requested, (long long)balance.placed, (long long)balance.remainder);
+    if (balance.replaced > 0) printf("  %lld fL was replaced by other inks\n", (long long)balance.replaced);
+    if (balance.stood_in > 0) printf("  %lld fL stood in for other inks\n", (long long)balance.stood_in);
   }
   nozzles_drop_BalanceList(&balances);
 
@@ -122,6 +128,15 @@ static void report(const nozzles_Job *job) {
            (long long)stripe.last_row, stripe.cause == nozzles_Cause_nozzle ? "nozzle" : "crowding");
   }
   nozzles_drop_StripeList(&stripes);
+
+  nozzles_ReplacementList replacements = nozzles_Job_replacements(job);
+  for (size_t i = 0; i < replacements.size; i++) {
+    nozzles_Replacement place = replacements.data[i];
+    printf("check the hue of %s: columns %lld-%lld, rows %lld-%lld (%lld fL)\n", ink_names[place.ink],
+           (long long)place.first_column, (long long)place.last_column, (long long)place.first_row,
+           (long long)place.last_row, (long long)place.amount);
+  }
+  nozzles_drop_ReplacementList(&replacements);
 }
 
 // Returns one color of a spot, after its drops have spread a little in the glaze.

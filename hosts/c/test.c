@@ -1,5 +1,6 @@
-// Tests the library from C. It prepares a tile for a full-size printer, checks the rules on each
-// firing buffer, and prints the time that the library took. An argument sets the number of rows.
+// Tests the library from C. It prepares a tile for a full-size printer, without mixes and then with
+// them, checks the rules on each firing buffer, and prints the time that the library took. An
+// argument sets the number of rows.
 #include <stdio.h>
 #include <stdlib.h>
 #include <string.h>
@@ -17,6 +18,7 @@ static uint16_t drops[] = {12, 24, 36, 48, 60, 72, 84};
 static uint16_t strengths[INKS][HEADS][NOZZLES];
 static nozzles_Head heads[INKS][HEADS];
 static nozzles_Ink inks[INKS];
+static nozzles_StandIn mixes[INKS][2];
 static uint8_t tones[INKS][WIDTH], buffers[INKS][HEADS][BUFFER_SIZE];
 static nozzles_Bytes planes[INKS];
 static int64_t requested[INKS], placed[INKS];
@@ -44,6 +46,22 @@ static nozzles_Printer worn_printer(void) {
   return (nozzles_Printer){.inks = {inks, INKS, 0}, .limit_femtoliters = LIMIT, .reach = 2, .tolerance_percent = 15};
 }
 
+// The two inks after each one stand in for it.
+static void add_mixes(void) {
+  for (int ink = 0; ink < INKS; ink++) {
+    mixes[ink][0] = (nozzles_StandIn){.ink = (ink + 1) % INKS, .percent = 50};
+    mixes[ink][1] = (nozzles_StandIn){.ink = (ink + 2) % INKS, .percent = 30};
+    inks[ink].mix = (nozzles_StandInList){mixes[ink], 2, 0};
+  }
+}
+
+static bool may_stand_in(int ink, int x) {
+  for (int owner = 0; owner < INKS; owner++)
+    for (size_t i = 0; i < inks[owner].mix.size; i++)
+      if (inks[owner].mix.data[i].ink == ink && tones[owner][x] != 0) return true;
+  return false;
+}
+
 // Grainy patches, from bare to far over the limit.
 static void draw_row(int y) {
   for (int ink = 0; ink < INKS; ink++)
@@ -64,7 +82,7 @@ static void check_row(void) {
         if (code == 0) continue;
         EXPECT(code <= 7 && n < NOZZLES && 0 <= x && x < WIDTH);
         EXPECT(strengths[ink][head][n] != 0);
-        EXPECT(tones[ink][x] != 0);
+        EXPECT(tones[ink][x] != 0 || may_stand_in(ink, x));
         int volume = drops[code - 1] * strengths[ink][head][n];
         placed[ink] += volume;
         totals[x] += volume;
@@ -126,6 +144,8 @@ static void test_tile(nozzles_Printer printer, int rows) {
   nozzles_JobOrBadSetup made = nozzles_Job_new(&printer, WIDTH);
   EXPECT(made.kind == nozzles_JobOrBadSetup_ok && nozzles_buffer_size(NOZZLES) == BUFFER_SIZE);
 
+  memset(requested, 0, sizeof requested);
+  memset(placed, 0, sizeof placed);
   clock_t spent = 0;
   for (int y = 0; y < rows; y++) {
     draw_row(y);
@@ -141,20 +161,28 @@ static void test_tile(nozzles_Printer printer, int rows) {
   }
 
   nozzles_BalanceList balances = nozzles_Job_balances(&made.ok);
+  nozzles_ReplacementList replacements = nozzles_Job_replacements(&made.ok);
   EXPECT(balances.size == INKS);
   for (int ink = 0; ink < INKS; ink++) {
     nozzles_Balance balance = balances.data[ink];
     EXPECT(balance.requested == requested[ink] && balance.placed == placed[ink]);
     EXPECT(requested[ink] == placed[ink] + balance.remainder);
     EXPECT(placed[ink] >= (requested[ink] - balance.over_limit) / 100 * 90);
+
+    int64_t listed = 0;
+    for (size_t i = 0; i < replacements.size; i++)
+      if (replacements.data[i].ink == ink) listed += replacements.data[i].amount;
+    bool has_mixes = inks[ink].mix.size > 0;
+    EXPECT(listed == balance.replaced && (listed > 0) == has_mixes && (balance.stood_in > 0) == has_mixes);
   }
 
   nozzles_StripeList stripes = nozzles_Job_stripes(&made.ok);
   EXPECT(stripes.size > 0);
   double seconds = (double)spent / CLOCKS_PER_SEC;
-  printf("%d rows and %zu stripes in %.2f s, or %.1f ns for each ink at each spot\n", rows, stripes.size, seconds,
-         seconds * 1e9 / rows / WIDTH / INKS);
+  printf("%d rows, %zu stripes and %zu replacements in %.2f s, or %.1f ns for each ink at each spot\n", rows,
+         stripes.size, replacements.size, seconds, seconds * 1e9 / rows / WIDTH / INKS);
 
+  nozzles_drop_ReplacementList(&replacements);
   nozzles_drop_StripeList(&stripes);
   nozzles_drop_BalanceList(&balances);
   nozzles_drop_Job(&made.ok);
@@ -163,5 +191,8 @@ static void test_tile(nozzles_Printer printer, int rows) {
 int main(int argc, char **argv) {
   nozzles_Printer printer = worn_printer();
   test_refusals(printer);
-  test_tile(printer, argc > 1 ? atoi(argv[1]) : 1400);
+  int rows = argc > 1 ? atoi(argv[1]) : 1400;
+  test_tile(printer, rows);
+  add_mixes();
+  test_tile(printer, rows);
 }
