@@ -31,14 +31,15 @@ None.
 - The amount replaced at a spot is the most whole femtoliters for which each part fits what its column can still lay, and all parts together fit under the limit. Each part is then rounded down, and added to the plan at that spot. It's never shifted, or replaced in its turn.
 - What's replaced no longer counts as unshifted. A stand-in's parts aren't requested, so its remainder may be negative.
 - Replaced ink is hidden only as far as the stand-ins really lay more than their own amounts in that column. Their parts count together. A column that takes ink for several others, of any ink, divides its extra in proportion to what it took.
-- Where ink was replaced, the allowance for chance may grow by what 12 steps of each stand-in would hide. A stand-in's crowding is judged against its whole plan.
+- Where ink was replaced, the allowance for chance grows by as much as the stand-ins are behind, up to what 12 steps of each would hide. They never hide more than was replaced, so their luck doesn't excuse ink that a neighbor failed to lay.
+- A stand-in's crowding is judged against its whole plan. Its drops share the limit with every other ink's, so a mix may crowd inks that it doesn't name, which is listed as usual.
 - Replacements are listed apart from the stripes, with exact rows and amounts, and are ordered and joined as stripes are.
 - A `nozzle` stripe is listed for any spot that still lacks more than the tolerance after shifting and replacing. That has exact rows, and no allowance for chance. It may be just the middle of a dead patch.
 - A `nozzle` stripe is also listed where a column lacks more than the tolerance by the drops that were laid, in the bands where it's asked for more than it can lay, with the same allowance for chance as crowding. Its missing amount includes what crowding took from the column's own drops, which a `crowding` stripe there may report too.
 - Such a stripe's rows are known to within 16, unless the column's loss is so near the tolerance, in them or beside them, that chance decides. At a low tolerance, it may take in a lighter area that's slightly crowded.
 - A `nozzle` stripe that has exact rows also takes in other rows that lack more than the tolerance and the allowance by themselves, even if its drops beat their plan in the exact ones.
 - A step is the widest between two of an ink's drop sizes, counting from no drop, on any of its nozzles over the tile. Drops that are over the limit don't count.
-- An ink has one allowance for chance, set by its widest step. So a nozzle of 3000 whose drops fit the limit triples it in all of that ink's columns, and a short stripe elsewhere may go unlisted. A nozzle of 1100 adds a tenth.
+- Apart from replacing, an ink has one allowance for chance, set by its widest step. So a nozzle of 3000 whose drops fit the limit triples it in all of that ink's columns, and a short stripe elsewhere may go unlisted. A nozzle of 1100 adds a tenth.
 - A `crowding` stripe is listed where drops fall behind their plan by more than the tolerance, plus 12 steps between drop sizes for chance. Small crowded patches add up. It can be as wide as a whole area that's at the limit.
 - A column has at most one stripe for each ink and cause, from its first bad row to its last. Adjacent columns with rows in common are one stripe.
 - The inks' order changes only from row to row, and doesn't vary along a row. The ink that goes last loses most to crowding. README.md says how much that can be.

@@ -1,6 +1,6 @@
 # Printing around blocked nozzles
 
-A library for C that turns a tile's artwork into drop sizes for each nozzle of a single-pass inkjet printer. It limits the total ink, fades one head into the next where they overlap, evens out weak nozzles, shifts a dead nozzle's ink to its neighbors, and diffuses what's left into up to 15 drop sizes. It fills packed firing buffers, accounts for all the ink, and lists the stripes that it can't hide. The printer stays with the caller.
+A library for C that turns a tile's artwork into drop sizes for each nozzle of a single-pass inkjet printer. It limits the total ink, fades one head into the next where they overlap, evens out weak nozzles, shifts a dead nozzle's ink to its neighbors, replaces what they can't take with a mix of other inks, and diffuses what's left into up to 15 drop sizes. It fills packed firing buffers, accounts for all the ink, and lists the stripes that it can't hide. The printer stays with the caller.
 
 ## Build it, and try the demo
 
@@ -8,7 +8,7 @@ A library for C that turns a tile's artwork into drop sizes for each nozzle of a
     cc -O2 -iquote out hosts/c/demo.c out/libnozzles.a -pthread -lm -o out/demo
     out/demo out/tile.ppm
 
-The demo prints a tile on a simulated worn printer, and draws it twice: on the left without the nozzles' measurements, and on the right with them. It lists the one stripe that remains.
+The demo prints a tile on a simulated worn printer, and draws it twice: on the left without the nozzles' measurements, and on the right with them. It lists the one stripe that remains, and the flower's stem, where blue and ochre stand in for a dead brown nozzle.
 
 ## Call it
 
@@ -46,9 +46,34 @@ int main(void) {
 ```
 
 - **A buffer** has four bits for each nozzle, with the left one in a byte's high bits. 0 fires nothing, and 1 fires the smallest drop. Its size is `nozzles_buffer_size(nozzles)`. Delaying each head for its place along the belt is the caller's job.
-- **`nozzles_Job_balances`** gives each ink's requested amount, what was placed and the signed remainder, in femtoliters. **`nozzles_Job_stripes`** lists what couldn't be hidden. Free each list with its `nozzles_drop_` function.
+- **`nozzles_Job_balances`** gives each ink's requested amount, what was placed and the signed remainder, in femtoliters. **`nozzles_Job_stripes`** lists what couldn't be hidden, and **`nozzles_Job_replacements`** where other inks stood in. Free each list with its `nozzles_drop_` function.
 - **A bad printer or call is refused** with a reason. `nozzles_BadSetup_message` puts a printer's into words.
-- **Speed.** A 60 by 120 cm tile in six inks (8,500 by 17,000 spots) takes 15 to 25 seconds on one core, and under 25 MB. One that's too dark for every nozzle takes about 35 seconds and 32 MB. Jobs share nothing, so each tile can have its own thread.
+- **Speed.** A 60 by 120 cm tile in six inks (8,500 by 17,000 spots) takes 15 to 25 seconds on one core, and under 25 MB. One that's too dark for every nozzle takes about 40 seconds and 35 MB. Giving every ink a mix of two adds about 15% to the usual tile, and one where three inks are replaced at every spot takes three times as long. Jobs share nothing, so each tile can have its own thread.
+
+## Let other inks stand in
+
+In dark artwork or a hairline, a dead nozzle's neighbors have no room for its ink. Give that ink a mix, and what can't be shifted is replaced by other inks at the same spot. Here, 100 femtoliters of brown are replaced by 50 of yellow and 30 of black.
+
+```c
+enum { BROWN, YELLOW, BLACK };  // Their places in the printer's inks
+nozzles_StandIn mix[] = {{.ink = YELLOW, .percent = 50}, {.ink = BLACK, .percent = 30}};
+inks[BROWN].mix = (nozzles_StandInList){.data = mix, .size = 2};
+
+// After the tile's last row:
+nozzles_ReplacementList places = nozzles_Job_replacements(&job);
+for (size_t i = 0; i < places.size; i++) {
+  nozzles_Replacement place = places.data[i];
+  printf("check the hue of ink %d in columns %d-%d, rows %d-%d\n", (int)place.ink,
+         (int)place.first_column, (int)place.last_column, (int)place.first_row, (int)place.last_row);
+}
+nozzles_drop_ReplacementList(&places);
+```
+
+- **A mix** names other inks, each once, at 1 to 1,000 percent. Any other is refused as `bad_mix`. An ink whose initializer leaves `mix` out has none. If you fill in an ink a field at a time, zero it first.
+- **It keeps its proportions,** so the stand-in with the least room decides how much is replaced, and the rest stays unshifted. If one stand-in is dead in that column too, nothing is replaced there.
+- **A stand-in fires even where its own tone is 0.** A spot that asks for nothing still gets nothing.
+- **Each balance** says how much of its ink was `replaced`, and how much `stood_in` for others. A stand-in's parts aren't requested, so its remainder may be negative.
+- **A replacement** has the ink that was replaced, its columns, its exact first and last rows, and the exact amount. The hue may be off there, so inspect those places on the first tile.
 
 ## Where heads overlap
 
@@ -65,9 +90,11 @@ Amounts that fit the limit can still round to drops that don't, and then the ink
 
 ## When a nozzle is listed
 
-A spot's own amount is what it asks for, after the ink limit and before shifting. A column is judged in the bands of rows where that's more than it can lay, whatever its strength, so a sound nozzle can be listed in a solid that's too dark for its drops. Ink that's shifted away counts as hidden only as far as the neighbors that took it really lay more than their own amounts. What isn't hidden is added to what crowding takes from the column's own drops. Where together they're more than the tolerance of its own amount, beyond chance, a `nozzle` stripe covers the column, and says what it lacks.
+A spot's own amount is what it asks for, after the ink limit and before shifting. A column is judged in the bands of rows where that's more than it can lay, whatever its strength, so a sound nozzle can be listed in a solid that's too dark for its drops. Ink that's shifted away counts as hidden only as far as the neighbors that took it really lay more than their own amounts. Ink that's replaced counts as hidden only as far as its stand-ins really lay more than their own amounts in that column. Their parts count together, so with the mix above, 80 femtoliters hide 100. What isn't hidden is added to what crowding takes from the column's own drops. Where together they're more than the tolerance of its own amount, beyond chance, a `nozzle` stripe covers the column, and says what it lacks.
 
-Drops are counted in bands of 16 rows. If several nozzles share a neighbor, what it lays above its own amounts in a band is divided among them in proportion to the ink that it took from each.
+Drops are counted in bands of 16 rows. If a column takes ink for several others, as a neighbor or a stand-in, what it lays above its own amounts in a band is divided among them in proportion to the ink that it took for each.
+
+Stand-ins may fall behind by chance too. So while they're behind, the column's allowance grows by that much, up to what 12 steps of each would hide. That's a lot for a faint mix: with just 5% black, it's 240 of black's steps.
 
 ## Where a crowding stripe begins and ends
 
@@ -81,25 +108,31 @@ Other rows lengthen the stripe only if the limit refuses some of their drops, an
 
 ## What's proved
 
-These hold for every printer and artwork. Drops are the codes in the firing buffers, each counted at its nozzle's measured strength. A plan is what a spot should get, after the limit and shifting.
+These hold for every printer and artwork. Drops are the codes in the firing buffers, each counted at its nozzle's measured strength. A plan is what a spot should get, after the limit, shifting and replacing.
 
 **The drops**
 
 - A dead nozzle is never told to fire, and nor is one beside the tile.
 - No spot receives more than the total ink limit, from all inks and heads together.
-- A spot whose tone is 0 gets no drop of that ink.
+- A spot whose tone is 0 gets a drop of that ink only as a stand-in for one that it asked for, and that was more than its column can lay. So a spot that asks for nothing gets nothing.
 - Where two ill matched nozzles can both fire, every spot whose plan is too much for the lesser one goes to the better one. That the column's drops then add up to its plan is only tested.
 
 **The balances**
 
 - For each ink, the requested amount equals what is placed plus the reported remainder, exactly.
 - `over_limit` is just what the limit removed. It removes nothing from a spot that's within it, and elsewhere leaves each ink its proportion of the limit, to within 2 femtoliters.
-- `unshifted` is just what shifting left out of the plan. It comes only from spots that asked for more than their column can lay. That's its nozzle's largest drop that fits the limit, the better of two that are ill matched, or the average of two that are well matched. Some is left only if no column within the printer's reach has room, once every ink of the row is planned. That ink goes no farther than the printer's reach is only tested.
+- `unshifted` and `replaced` together are just what shifting left out of the plan. They come only from spots that asked for more than their column can lay. That's its nozzle's largest drop that fits the limit, the better of two that are ill matched, or the average of two that are well matched. Some is left only if no column within the printer's reach has room, once every ink of the row is shifted. That ink goes no farther than the printer's reach is only tested.
+
+**Replacing**
+
+- No more is replaced at a spot than shifting left there.
+- Each stand-in's plan gains just its percentage of what's replaced at that spot, rounded down. It stays within what its column can lay, and the spot's whole plan within the limit. `replaced` and `stood_in` are the totals of those amounts.
+- Every spot where ink was replaced is inside a listed replacement. That the list has no more than that, and its amounts and order, are only tested. So is that as much as fits is replaced, from the lowest numbered ink up.
 
 **The stripe list**
 
 - A column is in a `crowding` stripe just if, over some run of 16-row bands, its drops fell behind their plan by more than the tolerance plus 12 steps. Which rows the stripe has is only tested.
-- A spot that lacks more than the tolerance after shifting is inside a `nozzle` stripe. A column that's never asked for more than it can lay is in none. Listing a column for its two losses together, or for ink that was shifted and then not laid, is only tested, as is leaving out one that's within the tolerance.
+- A spot that lacks more than the tolerance after shifting and replacing is inside a `nozzle` stripe. A column that's never asked for more than it can lay is in none. Listing a column for its two losses together, or for ink that was shifted or replaced and then not laid, is only tested, as is leaving out one that's within the tolerance.
 - Stripes lie on the rows and columns so far, in order of ink, cause and column, and no column is in two of one ink and cause.
 
 **Refusals**
@@ -113,7 +146,7 @@ These hold for every printer and artwork. Drops are the codes in the firing buff
 
 A failed check ends the process, unless the call is inside `nozzles_TRY`.
 
-- Adding a row, and listing balances or stripes, stop if a total of ink doesn't fit in 64 bits, which is over 9,000 liters, or at 2^56 rows. That no smaller job has such a total is only tested. Beginning a job and filling a buffer have no such check.
+- Adding a row, and listing balances, stripes or replacements, stop if a total of ink doesn't fit in 64 bits, which is over 9,000 liters, or at 2^56 rows. That no smaller job has such a total is only tested. Beginning a job and filling a buffer have no such check.
 - A call stops if memory runs out.
 - `nozzles_buffer_size` stops for a count that's negative or over 2^56, and `nozzles_BadSetup_message` for a value that isn't a `BadSetup`. Nothing checks that C's pointers and sizes are true.
 
@@ -121,4 +154,4 @@ A failed check ends the process, unless the call is inside `nozzles_TRY`.
 
 A library that fired nothing, and listed the stripes that this left, would keep the proved rules, so the picture's quality rests on tests: that tones come out right, weak nozzles are evened out, overlaps fade evenly, patterns with bare spots keep their tone, dead nozzles' ink is divided between their neighbors, and inks share the limit fairly in a flat area. So do each stripe's missing amount, its rows apart from the above, and which columns are joined into one.
 
-The balances and the stripe list are tested against a plain version of the plan and the drops that landed, on drawn printers with up to six inks, overlapping heads, uneven drops and a reach of up to 4. All of it is tested on a simulated printer, and none on a real one. The C programs are only tested, by test/hosts.sh.
+The balances and both lists are tested against a plain version of the plan and the drops that landed, on drawn printers with up to six inks, overlapping heads, uneven drops, mixes and a reach of up to 4. All of it is tested on a simulated printer, and none on a real one. The C programs are only tested, by test/hosts.sh.
