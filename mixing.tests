@@ -100,6 +100,19 @@ test "the mix keeps its proportions when one stand-in has little room" {
   expect_stripe(print.job.stripes(), brown, 12_000_000, 3)
 }
 
+test "chance in a faint mix changes neither the rows nor the amount of an exact stripe" {
+  // Yellow has room for 480 at a spot, so half of the 48,000 that's unshifted is replaced.
+  var printer = walnut([(yellow, 2), (black, 1)])
+  printer.inks[yellow].tone_femtoliters = 348
+  end = each(300..332)
+  print = print_tile(printer, 15, end + 20, (ink, _, row) => {
+    if 100 <= row < end { [u8(240), 240, 0][ink] } else { 0 }
+  })
+
+  expect print.job.stripes().map(stripe => (stripe.first_row, stripe.last_row, stripe.missing))
+    == [(100, end - 1, (end - 100) * 24_000)]
+}
+
 test "nothing is replaced if one stand-in is dead too" {
   printer = walnut().with_dead(black, 7)
   (print, plain) = (printer.flat([240, 40, 0]), printer.without_mixes().flat([240, 40, 0]))
@@ -129,6 +142,17 @@ test "ink that's all replaced is listed if its stand-ins' drops don't fit" {
   for stripe in stripes.filter(stripe => stripe.ink != brown) {
     expect (stripe.cause, stripe.first_column, stripe.last_column) == (:crowding, 7, 7)
   }
+}
+
+test "a stripe where the stand-ins are crowded keeps out of a pale line that they hide" {
+  printer = Printer { ..heavy_walnut(), tolerance_percent: 0 }
+  pale = each(u8(2), 9, 20)
+  print = print_tile(printer, 15, 800, (ink, x, row) => {
+    if ink != brown or x != 7 { 0 } else if 320 <= row < 480 { 130 } else { pale }
+  })
+
+  stripes = print.job.stripes().filter(stripe => stripe.ink == brown)
+  expect stripes.map(stripe => (stripe.first_row, stripe.last_row)) == [(320, 479)]
 }
 
 test "chance in a mix doesn't add up to a stripe on a long tile" {
