@@ -1,7 +1,8 @@
 # Notes
 
 ## Open questions about the spec
-None.
+- **Should a due nozzle fire even if that leaves its column light?** The lesser of two ill matched nozzles lays too little in a dark spot, and rule 9 says that the column lays its plan. So it only takes such a spot while its partner can make up for it. In a long solid that leaves the partner nothing to spare, it stays due and may dry.
+- **Should the counts be scattered again during a job?** Nozzles that come out of a bare or a solid area together are all due in the same row. As the idle limit is specified, their drops then line up across a pale wash that follows.
 
 ## Rules that must always hold
 1. A dead nozzle is never told to fire.
@@ -15,6 +16,8 @@ None.
 9. Where an overlap's nozzles are ill matched, the column lays its plan up to what the better one can lay, beyond chance, unless other inks crowd it.
 10. A column that's never asked for more than it can lay is in no `nozzle` stripe.
 11. No more is replaced than was left unshifted, always in the mix's proportions, and within the limit.
+12. No nozzle is left due in a row where it could have fired. It can't where that would break rule 1, 2, 3 or 9.
+13. With no idle limits, every buffer, balance and list is as it was before there were any.
 
 ## Other rules
 - The requested amount is all that the artwork asks for, before the ink limit. What the limit removes is part of the remainder, and is also reported by itself.
@@ -23,8 +26,8 @@ None.
 - Dead means a strength of 0. Any other nozzle is used, so the caller should give 0 for one that's crooked or unreliable.
 - A nozzle's strength scales all of its drop sizes alike.
 - A spot that asks for more than the limit has all of its inks reduced in the same proportion.
-- In an overlap, only one of the two heads fires at a spot. They take turns by a straight ramp that's weighted by their strengths, so a dead nozzle's partner does all the work. So does the partner of one that has no drop within the limit. No column may have three nozzles.
-- A column whose nozzles are well matched can lay the average of what they can, as they take turns. If one of them can't lay even its partner's second largest drop, the partner also takes every spot that's too dark for it. Only drops within the limit count.
+- In an overlap, only one of the two heads fires at a spot. They take turns by a straight ramp that's weighted by their strengths, so a dead nozzle's partner does all the work. So does the partner of one that has no drop within the limit. A due nozzle takes its partner's turn. No column may have three nozzles.
+- A column whose nozzles are well matched can lay the average of what they can, as they take turns. If one of them can't lay even its partner's second largest drop, the partner also takes every spot that's too dark for it, unless it's due. Only drops within the limit count.
 - Shifted ink goes to the nearest columns first, half to each side, and only into room that's left under the limit. Ink that a nozzle can't lay takes up no room. So a dead nozzle can't be hidden in an area that's already at the limit.
 - An ink's mix names other inks, each once, with a whole percentage from 1 to 1,000. Any other mix is refused as `bad_mix`, which names its owner. Two inks may name each other.
 - Every ink of a row is shifted before any is replaced. Only what's then unshifted is replaced, whatever the nozzle's strength, and never what the limit removed. The lowest numbered ink goes first, in every row.
@@ -34,6 +37,11 @@ None.
 - Where ink was replaced, the allowance for chance grows by as much as the stand-ins are behind, up to what 12 steps of each would hide. They never hide more than was replaced, so their luck doesn't excuse ink that a neighbor failed to lay.
 - A stand-in's crowding is judged against its whole plan. Its drops share the limit with every other ink's, so a mix may crowd inks that it doesn't name, which is listed as usual.
 - Replacements are listed apart from the stripes, with exact rows and amounts, and are ordered and joined as stripes are.
+- A nozzle is due once it has fired nothing for its ink's idle limit of rows, bare ones included, and until it fires. An idle limit of 0 means none. Nozzles begin a job with scattered counts under the limit, which differ from ink to ink.
+- A due nozzle fires its smallest drop, or the larger one that the spot would have had anyway. It may do so wherever its ink is asked for or stands in.
+- If both nozzles of an overlap are due, the one with the higher count goes first, or the left head's on a tie. If that one can't fire, the other does.
+- Due nozzles' smallest drops get their room under the limit before any other drops, in the inks' order for that row. So they may crowd another ink, which is listed as usual.
+- A due nozzle's drop counts as placed, and later spots of the same column make up for it where they can. A tone that's too pale for that prints heavy, which is no stripe, and doesn't lighten a darker area that follows.
 - A `nozzle` stripe is listed for any spot that still lacks more than the tolerance after shifting and replacing. That has exact rows, and no allowance for chance. It may be just the middle of a dead patch.
 - A `nozzle` stripe is also listed where a column lacks more than the tolerance by the drops that were laid, in the bands where it's asked for more than it can lay, with the same allowance for chance as crowding. Its missing amount includes what crowding took from the column's own drops, which a `crowding` stripe there may report too.
 - Such a stripe's rows are known to within 16, unless the column's loss is so near the tolerance, in them or beside them, that chance decides. At a low tolerance, it may take in a lighter area that's slightly crowded.
