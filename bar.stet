@@ -24,6 +24,7 @@ pub data Column {
   // A spot whose plan is over `handover` goes to the nozzle with the larger drops, out of turn.
   handover: u32 = u32.max_value(),
   is_right_larger: Bool = false,
+  is_ill_matched: Bool = false,
 }
 
 // Each firing code's drop from a normal nozzle. That's 0 for code 0, and for those after the last.
@@ -208,7 +209,8 @@ fn column_at(heads: [PlacedHead], head: Size, x: Size, drops: [u16], limit: u32)
   is_right_larger = right_most > left_most
   (lesser, greater) = (min(left_most, right_most), max(left_most, right_most))
   second = largest_drop(drops, if is_right_larger { right } else { left }, u32(max(greater - 1, 0)))
-  can_make_up = lesser >= second and not are_ill_matched(u32(left_most), u32(right_most))
+  is_ill_matched = are_ill_matched(u32(left_most), u32(right_most))
+  can_make_up = lesser >= second and not is_ill_matched
   Column {
     head: u32(head),
     left,
@@ -216,6 +218,7 @@ fn column_at(heads: [PlacedHead], head: Size, x: Size, drops: [u16], limit: u32)
     right_share: share_of(right_weight, left_weight + right_weight),
     handover: if can_make_up { u32.max_value() } else { u32(lesser) },
     is_right_larger,
+    is_ill_matched,
   }
 }
 
@@ -255,6 +258,15 @@ fn share_of(part: Int, whole: Int) -> Share {
 // Says whose turn it is, given a number that's evenly spread over the rows, and the spot's plan.
 pub fn Column.is_right_turn(self, turn: u16, planned: u32) -> Bool {
   if planned > @handover { @is_right_larger } else { turn < @right_share }
+}
+
+pub fn Column.strength(self, is_right: Bool) -> u16 {
+  if is_right { @right } else { @left }
+}
+
+// This nozzle is the lesser of two ill matched ones, and can't lay the spot's plan.
+pub fn Column.is_too_dark_for(self, is_right: Bool, planned: u32) -> Bool {
+  @is_ill_matched and is_right != @is_right_larger and planned > @handover
 }
 
 // What this nozzle's next drop after `code` adds, or 0 if that drop is over the limit.

@@ -4,8 +4,13 @@ import ./nozzles { Job }
 import ./printer { Ink, Printer }
 
 // `landed[ink][x]` is all the ink that column x got, in femtoliters, and `drops[ink][row][x]` is
-// what it got in one row.
-pub data Print { job: Job, landed: List<List<Int>>, drops: List<List<List<Int>>> }
+// what it got in one row. `heads[ink][row][x]` is the head that fired there.
+pub data Print {
+  job: Job,
+  landed: List<List<Int>>,
+  drops: List<List<List<Int>>>,
+  heads: List<List<List<Int?>>>,
+}
 
 // A hash of every drop, for a test that has to notice if any of them changes.
 pub fn Print.fingerprint(self) -> Int {
@@ -29,14 +34,16 @@ pub fn print_tile(
   inks = printer.inks.size
   var job = Job(printer, width)
   var landed = List.filled(inks, List.filled(width, 0)), requested = List.filled(inks, 0)
-  var drops = List.filled(inks, List<List<Int>>())
+  var drops = List.filled(inks, List<List<Int>>()), heads = List.filled(inks, List<List<Int?>>())
   for row in 0..rows {
     planes = List.filled_by(inks, ink => List.filled_by(width, x => tone_at(ink, x, row)))
     job.add_row(planes.map(tones => tones[..]))
 
     var totals = List.filled(width, 0)
     for index, ink in printer.inks {
-      drops[index].push(fire_row(job, ink, index, width))
+      (amounts, fired) = fire_row(job, ink, index, width)
+      drops[index].push(amounts)
+      heads[index].push(fired)
       for x, amount in drops[index][row] {
         if amount != 0 { expect is_asked_for(printer, planes, index, x) }
         totals[x] += amount
@@ -53,7 +60,7 @@ pub fn print_tile(
     expect balance.requested == balance.placed + balance.remainder
   }
 
-  Print { job, landed, drops }
+  Print { job, landed, drops, heads }
 }
 
 // Spot x asks for this ink, or for one whose mix names it.
@@ -63,9 +70,9 @@ fn is_asked_for(printer: Printer, planes: [List<u8>], ink: Int, x: Int) -> Bool 
   }
 }
 
-// Returns how much of one ink the latest row's buffers put on each column.
-fn fire_row(job: Job, ink: Ink, ink_index: Int, width: Size) -> List<Int> {
-  var amounts = List.filled(width, 0), x = -Int(ink.margin)
+// Returns how much of one ink the latest row's buffers put on each column, and by which head.
+fn fire_row(job: Job, ink: Ink, ink_index: Int, width: Size) -> (List<Int>, List<Int?>) {
+  var amounts = List.filled(width, 0), heads = List<Int?>.filled(width, none), x = -Int(ink.margin)
   for index, head in ink.heads {
     var buffer = List.filled(head.strengths.size.ceil_div(2), u8(0xFF))
     job.fill_buffer(ink_index, index, edit buffer)
@@ -75,7 +82,8 @@ fn fire_row(job: Job, ink: Ink, ink_index: Int, width: Size) -> List<Int> {
     x -= head.overlap
     for nozzle, strength in head.strengths {
       if codes[nozzle] != 0 {
-        expect strength > 0 and 0 <= x < width
+        expect strength > 0 and 0 <= x < width and heads[x] is none
+        heads[x] = index
         amounts[x] += Int(ink.drop_picoliters[codes[nozzle] - 1]) * strength
       }
 
@@ -83,5 +91,5 @@ fn fire_row(job: Job, ink: Ink, ink_index: Int, width: Size) -> List<Int> {
     }
   }
 
-  amounts
+  (amounts, heads)
 }

@@ -16,6 +16,7 @@ import ./sideways {
 import ./stripe_rules { Row, spots_in }
 import ./stripes { Watch, band_rows }
 import ./totals { total_of }
+import ./wetting { Wetting }
 
 // Where one ink has gone, in femtoliters. `requested` is always `placed + remainder`.
 pub data Balance {
@@ -41,6 +42,8 @@ pub type Channel {
   pub readonly bar: Bar,
   pub readonly diffusion: Diffusion,
   pub readonly watch: Watch,
+  // This is none if the ink has no idle limit.
+  pub readonly wetting: Wetting?,
   pub readonly tone_femtoliters: u16,
   pub readonly capacities: List<u32>,
   // What each spot of the current row asks for after the limit, what it has after shifting, and
@@ -57,6 +60,8 @@ pub type Channel {
   pub readonly unshifted: Int = 0,
   pub readonly replaced: Int = 0,
   pub readonly stood_in: Int = 0,
+  // How much more than its plan the diffusion has been given, to keep nozzles wet.
+  pub readonly added: Int = 0,
 }
   claim @diffusion.owed.size == @width()
     and @planned.size == @width()
@@ -103,7 +108,7 @@ pub spec fn Channel.ink_in_row(self) -> Int { range_list(0, @width()).sum(x => @
 
 // Ink that's requested or stands in, and isn't yet either placed or in the remainder.
 pub spec fn Channel.pending(self) -> Int {
-  @requested + @stood_in - @over_limit - @unshifted - @replaced - @diffusion.total()
+  @requested + @stood_in + @added - @over_limit - @unshifted - @replaced - @diffusion.total()
 }
 
 // The watch has been told of all of these rows, and of no more.
@@ -285,7 +290,7 @@ pub spec fn Channel.has_printed(self, tones: [u8], before: Channel) -> Bool {
     }
 }
 
-pub fn Channel.new(printer: Printer, ink: Ink, width: Size) -> Channel {
+pub fn Channel.new(printer: Printer, ink: Ink, index: Size, width: Size) -> Channel {
   proved require 0 < width <= max_count and ink.can_print(width)
   claim result.bar.is_for(ink)
     and result.width() == width
@@ -306,6 +311,7 @@ pub fn Channel.new(printer: Printer, ink: Ink, width: Size) -> Channel {
     diffusion: Diffusion(width, step),
     capacities: capacities_of(bar, printer.limit_femtoliters),
     watch: Watch(width, printer.tolerance_percent, step, printer.limit_femtoliters),
+    wetting: if ink.idle_limit > 0 { Wetting(ink.idle_limit, width, index) } else { none },
     bar,
     tone_femtoliters: ink.tone_femtoliters,
     planned: List.filled(width, u32(0)),
@@ -413,6 +419,11 @@ pub fn Channel.stand_in(edit self, owner: Size, amounts: [u32], percent: Int, ed
   }
 }
 
+// Sets aside some of each spot's `room` for a due nozzle's drop.
+pub fn Channel.wake_row(edit self, tones: [u8], edit room: [u32], row: Size) {
+  if edit @wetting is some(wetting) { wetting.wake(@bar, tones, @planned, edit room, row) }
+}
+
 pub fn Channel.place_row(
   edit self,
   edit options: Options,
@@ -434,9 +445,19 @@ pub fn Channel.place_row(
     @watch.note_shortfall(shortfall, @replacing[shortfall.column], row)
   }
 
-  options.find(@bar, @planned, room, row, ink)
-  @diffusion.place_row(options, @planned, edit room, row)
-  @watch.note_options(@planned, options.larger, spare)
+  if edit @wetting is some(wetting) {
+    wetting.release(edit room)
+    @added = total_of(@added + wetting.aim(@planned))
+    options.find_with_wakes(@bar, @planned, wetting.wakes, wetting.aims, room, row, ink)
+    @diffusion.place_row(options, wetting.aims, edit room, row)
+    wetting.note_drops(@bar, @diffusion.heads, @diffusion.codes, row)
+    @watch.note_options(wetting.aims, options.larger, spare)
+  } else {
+    options.find(@bar, @planned, room, row, ink)
+    @diffusion.place_row(options, @planned, edit room, row)
+    @watch.note_options(@planned, options.larger, spare)
+  }
+
   @watch.note_drops(@planned, @diffusion.volumes, row)
 }
 
@@ -453,7 +474,7 @@ pub fn Channel.balance(self) -> Balance {
   claim result.replaced == @replaced and result.stood_in == @stood_in
   claim result.requested == result.placed + result.remainder + @pending()
 
-  unplanned = total_of(@over_limit + @unshifted + @replaced - @stood_in)
+  unplanned = total_of(@over_limit + @unshifted + @replaced - @stood_in - @added)
   remainder = total_of(unplanned + @diffusion.abandoned + @diffusion.total_owed())
   Balance {
     requested: @requested,

@@ -139,7 +139,7 @@ export fn Job.new(printer: Printer, width: Int) -> Job fails BadSetup {
     width,
     limit: printer.limit_femtoliters,
     reach: printer.reach,
-    channels: printer.inks.map(ink => Channel(printer, ink, width)),
+    channels: List.filled_by(printer.inks.size, i => Channel(printer, printer.inks[i], i, width)),
     mixes: printer.inks.map(ink => ink.mix),
     totals: List.filled(width, 0),
     scales: List<Scale>.filled(width, 0),
@@ -235,6 +235,7 @@ export fn Job.add_row(edit self, planes: [[u8]]) fails BadCall {
   spec mixed = @channels
   proof can_be_placed(limited, shifted, mixed, @width, @rows)
   @room.fill(@limit)
+  wake_inks(edit @channels, planes, edit @room, @rows)
   place_inks(edit @channels, edit @options, @spare, edit @room, @rows)
   spec placed = @channels
   end_row(edit @channels, @mixes, next_row)
@@ -295,6 +296,14 @@ fn shift_inks(edit channels: [Channel], edit spare: [u32], reach: u8, row: Size)
     } by {
       plans_differ_in_one_ink(channels.size, before, channels, x, ink)
     }
+  }
+}
+
+// Due nozzles get their `room` before any drop is chosen, or an ink that's often last could dry.
+fn wake_inks(edit channels: [Channel], planes: [[u8]], edit room: [u32], row: Size) {
+  for turn in 0..channels.size {
+    ink = ink_for_turn(turn, channels.size, row)
+    channels[ink].wake_row(planes[ink], edit room, row)
   }
 }
 

@@ -28,11 +28,13 @@ fn expect_same(a: Job, b: Job) {
   for ink, channel in a.channels {
     expect channel.bar == b.channels[ink].bar and channel.planned == b.channels[ink].planned
     expect channel.diffusion == b.channels[ink].diffusion
+    expect channel.wetting == b.channels[ink].wetting
   }
 }
 
 test "a call that's refused changes nothing" {
-  var job = Job(printer_with([ink_with([healthy_head(3)]), ink_with([healthy_head(3)])]), 3)
+  ink = ink_with([healthy_head(3)])
+  var job = Job(printer_with([ink, Ink { ..ink, idle_limit: each(0, 5) }]), 3)
   tones: List<u8> = [70, 70, 70]
   job.add_row([tones[..], tones[..]])
   before = job

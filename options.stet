@@ -18,6 +18,9 @@ pub data Options {
   thresholds: List<u32>,
 }
 
+// The due nozzle that has to fire at a spot, and its smallest drop. That's 0 if none has to.
+pub data Wake { drop: u32 = 0, is_right: Bool = false }
+
 // A spot's two drops are ones that its nozzle has, and that fit. There are none if it's bare, or
 // if its nozzle is dead.
 pub spec fn are_options(
@@ -80,6 +83,35 @@ pub fn Options.find(edit self, bar: Bar, planned: [u32], room: [u32], row: Size,
 
   take_turns(bar, planned, row, edit @heads, edit @strengths)
   find_drops(bar.drops, @strengths, planned, room, edit @codes, edit @smaller, edit @larger)
+  set_thresholds(@smaller, @larger, row, ink, edit @thresholds)
+}
+
+// The same for an ink with an idle limit. A nozzle in `wakes` takes its partner's turn, and the
+// drops are the ones around each spot's aim.
+pub fn Options.find_with_wakes(
+  edit self,
+  bar: Bar,
+  planned: [u32],
+  wakes: [Wake],
+  aims: [u32],
+  room: [u32],
+  row: Size,
+  ink: Size,
+) {
+  take_turns(bar, planned, row, edit @heads, edit @strengths)
+  for x, wake in wakes {
+    if wake.drop == 0 { continue }
+    @heads[x] = bar.columns[x].head + u32(Int(wake.is_right))
+    @strengths[x] = bar.columns[x].strength(wake.is_right)
+  }
+
+  find_drops(bar.drops, @strengths, aims, room, edit @codes, edit @smaller, edit @larger)
+
+  // A spot that's paler than the smallest drop would never have had a larger one.
+  for x, wake in wakes {
+    if planned[x] < wake.drop { @larger[x] = @smaller[x] }
+  }
+
   set_thresholds(@smaller, @larger, row, ink, edit @thresholds)
 }
 

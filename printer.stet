@@ -37,6 +37,9 @@ pub data Ink {
   heads: List<Head>,
   // The other inks that replace what can't be shifted of this one. If it's empty, none do.
   mix: List<StandIn> = [],
+  // A nozzle that has fired nothing for this many rows fires as soon as it can, so that it doesn't
+  // dry. If it's 0, there's no limit.
+  idle_limit: u16 = 0,
 }
 
 pub data Printer {

@@ -1,0 +1,84 @@
+// Keeps one ink's nozzles from drying, by having each fire once it has rested for the idle limit.
+
+import ./bar { Bar, Code, Column }
+import ./options { Wake }
+
+// The row in which each of a column's nozzles is due, so the earlier one has the higher count.
+pub data DueRows { left: Int, right: Int }
+
+pub type Wetting {
+  pub readonly idle_limit: u16,
+  // These have an item for each column.
+  pub readonly due_rows: List<DueRows>,
+  // The nozzle that has to fire in the current row, and the amount that its drops are chosen for.
+  pub readonly wakes: List<Wake>,
+  pub readonly aims: List<u32>,
+}
+
+// `ink` only varies the counts, so that inks with the same limit don't fire at the same spots.
+pub fn Wetting.new(idle_limit: u16, width: Size, ink: Size) -> Wetting {
+  Wetting {
+    idle_limit,
+    due_rows: List.filled_by(width, x => first_due_rows(idle_limit, x, ink)),
+    wakes: List.filled(width, Wake {}),
+    aims: List.filled(width, u32(0)),
+  }
+}
+
+// Steps of the golden ratio spread the counts evenly over any few columns. An overlap's two nozzles
+// begin half of the limit apart, so that neither has to wait for the other.
+fn first_due_rows(idle_limit: u16, x: Size, ink: Size) -> DueRows {
+  fraction = u32.wrap(x) *% 0x9E37_79B9 +% u32.wrap(ink) *% 0x6A09_E667
+  DueRows {
+    left: idle_limit - ((Int(fraction) * idle_limit) >> 32),
+    right: idle_limit - ((Int(fraction +% 0x8000_0000) * idle_limit) >> 32),
+  }
+}
+
+// Chooses the due nozzles that fire in this row, and sets their smallest drops aside from `room`.
+pub fn Wetting.wake(edit self, bar: Bar, tones: [u8], planned: [u32], edit room: [u32], row: Size) {
+  for x, column in bar.columns {
+    due = @due_rows[x]
+    @wakes[x] = Wake {}
+    if row < min(due.left, due.right) or (tones[x] == 0 and planned[x] == 0) { continue }
+
+    left = if due.left <= row { drop_for(bar, column, false, planned[x], room[x]) } else { 0 }
+    right = if due.right <= row { drop_for(bar, column, true, planned[x], room[x]) } else { 0 }
+    is_right = right > 0 and (left == 0 or due.right < due.left)
+    @wakes[x] = Wake { drop: if is_right { right } else { left }, is_right }
+    room[x] -= @wakes[x].drop
+  }
+}
+
+// Returns the smallest drop of one of a column's nozzles, or 0 if it can't fire at this spot.
+fn drop_for(bar: Bar, column: Column, is_right: Bool, planned: u32, room: u32) -> u32 {
+  if column.is_too_dark_for(is_right, planned) { return 0 }
+
+  drop = u32(bar.drops.picoliters[1]) * column.strength(is_right)
+  if drop <= room { drop } else { 0 }
+}
+
+// Gives back the room that was set aside, once it's this ink's turn.
+pub fn Wetting.release(self, edit room: [u32]) {
+  for x, wake in @wakes { room[x] += wake.drop }
+}
+
+// Sets the row's aims, and returns how much more they are than its plan.
+pub fn Wetting.aim(edit self, planned: [u32]) -> Int {
+  var added = 0
+  for x, amount in planned {
+    @aims[x] = max(amount, @wakes[x].drop)
+    added += Int(@aims[x]) - amount
+  }
+
+  added
+}
+
+// Starts the count again for each nozzle that fired in this row.
+pub fn Wetting.note_drops(edit self, bar: Bar, heads: [u32], codes: [Code], row: Size) {
+  next = row + @idle_limit + 1
+  for x, column in bar.columns {
+    if codes[x] == 0 { continue }
+    if heads[x] == column.head { @due_rows[x].left = next } else { @due_rows[x].right = next }
+  }
+}
