@@ -447,7 +447,7 @@ pub fn Channel.place_row(
 
   if edit @wetting is some(wetting) {
     wetting.release(edit room)
-    @added = total_of(@added + wetting.aim(@planned))
+    @added = total_of(@added + wetting.aim(@bar, @planned))
     options.find_with_wakes(@bar, @planned, wetting.wakes, wetting.aims, room, row, ink)
     @diffusion.place_row(options, wetting.aims, edit room, row)
     wetting.note_drops(@bar, @diffusion.heads, @diffusion.codes, row)

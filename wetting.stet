@@ -1,15 +1,27 @@
 // Keeps one ink's nozzles from drying, by having each fire once it has rested for the idle limit.
+//
+// Those drops are made up for down their own columns, by changing the amounts that the diffusion
+// aims at. If it took them as errors, they would spread from a pale area into a darker one.
 
-import ./bar { Bar, Code, Column }
+import ./bar { Bar, Code, Column, whole_share }
 import ./options { Wake }
 
 // The row in which each of a column's nozzles is due, so the earlier one has the higher count.
 pub data DueRows { left: Int, right: Int }
 
+// How far a column's aims have strayed from its plan.
+data Account {
+  // The ink that due nozzles have laid ahead of the plan, and that later spots will go without.
+  advance: Int = 0,
+  // The darkest recent plan. It fades an eighth of the way toward each paler one that isn't bare.
+  darkest: u32 = 0,
+}
+
 pub type Wetting {
   pub readonly idle_limit: u16,
   // These have an item for each column.
   pub readonly due_rows: List<DueRows>,
+  accounts: List<Account>,
   // The nozzle that has to fire in the current row, and the amount that its drops are chosen for.
   pub readonly wakes: List<Wake>,
   pub readonly aims: List<u32>,
@@ -20,6 +32,7 @@ pub fn Wetting.new(idle_limit: u16, width: Size, ink: Size) -> Wetting {
   Wetting {
     idle_limit,
     due_rows: List.filled_by(width, x => first_due_rows(idle_limit, x, ink)),
+    accounts: List.filled(width, Account {}),
     wakes: List.filled(width, Wake {}),
     aims: List.filled(width, u32(0)),
   }
@@ -64,14 +77,39 @@ pub fn Wetting.release(self, edit room: [u32]) {
 }
 
 // Sets the row's aims, and returns how much more they are than its plan.
-pub fn Wetting.aim(edit self, planned: [u32]) -> Int {
+pub fn Wetting.aim(edit self, bar: Bar, planned: [u32]) -> Int {
   var added = 0
   for x, amount in planned {
-    @aims[x] = max(amount, @wakes[x].drop)
+    @aims[x] = @accounts[x].aim(bar, bar.columns[x], amount, @wakes[x])
     added += Int(@aims[x]) - amount
   }
 
   added
+}
+
+fn Account.aim(edit self, bar: Bar, column: Column, planned: u32, wake: Wake) -> u32 {
+  if planned == 0 { return wake.drop }
+
+  // A darker area doesn't pay for the pale one before it. Mere grain is seldom this much darker.
+  if planned > 2 * Int(@darkest) { @advance = 0 }
+  @darkest = if planned < @darkest { @darkest - (@darkest - planned) / 8 } else { planned }
+
+  if planned < wake.drop {
+    @advance = min(@advance + wake.drop - planned, most_advance(bar, column, wake))
+    return wake.drop
+  }
+
+  // With an aim of 0, the diffusion would take the spot for bare, and abandon what it's owed.
+  repaid = min(@advance, planned - max(wake.drop, 1))
+  @advance -= repaid
+  u32(planned - repaid)
+}
+
+// A tone that's dark enough makes up for a drop before its nozzle is due again. So a column is only
+// ahead by more than a drop of each nozzle if its tone is too pale, and that much is written off.
+fn most_advance(bar: Bar, column: Column, wake: Wake) -> Int {
+  is_shared = 0 < column.right_share < whole_share
+  if is_shared { bar.drops.picoliters[1] * (Int(column.left) + column.right) } else { wake.drop }
 }
 
 // Starts the count again for each nozzle that fired in this row.

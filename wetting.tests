@@ -1,5 +1,7 @@
 // Prints whole tiles whose inks have idle limits, and judges each nozzle's rests by the buffers.
+import random
 import ./bench { Print, print_tile }
+import ./channel { Balance }
 import ./helpers { healthy_head, ink_with, mix_of, printer_with }
 import ./printer { Head, Ink, Printer }
 import ./scenes { mixed_scene, overlap_scene }
@@ -141,4 +143,76 @@ test "a due nozzle fires even if the limit rounds its ink's share down to nothin
   (faint, dark) = (Ink { ..idle_ink(20), tone_femtoliters: 1 }, idle_ink(0))
   print = print_inks([faint, dark], (ink, _, _) => [u8(1), 255][ink], 60_000)
   expect print.job.balances()[0].over_limit == 15_000 and print.longest_rest() == 20
+}
+
+test "a pale wash gets just the small drops that keep it wet, and its remainder is negative" {
+  print = print_flat(idle_ink(20), 1)
+  expect print.longest_rest() == 20 and print.job.stripes() == []
+  counts = List.filled_by(15, x => print.rows_fired(x).size)
+  expect counts.all(count => 47 <= count <= 50)
+  expect print.drops[0].all(row => row.all(drop => drop is 0 | 28_000))
+
+  Balance { requested, placed, remainder, .. } = print.job.balances()[0]
+  expect requested == 4_500_000 and placed == 28_000 * counts.sum()
+  expect remainder == requested - placed and remainder < 0
+}
+
+test "a tone that's dark enough keeps its average" {
+  print = print_flat(idle_ink(12), 10)
+  expect print.longest_rest() == 12 and print.job.stripes() == []
+  expect is_near(print.job.balances()[0].placed, 45_000_000, 2)
+}
+
+test "a tone that's only just dark enough is right to within a drop for each nozzle" {
+  (tone, idle_limit) = each((u8(8), u16(11)), (47, 1), (16, 5), (2, 46))
+  print = print_flat(idle_ink(idle_limit), tone)
+  expect print.longest_rest() == idle_limit and print.job.stripes() == []
+  expect print.job.balances()[0].remainder.abs() <= 15 * 28_000
+}
+
+test "in an overlap, a tone that's dark enough for both nozzles keeps its average" {
+  print = print_flat(overlapping(12), 15)
+  expect print.longest_rest_of_both() <= 13 and print.job.stripes() == []
+  expect print.landed[0].all(landed => is_near(landed, 4_500_000, 2))
+}
+
+test "a grainy tone that's dark enough keeps its average" {
+  var rng = random.new(1)
+  grain = each(5, 9)
+  tones = List.filled_by(15_000, _ => u8(rng.between(10 - grain, 10 + grain)))
+  balance = print_inks([idle_ink(12)], (_, x, row) => tones[15 * row + x]).job.balances()[0]
+  expect is_near(balance.placed, balance.requested, 2)
+}
+
+test "bars that begin with every nozzle due keep their tone" {
+  print = print_inks([idle_ink(8)], (_, _, row) => if row % 20 < 5 { 30 } else { 0 })
+  balance = print.job.balances()[0]
+  expect is_near(balance.placed, balance.requested, 2) and print.job.stripes() == []
+}
+
+fn Print.landed_in(self, from_row: Int, to_row: Int) -> Int {
+  @drops[0][from_row..to_row].sum(row => row.sum())
+}
+
+test "a pale area that prints heavy doesn't lighten the darker one after it" {
+  print = print_inks([idle_ink(5)], (_, _, row) => if row < 500 { 1 } else { 40 })
+  expect print.longest_rest() == 5 and print.job.stripes() == []
+  expect is_near(print.landed_in(500, 1000), 90_000_000, 3)
+}
+
+test "a pale area that prints heavy doesn't lighten a short darker one, or a line" {
+  (pale, idle_limit) = each((u8(1), u16(5)), (4, 20))
+  (tone, rows) = each((u8(90), 1), (40, 8), (15, 20))
+  landed = [idle_limit, 0].map(limit => {
+    printer = printer_with([idle_ink(limit, [healthy_head(200)])])
+    print = print_tile(printer, 200, 200 + rows, (_, _, row) => if row < 200 { pale } else { tone })
+    print.landed_in(200, 200 + rows)
+  })
+
+  expect 100 * landed[0] >= 95 * landed[1]
+}
+
+test "a pale area that prints heavy doesn't lighten a darker one beside it" {
+  print = print_inks([idle_ink(2)], (_, x, _) => if x == 7 { 40 } else { 1 })
+  expect is_near(print.landed[0][7], 12_000_000, 2) and print.job.stripes() == []
 }
