@@ -311,7 +311,7 @@ pub fn Channel.new(printer: Printer, ink: Ink, index: Size, width: Size) -> Chan
     diffusion: Diffusion(width, step),
     capacities: capacities_of(bar, printer.limit_femtoliters),
     watch: Watch(width, printer.tolerance_percent, step, printer.limit_femtoliters),
-    wetting: if ink.idle_limit > 0 { Wetting(ink.idle_limit, width, index) } else { none },
+    wetting: if ink.idle_limit > 0 { Wetting(ink.idle_limit, width, step, index) } else { none },
     bar,
     tone_femtoliters: ink.tone_femtoliters,
     planned: List.filled(width, u32(0)),
@@ -447,7 +447,7 @@ pub fn Channel.place_row(
 
   if edit @wetting is some(wetting) {
     wetting.release(edit room)
-    @added = total_of(@added + wetting.aim(@bar, @planned))
+    @added = total_of(@added + wetting.aim(@bar, @planned, @capacities))
     options.find_with_wakes(@bar, @planned, wetting.wakes, wetting.aims, room, row, ink)
     @diffusion.place_row(options, wetting.aims, edit room, row)
     wetting.note_drops(@bar, @diffusion.heads, @diffusion.codes, row)

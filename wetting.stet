@@ -13,12 +13,17 @@ pub data DueRows { left: Int, right: Int }
 data Account {
   // The ink that due nozzles have laid ahead of the plan, and that later spots will go without.
   advance: Int = 0,
+  // What the lesser of two ill matched nozzles has failed to lay, and its partner will make up.
+  arrears: Int = 0,
   // The darkest recent plan. It fades an eighth of the way toward each paler one that isn't bare.
   darkest: u32 = 0,
 }
 
 pub type Wetting {
   pub readonly idle_limit: u16,
+  // The farthest that a lesser nozzle may put its column behind. That leaves a third of the
+  // allowance for chance to the diffusion's own lag.
+  max_arrears: Int,
   // These have an item for each column.
   pub readonly due_rows: List<DueRows>,
   accounts: List<Account>,
@@ -27,10 +32,12 @@ pub type Wetting {
   pub readonly aims: List<u32>,
 }
 
-// `ink` only varies the counts, so that inks with the same limit don't fire at the same spots.
-pub fn Wetting.new(idle_limit: u16, width: Size, ink: Size) -> Wetting {
+// `step` is the most that two successive drop sizes differ by. `ink` only varies the counts, so
+// that inks with the same limit don't fire at the same spots.
+pub fn Wetting.new(idle_limit: u16, width: Size, step: u32, ink: Size) -> Wetting {
   Wetting {
     idle_limit,
+    max_arrears: 8 * Int(step),
     due_rows: List.filled_by(width, x => first_due_rows(idle_limit, x, ink)),
     accounts: List.filled(width, Account {}),
     wakes: List.filled(width, Wake {}),
@@ -55,8 +62,19 @@ pub fn Wetting.wake(edit self, bar: Bar, tones: [u8], planned: [u32], edit room:
     @wakes[x] = Wake {}
     if row < min(due.left, due.right) or (tones[x] == 0 and planned[x] == 0) { continue }
 
-    left = if due.left <= row { drop_for(bar, column, false, planned[x], room[x]) } else { 0 }
-    right = if due.right <= row { drop_for(bar, column, true, planned[x], room[x]) } else { 0 }
+    leeway = @max_arrears - @accounts[x].arrears
+    left = if due.left <= row {
+      drop_for(bar, column, false, planned[x], room[x], leeway)
+    } else {
+      0
+    }
+
+    right = if due.right <= row {
+      drop_for(bar, column, true, planned[x], room[x], leeway)
+    } else {
+      0
+    }
+
     is_right = right > 0 and (left == 0 or due.right < due.left)
     @wakes[x] = Wake { drop: if is_right { right } else { left }, is_right }
     room[x] -= @wakes[x].drop
@@ -64,8 +82,9 @@ pub fn Wetting.wake(edit self, bar: Bar, tones: [u8], planned: [u32], edit room:
 }
 
 // Returns the smallest drop of one of a column's nozzles, or 0 if it can't fire at this spot.
-fn drop_for(bar: Bar, column: Column, is_right: Bool, planned: u32, room: u32) -> u32 {
-  if column.is_too_dark_for(is_right, planned) { return 0 }
+// `leeway` is how much farther the column may fall behind its plan.
+fn drop_for(bar: Bar, column: Column, is_right: Bool, planned: u32, room: u32, leeway: Int) -> u32 {
+  if column.is_too_dark_for(is_right, planned) and planned - column.handover > leeway { return 0 }
 
   drop = u32(bar.drops.picoliters[1]) * column.strength(is_right)
   if drop <= room { drop } else { 0 }
@@ -77,17 +96,25 @@ pub fn Wetting.release(self, edit room: [u32]) {
 }
 
 // Sets the row's aims, and returns how much more they are than its plan.
-pub fn Wetting.aim(edit self, bar: Bar, planned: [u32]) -> Int {
+pub fn Wetting.aim(edit self, bar: Bar, planned: [u32], capacities: [u32]) -> Int {
   var added = 0
   for x, amount in planned {
-    @aims[x] = @accounts[x].aim(bar, bar.columns[x], amount, @wakes[x])
+    @aims[x] = @accounts[x].aim(bar, bar.columns[x], amount, capacities[x], @wakes[x])
     added += Int(@aims[x]) - amount
   }
 
   added
 }
 
-fn Account.aim(edit self, bar: Bar, column: Column, planned: u32, wake: Wake) -> u32 {
+// `capacity` is the most that the column can lay.
+fn Account.aim(
+  edit self,
+  bar: Bar,
+  column: Column,
+  planned: u32,
+  capacity: u32,
+  wake: Wake,
+) -> u32 {
   if planned == 0 { return wake.drop }
 
   // A darker area doesn't pay for the pale one before it. Mere grain is seldom this much darker.
@@ -97,6 +124,18 @@ fn Account.aim(edit self, bar: Bar, column: Column, planned: u32, wake: Wake) ->
   if planned < wake.drop {
     @advance = min(@advance + wake.drop - planned, most_advance(bar, column, wake))
     return wake.drop
+  }
+
+  if wake.drop > 0 and column.is_too_dark_for(wake.is_right, planned) {
+    @arrears += planned - column.handover
+    return max(column.handover, wake.drop)
+  }
+
+  // The better nozzle catches up in the spots that are its alone, and at most doubles them.
+  if @arrears > 0 and planned > column.handover {
+    extra = min(@arrears, min(planned, capacity - planned))
+    @arrears -= extra
+    return u32(planned + extra)
   }
 
   // With an aim of 0, the diffusion would take the spot for bare, and abandon what it's owed.

@@ -216,3 +216,36 @@ test "a pale area that prints heavy doesn't lighten a darker one beside it" {
   print = print_inks([idle_ink(2)], (_, x, _) => if x == 7 { 40 } else { 1 })
   expect is_near(print.landed[0][7], 12_000_000, 2) and print.job.stripes() == []
 }
+
+// In column 7, this head's nozzle is half blocked.
+fn with_lesser(head: Int, idle_limit: u16) -> Ink {
+  var ink = overlapping(idle_limit)
+  ink.heads[head].strengths[7 - 3 * head] = 300
+  ink
+}
+
+test "a lesser nozzle stays wet in a tone that's too dark for it, if its partner can make up" {
+  // In the second, the partner needs a larger drop than the two around the plan.
+  (tone, idle_limit) = each((u8(255), u16(20)), (186, 4), (100, 1))
+  head = each(0, 1)
+  print = print_flat(with_lesser(head, idle_limit), tone)
+  expect print.longest_rest(7, 8, head) == idle_limit and print.job.stripes() == []
+  expect is_near(print.landed[0][7], 300_000 * Int(tone), 1)
+}
+
+test "a lesser nozzle waits, and its column lays its plan, if its partner can't make up" {
+  // It lays 51,300 too little, and its partner can lay 7,500 extra in each row.
+  print = print_flat(with_lesser(0, 2), 255)
+  expect print.longest_rest(7, 8) == 7 and print.job.stripes() == []
+  expect is_near(print.landed[0][7], 76_500_000, 1)
+}
+
+test "a lesser nozzle that had to wait fires at the first spot that it can lay" {
+  ink = Ink { ..with_lesser(0, 2), tone_femtoliters: 400 }
+  print = print_inks([ink], (_, _, row) => if row < 500 { 210 } else { 60 })
+  expect print.rows_fired(7).first_where(row => row > 100) == 500
+  expect print.job.stripes() == []
+
+  // The ink that the solid still lacks doesn't darken the pale area.
+  expect is_near(print.drops[0][500..].sum(row => row[7]), 12_000_000, 1)
+}
