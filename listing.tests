@@ -1,7 +1,7 @@
 // Judges the stripe list on any printer and artwork, by the plain plan and the drops that landed.
 import random
 import ./plan { Spot, ill_matched, nozzles_over, plan_of }
-import ./printer { StandIn }
+import ./printer { Ink, StandIn }
 import ./scenes {
   Scene, any_printer, any_scene, broken_scene, lone_ink_scene, mixed_scene, on_ground,
   overlap_scene, solid_scene, tight_scene,
@@ -83,7 +83,7 @@ fn Plane.most_lost(self, x: Int, stripe: Stripe) -> Int {
 }
 
 test "on any printer, a column is listed just if it's crowded beyond chance" (seed: u64) {
-  scene = if each(false, true) { mixed_scene(seed) } else { any_scene(seed) }
+  scene = (if each(false, true) { mixed_scene(seed) } else { any_scene(seed) }).perhaps_idle(seed)
   for plane in planes_of(scene) {
     for x in 0..scene.width {
       excesses = plane.excesses(x)
@@ -105,9 +105,27 @@ test "on any printer, a column is listed just if it's crowded beyond chance" (se
 
 // The list can be true and still name a stripe that the library made for itself.
 test "on any printer, each column lays its plan if there's no other ink to crowd it" (seed: u64) {
-  scene = lone_ink_scene(seed)
+  scene = lone_ink_scene(seed).perhaps_idle(seed)
   plane = Plane { ..planes_of(scene)[0], tolerance: 0 }
-  for x in 0..scene.width { expect worst_run(plane.excesses(x)) <= plane.allowance() }
+  (ink, limit) = (scene.printer.inks[0], Int(scene.printer.limit_femtoliters))
+  for x in 0..scene.width {
+    // Well matched nozzles differ by no more than a tenth.
+    tolerance = if ink.idle_limit > 0 and plane.has_too_weak_a_match(ink, x, limit) {
+      10
+    } else {
+      0
+    }
+
+    expect worst_run(Plane { ..plane, tolerance }.excesses(x)) <= plane.allowance()
+  }
+}
+
+// A pattern can fall in step with the turns of well matched nozzles, and an idle limit evens their
+// turns out. Either shows if one of them is too weak for its tone.
+fn Plane.has_too_weak_a_match(self, ink: Ink, x: Int, limit: Int) -> Bool {
+  nozzles = nozzles_over(ink, x, limit)
+  ill_matched(ink, nozzles, limit) is none
+    and nozzles.any(nozzle => @spots.any(row => row[x].planned() > nozzle.most(ink, limit)))
 }
 
 test "on any printer, bare spots leave a column neither lighter nor darker than its plan" (
@@ -117,13 +135,17 @@ test "on any printer, bare spots leave a column neither lighter nor darker than 
   (ink, limit) = (scene.printer.inks[0], Int(scene.printer.limit_femtoliters))
   plane = Plane { ..planes_of(scene)[0], tolerance: 0 }
   for x in 0..scene.width {
-    // A pattern can fall in step with the turns of well matched nozzles, which shows if one of them
-    // is too weak for its tone.
-    nozzles = nozzles_over(ink, x, limit)
-    is_too_weak = ill_matched(ink, nozzles, limit) is none
-      and nozzles.any(nozzle => plane.spots.any(row => row[x].planned() > nozzle.most(ink, limit)))
+    expect plane.has_too_weak_a_match(ink, x, limit)
+      or plane.excesses(x).sum().abs() <= plane.allowance()
+  }
+}
 
-    expect is_too_weak or plane.excesses(x).sum().abs() <= plane.allowance()
+test "on any printer, an idle limit never leaves a column lighter than its plan" (seed: u64) {
+  scene = broken_scene(seed).with_idle_limits(seed)
+  (ink, limit) = (scene.printer.inks[0], Int(scene.printer.limit_femtoliters))
+  plane = Plane { ..planes_of(scene)[0], tolerance: 0 }
+  for x in 0..scene.width {
+    expect plane.has_too_weak_a_match(ink, x, limit) or plane.excesses(x).sum() <= plane.allowance()
   }
 }
 
@@ -143,7 +165,7 @@ fn without_lesser_nozzles(scene: Scene) -> Scene {
 test "on any printer, a column with an ill matched nozzle prints as fully as if that were dead" (
   seed: u64,
 ) {
-  scene = overlap_scene(seed)
+  scene = overlap_scene(seed).perhaps_idle(seed)
   (ink, limit) = (scene.printer.inks[0], Int(scene.printer.limit_femtoliters))
   dead = without_lesser_nozzles(scene)
   expect scene.print().job.balances()[0].unshifted == dead.print().job.balances()[0].unshifted
@@ -178,7 +200,7 @@ fn with_unusable_drops(scene: Scene) -> Scene {
 test "on any printer, drops that can never be fired change neither the picture nor the list" (
   seed: u64,
 ) {
-  scene = if each(false, true) { tight_scene(seed) } else { any_scene(seed) }
+  scene = (if each(false, true) { tight_scene(seed) } else { any_scene(seed) }).perhaps_idle(seed)
   (plain, changed) = (scene.print(), with_unusable_drops(scene).print())
   expect changed.job.stripes() == plain.job.stripes()
   expect changed.drops == plain.drops
@@ -211,8 +233,13 @@ fn figures_on_ground(seed: u64) -> (Scene, Scene) {
 }
 
 // Prints figures on a pale ground, and returns how many ends of stripes are far from any figure.
-fn ends_in_ground(seed: u64) -> Int {
-  (ground, scene) = figures_on_ground(seed)
+fn ends_in_ground(seed: u64, is_idle: Bool = false) -> Int {
+  var (ground, scene) = figures_on_ground(seed)
+  if is_idle {
+    ground = ground.with_idle_limits(seed)
+    scene = scene.with_idle_limits(seed)
+  }
+
   is_dark = List.filled_by(scene.rows, row => {
     any ink, plane in ground.tones { plane[row] != scene.tones[ink][row] }
   })
@@ -232,7 +259,7 @@ fn ends_in_ground(seed: u64) -> Int {
 test "on any printer, a crowding stripe keeps out of a pale ground that prints in full" (
   seed: u64,
 ) {
-  _ = ends_in_ground(seed)
+  _ = ends_in_ground(seed, each(false, true))
 }
 
 test "a pale ground that really prints light may be part of a stripe" {
@@ -274,12 +301,14 @@ test "a pale ground that prints light by less than the allowance is left out of 
 
 // Tries each kind of scene in which a column may be asked for more than it can lay.
 fn lacking_scene(seed: u64) -> Scene {
-  match each(0..4) {
+  scene = match each(0..4) {
     0 => any_scene(seed)
     1 => tight_scene(seed)
     2 => mixed_scene(seed)
     else => solid_scene(seed)
   }
+
+  scene.perhaps_idle(seed)
 }
 
 // Each share of a neighbor's ink may be rounded by a femtoliter, for 8 neighbors in 400 rows.

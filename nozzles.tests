@@ -115,6 +115,9 @@ test "the rules hold for any printer and artwork" (
 ) {
   var printer = printer_with(inks.map(ink => ink.ink(width)), each(max(limit, 1), 60_000))
   printer.reach = reach
+  idle_limit = each(u16(0), 1, 3)
+  for edit ink in printer.inks { ink.idle_limit = idle_limit }
+
   tones = art + [AnyTone.solid]
   _ = print_tile(printer, width, 6, (ink, x, row) => {
     match tones[(ink * 5 + x + row * 3) % tones.size] {
@@ -132,6 +135,7 @@ test "the rules hold at the ends of every range" {
     tone_femtoliters: each(1, 65_535),
     margin: 0,
     heads: [Head { overlap: 0, strengths }, Head { overlap: 3, strengths }],
+    idle_limit: each(0, 1, 65_535),
   }
 
   // So many inks ask for more at one spot than a u32 holds.

@@ -23,27 +23,31 @@ pub data Spot {
 pub fn Spot.planned(self) -> Int { @kept + @taken.values().sum() + @parts.values().sum() }
 
 // A nozzle over some column, and its share of that column's rows, in 65,536ths.
-pub data Nozzle { strength: Int, share: Int }
+pub data Nozzle { head: Int, strength: Int, share: Int }
 
 // Returns the one or two nozzles over column x.
 pub fn nozzles_over(ink: Ink, x: Int, limit: Int) -> List<Nozzle> {
-  var found = List<(Int, Int, Int)>(), end = -Int(ink.margin)
-  for head in ink.heads {
+  var found = List<(Int, Int, Int)>(), last = 0, end = -Int(ink.margin)
+  for index, head in ink.heads {
     start = end - head.overlap
     end = start + head.strengths.size
     if start <= x < end {
       found.push((head.strengths[x - start], x - start + 1, end - x))
+      last = index
     }
   }
 
   [(left, _, falling), (right, rising, _)] =
-    found else return [Nozzle { strength: found[0].0, share: 65_536 }]
+    found else return [Nozzle { head: last, strength: found[0].0, share: 65_536 }]
   weights = [(left, falling), (right, rising)].map(((strength, ramp)) => {
     if ink.drop_picoliters[0] * strength <= limit { strength * ramp } else { 0 }
   })
 
   share = 65_536 * weights[1] / max(weights.sum(), 1)
-  [Nozzle { strength: left, share: 65_536 - share }, Nozzle { strength: right, share }]
+  [
+    Nozzle { head: last - 1, strength: left, share: 65_536 - share },
+    Nozzle { head: last, strength: right, share },
+  ]
 }
 
 // Its largest drop that fits the limit.
@@ -164,7 +168,7 @@ fn shift(edit spots: [Spot], capacities: [Int], edit spare: [Int], reach: Int) {
 }
 
 test "the remainder's parts are what the limit removed, and what couldn't be shifted" (seed: u64) {
-  scene = if each(false, true) { mixed_scene(seed) } else { any_scene(seed) }
+  scene = (if each(false, true) { mixed_scene(seed) } else { any_scene(seed) }).perhaps_idle(seed)
   plan = plan_of(scene)
   for ink, balance in scene.print().job.balances() {
     spots = plan[ink].flat_map(row => row)
@@ -178,7 +182,7 @@ test "the remainder's parts are what the limit removed, and what couldn't be shi
 test "a spot only gets an ink that it didn't ask for in place of one that it couldn't get" (
   seed: u64,
 ) {
-  scene = mixed_scene(seed)
+  scene = mixed_scene(seed).perhaps_idle(seed)
   plan = plan_of(scene)
   for ink, rows in scene.print().drops {
     for row, amounts in rows {

@@ -141,6 +141,22 @@ pub fn overlap_scene(seed: u64) -> Scene {
   scene
 }
 
+// Gives most of its inks an idle limit, which may be as short as a row or longer than the tile.
+pub fn Scene.with_idle_limits(self, seed: u64) -> Scene {
+  var rng = random.new(seed ^ 0x1D1E), scene = copy self
+  for edit ink in scene.printer.inks {
+    if @printer.inks.size > 1 and rng.below(4) == 0 { continue }
+    ink.idle_limit = u16(rng.between(1, one_of(edit rng, [2, 8, 8, 30, 30, 500])))
+  }
+
+  scene
+}
+
+// Tries it as it is, and with idle limits.
+pub fn Scene.perhaps_idle(self, seed: u64) -> Scene {
+  if each(false, true) { @with_idle_limits(seed) } else { self }
+}
+
 // Each ink has a flat tone of at most `darkest`. The last band of rows is usually unfinished.
 pub fn on_ground(edit rng: random.Rng, printer: Printer, width: Size, darkest: Int) -> Scene {
   rows = rng.between(200, 400)

@@ -21,7 +21,7 @@ data Account {
 
 pub type Wetting {
   pub readonly idle_limit: u16,
-  // The farthest that a lesser nozzle may put its column behind. That leaves a third of the
+  // The farthest that a lesser nozzle may put its column behind. That leaves half of the
   // allowance for chance to the diffusion's own lag.
   max_arrears: Int,
   // These have an item for each column.
@@ -37,7 +37,7 @@ pub type Wetting {
 pub fn Wetting.new(idle_limit: u16, width: Size, step: u32, ink: Size) -> Wetting {
   Wetting {
     idle_limit,
-    max_arrears: 8 * Int(step),
+    max_arrears: 6 * Int(step),
     due_rows: List.filled_by(width, x => first_due_rows(idle_limit, x, ink)),
     accounts: List.filled(width, Account {}),
     wakes: List.filled(width, Wake {}),

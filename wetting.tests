@@ -3,8 +3,9 @@ import random
 import ./bench { Print, print_tile }
 import ./channel { Balance }
 import ./helpers { healthy_head, ink_with, mix_of, printer_with }
+import ./plan { ill_matched, nozzles_over, plan_of }
 import ./printer { Head, Ink, Printer }
-import ./scenes { mixed_scene, overlap_scene }
+import ./scenes { Scene, broken_scene, mixed_scene, overlap_scene }
 
 fn idle_ink(idle_limit: u16, heads: [Head] = [healthy_head(15)]) -> Ink {
   Ink { ..ink_with(heads), tone_femtoliters: 300, idle_limit }
@@ -248,4 +249,62 @@ test "a lesser nozzle that had to wait fires at the first spot that it can lay" 
 
   // The ink that the solid still lacks doesn't darken the pale area.
   expect is_near(print.drops[0][500..].sum(row => row[7]), 12_000_000, 1)
+}
+
+// What the buffers say of a nozzle's count. Until it first fires, that's only known to a range.
+data Count { least: Int, most: Int }
+
+fn expect_no_nozzle_left_due(scene: Scene) {
+  (print, plan) = (scene.print(), plan_of(scene))
+  limit = Int(scene.printer.limit_femtoliters)
+  for index, ink in scene.printer.inks {
+    if ink.idle_limit == 0 { continue }
+    for x in 0..scene.width {
+      nozzles = nozzles_over(ink, x, limit)
+      lesser = ill_matched(ink, nozzles, limit)
+      var counts = nozzles.map(_ => Count { least: 0, most: ink.idle_limit - 1 })
+      for row in 0..scene.rows {
+        (spot, fired) = (plan[index][row][x], print.heads[index][row][x])
+        others = print.drops.sum(plane => plane[row][x]) - print.drops[index][row][x]
+        for side, nozzle in nozzles {
+          if counts[side].least < ink.idle_limit or fired == nozzle.head { continue }
+          smallest = ink.drop_picoliters[0] * nozzle.strength
+          expect nozzle.strength == 0
+            or (spot.requested == 0 and spot.planned() == 0)
+            or others + smallest > limit
+            or (lesser == side and spot.planned() > nozzle.most(ink, limit))
+            // The right head's count has to be higher, and the left one's only as high.
+            or (fired is not none and counts[1 - side].most >= counts[side].least + 1 - side)
+        }
+
+        for side, edit count in counts {
+          count = if fired == nozzles[side].head {
+            Count { least: 0, most: 0 }
+          } else {
+            Count { least: count.least + 1, most: count.most + 1 }
+          }
+        }
+      }
+    }
+  }
+}
+
+test "on any printer, no nozzle is left due in a row where it could have fired" (seed: u64) {
+  scene = match each(0..3) {
+    0 => mixed_scene(seed)
+    1 => overlap_scene(seed)
+    else => broken_scene(seed)
+  }
+
+  expect_no_nozzle_left_due(scene.with_idle_limits(seed))
+}
+
+test "the weaker of two well matched nozzles always takes its turn, and what that costs is listed" {
+  // A solid asks for all that the better one can lay, and at the overlap's end it has most turns.
+  var ink = Ink { ..overlapping(1), tone_femtoliters: 400 }
+  ink.heads[0].strengths[11] = 900
+  printer = Printer { ..printer_with([ink]), reach: 0, tolerance_percent: 2 }
+  print = print_tile(printer, 15, 1000, (_, _, _) => 210)
+  expect print.longest_rest(11, 12) == 1 and print.landed[0][11] == 500 * (84_000 + 75_600)
+  expect print.job.stripes().map(stripe => (stripe.cause, stripe.first_column)).has((:crowding, 11))
 }
