@@ -2,6 +2,7 @@
 
 ## Open questions about the spec
 - **Should a due nozzle fire even if that leaves its column light?** The lesser of two ill matched nozzles lays too little in a dark spot, and rule 9 says that the column lays its plan. So it only takes such a spot while its partner can make up for it. In a long solid that leaves the partner nothing to spare, it stays due and may dry.
+- **Is a pale ground still far under the limit if due nozzles' drops fill it?** Rule 8 now says that it isn't, since those drops can leave another ink no room there. A stripe may run into such a ground.
 - **Should the counts be scattered again during a job?** Nozzles that come out of a bare or a solid area together are all due in the same row. As the idle limit is specified, their drops then line up across a pale wash that follows.
 
 ## Rules that must always hold
@@ -12,7 +13,7 @@
 5. A column that's asked for more than it can lay, and still lacks more than the tolerance there after shifting and replacing, beyond chance, is listed at its own place, whatever its strength. One whose ink is all made up isn't listed.
 6. A call that's refused changes nothing.
 7. A column that's crowded by more than the tolerance, beyond chance, is listed.
-8. The stripe of a crowded area begins and ends no more than 16 rows into ground that's far under the limit and prints in full, at any tolerance. Ground whose plan is no more than a third of the limit is far under it.
+8. The stripe of a crowded area begins and ends no more than 16 rows into ground that's far under the limit and prints in full, at any tolerance. Ground whose plan is no more than a third of the limit is far under it. An ink that prints heavy to keep its nozzles wet counts for all that it lays.
 9. Where an overlap's nozzles are ill matched, the column lays its plan up to what the better one can lay, beyond chance, unless other inks crowd it.
 10. A column that's never asked for more than it can lay is in no `nozzle` stripe.
 11. No more is replaced than was left unshifted, always in the mix's proportions, and within the limit.

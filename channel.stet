@@ -465,7 +465,16 @@ pub fn Channel.end_band(edit self, covers: Covers) {
   proved require @watch.is_in_band() and @watch.rows % band_rows == 0
   claim @is_ending_of(old self)
 
-  @watch.end_band(@diffusion.lags, covers)
+  @watch.end_band(@lags(), covers)
+}
+
+// How far each column is behind its plan. One that makes up for a due nozzle's drop only gives up
+// its lead, which mustn't be taken for crowding.
+pub fn Channel.lags(self) -> List<Int> {
+  claim @watch.are_lags(result)
+
+  wetting = @wetting else return @diffusion.lags
+  wetting.lags(@diffusion.lags, 4 * @diffusion.max_error)
 }
 
 pub fn Channel.balance(self) -> Balance {

@@ -216,7 +216,13 @@ fn is_pale_and_full(ground: Scene, ink: Int, x: Int) -> Bool {
   rows = 8000
   tones = ground.tones.map(plane => List.filled(rows, plane[0]))
   planes = planes_of(Scene { ..ground, rows, tones })
-  asked = planes.sum(plane => max(plane.spots[0][x].own, plane.spots[0][x].planned()))
+  asked = planes.sum(plane => {
+    // An ink that prints heavy to keep its nozzles wet asks for all that it lays.
+    is_idle = ground.printer.inks[plane.ink].idle_limit > 0
+    laid = if is_idle { plane.drops.sum(row => row[x]) / rows } else { 0 }
+    max(max(plane.spots[0][x].own, plane.spots[0][x].planned()), laid)
+  })
+
   3 * asked <= ground.printer.limit_femtoliters
     and Plane { ..planes[ink], tolerance: 0 }.excesses(x).sum() <= planes[ink].allowance()
 }
@@ -274,6 +280,15 @@ test "a pale ground that really prints light may be part of a stripe" {
   )
 
   expect ends_in_ground(seed) > 0
+}
+
+test "making up for a due nozzle's drop doesn't draw a stripe out into a pale ground" {
+  expect ends_in_ground(each(18_106, 27_982), is_idle: true) == 0
+}
+
+// Other inks' due nozzles take about half of the limit, and leave no room for this ink's drops.
+test "a pale ground that idle limits fill may be part of a stripe" {
+  expect ends_in_ground(each(10_545, 37_602), is_idle: true) > 0
 }
 
 test "a pale ground prints in full where one nozzle of an overlap has no drop that fits" {

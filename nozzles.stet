@@ -443,7 +443,7 @@ export fn Job.stripes(self) -> List<Stripe> {
       and every stripe in stripes { 0 <= stripe.ink < ink }
     invariant every i in 0..ink { @channels[i].watch.has_nozzles_in(stripes, i) }
 
-    stripes.append(channel.watch.stripes(ink, channel.diffusion.lags, covers[ink]))
+    stripes.append(channel.watch.stripes(ink, channel.lags(), covers[ink]))
   }
 
   stripes

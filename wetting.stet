@@ -159,3 +159,9 @@ pub fn Wetting.note_drops(edit self, bar: Bar, heads: [u32], codes: [Code], row:
     if heads[x] == column.head { @due_rows[x].left = next } else { @due_rows[x].right = next }
   }
 }
+
+// Returns the diffusion's lags, which are behind the aims, as lags behind the plan. None leads by
+// more than `most_lead`.
+pub fn Wetting.lags(self, behind_aims: [Int], most_lead: Int) -> List<Int> {
+  List.filled_by(behind_aims.size, x => max(behind_aims[x] - @accounts[x].advance, -most_lead))
+}
