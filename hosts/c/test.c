@@ -1,6 +1,6 @@
-// Tests the library from C. It prepares a tile for a full-size printer, without mixes and then with
-// them, checks the rules on each firing buffer, and prints the time that the library took. An
-// argument sets the number of rows.
+// Tests the library from C. It prepares a tile for a full-size printer, plainly, then with mixes, and
+// then with idle limits too. It checks the rules on each firing buffer, and prints the time that the
+// library took. An argument sets the number of rows.
 #include <stdio.h>
 #include <stdlib.h>
 #include <string.h>
@@ -22,6 +22,7 @@ static nozzles_StandIn mixes[INKS][2];
 static uint8_t tones[INKS][WIDTH], buffers[INKS][HEADS][BUFFER_SIZE];
 static nozzles_Bytes planes[INKS];
 static int64_t requested[INKS], placed[INKS];
+static int rests[INKS][HEADS][NOZZLES];
 
 static uint32_t random_below(uint32_t end) {
   static uint64_t state = 1;
@@ -72,13 +73,27 @@ static void draw_row(int y) {
     }
 }
 
+static int code_of(int ink, int head, int n) { return (buffers[ink][head][n / 2] >> (n % 2 == 0 ? 4 : 0)) & 15; }
+static int column_of(int ink, int head, int n) { return head * (NOZZLES - OVERLAP) + n - (int)inks[ink].margin; }
+
+// Outside the overlaps, a due nozzle only rests if it's dead, its spot is bare or its drop wouldn't fit.
+static void check_rests(int ink, const int64_t *totals) {
+  for (int head = 0; head < HEADS; head++)
+    for (int n = OVERLAP; n < NOZZLES - OVERLAP; n++) {
+      int x = column_of(ink, head, n), smallest = drops[0] * strengths[ink][head][n];
+      int *rest = &rests[ink][head][n];
+      *rest = code_of(ink, head, n) == 0 ? *rest + 1 : 0;
+      if (*rest <= inks[ink].idle_limit || x < 0 || x >= WIDTH) continue;
+      EXPECT(smallest == 0 || tones[ink][x] == 0 || totals[x] + smallest > LIMIT);
+    }
+}
+
 static void check_row(void) {
   int64_t totals[WIDTH] = {0};
   for (int ink = 0; ink < INKS; ink++)
     for (int head = 0; head < HEADS; head++)
       for (int n = 0; n < 2 * BUFFER_SIZE; n++) {
-        int code = (buffers[ink][head][n / 2] >> (n % 2 == 0 ? 4 : 0)) & 15;
-        int x = head * (NOZZLES - OVERLAP) + n - (int)inks[ink].margin;
+        int code = code_of(ink, head, n), x = column_of(ink, head, n);
         if (code == 0) continue;
         EXPECT(code <= 7 && n < NOZZLES && 0 <= x && x < WIDTH);
         EXPECT(strengths[ink][head][n] != 0);
@@ -88,6 +103,9 @@ static void check_row(void) {
         totals[x] += volume;
         EXPECT(totals[x] <= LIMIT);
       }
+
+  for (int ink = 0; ink < INKS; ink++)
+    if (inks[ink].idle_limit != 0) check_rests(ink, totals);
 }
 
 static void test_refusals(nozzles_Printer printer) {
@@ -194,5 +212,7 @@ int main(int argc, char **argv) {
   int rows = argc > 1 ? atoi(argv[1]) : 1400;
   test_tile(printer, rows);
   add_mixes();
+  test_tile(printer, rows);
+  for (int ink = 0; ink < INKS; ink++) inks[ink].idle_limit = (uint16_t)(2 + 4 * ink);
   test_tile(printer, rows);
 }
