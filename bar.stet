@@ -110,13 +110,16 @@ pub spec fn Bar.is_for(self, ink: Ink) -> Bool {
 pub spec fn is_outdone(most: Int, other_most: Int) -> Bool { 10 * most < 9 * other_most }
 
 // If it has two ill matched nozzles that can both fire, it hands over just the spots that the
-// lesser can't lay.
+// lesser can't lay. No well matched pair is marked as ill matched.
 spec fn Column.hands_over(self, drops: [u16], limit: Int) -> Bool {
   left = largest_fit(drops, @left, limit)
   right = largest_fit(drops, @right, limit)
   (lesser, greater) = (min(left, right), max(left, right))
-  if lesser > 0 and is_outdone(lesser, greater) {
-    @handover == lesser and @is_right_larger == (right == greater)
+  if @is_ill_matched or (lesser > 0 and is_outdone(lesser, greater)) {
+    @is_ill_matched
+      and is_outdone(lesser, greater)
+      and @handover == lesser
+      and @is_right_larger == (right == greater)
   }
 }
 

@@ -68,6 +68,7 @@ pub type Channel {
     and @capacities.size == @width()
     and @replacing.size == @width()
   claim @watch.width() == @width() and @diffusion.max_error == 2 * @watch.step()
+  claim if @wetting is some(wetting) { wetting.width() == @width() }
   claim every x, code in @diffusion.codes {
     is_drop(@bar, @diffusion.heads[x], x, code, @diffusion.volumes[x])
   }
@@ -126,6 +127,70 @@ pub spec fn Channel.has_setup_of(self, other: Channel) -> Bool {
     and @capacities == other.capacities
     and @tone_femtoliters == other.tone_femtoliters
     and @watch.has_setup_of(other.watch)
+}
+
+spec fn Channel.has_wetting_of(self, other: Channel) -> Bool {
+  identical(@wetting, other.wetting) and @added == other.added
+}
+
+// The smallest drop of the due nozzle that has to fire at column x in this row, or 0.
+pub spec fn Channel.reserved_at(self, x: Int) -> Int {
+  claim result >= 0
+
+  if @wetting is some(wetting) and 0 <= x < wetting.wakes.size { wetting.wakes[x].drop } else { 0 }
+}
+
+// The room that a due nozzle at column x was judged by.
+pub spec fn Channel.offered_at(self, x: Int) -> Int {
+  claim result <= u32.max_value()
+
+  if @wetting is some(wetting) and 0 <= x < wetting.offered.size {
+    wetting.offered[x]
+  } else {
+    u32.max_value()
+  }
+}
+
+// Each spot that's over its column's handover has the head with the larger drops, unless a due
+// nozzle took it.
+pub spec fn Channel.has_handed_over(self) -> Bool {
+  every x, column in @bar.columns {
+    if @planned[x] > column.handover and @reserved_at(x) == 0 {
+      @diffusion.heads[x] == column.head + Int(column.is_right_larger)
+    }
+  }
+}
+
+// No nozzle is left due that could have fired in this row, with the `room` that all other inks'
+// drops left it. Only a due one has taken a spot, and every count follows the firing codes.
+pub spec fn Channel.has_kept_wet(
+  self,
+  tones: [u8],
+  before: Channel,
+  room: [u32],
+  row: Int,
+) -> Bool {
+  opaque
+
+  was = before.wetting else return @wetting is none
+  (heads, codes) = (@diffusion.heads, @diffusion.codes)
+  @wetting is some(wetting)
+    and wetting.has_setup_of(was)
+    and wetting.has_counted(was, @bar, heads, codes, row)
+    and tones.size == @width()
+    and room.size == @width()
+    and every x, tone in tones {
+      left = room[x] + @diffusion.volumes[x]
+      was.is_served(@bar, x, false, tone, @planned[x], left, row, heads, codes)
+        and was.is_served(@bar, x, true, tone, @planned[x], left, row, heads, codes)
+        and (@reserved_at(x) == 0 or was.due_rows[x].of(heads[x] != @bar.columns[x].head) <= row)
+    }
+}
+
+// A due nozzle only takes a spot that asks for its ink, or where that stands in.
+pub spec fn Channel.wakes_only_for(self, tones: [u8]) -> Bool {
+  tones.size == @width()
+    and every x, tone in tones { @reserved_at(x) == 0 or tone > 0 or @planned[x] > 0 }
 }
 
 spec fn Channel.has_request_of(self, other: Channel) -> Bool {
@@ -204,6 +269,7 @@ pub spec fn Channel.has_planned(self, tones: [u8], before: Channel) -> Bool {
     and @has_limited(tones, before)
     and @planned == @own
     and identical(@watch, before.watch)
+    and @has_wetting_of(before)
     and @unshifted == before.unshifted
     and @replaced == before.replaced
     and @stood_in == before.stood_in
@@ -217,6 +283,7 @@ pub spec fn Channel.is_shift_of(self, before: Channel) -> Bool {
   @has_request_of(before)
     and @has_shifted(before)
     and @has_mixed(before)
+    and @has_wetting_of(before)
     and @planned == @shifted
     and (every amount in @replacing { amount == 0 })
     and @watch.short_spots == before.watch.short_spots
@@ -230,6 +297,7 @@ pub spec fn Channel.is_shift_of(self, before: Channel) -> Bool {
 pub spec fn Channel.is_mixing_of(self, before: Channel) -> Bool {
   @has_request_of(before)
     and @is_mixed()
+    and @has_wetting_of(before)
     and @shifted == before.shifted
     and @shortfalls == before.shortfalls
     and @unshifted + @replaced == before.unshifted + before.replaced
@@ -241,13 +309,44 @@ pub spec fn Channel.is_mixing_of(self, before: Channel) -> Bool {
     and identical(@diffusion, before.diffusion)
 }
 
-// The watch can be told of the row's shortfalls.
+// Its plan fits what its columns can lay, and the watch can be told of the row's shortfalls.
 pub spec fn Channel.can_place(self) -> Bool {
-  every shortfall in @shortfalls {
+  (every x, amount in @planned { amount <= @capacities[x] }) and every shortfall in @shortfalls {
     shortfall.column < @width()
       and @watch.was_overasked[shortfall.column]
       and @replacing[shortfall.column] <= shortfall.missing
   }
+}
+
+pub spec fn Channel.has_wakes(self, row: Int) -> Bool {
+  if @wetting is some(wetting) { wetting.has_wakes(@bar, @planned, row) }
+}
+
+// This is `before` with its due nozzles chosen for a row of tones.
+pub spec fn Channel.is_waking_of(self, before: Channel, tones: [u8], row: Int) -> Bool {
+  @has_plan_of(before)
+    and identical(@watch, before.watch)
+    and identical(@diffusion, before.diffusion)
+    and @added == before.added
+    and @has_wakes(row)
+    and if before.wetting is some(was) {
+      @wetting is some(wetting) and wetting.has_counts_of(was) and wetting.tones == tones
+    } else {
+      @wetting is none
+    }
+}
+
+// This is `before` with its chosen nozzles fired, and all of its drops counted.
+pub spec fn Channel.has_fired_wakes(self, before: Channel, row: Int) -> Bool {
+  was = before.wetting else return @wetting is none
+  @wetting is some(wetting)
+    and wetting.has_wakes_of(was)
+    and wetting.has_counted(was, @bar, @diffusion.heads, @diffusion.codes, row)
+    and every x, wake in wetting.wakes {
+      if wake.drop > 0 {
+        @diffusion.codes[x] > 0 and @diffusion.heads[x] == @bar.columns[x].head + Int(wake.is_right)
+      }
+    }
 }
 
 // This is `before` with its planned row placed.
@@ -257,15 +356,30 @@ pub spec fn Channel.is_placing_of(self, before: Channel) -> Bool {
     and @watch.rows == before.watch.rows + 1
     and @watch.is_in_band()
     and @has_watched(before)
-    and @bar.has_handed_over(@planned, @diffusion.heads)
+    and @has_handed_over()
     and @diffusion.placed == before.diffusion.placed + @ink_in_row()
     and @pending() == before.pending() - @planned.sum()
-    and every x, amount in @planned { amount > 0 or @diffusion.codes[x] == 0 }
+    and every x, amount in @planned {
+      amount > 0 or @reserved_at(x) > 0 or @diffusion.codes[x] == 0
+    }
+}
+
+// Its due nozzles were offered all the room that the other inks have left so far.
+pub spec fn Channel.leaves(self, room: [u32]) -> Bool {
+  every x, left in room { left + @reserved_at(x) <= @offered_at(x) }
+}
+
+// The same is still true once it has fired them, and placed the rest of its row.
+pub spec fn Channel.has_placed(self, before: Channel, room: [u32], row: Int) -> Bool {
+  @is_placing_of(before)
+    and @has_fired_wakes(before, row)
+    and every x, left in room { left + @ink_at(x) <= before.offered_at(x) }
 }
 
 // This is `before` with its latest row done, and with that row's band ended if it's whole.
 pub spec fn Channel.is_ending_of(self, before: Channel) -> Bool {
   @has_plan_of(before)
+    and @has_wetting_of(before)
     and @has_rows(before.watch.rows)
     and @watch.has_shifts_of(before.watch)
     and @watch.history() == before.watch.history()
@@ -280,14 +394,24 @@ pub spec fn Channel.has_printed(self, tones: [u8], before: Channel) -> Bool {
     and @has_mixed(before)
     and @has_rows(before.watch.rows + 1)
     and @has_watched(before)
-    and @bar.has_handed_over(@planned, @diffusion.heads)
+    and @has_handed_over()
     and @diffusion.placed == before.diffusion.placed + @ink_in_row()
     and @pending() == before.pending()
     and (every x, tone in tones { tone > 0 or @own[x] == 0 })
-    // A spot that has no plan gets no drops.
+    and @wakes_only_for(tones)
+    // A spot that has no plan gets no drops, unless the limit took all that it asked for from a due
+    // nozzle.
     and every x, amount in @planned {
-      amount > 0 or every head in 0..@bar.heads.size { @code(head, x) == 0 }
+      amount > 0 or @reserved_at(x) > 0 or every head in 0..@bar.heads.size { @code(head, x) == 0 }
     }
+}
+
+// It has this idle limit, or none if that's 0, and its nozzles' counts begin under it.
+pub spec fn Channel.has_idle_limit(self, idle_limit: Int) -> Bool {
+  wetting = @wetting else return idle_limit == 0
+  wetting.idle_limit == idle_limit
+    and wetting.is_fresh()
+    and wetting.max_arrears == 6 * @watch.step()
 }
 
 pub fn Channel.new(printer: Printer, ink: Ink, index: Size, width: Size) -> Channel {
@@ -303,6 +427,7 @@ pub fn Channel.new(printer: Printer, ink: Ink, index: Size, width: Size) -> Chan
   claim result.watch.short_spots.size == 0 and not result.watch.was_overasked.has(true)
   claim are_capacities(result.capacities, result.bar, printer.limit_femtoliters)
   claim result.bar.hands_over(ink.drop_picoliters, printer.limit_femtoliters)
+  claim result.has_idle_limit(ink.idle_limit)
   claim every x in 0..width { result.ink_at(x) == 0 } by { volumes_are_real(result) }
 
   bar = Bar(ink, width, printer.limit_femtoliters)
@@ -421,6 +546,10 @@ pub fn Channel.stand_in(edit self, owner: Size, amounts: [u32], percent: Int, ed
 
 // Sets aside some of each spot's `room` for a due nozzle's drop.
 pub fn Channel.wake_row(edit self, tones: [u8], edit room: [u32], row: Size) {
+  proved require tones.size == @width() and room.size == @width()
+  claim @is_waking_of(old self, tones, row)
+  claim every x in 0..room.size { room[x] + @reserved_at(x) == (old room)[x] <= @offered_at(x) }
+
   if edit @wetting is some(wetting) { wetting.wake(@bar, tones, @planned, edit room, row) }
 }
 
@@ -433,10 +562,14 @@ pub fn Channel.place_row(
   ink: Size,
 ) {
   proved require options.has_width(@width()) and room.size == @width() and spare.size == @width()
-  proved require @is_in(row) and row < 1 << 56 and @can_place()
+  proved require @is_in(row) and row < 1 << 56 and @can_place() and @has_wakes(row)
+  proved require every x, left in room { left + @reserved_at(x) <= u32.max_value() }
   claim options.has_width(@width())
   claim @is_placing_of(old self) by { volumes_are_real(self) }
-  claim every x in 0..room.size { room[x] + @ink_at(x) == (old room)[x] }
+  claim @has_fired_wakes(old self, row)
+  claim every x in 0..room.size {
+    room[x] + @ink_at(x) == (old room)[x] + (old self).reserved_at(x) and room[x] <= (old room)[x]
+  }
 
   for index, shortfall in @shortfalls {
     invariant @watch.short_spots

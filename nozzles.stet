@@ -10,6 +10,7 @@ part proofs/nozzles
 
 import ./channel {
   Balance, Channel, planned_before, planned_by, plans_differ_in_one_ink, volumes_are_real,
+  wakes_keep_wet, ending_keeps_wet,
 }
 import ./limit {
   Scale, ink_for_turn, is_scale_for, is_share, scale_for, scaled, scaling_gives_share, turn_of,
@@ -131,6 +132,7 @@ export fn Job.new(printer: Printer, width: Int) -> Job fails BadSetup {
           and channel.watch.short_spots.size == 0
           and not channel.watch.was_overasked.has(true)
           and channel.watch.history().size == 0
+          and channel.has_idle_limit(printer.inks[ink].idle_limit)
       }
   }
 
@@ -189,6 +191,15 @@ export fn Job.add_row(edit self, planes: [[u8]]) fails BadCall {
   // get.
   claim if succeeds { are_asked_for(@channels, @mixes, planes) }
 
+  // No nozzle is left due in a row where it could have fired.
+  claim if succeeds {
+    @rows == old @rows + 1
+      and (every x, left in @room { @channels.sum(channel => channel.ink_at(x)) + left == @limit })
+      and every ink, tones in planes {
+        @channels[ink].has_kept_wet(tones, (old @channels)[ink], @room, old @rows)
+      }
+  }
+
   if planes.size != @channels.size { fail :wrong_plane_count }
   if planes.any(tones => tones.size != @width) { fail :wrong_plane_width }
 
@@ -235,11 +246,11 @@ export fn Job.add_row(edit self, planes: [[u8]]) fails BadCall {
   spec mixed = @channels
   proof can_be_placed(limited, shifted, mixed, @width, @rows)
   @room.fill(@limit)
-  wake_inks(edit @channels, planes, edit @room, @rows)
-  place_inks(edit @channels, edit @options, @spare, edit @room, @rows)
+  fire_inks(edit @channels, planes, edit @options, @spare, edit @room, @rows)
   spec placed = @channels
   end_row(edit @channels, @mixes, next_row)
   proof stages_print(old @channels, limited, shifted, mixed, placed, @channels, planes)
+  proof stays_wet(old @channels, limited, shifted, mixed, placed, @channels, planes, @room, @rows)
   proof keeps_parts(mixed, @channels, @mixes)
   proof keeps_room_used(shifted, @channels, @shifted_spare, @reach, @limit)
   proof only_stand_ins_are_unasked(old @channels, @channels, @mixes, planes)
@@ -300,10 +311,77 @@ fn shift_inks(edit channels: [Channel], edit spare: [u32], reach: u8, row: Size)
 }
 
 // Due nozzles get their `room` before any drop is chosen, or an ink that's often last could dry.
+fn fire_inks(
+  edit channels: [Channel],
+  planes: [[u8]],
+  edit options: Options,
+  spare: [u32],
+  edit room: [u32],
+  row: Size,
+) {
+  proved require options.has_width(room.size) and spare.size == room.size and row < 1 << 56
+  proved require planes.size == channels.size and every tones in planes { tones.size == room.size }
+  proved require every channel in channels {
+    channel.width() == room.size and channel.is_in(row) and channel.can_place()
+  }
+
+  claim options.has_width(room.size)
+  claim every ink, channel in channels {
+    channel.is_placing_of((old channels)[ink])
+      and channel.wakes_only_for(planes[ink])
+      and channel.has_kept_wet(planes[ink], (old channels)[ink], room, row)
+  }
+
+  claim every x in 0..room.size {
+    channels.sum(channel => channel.ink_at(x)) + room[x] == (old room)[x]
+  }
+
+  wake_inks(edit channels, planes, edit room, row)
+  spec woken = channels
+  place_inks(edit channels, edit options, spare, edit room, row)
+  prove every ink, channel in channels {
+    channel.is_placing_of((old channels)[ink])
+      and channel.wakes_only_for(planes[ink])
+      and channel.has_kept_wet(planes[ink], (old channels)[ink], room, row)
+  } by {
+    wakes_keep_wet((old channels)[ink], woken[ink], channel, planes[ink], room, row)
+  }
+}
+
+// The inks take turns to set aside their due nozzles' drops, out of each spot's `room`.
 fn wake_inks(edit channels: [Channel], planes: [[u8]], edit room: [u32], row: Size) {
+  proved require planes.size == channels.size and every tones in planes { tones.size == room.size }
+  proved require every channel in channels { channel.width() == room.size }
+  claim every ink, channel in channels {
+    channel.is_waking_of((old channels)[ink], planes[ink], row) and channel.leaves(room)
+  }
+
+  claim every x in 0..room.size {
+    reserved_before(channels.size, channels, row, x) + room[x] == (old room)[x]
+  }
+
   for turn in 0..channels.size {
+    invariant every i, channel in channels {
+      if turn_of(i, channels.size, row) < turn {
+        channel.is_waking_of((old channels)[i], planes[i], row) and channel.leaves(room)
+      } else {
+        identical(channel, (old channels)[i])
+      }
+    }
+
+    invariant every x in 0..room.size {
+      reserved_before(turn, channels, row, x) + room[x] == (old room)[x]
+    }
+
+    spec before = channels
     ink = ink_for_turn(turn, channels.size, row)
     channels[ink].wake_row(planes[ink], edit room, row)
+    prove every x in 0..room.size {
+      reserved_before(turn + 1, channels, row, x)
+        == reserved_before(turn, before, row, x) + channels[ink].reserved_at(x)
+    } by {
+      turn_reserves_one_ink(turn, before, channels, row, x, ink)
+    }
   }
 }
 
@@ -317,13 +395,18 @@ fn place_inks(
 ) {
   proved require options.has_width(room.size) and spare.size == room.size and row < 1 << 56
   proved require every channel in channels {
-    channel.width() == room.size and channel.is_in(row) and channel.can_place()
+    channel.width() == room.size
+      and channel.is_in(row)
+      and channel.can_place()
+      and channel.has_wakes(row)
+      and channel.leaves(room)
   }
 
   claim options.has_width(room.size)
-  claim every ink, channel in channels { channel.is_placing_of((old channels)[ink]) }
+  claim every ink, channel in channels { channel.has_placed((old channels)[ink], room, row) }
   claim every x in 0..room.size {
-    channels.sum(channel => channel.ink_at(x)) + room[x] == (old room)[x]
+    channels.sum(channel => channel.ink_at(x)) + room[x]
+      == (old room)[x] + reserved_before(channels.size, old channels, row, x)
   } by {
     all_inks_have_a_turn(channels, row, x)
   }
@@ -332,14 +415,16 @@ fn place_inks(
     invariant options.has_width(room.size)
     invariant every i, channel in channels {
       if turn_of(i, channels.size, row) < turn {
-        channel.is_placing_of((old channels)[i])
+        channel.has_placed((old channels)[i], room, row)
       } else {
         identical(channel, (old channels)[i])
       }
     }
 
     invariant every x in 0..room.size {
-      ink_before(turn, channels, row, x) + room[x] == (old room)[x]
+      room[x] <= (old room)[x]
+        and ink_before(turn, channels, row, x) + room[x]
+          == (old room)[x] + reserved_before(turn, old channels, row, x)
     }
 
     spec before = channels
@@ -350,6 +435,13 @@ fn place_inks(
         == ink_before(turn, before, row, x) + channels[ink].ink_at(x)
     } by {
       turn_adds_one_ink(turn, before, channels, row, x, ink)
+    }
+
+    prove every x in 0..room.size {
+      reserved_before(turn + 1, old channels, row, x)
+        == reserved_before(turn, old channels, row, x) + (old channels)[ink].reserved_at(x)
+    } by {
+      turn_reserves_one_ink(turn, old channels, old channels, row, x, ink)
     }
   }
 }

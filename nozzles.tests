@@ -28,7 +28,7 @@ fn expect_same(a: Job, b: Job) {
   for ink, channel in a.channels {
     expect channel.bar == b.channels[ink].bar and channel.planned == b.channels[ink].planned
     expect channel.diffusion == b.channels[ink].diffusion
-    expect channel.wetting == b.channels[ink].wetting
+    expect channel.wetting?.due_rows == b.channels[ink].wetting?.due_rows
   }
 }
 

@@ -1,7 +1,7 @@
 // Finds the two drops that each spot of a row may choose between. That doesn't depend on what the
 // other spots choose, so it's done for the whole row at once, with vector instructions.
 
-import ./bar { Bar, Code, DropTable, strength_over }
+import ./bar { Bar, Code, Column, DropTable, strength_over }
 
 // Each list has an item for each column. Volumes are in femtoliters, at the nozzle's own strength,
 // which is what evens out a weak one.
@@ -38,6 +38,10 @@ pub spec fn are_options(
       or (code < drops.last_code and larger == drops.picoliters[code + 1] * strength))
     and smaller <= larger <= room
     and ((planned > 0 and strength > 0) or (code == 0 and larger == smaller))
+}
+
+pub spec fn Wake.is_over(self, bar: Bar, column: Column) -> Bool {
+  @drop == 0 or @drop == bar.drops.picoliters[1] * column.strength(@is_right)
 }
 
 pub spec fn Options.has_width(self, width: Int) -> Bool {
@@ -98,6 +102,33 @@ pub fn Options.find_with_wakes(
   row: Size,
   ink: Size,
 ) {
+  proved require @has_width(bar.columns.size) and planned.size == bar.columns.size
+  proved require wakes.size == planned.size and aims.size == planned.size
+  proved require room.size == planned.size and every x, wake in wakes {
+    wake.is_over(bar, bar.columns[x]) and wake.drop <= min(aims[x], room[x])
+  }
+
+  claim @has_width(bar.columns.size)
+  claim every x in 0..planned.size {
+    are_options(
+      bar.drops,
+      strength_over(bar.heads, @heads[x], x),
+      aims[x],
+      room[x],
+      @codes[x],
+      @smaller[x],
+      @larger[x],
+    )
+  }
+
+  claim every x, column in bar.columns {
+    if wakes[x].drop > 0 {
+      @heads[x] == column.head + Int(wakes[x].is_right) and @codes[x] > 0
+    } else if planned[x] > column.handover {
+      @heads[x] == column.head + Int(column.is_right_larger)
+    }
+  }
+
   take_turns(bar, planned, row, edit @heads, edit @strengths)
   for x, wake in wakes {
     if wake.drop == 0 { continue }
@@ -143,8 +174,13 @@ simd fn find_drops(
   require planned.size == strengths.size, room.size == strengths.size, codes.size == strengths.size
   require smaller.size == strengths.size, larger.size == strengths.size
   proved require drops.picoliters[0] == 0 and drops.are_rising()
+  proved require drops.last_code > 0 or drops.picoliters[1] == 0
   claim every x in 0..strengths.size {
     are_options(drops, strengths[x], planned[x], room[x], codes[x], smaller[x], larger[x])
+  }
+
+  claim every x, strength in strengths {
+    if 0 < drops.picoliters[1] * strength <= min(planned[x], room[x]) { codes[x] > 0 }
   }
 
   sizes = drops.picoliters

@@ -5,14 +5,18 @@
 
 import ./bar { Bar, Code, Column, whole_share }
 import ./options { Wake }
+import ./packing { code_at }
+import ./printer { max_count }
 
 // The row in which each of a column's nozzles is due, so the earlier one has the higher count.
 pub data DueRows { left: Int, right: Int }
 
+type Advance = Int where 0 <= it <= 1 << 34
+
 // How far a column's aims have strayed from its plan.
 data Account {
   // The ink that due nozzles have laid ahead of the plan, and that later spots will go without.
-  advance: Int = 0,
+  advance: Advance = 0,
   // What the lesser of two ill matched nozzles has failed to lay, and its partner will make up.
   arrears: Int = 0,
   // The darkest recent plan. It fades an eighth of the way toward each paler one that isn't bare.
@@ -23,18 +27,159 @@ pub type Wetting {
   pub readonly idle_limit: u16,
   // The farthest that a lesser nozzle may put its column behind. That leaves half of the
   // allowance for chance to the diffusion's own lag.
-  max_arrears: Int,
+  pub readonly max_arrears: Int,
   // These have an item for each column.
   pub readonly due_rows: List<DueRows>,
   accounts: List<Account>,
   // The nozzle that has to fire in the current row, and the amount that its drops are chosen for.
   pub readonly wakes: List<Wake>,
   pub readonly aims: List<u32>,
+  // The tones and the room that the wakes were chosen by.
+  pub readonly tones: ProofOnly<List<u8>> = proof_only([]),
+  pub readonly offered: ProofOnly<List<u32>> = proof_only([]),
+}
+  claim @width() <= max_count and @accounts.size == @width()
+  claim @wakes.size == @width() and @aims.size == @width()
+  claim 0 <= @max_arrears <= 1 << 35
+  claim every account in @accounts { 0 <= account.arrears <= @max_arrears }
+
+pub spec fn Wetting.width(self) -> Int { @due_rows.size }
+
+pub spec fn DueRows.of(self, is_right: Bool) -> Int {
+  if is_right { @right } else { @left }
+}
+
+// This nozzle has the higher count, or is the left one in a tie.
+spec fn DueRows.goes_first(self, is_right: Bool) -> Bool {
+  if is_right { @right < @left } else { @left <= @right }
+}
+
+// This nozzle over column x is due and alive, its ink is asked for there or stands in, and its
+// smallest drop fits the room. If it's too weak for the plan, the column can afford that.
+spec fn Wetting.could_fire(
+  self,
+  bar: Bar,
+  x: Int,
+  is_right: Bool,
+  tone: Int,
+  planned: u32,
+  room: Int,
+  row: Int,
+) -> Bool {
+  require 0 <= x < min(@width(), bar.columns.size)
+
+  column = bar.columns[x]
+  @due_rows[x].of(is_right) <= row
+    and (tone > 0 or planned > 0)
+    and 0 < bar.drops.picoliters[1] * column.strength(is_right) <= room
+    and (not column.is_too_dark_for(is_right, planned)
+      or @accounts[x].arrears + planned - column.handover <= @max_arrears)
+}
+
+// The wake at column x is the first of its nozzles that could fire, if either could.
+spec fn Wetting.is_wake(
+  self,
+  wake: Wake,
+  bar: Bar,
+  x: Int,
+  tone: Int,
+  planned: u32,
+  room: Int,
+  row: Int,
+) -> Bool {
+  require 0 <= x < min(@width(), bar.columns.size)
+
+  left = @could_fire(bar, x, false, tone, planned, room, row)
+  right = @could_fire(bar, x, true, tone, planned, room, row)
+  wake.is_over(bar, bar.columns[x])
+    and (wake.drop > 0) == (left or right)
+    and wake.is_right == (right and (not left or @due_rows[x].goes_first(true)))
+}
+
+pub spec fn Wetting.has_wakes(self, bar: Bar, planned: [u32], row: Int) -> Bool {
+  bar.columns.size == @width()
+    and planned.size == @width()
+    and @tones.size == @width()
+    and @offered.size == @width()
+    and every x, wake in @wakes {
+      @is_wake(wake, bar, x, @tones[x], planned[x], @offered[x], row)
+    }
+}
+
+pub spec fn Wetting.has_setup_of(self, other: Wetting) -> Bool {
+  @idle_limit == other.idle_limit
+    and @max_arrears == other.max_arrears
+    and @width() == other.width()
+}
+
+pub spec fn Wetting.has_wakes_of(self, other: Wetting) -> Bool {
+  @has_setup_of(other)
+    and @wakes == other.wakes
+    and @tones == other.tones
+    and @offered == other.offered
+}
+
+pub spec fn Wetting.has_counts_of(self, other: Wetting) -> Bool {
+  @has_setup_of(other) and @due_rows == other.due_rows and @accounts == other.accounts
+}
+
+// Each nozzle that fired in this row is next due after a rest of the idle limit. The rest are due
+// when they were.
+pub spec fn Wetting.has_counted(
+  self,
+  before: Wetting,
+  bar: Bar,
+  heads: [u32],
+  codes: [Code],
+  row: Int,
+) -> Bool {
+  @width() == before.width() and @width() == bar.columns.size and every x, column in bar.columns {
+    next = row + @idle_limit + 1
+    @due_rows[x].left
+        == (if code_at(heads, codes, column.head, x) != 0 { next } else { before.due_rows[x].left })
+      and @due_rows[x].right
+        == (if code_at(heads, codes, column.head + 1, x) != 0 {
+          next
+        } else {
+          before.due_rows[x].right
+        })
+  }
+}
+
+// If this nozzle could fire, it did, or else its partner did, and had the better claim.
+pub spec fn Wetting.is_served(
+  self,
+  bar: Bar,
+  x: Int,
+  is_right: Bool,
+  tone: Int,
+  planned: u32,
+  room: Int,
+  row: Int,
+  heads: [u32],
+  codes: [Code],
+) -> Bool {
+  require 0 <= x < min(@width(), bar.columns.size)
+
+  head = bar.columns[x].head
+  not @could_fire(bar, x, is_right, tone, planned, room, row)
+    or code_at(heads, codes, head + Int(is_right), x) != 0
+    or (code_at(heads, codes, head + Int(not is_right), x) != 0
+      and @due_rows[x].goes_first(not is_right))
+}
+
+// Every count is under the idle limit, as a job begins.
+pub spec fn Wetting.is_fresh(self) -> Bool {
+  every due in @due_rows { 0 < due.left <= @idle_limit and 0 < due.right <= @idle_limit }
 }
 
 // `step` is the most that two successive drop sizes differ by. `ink` only varies the counts, so
 // that inks with the same limit don't fire at the same spots.
 pub fn Wetting.new(idle_limit: u16, width: Size, step: u32, ink: Size) -> Wetting {
+  proved require idle_limit > 0 and width <= max_count
+  claim result.idle_limit == idle_limit and result.width() == width and result.is_fresh()
+  claim result.max_arrears == 6 * step
+
   Wetting {
     idle_limit,
     max_arrears: 6 * Int(step),
@@ -48,6 +193,9 @@ pub fn Wetting.new(idle_limit: u16, width: Size, step: u32, ink: Size) -> Wettin
 // Steps of the golden ratio spread the counts evenly over any few columns. An overlap's two nozzles
 // begin half of the limit apart, so that neither has to wait for the other.
 fn first_due_rows(idle_limit: u16, x: Size, ink: Size) -> DueRows {
+  proved require idle_limit > 0
+  claim 0 < result.left <= idle_limit and 0 < result.right <= idle_limit
+
   fraction = u32.wrap(x) *% 0x9E37_79B9 +% u32.wrap(ink) *% 0x6A09_E667
   DueRows {
     left: idle_limit - ((Int(fraction) * idle_limit) >> 32),
@@ -57,28 +205,41 @@ fn first_due_rows(idle_limit: u16, x: Size, ink: Size) -> DueRows {
 
 // Chooses the due nozzles that fire in this row, and sets their smallest drops aside from `room`.
 pub fn Wetting.wake(edit self, bar: Bar, tones: [u8], planned: [u32], edit room: [u32], row: Size) {
-  for x, column in bar.columns {
-    due = @due_rows[x]
-    @wakes[x] = Wake {}
-    if row < min(due.left, due.right) or (tones[x] == 0 and planned[x] == 0) { continue }
+  proved require bar.columns.size == @width() and tones.size == @width()
+  proved require planned.size == @width() and room.size == @width()
+  claim @has_counts_of(old self) and @has_wakes(bar, planned, row)
+  claim @tones == tones and @offered == old room
+  claim every x, wake in @wakes { room[x] + wake.drop == (old room)[x] }
 
-    leeway = @max_arrears - @accounts[x].arrears
-    left = if due.left <= row {
-      drop_for(bar, column, false, planned[x], room[x], leeway)
-    } else {
-      0
+  @tones = proof_only(copy tones)
+  @offered = proof_only(copy room)
+  for x in 0..tones.size {
+    invariant @wakes.size == tones.size and every i in 0..x {
+      (old self).is_wake(@wakes[i], bar, i, tones[i], planned[i], (old room)[i], row)
+        and room[i] + @wakes[i].drop == (old room)[i]
     }
 
-    right = if due.right <= row {
-      drop_for(bar, column, true, planned[x], room[x], leeway)
-    } else {
-      0
-    }
+    invariant every i in x..tones.size { room[i] == (old room)[i] }
 
-    is_right = right > 0 and (left == 0 or due.right < due.left)
-    @wakes[x] = Wake { drop: if is_right { right } else { left }, is_right }
-    room[x] -= @wakes[x].drop
+    wake = @wake_at(bar, x, tones[x], planned[x], room[x], row)
+    @wakes[x] = wake
+    room[x] -= wake.drop
   }
+}
+
+fn Wetting.wake_at(self, bar: Bar, x: Size, tone: u8, planned: u32, room: u32, row: Size) -> Wake {
+  proved require x < @width() and bar.columns.size == @width()
+  claim @is_wake(result, bar, x, tone, planned, room, row)
+
+  due = @due_rows[x]
+  if row < min(due.left, due.right) or (tone == 0 and planned == 0) { return Wake {} }
+
+  column = bar.columns[x]
+  leeway = @max_arrears - @accounts[x].arrears
+  left = if due.left <= row { drop_for(bar, column, false, planned, room, leeway) } else { 0 }
+  right = if due.right <= row { drop_for(bar, column, true, planned, room, leeway) } else { 0 }
+  is_right = right > 0 and (left == 0 or due.right < due.left)
+  Wake { drop: if is_right { right } else { left }, is_right }
 }
 
 // Returns the smallest drop of one of a column's nozzles, or 0 if it can't fire at this spot.
@@ -92,18 +253,46 @@ fn drop_for(bar: Bar, column: Column, is_right: Bool, planned: u32, room: u32, l
 
 // Gives back the room that was set aside, once it's this ink's turn.
 pub fn Wetting.release(self, edit room: [u32]) {
+  proved require room.size == @width()
+    and every x, wake in @wakes { room[x] + wake.drop <= u32.max_value() }
+  claim every x, wake in @wakes { room[x] == (old room)[x] + wake.drop }
+
   for x, wake in @wakes { room[x] += wake.drop }
 }
 
 // Sets the row's aims, and returns how much more they are than its plan.
 pub fn Wetting.aim(edit self, bar: Bar, planned: [u32], capacities: [u32]) -> Int {
+  proved require bar.columns.size == @width()
+    and planned.size == @width()
+    and capacities.size == @width()
+  proved require every x, amount in planned {
+    amount <= capacities[x]
+      and @accounts[x].can_afford(bar.columns[x], amount, @wakes[x], @max_arrears)
+  }
+
+  claim @has_wakes_of(old self) and @due_rows == old @due_rows
+  claim result == @aims.sum() - planned.sum()
+  claim every x, wake in @wakes {
+    @aims[x] >= wake.drop and (planned[x] > 0 or @aims[x] == wake.drop)
+  }
+
   var added = 0
   for x, amount in planned {
+    invariant added == @aims[..x].sum() - planned[..x].sum() and -(x << 32) <= added <= x << 32
+    invariant every i in x..planned.size { @accounts[i] == (old @accounts)[i] }
+
     @aims[x] = @accounts[x].aim(bar, bar.columns[x], amount, capacities[x], @wakes[x])
     added += Int(@aims[x]) - amount
   }
 
   added
+}
+
+spec fn Account.can_afford(self, column: Column, planned: u32, wake: Wake, most: Int) -> Bool {
+  0 <= @arrears <= most
+    and if wake.drop > 0 and column.is_too_dark_for(wake.is_right, planned) {
+      @arrears + planned - column.handover <= most
+    }
 }
 
 // `capacity` is the most that the column can lay.
@@ -115,6 +304,12 @@ fn Account.aim(
   capacity: u32,
   wake: Wake,
 ) -> u32 {
+  proved require planned <= capacity and @can_afford(column, planned, wake, 1 << 35)
+  claim result >= wake.drop and (planned > 0 or result == wake.drop)
+  claim every most: Int {
+    if (old self).can_afford(column, planned, wake, most) { 0 <= @arrears <= most }
+  }
+
   if planned == 0 { return wake.drop }
 
   // A darker area doesn't pay for the pale one before it. Mere grain is seldom this much darker.
@@ -153,15 +348,25 @@ fn most_advance(bar: Bar, column: Column, wake: Wake) -> Int {
 
 // Starts the count again for each nozzle that fired in this row.
 pub fn Wetting.note_drops(edit self, bar: Bar, heads: [u32], codes: [Code], row: Size) {
+  proved require bar.columns.size == @width() and heads.size == @width() and codes.size == @width()
+  claim @has_wakes_of(old self)
+    and @aims == old @aims
+    and @has_counted(old self, bar, heads, codes, row)
+
   next = row + @idle_limit + 1
   for x, column in bar.columns {
     if codes[x] == 0 { continue }
-    if heads[x] == column.head { @due_rows[x].left = next } else { @due_rows[x].right = next }
+    if heads[x] == column.head { @due_rows[x].left = next }
+    if heads[x] == Int(column.head) + 1 { @due_rows[x].right = next }
   }
 }
 
 // Returns the diffusion's lags, which are behind the aims, as lags behind the plan. None leads by
 // more than `most_lead`.
 pub fn Wetting.lags(self, behind_aims: [Int], most_lead: Int) -> List<Int> {
+  proved require behind_aims.size == @width() and most_lead >= 0
+  proved require every lag in behind_aims { lag >= -(1 << 40) }
+  claim result.size == @width() and every lag in result { lag >= -most_lead }
+
   List.filled_by(behind_aims.size, x => max(behind_aims[x] - @accounts[x].advance, -most_lead))
 }

@@ -48,3 +48,31 @@ pub proof fn plans_differ_in_one_ink(
 
   if inks > 0 { plans_differ_in_one_ink(inks - 1, before, after, x, ink) }
 }
+
+pub proof fn wakes_keep_wet(
+  mixed: Channel,
+  woken: Channel,
+  placed: Channel,
+  tones: [u8],
+  room: [u32],
+  row: Int,
+) {
+  require tones.size == mixed.width(), room.size == mixed.width()
+  require woken.is_waking_of(mixed, tones, row), placed.has_placed(woken, room, row)
+  claim placed.is_placing_of(mixed) and placed.wakes_only_for(tones)
+  claim placed.has_kept_wet(tones, mixed, room, row)
+}
+
+pub proof fn ending_keeps_wet(
+  start: Channel,
+  mixed: Channel,
+  placed: Channel,
+  done: Channel,
+  tones: [u8],
+  room: [u32],
+  row: Int,
+) {
+  require identical(mixed.wetting, start.wetting), done.is_ending_of(placed)
+  require placed.has_kept_wet(tones, mixed, room, row)
+  claim done.has_kept_wet(tones, start, room, row)
+}

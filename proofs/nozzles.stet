@@ -37,6 +37,41 @@ proof fn turn_adds_one_ink(
   )
 }
 
+// What the inks whose turns come before `turn` have set aside at column x.
+spec fn reserved_before(turn: Int, channels: [Channel], row: Int, x: Int) -> Int {
+  range_list(0, channels.size).sum(ink => reserved_if_before(turn, channels, row, x, ink))
+}
+
+spec fn reserved_if_before(turn: Int, channels: [Channel], row: Int, x: Int, ink: Int) -> Int {
+  if 0 <= ink < channels.size and turn_of(ink, channels.size, row) < turn {
+    channels[ink].reserved_at(x)
+  } else {
+    0
+  }
+}
+
+proof fn turn_reserves_one_ink(
+  turn: Int,
+  before: [Channel],
+  after: [Channel],
+  row: Int,
+  x: Int,
+  ink: Int,
+) {
+  require 0 <= ink < before.size, after.size == before.size
+  require every i in 0..before.size { (turn_of(i, before.size, row) == turn) == (i == ink) }
+  require every i in 0..before.size { i == ink or identical(after[i], before[i]) }
+  claim reserved_before(turn + 1, after, row, x)
+    == reserved_before(turn, before, row, x) + after[ink].reserved_at(x)
+
+  sum_differs_at(
+    range_list(0, before.size),
+    ink,
+    i => reserved_if_before(turn + 1, after, row, x, i),
+    i => reserved_if_before(turn, before, row, x, i),
+  )
+}
+
 proof fn all_inks_have_a_turn(channels: [Channel], row: Int, x: Int) {
   require row >= 0
   claim ink_before(channels.size, channels, row, x) == channels.sum(channel => channel.ink_at(x))
@@ -252,6 +287,7 @@ proof fn stages_print(
       and shifted[ink].is_shift_of(limited[ink])
       and mixed[ink].is_mixing_of(shifted[ink])
       and placed[ink].is_placing_of(mixed[ink])
+      and placed[ink].wakes_only_for(tones)
       and done[ink].is_ending_of(placed[ink])
   }
 
@@ -284,11 +320,37 @@ proof fn stages_print_ink(
   require limited.has_planned(tones, start),
     shifted.is_shift_of(limited),
     mixed.is_mixing_of(shifted)
-  require placed.is_placing_of(mixed), done.is_ending_of(placed)
+  require placed.is_placing_of(mixed), placed.wakes_only_for(tones), done.is_ending_of(placed)
   claim done.has_printed(tones, start)
 
   volumes_are_real(placed)
   volumes_are_real(done)
+}
+
+proof fn stays_wet(
+  start: [Channel],
+  limited: [Channel],
+  shifted: [Channel],
+  mixed: [Channel],
+  placed: [Channel],
+  done: [Channel],
+  planes: [[u8]],
+  room: [u32],
+  row: Int,
+) {
+  require start.size == planes.size, limited.size == planes.size, shifted.size == planes.size
+  require mixed.size == planes.size, placed.size == planes.size, done.size == planes.size
+  require every ink, tones in planes {
+    limited[ink].has_planned(tones, start[ink])
+      and shifted[ink].is_shift_of(limited[ink])
+      and mixed[ink].is_mixing_of(shifted[ink])
+      and placed[ink].has_kept_wet(tones, mixed[ink], room, row)
+      and done[ink].is_ending_of(placed[ink])
+  }
+
+  claim every ink, tones in planes { done[ink].has_kept_wet(tones, start[ink], room, row) } by {
+    ending_keeps_wet(start[ink], mixed[ink], placed[ink], done[ink], tones, room, row)
+  }
 }
 
 proof fn only_stand_ins_are_unasked(
