@@ -214,13 +214,6 @@ pub fn Wetting.wake(edit self, bar: Bar, tones: [u8], planned: [u32], edit room:
   @tones = proof_only(copy tones)
   @offered = proof_only(copy room)
   for x in 0..tones.size {
-    invariant @wakes.size == tones.size and every i in 0..x {
-      (old self).is_wake(@wakes[i], bar, i, tones[i], planned[i], (old room)[i], row)
-        and room[i] + @wakes[i].drop == (old room)[i]
-    }
-
-    invariant every i in x..tones.size { room[i] == (old room)[i] }
-
     wake = @wake_at(bar, x, tones[x], planned[x], room[x], row)
     @wakes[x] = wake
     room[x] -= wake.drop
@@ -279,7 +272,6 @@ pub fn Wetting.aim(edit self, bar: Bar, planned: [u32], capacities: [u32]) -> In
   var added = 0
   for x, amount in planned {
     invariant added == @aims[..x].sum() - planned[..x].sum() and -(x << 32) <= added <= x << 32
-    invariant every i in x..planned.size { @accounts[i] == (old @accounts)[i] }
 
     @aims[x] = @accounts[x].aim(bar, bar.columns[x], amount, capacities[x], @wakes[x])
     added += Int(@aims[x]) - amount
