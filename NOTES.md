@@ -1,7 +1,7 @@
 # Notes
 
 ## Open questions about the spec
-- **Should a due nozzle fire even if that leaves its column light?** The lesser of two ill matched nozzles lays too little in a dark spot, and rule 9 says that the column lays its plan. So it only takes such a spot while its partner can make up for it. In a long solid that leaves the partner nothing to spare, it stays due and may dry.
+- **Should a due nozzle fire even if that leaves its column light?** The lesser of two ill matched nozzles lays too little in a dark spot, and rule 9 says that the column lays its plan. So it only takes such a spot while its partner can make up for it. In a long solid that leaves the partner too little to spare, it rests past the idle limit and may dry.
 - **Is a pale ground still far under the limit if due nozzles' drops fill it?** Rule 8 now says that it isn't, since those drops can leave another ink no room there. A stripe may run into such a ground.
 - **Should the counts be scattered again during a job?** Nozzles that come out of a bare or a solid area together are all due in the same row. As the idle limit is specified, their drops then line up across a pale wash that follows.
 
@@ -39,10 +39,11 @@
 - A stand-in's crowding is judged against its whole plan. Its drops share the limit with every other ink's, so a mix may crowd inks that it doesn't name, which is listed as usual.
 - Replacements are listed apart from the stripes, with exact rows and amounts, and are ordered and joined as stripes are.
 - A nozzle is due once it has fired nothing for its ink's idle limit of rows, bare ones included, and until it fires. An idle limit of 0 means none. Nozzles begin a job with scattered counts under the limit, which differ from ink to ink.
-- A due nozzle fires its smallest drop, or the larger one that the spot would have had anyway. It may do so wherever its ink is asked for or stands in.
+- A due nozzle fires its smallest drop, or the larger one that the spot would have had anyway. It may do so wherever its ink is asked for or stands in, even if the limit rounded that ink's share down to nothing.
 - If both nozzles of an overlap are due, the one with the higher count goes first, or the left head's on a tie. If that one can't fire, the other does.
 - Due nozzles' smallest drops get their room under the limit before any other drops, in the inks' order for that row. So they may crowd another ink, which is listed as usual.
-- A due nozzle's drop counts as placed, and later spots of the same column make up for it where they can. A tone that's too pale for that prints heavy, which is no stripe, and doesn't lighten a darker area that follows.
+- A due nozzle's drop counts as placed, and later spots of the same column make up for it where they can. A tone that's too pale for that prints heavy, which is no stripe, and doesn't lighten an area that follows if that's over twice as dark. Any other gives up no more than one drop of each nozzle.
+- The lesser of two ill matched nozzles takes a spot that's too dark for it only while that leaves its column no more than 6 steps behind. Its partner catches up in the spots that are its alone, with larger drops if need be, and at most doubles their plan.
 - A `nozzle` stripe is listed for any spot that still lacks more than the tolerance after shifting and replacing. That has exact rows, and no allowance for chance. It may be just the middle of a dead patch.
 - A `nozzle` stripe is also listed where a column lacks more than the tolerance by the drops that were laid, in the bands where it's asked for more than it can lay, with the same allowance for chance as crowding. Its missing amount includes what crowding took from the column's own drops, which a `crowding` stripe there may report too.
 - Such a stripe's rows are known to within 16, unless the column's loss is so near the tolerance, in them or beside them, that chance decides. At a low tolerance, it may take in a lighter area that's slightly crowded.

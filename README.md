@@ -1,6 +1,6 @@
 # Printing around blocked nozzles
 
-A library for C that turns a tile's artwork into drop sizes for each nozzle of a single-pass inkjet printer. It limits the total ink, fades one head into the next where they overlap, evens out weak nozzles, shifts a dead nozzle's ink to its neighbors, replaces what they can't take with a mix of other inks, and diffuses what's left into up to 15 drop sizes. It fills packed firing buffers, accounts for all the ink, and lists the stripes that it can't hide. The printer stays with the caller.
+A library for C that turns a tile's artwork into drop sizes for each nozzle of a single-pass inkjet printer. It limits the total ink, fades one head into the next where they overlap, evens out weak nozzles, shifts a dead nozzle's ink to its neighbors, replaces what they can't take with a mix of other inks, and diffuses what's left into up to 15 drop sizes. It keeps idle nozzles wet, fills packed firing buffers, accounts for all the ink, and lists the stripes that it can't hide. The printer stays with the caller.
 
 ## Build it, and try the demo
 
@@ -48,7 +48,7 @@ int main(void) {
 - **A buffer** has four bits for each nozzle, with the left one in a byte's high bits. 0 fires nothing, and 1 fires the smallest drop. Its size is `nozzles_buffer_size(nozzles)`. Delaying each head for its place along the belt is the caller's job.
 - **`nozzles_Job_balances`** gives each ink's requested amount, what was placed and the signed remainder, in femtoliters. **`nozzles_Job_stripes`** lists what couldn't be hidden, and **`nozzles_Job_replacements`** where other inks stood in. Free each list with its `nozzles_drop_` function.
 - **A bad printer or call is refused** with a reason. `nozzles_BadSetup_message` puts a printer's into words.
-- **Speed.** A 60 by 120 cm tile in six inks (8,500 by 17,000 spots) takes 15 to 25 seconds on one core, and under 25 MB. One that's too dark for every nozzle takes about 40 seconds and 35 MB. Giving every ink a mix of two adds about 15% to the usual tile, and one where three inks are replaced at every spot takes three times as long. Jobs share nothing, so each tile can have its own thread.
+- **Speed.** A 60 by 120 cm tile in six inks (8,500 by 17,000 spots) takes 15 to 25 seconds on one core, and under 25 MB. One that's too dark for every nozzle takes about 40 seconds and 35 MB. Giving every ink a mix of two adds about 15% to the usual tile, and one where three inks are replaced at every spot takes three times as long. Giving every ink an idle limit adds about 40%, and 3 MB. Jobs share nothing, so each tile can have its own thread.
 
 ## Let other inks stand in
 
@@ -75,6 +75,22 @@ nozzles_drop_ReplacementList(&places);
 - **Each balance** says how much of its ink was `replaced`, and how much `stood_in` for others. A stand-in's parts aren't requested, so its remainder may be negative.
 - **A replacement** has the ink that was replaced, its columns, its exact first and last rows, and the exact amount. The hue may be off there, so inspect those places on the first tile.
 
+## Keep nozzles wet
+
+A nozzle that rests too long dries. Give an ink an `idle_limit`, from 1 to 65,535 rows, and a nozzle that has fired nothing for that many rows running is due. Here, it fires in the 21st row.
+
+```c
+inks[BROWN].idle_limit = 20;
+```
+
+- **An ink has no idle limit** if that's 0, or if its initializer leaves it out.
+- **A due nozzle fires** its smallest drop, or the larger one that the spot would have had anyway. Any drop starts its count again. Nozzles begin a job with scattered counts, the same way every time.
+- **It waits, and stays due,** if it's dead, if its ink is neither asked for nor standing in at the spot, or if its drop would be over the ink limit. So an idle limit doesn't protect a nozzle over a bare area or beside the tile. Due nozzles get their room before any other drops, which may crowd another ink.
+- **In an overlap,** each nozzle has its own count, and a due one takes its partner's turn. If both are due, the higher count goes first, or the left head's on a tie. [Ill matched nozzles](#where-heads-overlap) have one exception.
+- **The drops count as placed,** and later spots of the same column make up for them, so a tone that's dark enough keeps its average. That's one which asks for a smallest drop in every `idle_limit + 1` rows, or two in an overlap.
+- **A paler tone prints heavy,** and its remainder is negative. That's no stripe. An area that follows makes up for none of it if it's over twice as dark as the last few rows, and otherwise for no more than one drop of each nozzle.
+- **The drops may line up** in a pale wash that follows a bare or a solid area, since its nozzles are all due in the same row.
+
 ## Where heads overlap
 
 What a nozzle can lay is its largest drop that fits the limit. An overlap's two nozzles are ill matched if one can lay less than nine tenths of what the other can.
@@ -83,6 +99,8 @@ What a nozzle can lay is its largest drop that fits the limit. An overlap's two 
 - **A column with ill matched nozzles** can take as much as the better one can lay, of its own ink or of ink that's shifted to it. Every spot whose plan is too much for the lesser nozzle goes to the better one. In spots that both can lay, they take turns by the ramp.
 
 So if a whole head is ill matched with the next, a solid that it can't lay has a step where the overlap begins, and no fade.
+
+With an idle limit, a due nozzle also takes a spot that's too dark for it. If it's the lesser of two ill matched ones, its partner makes up the difference in later rows, and it waits if the column would be more than 6 steps between drop sizes behind. So it may dry in a long solid that leaves its partner nothing to spare. The weaker of two well matched nozzles never waits, so a very short idle limit can leave the darkest solids a few percent light in an overlap. That's listed as `crowding` if it's over the tolerance.
 
 ## When inks crowd each other
 
@@ -104,6 +122,7 @@ Other rows lengthen the stripe only if the limit refuses some of their drops, an
 
 - A stripe may leave out slightly crowded rows at either end, where they lose less than that, or lose ink only at the edge of a bare area.
 - It may take in a slightly crowded ground, as far as that has a crowded band, if the column has stayed over the tolerance on the way there. That happens mostly at a tolerance of 0, and only in a ground that asks for over a third of the limit.
+- It may take in a pale ground where inks print so heavy, to keep their nozzles wet, that they fill over a third of the limit.
 - Where a column's loss is so near the tolerance that chance decides, its stripe may cover just part of the dark area.
 
 ## What's proved
@@ -115,7 +134,12 @@ These hold for every printer and artwork. Drops are the codes in the firing buff
 - A dead nozzle is never told to fire, and nor is one beside the tile.
 - No spot receives more than the total ink limit, from all inks and heads together.
 - A spot whose tone is 0 gets a drop of that ink only as a stand-in for one that it asked for, and that was more than its column can lay. So a spot that asks for nothing gets nothing.
-- Where two ill matched nozzles can both fire, every spot whose plan is too much for the lesser one goes to the better one. That the column's drops then add up to its plan is only tested.
+- Where two ill matched nozzles can both fire, every spot whose plan is too much for the lesser one goes to the better one, unless the lesser is due. That the column's drops then add up to its plan is only tested.
+
+**Idle limits**
+
+- Every nozzle begins a job with a count under its ink's idle limit. The count starts again just when the nozzle fires.
+- A due nozzle fires if it's alive, its ink is asked for at the spot or stands in there, and its smallest drop fits beside the other inks' drops. There are two exceptions. Its partner may fire instead if that has the higher count, or is the left one in a tie. And the lesser of two ill matched nozzles may wait, at a spot that's too dark for it, if the column would be over 6 steps behind. The tally of how far behind it is, and which size a due nozzle fires, are only tested.
 
 **The balances**
 
@@ -152,6 +176,6 @@ A failed check ends the process, unless the call is inside `nozzles_TRY`.
 
 ## What's only tested
 
-A library that fired nothing, and listed the stripes that this left, would keep the proved rules, so the picture's quality rests on tests: that tones come out right, weak nozzles are evened out, overlaps fade evenly, patterns with bare spots keep their tone, dead nozzles' ink is divided between their neighbors, and inks share the limit fairly in a flat area. So do each stripe's missing amount, its rows apart from the above, and which columns are joined into one.
+A library that fired nothing, and listed the stripes that this left, would keep the proved rules, so the picture's quality rests on tests: that tones come out right, weak nozzles are evened out, overlaps fade evenly, patterns with bare spots keep their tone, dead nozzles' ink is divided between their neighbors, and inks share the limit fairly in a flat area. So do the scattering of the counts, making up for due nozzles' drops, and that a job with no idle limits prints as it did before there were any. The same goes for each stripe's missing amount, its rows apart from the above, and which columns are joined into one.
 
-The balances and both lists are tested against a plain version of the plan and the drops that landed, on drawn printers with up to six inks, overlapping heads, uneven drops, mixes and a reach of up to 4. All of it is tested on a simulated printer, and none on a real one. The C programs are only tested, by test/hosts.sh.
+The balances and both lists are tested against a plain version of the plan and the drops that landed, on drawn printers with up to six inks, overlapping heads, uneven drops, mixes, idle limits and a reach of up to 4. All of it is tested on a simulated printer, and none on a real one. The C programs are only tested, by test/hosts.sh.
