@@ -176,6 +176,6 @@ A failed check ends the process, unless the call is inside `nozzles_TRY`.
 
 ## What's only tested
 
-A library that fired nothing, and listed the stripes that this left, would keep the proved rules, so the picture's quality rests on tests: that tones come out right, weak nozzles are evened out, overlaps fade evenly, patterns with bare spots keep their tone, dead nozzles' ink is divided between their neighbors, and inks share the limit fairly in a flat area. So do the scattering of the counts, making up for due nozzles' drops, and that a job with no idle limits prints as it did before there were any. The same goes for each stripe's missing amount, its rows apart from the above, and which columns are joined into one.
+A library that fired nothing but due nozzles, and listed the stripes that this left, would keep the proved rules, so the picture's quality rests on tests: that tones come out right, weak nozzles are evened out, overlaps fade evenly, patterns with bare spots keep their tone, dead nozzles' ink is divided between their neighbors, and inks share the limit fairly in a flat area. So do the scattering of the counts, making up for due nozzles' drops, and that a job with no idle limits prints as it did before there were any. The same goes for each stripe's missing amount, its rows apart from the above, and which columns are joined into one.
 
 The balances and both lists are tested against a plain version of the plan and the drops that landed, on drawn printers with up to six inks, overlapping heads, uneven drops, mixes, idle limits and a reach of up to 4. All of it is tested on a simulated printer, and none on a real one. The C programs are only tested, by test/hosts.sh.
