@@ -127,7 +127,7 @@ Other rows lengthen the stripe only if the limit refuses some of their drops, an
 
 ## What's proved
 
-These hold for every printer and artwork. Drops are the codes in the firing buffers, each counted at its nozzle's measured strength. A plan is what a spot should get, after the limit, shifting and replacing.
+These hold for every printer and artwork. Drops are the codes in the firing buffers, each counted at its nozzle's measured strength. A plan is what a spot should get, after the limit, shifting and replacing. A step is an ink's widest gap between one drop size and the next, counting from no drop, on any of its nozzles over the tile. Drops that are over the limit don't count.
 
 **The drops**
 
@@ -138,14 +138,16 @@ These hold for every printer and artwork. Drops are the codes in the firing buff
 
 **Idle limits**
 
-- Every nozzle begins a job with a count under its ink's idle limit. The count starts again just when the nozzle fires.
-- A due nozzle fires if it's alive, its ink is asked for at the spot or stands in there, and its smallest drop fits beside the other inks' drops. There are two exceptions. Its partner may fire instead if that has the higher count, or is the left one in a tie. And the lesser of two ill matched nozzles may wait, at a spot that's too dark for it, if the column would be over 6 steps behind. The tally of how far behind it is, and which size a due nozzle fires, are only tested.
+- Every nozzle over the tile begins a job with a count of idle rows that's under its ink's idle limit. The count starts again when the nozzle fires, and at no other time.
+- A due nozzle fires if it's alive, its ink is asked for at the spot or stands in there, and its smallest drop fits beside the other inks' drops. That it gets its room before their ordinary drops do is only tested, as is which size it fires.
+- In an overlap, that has two exceptions. Its partner may fire instead if that has the higher count, or is the left one in a tie. And the lesser of two ill matched nozzles may wait at a spot that's too dark for it. It should wait only if the column would be over 6 steps behind, but the tally of how far behind it is isn't proved. So it may wait through all of a dark area, however long.
 
 **The balances**
 
 - For each ink, the requested amount equals what is placed plus the reported remainder, exactly.
 - `over_limit` is just what the limit removed. It removes nothing from a spot that's within it, and elsewhere leaves each ink its proportion of the limit, to within 2 femtoliters.
-- `unshifted` and `replaced` together are just what shifting left out of the plan. They come only from spots that asked for more than their column can lay. That's its nozzle's largest drop that fits the limit, the better of two that are ill matched, or the average of two that are well matched. Some is left only if no column within the printer's reach has room, once every ink of the row is shifted. That ink goes no farther than the printer's reach is only tested.
+- `unshifted` and `replaced` together are just what shifting left out of the plan. They come only from spots that asked for more than their column can lay. A column can lay its nozzle's largest drop that fits the limit. In an overlap, it's the better nozzle's if the two are ill matched, and otherwise their average.
+- Ink is left out only if no column within the printer's reach has room for it, once every ink of the row is shifted. A spot whose tone of that ink is 0 has no room. That shifted ink stays within the reach is only tested.
 
 **Replacing**
 
@@ -155,9 +157,12 @@ These hold for every printer and artwork. Drops are the codes in the firing buff
 
 **The stripe list**
 
-- A column is in a `crowding` stripe just if, over some run of 16-row bands, its drops fell behind their plan by more than the tolerance plus 12 steps. Which rows the stripe has is only tested.
-- A spot that lacks more than the tolerance after shifting and replacing is inside a `nozzle` stripe. A column that's never asked for more than it can lay is in none. Listing a column for its two losses together, or for ink that was shifted or replaced and then not laid, is only tested, as is leaving out one that's within the tolerance.
+- A column is in a `crowding` stripe if, and only if, its drops fell behind their plan by more than the tolerance plus 12 steps, over some run of 16-row bands. Which rows the stripe has is only tested.
+- A spot is inside a `nozzle` stripe if the ink that could be neither shifted nor replaced there is over the tolerance. A column that's never asked for more than it can lay is in none.
+- The rest of [when a nozzle is listed](#when-a-nozzle-is-listed) is only tested: counting ink that was shifted or replaced and then not laid, adding what crowding takes, and leaving out a column that's within the tolerance.
 - Stripes lie on the rows and columns so far, in order of ink, cause and column, and no column is in two of one ink and cause.
+
+An empty list doesn't show that a tile is right. It leaves out areas that print heavy, short patches whose drops fall less than 12 steps behind in each column, and nozzles that rested past their idle limit.
 
 **Refusals**
 
