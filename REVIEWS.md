@@ -37,3 +37,43 @@ Four inks in every eighth row lose just what README.md says, and that is listed.
 ### Not a bug
 
 Valgrind reports uninitialised values in `nozzles_Job_new`, even in README.md's example. The compiled `List.filled` in `Crowding.new` reads its item's unused bytes, only to choose between zeroing the list and copying into it.
+
+## 2027-01-09, a second look, at inks that share a printer
+
+I called the release build through its C interface, and looked where the review above didn't: at several inks in patterns, bare inks, what one area leaves to the next, mixes, the heads' layout and the calls themselves. Its three bugs are still there to fix, since the code hasn't changed.
+
+These held up:
+
+- Artwork made of exact drop sizes came back spot for spot on 5,000 drawn layouts, with margins, heads of one nozzle and heads that are all overlap.
+- Flat tones kept their average across overlaps with strengths from 0 to 3000, with even and uneven drop sizes.
+- On 24,000 drawn patterns over one dead or weak nozzle, some with a mix, no stripe was listed where all of its ink was shifted or replaced, at a tolerance of 5 or 10. On 12,000 printers with many faults, 12 did list one at those tolerances, and 155 at a tolerance of 0. I didn't establish whether their ink was really laid, so I don't count them.
+- Eight threads gave the same buffers as one. So did jobs with refused calls between their rows. A job outlives its printer's description, and can be moved.
+- Nothing leaks. Memory doesn't grow over 300 jobs or 300,000 rows, and time stays about in proportion up to 300,000 columns or 4,000 inks.
+
+The cases have the same defaults as above, for every ink, except that **there's no idle limit unless one is given.**
+
+### Bugs
+
+1. **In a pattern of pale lines, an idle limit stops one ink from printing at all, and its nozzles dry.**
+   - Input: four inks, each with an idle limit of 20, under an ink limit of 100,000. All have tone 20 in rows 0, 24, 48 and so on, and the rest is bare. So a spot asks for under a quarter of the limit.
+   - Right: ink 3 gets at least about its 3,780,000, and its nozzles keep firing. With no idle limits, it gets 4,032,000. Only three smallest drops fit at a spot, but with lines every 25 rows the four inks share them, and no rest is over 75 rows.
+   - Seen: ink 3 fires three drops in row 0, and never again. It places 84,000, and the others over 17,300,000 each. **No stripe is listed.** Over 17,000 rows it still places 84,000, and its `crowding` stripe only begins at row 432.
+   - Lines every 32, 40, 48 or 64 rows do the same. So does the last of six inks, under a limit of 150,000.
+   - Rule 12 allows it, and README.md warns that lines in step with the inks' order cost the last ink most. But its example asks for more than the limit. Here, the setting that should keep nozzles wet is what stops a whole bar that would otherwise print in full.
+2. **In a flat area, inks don't share crowding fairly if the printer has other inks that are bare there.** So a color's hue depends on its inks' numbers, and on inks that it doesn't use.
+   - Input: six inks, under an ink limit of 80,000. Inks 0, 1 and 2 have tone 88 all over, and the others are bare.
+   - Right: the three lose alike, since their heads and artwork are the same. README.md says that inks share that loss in a flat area, and do so fairly. Each prints 71% if the printer has just those three, or if the artwork uses inks 0, 2 and 4.
+   - Seen: they print 62%, 88% and 62%. All three are listed as `crowding`.
+   - With tone 177 under 160,000, they print 84%, 97% and 84%, and not 88% each. With inks 0 to 3 at tone 80 under 100,000, they print 82%, 96%, 93% and 79%, and not 87% each.
+   - It can go unlisted. With inks 0 to 2 at tone 100 under 100,000, over 1,200 rows, they print 91%, 96% and 93%, with no stripe.
+
+### For the owner to decide
+
+These follow from the ticket, or from rules and gaps that README.md or NOTES.md gives.
+
+- **Inks with idle limits can shut out one that has none.** Take bug 1's tile, with lines every 25 rows, and no idle limit for ink 3. That ink prints 2% of its amount, and the others 458%, with no stripe.
+- **A dead nozzle may be listed though its neighbors could hide it.** At tone 140 with nozzles 5, 7 and 8 dead, column 7 lacks half of its ink, and is listed, while column 4 has just that much room for column 5's. The mirror image, with 6, 7 and 9 dead, is hidden in full. That comes of giving half to each side.
+- **A crowded figure bleeds into a pale ground, and that isn't listed.** Take two inks at tone 166, under a limit of 100,000. If they fill columns 10 to 19 of 30, on a ground of tone 5, column 9 gets 4.7 times its ink 0. If they fill rows 0 to 99 of 100 columns, and tone 2 follows, the next 20 rows get 3.1 and 3.6 times their inks. The notes only mention the columns beside it.
+- **A thin line can lose a whole ink, with no stripe.** In 200 columns by 16 rows, only row 8 has ink: four inks at tone 100, under a limit of 111,000. Three print 92% of their request, and the fourth 6%.
+- **One strong nozzle hides its ink's stripes elsewhere.** Over 100 rows, two inks at tone 166 in columns 5 to 14, under a limit of 100,000 and a tolerance of 0, both print 84% and are listed. If ink 0's nozzle over bare column 0 has a strength of 3000, ink 0 prints 84% and isn't listed.
+- **A stand-in with an idle limit can far outweigh its part.** Ink 0 has 329 femtoliters to a step, nozzle 7 at 950, a mix of 30% of ink 1, and tone 255 in every 32nd row. Ink 1 is bare, with an idle limit of 20. It lays 868,000 in column 7, for parts of 37,280, or 56,000 with no idle limit. The replacement is listed, but its amount doesn't show that.
