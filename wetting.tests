@@ -23,10 +23,10 @@ fn Print.rows_fired(self, x: Int, head: Int = 0, ink: Int = 0) -> List<Int> {
 }
 
 // The longest rest of a head's nozzles over these columns, counting those at the tile's ends.
-fn Print.longest_rest(self, from: Int = 0, to: Int = 15, head: Int = 0) -> Int {
+fn Print.longest_rest(self, from: Int = 0, to: Int = 15, head: Int = 0, ink: Int = 0) -> Int {
   var longest = 0
   for x in from..to {
-    rows = [-1] + @rows_fired(x, head) + [@heads[0].size]
+    rows = [-1] + @rows_fired(x, head, ink) + [@heads[0].size]
     for i in 1..rows.size { longest = max(longest, rows[i] - rows[i - 1] - 1) }
   }
 
@@ -131,6 +131,21 @@ test "a due nozzle gets its room before another ink's larger drop" {
 test "due nozzles that don't all fit under the limit fire one after another" {
   print = print_inks([idle_ink(20), idle_ink(20)], (_, _, row) => u8(Int(row >= 100)), 50_000)
   expect every ink in 0..2, x in 0..15 { print.rows_fired(x, 0, ink)[0] == 100 + ink }
+}
+
+// At each line, every ink is due, and all but one of their drops fit.
+test "inks whose due drops don't fit together take turns" {
+  (inks, limit, spacing) = each((4, 100_000, 24), (6, 150_000, 24), (4, 100_000, 64))
+  print = print_inks(
+    List.filled(inks, idle_ink(20)),
+    (_, _, row) => if row % spacing == 0 { 20 } else { 0 },
+    u32(limit),
+  )
+
+  expect print.job.stripes() == []
+  for ink, balance in print.job.balances() {
+    expect balance.placed >= balance.requested and print.longest_rest(ink: ink) <= 2 * spacing
+  }
 }
 
 test "a due nozzle fires where it only stands in" {
