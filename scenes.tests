@@ -141,6 +141,25 @@ pub fn overlap_scene(seed: u64) -> Scene {
   scene
 }
 
+// Several inks print in evenly spaced pale lines, or all over, and their smallest drops don't all
+// fit.
+pub fn contested_scene(seed: u64) -> Scene {
+  var rng = random.new(seed)
+  width = rng.between(1, 12)
+  var printer = any_printer(edit rng, width)
+  smallest = printer.inks.sum(ink => 1000 * Int(ink.drop_picoliters[0]))
+  printer.limit_femtoliters = u32(smallest * rng.between(30, 99) / 100)
+  var scene = on_ground(edit rng, printer, width, 20)
+  spacing = one_of(edit rng, [1, rng.between(2, 30), 2 * printer.inks.size, 24])
+  for edit plane in scene.tones {
+    for row, edit tones in plane {
+      if row % spacing != 0 { tones.fill(0) }
+    }
+  }
+
+  scene
+}
+
 // Gives most of its inks an idle limit, which may be as short as a row or longer than the tile.
 pub fn Scene.with_idle_limits(self, seed: u64) -> Scene {
   var rng = random.new(seed ^ 0x1D1E), scene = copy self

@@ -5,7 +5,7 @@ import ./channel { Balance }
 import ./helpers { healthy_head, ink_with, mix_of, printer_with }
 import ./plan { ill_matched, nozzles_over, plan_of }
 import ./printer { Head, Ink, Printer }
-import ./scenes { Scene, broken_scene, mixed_scene, overlap_scene }
+import ./scenes { Scene, broken_scene, contested_scene, mixed_scene, overlap_scene }
 
 fn idle_ink(idle_limit: u16, heads: [Head] = [healthy_head(15)]) -> Ink {
   Ink { ..ink_with(heads), tone_femtoliters: 300, idle_limit }
@@ -312,6 +312,73 @@ test "on any printer, no nozzle is left due in a row where it could have fired" 
   }
 
   expect_no_nozzle_left_due(scene.with_idle_limits(seed))
+}
+
+// A nozzle whose ink has an idle limit. It's due from a row that's only known to a range, until it
+// first fires.
+data Rival {
+  ink: Int,
+  head: Int,
+  smallest: Int,
+  // A spot with a larger plan is too dark for it.
+  darkest: Int,
+  earliest: Int,
+  latest: Int,
+  // How often it has waited since it last fired, in rows where it could have fired by itself.
+  waits: Int = 0,
+}
+
+fn rivals_over(x: Int, printer: Printer) -> List<Rival> {
+  limit = Int(printer.limit_femtoliters)
+  var rivals = List<Rival>()
+  for index, ink in printer.inks {
+    if ink.idle_limit == 0 { continue }
+    nozzles = nozzles_over(ink, x, limit)
+    for side, nozzle in nozzles {
+      is_lesser = ill_matched(ink, nozzles, limit) == side
+      rivals.push(Rival {
+        ink: index,
+        head: nozzle.head,
+        smallest: ink.drop_picoliters[0] * nozzle.strength,
+        darkest: if is_lesser { nozzle.most(ink, limit) } else { limit },
+        earliest: 1,
+        latest: ink.idle_limit,
+      })
+    }
+  }
+
+  rivals.filter(rival => 0 < rival.smallest <= limit)
+}
+
+test "on any printer, the nozzle that's been due longest goes first, and none is shut out" (
+  seed: u64,
+) {
+  drawn = if each(false, true) { mixed_scene(seed) } else { contested_scene(seed) }
+  scene = drawn.with_idle_limits(seed)
+  (print, plan) = (scene.print(), plan_of(scene))
+  for x in 0..scene.width {
+    var rivals = rivals_over(x, scene.printer)
+    count = rivals.size
+    for row in 0..scene.rows {
+      fired = rivals.filter(rival => print.heads[rival.ink][row][x] == rival.head)
+      for edit rival in rivals {
+        spot = plan[rival.ink][row][x]
+        is_asked_for = spot.requested > 0 or spot.planned() > 0
+        if print.heads[rival.ink][row][x] == rival.head {
+          next = row + scene.printer.inks[rival.ink].idle_limit + 1
+          rival = Rival { ..rival, earliest: next, latest: next, waits: 0 }
+        } else if rival.latest <= row and is_asked_for and spot.planned() <= rival.darkest {
+          ahead = fired.filter(other => other.earliest <= rival.latest)
+          expect ahead.any(other => other.ink == rival.ink)
+            or ahead.sum(other => other.smallest) + rival.smallest > scene.printer.limit_femtoliters
+
+          // Each of the others may go before it once.
+          rival.waits += 1
+          expect rival.waits < count
+        }
+      }
+    }
+  }
 }
 
 test "the weaker of two well matched nozzles always takes its turn, and what that costs is listed" {
