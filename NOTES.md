@@ -19,6 +19,7 @@
 11. No more is replaced than was left unshifted, always in the mix's proportions, and within the limit.
 12. No nozzle is left due in a row where it could have fired. It can't where that would break rule 1, 2, 3 or 9.
 13. With no idle limits, every buffer, balance and list is as it was before there were any.
+14. Inks whose due drops don't fit together take turns, so none of them is shut out.
 
 ## Other rules
 - The requested amount is all that the artwork asks for, before the ink limit. What the limit removes is part of the remainder, and is also reported by itself.
@@ -41,7 +42,8 @@
 - A nozzle is due once it has fired nothing for its ink's idle limit of rows, bare ones included, and until it fires. An idle limit of 0 means none. Nozzles begin a job with scattered counts under the limit, which differ from ink to ink.
 - A due nozzle fires its smallest drop, or the larger one that the spot would have had anyway. It may do so wherever its ink is asked for or stands in, even if the limit rounded that ink's share down to nothing.
 - If both nozzles of an overlap are due, the one with the higher count goes first, or the left head's on a tie. If that one can't fire, the other does.
-- Due nozzles' smallest drops get their room under the limit before any other drops, in the inks' order for that row. So they may crowd another ink, which is listed as usual.
+- Due nozzles' smallest drops get their room under the limit before any other drops. So they may crowd another ink, which is listed as usual.
+- Where due drops don't all fit, the nozzle that has been due longest goes first, whatever its ink. One that doesn't fit leaves its room to the next. In a tie, an overlap's right nozzles go last, and the rest go in the inks' order for that row.
 - A due nozzle's drop counts as placed, and later spots of the same column make up for it where they can. A tone that's too pale for that prints heavy, which is no stripe, and doesn't lighten an area that follows if that's over twice as dark. Any other gives up no more than one drop of each nozzle.
 - The lesser of two ill matched nozzles takes a spot that's too dark for it only while that leaves its column no more than 6 steps behind. Its partner catches up in the spots that are its alone, with larger drops if need be, and at most doubles their plan.
 - A `nozzle` stripe is listed for any spot that still lacks more than the tolerance after shifting and replacing. That has exact rows, and no allowance for chance. It may be just the middle of a dead patch.

@@ -86,6 +86,7 @@ inks[BROWN].idle_limit = 20;
 - **An ink has no idle limit** if that's 0, or if its initializer leaves it out.
 - **A due nozzle fires** its smallest drop, or the larger one that the spot would have had anyway. Any drop starts its count again. Nozzles begin a job with scattered counts, the same way every time.
 - **It waits, and stays due,** if it's dead, if its ink is neither asked for nor standing in at the spot, or if its drop would be over the ink limit. So an idle limit doesn't protect a nozzle over a bare area or beside the tile. Due nozzles get their room before any other drops, which may crowd another ink.
+- **Where due drops don't all fit,** the nozzle that has been due longest goes first, whatever its ink. So the inks take turns.
 - **In an overlap,** each nozzle has its own count, and a due one takes its partner's turn. If both are due, the higher count goes first, or the left head's on a tie. [Ill matched nozzles](#where-heads-overlap) have one exception.
 - **The drops count as placed,** and later spots of the same column make up for them, so a tone that's dark enough keeps its average. That's one which asks for a smallest drop in every `idle_limit + 1` rows, or two in an overlap.
 - **A paler tone prints heavy,** and its remainder is negative. That's no stripe. An area that follows makes up for none of it if it's over twice as dark as the last few rows, and otherwise for no more than one drop of each nozzle.

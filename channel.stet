@@ -3,10 +3,11 @@
 part proofs/channel
 
 import ./bar { Bar, Code, strength_over }
+import ./bids { Bid }
 import ./diffusion { Diffusion }
 import ./lacks { Covers }
 import ./limit { Scale, is_share, scaled }
-import ./options { Options }
+import ./options { Options, Wake }
 import ./packing { code_at }
 import ./printer { Ink, Printer, max_count }
 import ./sideways {
@@ -544,13 +545,30 @@ pub fn Channel.stand_in(edit self, owner: Size, amounts: [u32], percent: Int, ed
   }
 }
 
-// Sets aside some of each spot's `room` for a due nozzle's drop.
-pub fn Channel.wake_row(edit self, tones: [u8], edit room: [u32], row: Size) {
-  proved require tones.size == @width() and room.size == @width()
-  claim @is_waking_of(old self, tones, row)
-  claim every x in 0..room.size { room[x] + @reserved_at(x) == (old room)[x] <= @offered_at(x) }
+// Adds its due nozzles' bids, and returns an empty wake for each column that could have one.
+pub fn Channel.add_bids(
+  self,
+  tones: [u8],
+  row: Size,
+  ink: Size,
+  edit bids: List<Bid>,
+) -> List<Wake> {
+  proved require tones.size == @width()
 
-  if edit @wetting is some(wetting) { wetting.wake(@bar, tones, @planned, edit room, row) }
+  wetting = @wetting else return []
+  wetting.add_bids(@bar, tones, @planned, row, ink, edit bids)
+  List.filled(tones.size, Wake {})
+}
+
+// Takes the bids that were granted. `room` is what all inks' wakes have left.
+pub fn Channel.wake_row(edit self, take wakes: List<Wake>, tones: [u8], room: [u32], row: Size) {
+  proved require tones.size == @width() and room.size == @width()
+  claim @is_waking_of(old self, tones, row) and @leaves(room)
+
+  if edit @wetting is some(wetting) {
+    spec offered = range_list(0, room.size).map(x => u32(room[x] + wakes[x].drop))
+    wetting.wake(wakes, proof_only(copy tones), proof_only(offered))
+  }
 }
 
 pub fn Channel.place_row(

@@ -8,6 +8,7 @@ must only panic explicitly
 
 part proofs/nozzles
 
+import ./bids { Bid, grant }
 import ./channel {
   Balance, Channel, planned_before, planned_by, plans_differ_in_one_ink, volumes_are_real,
   wakes_keep_wet, ending_keeps_wet,
@@ -19,7 +20,7 @@ import ./mixing {
   are_mixes, can_mix, covers_of, have_parts, keeps_parts, parts_have_owners, replace_inks,
   stands_in_at,
 }
-import ./options { Options }
+import ./options { Options, Wake }
 import ./packing { buffer_size, code_in, pack }
 import ./printer { BadSetup, Printer, StandIn, max_count }
 import ./sideways { are_capacities }
@@ -348,7 +349,7 @@ fn fire_inks(
   }
 }
 
-// The inks take turns to set aside their due nozzles' drops, out of each spot's `room`.
+// Sets aside due nozzles' drops, out of each spot's `room`. The inks' order only settles ties.
 fn wake_inks(edit channels: [Channel], planes: [[u8]], edit room: [u32], row: Size) {
   proved require planes.size == channels.size and every tones in planes { tones.size == room.size }
   proved require every channel in channels { channel.width() == room.size }
@@ -360,29 +361,14 @@ fn wake_inks(edit channels: [Channel], planes: [[u8]], edit room: [u32], row: Si
     reserved_before(channels.size, channels, row, x) + room[x] == (old room)[x]
   }
 
+  var bids = List<Bid>(), wakes = List.filled(channels.size, List<Wake>())
   for turn in 0..channels.size {
-    invariant every i, channel in channels {
-      if turn_of(i, channels.size, row) < turn {
-        channel.is_waking_of((old channels)[i], planes[i], row) and channel.leaves(room)
-      } else {
-        identical(channel, (old channels)[i])
-      }
-    }
-
-    invariant every x in 0..room.size {
-      reserved_before(turn, channels, row, x) + room[x] == (old room)[x]
-    }
-
-    spec before = channels
     ink = ink_for_turn(turn, channels.size, row)
-    channels[ink].wake_row(planes[ink], edit room, row)
-    prove every x in 0..room.size {
-      reserved_before(turn + 1, channels, row, x)
-        == reserved_before(turn, before, row, x) + channels[ink].reserved_at(x)
-    } by {
-      turn_reserves_one_ink(turn, before, channels, row, x, ink)
-    }
+    wakes[ink] = channels[ink].add_bids(planes[ink], row, ink, edit bids)
   }
+
+  grant(bids, edit wakes, edit room)
+  for ink, granted in take wakes { channels[ink].wake_row(granted, planes[ink], room, row) }
 }
 
 // The inks take turns to choose their drops, out of each spot's `room`.

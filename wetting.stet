@@ -4,12 +4,13 @@
 // aims at. If it took them as errors, they would spread from a pale area into a darker one.
 
 import ./bar { Bar, Code, Column, whole_share }
+import ./bids { Bid, DueRow }
 import ./options { Wake }
 import ./packing { code_at }
 import ./printer { max_count }
 
 // The row in which each of a column's nozzles is due, so the earlier one has the higher count.
-pub data DueRows { left: Int, right: Int }
+pub data DueRows { left: DueRow, right: DueRow }
 
 type Advance = Int where 0 <= it <= 1 << 34
 
@@ -45,7 +46,7 @@ pub type Wetting {
 
 pub spec fn Wetting.width(self) -> Int { @due_rows.size }
 
-pub spec fn DueRows.of(self, is_right: Bool) -> Int {
+pub fn DueRows.of(self, is_right: Bool) -> DueRow {
   if is_right { @right } else { @left }
 }
 
@@ -203,45 +204,56 @@ fn first_due_rows(idle_limit: u16, x: Size, ink: Size) -> DueRows {
   }
 }
 
-// Chooses the due nozzles that fire in this row, and sets their smallest drops aside from `room`.
-pub fn Wetting.wake(edit self, bar: Bar, tones: [u8], planned: [u32], edit room: [u32], row: Size) {
+// Adds a bid for each nozzle that would fire in this row if it had room.
+pub fn Wetting.add_bids(
+  self,
+  bar: Bar,
+  tones: [u8],
+  planned: [u32],
+  row: Size,
+  ink: Size,
+  edit bids: List<Bid>,
+) {
   proved require bar.columns.size == @width() and tones.size == @width()
-  proved require planned.size == @width() and room.size == @width()
-  claim @has_counts_of(old self) and @has_wakes(bar, planned, row)
-  claim @tones == tones and @offered == old room
-  claim every x, wake in @wakes { room[x] + wake.drop == (old room)[x] }
+  proved require planned.size == @width()
 
-  @tones = proof_only(copy tones)
-  @offered = proof_only(copy room)
-  for x in 0..tones.size {
-    wake = @wake_at(bar, x, tones[x], planned[x], room[x], row)
-    @wakes[x] = wake
-    room[x] -= wake.drop
+  for x, due in @due_rows {
+    if row < min(due.left, due.right) or (tones[x] == 0 and planned[x] == 0) { continue }
+    for is_right in [false, true] {
+      if due.of(is_right) > row { continue }
+      drop = @drop_for(bar, x, is_right, planned[x])
+      if drop == 0 { continue }
+      bids.push(Bid { ink, column: x, due_row: due.of(is_right), wake: Wake { drop, is_right } })
+    }
   }
 }
 
-fn Wetting.wake_at(self, bar: Bar, x: Size, tone: u8, planned: u32, room: u32, row: Size) -> Wake {
+// Returns the smallest drop of a nozzle over column x, or 0 if it's dead, or would put the column
+// too far behind its plan.
+fn Wetting.drop_for(self, bar: Bar, x: Size, is_right: Bool, planned: u32) -> u32 {
   proved require x < @width() and bar.columns.size == @width()
-  claim @is_wake(result, bar, x, tone, planned, room, row)
-
-  due = @due_rows[x]
-  if row < min(due.left, due.right) or (tone == 0 and planned == 0) { return Wake {} }
 
   column = bar.columns[x]
   leeway = @max_arrears - @accounts[x].arrears
-  left = if due.left <= row { drop_for(bar, column, false, planned, room, leeway) } else { 0 }
-  right = if due.right <= row { drop_for(bar, column, true, planned, room, leeway) } else { 0 }
-  is_right = right > 0 and (left == 0 or due.right < due.left)
-  Wake { drop: if is_right { right } else { left }, is_right }
-}
-
-// Returns the smallest drop of one of a column's nozzles, or 0 if it can't fire at this spot.
-// `leeway` is how much farther the column may fall behind its plan.
-fn drop_for(bar: Bar, column: Column, is_right: Bool, planned: u32, room: u32, leeway: Int) -> u32 {
   if column.is_too_dark_for(is_right, planned) and planned - column.handover > leeway { return 0 }
 
-  drop = u32(bar.drops.picoliters[1]) * column.strength(is_right)
-  if drop <= room { drop } else { 0 }
+  u32(bar.drops.picoliters[1]) * column.strength(is_right)
+}
+
+// Takes the bids that were granted for a row of tones, each of which was judged by the room that's
+// `offered` at its column.
+pub fn Wetting.wake(
+  edit self,
+  take wakes: List<Wake>,
+  tones: ProofOnly<List<u8>>,
+  offered: ProofOnly<List<u32>>,
+) {
+  proved require wakes.size == @width()
+  claim @has_counts_of(old self) and @wakes == old wakes and @tones == tones and @offered == offered
+
+  @wakes = wakes
+  @tones = tones
+  @offered = offered
 }
 
 // Gives back the room that was set aside, once it's this ink's turn.

@@ -130,7 +130,9 @@ test "a due nozzle gets its room before another ink's larger drop" {
 
 test "due nozzles that don't all fit under the limit fire one after another" {
   print = print_inks([idle_ink(20), idle_ink(20)], (_, _, row) => u8(Int(row >= 100)), 50_000)
-  expect every ink in 0..2, x in 0..15 { print.rows_fired(x, 0, ink)[0] == 100 + ink }
+  for x in 0..15 {
+    expect [0, 1].map(ink => print.rows_fired(x, 0, ink)[0]).sorted() == [100, 101]
+  }
 }
 
 // At each line, every ink is due, and all but one of their drops fit.
