@@ -230,6 +230,29 @@ test "a pale area that prints heavy doesn't lighten a short darker one, or a lin
   expect 100 * landed[0] >= 95 * landed[1]
 }
 
+// Prints 200 columns, where each row has one tone all across.
+fn print_rows(idle_limit: u16, rows: Size, tone_at: fn(Int) -> u8) -> Print {
+  printer = printer_with([idle_ink(idle_limit, [healthy_head(200)])], 200_000)
+  print_tile(printer, 200, rows, (_, _, row) => tone_at(row))
+}
+
+test "a line after a few pale rows prints in full, long after a solid" {
+  print = print_rows(20, 1000, row => match row {
+    0..=99 => 255
+    600..=604 => 1
+    605 => 90
+    else => 0
+  })
+
+  expect 4_000_000 <= print.landed_in(605, 606) <= 6_000_000 and print.job.stripes() == []
+}
+
+test "a line in a pale wash prints in full, soon after a solid" {
+  print =
+    print_rows(20, 1000, row => if row < 100 { 255 } else if row is 121..=123 { 30 } else { 1 })
+  expect 4_500_000 <= print.landed_in(121, 124) <= 6_000_000 and print.job.stripes() == []
+}
+
 test "a pale area that prints heavy doesn't lighten a darker one beside it" {
   print = print_inks([idle_ink(2)], (_, x, _) => if x == 7 { 40 } else { 1 })
   expect is_near(print.landed[0][7], 12_000_000, 2) and print.job.stripes() == []
