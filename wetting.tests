@@ -253,6 +253,48 @@ test "a line in a pale wash prints in full, soon after a solid" {
   expect 4_500_000 <= print.landed_in(121, 124) <= 6_000_000 and print.job.stripes() == []
 }
 
+// Returns an idle limit, and the palest tone that asks for a smallest drop in each of its rests.
+fn any_idle_limit(edit rng: random.Rng) -> (u16, Int) {
+  idle_limit = rng.between(1, [3, 20, 20, 90][rng.below(4)])
+  (u16(idle_limit), 28_000.ceil_div(300 * (idle_limit + 1)))
+}
+
+// It's often just a little over `least`.
+fn any_tone_from(edit rng: random.Rng, least: Int) -> u8 {
+  u8(rng.between(least, [least, 2 * least, 4 * least, 255][rng.below(4)].clamp(least, 255)))
+}
+
+// Returns a tone for each row of a few bands, which may be bare, pale or dark.
+fn any_bands(edit rng: random.Rng, least: Int) -> List<u8> {
+  var tones = List<u8>()
+  for _ in 0..rng.between(1, 4) {
+    tone = [0, u8(rng.below(least)), any_tone_from(edit rng, least)][rng.below(3)]
+    tones.grow_by(rng.between(1, [3, 60][rng.below(2)]), tone)
+  }
+
+  tones
+}
+
+test "whatever came earlier, a tone that's too pale doesn't lighten one over twice as dark" (
+  seed: u64,
+) {
+  var rng = random.new(seed)
+  (idle_limit, least) = any_idle_limit(edit rng)
+  pale = rng.between(1, least - 1)
+  var tones = any_bands(edit rng, least)
+  tones.grow_by(rng.between(1, [5, 40][rng.below(2)]), u8(pale))
+  top = tones.size
+  tones.grow_by(rng.between(1, 20), any_tone_from(edit rng, 2 * pale + 1))
+
+  [landed, plain] = [idle_limit, 0].map(limit => {
+    print_rows(limit, tones.size, row => tones[row]).landed_in(top, tones.size)
+  }) else return
+
+  // With no idle limit, a short area may print heavy. Chance may cost one column in ten a drop.
+  asked = 200 * 300 * tones[top..].sum(tone => Int(tone))
+  expect landed >= min(plain, asked) * 9 / 10 - 20 * 28_000
+}
+
 test "a pale area that prints heavy doesn't lighten a darker one beside it" {
   print = print_inks([idle_ink(2)], (_, x, _) => if x == 7 { 40 } else { 1 })
   expect is_near(print.landed[0][7], 12_000_000, 2) and print.job.stripes() == []
