@@ -202,6 +202,23 @@ test "a grainy tone that's dark enough keeps its average" {
   expect is_near(balance.placed, balance.requested, 2)
 }
 
+test "a wash with lines in it keeps its average, if both tones are dark enough" {
+  (line, wash, idle_limit) = each((u8(12), u8(5), u16(20)), (60, 16, 5))
+  print = print_inks([idle_ink(idle_limit)], (_, _, row) => if row % 16 == 0 { line } else { wash })
+  balance = print.job.balances()[0]
+  expect is_near(balance.placed, balance.requested, 3)
+  expect print.longest_rest() <= idle_limit and print.job.stripes() == []
+}
+
+test "a speckled wash keeps its average, if both tones are dark enough" {
+  var rng = random.new(1)
+  tones = List.filled_by(60_000, _ => if rng.below(16) == 0 { u8(12) } else { 5 })
+  printer = printer_with([idle_ink(20, [healthy_head(60)])], 200_000)
+  print = print_tile(printer, 60, 1000, (_, x, row) => tones[60 * row + x])
+  balance = print.job.balances()[0]
+  expect is_near(balance.placed, balance.requested, 3) and print.job.stripes() == []
+}
+
 test "bars that begin with every nozzle due keep their tone" {
   print = print_inks([idle_ink(8)], (_, _, row) => if row % 20 < 5 { 30 } else { 0 })
   balance = print.job.balances()[0]
