@@ -4,7 +4,7 @@ import ./plan { Spot, ill_matched, nozzles_over, plan_of }
 import ./printer { Ink, StandIn }
 import ./scenes {
   Scene, any_printer, any_scene, broken_scene, lone_ink_scene, mixed_scene, on_ground,
-  overlap_scene, solid_scene, tight_scene,
+  overlap_scene, solid_scene, speckled_scene, tight_scene,
 }
 import ./stripes { Cause, Stripe }
 
@@ -146,6 +146,18 @@ test "on any printer, an idle limit never leaves a column lighter than its plan"
   plane = Plane { ..planes_of(scene)[0], tolerance: 0 }
   for x in 0..scene.width {
     expect plane.has_too_weak_a_match(ink, x, limit) or plane.excesses(x).sum() <= plane.allowance()
+  }
+}
+
+test "on any printer, tones that are dark enough keep their average in any pattern" (seed: u64) {
+  scene = speckled_scene(seed)
+  (ink, limit) = (scene.printer.inks[0], Int(scene.printer.limit_femtoliters))
+  plane = Plane { ..planes_of(scene)[0], tolerance: 0 }
+  for x in 0..scene.width {
+    // What its nozzles can lay may still leave a column's plan too pale.
+    one_each = nozzles_over(ink, x, limit).sum(nozzle => ink.drop_picoliters[0] * nozzle.strength)
+    if plane.spots.any(row => row[x].planned() * (Int(ink.idle_limit) + 1) < one_each) { continue }
+    expect -plane.excesses(x).sum() <= plane.allowance()
   }
 }
 

@@ -1,6 +1,7 @@
 // Draws printers and artwork of every kind, at the sizes where stripes show.
 import random
 import ./bench { Print, print_tile }
+import ./plan { nozzles_over }
 import ./printer { Head, Ink, Printer, StandIn }
 
 // `tones[ink][row][x]` is the artwork.
@@ -158,6 +159,33 @@ pub fn contested_scene(seed: u64) -> Scene {
   }
 
   scene
+}
+
+// One ink with an idle limit prints lines, bars or specks on a wash. Every tone is dark enough to
+// keep its average in every column, and the wash is often only just so.
+pub fn speckled_scene(seed: u64) -> Scene {
+  var rng = random.new(seed)
+  (width, rows) = (rng.between(1, 12), 2000)
+  var printer = any_printer(edit rng, width)
+  printer.inks.truncate(1)
+  printer.inks[0].idle_limit = u16(rng.between(2, one_of(edit rng, [5, 30, 30])))
+  (ink, limit) = (printer.inks[0], Int(printer.limit_femtoliters))
+  strengths = List.filled_by(width, x => nozzles_over(ink, x, limit).sum(nozzle => nozzle.strength))
+  one_each = ink.drop_picoliters[0] * (strengths.max() else 0)
+  least = one_each.ceil_div(ink.tone_femtoliters * (Int(ink.idle_limit) + 1))
+  wash = least + one_of(edit rng, [0, 0, 0, rng.between(0, least)])
+
+  (spacing, is_random) = (rng.between(2, 60), rng.below(2) == 0)
+  height = one_of(edit rng, [1, 1, rng.between(1, spacing - 1)])
+  darkest = wash * one_of(edit rng, [3, 3, 10, 255])
+  tones = List.filled_by(rows, row => {
+    List.filled_by(width, _ => {
+      is_dark = (if is_random { rng.below(spacing) } else { row % spacing }) < height
+      u8(min(if is_dark { rng.between(wash, darkest) } else { wash }, 255))
+    })
+  })
+
+  Scene { printer, width, rows, tones: [tones] }
 }
 
 // Gives most of its inks an idle limit, which may be as short as a row or longer than the tile.
