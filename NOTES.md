@@ -4,6 +4,7 @@
 - **Should a due nozzle fire even if that leaves its column light?** The lesser of two ill matched nozzles lays too little in a dark spot, and rule 9 says that the column lays its plan. So it only takes such a spot while its partner can make up for it. In a long solid that leaves the partner too little to spare, it rests past the idle limit and may dry.
 - **Is a pale ground still far under the limit if due nozzles' drops fill it?** Rule 8 now says that it isn't, since those drops can leave another ink no room there. A stripe may run into such a ground.
 - **Should the counts be scattered again during a job?** Nozzles that come out of a bare or a solid area together are all due in the same row. As the idle limit is specified, their drops then line up across a pale wash that follows.
+- **Is a darker spot in a grainy wash meant to print in full?** Anything over twice as dark as a tone that's too pale should. But if every speck of grain did, a grainy wash would print far heavier than it did, and it may gain only 5%. So a rise and fall among tones that are too pale counts as one tone, for a dozen rows or so. And after fewer pale rows than make an area, what follows is spared just one drop of each nozzle.
 
 ## Rules that must always hold
 1. A dead nozzle is never told to fire.
@@ -44,7 +45,9 @@
 - If both nozzles of an overlap are due, the one with the higher count goes first, or the left head's on a tie. If that one can't fire, the other does.
 - Due nozzles' smallest drops get their room under the limit before any other drops. So they may crowd another ink, which is listed as usual.
 - Where due drops don't all fit, the nozzle that has been due longest goes first, whatever its ink. One that doesn't fit leaves its room to the next. In a tie, an overlap's right nozzles go last, and the rest go in the inks' order for that row.
-- A due nozzle's drop counts as placed, and later spots of the same column make up for it where they can. A tone that's too pale for that prints heavy, which is no stripe, and doesn't lighten an area that follows if that's over twice as dark. Any other gives up no more than one drop of each nozzle.
+- A due nozzle's drop counts as placed, and later spots of the same column make up for it where they can. A tone that's too pale for that prints heavy, which is no stripe. Artwork with no such tone keeps its average in any pattern, to within three drops of each nozzle.
+- A pale area is 8 rows of a column that are bare or too pale, or as many as the idle limit if that's fewer. If its last tone is too pale, anything over twice as dark makes up for none of it. Any other tone gives up no more than one drop of each nozzle for it.
+- Elsewhere, a tone that's over twice as dark as the one before it gives up only a 32nd of its ink, unless its column leads by over a drop of each nozzle.
 - The lesser of two ill matched nozzles takes a spot that's too dark for it only while that leaves its column no more than 6 steps behind. Its partner catches up in the spots that are its alone, with larger drops if need be, and at most doubles their plan.
 - A `nozzle` stripe is listed for any spot that still lacks more than the tolerance after shifting and replacing. That has exact rows, and no allowance for chance. It may be just the middle of a dead patch.
 - A `nozzle` stripe is also listed where a column lacks more than the tolerance by the drops that were laid, in the bands where it's asked for more than it can lay, with the same allowance for chance as crowding. Its missing amount includes what crowding took from the column's own drops, which a `crowding` stripe there may report too.

@@ -88,8 +88,9 @@ inks[BROWN].idle_limit = 20;
 - **It waits, and stays due,** if it's dead, if its ink is neither asked for nor standing in at the spot, or if its drop would be over the ink limit. So an idle limit doesn't protect a nozzle over a bare area or beside the tile. Due nozzles get their room before any other drops, which may crowd another ink.
 - **Where due drops don't all fit,** the nozzle that has been due longest goes first, whatever its ink. So the inks take turns.
 - **In an overlap,** each nozzle has its own count, and a due one takes its partner's turn. If both are due, the higher count goes first, or the left head's on a tie. [Ill matched nozzles](#where-heads-overlap) have one exception.
-- **The drops count as placed,** and later spots of the same column make up for them, so a tone that's dark enough keeps its average. That's one which asks for a smallest drop in every `idle_limit + 1` rows, or two in an overlap.
-- **A paler tone prints heavy,** and its remainder is negative. That's no stripe. An area that follows makes up for none of it if it's over twice as dark as the last few rows, and otherwise for no more than one drop of each nozzle.
+- **The drops count as placed,** and later spots of the same column make up for them, so a tone that's dark enough keeps its average. That's one which asks for a smallest drop in every `idle_limit + 1` rows, or two in an overlap. Any pattern of such tones keeps its average too.
+- **A paler tone prints heavy,** and its remainder is negative. That's no stripe. After 8 such rows, or `idle_limit` if that's fewer, anything over twice as dark makes up for none of it, whatever came earlier. Any other tone gives up no more than one drop of each nozzle.
+- **A line or a speck keeps nearly all of its ink** if it's over twice as dark as the tone before it, and the wash around it makes up for the drops. But in a pattern that can barely keep its average, darker spots have to share in that.
 - **The drops may line up** in a pale wash that follows a bare or a solid area, since its nozzles are all due in the same row.
 
 ## Where heads overlap

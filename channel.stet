@@ -437,7 +437,7 @@ pub fn Channel.new(printer: Printer, ink: Ink, index: Size, width: Size) -> Chan
     diffusion: Diffusion(width, step),
     capacities: capacities_of(bar, printer.limit_femtoliters),
     watch: Watch(width, printer.tolerance_percent, step, printer.limit_femtoliters),
-    wetting: if ink.idle_limit > 0 { Wetting(ink.idle_limit, width, step, index) } else { none },
+    wetting: if ink.idle_limit > 0 { Wetting(bar, ink.idle_limit, step, index) } else { none },
     bar,
     tone_femtoliters: ink.tone_femtoliters,
     planned: List.filled(width, u32(0)),

@@ -3,7 +3,8 @@
 // Those drops are made up for down their own columns, by changing the amounts that the diffusion
 // aims at. If it took them as errors, they would spread from a pale area into a darker one.
 
-import ./bar { Bar, Code, Column, whole_share }
+import ./advance { Advance }
+import ./bar { Bar, Code, Column }
 import ./bids { Bid, DueRow }
 import ./options { Wake }
 import ./packing { code_at }
@@ -12,16 +13,11 @@ import ./printer { max_count }
 // The row in which each of a column's nozzles is due, so the earlier one has the higher count.
 pub data DueRows { left: DueRow, right: DueRow }
 
-type Advance = Int where 0 <= it <= 1 << 34
-
 // How far a column's aims have strayed from its plan.
 data Account {
-  // The ink that due nozzles have laid ahead of the plan, and that later spots will go without.
-  advance: Advance = 0,
+  advance: Advance,
   // What the lesser of two ill matched nozzles has failed to lay, and its partner will make up.
   arrears: Int = 0,
-  // The darkest recent plan. It fades an eighth of the way toward each paler one that isn't bare.
-  darkest: u32 = 0,
 }
 
 pub type Wetting {
@@ -176,16 +172,17 @@ pub spec fn Wetting.is_fresh(self) -> Bool {
 
 // `step` is the most that two successive drop sizes differ by. `ink` only varies the counts, so
 // that inks with the same limit don't fire at the same spots.
-pub fn Wetting.new(idle_limit: u16, width: Size, step: u32, ink: Size) -> Wetting {
-  proved require idle_limit > 0 and width <= max_count
-  claim result.idle_limit == idle_limit and result.width() == width and result.is_fresh()
+pub fn Wetting.new(bar: Bar, idle_limit: u16, step: u32, ink: Size) -> Wetting {
+  proved require idle_limit > 0
+  claim result.idle_limit == idle_limit and result.width() == bar.columns.size and result.is_fresh()
   claim result.max_arrears == 6 * step
 
+  width = bar.columns.size
   Wetting {
     idle_limit,
     max_arrears: 6 * Int(step),
     due_rows: List.filled_by(width, x => first_due_rows(idle_limit, x, ink)),
-    accounts: List.filled(width, Account {}),
+    accounts: bar.columns.map(column => Account { advance: Advance(bar, column, idle_limit) }),
     wakes: List.filled(width, Wake {}),
     aims: List.filled(width, u32(0)),
   }
@@ -285,7 +282,7 @@ pub fn Wetting.aim(edit self, bar: Bar, planned: [u32], capacities: [u32]) -> In
   for x, amount in planned {
     invariant added == @aims[..x].sum() - planned[..x].sum() and -(x << 32) <= added <= x << 32
 
-    @aims[x] = @accounts[x].aim(bar, bar.columns[x], amount, capacities[x], @wakes[x])
+    @aims[x] = @accounts[x].aim(bar.columns[x], amount, capacities[x], @wakes[x])
     added += Int(@aims[x]) - amount
   }
 
@@ -300,30 +297,15 @@ spec fn Account.can_afford(self, column: Column, planned: u32, wake: Wake, most:
 }
 
 // `capacity` is the most that the column can lay.
-fn Account.aim(
-  edit self,
-  bar: Bar,
-  column: Column,
-  planned: u32,
-  capacity: u32,
-  wake: Wake,
-) -> u32 {
+fn Account.aim(edit self, column: Column, planned: u32, capacity: u32, wake: Wake) -> u32 {
   proved require planned <= capacity and @can_afford(column, planned, wake, 1 << 35)
   claim result >= wake.drop and (planned > 0 or result == wake.drop)
   claim every most: Int {
     if (old self).can_afford(column, planned, wake, most) { 0 <= @arrears <= most }
   }
 
-  if planned == 0 { return wake.drop }
-
-  // A darker area doesn't pay for the pale one before it. Mere grain is seldom this much darker.
-  if planned > 2 * Int(@darkest) { @advance = 0 }
-  @darkest = if planned < @darkest { @darkest - (@darkest - planned) / 8 } else { planned }
-
-  if planned < wake.drop {
-    @advance = min(@advance + wake.drop - planned, most_advance(bar, column, wake))
-    return wake.drop
-  }
+  @advance.move_to(planned, wake.drop.saturating_sub(planned))
+  if planned == 0 or planned < wake.drop { return wake.drop }
 
   if wake.drop > 0 and column.is_too_dark_for(wake.is_right, planned) {
     @arrears += planned - column.handover
@@ -338,16 +320,7 @@ fn Account.aim(
   }
 
   // With an aim of 0, the diffusion would take the spot for bare, and abandon what it's owed.
-  repaid = min(@advance, planned - max(wake.drop, 1))
-  @advance -= repaid
-  u32(planned - repaid)
-}
-
-// A tone that's dark enough makes up for a drop before its nozzle is due again. So a column is only
-// ahead by more than a drop of each nozzle if its tone is too pale, and that much is written off.
-fn most_advance(bar: Bar, column: Column, wake: Wake) -> Int {
-  is_shared = 0 < column.right_share < whole_share
-  if is_shared { bar.drops.picoliters[1] * (Int(column.left) + column.right) } else { wake.drop }
+  planned - @advance.repay(planned, planned - max(wake.drop, 1))
 }
 
 // Starts the count again for each nozzle that fired in this row.
@@ -372,5 +345,8 @@ pub fn Wetting.lags(self, behind_aims: [Int], most_lead: Int) -> List<Int> {
   proved require every lag in behind_aims { lag >= -(1 << 40) }
   claim result.size == @width() and every lag in result { lag >= -most_lead }
 
-  List.filled_by(behind_aims.size, x => max(behind_aims[x] - @accounts[x].advance, -most_lead))
+  List.filled_by(
+    behind_aims.size,
+    x => max(behind_aims[x] - @accounts[x].advance.amount, -most_lead),
+  )
 }

@@ -225,6 +225,12 @@ test "bars that begin with every nozzle due keep their tone" {
   expect is_near(balance.placed, balance.requested, 2) and print.job.stripes() == []
 }
 
+test "bars that each begin with a paler row keep their tone" {
+  print = print_inks([idle_ink(20)], (_, _, row) => [u8(10), 90, 90, 90].get(row % 34) else 0)
+  balance = print.job.balances()[0]
+  expect is_near(balance.placed, balance.requested, 2) and print.job.stripes() == []
+}
+
 fn Print.landed_in(self, from_row: Int, to_row: Int) -> Int {
   @drops[0][from_row..to_row].sum(row => row.sum())
 }
@@ -282,9 +288,9 @@ fn any_tone_from(edit rng: random.Rng, least: Int) -> u8 {
 }
 
 // Returns a tone for each row of a few bands, which may be bare, pale or dark.
-fn any_bands(edit rng: random.Rng, least: Int) -> List<u8> {
+fn any_bands(edit rng: random.Rng, least: Int, most_bands: Int) -> List<u8> {
   var tones = List<u8>()
-  for _ in 0..rng.between(1, 4) {
+  for _ in 0..rng.between(1, most_bands) {
     tone = [0, u8(rng.below(least)), any_tone_from(edit rng, least)][rng.below(3)]
     tones.grow_by(rng.between(1, [3, 60][rng.below(2)]), tone)
   }
@@ -298,18 +304,42 @@ test "whatever came earlier, a tone that's too pale doesn't lighten one over twi
   var rng = random.new(seed)
   (idle_limit, least) = any_idle_limit(edit rng)
   pale = rng.between(1, least - 1)
-  var tones = any_bands(edit rng, least)
-  tones.grow_by(rng.between(1, [5, 40][rng.below(2)]), u8(pale))
+  pale_rows = rng.between(1, [5, 40][rng.below(2)])
+
+  // Pale specks in a busy pattern are grain, and so is a rise and fall of tones that are too pale.
+  var tones = any_bands(edit rng, least, if pale_rows < min(idle_limit, 8) { 1 } else { 4 })
+  tones.grow_by([0, rng.between(1, 60)][rng.below(2)], 0)
+  tones.grow_by(pale_rows, u8(pale))
+  grain = Int(tones.filter(tone => tone < least).max() else 0)
   top = tones.size
-  tones.grow_by(rng.between(1, 20), any_tone_from(edit rng, 2 * pale + 1))
+  darker = any_tone_from(edit rng, max(2 * pale + 1, min(2 * grain + 1, least)))
+  tones.grow_by(rng.between(1, 20), darker)
 
   [landed, plain] = [idle_limit, 0].map(limit => {
     print_rows(limit, tones.size, row => tones[row]).landed_in(top, tones.size)
   }) else return
 
-  // With no idle limit, a short area may print heavy. Chance may cost one column in ten a drop.
+  // With no idle limit, a short area may print heavy. It also begins with what the diffusion
+  // owes the pale rows, which is worth a drop in up to one column in five.
   asked = 200 * 300 * tones[top..].sum(tone => Int(tone))
-  expect landed >= min(plain, asked) * 9 / 10 - 20 * 28_000
+  expect landed >= min(plain, asked) * 9 / 10 - 40 * 28_000
+}
+
+test "a faint line prints in full after a paler tone, though a less pale one came earlier" {
+  tones = List.filled(90, u8(4)) + List.filled(30, u8(0)) + [1] + List.filled(12, u8(3))
+  expect print_rows(20, 133, row => tones[row]).landed_in(121, 133) >= 200 * 12 * 900
+}
+
+test "a line doesn't make up for the drops of a wash that's dark enough" {
+  print = print_rows(20, 203, row => if row < 200 { 5 } else { 30 })
+  expect is_near(print.landed_in(200, 203), 5_400_000, 10)
+}
+
+test "a pale wash's grain doesn't make it heavier" {
+  var rng = random.new(1)
+  tones = List.filled_by(15_000, _ => u8(rng.between(1, 4)))
+  placed = print_inks([idle_ink(20)], (_, x, row) => tones[15 * row + x]).job.balances()[0].placed
+  expect is_near(placed, print_flat(idle_ink(20), 1).job.balances()[0].placed, 2)
 }
 
 test "a pale area that prints heavy doesn't lighten a darker one beside it" {
