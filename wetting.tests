@@ -276,6 +276,25 @@ test "a line in a pale wash prints in full, soon after a solid" {
   expect 4_500_000 <= print.landed_in(121, 124) <= 6_000_000 and print.job.stripes() == []
 }
 
+// The most drops in any row from this one on.
+fn Print.fullest_row(self, from_row: Int) -> Int {
+  @drops[0][from_row..].map(row => row.count(drop => drop > 0)).max() else 0
+}
+
+test "a pale wash has no ruled lines after a bare border or a solid" {
+  (border, wash) = (each(u8(0), 150), each(u8(1), 4))
+  [print, again] = [1, 2].map(_ => {
+    print_rows(20, 1200, row => if row < 200 { border } else { wash })
+  }) else return
+
+  expect print.fullest_row(201) <= 50 and print.landed_in(200, 1200) <= 278_000_000
+  expect every row in 200..1180, x in 0..200 {
+    print.drops[0][row..row + 21].any(drops => drops[x] > 0)
+  }
+
+  expect again.drops == print.drops and print.job.stripes() == []
+}
+
 // Returns an idle limit, and the palest tone that asks for a smallest drop in each of its rests.
 fn any_idle_limit(edit rng: random.Rng) -> (u16, Int) {
   idle_limit = rng.between(1, [3, 20, 20, 90][rng.below(4)])
