@@ -344,6 +344,23 @@ test "whatever came earlier, a tone that's too pale doesn't lighten one over twi
   expect landed >= min(plain, asked) * 9 / 10 - 40 * 28_000
 }
 
+test "wherever a wash begins, its drops are scattered, and that takes little ink" (seed: u64) {
+  var rng = random.new(seed)
+  (idle_limit, least) = any_idle_limit(edit rng)
+  var tones = any_bands(edit rng, least, 3)
+  tones.grow_by([0, rng.between(1, 2 * Int(idle_limit))][rng.below(2)], 0)
+  (top, period) = (tones.size, Int(idle_limit) + 1)
+  wash = rng.between(1, min([1, 3][rng.below(2)] * least, 90))
+  rows = 25 * period
+  tones.grow_by(rows, u8(wash))
+  print = print_rows(idle_limit, tones.size, row => tones[row])
+
+  // It needs the drops that its tone asks for, or that keep it wet.
+  needed = 200 * max(rows * 300 * wash, 25 * 28_000)
+  expect print.landed_in(top, tones.size) <= needed * 105 / 100
+  expect print.fullest_row(top + 1) <= needed / 28_000 / rows + 50
+}
+
 test "a faint line prints in full after a paler tone, though a less pale one came earlier" {
   tones = List.filled(90, u8(4)) + List.filled(30, u8(0)) + [1] + List.filled(12, u8(3))
   expect print_rows(20, 133, row => tones[row]).landed_in(121, 133) >= 200 * 12 * 900
