@@ -3,7 +3,7 @@
 ## Open questions about the spec
 - **Should a due nozzle fire even if that leaves its column light?** The lesser of two ill matched nozzles lays too little in a dark spot, and rule 9 says that the column lays its plan. So it only takes such a spot while its partner can make up for it. In a long solid that leaves the partner too little to spare, it rests past the idle limit and may dry.
 - **Is a pale ground still far under the limit if due nozzles' drops fill it?** Rule 8 now says that it isn't, since those drops can leave another ink no room there. A stripe may run into such a ground.
-- **Should the counts be scattered again during a job?** Nozzles that come out of a bare or a solid area together are all due in the same row. As the idle limit is specified, their drops then line up across a pale wash that follows.
+- **May a short wash lay over 5% more ink than it did?** Scattering costs each nozzle up to one drop where a wash begins, which is over 5% in a wash of fewer than 20 rests. A wash that's cut by lines or gaps pays that each time: tone 1 with a dark line in every 18th row lays 25% more at an idle limit of 20. The drops are scattered anyway, since nothing says how long a wash will be.
 - **Is a darker spot in a grainy wash meant to print in full?** Anything over twice as dark as a tone that's too pale should. But if every speck of grain did, a grainy wash would print far heavier than it did, and it may gain only 5%. So a rise and fall among tones that are too pale counts as one tone, for a dozen rows or so. And after fewer pale rows than make an area, what follows is spared just one drop of each nozzle.
 
 ## Rules that must always hold
@@ -18,7 +18,7 @@
 9. Where an overlap's nozzles are ill matched, the column lays its plan up to what the better one can lay, beyond chance, unless other inks crowd it.
 10. A column that's never asked for more than it can lay is in no `nozzle` stripe.
 11. No more is replaced than was left unshifted, always in the mix's proportions, and within the limit.
-12. No nozzle is left due in a row where it could have fired. It can't where that would break rule 1, 2, 3 or 9.
+12. No nozzle becomes due later than its idle limit says, or is left due in a row where it could have fired. It can't where that would break rule 1, 2, 3 or 9.
 13. With no idle limits, every buffer, balance and list is as it was before there were any.
 14. Inks whose due drops don't fit together take turns, so none of them is shut out.
 
@@ -41,6 +41,8 @@
 - A stand-in's crowding is judged against its whole plan. Its drops share the limit with every other ink's, so a mix may crowd inks that it doesn't name, which is listed as usual.
 - Replacements are listed apart from the stripes, with exact rows and amounts, and are ordered and joined as stripes are.
 - A nozzle is due once it has fired nothing for its ink's idle limit of rows, bare ones included, and until it fires. An idle limit of 0 means none. Nozzles begin a job with scattered counts under the limit, which differ from ink to ink.
+- In a wash, a nozzle may fire early, by up to a third of a rest or 7 rows, until it's back in a scattered row of its own. A wash is a plan that's under the smallest drop, and asks for fewer than two in each rest. An early drop is treated as a due one, but gives way to any nozzle that has rested its full limit.
+- Nothing fires early in thin lines or dots that are evenly spaced, up to 31 rows apart. So a wash that begins just where the next line would may have one more full row of drops. So may a tone that's too dark to be a wash, after a bare gap that's shorter than a rest.
 - A due nozzle fires its smallest drop, or the larger one that the spot would have had anyway. It may do so wherever its ink is asked for or stands in, even if the limit rounded that ink's share down to nothing.
 - If both nozzles of an overlap are due, the one with the higher count goes first, or the left head's on a tie. If that one can't fire, the other does.
 - Due nozzles' smallest drops get their room under the limit before any other drops. So they may crowd another ink, which is listed as usual.

@@ -9,6 +9,7 @@ import ./bids { Bid, DueRow }
 import ./options { Wake }
 import ./packing { code_at }
 import ./printer { max_count }
+import ./scatter { early_row, is_hatched, most_early, phase_of }
 
 // The row in which each of a column's nozzles is due, so the earlier one has the higher count.
 pub data DueRows { left: DueRow, right: DueRow }
@@ -18,6 +19,8 @@ data Account {
   advance: Advance,
   // What the lesser of two ill matched nozzles has failed to lay, and its partner will make up.
   arrears: Int = 0,
+  // A bit for each of the last 64 rows, which is set if it was bare.
+  bare_rows: u64 = u64.max_value(),
 }
 
 pub type Wetting {
@@ -188,16 +191,13 @@ pub fn Wetting.new(bar: Bar, idle_limit: u16, step: u32, ink: Size) -> Wetting {
   }
 }
 
-// Steps of the golden ratio spread the counts evenly over any few columns. An overlap's two nozzles
-// begin half of the limit apart, so that neither has to wait for the other.
 fn first_due_rows(idle_limit: u16, x: Size, ink: Size) -> DueRows {
   proved require idle_limit > 0
   claim 0 < result.left <= idle_limit and 0 < result.right <= idle_limit
 
-  fraction = u32.wrap(x) *% 0x9E37_79B9 +% u32.wrap(ink) *% 0x6A09_E667
   DueRows {
-    left: idle_limit - ((Int(fraction) * idle_limit) >> 32),
-    right: idle_limit - ((Int(fraction +% 0x8000_0000) * idle_limit) >> 32),
+    left: idle_limit - ((Int(phase_of(x, false, ink)) * idle_limit) >> 32),
+    right: idle_limit - ((Int(phase_of(x, true, ink)) * idle_limit) >> 32),
   }
 }
 
@@ -214,15 +214,37 @@ pub fn Wetting.add_bids(
   proved require bar.columns.size == @width() and tones.size == @width()
   proved require planned.size == @width()
 
+  horizon = row + most_early(@idle_limit)
   for x, due in @due_rows {
-    if row < min(due.left, due.right) or (tones[x] == 0 and planned[x] == 0) { continue }
+    if tones[x] == 0 and planned[x] == 0 { continue }
     for is_right in [false, true] {
-      if due.of(is_right) > row { continue }
+      if due.of(is_right) > horizon or bar.columns[x].strength(is_right) == 0 { continue }
       drop = @drop_for(bar, x, is_right, planned[x])
       if drop == 0 { continue }
-      bids.push(Bid { ink, column: x, due_row: due.of(is_right), wake: Wake { drop, is_right } })
+      if due.of(is_right) <= row or @is_early(x, is_right, planned[x], drop, row, ink) {
+        bids.push(Bid { ink, column: x, due_row: due.of(is_right), wake: Wake { drop, is_right } })
+      }
     }
   }
+}
+
+// Says whether a nozzle over column x fires before it's due, to scatter a wash's drops. A tone that
+// asks for two drops in each rest gets enough of them from the diffusion.
+fn Wetting.is_early(
+  self,
+  x: Size,
+  is_right: Bool,
+  planned: u32,
+  drop: u32,
+  row: Size,
+  ink: Size,
+) -> Bool {
+  proved require x < @width()
+
+  account = @accounts[x]
+  planned < min(drop, 2 * Int(account.advance.least))
+    and early_row(@due_rows[x].of(is_right), phase_of(x, is_right, ink), @idle_limit) <= row
+    and not is_hatched(account.bare_rows)
 }
 
 // Returns the smallest drop of a nozzle over column x, or 0 if it's dead, or would put the column
@@ -304,6 +326,7 @@ fn Account.aim(edit self, column: Column, planned: u32, capacity: u32, wake: Wak
     if (old self).can_afford(column, planned, wake, most) { 0 <= @arrears <= most }
   }
 
+  @bare_rows = (@bare_rows <<% 1) | u64(Int(planned == 0))
   @advance.move_to(planned, wake.drop.saturating_sub(planned))
   if planned == 0 or planned < wake.drop { return wake.drop }
 

@@ -244,10 +244,13 @@ test "a pale area that prints heavy doesn't lighten the darker one after it" {
 test "a pale area that prints heavy doesn't lighten a short darker one, or a line" {
   (pale, idle_limit) = each((u8(1), u16(5)), (4, 20))
   (tone, rows) = each((u8(90), 1), (40, 8), (15, 20))
+
+  // One line's drops vary by over 5% with the row that it's in.
   landed = [idle_limit, 0].map(limit => {
-    printer = printer_with([idle_ink(limit, [healthy_head(200)])])
-    print = print_tile(printer, 200, 200 + rows, (_, _, row) => if row < 200 { pale } else { tone })
-    print.landed_in(200, 200 + rows)
+    [200, 201, 202, 203].sum(top => {
+      print = print_rows(limit, top + rows, row => if row < top { pale } else { tone })
+      print.landed_in(top, top + rows)
+    })
   })
 
   expect 100 * landed[0] >= 95 * landed[1]
@@ -347,10 +350,10 @@ test "whatever came earlier, a tone that's too pale doesn't lighten one over twi
 test "wherever a wash begins, its drops are scattered, and that takes little ink" (seed: u64) {
   var rng = random.new(seed)
   (idle_limit, least) = any_idle_limit(edit rng)
-  var tones = any_bands(edit rng, least, 3)
+  var tones = any_bands(edit rng, least, 2)
   tones.grow_by([0, rng.between(1, 2 * Int(idle_limit))][rng.below(2)], 0)
   (top, period) = (tones.size, Int(idle_limit) + 1)
-  wash = rng.between(1, min([1, 3][rng.below(2)] * least, 90))
+  wash = rng.between(1, min([1, 2][rng.below(2)] * (least - 1), 90))
   rows = 25 * period
   tones.grow_by(rows, u8(wash))
   print = print_rows(idle_limit, tones.size, row => tones[row])
@@ -358,7 +361,21 @@ test "wherever a wash begins, its drops are scattered, and that takes little ink
   // It needs the drops that its tone asks for, or that keep it wet.
   needed = 200 * max(rows * 300 * wash, 25 * 28_000)
   expect print.landed_in(top, tones.size) <= needed * 105 / 100
-  expect print.fullest_row(top + 1) <= needed / 28_000 / rows + 50
+
+  // Until its columns are ahead, the diffusion's own drops come on top of a row's share.
+  expect print.fullest_row(top + 1) <= needed / 28_000 / rows * 5 / 4 + 45
+}
+
+test "a wash is scattered after a few evenly spaced lines" {
+  top = each(96, 97, 99)
+  print = print_rows(20, 200, row => u8(Int(row is 50 | 66 | 82 or row >= top)))
+  expect print.fullest_row(top + 1) <= 50
+}
+
+test "a pattern that's no wash gets no drops early" {
+  (line, ground, spacing, drops) = each((u8(1), u8(0), 16, 32), (1, 0, 20, 26), (150, 1, 12, 92))
+  print = print_rows(20, 1000, row => if row % spacing == 0 { line } else { ground })
+  expect print.drops[0].sum(row => row.count(drop => drop > 0)) <= 200 * drops * 105 / 100
 }
 
 test "a faint line prints in full after a paler tone, though a less pale one came earlier" {
