@@ -1,4 +1,4 @@
-import ./bench { print_tile }
+import ./bench { Print, print_tile }
 import ./helpers { healthy_head, ink_with, printer_with }
 import ./printer { Ink }
 
@@ -42,6 +42,38 @@ test "a color that's over the limit keeps its proportions" {
 
 test "inks share the loss when their drops can't add up to the limit" {
   expect average_picoliters([200, 200, 200, 200], 100_000) == [21, 21, 21, 21]
+}
+
+// Prints 4,000 rows on a printer with six equal inks.
+fn print_six(width: Size, limit: u32, tone_at: fn(Int, Int) -> u8) -> Print {
+  inks = List.filled(6, Ink { ..ink_with([healthy_head(width)]), tone_femtoliters: 300 })
+  print_tile(printer_with(inks, limit), width, 4000, (ink, x, _) => tone_at(ink, x))
+}
+
+// The ink prints from `least` to `most` percent of this tone in columns 0 to 14, and is listed.
+fn Print.expect_crowded(self, ink: Int, tone: Int, least: Int, most: Int) {
+  asked = 15 * 4000 * 300 * tone
+  expect least * asked <= 100 * @landed[ink][..15].sum() <= most * asked
+  expect @job.stripes().any(stripe => stripe.ink == ink and stripe.cause == :crowding)
+}
+
+test "three equal inks lose alike, whichever of six they are" {
+  used = each([0, 1, 2], [0, 1, 4])
+  print = print_six(15, 80_000, (ink, _) => if used.has(ink) { 88 } else { 0 })
+  for ink in used { print.expect_crowded(ink, 88, 68, 74) }
+}
+
+test "three equal inks lose alike, though the others print elsewhere in the row" {
+  print = print_six(30, 80_000, (ink, x) => {
+    if ink < 3 and x < 15 { 88 } else if ink >= 3 and x > 15 { 20 } else { 0 }
+  })
+
+  for ink in 0..3 { print.expect_crowded(ink, 88, 68, 74) }
+}
+
+test "four equal inks of six lose alike" {
+  print = print_six(15, 100_000, (ink, _) => if ink < 4 { 80 } else { 0 })
+  for ink in 0..4 { print.expect_crowded(ink, 80, 85, 90) }
 }
 
 // Only three small drops fit a spot, and each ink's own amount is a quarter of the limit.
