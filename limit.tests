@@ -1,6 +1,8 @@
+import random
 import ./bench { Print, print_tile }
 import ./helpers { healthy_head, ink_with, printer_with }
 import ./printer { Ink }
+import ./scenes { any_printer }
 
 test "only a spot that's over the limit is scaled, and it rounds down" {
   (amount, total, expected) = each((30, 100, 30), (30, 101, 29), (30, 400, 7), (0, 0, 0))
@@ -74,6 +76,29 @@ test "three equal inks lose alike, though the others print elsewhere in the row"
 test "four equal inks of six lose alike" {
   print = print_six(15, 100_000, (ink, _) => if ink < 4 { 80 } else { 0 })
   for ink in 0..4 { print.expect_crowded(ink, 80, 85, 90) }
+}
+
+// They compete for room to shift ink into, as well as for room to fire.
+test "on any printer, inks with the same heads and tone lose alike, whatever their numbers" (
+  seed: u64,
+) {
+  var rng = random.new(seed)
+  (width, rows, count) = (6, 2400, rng.between(3, 8))
+  var printer = any_printer(edit rng, width), ink = copy printer.inks[0]
+  ink.idle_limit = u16([0, rng.between(1, 30)][rng.below(2)])
+  used = rng.sample(List.filled_by(count, index => index), rng.between(2, count))
+  tone = rng.between(10, 255)
+  own = tone * Int(ink.tone_femtoliters)
+  printer.inks = List.filled(count, ink)
+  printer.limit_femtoliters = u32(used.size * own * rng.between(100, 130) / 100)
+  print =
+    print_tile(printer, width, rows, (index, _, _) => if used.has(index) { u8(tone) } else { 0 })
+
+  balances = used.map(index => print.job.balances()[index])
+  for amounts in [balances.map(each => each.placed), balances.map(each => each.unshifted)] {
+    mean = amounts.sum() / used.size
+    expect amounts.all(amount => 100 * (amount - mean).abs() <= 3 * width * rows * own)
+  }
 }
 
 // Only three small drops fit a spot, and each ink's own amount is a quarter of the limit.

@@ -2,7 +2,7 @@
 import random
 import ./bench { Print, print_tile }
 import ./channel { Balance }
-import ./helpers { healthy_head, ink_with, mix_of, printer_with }
+import ./helpers { healthy_head, ink_with, mix_of, no_limit, printer_with }
 import ./plan { ill_matched, nozzles_over, plan_of }
 import ./printer { Head, Ink, Printer }
 import ./scenes { Scene, broken_scene, contested_scene, mixed_scene, overlap_scene }
@@ -50,6 +50,22 @@ test "with no idle limits, every buffer, balance and list is as it was" {
   }
 
   expect hash == 434_462_042
+}
+
+// The hash is from before the inks' order changed, which leaves two inks' order as it was.
+test "with no idle limits, inks that never compete for room print as they did, and so do two" {
+  var hash = 0
+  for seed in 0..80 {
+    var scene = if seed % 4 == 0 { overlap_scene(u64(seed)) } else { mixed_scene(u64(seed)) }
+    if scene.printer.inks.size > 2 { scene.printer.limit_femtoliters = no_limit }
+    print = scene.print()
+    lists = "{print.job.balances()} {print.job.stripes()} {print.job.replacements()}"
+    for byte in "{print.fingerprint()} {lists}".bytes {
+      hash = (hash * 65_599 + byte) % 1_000_000_007
+    }
+  }
+
+  expect hash == 492_641_266
 }
 
 test "nozzles are due in scattered rows, the same way in every job" {
