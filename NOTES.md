@@ -5,6 +5,7 @@
 - **Is a pale ground still far under the limit if due nozzles' drops fill it?** Rule 8 now says that it isn't, since those drops can leave another ink no room there. A stripe may run into such a ground.
 - **May a short wash lay over 5% more ink than it did?** Scattering costs each nozzle up to one drop where a wash begins, which is over 5% in a wash of fewer than 20 rests. A wash that's cut by lines or gaps pays that each time: tone 1 with a dark line in every 18th row lays 25% more at an idle limit of 20. The drops are scattered anyway, since nothing says how long a wash will be.
 - **Is a darker spot in a grainy wash meant to print in full?** Anything over twice as dark as a tone that's too pale should. But if every speck of grain did, a grainy wash would print far heavier than it did, and it may gain only 5%. So a rise and fall among tones that are too pale counts as one tone, for a dozen rows or so. And after fewer pale rows than make an area, what follows is spared just one drop of each nozzle.
+- **Should equal inks also take turns at being replaced?** They should lose alike whatever their numbers, but the ticket for mixes has the lowest numbered go first in every row. That stays, so of two inks that are short at a spot, the lower gets its stand-ins' room first.
 
 ## Rules that must always hold
 1. A dead nozzle is never told to fire.
@@ -19,8 +20,9 @@
 10. A column that's never asked for more than it can lay is in no `nozzle` stripe.
 11. No more is replaced than was left unshifted, always in the mix's proportions, and within the limit.
 12. No nozzle becomes due later than its idle limit says, or is left due in a row where it could have fired. It can't where that would break rule 1, 2, 3 or 9.
-13. With no idle limits, every buffer, balance and list is as it was before there were any.
+13. With no idle limits, a tile whose inks never compete for room has the buffers, balances and lists that it had before there were any.
 14. Inks whose due drops don't fit together take turns, so none of them is shut out.
+15. In a flat area, inks with the same heads and tone lose alike, beyond chance, whatever their numbers and whichever inks are bare there. Replacing is the one exception.
 
 ## Other rules
 - The requested amount is all that the artwork asks for, before the ink limit. What the limit removes is part of the remainder, and is also reported by itself.
@@ -41,7 +43,7 @@
 - A stand-in's crowding is judged against its whole plan. Its drops share the limit with every other ink's, so a mix may crowd inks that it doesn't name, which is listed as usual.
 - Replacements are listed apart from the stripes, with exact rows and amounts, and are ordered and joined as stripes are.
 - A nozzle is due once it has fired nothing for its ink's idle limit of rows, bare ones included, and until it fires. An idle limit of 0 means none. Nozzles begin a job with scattered counts under the limit, which differ from ink to ink.
-- In a wash, a nozzle may fire early, by up to a third of a rest or 7 rows, until it's back in a scattered row of its own. A wash is a plan that's under the smallest drop, and asks for fewer than two in each rest. An early drop is treated as a due one, but gives way to any nozzle that has rested its full limit.
+- In a wash, a nozzle may fire early, by up to a third of a rest or 7 rows, until it's back in a scattered row of its own. A wash is a plan that's under the smallest drop, and asks for fewer than two in each rest. It doesn't while its column is owed a quarter of a drop, as in a crowded area. An early drop is treated as a due one, but gives way to any nozzle that has rested its full limit.
 - Nothing fires early in thin lines or dots that are evenly spaced, up to 31 rows apart. So a wash that begins just where the next line would may have one more full row of drops. So may a tone that's too dark to be a wash, after a bare gap that's shorter than a rest.
 - A due nozzle fires its smallest drop, or the larger one that the spot would have had anyway. It may do so wherever its ink is asked for or stands in, even if the limit rounded that ink's share down to nothing.
 - If both nozzles of an overlap are due, the one with the higher count goes first, or the left head's on a tie. If that one can't fire, the other does.
@@ -59,7 +61,7 @@
 - Apart from replacing, an ink has one allowance for chance, set by its widest step. So a nozzle of 3000 whose drops fit the limit triples it in all of that ink's columns, and a short stripe elsewhere may go unlisted. A nozzle of 1100 adds a tenth.
 - A `crowding` stripe is listed where drops fall behind their plan by more than the tolerance, plus 12 steps between drop sizes for chance. Small crowded patches add up. It can be as wide as a whole area that's at the limit.
 - A column has at most one stripe for each ink and cause, from its first bad row to its last. Adjacent columns with rows in common are one stripe.
-- The inks' order changes only from row to row, and doesn't vary along a row. The ink that goes last loses most to crowding. README.md says how much that can be.
+- The inks' order changes only from row to row, and doesn't vary along a row. It's the same for shifting and for firing. On a printer with over three inks, it's shuffled each time that all have gone first. The ink that goes last loses most to crowding. README.md says how much that can be.
 - A pale column beside a crowded figure may take some of that figure's ink, and print darker than its tone.
 - A pale line that's one row high prints heavy (by about half at 7% coverage), since the row that would make up for its drops is bare. Later rows of the same columns make up for it, even across a bare area. So a pattern of lines or dots begins heavy, and is right over a long tile.
 - A repeating pattern can fall in step with an overlap's turns. If the nozzles are well matched and one is too weak for its tone, the column may print a few percent light, which is listed as `crowding` if it's over the tolerance.

@@ -106,7 +106,9 @@ With an idle limit, a due nozzle also takes a spot that's too dark for it. If it
 
 ## When inks crowd each other
 
-Amounts that fit the limit can still round to drops that don't, and then the ink that goes last loses most. The inks' order changes from row to row, so they share that loss in a flat area. It doesn't vary along a row, so in lines that repeat in step with it, the same ink is always last. With four inks at tone 100 in every eighth row, and a limit of 100,000 femtoliters, three inks print 99% of their own amounts, and the fourth 38%. That's over 800 rows, with drops of 28, 56 and 84 picoliters, and 300 femtoliters to a step of tone. It can be worse: under a limit of 111,000, the fourth prints 3%. Such a loss is listed as `crowding` if it's over the tolerance.
+Amounts that fit the limit can still round to drops that don't, and then the ink that goes last loses most. The inks' order changes from row to row, so in a flat area, inks with the same heads and tone lose alike, whatever their numbers and whichever others are bare there. On a printer with over three inks, the order is shuffled every few rows, so if some are bare, chance leaves the rest up to 3% of their amounts apart over 4,000 rows, and up to 10% over 240.
+
+The order doesn't vary along a row. So on a printer with two or three inks, the same ink is always last in lines that repeat in step with it. With three inks at tone 100 in every sixth row, and a limit of 75,000 femtoliters, two inks print 99% of their own amounts, and the third 26%. That's over 600 rows, with drops of 28, 56 and 84 picoliters, and 300 femtoliters to a step of tone. It can be worse: under a limit of 83,000, the third prints 3%. Such a loss is listed as `crowding` if it's over the tolerance.
 
 ## When a nozzle is listed
 

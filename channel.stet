@@ -556,7 +556,7 @@ pub fn Channel.add_bids(
   proved require tones.size == @width()
 
   wetting = @wetting else return []
-  wetting.add_bids(@bar, tones, @planned, row, ink, edit bids)
+  wetting.add_bids(@bar, tones, @planned, @diffusion.owed, row, ink, edit bids)
   List.filled(tones.size, Wake {})
 }
 

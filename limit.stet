@@ -39,23 +39,3 @@ pub fn scale_for(total: Int, limit: u32) -> Scale {
 
 // Each of a spot's inks is reduced in the same proportion.
 pub fn scaled(amount: u32, scale: Scale) -> u32 { u32((u64(amount) * scale) >> 31) }
-
-// Amounts that fit the limit can still round to drops that don't, and then the inks that go last
-// get less. So the order changes with each row: every ink is last equally often, and each of any
-// two goes before the other on half of the rows.
-pub fn ink_for_turn(turn: Size, inks: Size, row: Size) -> Size {
-  require turn < inks
-  claim result < inks
-  claim every ink in 0..inks { (turn_of(ink, inks, row) == turn) == (ink == result) }
-
-  ink = row / 2 % inks + if row % 2 == 0 { turn } else { inks - 1 - turn }
-  if ink < inks { ink } else { ink - inks }
-}
-
-pub spec fn turn_of(ink: Int, inks: Int, row: Int) -> Int {
-  claim if 0 <= ink < inks and row >= 0 { 0 <= result < inks }
-
-  first = if inks > 0 { row / 2 % inks } else { 0 }
-  place = if ink >= first { ink - first } else { ink - first + inks }
-  if row % 2 == 0 { place } else { inks - 1 - place }
-}

@@ -9,24 +9,6 @@ test "only a spot that's over the limit is scaled, and it rounds down" {
   expect scaled(u32(amount), scale_for(total, 100)) == expected
 }
 
-test "each ink has one turn in a row, and goes before each other one on half of the rows" {
-  inks = each(1..6)
-  orders = List.filled_by(
-    2 * inks,
-    row => List.filled_by(inks, turn => Int(ink_for_turn(turn, inks, row))),
-  )
-  for order in orders {
-    expect order.sorted() == List.filled_by(inks, ink => Int(ink))
-  }
-
-  for a in 0..inks {
-    expect orders.count(order => order.last() == a) == 2
-    for b in 0..a {
-      expect orders.count(order => (order.find(a) else 0) < (order.find(b) else 0)) == inks
-    }
-  }
-}
-
 // Prints a flat color, and returns each ink's average at a spot, in picoliters.
 fn average_picoliters(tones: [u8], limit: u32) -> List<Int> {
   printer = printer_with(tones.map(_ => ink_with([healthy_head(20)])), limit)
@@ -101,17 +83,25 @@ test "on any printer, inks with the same heads and tone lose alike, whatever the
   }
 }
 
-// Only three small drops fit a spot, and each ink's own amount is a quarter of the limit.
+test "equal inks lose alike under a short idle limit" {
+  used = each([0, 4, 5], [1, 2, 3])
+  ink = Ink { ..ink_with([healthy_head(15)]), tone_femtoliters: 300, idle_limit: 1 }
+  printer = printer_with(List.filled(6, ink), 80_000)
+  print = print_tile(printer, 15, 4000, (index, _, _) => if used.has(index) { 88 } else { 0 })
+  for index in used { print.expect_crowded(index, 88, 68, 74) }
+}
+
+// Only two small drops fit a spot, and each ink's own amount is a third of the limit.
 test "in lines that are in step with the inks' order, one ink takes the loss and is listed" {
-  (limit, expected) = each((100_000, [99, 99, 99, 38]), (111_000, [100, 100, 100, 3]))
+  (limit, expected) = each((75_000, [99, 99, 26]), (83_000, [100, 100, 3]))
   ink = Ink { ..ink_with([healthy_head(15)]), tone_femtoliters: 300 }
-  print = print_tile(printer_with(List.filled(4, ink), u32(limit)), 15, 800, (_, _, row) => {
-    if row % 8 == 0 { 100 } else { 0 }
+  print = print_tile(printer_with(List.filled(3, ink), u32(limit)), 15, 600, (_, _, row) => {
+    if row % 6 == 0 { 100 } else { 0 }
   })
 
-  own = 15 * 100 * limit / 4
+  own = 15 * 100 * limit / 3
   expect print.landed.map(columns => (100 * columns.sum() + own / 2) / own) == expected
-  expect print.job.stripes().map(stripe => (stripe.ink, stripe.cause)) == [(3, :crowding)]
+  expect print.job.stripes().map(stripe => (stripe.ink, stripe.cause)) == [(2, :crowding)]
 }
 
 test "a faint ink isn't crowded out by a heavy one" {

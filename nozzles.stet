@@ -13,14 +13,13 @@ import ./channel {
   Balance, Channel, planned_before, planned_by, plans_differ_in_one_ink, volumes_are_real,
   wakes_keep_wet, ending_keeps_wet,
 }
-import ./limit {
-  Scale, ink_for_turn, is_scale_for, is_share, scale_for, scaled, scaling_gives_share, turn_of,
-}
+import ./limit { Scale, is_scale_for, is_share, scale_for, scaled, scaling_gives_share }
 import ./mixing {
   are_mixes, can_mix, covers_of, have_parts, keeps_parts, parts_have_owners, replace_inks,
   stands_in_at,
 }
 import ./options { Options, Wake }
+import ./order { is_order, order_for, turn_of }
 import ./packing { buffer_size, code_in, pack }
 import ./printer { BadSetup, Printer, StandIn, max_count }
 import ./sideways { are_capacities }
@@ -239,7 +238,8 @@ export fn Job.add_row(edit self, planes: [[u8]]) fails BadCall {
   }
 
   spec limited = @channels
-  shift_inks(edit @channels, edit @spare, @reach, @rows)
+  order = order_for(planes.size, @rows)
+  shift_inks(edit @channels, order, edit @spare, @reach, @rows)
   spec shifted = @channels
   @shifted_spare = proof_only(@spare)
   proof can_be_mixed(old @channels, limited, shifted, planes, @width, @rows)
@@ -247,7 +247,7 @@ export fn Job.add_row(edit self, planes: [[u8]]) fails BadCall {
   spec mixed = @channels
   proof can_be_placed(limited, shifted, mixed, @width, @rows)
   @room.fill(@limit)
-  fire_inks(edit @channels, planes, edit @options, @spare, edit @room, @rows)
+  fire_inks(edit @channels, order, planes, edit @options, @spare, edit @room, @rows)
   spec placed = @channels
   end_row(edit @channels, @mixes, next_row)
   proof stages_print(old @channels, limited, shifted, mixed, placed, @channels, planes)
@@ -271,7 +271,8 @@ export fn Job.add_row(edit self, planes: [[u8]]) fails BadCall {
 }
 
 // The inks take turns to shift what their nozzles can't lay, into each spot's `spare`.
-fn shift_inks(edit channels: [Channel], edit spare: [u32], reach: u8, row: Size) {
+fn shift_inks(edit channels: [Channel], order: [Size], edit spare: [u32], reach: u8, row: Size) {
+  proved require is_order(order, channels.size)
   proved require every channel in channels {
     channel.width() == spare.size and channel.planned == channel.own and channel.has_rows(row)
   }
@@ -285,9 +286,9 @@ fn shift_inks(edit channels: [Channel], edit spare: [u32], reach: u8, row: Size)
       == planned_before(channels.size, old channels, x) + (old spare)[x]
   }
 
-  for turn in 0..channels.size {
+  for turn, ink in order {
     invariant every i, channel in channels {
-      if turn_of(i, channels.size, row) < turn {
+      if turn_of(i, order) < turn {
         channel.is_shift_of((old channels)[i]) and channel.has_used_room(spare, reach)
       } else {
         identical(channel, (old channels)[i])
@@ -300,7 +301,6 @@ fn shift_inks(edit channels: [Channel], edit spare: [u32], reach: u8, row: Size)
     }
 
     spec before = channels
-    ink = ink_for_turn(turn, channels.size, row)
     channels[ink].shift_row(edit spare, reach, row)
     prove every x in 0..spare.size {
       planned_before(channels.size, channels, x) - planned_before(channels.size, before, x)
@@ -314,12 +314,14 @@ fn shift_inks(edit channels: [Channel], edit spare: [u32], reach: u8, row: Size)
 // Due nozzles get their `room` before any drop is chosen, or an ink that's often last could dry.
 fn fire_inks(
   edit channels: [Channel],
+  order: [Size],
   planes: [[u8]],
   edit options: Options,
   spare: [u32],
   edit room: [u32],
   row: Size,
 ) {
+  proved require is_order(order, channels.size)
   proved require options.has_width(room.size) and spare.size == room.size and row < 1 << 56
   proved require planes.size == channels.size and every tones in planes { tones.size == room.size }
   proved require every channel in channels {
@@ -337,9 +339,9 @@ fn fire_inks(
     channels.sum(channel => channel.ink_at(x)) + room[x] == (old room)[x]
   }
 
-  wake_inks(edit channels, planes, edit room, row)
+  wake_inks(edit channels, order, planes, edit room, row)
   spec woken = channels
-  place_inks(edit channels, edit options, spare, edit room, row)
+  place_inks(edit channels, order, edit options, spare, edit room, row)
   prove every ink, channel in channels {
     channel.is_placing_of((old channels)[ink])
       and channel.wakes_only_for(planes[ink])
@@ -350,7 +352,8 @@ fn fire_inks(
 }
 
 // Sets aside due nozzles' drops, out of each spot's `room`. The inks' order only settles ties.
-fn wake_inks(edit channels: [Channel], planes: [[u8]], edit room: [u32], row: Size) {
+fn wake_inks(edit channels: [Channel], order: [Size], planes: [[u8]], edit room: [u32], row: Size) {
+  proved require is_order(order, channels.size)
   proved require planes.size == channels.size and every tones in planes { tones.size == room.size }
   proved require every channel in channels { channel.width() == room.size }
   claim every ink, channel in channels {
@@ -358,12 +361,11 @@ fn wake_inks(edit channels: [Channel], planes: [[u8]], edit room: [u32], row: Si
   }
 
   claim every x in 0..room.size {
-    reserved_before(channels.size, channels, row, x) + room[x] == (old room)[x]
+    reserved_before(channels.size, channels, order, x) + room[x] == (old room)[x]
   }
 
   var bids = List<Bid>(), wakes = List.filled(channels.size, List<Wake>())
-  for turn in 0..channels.size {
-    ink = ink_for_turn(turn, channels.size, row)
+  for ink in order {
     wakes[ink] = channels[ink].add_bids(planes[ink], row, ink, edit bids)
   }
 
@@ -374,11 +376,13 @@ fn wake_inks(edit channels: [Channel], planes: [[u8]], edit room: [u32], row: Si
 // The inks take turns to choose their drops, out of each spot's `room`.
 fn place_inks(
   edit channels: [Channel],
+  order: [Size],
   edit options: Options,
   spare: [u32],
   edit room: [u32],
   row: Size,
 ) {
+  proved require is_order(order, channels.size)
   proved require options.has_width(room.size) and spare.size == room.size and row < 1 << 56
   proved require every channel in channels {
     channel.width() == room.size
@@ -392,15 +396,15 @@ fn place_inks(
   claim every ink, channel in channels { channel.has_placed((old channels)[ink], room, row) }
   claim every x in 0..room.size {
     channels.sum(channel => channel.ink_at(x)) + room[x]
-      == (old room)[x] + reserved_before(channels.size, old channels, row, x)
+      == (old room)[x] + reserved_before(channels.size, old channels, order, x)
   } by {
-    all_inks_have_a_turn(channels, row, x)
+    all_inks_have_a_turn(channels, order, x)
   }
 
-  for turn in 0..channels.size {
+  for turn, ink in order {
     invariant options.has_width(room.size)
     invariant every i, channel in channels {
-      if turn_of(i, channels.size, row) < turn {
+      if turn_of(i, order) < turn {
         channel.has_placed((old channels)[i], room, row)
       } else {
         identical(channel, (old channels)[i])
@@ -409,25 +413,24 @@ fn place_inks(
 
     invariant every x in 0..room.size {
       room[x] <= (old room)[x]
-        and ink_before(turn, channels, row, x) + room[x]
-          == (old room)[x] + reserved_before(turn, old channels, row, x)
+        and ink_before(turn, channels, order, x) + room[x]
+          == (old room)[x] + reserved_before(turn, old channels, order, x)
     }
 
     spec before = channels
-    ink = ink_for_turn(turn, channels.size, row)
     channels[ink].place_row(edit options, spare, edit room, row, ink)
     prove every x in 0..room.size {
-      ink_before(turn + 1, channels, row, x)
-        == ink_before(turn, before, row, x) + channels[ink].ink_at(x)
+      ink_before(turn + 1, channels, order, x)
+        == ink_before(turn, before, order, x) + channels[ink].ink_at(x)
     } by {
-      turn_adds_one_ink(turn, before, channels, row, x, ink)
+      turn_adds_one_ink(turn, before, channels, order, x, ink)
     }
 
     prove every x in 0..room.size {
-      reserved_before(turn + 1, old channels, row, x)
-        == reserved_before(turn, old channels, row, x) + (old channels)[ink].reserved_at(x)
+      reserved_before(turn + 1, old channels, order, x)
+        == reserved_before(turn, old channels, order, x) + (old channels)[ink].reserved_at(x)
     } by {
-      turn_reserves_one_ink(turn, old channels, old channels, row, x, ink)
+      turn_reserves_one_ink(turn, old channels, old channels, order, x, ink)
     }
   }
 }

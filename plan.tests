@@ -1,5 +1,6 @@
 // A plain version of the plan that the drops follow, worked out from just the printer and the
 // artwork. The tests judge the balances and the stripe list by this, and by the drops that landed.
+import random
 import ./printer { Ink }
 import ./scenes { Scene, any_scene, mixed_scene }
 import ./stripes { Replacement }
@@ -96,10 +97,7 @@ pub fn plan_of(scene: Scene) -> List<List<List<Spot>>> {
       }
     }
 
-    // The inks take turns to go first, and the order is reversed on every other row.
-    var order = List.filled_by(inks.size, turn => (row / 2 + turn) % inks.size)
-    if row % 2 == 1 { order.reverse() }
-    for ink in order {
+    for ink in turns_in(row, inks.size) {
       shift(edit plan[ink][row], capacities[ink], edit spare, scene.printer.reach)
     }
 
@@ -125,6 +123,15 @@ pub fn plan_of(scene: Scene) -> List<List<List<Spot>>> {
   }
 
   plan
+}
+
+// The inks take turns to go first, and the order is reversed on every other row. If there are more
+// than three, they're shuffled each time that all have been first.
+fn turns_in(row: Int, inks: Int) -> List<Int> {
+  var seats = List.filled_by(inks, ink => Int(ink)), rng = random.new(u64(row / (2 * inks)))
+  if inks > 3 { rng.shuffle(edit seats) }
+  order = List.filled_by(inks, turn => seats[(row / 2 + turn) % inks])
+  if row % 2 == 1 { order.reversed() } else { order }
 }
 
 // Searches for the largest amount that fits, from 0 to `most`.

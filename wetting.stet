@@ -207,12 +207,13 @@ pub fn Wetting.add_bids(
   bar: Bar,
   tones: [u8],
   planned: [u32],
+  owed: [Int],
   row: Size,
   ink: Size,
   edit bids: List<Bid>,
 ) {
   proved require bar.columns.size == @width() and tones.size == @width()
-  proved require planned.size == @width()
+  proved require planned.size == @width() and owed.size == @width()
 
   horizon = row + most_early(@idle_limit)
   for x, due in @due_rows {
@@ -221,7 +222,7 @@ pub fn Wetting.add_bids(
       if due.of(is_right) > horizon or bar.columns[x].strength(is_right) == 0 { continue }
       drop = @drop_for(bar, x, is_right, planned[x])
       if drop == 0 { continue }
-      if due.of(is_right) <= row or @is_early(x, is_right, planned[x], drop, row, ink) {
+      if due.of(is_right) <= row or @is_early(x, is_right, planned[x], owed[x], drop, row, ink) {
         bids.push(Bid { ink, column: x, due_row: due.of(is_right), wake: Wake { drop, is_right } })
       }
     }
@@ -229,12 +230,14 @@ pub fn Wetting.add_bids(
 }
 
 // Says whether a nozzle over column x fires before it's due, to scatter a wash's drops. A tone that
-// asks for two drops in each rest gets enough of them from the diffusion.
+// asks for two drops in each rest gets enough of them from the diffusion. If that's `owed` ink, the
+// spot may be crowded, and inks that fired early in fixed slots wouldn't share it fairly.
 fn Wetting.is_early(
   self,
   x: Size,
   is_right: Bool,
   planned: u32,
+  owed: Int,
   drop: u32,
   row: Size,
   ink: Size,
@@ -243,6 +246,7 @@ fn Wetting.is_early(
 
   account = @accounts[x]
   planned < min(drop, 2 * Int(account.advance.least))
+    and owed < drop / 4
     and early_row(@due_rows[x].of(is_right), phase_of(x, is_right, ink), @idle_limit) <= row
     and not is_hatched(account.bare_rows)
 }

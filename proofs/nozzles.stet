@@ -3,47 +3,43 @@
 part of nozzles
 
 // What the inks whose turns come before `turn` have put on column x.
-spec fn ink_before(turn: Int, channels: [Channel], row: Int, x: Int) -> Int {
-  range_list(0, channels.size).sum(ink => ink_if_before(turn, channels, row, x, ink))
+spec fn ink_before(turn: Int, channels: [Channel], order: [Size], x: Int) -> Int {
+  range_list(0, channels.size).sum(ink => ink_if_before(turn, channels, order, x, ink))
 }
 
-spec fn ink_if_before(turn: Int, channels: [Channel], row: Int, x: Int, ink: Int) -> Int {
-  if 0 <= ink < channels.size and turn_of(ink, channels.size, row) < turn {
-    channels[ink].ink_at(x)
-  } else {
-    0
-  }
+spec fn ink_if_before(turn: Int, channels: [Channel], order: [Size], x: Int, ink: Int) -> Int {
+  if 0 <= ink < channels.size and turn_of(ink, order) < turn { channels[ink].ink_at(x) } else { 0 }
 }
 
 proof fn turn_adds_one_ink(
   turn: Int,
   before: [Channel],
   after: [Channel],
-  row: Int,
+  order: [Size],
   x: Int,
   ink: Int,
 ) {
   require 0 <= ink < before.size, after.size == before.size
-  require every i in 0..before.size { (turn_of(i, before.size, row) == turn) == (i == ink) }
+  require every i in 0..before.size { (turn_of(i, order) == turn) == (i == ink) }
   require every i in 0..before.size { i == ink or identical(after[i], before[i]) }
-  claim ink_before(turn + 1, after, row, x)
-    == ink_before(turn, before, row, x) + after[ink].ink_at(x)
+  claim ink_before(turn + 1, after, order, x)
+    == ink_before(turn, before, order, x) + after[ink].ink_at(x)
 
   sum_differs_at(
     range_list(0, before.size),
     ink,
-    i => ink_if_before(turn + 1, after, row, x, i),
-    i => ink_if_before(turn, before, row, x, i),
+    i => ink_if_before(turn + 1, after, order, x, i),
+    i => ink_if_before(turn, before, order, x, i),
   )
 }
 
 // What the inks whose turns come before `turn` have set aside at column x.
-spec fn reserved_before(turn: Int, channels: [Channel], row: Int, x: Int) -> Int {
-  range_list(0, channels.size).sum(ink => reserved_if_before(turn, channels, row, x, ink))
+spec fn reserved_before(turn: Int, channels: [Channel], order: [Size], x: Int) -> Int {
+  range_list(0, channels.size).sum(ink => reserved_if_before(turn, channels, order, x, ink))
 }
 
-spec fn reserved_if_before(turn: Int, channels: [Channel], row: Int, x: Int, ink: Int) -> Int {
-  if 0 <= ink < channels.size and turn_of(ink, channels.size, row) < turn {
+spec fn reserved_if_before(turn: Int, channels: [Channel], order: [Size], x: Int, ink: Int) -> Int {
+  if 0 <= ink < channels.size and turn_of(ink, order) < turn {
     channels[ink].reserved_at(x)
   } else {
     0
@@ -54,27 +50,27 @@ proof fn turn_reserves_one_ink(
   turn: Int,
   before: [Channel],
   after: [Channel],
-  row: Int,
+  order: [Size],
   x: Int,
   ink: Int,
 ) {
   require 0 <= ink < before.size, after.size == before.size
-  require every i in 0..before.size { (turn_of(i, before.size, row) == turn) == (i == ink) }
+  require every i in 0..before.size { (turn_of(i, order) == turn) == (i == ink) }
   require every i in 0..before.size { i == ink or identical(after[i], before[i]) }
-  claim reserved_before(turn + 1, after, row, x)
-    == reserved_before(turn, before, row, x) + after[ink].reserved_at(x)
+  claim reserved_before(turn + 1, after, order, x)
+    == reserved_before(turn, before, order, x) + after[ink].reserved_at(x)
 
   sum_differs_at(
     range_list(0, before.size),
     ink,
-    i => reserved_if_before(turn + 1, after, row, x, i),
-    i => reserved_if_before(turn, before, row, x, i),
+    i => reserved_if_before(turn + 1, after, order, x, i),
+    i => reserved_if_before(turn, before, order, x, i),
   )
 }
 
-proof fn all_inks_have_a_turn(channels: [Channel], row: Int, x: Int) {
-  require row >= 0
-  claim ink_before(channels.size, channels, row, x) == channels.sum(channel => channel.ink_at(x))
+proof fn all_inks_have_a_turn(channels: [Channel], order: [Size], x: Int) {
+  require is_order(order, channels.size)
+  claim ink_before(channels.size, channels, order, x) == channels.sum(channel => channel.ink_at(x))
 }
 
 proof fn requests_add_up(channels: [Channel], planes: [[u8]], some_inks: Int, inks: Int, x: Int) {
