@@ -298,9 +298,16 @@ test "making up for a due nozzle's drop doesn't draw a stripe out into a pale gr
   expect ends_in_ground(each(18_106, 27_982), is_idle: true) == 0
 }
 
-// Other inks' due nozzles take about half of the limit, and leave no room for this ink's drops.
-test "a pale ground that idle limits fill may be part of a stripe" {
-  expect ends_in_ground(each(10_545, 37_602), is_idle: true) > 0
+// Each figure is only slightly crowded, and its ground has a refused drop now and then. In the
+// first, another ink's due drops fill half of the limit, and this ink keeps up by its own.
+test "a slightly crowded figure's stripe keeps out of a ground that prints in full" {
+  (seed, is_idle) = each((10_545, true), (37_602, true), (147_913, true), (147_913, false))
+  expect ends_in_ground(u64(seed), is_idle) == 0
+}
+
+// Another ink's due drops take two thirds of the limit in every row, and leave this ink no room.
+test "a pale ground may be part of the stripe of an ink that due drops leave short there" {
+  expect ends_in_ground(46_056, is_idle: true) > 0
 }
 
 test "a pale ground prints in full where one nozzle of an overlap has no drop that fits" {
