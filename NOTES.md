@@ -2,7 +2,6 @@
 
 ## Open questions about the spec
 - **Should a due nozzle fire even if that leaves its column light?** The lesser of two ill matched nozzles lays too little in a dark spot, and rule 9 says that the column lays its plan. So it only takes such a spot while its partner can make up for it. In a long solid that leaves the partner too little to spare, it rests past the idle limit and may dry.
-- **Is a pale ground still far under the limit if due nozzles' drops fill it?** Rule 8 now says that it isn't, since those drops can leave another ink no room there. A stripe may run into such a ground.
 - **May a short wash lay over 5% more ink than it did?** Scattering costs each nozzle up to one drop where a wash begins, which is over 5% in a wash of fewer than 20 rests. A wash that's cut by lines or gaps pays that each time: tone 1 with a dark line in every 18th row lays 25% more at an idle limit of 20. The drops are scattered anyway, since nothing says how long a wash will be.
 - **Is a darker spot in a grainy wash meant to print in full?** Anything over twice as dark as a tone that's too pale should. But if every speck of grain did, a grainy wash would print far heavier than it did, and it may gain only 5%. So a rise and fall among tones that are too pale counts as one tone, for a dozen rows or so. And after fewer pale rows than make an area, what follows is spared just one drop of each nozzle.
 - **Should equal inks also take turns at being replaced?** They should lose alike whatever their numbers, but the ticket for mixes has the lowest numbered go first in every row. That stays, so of two inks that are short at a spot, the lower gets its stand-ins' room first.
@@ -15,7 +14,7 @@
 5. A column that's asked for more than it can lay, and still lacks more than the tolerance there after shifting and replacing, beyond chance, is listed at its own place, whatever its strength. One whose ink is all made up isn't listed.
 6. A call that's refused changes nothing.
 7. A column that's crowded by more than the tolerance, beyond chance, is listed.
-8. The stripe of a crowded area begins and ends no more than 16 rows into ground that's far under the limit and prints in full, at any tolerance. Ground whose plan is no more than a third of the limit is far under it. An ink that prints heavy to keep its nozzles wet counts for all that it lays.
+8. The stripe of a crowded area begins and ends no more than 16 rows into ground that's far under the limit and prints in full, at any tolerance. Ground whose plan is no more than a third of the limit is far under it, however much due drops add. Only an ink that they really leave short there may be listed in it.
 9. Where an overlap's nozzles are ill matched, the column lays its plan up to what the better one can lay, beyond chance, unless other inks crowd it.
 10. A column that's never asked for more than it can lay is in no `nozzle` stripe.
 11. No more is replaced than was left unshifted, always in the mix's proportions, and within the limit.

@@ -228,13 +228,7 @@ fn is_pale_and_full(ground: Scene, ink: Int, x: Int) -> Bool {
   rows = 8000
   tones = ground.tones.map(plane => List.filled(rows, plane[0]))
   planes = planes_of(Scene { ..ground, rows, tones })
-  asked = planes.sum(plane => {
-    // An ink that prints heavy to keep its nozzles wet asks for all that it lays.
-    is_idle = ground.printer.inks[plane.ink].idle_limit > 0
-    laid = if is_idle { plane.drops.sum(row => row[x]) / rows } else { 0 }
-    max(max(plane.spots[0][x].own, plane.spots[0][x].planned()), laid)
-  })
-
+  asked = planes.sum(plane => max(plane.spots[0][x].own, plane.spots[0][x].planned()))
   3 * asked <= ground.printer.limit_femtoliters
     and Plane { ..planes[ink], tolerance: 0 }.excesses(x).sum() <= planes[ink].allowance()
 }
