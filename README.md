@@ -122,11 +122,11 @@ Stand-ins may fall behind by chance too. So while they're behind, the column's a
 
 A column is listed for `crowding` if its drops fall behind their plan by more than the tolerance, plus an allowance for chance. Its stripe runs from the first crowded band that adds to that loss to the last, so it goes no more than 16 rows into a ground that's far under the limit and prints in full. A band is crowded if, over some of its rows, even the largest drops that fit fall short of the plan by more than a spot there is under the limit. A spot whose plan is no more than a third of the limit is never crowded.
 
-Other rows lengthen the stripe only if the limit refuses some of their drops, and they lose more than the tolerance and the allowance by themselves. That rule has its limits:
+Other rows lengthen the stripe only if the limit refuses some of their drops, and they lose more than the tolerance and the allowance by themselves. Rows within a third of the limit have to lose that much without the darker ones beside them. That rule has its limits:
 
 - A stripe may leave out slightly crowded rows at either end, where they lose less than that, or lose ink only at the edge of a bare area.
 - It may take in a slightly crowded ground, as far as that has a crowded band, if the column has stayed over the tolerance on the way there. That happens mostly at a tolerance of 0, and only in a ground that asks for over a third of the limit.
-- It may take in a pale ground where inks print so heavy, to keep their nozzles wet, that they fill over a third of the limit.
+- It may take in a pale ground where due nozzles' drops really leave its ink short. The other inks' stripes keep out of that ground, however much of the limit those drops fill.
 - Where a column's loss is so near the tolerance that chance decides, its stripe may cover just part of the dark area.
 
 ## What's proved

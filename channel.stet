@@ -602,6 +602,7 @@ pub fn Channel.place_row(
     options.find_with_wakes(@bar, @planned, wetting.wakes, wetting.aims, room, row, ink)
     @diffusion.place_row(options, wetting.aims, edit room, row)
     wetting.note_drops(@bar, @diffusion.heads, @diffusion.codes, row)
+    wetting.excuse(@bar, @planned, options.larger, row)
     @watch.note_options(wetting.aims, options.larger, spare)
   } else {
     options.find(@bar, @planned, room, row, ink)

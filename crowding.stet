@@ -21,7 +21,11 @@ data Losses {
   // This marks the crowded bands, and whatever `slight` lists.
   crowded: Trail = Trail {},
   // This covers the bands since the last crowded one, and marks a squeeze that lost ink for good.
+  // Where they're all pale, it marks whatever `pale` lists.
   slight: Trail = Trail {},
+  // This covers the bands since the last dark one, and marks the same squeezes. Due drops make
+  // those common in a pale ground, where chance mustn't carry on what a figure has lost.
+  pale: Trail = Trail {},
   // This marks all ink that's lost for good, even with no squeeze. That may be chance, so this is
   // only used for a column that `crowded` doesn't list.
   any: Trail = Trail {},
@@ -32,7 +36,10 @@ spec fn Trail.is_sound(self, rows: Int, alarm: Int) -> Bool {
 }
 
 spec fn Losses.is_sound(self, rows: Int, alarm: Int) -> Bool {
-  @crowded.is_sound(rows, alarm) and @slight.is_sound(rows, alarm) and @any.is_sound(rows, alarm)
+  @crowded.is_sound(rows, alarm)
+    and @slight.is_sound(rows, alarm)
+    and @pale.is_sound(rows, alarm)
+    and @any.is_sound(rows, alarm)
 }
 
 // A column has a gap just if some run of its bands has had an excess over the allowance. Until
@@ -71,11 +78,13 @@ pub type Crowding {
   // Somewhere in this band, no drop as large as its plan would fit. That happens now and then even
   // in a pale ground.
   is_squeezed: List<Bool>,
+  // Somewhere in this band, the spot had less than `ample_spare`.
+  is_dark: List<Bool>,
   // Somewhere in this band, its arrears were more than the spot's plan left under the limit.
   is_crowded: List<Bool>,
 }
   claim @has_excess.size == @width() and @lags.size == @width() and @arrears.size == @width()
-  claim @is_squeezed.size == @width() and @is_crowded.size == @width()
+  claim @is_squeezed.size == @width() and @is_dark.size == @width() and @is_crowded.size == @width()
   claim @max_lag == 4 * @step and every lag in @lags { -8 * @step <= lag <= @max_lag }
   claim @excesses.size == @width() and every x, losses in @losses {
     losses.follows(@excesses[x], @lags[x], @step) and @has_excess[x] == (losses.any.excess > 0)
@@ -107,13 +116,15 @@ pub fn Crowding.new(width: Size, step: u32, limit: u32) -> Crowding {
     lags: List.filled(width, 0),
     arrears: List.filled(width, u32(0)),
     is_squeezed: List.filled(width, false),
+    is_dark: List.filled(width, false),
     is_crowded: List.filled(width, false),
   }
 }
 
 pub simd fn Crowding.note_options(edit self, planned: [u32], largest: [u32], spare: [u32]) {
   require largest.size == planned.size, spare.size == planned.size, @arrears.size == planned.size
-  require @is_squeezed.size == planned.size, @is_crowded.size == planned.size
+  require @is_squeezed.size == planned.size, @is_dark.size == planned.size
+  require @is_crowded.size == planned.size
   claim @has_losses_of(old self)
 
   for x, amount in planned {
@@ -122,6 +133,7 @@ pub simd fn Crowding.note_options(edit self, planned: [u32], largest: [u32], spa
     arrears = @arrears[x].saturating_add(short).saturating_sub(largest[x].saturating_sub(amount))
     @arrears[x] = arrears
     @is_squeezed[x] = @is_squeezed[x] or short > 0
+    @is_dark[x] = @is_dark[x] or spare[x] < @ample_spare
     @is_crowded[x] = @is_crowded[x] or spare[x] < min(arrears, @ample_spare)
   }
 }
@@ -142,11 +154,17 @@ pub fn Crowding.add(edit self, x: Size, band: Gap, excess: Int, alarm: Int, lag:
   lost_for_good: Gap? = if band.missing > @lags[x] - old_lag { band } else { none }
   losses.any.add(band.missing, excess, alarm, lost_for_good)
   @has_excess[x] = losses.any.excess > 0
+  if @is_dark[x] { losses.pale = Trail {} }
   if @is_crowded[x] {
     losses.slight = Trail {}
     losses.crowded.add(band.missing, excess, alarm, band)
   } else {
-    marked: Gap? = if @is_squeezed[x] { lost_for_good } else { none }
+    var marked: Gap? = if @is_squeezed[x] { lost_for_good } else { none }
+    if not @is_dark[x] {
+      losses.pale.add(band.missing, excess, alarm, marked)
+      marked = losses.pale.gap.take()
+    }
+
     losses.slight.add(band.missing, excess, alarm, marked)
     losses.crowded.add(band.missing, excess, alarm, losses.slight.gap.take())
   }
@@ -157,6 +175,7 @@ pub fn Crowding.begin_band(edit self) {
 
   @arrears.fill(0)
   @is_squeezed.fill(false)
+  @is_dark.fill(false)
   @is_crowded.fill(false)
 }
 

@@ -1,4 +1,4 @@
-type Fit = roomy | squeezed | crowded
+type Fit = roomy | pale_squeezed | squeezed | crowded
 
 // A band of one column: how its drops fitted, what it lost, and diffusion's lag after it.
 data Band { fit: Fit, lost: Int, lag: Int = 0 }
@@ -9,6 +9,7 @@ fn gap_after(bands: [Band]) -> Gap? {
   for index, band in bands {
     match band.fit {
       :roomy => crowding.note_options([50], [50], [0])
+      :pale_squeezed => crowding.note_options([50], [0], [600])
       :squeezed => crowding.note_options([50], [0], [50])
       :crowded => crowding.note_options([50], [0], [49])
     }
@@ -53,6 +54,12 @@ test "slight crowding lengthens a stripe only if it's over the allowance by itse
 test "slight crowding on one side of a crowded band doesn't count toward the other side's" {
   expect gap_after([losing(:squeezed, 70), losing(:crowded, 200), losing(:squeezed, 70)])
     == in_bands(1, 1, 200)
+}
+
+test "a pale ground lengthens a slight stripe only if it's over the allowance by itself" {
+  (pale, expected) = each((120, in_bands(1, 1, 200)), (121, in_bands(0, 2, 442)))
+  ground = losing(:pale_squeezed, pale)
+  expect gap_after([ground, losing(:squeezed, 200), ground]) == expected
 }
 
 test "a loss that's been made up doesn't begin the next stripe" {

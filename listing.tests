@@ -281,8 +281,8 @@ test "a pale ground that really prints light may be part of a stripe" {
     15_173_004_178_600_444_176,
     // The only nozzle is so weak that a drop which the limit refuses is over four steps.
     393_665,
-    // Another ink's only drop takes all of the limit.
-    303_103,
+    // Another ink's smallest drop takes nearly all of the limit.
+    178_537,
   )
 
   expect ends_in_ground(seed) > 0
@@ -295,13 +295,13 @@ test "making up for a due nozzle's drop doesn't draw a stripe out into a pale gr
 // Each figure is only slightly crowded, and its ground has a refused drop now and then. In the
 // first, another ink's due drops fill half of the limit, and this ink keeps up by its own.
 test "a slightly crowded figure's stripe keeps out of a ground that prints in full" {
-  (seed, is_idle) = each((10_545, true), (37_602, true), (147_913, true), (147_913, false))
+  (seed, is_idle) = each((10_545, true), (147_913, true), (147_913, false))
   expect ends_in_ground(u64(seed), is_idle) == 0
 }
 
-// Another ink's due drops take two thirds of the limit in every row, and leave this ink no room.
+// Other inks' due drops take over half of the limit, and leave this ink no room.
 test "a pale ground may be part of the stripe of an ink that due drops leave short there" {
-  expect ends_in_ground(46_056, is_idle: true) > 0
+  expect ends_in_ground(each(37_602, 46_056), is_idle: true) > 0
 }
 
 test "a pale ground prints in full where one nozzle of an overlap has no drop that fits" {
@@ -323,7 +323,7 @@ test "the scenes that guard a pale ground still have the drops that they were pi
 }
 
 test "a pale ground that prints light by less than the allowance is left out of a stripe" {
-  expect ends_in_ground(6385) == 0
+  expect ends_in_ground(each(6385, 303_103)) == 0
 }
 
 // The tests below are of `nozzle` stripes.

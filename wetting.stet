@@ -4,7 +4,7 @@
 // aims at. If it took them as errors, they would spread from a pale area into a darker one.
 
 import ./advance { Advance }
-import ./bar { Bar, Code, Column }
+import ./bar { Bar, Code, Column, whole_share }
 import ./bids { Bid, DueRow }
 import ./options { Wake }
 import ./packing { code_at }
@@ -362,6 +362,21 @@ pub fn Wetting.note_drops(edit self, bar: Bar, heads: [u32], codes: [Code], row:
     if codes[x] == 0 { continue }
     if heads[x] == column.head { @due_rows[x].left = next }
     if heads[x] == Int(column.head) + 1 { @due_rows[x].right = next }
+  }
+}
+
+// A spot that's too pale gets all of its ink from due drops, as long as those are on time. So once
+// the row is placed, this clears such a spot's aim if its `largest` drop that fitted was less.
+pub fn Wetting.excuse(edit self, bar: Bar, planned: [u32], largest: [u32], row: Size) {
+  proved require bar.columns.size == @width()
+    and planned.size == @width()
+    and largest.size == @width()
+  claim @has_wakes_of(old self) and @has_counts_of(old self)
+
+  for x, drop in largest {
+    if drop >= @aims[x] or planned[x] >= @accounts[x].advance.least { continue }
+    (due, share) = (@due_rows[x], bar.columns[x].right_share)
+    if (due.left > row or share == whole_share) and (due.right > row or share == 0) { @aims[x] = 0 }
   }
 }
 
