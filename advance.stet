@@ -43,6 +43,9 @@ pub fn Advance.new(bar: Bar, column: Column, idle_limit: u16) -> Advance {
   Advance { one_each, least, pale_rows: area_rows, area_rows }
 }
 
+// It has nothing to make up for, and remembers no spot that was too pale.
+pub fn Advance.is_settled(self) -> Bool { @amount == 0 and @pale_rows == 0 and @grain < 16 }
+
 // Moves on to the column's next spot, where a due nozzle lays `extra` more than is planned.
 pub fn Advance.move_to(edit self, planned: u32, extra: u32) {
   follows_area = @pale_rows >= @area_rows
@@ -73,7 +76,7 @@ pub fn Advance.move_to(edit self, planned: u32, extra: u32) {
   } else if planned > 2 * Int(@level) {
     @spare()
     @level = planned
-  } else if 2 * Int(planned) < @level {
+  } else if @amount == 0 or 2 * Int(planned) < @level {
     @spared = 0
     @level = planned
   }

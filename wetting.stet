@@ -31,6 +31,10 @@ pub type Wetting {
   // These have an item for each column.
   pub readonly due_rows: List<DueRows>,
   accounts: List<Account>,
+  // These save reading most accounts from memory. The first has each one's `least`. One that's
+  // settled needn't hear of a spot that's dark enough, and has no due drop.
+  leasts: List<u32>,
+  is_settled: List<Bool>,
   // The nozzle that has to fire in the current row, and the amount that its drops are chosen for.
   pub readonly wakes: List<Wake>,
   pub readonly aims: List<u32>,
@@ -40,6 +44,7 @@ pub type Wetting {
 }
   claim @width() <= max_count and @accounts.size == @width()
   claim @wakes.size == @width() and @aims.size == @width()
+  claim @leasts.size == @width() and @is_settled.size == @width()
   claim 0 <= @max_arrears <= 1 << 35
   claim every account in @accounts { 0 <= account.arrears <= @max_arrears }
 
@@ -181,11 +186,14 @@ pub fn Wetting.new(bar: Bar, idle_limit: u16, step: u32, ink: Size) -> Wetting {
   claim result.max_arrears == 6 * step
 
   width = bar.columns.size
+  accounts = bar.columns.map(column => Account { advance: Advance(bar, column, idle_limit) })
   Wetting {
     idle_limit,
     max_arrears: 6 * Int(step),
     due_rows: List.filled_by(width, x => first_due_rows(idle_limit, x, ink)),
-    accounts: bar.columns.map(column => Account { advance: Advance(bar, column, idle_limit) }),
+    leasts: accounts.map(account => account.advance.least),
+    accounts,
+    is_settled: List.filled(width, false),
     wakes: List.filled(width, Wake {}),
     aims: List.filled(width, u32(0)),
   }
@@ -218,37 +226,47 @@ pub fn Wetting.add_bids(
   horizon = row + most_early(@idle_limit)
   for x, due in @due_rows {
     if tones[x] == 0 and planned[x] == 0 { continue }
-    for is_right in [false, true] {
-      if due.of(is_right) > horizon or bar.columns[x].strength(is_right) == 0 { continue }
-      drop = @drop_for(bar, x, is_right, planned[x])
-      if drop == 0 { continue }
-      if due.of(is_right) <= row or @is_early(x, is_right, planned[x], owed[x], drop, row, ink) {
-        bids.push(Bid { ink, column: x, due_row: due.of(is_right), wake: Wake { drop, is_right } })
-      }
+
+    // A tone that asks for two drops in each rest gets enough of them from the diffusion.
+    latest = if planned[x] < 2 * Int(@leasts[x]) { horizon } else { row }
+    if due.left <= latest {
+      @add_bid(bar, x, false, planned[x], owed[x], row, ink, edit bids)
+    }
+
+    if bar.columns[x].right > 0 and due.right <= latest {
+      @add_bid(bar, x, true, planned[x], owed[x], row, ink, edit bids)
     }
   }
 }
 
-// Says whether a nozzle over column x fires before it's due, to scatter a wash's drops. A tone that
-// asks for two drops in each rest gets enough of them from the diffusion. If that's `owed` ink, the
-// spot may be crowded, and inks that fired early in fixed slots wouldn't share it fairly.
-fn Wetting.is_early(
+// Adds a bid for a nozzle that's due, or that may fire early to scatter a wash's drops.
+inline fn Wetting.add_bid(
   self,
+  bar: Bar,
   x: Size,
   is_right: Bool,
   planned: u32,
   owed: Int,
-  drop: u32,
   row: Size,
   ink: Size,
-) -> Bool {
-  proved require x < @width()
+  edit bids: List<Bid>,
+) {
+  proved require x < @width() and bar.columns.size == @width()
 
-  account = @accounts[x]
-  planned < min(drop, 2 * Int(account.advance.least))
-    and owed < drop / 4
-    and early_row(@due_rows[x].of(is_right), phase_of(x, is_right, ink), @idle_limit) <= row
-    and not is_hatched(account.bare_rows)
+  due_row = @due_rows[x].of(is_right)
+  drop = @drop_for(bar, x, is_right, planned)
+
+  // If the diffusion is owed ink, the spot may be crowded, and inks that fired early in their fixed
+  // slots wouldn't share it fairly.
+  is_ready = due_row <= row
+    or (planned < drop
+      and owed < drop / 4
+      and early_row(due_row, phase_of(x, is_right, ink), @idle_limit) <= row
+      and not is_hatched(@accounts[x].bare_rows))
+
+  if drop > 0 and is_ready {
+    bids.push(Bid { ink, column: x, due_row, wake: Wake { drop, is_right } })
+  }
 }
 
 // Returns the smallest drop of a nozzle over column x, or 0 if it's dead, or would put the column
@@ -308,12 +326,20 @@ pub fn Wetting.aim(edit self, bar: Bar, planned: [u32], capacities: [u32]) -> In
   for x, amount in planned {
     invariant added == @aims[..x].sum() - planned[..x].sum() and -(x << 32) <= added <= x << 32
 
+    if @is_settled[x] and amount >= @leasts[x] and @wakes[x].drop == 0 {
+      @aims[x] = amount
+      continue
+    }
+
     @aims[x] = @accounts[x].aim(bar.columns[x], amount, capacities[x], @wakes[x])
+    @is_settled[x] = @accounts[x].is_settled()
     added += Int(@aims[x]) - amount
   }
 
   added
 }
+
+fn Account.is_settled(self) -> Bool { @arrears == 0 and @bare_rows == 0 and @advance.is_settled() }
 
 spec fn Account.can_afford(self, column: Column, planned: u32, wake: Wake, most: Int) -> Bool {
   0 <= @arrears <= most
@@ -359,9 +385,13 @@ pub fn Wetting.note_drops(edit self, bar: Bar, heads: [u32], codes: [Code], row:
 
   next = row + @idle_limit + 1
   for x, column in bar.columns {
-    if codes[x] == 0 { continue }
-    if heads[x] == column.head { @due_rows[x].left = next }
-    if heads[x] == Int(column.head) + 1 { @due_rows[x].right = next }
+    // Whether a spot has a drop is too hard to predict for a branch.
+    fired = if codes[x] == 0 { -1 } else { Int(heads[x]) }
+    due = @due_rows[x]
+    @due_rows[x] = DueRows {
+      left: if fired == column.head { next } else { due.left },
+      right: if fired == Int(column.head) + 1 { next } else { due.right },
+    }
   }
 }
 
@@ -374,7 +404,7 @@ pub fn Wetting.excuse(edit self, bar: Bar, planned: [u32], largest: [u32], row: 
   claim @has_wakes_of(old self) and @has_counts_of(old self)
 
   for x, drop in largest {
-    if drop >= @aims[x] or planned[x] >= @accounts[x].advance.least { continue }
+    if planned[x] >= @leasts[x] or drop >= @aims[x] { continue }
     (due, share) = (@due_rows[x], bar.columns[x].right_share)
     if (due.left > row or share == whole_share) and (due.right > row or share == 0) { @aims[x] = 0 }
   }
