@@ -11,11 +11,79 @@ pub data Bid { ink: Size, column: Size, due_row: DueRow, wake: Wake }
 // The lowest goes first. In a tie, an overlap's left nozzle goes before its right one.
 pub fn Bid.rank(self) -> Int { 2 * @due_row + Int(@wake.is_right) }
 
+// What an ink's wakes have set aside at column x.
+pub spec fn drop_at(wakes: [Wake], x: Int) -> Int {
+  claim result >= 0
+
+  if 0 <= x < wakes.size { wakes[x].drop } else { 0 }
+}
+
+pub spec fn Bid.is_within(self, wakes: [List<Wake>]) -> Bool {
+  @ink < wakes.size and @column < wakes[@ink].size
+}
+
+pub spec fn Bid.is_granted(self, wakes: [List<Wake>]) -> Bool {
+  @is_within(wakes) and @wake.drop > 0 and wakes[@ink][@column] == @wake
+}
+
+// Each wake was bid for.
+pub spec fn are_from(wakes: [List<Wake>], bids: [Bid]) -> Bool {
+  every ink, row in wakes, x, wake in row {
+    wake.drop == 0 or any bid in bids { bid.ink == ink and bid.column == x and bid.wake == wake }
+  }
+}
+
+// It's granted, or its ink's other nozzle had the better claim, or it doesn't fit the `room` that
+// the other inks have left.
+pub spec fn Bid.is_served(self, bids: [Bid], wakes: [List<Wake>], room: [u32]) -> Bool {
+  @is_within(wakes)
+    and @column < room.size
+    and (@wake.drop > room[@column] + wakes[@ink][@column].drop or any other in bids {
+      other.ink == @ink
+        and other.column == @column
+        and other.rank() <= @rank()
+        and other.is_granted(wakes)
+    })
+}
+
+// It's granted, or another at its spot is that has been due as long.
+pub spec fn Bid.had_its_turn(self, bids: [Bid], wakes: [List<Wake>]) -> Bool {
+  any other in bids {
+    other.column == @column and other.due_row <= @due_row and other.is_granted(wakes)
+  }
+}
+
 // Puts each bid that fits in its ink's `wakes`, out of its spot's `room`. Only one of an ink's
 // nozzles fires at a spot. Bids of the same rank keep their order.
 pub fn grant(take bids: List<Bid>, edit wakes: [List<Wake>], edit room: [u32]) {
+  proved require every row in wakes, wake in row { wake.drop == 0 }
+  proved require every bid in bids {
+    bid.is_within(wakes) and bid.column < room.size and bid.wake.drop > 0
+  }
+
+  claim every ink, row in wakes { row.size == (old wakes)[ink].size }
+  claim every x, left in room { wakes.sum(row => drop_at(row, x)) + left == (old room)[x] }
+  claim are_from(wakes, old bids)
+  claim every bid in old bids { bid.is_served(old bids, wakes, room) }
+  claim every bid in old bids {
+    bid.wake.drop > (old room)[bid.column] or bid.had_its_turn(old bids, wakes)
+  }
+
   bids.sort_by_int(bid => bid.rank())
-  for bid in bids {
+  for index, bid in bids {
+    invariant every ink, row in wakes { row.size == (old wakes)[ink].size }
+    invariant every x, left in room { wakes.sum(row => drop_at(row, x)) + left == (old room)[x] }
+    invariant are_from(wakes, bids[..index])
+    invariant every x, left in room {
+      left == (old room)[x]
+        or any other in bids[..index] { other.column == x and other.is_granted(wakes) }
+    }
+
+    invariant every done in bids[..index] { done.is_served(bids, wakes, room) }
+    invariant every done in bids[..index] {
+      done.wake.drop > (old room)[done.column] or done.had_its_turn(bids, wakes)
+    }
+
     edit wake = wakes[bid.ink][bid.column]
     if wake.drop > 0 or bid.wake.drop > room[bid.column] { continue }
     wake = bid.wake

@@ -3,7 +3,7 @@
 part proofs/channel
 
 import ./bar { Bar, Code, strength_over }
-import ./bids { Bid }
+import ./bids { Bid, are_from, drop_at }
 import ./diffusion { Diffusion }
 import ./lacks { Covers }
 import ./limit { Scale, is_share, scaled }
@@ -163,7 +163,8 @@ pub spec fn Channel.has_handed_over(self) -> Bool {
 }
 
 // No nozzle is left due that could have fired in this row, with the `room` that all other inks'
-// drops left it. Only a due one has taken a spot, and every count follows the firing codes.
+// drops left it. Only a due one has taken a spot, or an early one that's paler than its drop, and
+// every count follows the firing codes.
 pub spec fn Channel.has_kept_wet(
   self,
   tones: [u8],
@@ -184,7 +185,9 @@ pub spec fn Channel.has_kept_wet(
       left = room[x] + @diffusion.volumes[x]
       was.is_served(@bar, x, false, tone, @planned[x], left, row, heads, codes)
         and was.is_served(@bar, x, true, tone, @planned[x], left, row, heads, codes)
-        and (@reserved_at(x) == 0 or was.due_rows[x].of(heads[x] != @bar.columns[x].head) <= row)
+        and (@reserved_at(x) == 0
+          or @planned[x] < @reserved_at(x)
+          or was.due_rows[x].of(heads[x] != @bar.columns[x].head) <= row)
     }
 }
 
@@ -321,6 +324,32 @@ pub spec fn Channel.can_place(self) -> Bool {
 
 pub spec fn Channel.has_wakes(self, row: Int) -> Bool {
   if @wetting is some(wetting) { wetting.has_wakes(@bar, @planned, row) }
+}
+
+pub spec fn Channel.may_bid(self, bid: Bid, tones: [u8], row: Int) -> Bool {
+  @wetting is some(wetting) and wetting.may_bid(bid, @bar, tones, @planned, row)
+}
+
+pub spec fn Channel.has_bids(self, bids: [Bid], ink: Int, tones: [u8], row: Int) -> Bool {
+  if @wetting is some(wetting) { wetting.has_bids(bids, ink, @bar, tones, @planned, row) }
+}
+
+// How many columns could have a wake.
+pub spec fn Channel.wet_width(self) -> Int {
+  if @wetting is none { 0 } else { @width() }
+}
+
+// These wakes serve its due nozzles, given the `room` that all inks' wakes have left.
+pub spec fn Channel.is_served_by(self, wakes: [Wake], tones: [u8], room: [u32], row: Int) -> Bool {
+  wakes.size == @wet_width()
+    and tones.size == @width()
+    and room.size == @width()
+    and if @wetting is some(wetting) {
+      every x, wake in wakes {
+        room[x] + wake.drop <= u32.max_value()
+          and wetting.is_wake(wake, @bar, x, tones[x], @planned[x], room[x] + wake.drop, row)
+      }
+    }
 }
 
 // This is `before` with its due nozzles chosen for a row of tones.
@@ -554,6 +583,13 @@ pub fn Channel.add_bids(
   edit bids: List<Bid>,
 ) -> List<Wake> {
   proved require tones.size == @width()
+  claim result.size == @wet_width() and every wake in result { wake.drop == 0 }
+  claim every bid in old bids { bids.has(bid) }
+  claim every bid in bids {
+    (old bids).has(bid) or (bid.ink == ink and @may_bid(bid, tones, row))
+  }
+
+  claim @has_bids(bids, ink, tones, row)
 
   wetting = @wetting else return []
   wetting.add_bids(@bar, tones, @planned, @diffusion.owed, row, ink, edit bids)
@@ -562,8 +598,9 @@ pub fn Channel.add_bids(
 
 // Takes the bids that were granted. `room` is what all inks' wakes have left.
 pub fn Channel.wake_row(edit self, take wakes: List<Wake>, tones: [u8], room: [u32], row: Size) {
-  proved require tones.size == @width() and room.size == @width()
+  proved require @is_served_by(wakes, tones, room, row)
   claim @is_waking_of(old self, tones, row) and @leaves(room)
+  claim every x in 0..room.size { @reserved_at(x) == drop_at(old wakes, x) }
 
   if edit @wetting is some(wetting) {
     spec offered = range_list(0, room.size).map(x => u32(room[x] + wakes[x].drop))

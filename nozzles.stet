@@ -8,10 +8,10 @@ must only panic explicitly
 
 part proofs/nozzles
 
-import ./bids { Bid, grant }
+import ./bids { Bid, drop_at, grant }
 import ./channel {
   Balance, Channel, planned_before, planned_by, plans_differ_in_one_ink, volumes_are_real,
-  wakes_keep_wet, ending_keeps_wet,
+  wakes_keep_wet, ending_keeps_wet, grants_serve,
 }
 import ./limit { Scale, is_scale_for, is_share, scale_for, scaled, scaling_gives_share }
 import ./mixing {
@@ -365,12 +365,48 @@ fn wake_inks(edit channels: [Channel], order: [Size], planes: [[u8]], edit room:
   }
 
   var bids = List<Bid>(), wakes = List.filled(channels.size, List<Wake>())
-  for ink in order {
+  for turn, ink in order {
+    invariant wakes.size == channels.size
+      and every row_wakes in wakes, wake in row_wakes { wake.drop == 0 }
+    invariant every i, channel in channels {
+      if turn_of(i, order) < turn {
+        wakes[i].size == channel.wet_width() and channel.has_bids(bids, i, planes[i], row)
+      }
+    }
+
+    invariant every bid in bids {
+      bid.ink < channels.size and channels[bid.ink].may_bid(bid, planes[bid.ink], row)
+    }
+
     wakes[ink] = channels[ink].add_bids(planes[ink], row, ink, edit bids)
   }
 
+  spec made = bids
   grant(bids, edit wakes, edit room)
-  for ink, granted in take wakes { channels[ink].wake_row(granted, planes[ink], room, row) }
+  spec granted = wakes
+  prove every ink, channel in channels {
+    channel.is_served_by(granted[ink], planes[ink], room, row)
+  } by {
+    grants_serve(channel, ink, made, granted, planes[ink], room, row)
+  }
+
+  for ink, taken in take wakes {
+    invariant every i in 0..ink {
+      channels[i].is_waking_of((old channels)[i], planes[i], row)
+        and channels[i].leaves(room)
+        and every x in 0..room.size { channels[i].reserved_at(x) == drop_at(granted[i], x) }
+    }
+
+    invariant every i in ink..channels.size { identical(channels[i], (old channels)[i]) }
+
+    channels[ink].wake_row(taken, planes[ink], room, row)
+  }
+
+  prove every x in 0..room.size {
+    reserved_before(channels.size, channels, order, x) == granted.sum(each => drop_at(each, x))
+  } by {
+    all_inks_have_reserved(channels, order, granted, x)
+  }
 }
 
 // The inks take turns to choose their drops, out of each spot's `room`.

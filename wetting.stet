@@ -81,8 +81,79 @@ spec fn Wetting.could_fire(
       or @accounts[x].arrears + planned - column.handover <= @max_arrears)
 }
 
+// This is the smallest drop of a nozzle over column x that could fire but for the room, or that
+// fires early in a plan that's paler than its drop.
+spec fn Wetting.may_wake(
+  self,
+  wake: Wake,
+  bar: Bar,
+  x: Int,
+  tone: Int,
+  planned: u32,
+  row: Int,
+) -> Bool {
+  require 0 <= x < min(@width(), bar.columns.size)
+
+  wake.drop > 0
+    and wake.is_over(bar, bar.columns[x])
+    and (tone > 0 or planned > 0)
+    and @accounts[x].can_afford(bar.columns[x], planned, wake, @max_arrears)
+    and (@due_rows[x].of(wake.is_right) <= row or planned < wake.drop)
+}
+
+pub spec fn Wetting.may_bid(
+  self,
+  bid: Bid,
+  bar: Bar,
+  tones: [u8],
+  planned: [u32],
+  row: Int,
+) -> Bool {
+  x = bid.column
+  x < min(min(@width(), bar.columns.size), min(tones.size, planned.size))
+    and bid.due_row == @due_rows[x].of(bid.wake.is_right)
+    and @may_wake(bid.wake, bar, x, tones[x], planned[x], row)
+}
+
+// This nozzle has a bid if it could fire but for the room.
+spec fn Wetting.has_bid(
+  self,
+  bids: [Bid],
+  ink: Int,
+  bar: Bar,
+  x: Int,
+  is_right: Bool,
+  tone: Int,
+  planned: u32,
+  row: Int,
+) -> Bool {
+  require 0 <= x < min(@width(), bar.columns.size)
+
+  not @could_fire(bar, x, is_right, tone, planned, u32.max_value(), row) or any bid in bids {
+    bid.ink == ink and bid.column == x and bid.wake.is_right == is_right
+  }
+}
+
+pub spec fn Wetting.has_bids(
+  self,
+  bids: [Bid],
+  ink: Int,
+  bar: Bar,
+  tones: [u8],
+  planned: [u32],
+  row: Int,
+) -> Bool {
+  bar.columns.size == @width()
+    and tones.size == @width()
+    and planned.size == @width()
+    and every x, tone in tones {
+      @has_bid(bids, ink, bar, x, false, tone, planned[x], row)
+        and @has_bid(bids, ink, bar, x, true, tone, planned[x], row)
+    }
+}
+
 // The wake at column x is the first of its nozzles that could fire, if either could.
-spec fn Wetting.is_wake(
+pub spec fn Wetting.is_wake(
   self,
   wake: Wake,
   bar: Bar,
@@ -96,9 +167,9 @@ spec fn Wetting.is_wake(
 
   left = @could_fire(bar, x, false, tone, planned, room, row)
   right = @could_fire(bar, x, true, tone, planned, room, row)
-  wake.is_over(bar, bar.columns[x])
-    and (wake.drop > 0) == (left or right)
-    and wake.is_right == (right and (not left or @due_rows[x].goes_first(true)))
+  (wake.drop == 0 or @may_wake(wake, bar, x, tone, planned, row))
+    and (not left or (wake.drop > 0 and (not wake.is_right or @due_rows[x].goes_first(true))))
+    and (not right or (wake.drop > 0 and (wake.is_right or @due_rows[x].goes_first(false))))
 }
 
 pub spec fn Wetting.has_wakes(self, bar: Bar, planned: [u32], row: Int) -> Bool {
@@ -222,9 +293,25 @@ pub fn Wetting.add_bids(
 ) {
   proved require bar.columns.size == @width() and tones.size == @width()
   proved require planned.size == @width() and owed.size == @width()
+  claim every bid in old bids { bids.has(bid) }
+  claim every bid in bids {
+    (old bids).has(bid) or (bid.ink == ink and @may_bid(bid, bar, tones, planned, row))
+  }
+
+  claim @has_bids(bids, ink, bar, tones, planned, row)
 
   horizon = row + most_early(@idle_limit)
   for x, due in @due_rows {
+    invariant every bid in old bids { bids.has(bid) }
+    invariant every bid in bids {
+      (old bids).has(bid) or (bid.ink == ink and @may_bid(bid, bar, tones, planned, row))
+    }
+
+    invariant every done in 0..x {
+      @has_bid(bids, ink, bar, done, false, tones[done], planned[done], row)
+        and @has_bid(bids, ink, bar, done, true, tones[done], planned[done], row)
+    }
+
     if tones[x] == 0 and planned[x] == 0 { continue }
 
     // A tone that asks for two drops in each rest gets enough of them from the diffusion.

@@ -76,3 +76,23 @@ pub proof fn ending_keeps_wet(
   require placed.has_kept_wet(tones, mixed, room, row)
   claim done.has_kept_wet(tones, start, room, row)
 }
+
+pub proof fn grants_serve(
+  channel: Channel,
+  ink: Int,
+  bids: [Bid],
+  wakes: [List<Wake>],
+  tones: [u8],
+  room: [u32],
+  row: Int,
+) {
+  require 0 <= ink < wakes.size, wakes[ink].size == channel.wet_width()
+  require tones.size == channel.width(), room.size == channel.width()
+  require channel.has_bids(bids, ink, tones, row), are_from(wakes, bids)
+  require every bid in bids {
+    bid.is_served(bids, wakes, room) and (bid.ink != ink or channel.may_bid(bid, tones, row))
+  }
+
+  require every x, left in room { left + drop_at(wakes[ink], x) <= u32.max_value() }
+  claim channel.is_served_by(wakes[ink], tones, room, row)
+}

@@ -73,6 +73,12 @@ proof fn all_inks_have_a_turn(channels: [Channel], order: [Size], x: Int) {
   claim ink_before(channels.size, channels, order, x) == channels.sum(channel => channel.ink_at(x))
 }
 
+proof fn all_inks_have_reserved(channels: [Channel], order: [Size], wakes: [List<Wake>], x: Int) {
+  require is_order(order, channels.size), wakes.size == channels.size
+  require every ink, channel in channels { channel.reserved_at(x) == drop_at(wakes[ink], x) }
+  claim reserved_before(channels.size, channels, order, x) == wakes.sum(each => drop_at(each, x))
+}
+
 proof fn requests_add_up(channels: [Channel], planes: [[u8]], some_inks: Int, inks: Int, x: Int) {
   require 0 <= some_inks <= inks
   claim 0 <= request_at(channels, planes, some_inks, x) <= request_at(channels, planes, inks, x)
