@@ -191,6 +191,41 @@ pub spec fn Channel.has_kept_wet(
     }
 }
 
+// The row in which this nozzle became due, if it could fire at column x with all of the `limit`.
+pub spec fn Channel.due_since(
+  self,
+  x: Int,
+  is_right: Bool,
+  tones: [u8],
+  planned: [u32],
+  limit: Int,
+  row: Int,
+) -> Int? {
+  if @wetting is some(wetting)
+      and 0 <= x < min(@width(), min(tones.size, planned.size))
+      and wetting.could_fire(@bar, x, is_right, tones[x], planned[x], limit, row) {
+    wetting.due_rows[x].of(is_right)
+  } else {
+    none
+  }
+}
+
+// The nozzle that's chosen to fire at column x was due by this row.
+pub spec fn Channel.has_woken_due_by(self, x: Int, due_row: Int) -> Bool {
+  @wetting is some(wetting)
+    and 0 <= x < @width()
+    and wetting.wakes[x].drop > 0
+    and wetting.due_rows[x].of(wetting.wakes[x].is_right) <= due_row
+}
+
+// A nozzle has fired at column x that was due by this row, as its count was `before`.
+pub spec fn Channel.has_fired_due_by(self, before: Channel, x: Int, due_row: Int) -> Bool {
+  before.wetting is some(was)
+    and 0 <= x < min(@width(), before.width())
+    and ((@code(@bar.columns[x].head, x) != 0 and was.due_rows[x].left <= due_row)
+      or (@code(@bar.columns[x].head + 1, x) != 0 and was.due_rows[x].right <= due_row))
+}
+
 // A due nozzle only takes a spot that asks for its ink, or where that stands in.
 pub spec fn Channel.wakes_only_for(self, tones: [u8]) -> Bool {
   tones.size == @width()
@@ -350,6 +385,10 @@ pub spec fn Channel.is_served_by(self, wakes: [Wake], tones: [u8], room: [u32], 
           and wetting.is_wake(wake, @bar, x, tones[x], @planned[x], room[x] + wake.drop, row)
       }
     }
+}
+
+pub spec fn Channel.has_taken(self, wakes: [Wake]) -> Bool {
+  if @wetting is some(wetting) { wetting.wakes == wakes }
 }
 
 // This is `before` with its due nozzles chosen for a row of tones.
@@ -599,7 +638,7 @@ pub fn Channel.add_bids(
 // Takes the bids that were granted. `room` is what all inks' wakes have left.
 pub fn Channel.wake_row(edit self, take wakes: List<Wake>, tones: [u8], room: [u32], row: Size) {
   proved require @is_served_by(wakes, tones, room, row)
-  claim @is_waking_of(old self, tones, row) and @leaves(room)
+  claim @is_waking_of(old self, tones, row) and @leaves(room) and @has_taken(old wakes)
   claim every x in 0..room.size { @reserved_at(x) == drop_at(old wakes, x) }
 
   if edit @wetting is some(wetting) {

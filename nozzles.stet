@@ -11,7 +11,7 @@ part proofs/nozzles
 import ./bids { Bid, drop_at, grant }
 import ./channel {
   Balance, Channel, planned_before, planned_by, plans_differ_in_one_ink, volumes_are_real,
-  wakes_keep_wet, ending_keeps_wet, grants_serve,
+  wakes_keep_wet, ending_keeps_wet, ending_keeps_turns, grants_serve,
 }
 import ./limit { Scale, is_scale_for, is_share, scale_for, scaled, scaling_gives_share }
 import ./mixing {
@@ -103,6 +103,27 @@ spec fn are_asked_for(channels: [Channel], mixes: [List<StandIn>], planes: [[u8]
             or every head in 0..channel.bar.heads.size { channel.code(head, x) == 0 })
       }
   }
+}
+
+// Wherever a due nozzle could have fired by itself, it did, or one that had been due as long did.
+// So it waits for each other nozzle at most once.
+spec fn have_taken_turns(
+  channels: [Channel],
+  before: [Channel],
+  planes: [[u8]],
+  limits: [u32],
+  row: Int,
+) -> Bool {
+  opaque
+
+  before.size == channels.size
+    and planes.size == channels.size
+    and every ink, channel in channels, x, limit in limits, is_right: Bool {
+      if before[ink].due_since(x, is_right, planes[ink], channel.planned, limit, row)
+          is some(due_row) {
+        any other, fired in channels { fired.has_fired_due_by(before[other], x, due_row) }
+      }
+    }
 }
 
 // Begins a tile that's `width` columns wide. The job keeps its own copy of what it needs.
@@ -200,6 +221,17 @@ export fn Job.add_row(edit self, planes: [[u8]]) fails BadCall {
       }
   }
 
+  // Inks whose due drops don't fit together take turns.
+  claim if succeeds {
+    have_taken_turns(
+      @channels,
+      old @channels,
+      planes,
+      range_list(0, @width).map(_ => @limit),
+      old @rows,
+    )
+  }
+
   if planes.size != @channels.size { fail :wrong_plane_count }
   if planes.any(tones => tones.size != @width) { fail :wrong_plane_width }
 
@@ -247,11 +279,24 @@ export fn Job.add_row(edit self, planes: [[u8]]) fails BadCall {
   spec mixed = @channels
   proof can_be_placed(limited, shifted, mixed, @width, @rows)
   @room.fill(@limit)
+  spec limits = @room
+  prove limits == range_list(0, @width).map(_ => @limit)
   fire_inks(edit @channels, order, planes, edit @options, @spare, edit @room, @rows)
   spec placed = @channels
   end_row(edit @channels, @mixes, next_row)
   proof stages_print(old @channels, limited, shifted, mixed, placed, @channels, planes)
   proof stays_wet(old @channels, limited, shifted, mixed, placed, @channels, planes, @room, @rows)
+  proof keeps_turns(
+    old @channels,
+    limited,
+    shifted,
+    mixed,
+    placed,
+    @channels,
+    planes,
+    limits,
+    @rows,
+  )
   proof keeps_parts(mixed, @channels, @mixes)
   proof keeps_room_used(shifted, @channels, @shifted_spare, @reach, @limit)
   proof only_stand_ins_are_unasked(old @channels, @channels, @mixes, planes)
@@ -339,9 +384,12 @@ fn fire_inks(
     channels.sum(channel => channel.ink_at(x)) + room[x] == (old room)[x]
   }
 
+  claim have_taken_turns(channels, old channels, planes, old room, row)
+
   wake_inks(edit channels, order, planes, edit room, row)
   spec woken = channels
   place_inks(edit channels, order, edit options, spare, edit room, row)
+  proof wakes_take_turns(old channels, woken, channels, planes, old room, row)
   prove every ink, channel in channels {
     channel.is_placing_of((old channels)[ink])
       and channel.wakes_only_for(planes[ink])
@@ -363,6 +411,8 @@ fn wake_inks(edit channels: [Channel], order: [Size], planes: [[u8]], edit room:
   claim every x in 0..room.size {
     reserved_before(channels.size, channels, order, x) + room[x] == (old room)[x]
   }
+
+  claim have_woken_in_turn(channels, old channels, planes, old room, row)
 
   var bids = List<Bid>(), wakes = List.filled(channels.size, List<Wake>())
   for turn, ink in order {
@@ -394,6 +444,7 @@ fn wake_inks(edit channels: [Channel], order: [Size], planes: [[u8]], edit room:
     invariant every i in 0..ink {
       channels[i].is_waking_of((old channels)[i], planes[i], row)
         and channels[i].leaves(room)
+        and channels[i].has_taken(granted[i])
         and every x in 0..room.size { channels[i].reserved_at(x) == drop_at(granted[i], x) }
     }
 
@@ -407,6 +458,8 @@ fn wake_inks(edit channels: [Channel], order: [Size], planes: [[u8]], edit room:
   } by {
     all_inks_have_reserved(channels, order, granted, x)
   }
+
+  proof grants_take_turns(old channels, channels, made, granted, planes, old room, row)
 }
 
 // The inks take turns to choose their drops, out of each spot's `room`.

@@ -61,7 +61,7 @@ spec fn DueRows.goes_first(self, is_right: Bool) -> Bool {
 
 // This nozzle over column x is due and alive, its ink is asked for there or stands in, and its
 // smallest drop fits the room. If it's too weak for the plan, the column can afford that.
-spec fn Wetting.could_fire(
+pub spec fn Wetting.could_fire(
   self,
   bar: Bar,
   x: Int,

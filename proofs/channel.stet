@@ -96,3 +96,20 @@ pub proof fn grants_serve(
   require every x, left in room { left + drop_at(wakes[ink], x) <= u32.max_value() }
   claim channel.is_served_by(wakes[ink], tones, room, row)
 }
+
+// It has `placed`'s plan and drops, and `start` has `mixed`'s due nozzles.
+pub spec fn Channel.has_turns_of(self, placed: Channel, start: Channel, mixed: Channel) -> Bool {
+  @planned == placed.planned
+    and identical(start.wetting, mixed.wetting)
+    and identical(start.bar, mixed.bar)
+    and every x: Int, due_row: Int {
+      if placed.has_fired_due_by(mixed, x, due_row) { @has_fired_due_by(start, x, due_row) }
+    }
+}
+
+pub proof fn ending_keeps_turns(start: Channel, mixed: Channel, placed: Channel, done: Channel) {
+  require identical(mixed.wetting, start.wetting),
+    identical(mixed.bar, start.bar),
+    done.is_ending_of(placed)
+  claim done.has_turns_of(placed, start, mixed)
+}

@@ -79,6 +79,125 @@ proof fn all_inks_have_reserved(channels: [Channel], order: [Size], wakes: [List
   claim reserved_before(channels.size, channels, order, x) == wakes.sum(each => drop_at(each, x))
 }
 
+// Wherever a due nozzle could fire by itself, one that has been due as long is chosen to.
+spec fn have_woken_in_turn(
+  woken: [Channel],
+  before: [Channel],
+  planes: [[u8]],
+  limits: [u32],
+  row: Int,
+) -> Bool {
+  opaque
+
+  planes.size == before.size and every ink, channel in before, x, limit in limits, is_right: Bool {
+    if channel.due_since(x, is_right, planes[ink], channel.planned, limit, row) is some(due_row) {
+      any other in woken { other.has_woken_due_by(x, due_row) }
+    }
+  }
+}
+
+proof fn grants_take_turns(
+  before: [Channel],
+  woken: [Channel],
+  bids: [Bid],
+  wakes: [List<Wake>],
+  planes: [[u8]],
+  limits: [u32],
+  row: Int,
+) {
+  require woken.size == before.size, planes.size == before.size
+  require every ink, channel in before {
+    channel.has_bids(bids, ink, planes[ink], row)
+      and woken[ink].is_waking_of(channel, planes[ink], row)
+      and ink < wakes.size
+      and woken[ink].has_taken(wakes[ink])
+  }
+
+  require every bid in bids {
+    bid.ink < before.size
+      and bid.column < limits.size
+      and before[bid.ink].may_bid(bid, planes[bid.ink], row)
+      and (bid.wake.drop > limits[bid.column] or bid.had_its_turn(bids, wakes))
+  }
+
+  claim have_woken_in_turn(woken, before, planes, limits, row)
+
+  prove every bid in bids {
+    if bid.is_granted(wakes) { woken[bid.ink].has_woken_due_by(bid.column, bid.due_row) }
+  }
+}
+
+proof fn wakes_take_turns(
+  before: [Channel],
+  woken: [Channel],
+  placed: [Channel],
+  planes: [[u8]],
+  limits: [u32],
+  row: Int,
+) {
+  require woken.size == before.size, placed.size == before.size, planes.size == before.size
+  require have_woken_in_turn(woken, before, planes, limits, row)
+  require every ink, channel in placed {
+    woken[ink].is_waking_of(before[ink], planes[ink], row)
+      and channel.has_plan_of(woken[ink])
+      and channel.has_fired_wakes(woken[ink], row)
+  }
+
+  claim have_taken_turns(placed, before, planes, limits, row)
+
+  prove every ink, channel in placed, x: Int, due_row: Int {
+    if woken[ink].has_woken_due_by(x, due_row) { channel.has_fired_due_by(before[ink], x, due_row) }
+  }
+}
+
+proof fn keeps_turns(
+  start: [Channel],
+  limited: [Channel],
+  shifted: [Channel],
+  mixed: [Channel],
+  placed: [Channel],
+  done: [Channel],
+  planes: [[u8]],
+  limits: [u32],
+  row: Int,
+) {
+  require start.size == planes.size, limited.size == planes.size, shifted.size == planes.size
+  require mixed.size == planes.size, placed.size == planes.size, done.size == planes.size
+  require have_taken_turns(placed, mixed, planes, limits, row)
+  require every ink, tones in planes {
+    limited[ink].has_planned(tones, start[ink])
+      and shifted[ink].is_shift_of(limited[ink])
+      and mixed[ink].is_mixing_of(shifted[ink])
+      and done[ink].is_ending_of(placed[ink])
+  }
+
+  claim have_taken_turns(done, start, planes, limits, row)
+
+  prove every ink, channel in done {
+    channel.has_turns_of(placed[ink], start[ink], mixed[ink])
+  } by {
+    ending_keeps_turns(start[ink], mixed[ink], placed[ink], channel)
+  }
+
+  same_turns(start, mixed, placed, done, planes, limits, row)
+}
+
+proof fn same_turns(
+  start: [Channel],
+  mixed: [Channel],
+  placed: [Channel],
+  done: [Channel],
+  planes: [[u8]],
+  limits: [u32],
+  row: Int,
+) {
+  require start.size == done.size,
+    have_taken_turns(placed, mixed, planes, limits, row),
+    placed.size == done.size
+  require every ink, channel in done { channel.has_turns_of(placed[ink], start[ink], mixed[ink]) }
+  claim have_taken_turns(done, start, planes, limits, row)
+}
+
 proof fn requests_add_up(channels: [Channel], planes: [[u8]], some_inks: Int, inks: Int, x: Int) {
   require 0 <= some_inks <= inks
   claim 0 <= request_at(channels, planes, some_inks, x) <= request_at(channels, planes, inks, x)
