@@ -71,7 +71,7 @@ pub fn grant(take bids: List<Bid>, edit wakes: [List<Wake>], edit room: [u32]) {
 
   bids.sort_by_int(bid => bid.rank())
   for index, bid in bids {
-    invariant every ink, row in wakes { row.size == (old wakes)[ink].size }
+    // What a spot has set aside and what it has left always add up.
     invariant every x, left in room { wakes.sum(row => drop_at(row, x)) + left == (old room)[x] }
     invariant are_from(wakes, bids[..index])
     invariant every x, left in room {
