@@ -432,6 +432,13 @@ test "a lesser nozzle stays wet in a tone that's too dark for it, if its partner
   expect is_near(print.landed[0][7], 300_000 * Int(tone), 1)
 }
 
+test "a pale tone keeps its average though it's too dark for a nearly blocked nozzle" {
+  var ink = overlapping(4)
+  ink.heads[0].strengths[7] = 20
+  print = print_flat(ink, 20)
+  expect print.longest_rest(7, 8) <= 5 and is_near(print.landed[0][7], 6_000_000, 2)
+}
+
 test "a lesser nozzle waits, and its column lays its plan, if its partner can't make up" {
   // It lays 51,300 too little, and its partner can lay 7,500 extra in each row.
   print = print_flat(with_lesser(0, 2), 255)
