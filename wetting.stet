@@ -448,19 +448,23 @@ fn Account.aim(edit self, column: Column, planned: u32, capacity: u32, wake: Wak
   if planned == 0 or planned < wake.drop { return wake.drop }
 
   if wake.drop > 0 and column.is_too_dark_for(wake.is_right, planned) {
-    @arrears += planned - column.handover
+    // What it fails to lay first makes up for any advance.
+    short = planned - column.handover
+    @arrears += short - @advance.repay(planned, short)
     return max(column.handover, wake.drop)
   }
+
+  // With an aim of 0, the diffusion would take the spot for bare, and abandon what it's owed.
+  aim = planned - @advance.repay(planned, planned - max(wake.drop, 1))
 
   // The better nozzle catches up in the spots that are its alone, and at most doubles them.
   if @arrears > 0 and planned > column.handover {
     extra = min(@arrears, min(planned, capacity - planned))
     @arrears -= extra
-    return u32(planned + extra)
+    return u32(aim + extra)
   }
 
-  // With an aim of 0, the diffusion would take the spot for bare, and abandon what it's owed.
-  planned - @advance.repay(planned, planned - max(wake.drop, 1))
+  aim
 }
 
 // Starts the count again for each nozzle that fired in this row.
