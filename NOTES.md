@@ -1,7 +1,6 @@
 # Notes
 
 ## Open questions about the spec
-- **Should a due nozzle fire even if that leaves its column light?** The lesser of two ill matched nozzles lays too little in a dark spot, and rule 9 says that the column lays its plan. So it only takes such a spot while its partner can make up for it. In a long solid that leaves the partner too little to spare, it rests past the idle limit and may dry.
 - **May a short wash lay over 5% more ink than it did?** Scattering costs each nozzle up to one drop where a wash begins, which is over 5% in a wash of fewer than 20 rests. A wash that's cut by lines or gaps pays that each time: tone 1 with a dark line in every 18th row lays 25% more at an idle limit of 20. The drops are scattered anyway, since nothing says how long a wash will be.
 - **Is a darker spot in a grainy wash meant to print in full?** Anything over twice as dark as a tone that's too pale should. But if every speck of grain did, a grainy wash would print far heavier than it did, and it may gain only 5%. So a rise and fall among tones that are too pale counts as one tone, for a dozen rows or so. And after fewer pale rows than make an area, what follows is spared just one drop of each nozzle.
 - **Should equal inks also take turns at being replaced?** They should lose alike whatever their numbers, but the ticket for mixes has the lowest numbered go first in every row. That stays, so of two inks that are short at a spot, the lower gets its stand-ins' room first.
@@ -18,7 +17,7 @@
 9. Where an overlap's nozzles are ill matched, the column lays its plan up to what the better one can lay, beyond chance, unless other inks crowd it.
 10. A column that's never asked for more than it can lay is in no `nozzle` stripe.
 11. No more is replaced than was left unshifted, always in the mix's proportions, and within the limit.
-12. No nozzle becomes due later than its idle limit says, or is left due in a row where it could have fired. It can't where that would break rule 1, 2, 3 or 9.
+12. No nozzle becomes due later than its idle limit says, or is left due in a row where it could have fired. It can't where that would break rule 1, 2, 3 or 9, or where a nozzle that has been due as long has the room. The lesser of two ill matched nozzles waits rather than put its column over 6 steps behind, so with many fine drop sizes it may wait through a whole solid, though its partner has ink to spare.
 13. With no idle limits, a tile whose inks never compete for room has the buffers, balances and lists that it had before there were any.
 14. Inks whose due drops don't fit together take turns, so none of them is shut out.
 15. In a flat area, inks with the same heads and tone lose alike, beyond chance, whatever their numbers and whichever inks are bare there. Replacing is the one exception.

@@ -48,7 +48,7 @@ int main(void) {
 - **A buffer** has four bits for each nozzle, with the left one in a byte's high bits. 0 fires nothing, and 1 fires the smallest drop. Its size is `nozzles_buffer_size(nozzles)`. Delaying each head for its place along the belt is the caller's job.
 - **`nozzles_Job_balances`** gives each ink's requested amount, what was placed and the signed remainder, in femtoliters. **`nozzles_Job_stripes`** lists what couldn't be hidden, and **`nozzles_Job_replacements`** where other inks stood in. Free each list with its `nozzles_drop_` function.
 - **A bad printer or call is refused** with a reason. `nozzles_BadSetup_message` puts a printer's into words.
-- **Speed.** A 60 by 120 cm tile in six inks (8,500 by 17,000 spots) takes 15 to 25 seconds on one core, and under 25 MB. One that's too dark for every nozzle takes about 40 seconds and 35 MB. Giving every ink a mix of two adds about 15% to the usual tile, and one where three inks are replaced at every spot takes three times as long. Giving every ink an idle limit adds about 40%, and 3 MB. Jobs share nothing, so each tile can have its own thread.
+- **Speed.** A 60 by 120 cm tile in six inks (8,500 by 17,000 spots) takes 15 to 25 seconds on one core, and about 30 MB. One that's too dark for every nozzle takes about 40 seconds and 40 MB. Giving every ink a mix of two adds about 15% to the usual tile, and one where three inks are replaced at every spot takes three times as long. Giving every ink an idle limit adds about 60%, and 5 MB. It doubles the time if every ink is a pale wash all over, and nearly triples it if their due drops don't fit at any spot. Jobs share nothing, so each tile can have its own thread.
 
 ## Let other inks stand in
 
@@ -102,7 +102,7 @@ What a nozzle can lay is its largest drop that fits the limit. An overlap's two 
 
 So if a whole head is ill matched with the next, a solid that it can't lay has a step where the overlap begins, and no fade.
 
-With an idle limit, a due nozzle also takes a spot that's too dark for it. If it's the lesser of two ill matched ones, its partner makes up the difference in later rows, and it waits if the column would be more than 6 steps between drop sizes behind. So it may dry in a long solid that leaves its partner nothing to spare. The weaker of two well matched nozzles never waits, so a very short idle limit can leave the darkest solids a few percent light in an overlap. That's listed as `crowding` if it's over the tolerance.
+With an idle limit, a due nozzle also takes a spot that's too dark for it. If it's the lesser of two ill matched ones, its partner makes up the difference in later rows, and it waits if the column would be more than 6 steps between drop sizes behind. So it may dry in a long solid that leaves its partner nothing to spare. With many fine drop sizes, a single spot can be over 6 steps too dark for it, and then it waits through the whole solid although its partner has ink to spare. The weaker of two well matched nozzles never waits, so a very short idle limit can leave the darkest solids a few percent light in an overlap. That's listed as `crowding` if it's over the tolerance.
 
 ## When inks crowd each other
 
@@ -129,6 +129,22 @@ Other rows lengthen the stripe only if the limit refuses some of their drops, an
 - It may take in a pale ground where due nozzles' drops really leave its ink short. The other inks' stripes keep out of that ground, however much of the limit those drops fill.
 - Where a column's loss is so near the tolerance that chance decides, its stripe may cover just part of the dark area.
 
+## Other limits
+
+None of these is listed as a stripe, unless it says so.
+
+- A tone that's too pale lightens the first rows of one that's up to twice as dark, or that it fades into.
+- In a wash that prints heavy, an overlap is twice as dark as the rest, since both of its nozzles are kept wet.
+- A dead nozzle shows in such a wash, since its neighbors lay nothing extra for it.
+- A wash that's short, or cut by lines or gaps, pays for scattering each time that it begins, so it prints heavier than a long one.
+- No call reports a nozzle that rested past its idle limit.
+- Inks with idle limits can shut out one that has none, where their due drops fill the limit.
+- A stand-in with an idle limit can lay many times its part, which its replacement's amount doesn't show.
+- Half of a dead nozzle's ink goes to each side, so another dead one nearby may be listed though the neighbors could have hidden both.
+- A crowded figure bleeds into a pale ground beside it and after it, which may print several times too dark for a column or some 20 rows.
+- A thin line of several inks near the limit can lose nearly all of one of them.
+- One very strong nozzle widens its ink's allowance for chance in every column, which can hide a short stripe elsewhere.
+
 ## What's proved
 
 These hold for every printer and artwork. Drops are the codes in the firing buffers, each counted at its nozzle's measured strength. A plan is what a spot should get, after the limit, shifting and replacing. A step is an ink's widest gap between one drop size and the next, counting from no drop, on any of its nozzles over the tile. Drops that are over the limit don't count.
@@ -142,9 +158,11 @@ These hold for every printer and artwork. Drops are the codes in the firing buff
 
 **Idle limits**
 
-- Every nozzle over the tile begins a job with a count of idle rows that's under its ink's idle limit. The count starts again when the nozzle fires, and at no other time.
+- Every nozzle over the tile begins a job with a count of idle rows that's under its ink's idle limit. The count starts again from 0 when the nozzle fires, and at no other time, so it's never due late.
+- A nozzle that isn't due is only made to fire at a spot whose plan is under its smallest drop. That those early drops scatter a wash, and how much ink they add, are only tested.
 - A due nozzle fires if it's alive, its ink is asked for at the spot or stands in there, and its smallest drop fits beside the other inks' drops. That it gets its room before their ordinary drops do is only tested, as is which size it fires.
-- In an overlap, that has two exceptions. Its partner may fire instead if that has the higher count, or is the left one in a tie. And the lesser of two ill matched nozzles may wait at a spot that's too dark for it. It should wait only if the column would be over 6 steps behind, but the tally of how far behind it is isn't proved. So it may wait through all of a dark area, however long.
+- Wherever a due nozzle could have fired if no other ink had, it does, or one that has been due at least as long does. So it waits for each other nozzle at most once. That all of the room goes out in that order is only tested.
+- In an overlap, firing has two exceptions. Its partner may fire instead if that has the higher count, or is the left one in a tie. And the lesser of two ill matched nozzles may wait at a spot that's too dark for it. It should wait only if the column would be over 6 steps behind, but the tally of how far behind it is isn't proved. So it may wait through all of a dark area, however long.
 
 **The balances**
 
@@ -185,6 +203,6 @@ A failed check ends the process, unless the call is inside `nozzles_TRY`.
 
 ## What's only tested
 
-A library that fired nothing but due nozzles, and listed the stripes that this left, would keep the proved rules, so the picture's quality rests on tests: that tones come out right, weak nozzles are evened out, overlaps fade evenly, patterns with bare spots keep their tone, dead nozzles' ink is divided between their neighbors, and inks share the limit fairly in a flat area. So do the scattering of the counts, making up for due nozzles' drops, and that a job with no idle limits prints as it did before there were any. The same goes for each stripe's missing amount, its rows apart from the above, and which columns are joined into one.
+A library that fired nothing but due nozzles, and listed the stripes that this left, would keep the proved rules, so the picture's quality rests on tests: that tones come out right, weak nozzles are evened out, overlaps fade evenly, patterns with bare spots keep their tone, dead nozzles' ink is divided between their neighbors, and equal inks lose alike in a flat area. So do the scattering of the counts, making up for due nozzles' drops, and that a job with no idle limits, whose inks never compete for room, prints as it did before there were any. The same goes for each stripe's missing amount, its rows apart from the above, and which columns are joined into one.
 
 The balances and both lists are tested against a plain version of the plan and the drops that landed, on drawn printers with up to six inks, overlapping heads, uneven drops, mixes, idle limits and a reach of up to 4. All of it is tested on a simulated printer, and none on a real one. The C programs are only tested, by test/hosts.sh.
