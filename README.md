@@ -89,7 +89,7 @@ inks[BROWN].idle_limit = 20;
 - **Where due drops don't all fit,** the nozzle that has been due longest goes first, whatever its ink. So the inks take turns.
 - **In an overlap,** each nozzle has its own count, and a due one takes its partner's turn. If both are due, the higher count goes first, or the left head's on a tie. [Ill matched nozzles](#where-heads-overlap) have one exception.
 - **The drops count as placed,** and later spots of the same column make up for them, so a tone that's dark enough keeps its average. That's one which asks for a smallest drop in every `idle_limit + 1` rows, or two in an overlap. Any pattern of such tones keeps its average too.
-- **A paler tone prints heavy,** and its remainder is negative. That's no stripe. After 8 such rows, or `idle_limit` if that's fewer, anything over twice as dark makes up for none of it, whatever came earlier. Any other tone gives up no more than one drop of each nozzle.
+- **A paler tone prints heavy,** and its remainder is negative. That's no stripe. After 8 such rows, or `idle_limit` if that's fewer, anything over twice as dark makes up for none of it, whatever came earlier. Only grain, a rise and fall among tones that are all too pale, counts as one tone. Any other tone gives up no more than one drop of each nozzle.
 - **A line or a speck keeps nearly all of its ink** if it's over twice as dark as the tone before it, and the wash around it makes up for the drops. But in a pattern that can barely keep its average, darker spots have to share in that.
 - **The drops are scattered wherever a pale wash begins.** Its nozzles may fire early, never late, until each is in a row of its own, which takes up to three rests and costs each nozzle at most one drop. The first row after a bare area may still have them all, as they're all due. Evenly spaced thin lines get no early drops.
 
