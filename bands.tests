@@ -1,7 +1,9 @@
 // Prints flat colors at or near the ink limit, and judges how even they are along the tile.
+import random
 import ./bench { Print, print_tile }
-import ./helpers { healthy_head, ink_with, printer_with }
+import ./helpers { healthy_head, ink_with, no_limit, printer_with }
 import ./printer { Ink }
+import ./scenes { any_printer, any_scene }
 
 fn print_color(tones: [u8], limit: u32, idle_limit: u16 = 0) -> Print {
   ink = Ink { ..ink_with([healthy_head(200)]), tone_femtoliters: 300, idle_limit }
@@ -73,4 +75,62 @@ test "any four equal inks of six are even, and lose alike" {
   print = print_color(each_color(4, 80), 100_000)
   print.expect_even()
   print.expect_shares(83, 92)
+}
+
+// Chance decides for an ink that averages under a quarter of its widest step at a spot.
+fn Print.is_pale(self, index: Int, ink: Ink) -> Bool {
+  sizes = [0] + ink.drop_picoliters.map(drop => 1000 * Int(drop))
+  step = List.filled_by(sizes.size - 1, code => sizes[code + 1] - sizes[code]).max() else 0
+  4 * @landed[index].sum() < step * 200 * @drops[index].size
+}
+
+test "on any printer with up to six inks, a flat color is even" (seed: u64) {
+  set_time_limit(120s)
+  var rng = random.new(seed), printer = any_printer(edit rng, 200)
+  if rng.below(2) == 0 {
+    printer.inks = List.filled(rng.between(2, 6), printer.inks[0])
+  }
+
+  for edit ink in printer.inks { ink.idle_limit = u16([0, rng.between(1, 30)][rng.below(2)]) }
+  tones = printer.inks.map(_ => u8([0, 1, 1][rng.below(3)] * rng.between(1, 255)))
+  asked = List.filled_by(tones.size, ink => Int(tones[ink]) * printer.inks[ink].tone_femtoliters)
+  printer.limit_femtoliters = u32(max(asked.sum() * rng.between(60, 130) / 100, 1))
+
+  print = print_tile(printer, 200, 200, (ink, _, _) => tones[ink])
+  for index, ink in printer.inks {
+    expect print.is_pale(index, ink) or print.unevenness(index) <= 40
+  }
+}
+
+test "a dark color is even on a printer with many inks" {
+  tones = List.filled_by(each(7, 8, 12, 16), ink => [u8(230), 0, 180, 120, 0][ink % 5])
+  print_color(tones, u32(25_000 * tones.size)).expect_even()
+}
+
+// The limit is the tightest under which no drop has to give way, so the inks' order can't matter.
+test "inks that never compete for room print as they do with no limit" (seed: u64) {
+  var scene = any_scene(seed).perhaps_idle(seed)
+  scene.printer.limit_femtoliters = no_limit
+  scene.printer.reach = 0
+  free = scene.print()
+
+  // It also has to leave every plan whole, and allow every drop size.
+  var limit = 0
+  for ink in scene.printer.inks {
+    strongest = ink.heads.flat_map(head => head.strengths).max() else 0
+    limit = max(limit, Int(ink.drop_picoliters.max() else 0) * strongest)
+  }
+
+  for row in 0..scene.rows {
+    for x in 0..scene.width {
+      requests = List.filled_by(scene.tones.size, ink => {
+        Int(scene.tones[ink][row][x]) * scene.printer.inks[ink].tone_femtoliters
+      })
+
+      limit = max(limit, max(requests.sum(), free.drops.sum(plane => plane[row][x])))
+    }
+  }
+
+  scene.printer.limit_femtoliters = u32(max(limit, 1))
+  expect scene.print().drops == free.drops
 }
