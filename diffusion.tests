@@ -8,7 +8,7 @@ fn diffusion_for(bar: Bar) -> Diffusion { Diffusion(bar.columns.size, bar.widest
 fn Diffusion.place_freely(edit self, bar: Bar, planned: [u32], row: Size) {
   var room = List.filled(planned.size, u32.max_value())
   var options = Options(planned.size)
-  options.find(bar, planned, room, row, 0)
+  options.find(bar, planned, row, 0)
   @place_row(options, planned, edit room, row)
 }
 

@@ -1,5 +1,6 @@
 // Finds the two drops that each spot of a row may choose between. That doesn't depend on what the
-// other spots choose, so it's done for the whole row at once, with vector instructions.
+// other spots choose, so it's done for the whole row at once, with vector instructions. They're
+// narrowed later, to the room that the other inks' drops have left.
 
 import ./bar { Bar, Code, Column, DropTable, strength_over }
 
@@ -9,10 +10,11 @@ pub data Options {
   // The nozzle whose turn it is. Only one of an ink's heads fires at a spot, even in an overlap.
   heads: List<u32>,
   strengths: List<u16>,
-  // The largest drop that's within both the plan and the limit, and its code.
+  // The largest drop that's within the plan, and its code. Once it's narrowed, it fits the room
+  // too.
   smaller: List<u32>,
   codes: List<Code>,
-  // The next drop up, or the same one if that would be over the limit. Any other would be grainier.
+  // The next drop up, or the same one if that doesn't fit the room. Any other would be grainier.
   larger: List<u32>,
   // The larger drop is chosen if more than this is due.
   thresholds: List<u32>,
@@ -21,13 +23,12 @@ pub data Options {
 // The due nozzle that has to fire at a spot, and its smallest drop. That's 0 if none has to.
 pub data Wake { drop: u32 = 0, is_right: Bool = false }
 
-// A spot's two drops are ones that its nozzle has, and that fit. There are none if it's bare, or
-// if its nozzle is dead.
+// A spot's two drops are ones that its nozzle has. There are none if it's bare, or if its nozzle is
+// dead.
 pub spec fn are_options(
   drops: DropTable,
   strength: Int,
   planned: Int,
-  room: Int,
   code: Int,
   smaller: Int,
   larger: Int,
@@ -36,8 +37,16 @@ pub spec fn are_options(
     and smaller == drops.picoliters[code] * strength
     and (larger == smaller
       or (code < drops.last_code and larger == drops.picoliters[code + 1] * strength))
-    and smaller <= larger <= room
+    and smaller <= larger
     and ((planned > 0 and strength > 0) or (code == 0 and larger == smaller))
+}
+
+// Each spot has two drops of the nozzle whose turn it is.
+pub spec fn Options.are_for(self, bar: Bar, planned: [u32]) -> Bool {
+  @has_width(planned.size) and every x, amount in planned {
+    @strengths[x] == strength_over(bar.heads, @heads[x], x)
+      and are_options(bar.drops, @strengths[x], amount, @codes[x], @smaller[x], @larger[x])
+  }
 }
 
 pub spec fn Wake.is_over(self, bar: Bar, column: Column) -> Bool {
@@ -66,27 +75,13 @@ pub fn Options.new(width: Size) -> Options {
   }
 }
 
-// `room` is how far each spot is under the limit. `ink` only varies the pattern, so that inks with
-// the same artwork don't land on the same spots.
-pub fn Options.find(edit self, bar: Bar, planned: [u32], room: [u32], row: Size, ink: Size) {
-  proved require @has_width(bar.columns.size)
-    and planned.size == bar.columns.size
-    and room.size == planned.size
-  claim @has_width(bar.columns.size) and bar.has_handed_over(planned, @heads)
-  claim every x in 0..planned.size {
-    are_options(
-      bar.drops,
-      strength_over(bar.heads, @heads[x], x),
-      planned[x],
-      room[x],
-      @codes[x],
-      @smaller[x],
-      @larger[x],
-    )
-  }
+// `ink` only varies the pattern, so that inks with the same artwork don't land on the same spots.
+pub fn Options.find(edit self, bar: Bar, planned: [u32], row: Size, ink: Size) {
+  proved require @has_width(bar.columns.size) and planned.size == bar.columns.size
+  claim @are_for(bar, planned) and bar.has_handed_over(planned, @heads)
 
   take_turns(bar, planned, row, edit @heads, edit @strengths)
-  find_drops(bar.drops, @strengths, planned, room, edit @codes, edit @smaller, edit @larger)
+  find_drops(bar.drops, @strengths, planned, edit @codes, edit @smaller, edit @larger)
   set_thresholds(@smaller, @larger, row, ink, edit @thresholds)
 }
 
@@ -98,32 +93,21 @@ pub fn Options.find_with_wakes(
   planned: [u32],
   wakes: [Wake],
   aims: [u32],
-  room: [u32],
   row: Size,
   ink: Size,
 ) {
   proved require @has_width(bar.columns.size) and planned.size == bar.columns.size
   proved require wakes.size == planned.size and aims.size == planned.size
-  proved require room.size == planned.size and every x, wake in wakes {
-    wake.is_over(bar, bar.columns[x]) and wake.drop <= min(aims[x], room[x])
+  proved require every x, wake in wakes {
+    wake.is_over(bar, bar.columns[x]) and wake.drop <= aims[x]
   }
 
-  claim @has_width(bar.columns.size)
-  claim every x in 0..planned.size {
-    are_options(
-      bar.drops,
-      strength_over(bar.heads, @heads[x], x),
-      aims[x],
-      room[x],
-      @codes[x],
-      @smaller[x],
-      @larger[x],
-    )
-  }
-
+  claim @are_for(bar, aims)
   claim every x, column in bar.columns {
     if wakes[x].drop > 0 {
-      @heads[x] == column.head + Int(wakes[x].is_right) and @codes[x] > 0
+      @heads[x] == column.head + Int(wakes[x].is_right)
+        and @codes[x] > 0
+        and wakes[x].drop == bar.drops.picoliters[1] * @strengths[x]
     } else if planned[x] > column.handover {
       @heads[x] == column.head + Int(column.is_right_larger)
     }
@@ -136,7 +120,7 @@ pub fn Options.find_with_wakes(
     @strengths[x] = bar.columns[x].strength(wake.is_right)
   }
 
-  find_drops(bar.drops, @strengths, aims, room, edit @codes, edit @smaller, edit @larger)
+  find_drops(bar.drops, @strengths, aims, edit @codes, edit @smaller, edit @larger)
 
   // A spot that's paler than the smallest drop would never have had a larger one.
   for x, wake in wakes {
@@ -144,6 +128,75 @@ pub fn Options.find_with_wakes(
   }
 
   set_thresholds(@smaller, @larger, row, ink, edit @thresholds)
+}
+
+// Leaves the spots from column `left` up to `right` only the drops that fit their `room`.
+pub inline fn Options.narrow(
+  edit self,
+  bar: Bar,
+  planned: [u32],
+  room: [u32],
+  left: Size,
+  right: Size,
+) {
+  require @smaller.size == room.size, @larger.size == room.size, right <= room.size
+  proved require @are_for(bar, planned) and planned.size == room.size
+  claim @are_for(bar, planned) and @heads == old @heads and @strengths == old @strengths
+  claim every x in 0..room.size {
+    if left <= x < right {
+      @larger[x] <= room[x]
+        and (@codes[x] > 0
+          or (old @codes)[x] == 0
+          or bar.drops.picoliters[1] * @strengths[x] > room[x])
+    } else {
+      @codes[x] == (old @codes)[x]
+        and @smaller[x] == (old @smaller)[x]
+        and @larger[x] == (old @larger)[x]
+    }
+  }
+
+  for x in left..right {
+    invariant @are_for(bar, planned)
+    invariant every i in 0..room.size {
+      if left <= i < x {
+        @larger[i] <= room[i]
+          and (@codes[i] > 0
+            or (old @codes)[i] == 0
+            or bar.drops.picoliters[1] * @strengths[i] > room[i])
+      } else {
+        @codes[i] == (old @codes)[i]
+          and @smaller[i] == (old @smaller)[i]
+          and @larger[i] == (old @larger)[i]
+      }
+    }
+
+    most = Int(room[x])
+    var smaller = @smaller[x]
+    if smaller > most {
+      @codes[x] = code_within(bar.drops, @strengths[x], @codes[x], most)
+      smaller = u32(bar.drops.picoliters[@codes[x]]) * @strengths[x]
+      @smaller[x] = smaller
+    }
+
+    larger = @larger[x]
+    @larger[x] = if larger > most { smaller } else { larger }
+  }
+}
+
+// Returns the code of the largest drop that's no more than `most`, given one that's too large.
+inline fn code_within(drops: DropTable, strength: u16, too_large: Code, most: Int) -> Code {
+  proved require drops.picoliters[0] == 0 and 0 <= most < drops.picoliters[too_large] * strength
+  claim result < too_large
+  claim drops.picoliters[result] * strength <= most < drops.picoliters[result + 1] * strength
+
+  var code = too_large - 1
+  while u32(drops.picoliters[code]) * strength > most {
+    invariant code < too_large and most < drops.picoliters[code + 1] * strength
+
+    code -= 1
+  }
+
+  code
 }
 
 // The steps here, the fractions of the roots of 2 and 3, are unrelated to the thresholds' steps, so
@@ -166,21 +219,20 @@ simd fn find_drops(
   drops: DropTable,
   strengths: [u16],
   planned: [u32],
-  room: [u32],
   edit codes: [Code],
   edit smaller: [u32],
   edit larger: [u32],
 ) {
-  require planned.size == strengths.size, room.size == strengths.size, codes.size == strengths.size
+  require planned.size == strengths.size, codes.size == strengths.size
   require smaller.size == strengths.size, larger.size == strengths.size
   proved require drops.picoliters[0] == 0 and drops.are_rising()
   proved require drops.last_code > 0 or drops.picoliters[1] == 0
   claim every x in 0..strengths.size {
-    are_options(drops, strengths[x], planned[x], room[x], codes[x], smaller[x], larger[x])
+    are_options(drops, strengths[x], planned[x], codes[x], smaller[x], larger[x])
   }
 
   claim every x, strength in strengths {
-    if 0 < drops.picoliters[1] * strength <= min(planned[x], room[x]) { codes[x] > 0 }
+    if 0 < drops.picoliters[1] * strength <= planned[x] { codes[x] > 0 }
   }
 
   sizes = drops.picoliters
@@ -188,7 +240,7 @@ simd fn find_drops(
   for x in 0..strengths.size {
     strength = u32(strengths[x])
     top = if planned[x] == 0 or strength == 0 { 0 } else { last }
-    most = min(planned[x], room[x])
+    most = planned[x]
 
     // A binary search
     var code: u32 = 0
@@ -197,11 +249,9 @@ simd fn find_drops(
     code = if code + 2 <= top and u32(sizes[code + 2]) * strength <= most { code + 2 } else { code }
     code = if code + 1 <= top and u32(sizes[code + 1]) * strength <= most { code + 1 } else { code }
 
-    volume = u32(sizes[code]) * strength
-    next = u32(sizes[min(code + 1, top)]) * strength
     codes[x] = u8(code)
-    smaller[x] = volume
-    larger[x] = if next <= room[x] { next } else { volume }
+    smaller[x] = u32(sizes[code]) * strength
+    larger[x] = u32(sizes[min(code + 1, top)]) * strength
   }
 }
 

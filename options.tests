@@ -2,7 +2,7 @@ import ./bench { print_tile }
 import ./helpers { healthy_head, ink_with, no_limit, printer_with }
 import ./printer { Head, Ink }
 
-// The plain version of `find_drops`, for one spot. It returns a code and two volumes.
+// The plain version of `find_drops` and `narrow`, for one spot. It returns a code and two volumes.
 fn plain_options(drops: [u16], strength: u16, planned: u32, room: u32) -> (Int, Int, Int) {
   if planned == 0 or strength == 0 { return (0, 0, 0) }
 
@@ -22,11 +22,15 @@ fn expect_plain_options(drops: [u16], strengths: [u16], planned: [u32], room: [u
     no_limit,
   )
   var options = Options(room.size)
-  options.find(bar, planned, room, 0, 0)
+  options.find(bar, planned, 0, 0)
+  for x, threshold in options.thresholds {
+    expect options.smaller[x] <= threshold <= options.larger[x]
+  }
+
+  options.narrow(bar, planned, room, 0, room.size)
   for x, strength in strengths {
     found = (Int(options.codes[x]), Int(options.smaller[x]), Int(options.larger[x]))
     expect found == plain_options(drops, strength, planned[x], room[x])
-    expect options.smaller[x] <= options.thresholds[x] <= options.larger[x]
   }
 }
 
