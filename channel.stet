@@ -673,18 +673,21 @@ pub fn Channel.place_row(
   }
 
   if edit @wetting is some(wetting) {
-    wetting.release(edit room)
     @added = total_of(@added + wetting.aim(@bar, @planned, @capacities))
     options.find_with_wakes(@bar, @planned, wetting.wakes, wetting.aims, row, ink)
-    options.narrow(@bar, wetting.aims, room, 0, room.size)
-    @diffusion.place_row(options, wetting.aims, edit room, row)
+    @diffusion.begin_row(wetting.wakes, row)
+    options.narrow(@bar, wetting.aims, room, @diffusion.held, 0, room.size)
+    @diffusion.place_strip(options, wetting.aims, edit room, 0, room.size, row)
+    @diffusion.end_row(options)
     wetting.note_drops(@bar, @diffusion.heads, @diffusion.codes, row)
     wetting.excuse(@bar, @planned, options.larger, row)
     @watch.note_options(wetting.aims, options.larger, spare)
   } else {
     options.find(@bar, @planned, row, ink)
-    options.narrow(@bar, @planned, room, 0, room.size)
-    @diffusion.place_row(options, @planned, edit room, row)
+    @diffusion.begin_row([], row)
+    options.narrow(@bar, @planned, room, @diffusion.held, 0, room.size)
+    @diffusion.place_strip(options, @planned, edit room, 0, room.size, row)
+    @diffusion.end_row(options)
     @watch.note_options(@planned, options.larger, spare)
   }
 

@@ -1,11 +1,15 @@
 // Turns amounts of ink into drops, by error diffusion. All amounts are in femtoliters.
 
 import ./bar { Code }
-import ./options { Options }
+import ./options { Options, Wake }
 import ./printer { max_count }
 import ./totals { total_of }
 
 type MaxError = Int where 0 <= it <= 2 * u32.max_value()
+
+// The errors that the latest spot has passed to the next one in its row, and to the one under that.
+data Carry { ahead: Int = 0, ahead_below: Int = 0 }
+  where -(1 << 32) <= ahead <= 1 << 32 and -(1 << 29) <= ahead_below <= 1 << 29
 
 // The diffusion of one ink down a tile.
 pub type Diffusion {
@@ -26,33 +30,73 @@ pub type Diffusion {
   // This is more than rounding errs by. Ink that can't be placed would pile up without it, and
   // then bleed into the next pale area.
   pub readonly max_error: MaxError,
+  // What each spot of the current row holds of its room. Until its drop is chosen, that's what was
+  // set aside for a due nozzle.
+  pub readonly held: List<u32>,
+  // The row's drops are chosen up to this column, or back to it if the row goes from right to left.
+  pub readonly edge: Size = 0,
+  carry: Carry = Carry {},
 }
   claim @owed.size <= max_count and @lags.size == @owed.size and @volumes.size == @owed.size
-  claim @heads.size == @owed.size and @codes.size == @owed.size
+  claim @heads.size == @owed.size and @codes.size == @owed.size and @held.size == @owed.size
   claim are_within(@owed, 1 << 34) and are_within(@lags, 4 * @max_error)
 
 pub spec fn are_within(amounts: [Int], most: Int) -> Bool {
   every amount in amounts { -most <= amount <= most }
 }
 
-// Both drops fit, and the larger has a code.
-spec fn can_fire(options: Options, room: [u32]) -> Bool {
-  options.has_width(room.size) and every x, most in room {
-    options.smaller[x] <= options.larger[x] <= most
-      and (options.larger[x] == options.smaller[x] or options.codes[x] < 15)
+// The rows go from left to right and back by turns.
+pub fn goes_right(row: Size) -> Bool { row % 2 == 0 }
+
+// All the ink that it has been given, between one row and the next.
+pub spec fn Diffusion.total(self) -> Int {
+  @placed + @abandoned + @owed.sum() + @carry.ahead + @carry.ahead_below
+}
+
+// What that will be at the end of the row.
+pub spec fn Diffusion.total_with(self, planned: [u32], row: Size) -> Int {
+  if not 0 <= @edge <= min(planned.size, @held.size) { return 0 }
+  if goes_right(row) {
+    @total() + @held[..@edge].sum() + planned[@edge..].sum()
+  } else {
+    @total() + planned[..@edge].sum() + @held[@edge..].sum()
   }
 }
 
-// All the ink that it has been given.
-pub spec fn Diffusion.total(self) -> Int { @placed + @abandoned + @owed.sum() }
+pub spec fn Diffusion.has_reached(self, x: Int, row: Size) -> Bool {
+  goes_right(row) == (x < @edge)
+}
+
+// The spot under this column can take its share of the next spot's error.
+spec fn can_take_share(owed: [Int], x: Int) -> Bool {
+  not 0 <= x < owed.size or -(3 << 32) <= owed[x] <= 3 << 32
+}
+
+// Each spot that it has reached holds one of its options.
+pub spec fn Diffusion.is_partway(self, options: Options, row: Size) -> Bool {
+  options.has_width(@held.size)
+    and 0 <= @edge <= @held.size
+    and can_take_share(@owed, if goes_right(row) { @edge - 1 } else { @edge })
+    and every x, volume in @held {
+      if @has_reached(x, row) { volume == options.smaller[x] or volume == options.larger[x] }
+    }
+}
+
+pub spec fn Diffusion.has_drops_of(self, other: Diffusion) -> Bool {
+  @heads == other.heads
+    and @codes == other.codes
+    and @volumes == other.volumes
+    and @placed == other.placed
+    and @max_error == other.max_error
+}
 
 pub fn Diffusion.total_owed(self) -> Int {
-  claim result == @owed.sum()
+  claim result == @total() - @placed - @abandoned
 
   var total = 0
   for amount in @owed { total += amount }
 
-  total
+  total + @carry.ahead + @carry.ahead_below
 }
 
 // `step` is the most that two successive drop sizes differ by.
@@ -66,45 +110,90 @@ pub fn Diffusion.new(width: Size, step: u32) -> Diffusion {
     heads: List.filled(width, u32(0)),
     codes: List<Code>.filled(width, 0),
     volumes: List.filled(width, u32(0)),
+    held: List.filled(width, u32(0)),
     owed: List.filled(width, 0),
     lags: List.filled(width, 0),
     max_error: 2 * Int(step),
   }
 }
 
-// Chooses a row's drops from its options, to average the `planned` amounts. Each drop comes out of
-// its spot's `room`.
-pub fn Diffusion.place_row(
+// `wakes` has the drop that's set aside at each column, or is empty if there are none.
+pub fn Diffusion.begin_row(edit self, wakes: [Wake], row: Size) {
+  proved require wakes.size <= @held.size
+  claim @has_drops_of(old self) and @total() == (old self).total()
+  claim @edge == if goes_right(row) { 0 } else { @held.size }
+  claim every x, drop in @held {
+    drop == if x < wakes.size { wakes[x].drop } else { 0 }
+  }
+
+  @held.fill(0)
+  for x, wake in wakes { @held[x] = wake.drop }
+  @edge = if goes_right(row) { 0 } else { @held.size }
+}
+
+// Chooses the drops from column `left` up to `right`, to average the `planned` amounts. Each comes
+// out of its spot's `room`, and what that spot held.
+pub inline fn Diffusion.place_strip(
   edit self,
   options: Options,
   planned: [u32],
   edit room: [u32],
+  left: Size,
+  right: Size,
   row: Size,
 ) {
-  proved require planned.size == @owed.size and room.size == @owed.size and can_fire(options, room)
-  claim @max_error == old @max_error and @owed.size == planned.size
-  claim @total() == (old self).total() + planned.sum()
-  claim @placed == old @placed + @volumes.sum()
-  claim @heads == options.heads
-  claim every x in 0..planned.size {
-    room[x] + @volumes[x] == (old room)[x]
-      and if @volumes[x] == options.smaller[x] {
-        @codes[x] == options.codes[x]
-      } else {
-        @codes[x] == options.codes[x] + 1 and @volumes[x] == options.larger[x]
-      }
+  proved require planned.size == @owed.size
+    and room.size == @owed.size
+    and left < right <= room.size
+  proved require @is_partway(options, row) and @edge == if goes_right(row) { left } else { right }
+  proved require every x in left..right {
+    options.smaller[x] <= options.larger[x] <= room[x] + @held[x] <= u32.max_value()
   }
 
-  abandoned = if row % 2 == 0 {
-    diffuse(1, options, planned, @max_error, edit @owed, edit @lags, edit @volumes)
+  claim @is_partway(options, row) and @edge == if goes_right(row) { right } else { left }
+  claim @has_drops_of(old self) and @total_with(planned, row) == (old self).total_with(planned, row)
+  claim every x, volume in @held {
+    room[x] + volume == (old room)[x] + (old @held)[x]
+      and (left <= x < right or volume == (old @held)[x])
+  }
+
+  abandoned = if goes_right(row) {
+    diffuse(
+      1,
+      options,
+      planned,
+      @max_error,
+      left,
+      right,
+      edit @carry,
+      edit @owed,
+      edit @lags,
+      edit @held,
+      edit room,
+    )
   } else {
-    diffuse(-1, options, planned, @max_error, edit @owed, edit @lags, edit @volumes)
+    diffuse(
+      -1,
+      options,
+      planned,
+      @max_error,
+      left,
+      right,
+      edit @carry,
+      edit @owed,
+      edit @lags,
+      edit @held,
+      edit room,
+    )
   }
 
   @abandoned = total_of(@abandoned + abandoned)
-  @heads.copy_from(options.heads)
-  placed = fire(options.codes, options.smaller, @volumes, edit @codes, edit room)
-  @placed = total_of(@placed + placed)
+  @edge = if goes_right(row) { right } else { left }
+  prove @held[..left] == (old @held)[..left] and @held[right..] == (old @held)[right..]
+  prove @held[..right].sum() == @held[..left].sum() + @held[left..right].sum()
+  prove @held[left..].sum() == @held[left..right].sum() + @held[right..].sum()
+  prove planned[..right].sum() == planned[..left].sum() + planned[left..right].sum()
+  prove planned[left..].sum() == planned[left..right].sum() + planned[right..].sum()
 }
 
 // Floyd and Steinberg's diffusion, in a direction of 1 or -1. Returns the ink that it abandoned.
@@ -113,47 +202,68 @@ inline fn diffuse(
   options: Options,
   planned: [u32],
   max_error: MaxError,
+  left: Size,
+  right: Size,
+  edit carry: Carry,
   edit owed: [Int],
   edit lags: [Int],
-  edit volumes: [u32],
+  edit held: [u32],
+  edit room: [u32],
 ) -> Int {
-  require owed.size == planned.size, lags.size == planned.size, volumes.size == planned.size
+  require owed.size == planned.size, lags.size == planned.size, held.size == planned.size
   require options.smaller.size == planned.size, options.larger.size == planned.size
-  require options.thresholds.size == planned.size
+  require options.thresholds.size == planned.size, room.size == planned.size
+  require left < right <= planned.size
   proved require direction == 1 or direction == -1
   proved require planned.size <= max_count
   proved require are_within(owed, 1 << 34) and are_within(lags, 4 * max_error)
+  proved require can_take_share(owed, if direction > 0 { left - 1 } else { right })
+  proved require every x in left..right {
+    options.smaller[x] <= options.larger[x] <= room[x] + held[x] <= u32.max_value()
+  }
+
   claim are_within(owed, 1 << 34) and are_within(lags, 4 * max_error)
-  claim volumes.sum() + owed.sum() + result == (old owed).sum() + planned.sum()
-  claim every x, volume in volumes { volume == options.smaller[x] or volume == options.larger[x] }
+  claim can_take_share(owed, if direction > 0 { right - 1 } else { left })
+  claim held[left..right].sum() + owed.sum() + carry.ahead + carry.ahead_below + result
+    == (old owed).sum() + old carry.ahead + old carry.ahead_below + planned[left..right].sum()
+  claim every x, volume in held {
+    room[x] + volume == (old room)[x] + (old held)[x]
+      and if left <= x < right {
+        volume == options.smaller[x] or volume == options.larger[x]
+      } else {
+        volume == (old held)[x]
+      }
+  }
 
   width = planned.size
-
-  // `ahead` goes to the next spot in this row, and `ahead_below` to the one under that.
-  var ahead = 0, ahead_below = 0, abandoned = 0
-  for step in 0..width {
-    spec from = if direction > 0 { 0 } else { width - step }
-    spec to = if direction > 0 { step } else { width }
-    spec last = if direction > 0 { step - 1 } else { width - step }
+  var ahead = carry.ahead, ahead_below = carry.ahead_below, abandoned = 0
+  for step in 0..right - left {
+    spec from = if direction > 0 { left } else { right - step }
+    spec to = if direction > 0 { left + step } else { right }
 
     invariant are_within(owed, 1 << 34) and are_within(lags, 4 * max_error)
-    invariant step == 0 or -(3 << 32) <= owed[last] <= 3 << 32
+    invariant can_take_share(owed, if direction > 0 { to - 1 } else { from })
     invariant -(1 << 32) <= ahead <= 1 << 32 and -(1 << 29) <= ahead_below <= 1 << 29
     invariant -(step << 35) <= abandoned <= step << 35
-    invariant step < width or (ahead == 0 and ahead_below == 0)
-    invariant volumes[from..to].sum() + owed.sum() + ahead + ahead_below + abandoned
-      == (old owed).sum() + planned[from..to].sum()
-    invariant every i in from..to {
-      volumes[i] == options.smaller[i] or volumes[i] == options.larger[i]
+    invariant held[from..to].sum() + owed.sum() + ahead + ahead_below + abandoned
+      == (old owed).sum() + carry.ahead + carry.ahead_below + planned[from..to].sum()
+    invariant every i, volume in held {
+      room[i] + volume == (old room)[i] + (old held)[i]
+        and if from <= i < to {
+          volume == options.smaller[i] or volume == options.larger[i]
+        } else {
+          volume == (old held)[i]
+        }
     }
 
-    x = if direction > 0 { step } else { width - 1 - step }
+    x = if direction > 0 { left + step } else { right - 1 - step }
     amount = planned[x]
     due = amount + owed[x] + ahead
     smaller = options.smaller[x]
     larger = options.larger[x]
     volume = if due + (lags[x] >> 3) > options.thresholds[x] { larger } else { smaller }
-    volumes[x] = volume
+    room[x] = room[x] + held[x] - volume
+    held[x] = volume
 
     bound = if amount == 0 { 0 } else { max_error }
     error = min(max(due - volume, -bound), bound)
@@ -164,45 +274,53 @@ inline fn diffuse(
     // The spot below takes what the other three shares leave, so their rounding loses nothing. It
     // also takes the shares of a column that prints nothing here, which keeps an edge's ink.
     var below = ahead_below + error
-    if step > 0 and planned[x - direction] > 0 {
+    if 0 <= x - direction < width and planned[x - direction] > 0 {
       owed[x - direction] += (error * 3) >> 4
       below -= (error * 3) >> 4
     }
 
-    has_ahead = step + 1 < width and planned[x + direction] > 0
+    has_ahead = 0 <= x + direction < width and planned[x + direction] > 0
     ahead = if has_ahead { (error * 7) >> 4 } else { 0 }
     ahead_below = if has_ahead { error >> 4 } else { 0 }
     owed[x] = below - ahead - ahead_below
   }
 
+  carry = Carry { ahead, ahead_below }
   abandoned
 }
 
-// Gives each chosen volume its code, and returns their total.
-simd fn fire(
-  smaller_codes: [Code],
-  smaller: [u32],
-  volumes: [u32],
-  edit codes: [Code],
-  edit room: [u32],
-) -> Int {
-  require smaller_codes.size == volumes.size,
-    smaller.size == volumes.size,
-    codes.size == volumes.size,
-    room.size == volumes.size
-  proved require volumes.size <= max_count and every x, volume in volumes {
-    volume <= room[x] and (volume == smaller[x] or smaller_codes[x] < 15)
+// Makes the drops that the spots hold into the latest row.
+pub fn Diffusion.end_row(edit self, options: Options) {
+  proved require options.has_width(@held.size)
+    and every x, volume in @held { volume == options.smaller[x] or options.codes[x] < 15 }
+
+  claim @max_error == old @max_error and @heads == options.heads and @volumes == old @held
+  claim @total() == (old self).total() + @volumes.sum()
+  claim @placed == old @placed + @volumes.sum()
+  claim every x, code in @codes {
+    code == options.codes[x] + Int(@volumes[x] != options.smaller[x])
   }
 
+  @heads.copy_from(options.heads)
+  swap(edit @volumes, edit @held)
+  placed = fire(options.codes, options.smaller, @volumes, edit @codes)
+  @placed = total_of(@placed + placed)
+}
+
+// Gives each chosen volume its code, and returns their total.
+simd fn fire(smaller_codes: [Code], smaller: [u32], volumes: [u32], edit codes: [Code]) -> Int {
+  require smaller_codes.size == volumes.size,
+    smaller.size == volumes.size,
+    codes.size == volumes.size
+  proved require volumes.size <= max_count
+    and every x, volume in volumes { volume == smaller[x] or smaller_codes[x] < 15 }
+
   claim result == volumes.sum()
-  claim every x, volume in volumes {
-    room[x] + volume == (old room)[x] and codes[x] == smaller_codes[x] + Int(volume != smaller[x])
-  }
+  claim every x, volume in volumes { codes[x] == smaller_codes[x] + Int(volume != smaller[x]) }
 
   var total = 0
   for x, volume in volumes {
     codes[x] = if volume == smaller[x] { smaller_codes[x] } else { smaller_codes[x] + 1 }
-    room[x] -= volume
     total += volume
   }
 

@@ -5,11 +5,23 @@ import ./printer { Head }
 
 fn diffusion_for(bar: Bar) -> Diffusion { Diffusion(bar.columns.size, bar.widest_step(no_limit)) }
 
-fn Diffusion.place_freely(edit self, bar: Bar, planned: [u32], row: Size) {
+fn Diffusion.place_freely(
+  edit self,
+  bar: Bar,
+  planned: [u32],
+  row: Size,
+  strip_width: Size = 1000,
+) {
   var room = List.filled(planned.size, u32.max_value())
   var options = Options(planned.size)
   options.find(bar, planned, row, 0)
-  @place_row(options, planned, edit room, row)
+  @begin_row([], row)
+  lefts = List.filled_by(planned.size.ceil_div(strip_width), strip => strip * strip_width)
+  for left in if goes_right(row) { lefts } else { lefts.reversed() } {
+    @place_strip(options, planned, edit room, left, min(left + strip_width, planned.size), row)
+  }
+
+  @end_row(options)
 }
 
 // Returns each column's average drop, in picoliters, when every row is planned the same.
@@ -93,4 +105,15 @@ test "what's planned is placed, owed or abandoned" (rows: List<[u32; 5]>, streng
   }
 
   expect total == diffusion.placed + diffusion.owed.sum() + diffusion.abandoned
+}
+
+test "a row has the same drops however it's cut into strips" (rows: List<[u16; 5]>) {
+  (bar, strip_width) = (Bar(ink_with([healthy_head(5)]), 5, no_limit), each(1..5))
+  var whole = diffusion_for(bar), cut = diffusion_for(bar)
+  for row, amounts in rows {
+    planned = amounts.map(amount => u32(amount))
+    whole.place_freely(bar, planned, row)
+    cut.place_freely(bar, planned, row, strip_width)
+    expect cut == whole
+  }
 }

@@ -130,24 +130,29 @@ pub fn Options.find_with_wakes(
   set_thresholds(@smaller, @larger, row, ink, edit @thresholds)
 }
 
-// Leaves the spots from column `left` up to `right` only the drops that fit their `room`.
+// Leaves the spots from column `left` up to `right` only the drops that fit in their `room`, and in
+// what they have `held` of it.
 pub inline fn Options.narrow(
   edit self,
   bar: Bar,
   planned: [u32],
   room: [u32],
+  held: [u32],
   left: Size,
   right: Size,
 ) {
-  require @smaller.size == room.size, @larger.size == room.size, right <= room.size
+  require @smaller.size == room.size,
+    @larger.size == room.size,
+    held.size == room.size,
+    right <= room.size
   proved require @are_for(bar, planned) and planned.size == room.size
   claim @are_for(bar, planned) and @heads == old @heads and @strengths == old @strengths
   claim every x in 0..room.size {
     if left <= x < right {
-      @larger[x] <= room[x]
+      @larger[x] <= room[x] + held[x]
         and (@codes[x] > 0
           or (old @codes)[x] == 0
-          or bar.drops.picoliters[1] * @strengths[x] > room[x])
+          or bar.drops.picoliters[1] * @strengths[x] > held[x])
     } else {
       @codes[x] == (old @codes)[x]
         and @smaller[x] == (old @smaller)[x]
@@ -159,10 +164,10 @@ pub inline fn Options.narrow(
     invariant @are_for(bar, planned)
     invariant every i in 0..room.size {
       if left <= i < x {
-        @larger[i] <= room[i]
+        @larger[i] <= room[i] + held[i]
           and (@codes[i] > 0
             or (old @codes)[i] == 0
-            or bar.drops.picoliters[1] * @strengths[i] > room[i])
+            or bar.drops.picoliters[1] * @strengths[i] > held[i])
       } else {
         @codes[i] == (old @codes)[i]
           and @smaller[i] == (old @smaller)[i]
@@ -170,7 +175,7 @@ pub inline fn Options.narrow(
       }
     }
 
-    most = Int(room[x])
+    most = Int(room[x]) + held[x]
     var smaller = @smaller[x]
     if smaller > most {
       @codes[x] = code_within(bar.drops, @strengths[x], @codes[x], most)

@@ -27,7 +27,7 @@ fn expect_plain_options(drops: [u16], strengths: [u16], planned: [u32], room: [u
     expect options.smaller[x] <= threshold <= options.larger[x]
   }
 
-  options.narrow(bar, planned, room, 0, room.size)
+  options.narrow(bar, planned, room, List.filled(room.size, u32(0)), 0, room.size)
   for x, strength in strengths {
     found = (Int(options.codes[x]), Int(options.smaller[x]), Int(options.larger[x]))
     expect found == plain_options(drops, strength, planned[x], room[x])

@@ -384,15 +384,6 @@ pub fn Wetting.wake(
   @offered = offered
 }
 
-// Gives back the room that was set aside, once it's this ink's turn.
-pub fn Wetting.release(self, edit room: [u32]) {
-  proved require room.size == @width()
-    and every x, wake in @wakes { room[x] + wake.drop <= u32.max_value() }
-  claim every x, wake in @wakes { room[x] == (old room)[x] + wake.drop }
-
-  for x, wake in @wakes { room[x] += wake.drop }
-}
-
 // Sets the row's aims, and returns how much more they are than its plan.
 pub fn Wetting.aim(edit self, bar: Bar, planned: [u32], capacities: [u32]) -> Int {
   proved require bar.columns.size == @width()
