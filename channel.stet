@@ -4,7 +4,7 @@ part proofs/channel
 
 import ./bar { Bar, Code, strength_over }
 import ./bids { Bid, are_from, drop_at }
-import ./diffusion { Diffusion }
+import ./diffusion { Diffusion, goes_right }
 import ./lacks { Covers }
 import ./limit { Scale, is_share, scaled }
 import ./options { Options, Wake }
@@ -42,6 +42,7 @@ pub data Balance {
 pub type Channel {
   pub readonly bar: Bar,
   pub readonly diffusion: Diffusion,
+  pub readonly options: Options,
   pub readonly watch: Watch,
   // This is none if the ink has no idle limit.
   pub readonly wetting: Wetting?,
@@ -68,6 +69,7 @@ pub type Channel {
     and @planned.size == @width()
     and @capacities.size == @width()
     and @replacing.size == @width()
+  claim @options.has_width(@width())
   claim @watch.width() == @width() and @diffusion.max_error == 2 * @watch.step()
   claim if @wetting is some(wetting) { wetting.width() == @width() }
   claim every x, code in @diffusion.codes {
@@ -405,6 +407,61 @@ pub spec fn Channel.is_waking_of(self, before: Channel, tones: [u8], row: Int) -
     }
 }
 
+// The amounts that the row's drops are chosen for.
+spec fn Channel.aims(self) -> List<u32> {
+  if @wetting is some(wetting) { wetting.aims } else { @planned }
+}
+
+// What it has taken of the room at column x, while its drops are being chosen.
+pub spec fn Channel.held_at(self, x: Int) -> Int {
+  claim result >= 0
+
+  if 0 <= x < @diffusion.held.size { @diffusion.held[x] } else { 0 }
+}
+
+// Its drops are chosen as far as its diffusion's edge. Every due nozzle will fire, and still holds
+// its room until then.
+pub spec fn Channel.is_partway(self, row: Size) -> Bool {
+  opaque
+
+  @options.are_for(@bar, @aims())
+    and @diffusion.is_partway(@options, row)
+    and every x, held in @diffusion.held {
+      reserved = @reserved_at(x)
+      (@diffusion.has_reached(x, row) or held == reserved)
+        and (reserved == 0
+          or (@options.codes[x] > 0
+            and reserved == @bar.drops.picoliters[1] * @options.strengths[x]))
+    }
+}
+
+// This is `before` with its aims set, and a nozzle chosen for each spot of the row.
+pub spec fn Channel.has_begun(self, before: Channel, row: Size) -> Bool {
+  opaque
+
+  @has_plan_of(before)
+    and identical(@watch, before.watch)
+    and @diffusion.placed == before.diffusion.placed
+    and @diffusion.total_with(@aims(), row) - @added
+      == before.diffusion.total() - before.added + @planned.sum()
+    and (every x, column in @bar.columns {
+      @reserved_at(x) > 0
+        or ((@planned[x] > 0 or @aims()[x] == 0)
+          and (@planned[x] <= column.handover
+            or @options.heads[x] == column.head + Int(column.is_right_larger)))
+    })
+    and if before.wetting is some(was) {
+      @wetting is some(wetting)
+        and wetting.has_wakes_of(was)
+        and wetting.due_rows == was.due_rows
+        and every x, wake in wetting.wakes {
+          wake.drop == 0 or @options.heads[x] == @bar.columns[x].head + Int(wake.is_right)
+        }
+    } else {
+      @wetting is none
+    }
+}
+
 // This is `before` with its chosen nozzles fired, and all of its drops counted.
 pub spec fn Channel.has_fired_wakes(self, before: Channel, row: Int) -> Bool {
   was = before.wetting else return @wetting is none
@@ -436,6 +493,15 @@ pub spec fn Channel.is_placing_of(self, before: Channel) -> Bool {
 // Its due nozzles were offered all the room that the other inks have left so far.
 pub spec fn Channel.leaves(self, room: [u32]) -> Bool {
   every x, left in room { left + @reserved_at(x) <= @offered_at(x) }
+}
+
+// This is `before` with its drops chosen as far as `edge`, and the same is still true.
+pub spec fn Channel.is_at(self, edge: Int, before: Channel, room: [u32], row: Size) -> Bool {
+  @is_partway(row)
+    and @has_begun(before, row)
+    and @width() == room.size
+    and @diffusion.edge == edge
+    and every x, left in room { left + @held_at(x) <= before.offered_at(x) }
 }
 
 // The same is still true once it has fired them, and placed the rest of its row.
@@ -503,6 +569,7 @@ pub fn Channel.new(printer: Printer, ink: Ink, index: Size, width: Size) -> Chan
   step = bar.widest_step(printer.limit_femtoliters)
   Channel {
     diffusion: Diffusion(width, step),
+    options: Options(width),
     capacities: capacities_of(bar, printer.limit_femtoliters),
     watch: Watch(width, printer.tolerance_percent, step, printer.limit_femtoliters),
     wetting: if ink.idle_limit > 0 { Wetting(bar, ink.idle_limit, step, index) } else { none },
@@ -647,23 +714,54 @@ pub fn Channel.wake_row(edit self, take wakes: List<Wake>, tones: [u8], room: [u
   }
 }
 
-pub fn Channel.place_row(
-  edit self,
-  edit options: Options,
-  spare: [u32],
-  edit room: [u32],
-  row: Size,
-  ink: Size,
-) {
-  proved require options.has_width(@width()) and room.size == @width() and spare.size == @width()
-  proved require @is_in(row) and row < 1 << 56 and @can_place() and @has_wakes(row)
-  proved require every x, left in room { left + @reserved_at(x) <= u32.max_value() }
-  claim options.has_width(@width())
-  claim @is_placing_of(old self) by { volumes_are_real(self) }
-  claim @has_fired_wakes(old self, row)
-  claim every x in 0..room.size {
-    room[x] + @ink_at(x) == (old room)[x] + (old self).reserved_at(x) and room[x] <= (old room)[x]
+// Finds the row's options. Its drops are then chosen a strip at a time, from one side to the other.
+pub fn Channel.begin_drops(edit self, row: Size, ink: Size) {
+  proved require @can_place() and @has_wakes(row)
+  claim @is_partway(row) and @has_begun(old self, row) and @width() == (old self).width()
+  claim @diffusion.edge == if goes_right(row) { 0 } else { @width() }
+  claim every x in 0..@width() { @held_at(x) == (old self).reserved_at(x) }
+
+  if edit @wetting is some(wetting) {
+    @added = total_of(@added + wetting.aim(@bar, @planned, @capacities))
+    @options.find_with_wakes(@bar, @planned, wetting.wakes, wetting.aims, row, ink)
+    @diffusion.begin_row(wetting.wakes, row)
+  } else {
+    @options.find(@bar, @planned, row, ink)
+    @diffusion.begin_row([], row)
   }
+}
+
+// Chooses the drops from column `left` up to `right`, out of each spot's `room`.
+pub fn Channel.place_strip(edit self, edit room: [u32], left: Size, right: Size, row: Size) {
+  proved require room.size == @width() and left < right <= room.size
+  proved require @is_partway(row) and @diffusion.edge == if goes_right(row) { left } else { right }
+  proved require every x, free in room { free + @held_at(x) <= u32.max_value() }
+  claim @is_partway(row) and @diffusion.edge == if goes_right(row) { right } else { left }
+  claim @width() == room.size
+  claim every woken: Channel {
+    if (old self).has_begun(woken, row) { @has_begun(woken, row) }
+  }
+
+  claim every x, free in room {
+    free + @held_at(x) == (old room)[x] + (old self).held_at(x) and free <= (old room)[x]
+  }
+
+  aims = if @wetting is some(wetting) { wetting.aims[..] } else { @planned[..] }
+  @options.narrow(@bar, aims, room, @diffusion.held, left, right)
+  @diffusion.place_strip(@options, aims, edit room, left, right, row)
+}
+
+// Fires the row's drops, and tells the watch of them.
+pub fn Channel.end_drops(edit self, spare: [u32], row: Size) {
+  proved require spare.size == @width() and @is_in(row) and row < 1 << 56 and @can_place()
+  proved require @is_partway(row) and @diffusion.edge == if goes_right(row) { @width() } else { 0 }
+  claim every woken: Channel {
+    if (old self).has_begun(woken, row) { @is_placing_of(woken) and @has_fired_wakes(woken, row) }
+  } by {
+    volumes_are_real(self)
+  }
+
+  claim every x in 0..spare.size { @ink_at(x) == (old self).held_at(x) }
 
   for index, shortfall in @shortfalls {
     invariant @watch.short_spots
@@ -672,23 +770,13 @@ pub fn Channel.place_row(
     @watch.note_shortfall(shortfall, @replacing[shortfall.column], row)
   }
 
+  @diffusion.end_row(@options)
   if edit @wetting is some(wetting) {
-    @added = total_of(@added + wetting.aim(@bar, @planned, @capacities))
-    options.find_with_wakes(@bar, @planned, wetting.wakes, wetting.aims, row, ink)
-    @diffusion.begin_row(wetting.wakes, row)
-    options.narrow(@bar, wetting.aims, room, @diffusion.held, 0, room.size)
-    @diffusion.place_strip(options, wetting.aims, edit room, 0, room.size, row)
-    @diffusion.end_row(options)
     wetting.note_drops(@bar, @diffusion.heads, @diffusion.codes, row)
-    wetting.excuse(@bar, @planned, options.larger, row)
-    @watch.note_options(wetting.aims, options.larger, spare)
+    wetting.excuse(@bar, @planned, @options.larger, row)
+    @watch.note_options(wetting.aims, @options.larger, spare)
   } else {
-    options.find(@bar, @planned, row, ink)
-    @diffusion.begin_row([], row)
-    options.narrow(@bar, @planned, room, @diffusion.held, 0, room.size)
-    @diffusion.place_strip(options, @planned, edit room, 0, room.size, row)
-    @diffusion.end_row(options)
-    @watch.note_options(@planned, options.larger, spare)
+    @watch.note_options(@planned, @options.larger, spare)
   }
 
   @watch.note_drops(@planned, @diffusion.volumes, row)

@@ -13,13 +13,14 @@ import ./channel {
   Balance, Channel, planned_before, planned_by, plans_differ_in_one_ink, volumes_are_real,
   wakes_keep_wet, ending_keeps_wet, ending_keeps_turns, grants_serve,
 }
+import ./diffusion { goes_right }
 import ./limit { Scale, is_scale_for, is_share, scale_for, scaled, scaling_gives_share }
 import ./mixing {
   are_mixes, can_mix, covers_of, have_parts, keeps_parts, parts_have_owners, replace_inks,
   stands_in_at,
 }
-import ./options { Options, Wake }
-import ./order { is_order, order_for, turn_of }
+import ./options { Wake }
+import ./order { is_order, order_for, strip_width, turn_of }
 import ./packing { buffer_size, code_in, pack }
 import ./printer { BadSetup, Printer, StandIn, max_count }
 import ./sideways { are_capacities }
@@ -53,11 +54,10 @@ pub type Job {
   room: List<u32>,
   // What `spare` was once all inks were shifted, and before any was replaced.
   shifted_spare: ProofOnly<List<u32>> = proof_only([]),
-  options: Options,
 }
   claim every channel in @channels { channel.width() == @width and channel.pending() == 0 }
   claim @channels.size <= max_count and every channel in @channels { channel.has_rows(@rows) }
-  claim @totals.size == @width and @scales.size == @width and @options.has_width(@width)
+  claim @totals.size == @width and @scales.size == @width
   claim @spare.size == @width and @room.size == @width and are_mixes(@mixes, @channels.size)
   // No spot receives more than the total ink limit.
   claim every x in 0..@width { @channels.sum(channel => channel.ink_at(x)) <= @limit }
@@ -168,7 +168,6 @@ export fn Job.new(printer: Printer, width: Int) -> Job fails BadSetup {
     scales: List<Scale>.filled(width, 0),
     spare: List.filled(width, printer.limit_femtoliters),
     room: List.filled(width, printer.limit_femtoliters),
-    options: Options(width),
   }
 }
 
@@ -281,7 +280,7 @@ export fn Job.add_row(edit self, planes: [[u8]]) fails BadCall {
   @room.fill(@limit)
   spec limits = @room
   prove limits == range_list(0, @width).map(_ => @limit)
-  fire_inks(edit @channels, order, planes, edit @options, @spare, edit @room, @rows)
+  fire_inks(edit @channels, order, planes, @spare, edit @room, @rows)
   spec placed = @channels
   end_row(edit @channels, @mixes, next_row)
   proof stages_print(old @channels, limited, shifted, mixed, placed, @channels, planes)
@@ -361,19 +360,17 @@ fn fire_inks(
   edit channels: [Channel],
   order: [Size],
   planes: [[u8]],
-  edit options: Options,
   spare: [u32],
   edit room: [u32],
   row: Size,
 ) {
   proved require is_order(order, channels.size)
-  proved require options.has_width(room.size) and spare.size == room.size and row < 1 << 56
+  proved require spare.size == room.size and row < 1 << 56
   proved require planes.size == channels.size and every tones in planes { tones.size == room.size }
   proved require every channel in channels {
     channel.width() == room.size and channel.is_in(row) and channel.can_place()
   }
 
-  claim options.has_width(room.size)
   claim every ink, channel in channels {
     channel.is_placing_of((old channels)[ink])
       and channel.wakes_only_for(planes[ink])
@@ -388,7 +385,7 @@ fn fire_inks(
 
   wake_inks(edit channels, order, planes, edit room, row)
   spec woken = channels
-  place_inks(edit channels, order, edit options, spare, edit room, row)
+  place_inks(edit channels, order, spare, edit room, row)
   proof wakes_take_turns(old channels, woken, channels, planes, old room, row)
   prove every ink, channel in channels {
     channel.is_placing_of((old channels)[ink])
@@ -409,7 +406,7 @@ fn wake_inks(edit channels: [Channel], order: [Size], planes: [[u8]], edit room:
   }
 
   claim every x in 0..room.size {
-    reserved_before(channels.size, channels, order, x) + room[x] == (old room)[x]
+    channels.sum(channel => channel.reserved_at(x)) + room[x] == (old room)[x]
   }
 
   claim have_woken_in_turn(channels, old channels, planes, old room, row)
@@ -454,25 +451,15 @@ fn wake_inks(edit channels: [Channel], order: [Size], planes: [[u8]], edit room:
   }
 
   prove every x in 0..room.size {
-    reserved_before(channels.size, channels, order, x) == granted.sum(each => drop_at(each, x))
-  } by {
-    all_inks_have_reserved(channels, order, granted, x)
+    channels.sum(channel => channel.reserved_at(x)) == granted.sum(each => drop_at(each, x))
   }
 
   proof grants_take_turns(old channels, channels, made, granted, planes, old room, row)
 }
 
-// The inks take turns to choose their drops, out of each spot's `room`.
-fn place_inks(
-  edit channels: [Channel],
-  order: [Size],
-  edit options: Options,
-  spare: [u32],
-  edit room: [u32],
-  row: Size,
-) {
-  proved require is_order(order, channels.size)
-  proved require options.has_width(room.size) and spare.size == room.size and row < 1 << 56
+// Chooses all inks' drops out of each spot's `room`, a strip at a time.
+fn place_inks(edit channels: [Channel], order: [Size], spare: [u32], edit room: [u32], row: Size) {
+  proved require is_order(order, channels.size) and spare.size == room.size and row < 1 << 56
   proved require every channel in channels {
     channel.width() == room.size
       and channel.is_in(row)
@@ -481,46 +468,95 @@ fn place_inks(
       and channel.leaves(room)
   }
 
-  claim options.has_width(room.size)
   claim every ink, channel in channels { channel.has_placed((old channels)[ink], room, row) }
   claim every x in 0..room.size {
     channels.sum(channel => channel.ink_at(x)) + room[x]
-      == (old room)[x] + reserved_before(channels.size, old channels, order, x)
-  } by {
-    all_inks_have_a_turn(channels, order, x)
+      == (old room)[x] + (old channels).sum(channel => channel.reserved_at(x))
+  }
+
+  for ink, edit channel in channels {
+    invariant every i in 0..ink {
+      channels[i].is_at(if goes_right(row) { 0 } else { room.size }, (old channels)[i], room, row)
+        and every x in 0..room.size { channels[i].held_at(x) == (old channels)[i].reserved_at(x) }
+    }
+
+    invariant every i in ink..channels.size { identical(channels[i], (old channels)[i]) }
+
+    channel.begin_drops(row, ink)
+  }
+
+  prove every x in 0..room.size {
+    channels.sum(channel => channel.held_at(x))
+      == (old channels).sum(channel => channel.reserved_at(x))
+  }
+
+  strips = room.size.ceil_div(strip_width)
+  for step in 0..strips {
+    spec edge = min(strip_width * if goes_right(row) { step } else { strips - step }, room.size)
+
+    invariant every i, channel in channels { channel.is_at(edge, (old channels)[i], room, row) }
+    invariant every x in 0..room.size {
+      channels.sum(channel => channel.held_at(x)) + room[x]
+        == (old room)[x] + (old channels).sum(channel => channel.reserved_at(x))
+    }
+
+    strip = if goes_right(row) { step } else { strips - 1 - step }
+    left = strip * strip_width
+    right = min(left + strip_width, room.size)
+    place_strip(edit channels, order, edit room, left, right, row, proof_only(old channels))
+  }
+
+  spec chosen = channels
+  for ink, edit channel in channels {
+    invariant every i in 0..ink {
+      channels[i].has_placed((old channels)[i], room, row)
+        and every x in 0..room.size { channels[i].ink_at(x) == chosen[i].held_at(x) }
+    }
+
+    invariant every i in ink..channels.size { identical(channels[i], chosen[i]) }
+
+    channel.end_drops(spare, row)
+  }
+
+  prove every x in 0..room.size {
+    channels.sum(channel => channel.ink_at(x)) == chosen.sum(channel => channel.held_at(x))
+  }
+}
+
+// The inks take turns to choose their drops from column `left` up to `right`. `woken` has them as
+// they were before they began the row's drops.
+fn place_strip(
+  edit channels: [Channel],
+  order: [Size],
+  edit room: [u32],
+  left: Size,
+  right: Size,
+  row: Size,
+  woken: ProofOnly<List<Channel>>,
+) {
+  spec from = if goes_right(row) { left } else { right }
+  spec to = if goes_right(row) { right } else { left }
+
+  proved require is_order(order, channels.size) and left < right <= room.size
+  proved require woken.size == channels.size
+    and every ink, channel in channels { channel.is_at(from, woken[ink], room, row) }
+  claim every ink, channel in channels { channel.is_at(to, woken[ink], room, row) }
+  claim every x in 0..room.size {
+    channels.sum(channel => channel.held_at(x)) + room[x]
+      == (old channels).sum(channel => channel.held_at(x)) + (old room)[x]
   }
 
   for turn, ink in order {
-    invariant options.has_width(room.size)
     invariant every i, channel in channels {
-      if turn_of(i, order) < turn {
-        channel.has_placed((old channels)[i], room, row)
-      } else {
-        identical(channel, (old channels)[i])
-      }
+      channel.is_at(if turn_of(i, order) < turn { to } else { from }, woken[i], room, row)
     }
 
     invariant every x in 0..room.size {
-      room[x] <= (old room)[x]
-        and ink_before(turn, channels, order, x) + room[x]
-          == (old room)[x] + reserved_before(turn, old channels, order, x)
+      channels.sum(channel => channel.held_at(x)) + room[x]
+        == (old channels).sum(channel => channel.held_at(x)) + (old room)[x]
     }
 
-    spec before = channels
-    channels[ink].place_row(edit options, spare, edit room, row, ink)
-    prove every x in 0..room.size {
-      ink_before(turn + 1, channels, order, x)
-        == ink_before(turn, before, order, x) + channels[ink].ink_at(x)
-    } by {
-      turn_adds_one_ink(turn, before, channels, order, x, ink)
-    }
-
-    prove every x in 0..room.size {
-      reserved_before(turn + 1, old channels, order, x)
-        == reserved_before(turn, old channels, order, x) + (old channels)[ink].reserved_at(x)
-    } by {
-      turn_reserves_one_ink(turn, old channels, old channels, order, x, ink)
-    }
+    channels[ink].place_strip(edit room, left, right, row)
   }
 }
 

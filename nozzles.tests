@@ -21,12 +21,13 @@ test "a buffer has two nozzles in each byte, and nothing fires beside the tile" 
 // A job has no `==`, since it keeps records for its proofs.
 fn expect_same(a: Job, b: Job) {
   expect (a.width, a.limit, a.reach, a.rows) == (b.width, b.limit, b.reach, b.rows)
-  expect a.totals == b.totals and a.scales == b.scales and a.options == b.options
+  expect a.totals == b.totals and a.scales == b.scales
   expect a.spare == b.spare and a.room == b.room
   expect a.balances() == b.balances() and a.stripes() == b.stripes()
   expect a.replacements() == b.replacements()
   for ink, channel in a.channels {
     expect channel.bar == b.channels[ink].bar and channel.planned == b.channels[ink].planned
+    expect channel.options == b.channels[ink].options
     expect channel.diffusion == b.channels[ink].diffusion
     expect channel.wetting?.due_rows == b.channels[ink].wetting?.due_rows
   }

@@ -9,6 +9,9 @@
 
 import random
 
+// The inks choose their drops for this many columns at a time.
+pub const strip_width = 8
+
 pub spec fn turn_of(ink: Int, order: [Size]) -> Int {
   order.find_where(each => each == ink) else -1
 }

@@ -2,83 +2,6 @@
 
 part of nozzles
 
-// What the inks whose turns come before `turn` have put on column x.
-spec fn ink_before(turn: Int, channels: [Channel], order: [Size], x: Int) -> Int {
-  range_list(0, channels.size).sum(ink => ink_if_before(turn, channels, order, x, ink))
-}
-
-spec fn ink_if_before(turn: Int, channels: [Channel], order: [Size], x: Int, ink: Int) -> Int {
-  if 0 <= ink < channels.size and turn_of(ink, order) < turn { channels[ink].ink_at(x) } else { 0 }
-}
-
-proof fn turn_adds_one_ink(
-  turn: Int,
-  before: [Channel],
-  after: [Channel],
-  order: [Size],
-  x: Int,
-  ink: Int,
-) {
-  require 0 <= ink < before.size, after.size == before.size
-  require every i in 0..before.size { (turn_of(i, order) == turn) == (i == ink) }
-  require every i in 0..before.size { i == ink or identical(after[i], before[i]) }
-  claim ink_before(turn + 1, after, order, x)
-    == ink_before(turn, before, order, x) + after[ink].ink_at(x)
-
-  sum_differs_at(
-    range_list(0, before.size),
-    ink,
-    i => ink_if_before(turn + 1, after, order, x, i),
-    i => ink_if_before(turn, before, order, x, i),
-  )
-}
-
-// What the inks whose turns come before `turn` have set aside at column x.
-spec fn reserved_before(turn: Int, channels: [Channel], order: [Size], x: Int) -> Int {
-  range_list(0, channels.size).sum(ink => reserved_if_before(turn, channels, order, x, ink))
-}
-
-spec fn reserved_if_before(turn: Int, channels: [Channel], order: [Size], x: Int, ink: Int) -> Int {
-  if 0 <= ink < channels.size and turn_of(ink, order) < turn {
-    channels[ink].reserved_at(x)
-  } else {
-    0
-  }
-}
-
-proof fn turn_reserves_one_ink(
-  turn: Int,
-  before: [Channel],
-  after: [Channel],
-  order: [Size],
-  x: Int,
-  ink: Int,
-) {
-  require 0 <= ink < before.size, after.size == before.size
-  require every i in 0..before.size { (turn_of(i, order) == turn) == (i == ink) }
-  require every i in 0..before.size { i == ink or identical(after[i], before[i]) }
-  claim reserved_before(turn + 1, after, order, x)
-    == reserved_before(turn, before, order, x) + after[ink].reserved_at(x)
-
-  sum_differs_at(
-    range_list(0, before.size),
-    ink,
-    i => reserved_if_before(turn + 1, after, order, x, i),
-    i => reserved_if_before(turn, before, order, x, i),
-  )
-}
-
-proof fn all_inks_have_a_turn(channels: [Channel], order: [Size], x: Int) {
-  require is_order(order, channels.size)
-  claim ink_before(channels.size, channels, order, x) == channels.sum(channel => channel.ink_at(x))
-}
-
-proof fn all_inks_have_reserved(channels: [Channel], order: [Size], wakes: [List<Wake>], x: Int) {
-  require is_order(order, channels.size), wakes.size == channels.size
-  require every ink, channel in channels { channel.reserved_at(x) == drop_at(wakes[ink], x) }
-  claim reserved_before(channels.size, channels, order, x) == wakes.sum(each => drop_at(each, x))
-}
-
 // Wherever a due nozzle could fire by itself, one that has been due as long is chosen to.
 spec fn have_woken_in_turn(
   woken: [Channel],
