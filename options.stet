@@ -240,21 +240,19 @@ simd fn find_drops(
     if 0 < drops.picoliters[1] * strength <= planned[x] { codes[x] > 0 }
   }
 
+  // A pass for each drop size is faster than a search, which has to look a size up in every step.
+  codes.fill(0)
+  for code in 1..Int(drops.last_code) + 1 {
+    size = u32(drops.picoliters[code])
+    for x, strength in strengths {
+      codes[x] = if (strength > 0) & (size * strength <= planned[x]) { u8(code) } else { codes[x] }
+    }
+  }
+
   sizes = drops.picoliters
-  last = u32(drops.last_code)
-  for x in 0..strengths.size {
-    strength = u32(strengths[x])
-    top = if planned[x] == 0 or strength == 0 { 0 } else { last }
-    most = planned[x]
-
-    // A binary search
-    var code: u32 = 0
-    code = if code + 8 <= top and u32(sizes[code + 8]) * strength <= most { code + 8 } else { code }
-    code = if code + 4 <= top and u32(sizes[code + 4]) * strength <= most { code + 4 } else { code }
-    code = if code + 2 <= top and u32(sizes[code + 2]) * strength <= most { code + 2 } else { code }
-    code = if code + 1 <= top and u32(sizes[code + 1]) * strength <= most { code + 1 } else { code }
-
-    codes[x] = u8(code)
+  for x, strength in strengths {
+    top = if planned[x] == 0 { 0 } else { u32(drops.last_code) }
+    code = u32(codes[x])
     smaller[x] = u32(sizes[code]) * strength
     larger[x] = u32(sizes[min(code + 1, top)]) * strength
   }
