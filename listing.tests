@@ -282,7 +282,7 @@ test "a pale ground that really prints light may be part of a stripe" {
     // The only nozzle is so weak that a drop which the limit refuses is over four steps.
     393_665,
     // Another ink's smallest drop takes nearly all of the limit.
-    178_537,
+    23_962,
   )
 
   expect ends_in_ground(seed) > 0
@@ -311,14 +311,15 @@ test "a pale ground prints in full where one nozzle of an overlap has no drop th
 // Each asks for 19 to 32% of the limit, and has a drop that takes nearly all of it. Several in a
 // row are sometimes refused, and later ones make up for them.
 test "a pale ground whose drops are often refused doesn't lengthen a stripe" {
-  seed: u64 = each(101_822, 108_071, 116_929, 138_320, 105_401, 140_676, 73_448, 115_752)
+  seed: u64 =
+    each(101_822, 108_071, 116_929, 138_320, 105_401, 140_676, 73_448, 115_752, 33_857, 560_464)
   expect ends_in_ground(seed) == 0
 }
 
 // The last two above need the rule that a spot within a third of the limit is never crowded, as
 // only one scene in 80,000 does. If their drops change, check that they still fail without it.
 test "the scenes that guard a pale ground still have the drops that they were picked for" {
-  (seed, fingerprint) = each((u64(73_448), 38_417_258), (115_752, 533_181_539))
+  (seed, fingerprint) = each((u64(33_857), 830_794_543), (560_464, 264_847_274))
   expect figures_on_ground(seed).1.print().fingerprint() == fingerprint
 }
 

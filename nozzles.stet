@@ -20,7 +20,7 @@ import ./mixing {
   stands_in_at,
 }
 import ./options { Wake }
-import ./order { is_order, order_for, strip_width, turn_of }
+import ./order { Orders, is_order, row_order, strip_width, turn_of }
 import ./packing { buffer_size, code_in, pack }
 import ./printer { BadSetup, Printer, StandIn, max_count }
 import ./sideways { are_capacities }
@@ -54,10 +54,11 @@ pub type Job {
   room: List<u32>,
   // What `spare` was once all inks were shifted, and before any was replaced.
   shifted_spare: ProofOnly<List<u32>> = proof_only([]),
+  orders: Orders,
 }
   claim every channel in @channels { channel.width() == @width and channel.pending() == 0 }
   claim @channels.size <= max_count and every channel in @channels { channel.has_rows(@rows) }
-  claim @totals.size == @width and @scales.size == @width
+  claim @totals.size == @width and @scales.size == @width and @orders.inks == @channels.size
   claim @spare.size == @width and @room.size == @width and are_mixes(@mixes, @channels.size)
   // No spot receives more than the total ink limit.
   claim every x in 0..@width { @channels.sum(channel => channel.ink_at(x)) <= @limit }
@@ -168,6 +169,7 @@ export fn Job.new(printer: Printer, width: Int) -> Job fails BadSetup {
     scales: List<Scale>.filled(width, 0),
     spare: List.filled(width, printer.limit_femtoliters),
     room: List.filled(width, printer.limit_femtoliters),
+    orders: Orders(printer.inks.size),
   }
 }
 
@@ -269,7 +271,7 @@ export fn Job.add_row(edit self, planes: [[u8]]) fails BadCall {
   }
 
   spec limited = @channels
-  order = order_for(planes.size, @rows)
+  order = row_order(planes.size, @rows)
   shift_inks(edit @channels, order, edit @spare, @reach, @rows)
   spec shifted = @channels
   @shifted_spare = proof_only(@spare)
@@ -280,7 +282,7 @@ export fn Job.add_row(edit self, planes: [[u8]]) fails BadCall {
   @room.fill(@limit)
   spec limits = @room
   prove limits == range_list(0, @width).map(_ => @limit)
-  fire_inks(edit @channels, order, planes, @spare, edit @room, @rows)
+  fire_inks(edit @channels, order, planes, @orders, @spare, edit @room, @rows)
   spec placed = @channels
   end_row(edit @channels, @mixes, next_row)
   proof stages_print(old @channels, limited, shifted, mixed, placed, @channels, planes)
@@ -360,11 +362,12 @@ fn fire_inks(
   edit channels: [Channel],
   order: [Size],
   planes: [[u8]],
+  orders: Orders,
   spare: [u32],
   edit room: [u32],
   row: Size,
 ) {
-  proved require is_order(order, channels.size)
+  proved require is_order(order, channels.size) and orders.inks == channels.size
   proved require spare.size == room.size and row < 1 << 56
   proved require planes.size == channels.size and every tones in planes { tones.size == room.size }
   proved require every channel in channels {
@@ -385,7 +388,7 @@ fn fire_inks(
 
   wake_inks(edit channels, order, planes, edit room, row)
   spec woken = channels
-  place_inks(edit channels, order, spare, edit room, row)
+  place_inks(edit channels, orders, spare, edit room, row)
   proof wakes_take_turns(old channels, woken, channels, planes, old room, row)
   prove every ink, channel in channels {
     channel.is_placing_of((old channels)[ink])
@@ -458,8 +461,8 @@ fn wake_inks(edit channels: [Channel], order: [Size], planes: [[u8]], edit room:
 }
 
 // Chooses all inks' drops out of each spot's `room`, a strip at a time.
-fn place_inks(edit channels: [Channel], order: [Size], spare: [u32], edit room: [u32], row: Size) {
-  proved require is_order(order, channels.size) and spare.size == room.size and row < 1 << 56
+fn place_inks(edit channels: [Channel], orders: Orders, spare: [u32], edit room: [u32], row: Size) {
+  proved require orders.inks == channels.size and spare.size == room.size and row < 1 << 56
   proved require every channel in channels {
     channel.width() == room.size
       and channel.is_in(row)
@@ -503,7 +506,15 @@ fn place_inks(edit channels: [Channel], order: [Size], spare: [u32], edit room: 
     strip = if goes_right(row) { step } else { strips - 1 - step }
     left = strip * strip_width
     right = min(left + strip_width, room.size)
-    place_strip(edit channels, order, edit room, left, right, row, proof_only(old channels))
+    place_strip(
+      edit channels,
+      orders.for_strip(strip, row),
+      edit room,
+      left,
+      right,
+      row,
+      proof_only(old channels),
+    )
   }
 
   spec chosen = channels

@@ -1,16 +1,22 @@
-// The order in which the inks take their turns in a row.
+// The order in which the inks take their turns.
 //
 // Amounts that fit the limit can still round to drops that don't, and then the inks that go last
-// get less. So the inks sit in a circle, and each goes first in one pair of rows, whose second row
-// has the order backward. After such a round, each has had every place twice.
+// get less. So the inks sit in a circle, and each goes first in one pair of steps, whose second
+// step has the order backward. After such a round, each has had every place twice.
 //
 // But if only some of them are at a spot, one that sits between two of those is seldom last. So
-// they change seats for each round. Any fixed pattern of seats would fall in step with the drops.
+// they change seats for each round, and it takes many rounds for that to even out. If a whole row
+// took one step, each round would print as a band. So each strip of a row is at a different step.
 
 import random
 
 // The inks choose their drops for this many columns at a time.
 pub const strip_width = 8
+
+// Each strip takes a step in each row, and is this many ahead of the strip on its left. So any 24
+// rows of 200 columns have each step of the cycle once.
+const lead = 24
+const cycle = lead * 200 / strip_width
 
 pub spec fn turn_of(ink: Int, order: [Size]) -> Int {
   order.find_where(each => each == ink) else -1
@@ -25,7 +31,58 @@ pub spec fn is_order(order: [Size], inks: Int) -> Bool {
     and every turn, ink in order { ink < inks and turn_of(ink, order) == turn }
 }
 
-pub fn order_for(inks: Size, row: Size) -> List<Size> {
+// The order at each step of the cycle.
+pub type Orders { pub readonly inks: Size, steps: List<List<Size>> }
+  claim @steps.size == cycle and every order in @steps { is_order(order, @inks) }
+
+pub fn Orders.new(inks: Size) -> Orders {
+  claim result.inks == inks
+
+  Orders { inks, steps: List.filled_by(cycle, step => order_at(inks, step)) }
+}
+
+// The order in which the inks choose their drops in one strip of a row, counting from the left.
+pub fn Orders.for_strip(self, strip: Size, row: Size) -> [Size] {
+  claim is_order(result, @inks)
+
+  @steps[(row + lead * strip) % cycle]
+}
+
+fn order_at(inks: Size, step: Size) -> List<Size> {
+  claim is_order(result, inks)
+
+  if inks == 0 { return [] }
+
+  seats = seats_for(inks, step / 2 / inks)
+  first = step / 2 % inks
+  var order = seats[first..] + seats[..first]
+  if step % 2 == 1 { order.reverse() }
+  order
+}
+
+fn seats_for(inks: Size, round: Size) -> List<Size> {
+  claim is_order(result, inks)
+
+  // Up to three inks all sit side by side.
+  var seats = List<Size>.filled_by(min(inks, 3), ink => ink), rng = random.new(u64(round))
+  if inks <= 3 { return seats }
+
+  // The next three have 3, 4 and 5 gaps to choose from, so no circle comes twice in 60 rounds.
+  for ink in 3..inks {
+    invariant is_order(seats, ink)
+
+    seats.insert(if ink < 6 { round % ink } else { rng.below(ink) }, ink)
+  }
+
+  // Strips begin their rounds together, so this mixes the orders within one row.
+  start = rng.below(inks)
+  seats = seats[start..] + seats[..start]
+  if rng.below(2) == 1 { seats.reverse() }
+  seats
+}
+
+// Ink is shifted from one strip to another, so that takes one order for the whole row.
+pub fn row_order(inks: Size, row: Size) -> List<Size> {
   claim is_order(result, inks)
 
   if inks == 0 { return [] }

@@ -1,7 +1,11 @@
+fn expect_permutation(order: [Size], inks: Size) {
+  expect order.sorted() == List.filled_by(inks, ink => ink)
+}
+
 test "in a round, each ink has every place twice, and goes before each other one on half the rows" {
   (inks, round) = (each(1..9), each(0, 1, 1 << 40))
-  orders = List.filled_by(2 * inks, row => order_for(inks, 2 * inks * round + row))
-  for order in orders { expect order.sorted() == List.filled_by(inks, ink => ink) }
+  orders = List.filled_by(2 * inks, step => order_at(inks, 2 * inks * round + step))
+  for order in orders { expect_permutation(order, inks) }
 
   for a in 0..inks {
     for turn in 0..inks { expect orders.count(order => order[turn] == a) == 2 }
@@ -11,13 +15,33 @@ test "in a round, each ink has every place twice, and goes before each other one
   }
 }
 
-test "any few of six inks have each place among themselves about equally often" {
-  chosen = each(1..64)
-  used = [0, 1, 2, 3, 4, 5].filter(ink => ((chosen >> ink) & 1) == 1)
-  orders = List.filled_by(6000, row => order_for(6, row).filter(ink => used.has(ink)))
+// Tries each choice of a few inks. None has any place among them over `most` times more or less
+// than its share.
+fn expect_fair(orders: [List<Size>], most: Int) {
+  chosen = each(1..1 << orders[0].size)
+  used = orders[0].filter(ink => ((chosen >> ink) & 1) == 1)
+  among = orders.map(order => order.filter(ink => used.has(ink)))
   for ink in used {
     for turn in 0..used.size {
-      expect (orders.count(order => order[turn] == ink) - 6000 / used.size).abs() <= 150
+      expect (among.count(order => order[turn] == ink) - orders.size / used.size).abs() <= most
     }
+  }
+}
+
+test "down a strip, any few of six inks have each place among themselves about equally often" {
+  orders = Orders(each(4..7))
+  expect_fair(List.filled_by(6000, row => copy orders.for_strip(3, row)), 150)
+}
+
+test "any 24 rows of 200 columns have the same orders" {
+  (orders, left, top) = (Orders(each(4, 7, 12)), each(0, 7), each(0, 1, 590, 1 << 40))
+  area = List.filled_by(25 * 24, i => copy orders.for_strip(left + i / 24, top + i % 24))
+  expect area.sorted() == orders.steps.sorted()
+}
+
+test "up to three inks have the same order all along a row" {
+  (inks, row) = (each(0..4), each(0, 1, 2, 3, 599, 600, 1 << 40))
+  for strip in 0..30 {
+    expect Orders(inks).for_strip(strip, row) == row_order(inks, row)
   }
 }
