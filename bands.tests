@@ -134,3 +134,12 @@ test "inks that never compete for room print as they do with no limit" (seed: u6
   scene.printer.limit_femtoliters = u32(max(limit, 1))
   expect scene.print().drops == free.drops
 }
+
+// Each spot's spare room goes to whichever ink is shifted first.
+test "a flat color is even where inks compete for room to shift into" {
+  tones = List.filled_by(each(4, 6, 8), ink => if ink < 3 { u8(100) } else { 0 })
+  var ink = Ink { ..ink_with([healthy_head(200)]), tone_femtoliters: 300 }
+  for x in 0..200 by 3 { ink.heads[0].strengths[x] = 0 }
+  printer = printer_with(List.filled(tones.size, ink), 120_000)
+  print_tile(printer, 200, 1200, (index, _, _) => tones[index]).expect_even()
+}
