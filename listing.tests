@@ -319,7 +319,7 @@ test "a pale ground whose drops are often refused doesn't lengthen a stripe" {
 // The last two above need the rule that a spot within a third of the limit is never crowded, as
 // only one scene in 80,000 does. If their drops change, check that they still fail without it.
 test "the scenes that guard a pale ground still have the drops that they were picked for" {
-  (seed, fingerprint) = each((u64(33_857), 830_794_543), (560_464, 264_847_274))
+  (seed, fingerprint) = each((u64(33_857), 931_857_680), (560_464, 264_847_274))
   expect figures_on_ground(seed).1.print().fingerprint() == fingerprint
 }
 

@@ -81,18 +81,46 @@ fn seats_for(inks: Size, round: Size) -> List<Size> {
   seats
 }
 
-// Ink is shifted from one strip to another, so that takes one order for the whole row.
+// Each row has the turn of each of twelve inks. They were found by a search. Any two, three or four
+// of the first six have each place among themselves equally often, as do all six. Other choices of
+// inks come as near to that as the search could get.
+pub const row_turns: [[u8; 12]; 24] = [
+  [8, 2, 4, 7, 0, 1, 9, 5, 3, 11, 10, 6],
+  [11, 10, 4, 8, 6, 9, 7, 1, 3, 2, 0, 5],
+  [2, 4, 3, 1, 8, 9, 5, 10, 6, 0, 7, 11],
+  [3, 11, 7, 6, 2, 1, 8, 9, 10, 5, 4, 0],
+  [3, 1, 8, 9, 11, 7, 4, 2, 5, 10, 6, 0],
+  [9, 8, 0, 11, 10, 5, 1, 2, 7, 3, 4, 6],
+  [10, 8, 7, 2, 0, 11, 5, 6, 1, 4, 3, 9],
+  [1, 7, 10, 2, 3, 5, 11, 4, 8, 9, 0, 6],
+  [6, 0, 2, 10, 5, 3, 4, 11, 9, 7, 1, 8],
+  [6, 8, 4, 1, 11, 2, 0, 7, 9, 5, 10, 3],
+  [3, 4, 11, 7, 10, 2, 8, 1, 0, 5, 6, 9],
+  [6, 7, 3, 8, 1, 11, 10, 4, 9, 0, 5, 2],
+  [2, 10, 3, 4, 8, 6, 0, 11, 1, 7, 9, 5],
+  [11, 0, 8, 5, 1, 4, 2, 10, 7, 3, 6, 9],
+  [5, 6, 11, 0, 3, 10, 2, 1, 4, 8, 9, 7],
+  [6, 3, 0, 5, 9, 8, 11, 7, 2, 4, 1, 10],
+  [7, 5, 8, 4, 9, 0, 3, 6, 10, 11, 2, 1],
+  [0, 9, 7, 8, 5, 3, 6, 4, 2, 1, 11, 10],
+  [6, 5, 7, 10, 4, 9, 3, 8, 0, 2, 11, 1],
+  [10, 1, 4, 3, 5, 6, 8, 0, 11, 9, 7, 2],
+  [1, 6, 0, 11, 2, 4, 10, 7, 5, 8, 9, 3],
+  [8, 2, 11, 0, 7, 6, 9, 10, 5, 1, 3, 4],
+  [9, 11, 2, 3, 6, 0, 5, 1, 4, 8, 7, 10],
+  [0, 3, 8, 7, 6, 10, 1, 5, 11, 9, 2, 4],
+]
+
+// Ink is shifted from one strip to another, so that takes one order for the whole row. It repeats
+// within 24 rows, since any slower change would print as bands.
 pub fn row_order(inks: Size, row: Size) -> List<Size> {
   claim is_order(result, inks)
 
-  if inks == 0 { return [] }
+  if inks <= 3 { return order_at(inks, row) }
 
-  // Up to three inks all sit side by side.
-  var seats = List<Size>.filled_by(inks, ink => ink), rng = random.new(u64(row / 2 / inks))
-  if inks > 3 { rng.shuffle(edit seats) }
-
-  first = row / 2 % inks
-  var order = seats[first..] + seats[..first]
+  // Inks that share a column of the table go first by turns.
+  var order = List<Size>.filled_by(inks, ink => ink)
   if row % 2 == 1 { order.reverse() }
+  order.sort_by_int(ink => Int(row_turns[row % 24][ink % 12]))
   order
 }

@@ -15,22 +15,23 @@ test "in a round, each ink has every place twice, and goes before each other one
   }
 }
 
-// Tries each choice of a few inks. None has any place among them over `most` times more or less
-// than its share.
-fn expect_fair(orders: [List<Size>], most: Int) {
+// Tries each choice of a few inks. `most` says how far from its share any place among so many may
+// be.
+fn expect_fair(orders: [List<Size>], most: fn(Int) -> Int) {
   chosen = each(1..1 << orders[0].size)
   used = orders[0].filter(ink => ((chosen >> ink) & 1) == 1)
   among = orders.map(order => order.filter(ink => used.has(ink)))
   for ink in used {
     for turn in 0..used.size {
-      expect (among.count(order => order[turn] == ink) - orders.size / used.size).abs() <= most
+      expect (among.count(order => order[turn] == ink) - orders.size / used.size).abs()
+        <= most(used.size)
     }
   }
 }
 
 test "down a strip, any few of six inks have each place among themselves about equally often" {
   orders = Orders(each(4..7))
-  expect_fair(List.filled_by(6000, row => copy orders.for_strip(3, row)), 150)
+  expect_fair(List.filled_by(6000, row => copy orders.for_strip(3, row)), _ => 150)
 }
 
 test "any 24 rows of 200 columns have the same orders" {
@@ -44,4 +45,20 @@ test "up to three inks have the same order all along a row" {
   for strip in 0..30 {
     expect Orders(inks).for_strip(strip, row) == row_order(inks, row)
   }
+}
+
+test "a row's order has each ink once, and repeats every 24 rows" (row: u32) {
+  inks = each(0..30)
+  expect_permutation(row_order(inks, row), inks)
+  expect row_order(inks, row) == row_order(inks, Int(row) + 24)
+}
+
+// Five inks can't share 24 rows equally.
+test "in 24 rows, any few of six inks have each place among themselves equally often, but five" {
+  inks = each(4..7)
+  expect_fair(List.filled_by(24, row => row_order(inks, row)), count => if count == 5 {
+    4
+  } else {
+    0
+  })
 }

@@ -1,6 +1,6 @@
 // A plain version of the plan that the drops follow, worked out from just the printer and the
 // artwork. The tests judge the balances and the stripe list by this, and by the drops that landed.
-import random
+import ./order { row_turns }
 import ./printer { Ink }
 import ./scenes { Scene, any_scene, mixed_scene }
 import ./stripes { Replacement }
@@ -125,12 +125,14 @@ pub fn plan_of(scene: Scene) -> List<List<List<Spot>>> {
   plan
 }
 
-// The inks take turns to go first, and the order is reversed on every other row. If there are more
-// than three, they're shuffled each time that all have been first.
+// Up to three inks take turns to go first, and the order is reversed on every other row. More than
+// that follow a table.
 fn turns_in(row: Int, inks: Int) -> List<Int> {
-  var seats = List.filled_by(inks, ink => Int(ink)), rng = random.new(u64(row / (2 * inks)))
-  if inks > 3 { rng.shuffle(edit seats) }
-  order = List.filled_by(inks, turn => seats[(row / 2 + turn) % inks])
+  if inks > 3 {
+    return List.filled_by(inks, ink => Int(ink)).sorted_by(ink => row_turns[row % 24][ink])
+  }
+
+  order = List.filled_by(inks, turn => (row / 2 + turn) % inks)
   if row % 2 == 1 { order.reversed() } else { order }
 }
 
