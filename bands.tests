@@ -143,3 +143,8 @@ test "a flat color is even where inks compete for room to shift into" {
   printer = printer_with(List.filled(tones.size, ink), 120_000)
   print_tile(printer, 200, 1200, (index, _, _) => tones[index]).expect_even()
 }
+
+// Only one drop fits at a spot, and every nozzle is due in the same row.
+test "a flat color is even where due nozzles tie for room" {
+  print_color(each([60, 55, 29, 20, 34], [u8(24), 24, 24, 0, 24, 24]), 50_000, 1).expect_even()
+}
