@@ -5,11 +5,21 @@ import ./options { Wake }
 
 pub type DueRow = Int where 0 <= it <= 1 << 57
 
-// A nozzle that would fire at a spot, if its smallest drop had room.
-pub data Bid { ink: Size, column: Size, due_row: DueRow, wake: Wake }
+pub type Lot = u8 where it < 16
 
-// The lowest goes first. In a tie, an overlap's left nozzle goes before its right one.
-pub fn Bid.rank(self) -> Int { 2 * @due_row + Int(@wake.is_right) }
+// A nozzle that would fire at a spot, if its smallest drop had room.
+pub data Bid { ink: Size, column: Size, due_row: DueRow, wake: Wake, lot: Lot }
+
+// The lowest goes first. In a tie, an overlap's left nozzle goes before its right one, and then
+// their lots decide.
+pub fn Bid.rank(self) -> Int { 16 * (2 * @due_row + Int(@wake.is_right)) + @lot }
+
+// This differs from spot to spot. If a tie went the same way all along a row, an ink's nozzles
+// would fall in step with each other, and print bands.
+pub fn lot_of(x: Size, row: Size, ink: Size) -> Lot {
+  mixed = u32.wrap(x) *% 0xC13F_A9A9 +% u32.wrap(row) *% 0x91E1_0DA5 +% u32.wrap(ink) *% 0x6A09_E667
+  u8(((mixed ^ (mixed >> 15)) *% 0x85EB_CA6B) >> 28)
+}
 
 // What an ink's wakes have set aside at column x.
 pub spec fn drop_at(wakes: [Wake], x: Int) -> Int {

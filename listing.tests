@@ -289,7 +289,7 @@ test "a pale ground that really prints light may be part of a stripe" {
 }
 
 test "making up for a due nozzle's drop doesn't draw a stripe out into a pale ground" {
-  expect ends_in_ground(each(18_106, 27_982), is_idle: true) == 0
+  expect ends_in_ground(each(18_106, 27_982, 55_275), is_idle: true) == 0
 }
 
 // Each figure is only slightly crowded, and its ground has a refused drop now and then. In the

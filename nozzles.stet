@@ -399,7 +399,8 @@ fn fire_inks(
   }
 }
 
-// Sets aside due nozzles' drops, out of each spot's `room`. The inks' order only settles ties.
+// Sets aside due nozzles' drops, out of each spot's `room`. The inks' order only settles equal
+// lots.
 fn wake_inks(edit channels: [Channel], order: [Size], planes: [[u8]], edit room: [u32], row: Size) {
   proved require is_order(order, channels.size)
   proved require planes.size == channels.size and every tones in planes { tones.size == room.size }

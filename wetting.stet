@@ -5,7 +5,7 @@
 
 import ./advance { Advance }
 import ./bar { Bar, Code, Column, whole_share }
-import ./bids { Bid, DueRow }
+import ./bids { Bid, DueRow, lot_of }
 import ./options { Wake }
 import ./packing { code_at }
 import ./printer { max_count }
@@ -352,7 +352,8 @@ inline fn Wetting.add_bid(
       and not is_hatched(@accounts[x].bare_rows))
 
   if drop > 0 and is_ready {
-    bids.push(Bid { ink, column: x, due_row, wake: Wake { drop, is_right } })
+    wake = Wake { drop, is_right }
+    bids.push(Bid { ink, column: x, due_row, wake, lot: lot_of(x, row, ink) })
   }
 }
 
