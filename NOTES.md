@@ -1,9 +1,9 @@
 # Notes
 
 ## Open questions about the spec
-- **May a short wash lay over 5% more ink than it did?** Scattering costs each nozzle up to one drop where a wash begins, which is over 5% in a wash of fewer than 20 rests. A wash that's cut by lines or gaps pays that each time: tone 1 with a dark line in every 18th row lays 25% more at an idle limit of 20. The drops are scattered anyway, since nothing says how long a wash will be.
-- **Is a darker spot in a grainy wash meant to print in full?** Anything over twice as dark as a tone that's too pale should. But if every speck of grain did, a grainy wash would print far heavier than it did, and it may gain only 5%. So a rise and fall among tones that are too pale counts as one tone, for a dozen rows or so. And after fewer pale rows than make an area, what follows is spared just one drop of each nozzle.
-- **Should equal inks also take turns at being replaced?** They should lose alike whatever their numbers, but the ticket for mixes has the lowest numbered go first in every row. That stays, so of two inks that are short at a spot, the lower gets its stand-ins' room first.
+- **How pale is an ink for which chance decides?** It's taken to be one that really lays under a quarter of its widest step at a spot, on average, even if it asked for more and was crowded out. Such an ink may be over 4% from its average in 24 rows. At an eighth of a step, with short idle limits, 11% was seen.
+- **Is a slow drift a band?** With an idle limit of about 4 or less, due nozzles in a crowded color can take a few hundred rows to settle into their turns. In about one such drawn color in 1,000, an ink then drifts by over 4%, and 13% was seen. It happens with two inks too, and none of the orders that were tried prevents it, so it's left as a limit.
+- **Does "at least as even as before" allow for chance?** It's taken to. With 12 inks, the old order also repeated every 24 rows, and a color is now sometimes a point or so less even than it was, though within 4%.
 
 ## Rules that must always hold
 1. A dead nozzle is never told to fire.
@@ -18,9 +18,10 @@
 10. A column that's never asked for more than it can lay is in no `nozzle` stripe.
 11. No more is replaced than was left unshifted, always in the mix's proportions, and within the limit.
 12. No nozzle becomes due later than its idle limit says, or is left due in a row where it could have fired. It can't where that would break rule 1, 2, 3 or 9, or where a nozzle that has been due as long has the room. The lesser of two ill matched nozzles waits rather than put its column over 6 steps behind, so with many fine drop sizes it may wait through a whole solid, though its partner has ink to spare.
-13. With no idle limits, a tile whose inks never compete for room has the buffers, balances and lists that it had before there were any.
+13. With no idle limits, a tile whose inks never compete for room has the buffers, balances and lists that it had before there were any. With or without them, the inks' order has no effect on such a tile.
 14. Inks whose due drops don't fit together take turns, so none of them is shut out.
-15. In a flat area, inks with the same heads and tone lose alike, beyond chance, whatever their numbers and whichever inks are bare there. Replacing is the one exception.
+15. In a flat area, inks with the same heads and tone lose alike, whatever their numbers and whichever inks are bare there, as nearly as rule 16 allows. README.md gives the worst differences. Replacing is the one exception.
+16. A flat color has no bands across the tile, beyond chance. With up to six inks, each ink's amount in any 24 rows running is within 4% of its average, in an area 200 columns wide, unless it's so pale that chance decides. With more inks, it's at least as even as if they took turns in one fixed circle.
 
 ## Other rules
 - The requested amount is all that the artwork asks for, before the ink limit. What the limit removes is part of the remainder, and is also reported by itself.
@@ -33,7 +34,7 @@
 - A column whose nozzles are well matched can lay the average of what they can, as they take turns. If one of them can't lay even its partner's second largest drop, the partner also takes every spot that's too dark for it, unless it's due. Only drops within the limit count.
 - Shifted ink goes to the nearest columns first, half to each side, and only into room that's left under the limit. Ink that a nozzle can't lay takes up no room. So a dead nozzle can't be hidden in an area that's already at the limit.
 - An ink's mix names other inks, each once, with a whole percentage from 1 to 1,000. Any other mix is refused as `bad_mix`, which names its owner. Two inks may name each other.
-- Every ink of a row is shifted before any is replaced. Only what's then unshifted is replaced, whatever the nozzle's strength, and never what the limit removed. The lowest numbered ink goes first, in every row.
+- Every ink of a row is shifted before any is replaced. Only what's then unshifted is replaced, whatever the nozzle's strength, and never what the limit removed. The lowest numbered ink goes first, in every row, so of two equal inks that are short at a spot, the lower gets its stand-ins' room first.
 - The amount replaced at a spot is the most whole femtoliters for which each part fits what its column can still lay, and all parts together fit under the limit. Each part is then rounded down, and added to the plan at that spot. It's never shifted, or replaced in its turn.
 - What's replaced no longer counts as unshifted. A stand-in's parts aren't requested, so its remainder may be negative.
 - Replaced ink is hidden only as far as the stand-ins really lay more than their own amounts in that column. Their parts count together. A column that takes ink for several others, of any ink, divides its extra in proportion to what it took.
@@ -42,13 +43,15 @@
 - Replacements are listed apart from the stripes, with exact rows and amounts, and are ordered and joined as stripes are.
 - A nozzle is due once it has fired nothing for its ink's idle limit of rows, bare ones included, and until it fires. An idle limit of 0 means none. Nozzles begin a job with scattered counts under the limit, which differ from ink to ink.
 - In a wash, a nozzle may fire early, by up to a third of a rest or 7 rows, until it's back in a scattered row of its own. A wash is a plan that's under the smallest drop, and asks for fewer than two in each rest. It doesn't while its column is owed a quarter of a drop, as in a crowded area. An early drop is treated as a due one, but gives way to any nozzle that has rested its full limit.
+- A short or interrupted wash may lay over 5% more ink for being scattered. README.md says how much.
 - Nothing fires early in thin lines or dots that are evenly spaced, up to 31 rows apart. So a wash that begins just where the next line would may have one more full row of drops. So may a tone that's too dark to be a wash, after a bare gap that's shorter than a rest.
 - A due nozzle fires its smallest drop, or the larger one that the spot would have had anyway. It may do so wherever its ink is asked for or stands in, even if the limit rounded that ink's share down to nothing.
 - If both nozzles of an overlap are due, the one with the higher count goes first, or the left head's on a tie. If that one can't fire, the other does.
 - Due nozzles' smallest drops get their room under the limit before any other drops. So they may crowd another ink, which is listed as usual.
-- Where due drops don't all fit, the nozzle that has been due longest goes first, whatever its ink. One that doesn't fit leaves its room to the next. In a tie, an overlap's right nozzles go last, and the rest go in the inks' order for that row.
+- Where due drops don't all fit, the nozzle that has been due longest goes first, whatever its ink. One that doesn't fit leaves its room to the next. In a tie, an overlap's right nozzles go last, and the rest draw lots, which differ from spot to spot and are the same in every job.
 - A due nozzle's drop counts as placed, and later spots of the same column make up for it where they can. A tone that's too pale for that prints heavy, which is no stripe. Artwork with no such tone keeps its average in any pattern, to within three drops of each nozzle.
 - A pale area is 8 rows of a column that are bare or too pale, or as many as the idle limit if that's fewer. If its last tone is too pale, anything over twice as dark makes up for none of it. Any other tone gives up no more than one drop of each nozzle for it.
+- Grain among tones that are too pale counts as one tone, for a dozen rows or so, so its darker specks don't print in full. After fewer pale rows than make an area, what follows is spared just one drop of each nozzle.
 - Elsewhere, a tone that's over twice as dark as the one before it gives up only a 32nd of its ink, unless its column leads by over a drop of each nozzle.
 - The lesser of two ill matched nozzles takes a spot that's too dark for it only while that leaves its column no more than 6 steps behind. Its partner catches up in the spots that are its alone, with larger drops if need be, and at most doubles their plan.
 - A `nozzle` stripe is listed for any spot that still lacks more than the tolerance after shifting and replacing. That has exact rows, and no allowance for chance. It may be just the middle of a dead patch.
@@ -59,7 +62,8 @@
 - Apart from replacing, an ink has one allowance for chance, set by its widest step. So a nozzle of 3000 whose drops fit the limit triples it in all of that ink's columns, and a short stripe elsewhere may go unlisted. A nozzle of 1100 adds a tenth.
 - A `crowding` stripe is listed where drops fall behind their plan by more than the tolerance, plus 12 steps between drop sizes for chance. Small crowded patches add up. It can be as wide as a whole area that's at the limit.
 - A column has at most one stripe for each ink and cause, from its first bad row to its last. Adjacent columns with rows in common are one stripe.
-- The inks' order changes only from row to row, and doesn't vary along a row. It's the same for shifting and for firing. On a printer with over three inks, it's shuffled each time that all have gone first. The ink that goes last loses most to crowding. README.md says how much that can be.
+- The inks' order changes from row to row. On a printer with over three inks, it also differs for each strip of 8 columns, counting from the tile's left, and repeats every 600 rows. The ink that goes last loses most to crowding. README.md says how much that can be.
+- Shifting has one order for a whole row, which repeats every 24 rows. So where inks compete for room to shift into, five equal inks, or a few on a printer with over six, don't get quite equal shares of it.
 - A pale column beside a crowded figure may take some of that figure's ink, and print darker than its tone.
 - A pale line that's one row high prints heavy (by about half at 7% coverage), since the row that would make up for its drops is bare. Later rows of the same columns make up for it, even across a bare area. So a pattern of lines or dots begins heavy, and is right over a long tile.
 - A repeating pattern can fall in step with an overlap's turns. If the nozzles are well matched and one is too weak for its tone, the column may print a few percent light, which is listed as `crowding` if it's over the tolerance.

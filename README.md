@@ -48,7 +48,7 @@ int main(void) {
 - **A buffer** has four bits for each nozzle, with the left one in a byte's high bits. 0 fires nothing, and 1 fires the smallest drop. Its size is `nozzles_buffer_size(nozzles)`. Delaying each head for its place along the belt is the caller's job.
 - **`nozzles_Job_balances`** gives each ink's requested amount, what was placed and the signed remainder, in femtoliters. **`nozzles_Job_stripes`** lists what couldn't be hidden, and **`nozzles_Job_replacements`** where other inks stood in. Free each list with its `nozzles_drop_` function.
 - **A bad printer or call is refused** with a reason. `nozzles_BadSetup_message` puts a printer's into words.
-- **Speed.** A 60 by 120 cm tile in six inks (8,500 by 17,000 spots) takes 15 to 25 seconds on one core, and about 30 MB. One that's too dark for every nozzle takes about 40 seconds and 40 MB. Giving every ink a mix of two adds about 15% to the usual tile, and one where three inks are replaced at every spot takes three times as long. Giving every ink an idle limit adds about 60%, and 5 MB. It doubles the time if every ink is a pale wash all over, and nearly triples it if their due drops don't fit at any spot. Jobs share nothing, so each tile can have its own thread.
+- **Speed.** A 60 by 120 cm tile in six inks (8,500 by 17,000 spots) takes 15 to 27 seconds on one core, and about 30 MB. One that's too dark for every nozzle takes about 40 seconds and 40 MB. Giving every ink a mix of two adds about 15% to the usual tile, and one where three inks are replaced at every spot takes three times as long. Giving every ink an idle limit adds about 60%, and 5 MB. It doubles the time if every ink is a pale wash all over, and nearly triples it if their due drops don't fit at any spot. Jobs share nothing, so each tile can have its own thread.
 
 ## Let other inks stand in
 
@@ -106,9 +106,26 @@ With an idle limit, a due nozzle also takes a spot that's too dark for it. If it
 
 ## When inks crowd each other
 
-Amounts that fit the limit can still round to drops that don't, and then the ink that goes last loses most. The inks' order changes from row to row, so in a flat area, inks with the same heads and tone lose alike, whatever their numbers and whichever others are bare there. On a printer with over three inks, the order is shuffled every few rows, so if some are bare, chance leaves the rest up to 3% of their amounts apart over 4,000 rows, and up to 10% over 240.
+Amounts that fit the limit can still round to drops that don't, and then the ink that goes last loses most. So the inks' order changes from row to row. On a printer with over three inks, it also changes every 8 columns along a row, and any 24 rows of 200 columns have the same mix of orders.
 
-The order doesn't vary along a row. So on a printer with two or three inks, the same ink is always last in lines that repeat in step with it. With three inks at tone 100 in every sixth row, and a limit of 75,000 femtoliters, two inks print 99% of their own amounts, and the third 26%. That's over 600 rows, with drops of 28, 56 and 84 picoliters, and 300 femtoliters to a step of tone. It can be worse: under a limit of 83,000, the third prints 3%. Such a loss is listed as `crowding` if it's over the tolerance.
+**A flat color is even along the tile.** With up to six inks, each ink's amount in any 24 rows running is within 4% of its average, in an area 200 columns wide. It's usually within 1%, and about the same with more inks. There are three limits:
+
+- Chance decides for an ink that lays under a quarter of its widest step at a spot, on average.
+- An area of another width may not have the whole mix of orders. In 100 columns, an ink has been 9% from its average with six inks, and in 300 columns, 8% with twelve.
+- With an idle limit of about 4 or less, a crowded color now and then drifts over its first few hundred rows, while its due nozzles settle into their turns. An ink has been 13% from its average there.
+
+**Equal inks lose nearly alike** in a flat area, whatever their numbers and whichever others are bare there. Inks with the same heads and tone are usually within 1% of their own amounts of each other. These are the widest gaps that were found, in some 10,000 drawn colors of 200 columns by 1,200 rows. Most were under a limit that fits just one or two drops.
+
+| The printer's inks | Widest gap, as a part of their own amounts |
+|-|-|
+| Up to 4 | 2% |
+| 5 or 6 | 5%, or 7% with an idle limit over 3 |
+| Up to 6, with an idle limit of 1 to 3 | 12% |
+| 8 | 12% |
+| 12 | 17% |
+| 16 | 18% |
+
+On a printer with two or three inks, the order doesn't vary along a row. So the same ink is always last in lines that repeat in step with it. With three inks at tone 100 in every sixth row, and a limit of 75,000 femtoliters, two inks print 99% of their own amounts, and the third 26%. That's over 600 rows, with drops of 28, 56 and 84 picoliters, and 300 femtoliters to a step of tone. It can be worse: under a limit of 83,000, the third prints 3%. Such a loss is listed as `crowding` if it's over the tolerance. With more inks, such lines share better, though not equally: under that limit, three of four inks in every 24th row print 60%, 76% and 64%.
 
 ## When a nozzle is listed
 
@@ -136,7 +153,7 @@ None of these is listed as a stripe, unless it says so.
 - A tone that's too pale lightens the first rows of one that's up to twice as dark, or that it fades into.
 - In a wash that prints heavy, an overlap is twice as dark as the rest, since both of its nozzles are kept wet.
 - A dead nozzle shows in such a wash, since its neighbors lay nothing extra for it.
-- A wash that's short, or cut by lines or gaps, pays for scattering each time that it begins, so it prints heavier than a long one.
+- A wash that's short, or cut by lines or gaps, pays for scattering each time that it begins, so it prints heavier than a long one, and may gain well over 5%. Tone 1, with tone 100 in every 18th row, lays 36% too much at an idle limit of 20, with drops from 28 picoliters and 300 femtoliters to a step of tone.
 - No call reports a nozzle that rested past its idle limit.
 - Inks with idle limits can shut out one that has none, where their due drops fill the limit.
 - A stand-in with an idle limit can lay many times its part, which its replacement's amount doesn't show.
@@ -203,6 +220,6 @@ A failed check ends the process, unless the call is inside `nozzles_TRY`.
 
 ## What's only tested
 
-A library that fired nothing but due nozzles, and listed the stripes that this left, would keep the proved rules, so the picture's quality rests on tests: that tones come out right, weak nozzles are evened out, overlaps fade evenly, patterns with bare spots keep their tone, dead nozzles' ink is divided between their neighbors, and equal inks lose alike in a flat area. So do the scattering of the counts, making up for due nozzles' drops, and that a job with no idle limits, whose inks never compete for room, prints as it did before there were any. The same goes for each stripe's missing amount, its rows apart from the above, and which columns are joined into one.
+A library that fired nothing but due nozzles, and listed the stripes that this left, would keep the proved rules, so the picture's quality rests on tests: that tones come out right, weak nozzles are evened out, overlaps fade evenly, patterns with bare spots keep their tone, dead nozzles' ink is divided between their neighbors, a flat color is even along the tile, and equal inks lose alike there. So do the scattering of the counts, making up for due nozzles' drops, and that a job with no idle limits, whose inks never compete for room, prints as it did before there were any. The same goes for each stripe's missing amount, its rows apart from the above, and which columns are joined into one.
 
 The balances and both lists are tested against a plain version of the plan and the drops that landed, on drawn printers with up to six inks, overlapping heads, uneven drops, mixes, idle limits and a reach of up to 4. All of it is tested on a simulated printer, and none on a real one. The C programs are only tested, by test/hosts.sh.
