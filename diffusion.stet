@@ -189,6 +189,8 @@ pub inline fn Diffusion.place_strip(
 
   @abandoned = total_of(@abandoned + abandoned)
   @edge = if goes_right(row) { right } else { left }
+
+  // Whichever way the row goes, its sums split at the strip's two edges.
   prove @held[..left] == (old @held)[..left] and @held[right..] == (old @held)[right..]
   prove @held[..right].sum() == @held[..left].sum() + @held[left..right].sum()
   prove @held[left..].sum() == @held[left..right].sum() + @held[right..].sum()

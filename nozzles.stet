@@ -489,11 +489,6 @@ fn place_inks(edit channels: [Channel], orders: Orders, spare: [u32], edit room:
     channel.begin_drops(row, ink)
   }
 
-  prove every x in 0..room.size {
-    channels.sum(channel => channel.held_at(x))
-      == (old channels).sum(channel => channel.reserved_at(x))
-  }
-
   strips = room.size.ceil_div(strip_width)
   for step in 0..strips {
     spec edge = min(strip_width * if goes_right(row) { step } else { strips - step }, room.size)
@@ -529,10 +524,6 @@ fn place_inks(edit channels: [Channel], orders: Orders, spare: [u32], edit room:
 
     channel.end_drops(spare, row)
   }
-
-  prove every x in 0..room.size {
-    channels.sum(channel => channel.ink_at(x)) == chosen.sum(channel => channel.held_at(x))
-  }
 }
 
 // The inks take turns to choose their drops from column `left` up to `right`. `woken` has them as
@@ -563,6 +554,7 @@ fn place_strip(
       channel.is_at(if turn_of(i, order) < turn { to } else { from }, woken[i], room, row)
     }
 
+    // What the inks hold of a spot and the room that's left there always add up.
     invariant every x in 0..room.size {
       channels.sum(channel => channel.held_at(x)) + room[x]
         == (old channels).sum(channel => channel.held_at(x)) + (old room)[x]

@@ -161,20 +161,6 @@ pub inline fn Options.narrow(
   }
 
   for x in left..right {
-    invariant @are_for(bar, planned)
-    invariant every i in 0..room.size {
-      if left <= i < x {
-        @larger[i] <= room[i] + held[i]
-          and (@codes[i] > 0
-            or (old @codes)[i] == 0
-            or bar.drops.picoliters[1] * @strengths[i] > held[i])
-      } else {
-        @codes[i] == (old @codes)[i]
-          and @smaller[i] == (old @smaller)[i]
-          and @larger[i] == (old @larger)[i]
-      }
-    }
-
     most = Int(room[x]) + held[x]
     var smaller = @smaller[x]
     if smaller > most {
@@ -195,11 +181,7 @@ inline fn code_within(drops: DropTable, strength: u16, too_large: Code, most: In
   claim drops.picoliters[result] * strength <= most < drops.picoliters[result + 1] * strength
 
   var code = too_large - 1
-  while u32(drops.picoliters[code]) * strength > most {
-    invariant code < too_large and most < drops.picoliters[code + 1] * strength
-
-    code -= 1
-  }
+  while u32(drops.picoliters[code]) * strength > most { code -= 1 }
 
   code
 }

@@ -67,7 +67,7 @@ fn seats_for(inks: Size, round: Size) -> List<Size> {
   var seats = List<Size>.filled_by(min(inks, 3), ink => ink), rng = random.new(u64(round))
   if inks <= 3 { return seats }
 
-  // The next three have 3, 4 and 5 gaps to choose from, so no circle comes twice in 60 rounds.
+  // The next three have 3, 4 and 5 gaps to choose from, so all circles of six take turns.
   for ink in 3..inks {
     invariant is_order(seats, ink)
 
