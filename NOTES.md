@@ -1,10 +1,5 @@
 # Notes
 
-## Open questions about the spec
-- **How pale is an ink for which chance decides?** It's taken to be one that really lays under a quarter of its widest step at a spot, on average, even if it asked for more and was crowded out. Such an ink may be over 4% from its average in 24 rows. At an eighth of a step, with short idle limits, 11% was seen.
-- **Is a slow drift a band?** With an idle limit of about 4 or less, due nozzles in a crowded color can take a few hundred rows to settle into their turns. In about one such drawn color in 1,000, an ink then drifts by over 4%, and 13% was seen. It happens with two inks too, and none of the orders that were tried prevents it, so it's left as a limit.
-- **Does "at least as even as before" allow for chance?** It's taken to. With 12 inks, the old order also repeated every 24 rows, and a color is now sometimes a point or so less even than it was, though within 4%.
-
 ## Rules that must always hold
 1. A dead nozzle is never told to fire.
 2. No spot receives more than the total ink limit.
@@ -18,10 +13,10 @@
 10. A column that's never asked for more than it can lay is in no `nozzle` stripe.
 11. No more is replaced than was left unshifted, always in the mix's proportions, and within the limit.
 12. No nozzle becomes due later than its idle limit says, or is left due in a row where it could have fired. It can't where that would break rule 1, 2, 3 or 9, or where a nozzle that has been due as long has the room. The lesser of two ill matched nozzles waits rather than put its column over 6 steps behind, so with many fine drop sizes it may wait through a whole solid, though its partner has ink to spare.
-13. With no idle limits, a tile whose inks never compete for room has the buffers, balances and lists that it had before there were any. With or without them, the inks' order has no effect on such a tile.
+13. The inks' order has no effect on a tile whose inks never compete for room.
 14. Inks whose due drops don't fit together take turns, so none of them is shut out.
 15. In a flat area, inks with the same heads and tone lose alike, whatever their numbers and whichever inks are bare there, as nearly as rule 16 allows. README.md gives the worst differences. Replacing is the one exception.
-16. A flat color has no bands across the tile, beyond chance. With up to six inks, each ink's amount in any 24 rows running is within 4% of its average, in an area 200 columns wide, unless it's so pale that chance decides. With more inks, it's at least as even as if they took turns in one fixed circle.
+16. A flat color has no bands across the tile, beyond chance. With up to six inks, each ink's amount in any 24 rows running is within 4% of its average, in an area 200 columns wide. With more inks, it's at least as even as if they took turns in one fixed circle, beyond chance. Chance decides for an ink that really lays under a quarter of its widest step at a spot, on average, even if it asked for more and was crowded out. The slow drift under a very short idle limit is a known limit, which README.md gives.
 
 ## Other rules
 - The requested amount is all that the artwork asks for, before the ink limit. What the limit removes is part of the remainder, and is also reported by itself.

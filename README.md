@@ -108,11 +108,11 @@ With an idle limit, a due nozzle also takes a spot that's too dark for it. If it
 
 Amounts that fit the limit can still round to drops that don't, and then the ink that goes last loses most. So the inks' order changes from row to row. On a printer with over three inks, it also changes every 8 columns along a row, and any 24 rows of 200 columns have the same mix of orders.
 
-**A flat color is even along the tile.** With up to six inks, each ink's amount in any 24 rows running is within 4% of its average, in an area 200 columns wide. It's usually within 1%, and about the same with more inks. There are three limits:
+**A flat color is even along the tile.** With up to six inks, each ink's amount in any 24 rows running is within 4% of its average, in an area 200 columns wide. It's usually within 1%, and about the same with more inks. With 12 inks, a color is sometimes a point or so less even than if they took turns in one fixed circle, though within 4%. There are three limits:
 
-- Chance decides for an ink that lays under a quarter of its widest step at a spot, on average.
+- Chance decides for an ink that lays under a quarter of its widest step at a spot, on average. At an eighth of a step, with short idle limits, an ink has been 11% from its average.
 - An area of another width may not have the whole mix of orders. In 100 columns, an ink has been 9% from its average with six inks, and in 300 columns, 8% with twelve.
-- With an idle limit of about 4 or less, a crowded color now and then drifts over its first few hundred rows, while its due nozzles settle into their turns. An ink has been 13% from its average there.
+- With an idle limit of about 4 or less, about one crowded color in 1,000 drifts over its first few hundred rows, while its due nozzles settle into their turns. An ink has been 13% from its average there.
 
 **Equal inks lose nearly alike** in a flat area, whatever their numbers and whichever others are bare there. Inks with the same heads and tone are usually within 1% of their own amounts of each other. These are the widest gaps that were found, in some 10,000 drawn colors of 200 columns by 1,200 rows. Most were under a limit that fits just one or two drops.
 
