@@ -1,12 +1,12 @@
 // Prints flat colors at or near the ink limit, and judges how even they are along the tile.
 import random
 import ./bench { Print, print_tile }
-import ./helpers { healthy_head, ink_with, no_limit, printer_with }
+import ./helpers { healthy_head, ink_with, no_limit, printer_with, usual_ink }
 import ./printer { Ink }
 import ./scenes { any_printer, any_scene }
 
 fn print_color(tones: [u8], limit: u32, idle_limit: u16 = 0) -> Print {
-  ink = Ink { ..ink_with([healthy_head(200)]), tone_femtoliters: 300, idle_limit }
+  ink = usual_ink([healthy_head(200)], idle_limit)
   printer = printer_with(List.filled(tones.size, ink), limit)
   print_tile(printer, 200, 1200, (index, _, _) => tones[index])
 }
@@ -138,7 +138,7 @@ test "inks that never compete for room print as they do with no limit" (seed: u6
 // Each spot's spare room goes to whichever ink is shifted first.
 test "a flat color is even where inks compete for room to shift into" {
   tones = List.filled_by(each(4, 6, 8), ink => if ink < 3 { u8(100) } else { 0 })
-  var ink = Ink { ..ink_with([healthy_head(200)]), tone_femtoliters: 300 }
+  var ink = usual_ink([healthy_head(200)])
   for x in 0..200 by 3 { ink.heads[0].strengths[x] = 0 }
   printer = printer_with(List.filled(tones.size, ink), 120_000)
   print_tile(printer, 200, 1200, (index, _, _) => tones[index]).expect_even()

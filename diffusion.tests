@@ -1,6 +1,6 @@
 import ./bar { Bar }
 import ./bench { Print, print_tile }
-import ./helpers { healthy_head, ink_with, no_limit, printer_with }
+import ./helpers { average_picoliters, healthy_head, ink_with, no_limit, printer_with }
 import ./printer { Head }
 
 fn diffusion_for(bar: Bar) -> Diffusion { Diffusion(bar.columns.size, bar.widest_step(no_limit)) }
@@ -25,7 +25,7 @@ fn Diffusion.place_freely(
 }
 
 // Returns each column's average drop, in picoliters, when every row is planned the same.
-fn average_picoliters(heads: [Head], planned: [u32], rows: Size = 400) -> List<Int> {
+fn diffused_columns(heads: [Head], planned: [u32], rows: Size = 400) -> List<Int> {
   bar = Bar(ink_with(heads), planned.size, no_limit)
   var diffusion = diffusion_for(bar), totals = List.filled(planned.size, 0)
   for row in 0..rows {
@@ -33,7 +33,7 @@ fn average_picoliters(heads: [Head], planned: [u32], rows: Size = 400) -> List<I
     for x, volume in diffusion.volumes { totals[x] += volume }
   }
 
-  totals.map(total => (total / rows + 500) / 1000)
+  totals.map(total => average_picoliters(total, rows))
 }
 
 test "an amount is made of the two drops on either side of it" {
@@ -51,13 +51,13 @@ test "weak and strong nozzles lay as much as their neighbors" {
   picoliters = each(3, 10, 20, 28, 45)
   strengths: List<u16> = [1000, 1000, 600, 1000, 850, 700, 1000, 1300, 1000, 1000]
   planned = List.filled(10, u32(picoliters * 1000))
-  for average in average_picoliters([Head { overlap: 0, strengths }], planned) {
+  for average in diffused_columns([Head { overlap: 0, strengths }], planned) {
     expect average == picoliters
   }
 }
 
 test "a pale hairline down the tile is printed at its tone" {
-  expect average_picoliters([healthy_head(3)], [0, 2000, 0]) == [0, 2, 0]
+  expect diffused_columns([healthy_head(3)], [0, 2000, 0]) == [0, 2, 0]
 }
 
 // It comes out somewhat dark, since the row that would make up for its drops is bare.

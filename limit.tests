@@ -1,6 +1,6 @@
 import random
 import ./bench { Print, print_tile }
-import ./helpers { healthy_head, ink_with, printer_with }
+import ./helpers { average_picoliters, healthy_head, ink_with, printer_with, usual_ink }
 import ./printer { Ink }
 import ./scenes { any_printer }
 
@@ -10,27 +10,27 @@ test "only a spot that's over the limit is scaled, and it rounds down" {
 }
 
 // Prints a flat color, and returns each ink's average at a spot, in picoliters.
-fn average_picoliters(tones: [u8], limit: u32) -> List<Int> {
+fn printed_color(tones: [u8], limit: u32) -> List<Int> {
   printer = printer_with(tones.map(_ => ink_with([healthy_head(20)])), limit)
   print = print_tile(printer, 20, 100, (ink, _, _) => tones[ink])
-  print.landed.map(columns => (columns.sum() / 2000 + 500) / 1000)
+  print.landed.map(columns => average_picoliters(columns.sum(), 20 * 100))
 }
 
 test "a color that's under the limit is left alone" {
-  expect average_picoliters([100, 50, 10], 200_000) == [40, 20, 4]
+  expect printed_color([100, 50, 10], 200_000) == [40, 20, 4]
 }
 
 test "a color that's over the limit keeps its proportions" {
-  expect average_picoliters([210, 140, 70], 84_000) == [42, 28, 14]
+  expect printed_color([210, 140, 70], 84_000) == [42, 28, 14]
 }
 
 test "inks share the loss when their drops can't add up to the limit" {
-  expect average_picoliters([200, 200, 200, 200], 100_000) == [21, 21, 21, 21]
+  expect printed_color([200, 200, 200, 200], 100_000) == [21, 21, 21, 21]
 }
 
 // Prints 4,000 rows on a printer with six equal inks.
 fn print_six(width: Size, limit: u32, tone_at: fn(Int, Int) -> u8) -> Print {
-  inks = List.filled(6, Ink { ..ink_with([healthy_head(width)]), tone_femtoliters: 300 })
+  inks = List.filled(6, usual_ink([healthy_head(width)]))
   print_tile(printer_with(inks, limit), width, 4000, (ink, x, _) => tone_at(ink, x))
 }
 
@@ -85,7 +85,7 @@ test "on any printer, inks with the same heads and tone lose alike, whatever the
 
 test "equal inks lose alike under a short idle limit" {
   used = each([0, 4, 5], [1, 2, 3])
-  ink = Ink { ..ink_with([healthy_head(15)]), tone_femtoliters: 300, idle_limit: 1 }
+  ink = usual_ink(idle_limit: 1)
   printer = printer_with(List.filled(6, ink), 80_000)
   print = print_tile(printer, 15, 4000, (index, _, _) => if used.has(index) { 88 } else { 0 })
   for index in used { print.expect_crowded(index, 88, 68, 74) }
@@ -94,7 +94,7 @@ test "equal inks lose alike under a short idle limit" {
 // Only two small drops fit a spot, and each ink's own amount is a third of the limit.
 test "in lines that are in step with the inks' order, one ink takes the loss and is listed" {
   (limit, expected) = each((75_000, [99, 99, 26]), (83_000, [100, 100, 3]))
-  ink = Ink { ..ink_with([healthy_head(15)]), tone_femtoliters: 300 }
+  ink = usual_ink()
   print = print_tile(printer_with(List.filled(3, ink), u32(limit)), 15, 600, (_, _, row) => {
     if row % 6 == 0 { 100 } else { 0 }
   })
@@ -105,7 +105,7 @@ test "in lines that are in step with the inks' order, one ink takes the loss and
 }
 
 test "a faint ink isn't crowded out by a heavy one" {
-  expect average_picoliters([210, 10], 100_000)[1] == 4
+  expect printed_color([210, 10], 100_000)[1] == 4
 }
 
 test "what the limit removes is reported" {

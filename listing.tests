@@ -1,9 +1,10 @@
 // Judges the stripe list on any printer and artwork, by the plain plan and the drops that landed.
 import random
+import ./helpers { by_band, worst_run }
 import ./plan { Spot, ill_matched, nozzles_over, plan_of }
 import ./printer { Ink, StandIn }
 import ./scenes {
-  Scene, any_printer, any_scene, broken_scene, lone_ink_scene, mixed_scene, on_ground,
+  Scene, any_printer, any_scene, broken_scene, lone_ink_scene, mixed_scene, flat_scene,
   overlap_scene, solid_scene, speckled_scene, tight_scene,
 }
 import ./stripes { Cause, Stripe }
@@ -54,26 +55,13 @@ fn Plane.stripe_at(self, cause: Cause, x: Int) -> Stripe? {
   })
 }
 
-// Adds up something of each row, in bands of 16.
-fn Plane.by_band(self, of_row: fn(Int) -> Int) -> List<Int> {
-  List.filled_by(@spots.size, row => of_row(row)).chunks(16).map(band => band.sum())
-}
+fn Plane.by_band(self, of_row: fn(Int) -> Int) -> List<Int> { by_band(@spots.size, of_row) }
 
 // How much more than the tolerance column x falls behind its plan, in each band.
 fn Plane.excesses(self, x: Int) -> List<Int> {
   planned = @by_band(row => @spots[row][x].planned())
   laid = @by_band(row => @drops[row][x])
   List.filled_by(laid.size, band => planned[band] - laid[band] - planned[band] * @tolerance / 100)
-}
-
-// The most that any run of them adds up to.
-fn worst_run(amounts: [Int]) -> Int {
-  var worst = 0
-  for start in 0..amounts.size {
-    for end in start + 1..=amounts.size { worst = max(worst, amounts[start..end].sum()) }
-  }
-
-  worst
 }
 
 // The most that column x could be said to lack in a stripe's rows.
@@ -238,7 +226,7 @@ fn figures_on_ground(seed: u64) -> (Scene, Scene) {
   var rng = random.new(seed)
   width = rng.between(1, 12)
   printer = any_printer(edit rng, width)
-  ground = on_ground(edit rng, printer, width, 20)
+  ground = flat_scene(edit rng, printer, width, 20)
   var scene = copy ground
   for _ in 0..rng.between(1, 3) { scene.add_figure(edit rng, 60, scene.rows - 60) }
   (ground, scene)

@@ -1,5 +1,5 @@
 import ./bench { Print, print_tile }
-import ./helpers { healthy_head, ink_with, mix_of, printer_with }
+import ./helpers { healthy_head, ink_with, is_near, mix_of, printer_with, usual_ink }
 import ./printer { Ink, Printer }
 import ./stripes { Replacement, Stripe }
 
@@ -9,7 +9,7 @@ const black = 2
 
 // Three inks of 15 columns. Brown's nozzle 7 is dead, and this is its mix.
 fn walnut(mix: [(Int, Int)] = [(yellow, 50), (black, 30)]) -> Printer {
-  ink = Ink { ..ink_with([healthy_head(15)]), tone_femtoliters: 300 }
+  ink = usual_ink()
   printer_with([Ink { ..ink, mix: mix_of(mix) }, ink, ink], 200_000).with_dead(brown, 7)
 }
 
@@ -44,17 +44,13 @@ fn replacement(ink: Int, columns: (Int, Int), rows: (Int, Int), amount: Int) -> 
   Replacement { ink, first_column, last_column, first_row, last_row, amount }
 }
 
-fn expect_near(amount: Int, expected: Int, percent: Int) {
-  expect 100 * (amount - expected).abs() <= percent * expected
-}
-
 // The only stripe is a `nozzle` stripe down all of column 7.
 fn expect_stripe(stripes: [Stripe], ink: Int, missing: Int, percent: Int) {
   [stripe] = stripes else panic("one stripe should be listed")
   expect (stripe.ink, stripe.cause) == (ink, :nozzle)
   expect (stripe.first_column, stripe.last_column) == (7, 7)
   expect (stripe.first_row, stripe.last_row) == (0, 499)
-  expect_near(stripe.missing, missing, percent)
+  expect is_near(stripe.missing, missing, percent)
 }
 
 test "yellow and black stand in for the brown that a dead nozzle's neighbors can't take" {
@@ -69,7 +65,7 @@ test "yellow and black stand in for the brown that a dead nozzle's neighbors can
   balance = print.job.balances()[black]
   expect balance.requested == 0 and balance.remainder == -balance.placed
   expect print.landed[black][7] == balance.placed
-  expect_near(balance.placed, 7_200_000, 3)
+  expect is_near(balance.placed, 7_200_000, 3)
 }
 
 test "a faint mix's rare drops aren't taken for a stripe, even with no tolerance" {

@@ -1,5 +1,5 @@
 import ./bench { print_tile }
-import ./helpers { healthy_head, ink_with, no_limit, printer_with }
+import ./helpers { average_picoliters, healthy_head, ink_with, no_limit, printer_with }
 import ./printer { Head, Ink }
 
 // The plain version of `find_drops` and `narrow`, for one spot. It returns a code and two volumes.
@@ -64,7 +64,7 @@ fn picoliters_beside(strength: u16) -> Int {
   printer = printer_with([ink_with([left, healthy_head(12, 8)])], 100_000)
   print = print_tile(printer, 16, 1000, (_, _, _) => 137)
   expect print.job.stripes() == []
-  (print.landed[0][6] / 1000 + 500) / 1000
+  average_picoliters(print.landed[0][6], 1000)
 }
 
 test "in an overlap, a weak nozzle's partner lays the tones that are too dark for it" {

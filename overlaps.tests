@@ -1,13 +1,13 @@
 // Prints whole tiles across an overlap whose nozzles differ.
 import ./bench { Print, print_tile }
-import ./helpers { healthy_head, ink_with, printer_with }
+import ./helpers { healthy_head, ink_with, is_near, printer_with, usual_ink }
 import ./printer { Ink, Printer }
 import ./stripes { Stripe }
 
 // One ink has two heads of 20 nozzles, which overlap in columns 12 to 19. Nothing is shifted. Each
 // of `worn` is a head, a nozzle and its strength.
 fn two_heads(worn: [(Int, Int, Int)]) -> Printer {
-  var ink = Ink { ..ink_with([healthy_head(20), healthy_head(20, 8)]), tone_femtoliters: 300 }
+  var ink = usual_ink([healthy_head(20), healthy_head(20, 8)])
   for (head, nozzle, strength) in worn { ink.heads[head].strengths[nozzle] = u16(strength) }
   Printer { ..printer_with([ink], 200_000), reach: 0 }
 }
@@ -18,10 +18,6 @@ fn with_first_head(strength: Int) -> Printer {
 
 fn print_flat(printer: Printer, tone: u8 = 255) -> Print {
   print_tile(printer, 32, 600, (_, _, _) => tone)
-}
-
-fn is_near(landed: Int, own: Int, percent: Int) -> Bool {
-  100 * (landed - own).abs() <= percent * own
 }
 
 fn expect_solid_in_full(printer: Printer) {

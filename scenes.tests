@@ -16,7 +16,7 @@ pub fn any_scene(seed: u64) -> Scene {
   var rng = random.new(seed)
   width = rng.between(1, 12)
   printer = any_printer(edit rng, width)
-  var scene = on_ground(edit rng, printer, width, one_of(edit rng, [0, 20, 255]))
+  var scene = flat_scene(edit rng, printer, width, one_of(edit rng, [0, 20, 255]))
   for _ in 0..rng.between(1, 3) { scene.add_figure(edit rng, 0, scene.rows) }
   scene
 }
@@ -34,7 +34,7 @@ pub fn tight_scene(seed: u64) -> Scene {
     for edit head in ink.heads { head.strengths[rng.below(head.strengths.size)] = 0 }
   }
 
-  var scene = on_ground(edit rng, printer, width, 170)
+  var scene = flat_scene(edit rng, printer, width, 170)
   ground = List.filled_by(printer.inks.size, ink => {
     Int(scene.tones[ink][0][0]) * printer.inks[ink].tone_femtoliters
   })
@@ -55,7 +55,7 @@ pub fn solid_scene(seed: u64) -> Scene {
   printer.limit_femtoliters = u32(largest * rng.between(105, 180) / 100)
   printer.tolerance_percent = u8(rng.between(0, 25))
 
-  var scene = on_ground(edit rng, printer, width, 40)
+  var scene = flat_scene(edit rng, printer, width, 40)
   top = one_of(edit rng, [0, scene.rows / 3])
   for row in top..scene.rows - top { scene.tones[0][row].fill(255) }
   if rng.below(2) == 0 { scene.add_figure(edit rng, 0, scene.rows) }
@@ -93,7 +93,7 @@ pub fn lone_ink_scene(seed: u64) -> Scene {
   width = rng.between(1, 12)
   var printer = any_printer(edit rng, width)
   printer.inks.truncate(1)
-  var scene = on_ground(edit rng, printer, width, one_of(edit rng, [20, 255, 255]))
+  var scene = flat_scene(edit rng, printer, width, one_of(edit rng, [20, 255, 255]))
   if rng.below(2) == 0 { scene.add_figure(edit rng, 0, scene.rows) }
   for edit row in scene.tones[0] {
     for edit tone in row { tone = max(tone, 1) }
@@ -150,7 +150,7 @@ pub fn contested_scene(seed: u64) -> Scene {
   var printer = any_printer(edit rng, width)
   smallest = printer.inks.sum(ink => 1000 * Int(ink.drop_picoliters[0]))
   printer.limit_femtoliters = u32(smallest * rng.between(30, 99) / 100)
-  var scene = on_ground(edit rng, printer, width, 20)
+  var scene = flat_scene(edit rng, printer, width, 20)
   spacing = one_of(edit rng, [1, rng.between(2, 30), 2 * printer.inks.size, 24])
   for edit plane in scene.tones {
     for row, edit tones in plane {
@@ -205,7 +205,7 @@ pub fn Scene.perhaps_idle(self, seed: u64) -> Scene {
 }
 
 // Each ink has a flat tone of at most `darkest`. The last band of rows is usually unfinished.
-pub fn on_ground(edit rng: random.Rng, printer: Printer, width: Size, darkest: Int) -> Scene {
+pub fn flat_scene(edit rng: random.Rng, printer: Printer, width: Size, darkest: Int) -> Scene {
   rows = rng.between(200, 400)
   tones = printer.inks.map(_ => List.filled(rows, List.filled(width, u8(rng.between(0, darkest)))))
   Scene { printer, width, rows, tones }

@@ -1,5 +1,5 @@
 import ./bench { print_tile }
-import ./helpers { healthy_head, ink_with, printer_with }
+import ./helpers { average_picoliters, healthy_head, ink_with, printer_with }
 import ./printer { Head, Printer }
 
 // Returns the new plan, and all that's missing from it.
@@ -60,21 +60,21 @@ test "an overlap's capacity is the better nozzle's if they're ill matched, or el
 }
 
 // Prints a flat 40 picoliters, and returns each column's average.
-fn average_picoliters(heads: [Head], width: Size) -> List<Int> {
+fn printed_columns(heads: [Head], width: Size) -> List<Int> {
   print = print_tile(printer_with([ink_with(heads)]), width, 400, (_, _, _) => 100)
   expect print.job.balances()[0].unshifted == 0
-  print.landed[0].map(total => (total / 400 + 500) / 1000)
+  print.landed[0].map(total => average_picoliters(total, 400))
 }
 
 test "the neighbors' drops make up for dead and weak nozzles" {
   head = Head { overlap: 0, strengths: [1000, 900, 0, 1100, 1000, 1000, 238, 1000] }
-  expect average_picoliters([head], 8) == [40, 60, 0, 60, 40, 50, 20, 50]
+  expect printed_columns([head], 8) == [40, 60, 0, 60, 40, 50, 20, 50]
 }
 
 test "in an overlap, the other head stands in for a dead nozzle" {
   left = Head { overlap: 0, strengths: [1000, 0, 1000, 1000] }
   right = Head { overlap: 3, strengths: [1000, 1000, 0, 1000] }
-  expect average_picoliters([left, right], 5) == [40, 40, 40, 40, 40]
+  expect printed_columns([left, right], 5) == [40, 40, 40, 40, 40]
 }
 
 // The second ink asks for 102 picoliters and can only lay 84, which leaves room for 61 of the
@@ -84,5 +84,5 @@ test "a dead nozzle's ink can use the room that another ink's nozzles leave" {
   printer = Printer { ..printer_with(inks, 145_000), tolerance_percent: 20 }
   print = print_tile(printer, 3, 400, (ink, _, _) => [u8(90), 255][ink])
   expect print.job.stripes() == []
-  expect print.landed[0].map(total => (total / 400 + 500) / 1000) == [54, 0, 54]
+  expect print.landed[0].map(total => average_picoliters(total, 400)) == [54, 0, 54]
 }

@@ -1,6 +1,6 @@
 import random
 import ./bench { print_tile }
-import ./helpers { healthy_head, ink_with, printer_with }
+import ./helpers { by_band, healthy_head, ink_with, printer_with, usual_ink, worst_run }
 import ./printer { Head, Ink, Printer }
 
 fn ink_of(strengths: [u16]) -> Ink { ink_with([Head { overlap: 0, strengths }]) }
@@ -123,11 +123,8 @@ test "where no stripe is listed, the ink is there" (
 fn tight_printer(middle: [u16], tolerance_percent: u8 = 15) -> Printer {
   var strengths = List.filled(15, u16(1000))
   for index, strength in middle { strengths[7 - middle.size / 2 + index] = strength }
-  inks = [ink_of(strengths), ink_with([healthy_head(15)])]
-  Printer {
-    ..printer_with(inks.map(ink => Ink { ..ink, tone_femtoliters: 300 }), 100_000),
-    tolerance_percent,
-  }
+  inks = [usual_ink([Head { overlap: 0, strengths }]), usual_ink()]
+  Printer { ..printer_with(inks, 100_000), tolerance_percent }
 }
 
 fn two_ink_stripes(printer: Printer, tones: [u8; 2], rows: Size = 500) -> List<Stripe> {
@@ -266,7 +263,7 @@ test "normal and weak nozzles that are asked for too much are listed with all th
 
 // Under a limit of 80 picoliters, no nozzle can lay more than about 56.
 fn solid_printer(strength: u16, tolerance_percent: u8) -> Printer {
-  ink = Ink { ..ink_of(List.filled(15, strength)), tone_femtoliters: 300 }
+  ink = usual_ink([Head { overlap: 0, strengths: List.filled(15, strength) }])
   Printer { ..printer_with([ink, ink], 80_000), tolerance_percent }
 }
 
@@ -410,8 +407,9 @@ test "several dead nozzles are listed with what they lack, and no ink counts twi
 
 // The tests below are of dark figures on a pale ground.
 
-// Both inks have the ground's tone wherever `is_dark(x, row)` is false.
-fn on_ground(
+// Prints a dark figure, and returns its stripes. Both inks have the ground's tone wherever
+// `is_dark(x, row)` is false.
+fn figure_stripes(
   printer: Printer,
   rows: Size,
   ground: u8,
@@ -443,13 +441,18 @@ fn expect_rows(stripe: Stripe, rows: (Int, Int)) {
 }
 
 test "a pale ground doesn't lengthen a crowded patch's stripe" {
-  stripes =
-    on_ground(tight_printer([], 10), 800, each(2, 0, 20), [255, 255], (_, row) => 200 <= row < 400)
+  stripes = figure_stripes(
+    tight_printer([], 10),
+    800,
+    each(2, 0, 20),
+    [255, 255],
+    (_, row) => 200 <= row < 400,
+  )
   expect_both_crowded(stripes, (0, 14), (200, 399), 24_000_000)
 }
 
 test "a patch that's a little over the tolerance is listed without its ground" {
-  stripes = on_ground(tight_printer([], 15), 800, 2, [255, 100], (_, row) => 200 <= row < 400)
+  stripes = figure_stripes(tight_printer([], 15), 800, 2, [255, 100], (_, row) => 200 <= row < 400)
   expect stripes.any(stripe => {
     stripe.ink == 1 and stripe.first_column <= 2 and stripe.last_column >= 11
   })
@@ -461,14 +464,14 @@ test "a patch that's a little over the tolerance is listed without its ground" {
 
 test "a long ground isn't listed with no tolerance, by itself or around a patch" {
   printer = tight_printer([], 0)
-  stripes = on_ground(printer, 4000, 2, [255, 255], (_, row) => 2000 <= row < 2200)
+  stripes = figure_stripes(printer, 4000, 2, [255, 255], (_, row) => 2000 <= row < 2200)
   expect_both_crowded(stripes, (0, 14), (2000, 2199), 24_000_000)
   expect two_ink_stripes(printer, [2, 2], 4000) == []
 }
 
 test "a patch with ground on all sides is listed with its own columns and rows" {
-  ink = Ink { ..ink_with([healthy_head(200)]), tone_femtoliters: 300 }
-  stripes = on_ground(printer_with([ink, ink], 100_000), 800, 2, [255, 255], (x, row) => {
+  ink = usual_ink([healthy_head(200)])
+  stripes = figure_stripes(printer_with([ink, ink], 100_000), 800, 2, [255, 255], (x, row) => {
     50 <= x < 100 and 200 <= row < 400
   })
 
@@ -476,7 +479,7 @@ test "a patch with ground on all sides is listed with its own columns and rows" 
 }
 
 test "two patches on a ground are one stripe, from the first to the last" {
-  stripes = on_ground(tight_printer([], 10), 1200, 4, [255, 255], (_, row) => {
+  stripes = figure_stripes(tight_printer([], 10), 1200, 4, [255, 255], (_, row) => {
     200 <= row < 400 or 700 <= row < 900
   })
 
@@ -484,7 +487,7 @@ test "two patches on a ground are one stripe, from the first to the last" {
 }
 
 test "a dead nozzle's crowded neighbors are listed without their ground" {
-  stripes = on_ground(tight_printer([0], 10), 800, 4, [120, 150], (_, row) => 200 <= row < 400)
+  stripes = figure_stripes(tight_printer([0], 10), 800, 4, [120, 150], (_, row) => 200 <= row < 400)
   expect stripes.size == 3 and stripes[0] == nozzle_stripe((7, 7), (192, 399), 4_788_000)
   for (stripe, x) in [(stripes[1], 6), (stripes[2], 8)] {
     expect stripe.ink == 0 and stripe.cause == :crowding
@@ -496,9 +499,14 @@ test "a dead nozzle's crowded neighbors are listed without their ground" {
 test "small patches on a ground add up to a stripe, even if each could be chance" {
   printer = tight_printer([], 0)
   ground = each(u8(0), 2, 20)
-  expect on_ground(printer, 800, ground, [255, 255], (_, row) => 200 <= row < 224) == []
-  stripes =
-    on_ground(printer, 800, ground, [255, 255], (_, row) => 200 <= row < 600 and row % 100 < 24)
+  expect figure_stripes(printer, 800, ground, [255, 255], (_, row) => 200 <= row < 224) == []
+  stripes = figure_stripes(
+    printer,
+    800,
+    ground,
+    [255, 255],
+    (_, row) => 200 <= row < 600 and row % 100 < 24,
+  )
   expect stripes.size == 2
   for stripe in stripes { expect_rows(stripe, (200, 523)) }
 }
@@ -507,7 +515,7 @@ test "small patches on a ground add up to a stripe, even if each could be chance
 test "a ground whose drops collide now and then doesn't lengthen a stripe" {
   (limit, ground) = each((u32(50_000), u8(2)), (50_000, 20), (100_000, 99))
   printer = Printer { ..tight_printer([], 0), limit_femtoliters: limit }
-  stripes = on_ground(printer, 2000, ground, [255, 255], (_, row) => 1000 <= row < 1200)
+  stripes = figure_stripes(printer, 2000, ground, [255, 255], (_, row) => 1000 <= row < 1200)
   expect stripes.size == 2
   for stripe in stripes { expect_rows(stripe, (1000, 1199)) }
 }
@@ -526,7 +534,7 @@ test "a grainy ground doesn't lengthen a stripe" {
 // The second ink's one huge drop leaves no room for the first, even where they ask for 7% of the
 // limit. There the first loses about 4%.
 test "slight crowding is part of a stripe if it loses too much for chance by itself" {
-  fine = Ink { ..ink_with([healthy_head(15)]), tone_femtoliters: 300 }
+  fine = usual_ink()
   coarse = Ink { ..fine, drop_picoliters: [975], tone_femtoliters: 4000 }
   printer = Printer { ..printer_with([fine, coarse], 1_000_000), tolerance_percent: 0 }
   (rows, last_row) = each((800, 1199), (100, 199))
@@ -539,7 +547,7 @@ test "slight crowding is part of a stripe if it loses too much for chance by its
 }
 
 test "a dark line that's a little crowded is listed from its first row" {
-  stripes = on_ground(tight_printer([], 0), 800, each(0, 2, 20), [100, 200], (x, row) => {
+  stripes = figure_stripes(tight_printer([], 0), 800, each(0, 2, 20), [100, 200], (x, row) => {
     x == 7 and 200 <= row < 600
   })
 
@@ -574,13 +582,13 @@ fn Bars.covers(self, row: Int) -> Bool {
   top <= row < top + 300 and (row - top) % (@height + @gap - 1) < @height
 }
 
-fn Bars.is_near(self, row: Int) -> Bool {
+fn Bars.is_by_a_bar(self, row: Int) -> Bool {
   List.filled_by(33, i => row - 16 + i).any(near => @covers(near))
 }
 
 // Prints in three inks, and returns the crowding stripes.
 fn Bars.stripes(self, ground: [u8; 3], dark: [u8; 3], limit: u32, tolerance: u8) -> List<Stripe> {
-  ink = Ink { ..ink_with([healthy_head(5)]), tone_femtoliters: 300 }
+  ink = usual_ink([healthy_head(5)])
   printer = Printer { ..printer_with([ink, ink, ink], limit), tolerance_percent: tolerance }
   print = print_tile(printer, 5, 640, (index, _, row) => {
     if @covers(row) { dark[index] } else { ground[index] }
@@ -598,22 +606,12 @@ test "a crowding stripe begins and ends at the dark artwork, whatever the ground
   tolerance: LowTolerance,
 ) {
   for stripe in bars.stripes([ground[0], ground[1], ground[2]], dark, limit, tolerance) {
-    expect bars.is_near(stripe.first_row) and bars.is_near(stripe.last_row)
+    expect bars.is_by_a_bar(stripe.first_row) and bars.is_by_a_bar(stripe.last_row)
   }
 }
 
 test "ground between bare lines isn't listed, even with no tolerance" {
   expect Bars { offset: 4, height: 3, gap: 5 }.stripes([0, 0, 16], [0, 0, 0], 50_000, 0) == []
-}
-
-// The most that any run of whole bands adds up to.
-fn worst_run(excesses: [Int]) -> Int {
-  var worst = 0
-  for start in 0..excesses.size by 16 {
-    for end in start + 16..=excesses.size by 16 { worst = max(worst, excesses[start..end].sum()) }
-  }
-
-  worst
 }
 
 test "a column is listed if it's crowded beyond chance, and no such loss is outside its stripe" (
@@ -626,7 +624,7 @@ test "a column is listed if it's crowded beyond chance, and no such loss is outs
   print = print_tile(tight_printer([], tolerance), 15, 640, (ink, _, row) => tones[row][ink])
   listed = print.job.stripes().filter(stripe => stripe.ink == 0)
   for x in 0..15 {
-    excesses = List.filled_by(640, row => {
+    excesses = by_band(640, row => {
       own_amount(tones[row]) * (100 - tolerance) / 100 - print.drops[0][row][x]
     })
 
@@ -634,9 +632,9 @@ test "a column is listed if it's crowded beyond chance, and no such loss is outs
     rounding = 2 * 640
     if listed.first_where(stripe => stripe.first_column <= x <= stripe.last_column)
         is some(stripe) {
-      expect worst_run(excesses) > allowance - rounding
-      expect worst_run(excesses[..stripe.first_row]) <= allowance + rounding
-      expect worst_run(excesses[stripe.last_row + 1..]) <= allowance + rounding
+      expect stripe.first_row % 16 == 0 and worst_run(excesses) > allowance - rounding
+      expect worst_run(excesses[..stripe.first_row / 16]) <= allowance + rounding
+      expect worst_run(excesses[(stripe.last_row + 1) / 16..]) <= allowance + rounding
     } else {
       expect worst_run(excesses) <= allowance + rounding
     }

@@ -2,14 +2,10 @@
 import random
 import ./bench { Print, print_tile }
 import ./channel { Balance }
-import ./helpers { healthy_head, ink_with, mix_of, no_limit, printer_with }
+import ./helpers { healthy_head, ink_with, is_near, mix_of, no_limit, printer_with, usual_ink }
 import ./plan { ill_matched, nozzles_over, plan_of }
 import ./printer { Head, Ink, Printer }
 import ./scenes { Scene, broken_scene, contested_scene, mixed_scene, overlap_scene }
-
-fn idle_ink(idle_limit: u16, heads: [Head] = [healthy_head(15)]) -> Ink {
-  Ink { ..ink_with(heads), tone_femtoliters: 300, idle_limit }
-}
 
 fn print_inks(inks: [Ink], tone_at: fn(Int, Int, Int) -> u8, limit: u32 = 200_000) -> Print {
   print_tile(printer_with(inks, limit), 15, 1000, tone_at)
@@ -33,10 +29,6 @@ fn Print.longest_rest(self, from: Int = 0, to: Int = 15, head: Int = 0, ink: Int
   longest
 }
 
-fn is_near(amount: Int, expected: Int, percent: Int) -> Bool {
-  100 * (amount - expected).abs() <= percent * expected
-}
-
 // The hash is from before the inks' order changed, which leaves two inks' order as it was.
 test "with no idle limits, inks that never compete for room print as they did, and so do two" {
   var hash = 0
@@ -54,7 +46,7 @@ test "with no idle limits, inks that never compete for room print as they did, a
 }
 
 test "nozzles are due in scattered rows, the same way in every job" {
-  printer = printer_with([idle_ink(20, [healthy_head(200)])], 200_000)
+  printer = printer_with([usual_ink([healthy_head(200)], idle_limit: 20)], 200_000)
   [print, again] = [1, 2].map(_ => print_tile(printer, 200, 1000, (_, _, _) => 1)) else return
   expect print.longest_rest(0, 200) == 20 and print.job.stripes() == []
   expect print.drops[0].all(row => row.count(drop => drop > 0) <= 50)
@@ -62,16 +54,16 @@ test "nozzles are due in scattered rows, the same way in every job" {
 }
 
 test "nozzles that fire in every row print as they do with no idle limit" {
-  (print, plain) = (print_flat(idle_ink(1), 100), print_flat(idle_ink(0), 100))
+  (print, plain) = (print_flat(usual_ink(idle_limit: 1), 100), print_flat(usual_ink(), 100))
   expect print.drops == plain.drops and print.job.balances() == plain.job.balances()
   expect print.job.stripes() == []
 }
 
 test "a weak nozzle's drops are placed at its strength, and another ink is left as it was" {
-  var first = idle_ink(20)
+  var first = usual_ink(idle_limit: 20)
   first.heads[0].strengths[7] = 500
-  print = print_inks([first, idle_ink(0)], (_, _, _) => 1)
-  plain = print_inks([Ink { ..first, idle_limit: 0 }, idle_ink(0)], (_, _, _) => 1)
+  print = print_inks([first, usual_ink()], (_, _, _) => 1)
+  plain = print_inks([Ink { ..first, idle_limit: 0 }, usual_ink()], (_, _, _) => 1)
   expect print.longest_rest() == 20 and print.job.stripes() == []
   expect print.landed[0][7] == 14_000 * print.rows_fired(7).size
   expect print.drops[1] == plain.drops[1] and print.job.balances()[1] == plain.job.balances()[1]
@@ -79,7 +71,7 @@ test "a weak nozzle's drops are placed at its strength, and another ink is left 
 
 // Two heads of 12 nozzles overlap in columns 3 to 11.
 fn overlapping(idle_limit: u16) -> Ink {
-  idle_ink(idle_limit, [healthy_head(12), healthy_head(12, 9)])
+  usual_ink([healthy_head(12), healthy_head(12, 9)], idle_limit)
 }
 
 fn Print.longest_rest_of_both(self) -> Int { max(@longest_rest(0, 12), @longest_rest(3, 15, 1)) }
@@ -98,13 +90,14 @@ test "both nozzles of an overlap stay wet in a pale wash" {
 }
 
 test "a nozzle stays due across a bare area, and fires at the first spot after it" {
-  print = print_inks([idle_ink(20)], (_, _, row) => if 100 <= row < 300 { 0 } else { 1 })
+  print =
+    print_inks([usual_ink(idle_limit: 20)], (_, _, row) => if 100 <= row < 300 { 0 } else { 1 })
   expect print.drops[0][300].all(drop => drop == 28_000)
 }
 
 test "if both are due, the higher count goes first, however high they are" {
   // Just one nozzle fires in row 0, so its partner then has the higher count.
-  printer = printer_with([idle_ink(5, [healthy_head(4), healthy_head(4, 4)])])
+  printer = printer_with([usual_ink([healthy_head(4), healthy_head(4, 4)], idle_limit: 5)])
   print = print_tile(printer, 4, 70_002, (_, _, row) => if 0 < row < 70_000 { 0 } else { 100 })
   heads = print.heads[0]
   expect heads[0].has(0) and heads[0].has(1) and heads[70_001] == heads[0]
@@ -125,12 +118,17 @@ test "a due nozzle that's dead, or has no drop within the limit, leaves its part
 }
 
 test "a due nozzle gets its room before another ink's larger drop" {
-  print = print_inks([idle_ink(20), idle_ink(0)], (ink, _, _) => [u8(1), 255][ink], 100_000)
+  print =
+    print_inks([usual_ink(idle_limit: 20), usual_ink()], (ink, _, _) => [u8(1), 255][ink], 100_000)
   expect print.longest_rest() == 20 and print.job.stripes() == []
 }
 
 test "due nozzles that don't all fit under the limit fire one after another" {
-  print = print_inks([idle_ink(20), idle_ink(20)], (_, _, row) => u8(Int(row >= 100)), 50_000)
+  print = print_inks(
+    [usual_ink(idle_limit: 20), usual_ink(idle_limit: 20)],
+    (_, _, row) => u8(Int(row >= 100)),
+    50_000,
+  )
   for x in 0..15 {
     expect [0, 1].map(ink => print.rows_fired(x, 0, ink)[0]).sorted() == [100, 101]
   }
@@ -140,7 +138,7 @@ test "due nozzles that don't all fit under the limit fire one after another" {
 test "inks whose due drops don't fit together take turns" {
   (inks, limit, spacing) = each((4, 100_000, 24), (6, 150_000, 24), (4, 100_000, 64))
   print = print_inks(
-    List.filled(inks, idle_ink(20)),
+    List.filled(inks, usual_ink(idle_limit: 20)),
     (_, _, row) => if row % spacing == 0 { 20 } else { 0 },
     u32(limit),
   )
@@ -153,7 +151,7 @@ test "inks whose due drops don't fit together take turns" {
 
 test "a stripe keeps out of a ground that due drops fill past a third, but leave no ink short" {
   printer = Printer {
-    ..printer_with([1, 1, 0].map(limit => idle_ink(u16(limit))), 100_000),
+    ..printer_with([1, 1, 0].map(limit => usual_ink(idle_limit: u16(limit))), 100_000),
     tolerance_percent: 0,
   }
 
@@ -167,20 +165,25 @@ test "a stripe keeps out of a ground that due drops fill past a third, but leave
 }
 
 test "a due nozzle fires where it only stands in" {
-  var owner = Ink { ..idle_ink(0), mix: mix_of([(0, 1)]) }
+  var owner = Ink { ..usual_ink(), mix: mix_of([(0, 1)]) }
   owner.heads[0].strengths[7] = 0
-  print = print_inks([idle_ink(20), owner], (ink, x, _) => if ink == 1 and x == 7 { 9 } else { 0 })
+  print = print_inks([usual_ink(idle_limit: 20), owner], (ink, x, _) => if ink == 1 and x == 7 {
+    9
+  } else {
+    0
+  })
+
   expect print.longest_rest(7, 8) == 20
 }
 
 test "a due nozzle fires even if the limit rounds its ink's share down to nothing" {
-  (faint, dark) = (Ink { ..idle_ink(20), tone_femtoliters: 1 }, idle_ink(0))
+  (faint, dark) = (Ink { ..usual_ink(idle_limit: 20), tone_femtoliters: 1 }, usual_ink())
   print = print_inks([faint, dark], (ink, _, _) => [u8(1), 255][ink], 60_000)
   expect print.job.balances()[0].over_limit == 15_000 and print.longest_rest() == 20
 }
 
 test "a pale wash gets just the small drops that keep it wet, and its remainder is negative" {
-  print = print_flat(idle_ink(20), 1)
+  print = print_flat(usual_ink(idle_limit: 20), 1)
   expect print.longest_rest() == 20 and print.job.stripes() == []
   counts = List.filled_by(15, x => print.rows_fired(x).size)
   expect counts.all(count => 47 <= count <= 50)
@@ -192,14 +195,14 @@ test "a pale wash gets just the small drops that keep it wet, and its remainder 
 }
 
 test "a tone that's dark enough keeps its average" {
-  print = print_flat(idle_ink(12), 10)
+  print = print_flat(usual_ink(idle_limit: 12), 10)
   expect print.longest_rest() == 12 and print.job.stripes() == []
   expect is_near(print.job.balances()[0].placed, 45_000_000, 2)
 }
 
 test "a tone that's only just dark enough is right to within a drop for each nozzle" {
   (tone, idle_limit) = each((u8(8), u16(11)), (47, 1), (16, 5), (2, 46))
-  print = print_flat(idle_ink(idle_limit), tone)
+  print = print_flat(usual_ink(idle_limit: idle_limit), tone)
   expect print.longest_rest() == idle_limit and print.job.stripes() == []
   expect print.job.balances()[0].remainder.abs() <= 15 * 28_000
 }
@@ -214,13 +217,19 @@ test "a grainy tone that's dark enough keeps its average" {
   var rng = random.new(1)
   grain = each(5, 9)
   tones = List.filled_by(15_000, _ => u8(rng.between(10 - grain, 10 + grain)))
-  balance = print_inks([idle_ink(12)], (_, x, row) => tones[15 * row + x]).job.balances()[0]
+  balance =
+    print_inks([usual_ink(idle_limit: 12)], (_, x, row) => tones[15 * row + x]).job.balances()[0]
   expect is_near(balance.placed, balance.requested, 2)
 }
 
 test "a wash with lines in it keeps its average, if both tones are dark enough" {
   (line, wash, idle_limit) = each((u8(12), u8(5), u16(20)), (60, 16, 5))
-  print = print_inks([idle_ink(idle_limit)], (_, _, row) => if row % 16 == 0 { line } else { wash })
+  print = print_inks([usual_ink(idle_limit: idle_limit)], (_, _, row) => if row % 16 == 0 {
+    line
+  } else {
+    wash
+  })
+
   balance = print.job.balances()[0]
   expect is_near(balance.placed, balance.requested, 3)
   expect print.longest_rest() <= idle_limit and print.job.stripes() == []
@@ -229,20 +238,23 @@ test "a wash with lines in it keeps its average, if both tones are dark enough" 
 test "a speckled wash keeps its average, if both tones are dark enough" {
   var rng = random.new(1)
   tones = List.filled_by(60_000, _ => if rng.below(16) == 0 { u8(12) } else { 5 })
-  printer = printer_with([idle_ink(20, [healthy_head(60)])], 200_000)
+  printer = printer_with([usual_ink([healthy_head(60)], idle_limit: 20)], 200_000)
   print = print_tile(printer, 60, 1000, (_, x, row) => tones[60 * row + x])
   balance = print.job.balances()[0]
   expect is_near(balance.placed, balance.requested, 3) and print.job.stripes() == []
 }
 
 test "bars that begin with every nozzle due keep their tone" {
-  print = print_inks([idle_ink(8)], (_, _, row) => if row % 20 < 5 { 30 } else { 0 })
+  print = print_inks([usual_ink(idle_limit: 8)], (_, _, row) => if row % 20 < 5 { 30 } else { 0 })
   balance = print.job.balances()[0]
   expect is_near(balance.placed, balance.requested, 2) and print.job.stripes() == []
 }
 
 test "bars that each begin with a paler row keep their tone" {
-  print = print_inks([idle_ink(20)], (_, _, row) => [u8(10), 90, 90, 90].get(row % 34) else 0)
+  print = print_inks(
+    [usual_ink(idle_limit: 20)],
+    (_, _, row) => [u8(10), 90, 90, 90].get(row % 34) else 0,
+  )
   balance = print.job.balances()[0]
   expect is_near(balance.placed, balance.requested, 2) and print.job.stripes() == []
 }
@@ -252,7 +264,7 @@ fn Print.landed_in(self, from_row: Int, to_row: Int) -> Int {
 }
 
 test "a pale area that prints heavy doesn't lighten the darker one after it" {
-  print = print_inks([idle_ink(5)], (_, _, row) => if row < 500 { 1 } else { 40 })
+  print = print_inks([usual_ink(idle_limit: 5)], (_, _, row) => if row < 500 { 1 } else { 40 })
   expect print.longest_rest() == 5 and print.job.stripes() == []
   expect is_near(print.landed_in(500, 1000), 90_000_000, 3)
 }
@@ -274,7 +286,7 @@ test "a pale area that prints heavy doesn't lighten a short darker one, or a lin
 
 // Prints 200 columns, where each row has one tone all across.
 fn print_rows(idle_limit: u16, rows: Size, tone_at: fn(Int) -> u8) -> Print {
-  printer = printer_with([idle_ink(idle_limit, [healthy_head(200)])], 200_000)
+  printer = printer_with([usual_ink([healthy_head(200)], idle_limit)], 200_000)
   print_tile(printer, 200, rows, (_, _, row) => tone_at(row))
 }
 
@@ -407,12 +419,13 @@ test "a line doesn't make up for the drops of a wash that's dark enough" {
 test "a pale wash's grain doesn't make it heavier" {
   var rng = random.new(1)
   tones = List.filled_by(15_000, _ => u8(rng.between(1, 4)))
-  placed = print_inks([idle_ink(20)], (_, x, row) => tones[15 * row + x]).job.balances()[0].placed
-  expect is_near(placed, print_flat(idle_ink(20), 1).job.balances()[0].placed, 2)
+  placed = print_inks([usual_ink(idle_limit: 20)], (_, x, row) => tones[15 * row + x]).job
+    .balances()[0].placed
+  expect is_near(placed, print_flat(usual_ink(idle_limit: 20), 1).job.balances()[0].placed, 2)
 }
 
 test "a pale area that prints heavy doesn't lighten a darker one beside it" {
-  print = print_inks([idle_ink(2)], (_, x, _) => if x == 7 { 40 } else { 1 })
+  print = print_inks([usual_ink(idle_limit: 2)], (_, x, _) => if x == 7 { 40 } else { 1 })
   expect is_near(print.landed[0][7], 12_000_000, 2) and print.job.stripes() == []
 }
 
