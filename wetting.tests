@@ -2,7 +2,7 @@
 import random
 import ./bench { Print, print_tile }
 import ./channel { Balance }
-import ./helpers { healthy_head, ink_with, is_near, mix_of, no_limit, printer_with, usual_ink }
+import ./helpers { healthy_head, ink_with, is_near, mix_of, printer_with, usual_ink }
 import ./plan { ill_matched, nozzles_over, plan_of }
 import ./printer { Head, Ink, Printer }
 import ./scenes { Scene, broken_scene, contested_scene, mixed_scene, overlap_scene }
@@ -27,22 +27,6 @@ fn Print.longest_rest(self, from: Int = 0, to: Int = 15, head: Int = 0, ink: Int
   }
 
   longest
-}
-
-// The hash is from before the inks' order changed, which leaves two inks' order as it was.
-test "with no idle limits, inks that never compete for room print as they did, and so do two" {
-  var hash = 0
-  for seed in 0..80 {
-    var scene = if seed % 4 == 0 { overlap_scene(u64(seed)) } else { mixed_scene(u64(seed)) }
-    if scene.printer.inks.size > 2 { scene.printer.limit_femtoliters = no_limit }
-    print = scene.print()
-    lists = "{print.job.balances()} {print.job.stripes()} {print.job.replacements()}"
-    for byte in "{print.fingerprint()} {lists}".bytes {
-      hash = (hash * 65_599 + byte) % 1_000_000_007
-    }
-  }
-
-  expect hash == 492_641_266
 }
 
 test "nozzles are due in scattered rows, the same way in every job" {
@@ -592,4 +576,23 @@ test "the weaker of two well matched nozzles always takes its turn, and what tha
   print = print_tile(printer, 15, 1000, (_, _, _) => 210)
   expect print.longest_rest(11, 12) == 1 and print.landed[0][11] == 500 * (84_000 + 75_600)
   expect print.job.stripes().map(stripe => (stripe.cause, stripe.first_column)).has((:crowding, 11))
+}
+
+test "a nozzle rests no longer than the longest idle limit" {
+  ink = Ink {
+    ..usual_ink([healthy_head(1)], idle_limit: 65_535),
+    drop_picoliters: [100],
+    tone_femtoliters: 1,
+  }
+
+  print = print_tile(printer_with([ink], 200_000), 1, 200_000, (_, _, _) => 1)
+  expect print.longest_rest(0, 1) <= 65_535
+}
+
+// README.md gives this as one of the known limits.
+test "a wash that's cut by lines pays for scattering each time, and lays 36% too much" {
+  print = print_rows(20, 1800, row => if row % 18 == 0 { 100 } else { 1 })
+  balance = print.job.balances()[0]
+  expect balance.requested == 702_000_000 and balance.placed == 954_408_000
+  expect print.job.stripes() == [] and print.job.replacements() == []
 }

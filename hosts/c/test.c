@@ -158,6 +158,24 @@ static void test_refusals(nozzles_Printer printer) {
   nozzles_drop_Job(&made.ok);
 }
 
+static void test_job_keeps_its_own_copy(void) {
+  uint16_t sizes[] = {28, 56, 84}, measured[] = {1000, 1000, 0, 1000, 1000};
+  nozzles_Head head = {0, {measured, 5, 0}};
+  nozzles_Ink ink = {.drop_picoliters = {sizes, 3, 0}, .tone_femtoliters = 400, .heads = {&head, 1, 0}};
+  nozzles_Printer printer = {.inks = {&ink, 1, 0}, .limit_femtoliters = 100000, .reach = 1, .tolerance_percent = 10};
+  nozzles_JobOrBadSetup made = nozzles_Job_new(&printer, 5);
+  EXPECT(made.kind == nozzles_JobOrBadSetup_ok);
+  memset(sizes, 0, sizeof sizes);
+  memset(measured, 0, sizeof measured);
+
+  uint8_t row[] = {0, 140, 140, 140, 140}, buffer[3];
+  nozzles_Bytes plane = {row, 5};
+  EXPECT(nozzles_Job_add_row(&made.ok, (nozzles_BytesSlice){&plane, 1}).kind == nozzles_NothingOrBadCall_ok);
+  EXPECT(nozzles_Job_fill_buffer(&made.ok, 0, 0, (nozzles_MutableBytes){buffer, 3}).kind == nozzles_NothingOrBadCall_ok);
+  EXPECT(buffer[0] == 0x03 && buffer[1] == 0x03 && buffer[2] == 0x20);
+  nozzles_drop_Job(&made.ok);
+}
+
 static void test_tile(nozzles_Printer printer, int rows) {
   nozzles_JobOrBadSetup made = nozzles_Job_new(&printer, WIDTH);
   EXPECT(made.kind == nozzles_JobOrBadSetup_ok && nozzles_buffer_size(NOZZLES) == BUFFER_SIZE);
@@ -209,6 +227,7 @@ static void test_tile(nozzles_Printer printer, int rows) {
 int main(int argc, char **argv) {
   nozzles_Printer printer = worn_printer();
   test_refusals(printer);
+  test_job_keeps_its_own_copy();
   int rows = argc > 1 ? atoi(argv[1]) : 1400;
   test_tile(printer, rows);
   add_mixes();
