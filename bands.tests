@@ -1,7 +1,7 @@
 // Prints flat colors at or near the ink limit, and judges how even they are along the tile.
 import random
 import ./bench { Print, print_tile }
-import ./helpers { healthy_head, ink_with, no_limit, printer_with, usual_ink }
+import ./helpers { healthy_head, no_limit, printer_with, usual_ink }
 import ./printer { Ink }
 import ./scenes { any_printer, any_scene }
 

@@ -24,6 +24,32 @@ pub fn Print.fingerprint(self) -> Int {
   hash
 }
 
+// The rows in which a head fired at column x.
+pub fn Print.rows_fired(self, x: Int, head: Int = 0, ink: Int = 0) -> List<Int> {
+  List.filled_by(@heads[ink].size, row => row).filter(row => @heads[ink][row][x] == head)
+}
+
+// The longest rest of a head's nozzles over these columns, counting those at the tile's ends.
+pub fn Print.longest_rest(self, from: Int = 0, to: Int = 15, head: Int = 0, ink: Int = 0) -> Int {
+  var longest = 0
+  for x in from..to {
+    rows = [-1] + @rows_fired(x, head, ink) + [@heads[0].size]
+    for i in 1..rows.size { longest = max(longest, rows[i] - rows[i - 1] - 1) }
+  }
+
+  longest
+}
+
+// All that the first ink laid in these rows.
+pub fn Print.landed_in(self, from_row: Int, to_row: Int) -> Int {
+  @drops[0][from_row..to_row].sum(row => row.sum())
+}
+
+// The first ink's most drops in any row from this one on.
+pub fn Print.fullest_row(self, from_row: Int) -> Int {
+  @drops[0][from_row..].map(row => row.count(drop => drop > 0)).max() else 0
+}
+
 // Prints a tile whose tones are given by `tone_at(ink, x, row)`.
 pub fn print_tile(
   printer: Printer,

@@ -1,7 +1,6 @@
 import random
 import ./bench { Print, print_tile }
 import ./helpers { average_picoliters, healthy_head, ink_with, printer_with, usual_ink }
-import ./printer { Ink }
 import ./scenes { any_printer }
 
 test "only a spot that's over the limit is scaled, and it rounds down" {

@@ -4,7 +4,7 @@ import ./helpers { by_band, worst_run }
 import ./plan { Spot, ill_matched, nozzles_over, plan_of }
 import ./printer { Ink, StandIn }
 import ./scenes {
-  Scene, any_printer, any_scene, broken_scene, lone_ink_scene, mixed_scene, flat_scene,
+  Scene, any_printer, any_scene, broken_scene, flat_scene, lone_ink_scene, mixed_scene,
   overlap_scene, solid_scene, speckled_scene, tight_scene,
 }
 import ./stripes { Cause, Stripe }

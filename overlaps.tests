@@ -1,7 +1,7 @@
 // Prints whole tiles across an overlap whose nozzles differ.
 import ./bench { Print, print_tile }
-import ./helpers { healthy_head, ink_with, is_near, printer_with, usual_ink }
-import ./printer { Ink, Printer }
+import ./helpers { healthy_head, is_near, printer_with, usual_ink }
+import ./printer { Printer }
 import ./stripes { Stripe }
 
 // One ink has two heads of 20 nozzles, which overlap in columns 12 to 19. Nothing is shifted. Each
