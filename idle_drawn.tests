@@ -1,44 +1,87 @@
 // Tests idle limits on drawn printers and artwork.
 import random
+import ./bench { Print }
 import ./idle_helpers { print_rows }
-import ./plan { ill_matched, nozzles_over, plan_of }
+import ./plan { Spot, ill_matched, nozzles_over, plan_of }
 import ./printer { Printer }
 import ./scenes { Scene, broken_scene, contested_scene, mixed_scene, overlap_scene }
 
 // The first two tests follow each nozzle's rests by the buffers.
 
-// What the buffers say of a nozzle's count. Until it first fires, that's only known to a range.
-data Count { least: Int, most: Int }
+// A nozzle whose ink has an idle limit, and what the buffers say of when it's due.
+data Watched {
+  ink: Int,
+  head: Int,
+  idle_limit: Int,
+  // Its smallest drop, which is 0 if it's dead.
+  smallest: Int,
+  // A spot with a larger plan is too dark for it.
+  darkest: Int,
+  // It's due from some row in this range, which is a single row once it has fired.
+  earliest: Int,
+  latest: Int,
+  // How often it has waited since it last fired, in rows where it could have fired by itself.
+  waits: Int = 0,
+}
+
+// Returns those over column x, as a job begins.
+fn watched_over(x: Int, printer: Printer) -> List<Watched> {
+  limit = Int(printer.limit_femtoliters)
+  var watched = List<Watched>()
+  for index, ink in printer.inks {
+    if ink.idle_limit == 0 { continue }
+    nozzles = nozzles_over(ink, x, limit)
+    for side, nozzle in nozzles {
+      is_lesser = ill_matched(ink, nozzles, limit) == side
+      watched.push(Watched {
+        ink: index,
+        head: nozzle.head,
+        idle_limit: ink.idle_limit,
+        smallest: ink.drop_picoliters[0] * nozzle.strength,
+        darkest: if is_lesser { nozzle.most(ink, limit) } else { limit },
+        earliest: 1,
+        latest: ink.idle_limit,
+      })
+    }
+  }
+
+  watched
+}
+
+fn Watched.fires(self, print: Print, x: Int, row: Int) -> Bool {
+  print.heads[@ink][row][x] == @head
+}
+
+// It's sure to be due, it's alive, and the spot wants its ink and isn't too dark for it.
+fn Watched.should_fire(self, spot: Spot, row: Int) -> Bool {
+  is_asked_for = spot.requested > 0 or spot.planned() > 0
+  @latest <= row and @smallest > 0 and is_asked_for and spot.planned() <= @darkest
+}
+
+fn Watched.note_drop(edit self, row: Int) {
+  next = row + @idle_limit + 1
+  self = Watched { ..self, earliest: next, latest: next, waits: 0 }
+}
 
 fn expect_no_nozzle_left_due(scene: Scene) {
   (print, plan) = (scene.print(), plan_of(scene))
-  limit = Int(scene.printer.limit_femtoliters)
-  for index, ink in scene.printer.inks {
-    if ink.idle_limit == 0 { continue }
-    for x in 0..scene.width {
-      nozzles = nozzles_over(ink, x, limit)
-      lesser = ill_matched(ink, nozzles, limit)
-      var counts = nozzles.map(_ => Count { least: 0, most: ink.idle_limit - 1 })
-      for row in 0..scene.rows {
-        (spot, fired) = (plan[index][row][x], print.heads[index][row][x])
-        others = print.drops.sum(plane => plane[row][x]) - print.drops[index][row][x]
-        for side, nozzle in nozzles {
-          if counts[side].least < ink.idle_limit or fired == nozzle.head { continue }
-          smallest = ink.drop_picoliters[0] * nozzle.strength
-          expect nozzle.strength == 0
-            or (spot.requested == 0 and spot.planned() == 0)
-            or others + smallest > limit
-            or (lesser == side and spot.planned() > nozzle.most(ink, limit))
-            // The right head's count has to be higher, and the left one's only as high.
-            or (fired is not none and counts[1 - side].most >= counts[side].least + 1 - side)
-        }
+  for x in 0..scene.width {
+    var nozzles = watched_over(x, scene.printer)
+    for row in 0..scene.rows {
+      fired = nozzles.filter(nozzle => nozzle.fires(print, x, row))
+      for edit nozzle in nozzles {
+        if nozzle.fires(print, x, row) {
+          nozzle.note_drop(row)
+        } else if nozzle.should_fire(plan[nozzle.ink][row][x], row) {
+          others = print.drops.sum(plane => plane[row][x]) - print.drops[nozzle.ink][row][x]
 
-        for side, edit count in counts {
-          count = if fired == nozzles[side].head {
-            Count { least: 0, most: 0 }
-          } else {
-            Count { least: count.least + 1, most: count.most + 1 }
-          }
+          // The right head has to have been due longer, and the left one only as long.
+          is_partners_turn = fired.any(other => {
+            other.ink == nozzle.ink
+              and other.earliest + Int(other.head > nozzle.head) <= nozzle.latest
+          })
+
+          expect is_partners_turn or others + nozzle.smallest > scene.printer.limit_femtoliters
         }
       }
     }
@@ -55,67 +98,29 @@ test "on any printer, no nozzle is left due in a row where it could have fired" 
   expect_no_nozzle_left_due(scene.with_idle_limits(seed))
 }
 
-// A nozzle whose ink has an idle limit. It's due from a row that's only known to a range, until it
-// first fires.
-data Rival {
-  ink: Int,
-  head: Int,
-  smallest: Int,
-  // A spot with a larger plan is too dark for it.
-  darkest: Int,
-  earliest: Int,
-  latest: Int,
-  // How often it has waited since it last fired, in rows where it could have fired by itself.
-  waits: Int = 0,
-}
-
-fn rivals_over(x: Int, printer: Printer) -> List<Rival> {
-  limit = Int(printer.limit_femtoliters)
-  var rivals = List<Rival>()
-  for index, ink in printer.inks {
-    if ink.idle_limit == 0 { continue }
-    nozzles = nozzles_over(ink, x, limit)
-    for side, nozzle in nozzles {
-      is_lesser = ill_matched(ink, nozzles, limit) == side
-      rivals.push(Rival {
-        ink: index,
-        head: nozzle.head,
-        smallest: ink.drop_picoliters[0] * nozzle.strength,
-        darkest: if is_lesser { nozzle.most(ink, limit) } else { limit },
-        earliest: 1,
-        latest: ink.idle_limit,
-      })
-    }
-  }
-
-  rivals.filter(rival => 0 < rival.smallest <= limit)
-}
-
 test "on any printer, the nozzle that's been due longest goes first, and none is shut out" (
   seed: u64,
 ) {
   drawn = if each(false, true) { mixed_scene(seed) } else { contested_scene(seed) }
   scene = drawn.with_idle_limits(seed)
   (print, plan) = (scene.print(), plan_of(scene))
+  limit = scene.printer.limit_femtoliters
   for x in 0..scene.width {
-    var rivals = rivals_over(x, scene.printer)
-    count = rivals.size
+    var nozzles = watched_over(x, scene.printer).filter(nozzle => 0 < nozzle.smallest <= limit)
+    count = nozzles.size
     for row in 0..scene.rows {
-      fired = rivals.filter(rival => print.heads[rival.ink][row][x] == rival.head)
-      for edit rival in rivals {
-        spot = plan[rival.ink][row][x]
-        is_asked_for = spot.requested > 0 or spot.planned() > 0
-        if print.heads[rival.ink][row][x] == rival.head {
-          next = row + scene.printer.inks[rival.ink].idle_limit + 1
-          rival = Rival { ..rival, earliest: next, latest: next, waits: 0 }
-        } else if rival.latest <= row and is_asked_for and spot.planned() <= rival.darkest {
-          ahead = fired.filter(other => other.earliest <= rival.latest)
-          expect ahead.any(other => other.ink == rival.ink)
-            or ahead.sum(other => other.smallest) + rival.smallest > scene.printer.limit_femtoliters
+      fired = nozzles.filter(nozzle => nozzle.fires(print, x, row))
+      for edit nozzle in nozzles {
+        if nozzle.fires(print, x, row) {
+          nozzle.note_drop(row)
+        } else if nozzle.should_fire(plan[nozzle.ink][row][x], row) {
+          ahead = fired.filter(other => other.earliest <= nozzle.latest)
+          expect ahead.any(other => other.ink == nozzle.ink)
+            or ahead.sum(other => other.smallest) + nozzle.smallest > limit
 
           // Each of the others may go before it once.
-          rival.waits += 1
-          expect rival.waits < count
+          nozzle.waits += 1
+          expect nozzle.waits < count
         }
       }
     }
