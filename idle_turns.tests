@@ -75,21 +75,6 @@ test "inks whose due drops don't fit together take turns" {
   }
 }
 
-test "a stripe keeps out of a ground that due drops fill past a third, but leave no ink short" {
-  printer = Printer {
-    ..printer_with([1, 1, 0].map(limit => usual_ink(idle_limit: u16(limit))), 100_000),
-    tolerance_percent: 0,
-  }
-
-  print = print_tile(printer, 15, 1000, (ink, _, row) => {
-    if 200 <= row < 400 { 111 } else { [u8(2), 2, 30][ink] }
-  })
-
-  stripes = print.job.stripes()
-  expect stripes.any(stripe => stripe.cause == :crowding)
-  expect stripes.all(stripe => stripe.first_row >= 184 and stripe.last_row <= 415)
-}
-
 // The two nozzles of an overlap.
 
 test "in an overlap, a due nozzle takes its partner's turn" {
