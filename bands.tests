@@ -5,7 +5,8 @@ import ./helpers { healthy_head, no_limit, printer_with, usual_ink }
 import ./printer { Ink }
 import ./scenes { any_printer, any_scene }
 
-fn print_color(tones: [u8], limit: u32, idle_limit: u16 = 0) -> Print {
+// Prints 200 columns by 1,200 rows.
+pub fn print_color(tones: [u8], limit: u32, idle_limit: u16 = 0) -> Print {
   ink = usual_ink([healthy_head(200)], idle_limit)
   printer = printer_with(List.filled(tones.size, ink), limit)
   print_tile(printer, 200, 1200, (index, _, _) => tones[index])
@@ -20,61 +21,30 @@ fn Print.unevenness(self, ink: Int, run: Int = 24) -> Int {
   (1000 * (gaps.max() else 0)).ceil_div(max(average, 1))
 }
 
-fn Print.expect_even(self, run: Int = 24) {
-  for ink in 0..@drops.size { expect @unevenness(ink, run) <= 40 }
-}
-
-// Each ink that isn't bare prints from `least` to `most` percent of its request.
-fn Print.expect_shares(self, least: Int, most: Int) {
-  for balance in @job.balances() {
-    expect least * balance.requested <= 100 * balance.placed <= most * balance.requested
-  }
+pub fn expect_even(print: Print, run: Int = 24) {
+  for ink in 0..print.drops.size { expect print.unevenness(ink, run) <= 40 }
 }
 
 test "three equal inks of six are even just under the limit" {
-  print_color([100, 100, 100, 0, 0, 0], 100_000).expect_even()
+  expect_even(print_color([100, 100, 100, 0, 0, 0], 100_000))
 }
 
 test "a dark color is even, and the same in every job" {
   [print, again] = [1, 2].map(_ => print_color([230, 180, 120, 0, 0, 0], 130_000)) else return
-  print.expect_even()
+  expect_even(print)
   expect again.drops == print.drops
 }
 
 test "a dark color is even on a printer with four inks" {
-  print_color([230, 180, 120, each(60, 0)], 130_000).expect_even()
+  expect_even(print_color([230, 180, 120, each(60, 0)], 130_000))
 }
 
 test "a color of six inks is even, with or without idle limits" {
-  print_color([200, 150, 120, 100, 80, 60], 200_000, each(0, 20)).expect_even()
-}
-
-test "three equal inks of five are even, and lose alike" {
-  print = print_color([88, 88, 88, 0, 0], 80_000)
-  print.expect_even()
-  print.expect_shares(68, 74)
+  expect_even(print_color([200, 150, 120, 100, 80, 60], 200_000, each(0, 20)))
 }
 
 test "three equal inks of eight are even" {
-  print_color([88, 88, 88, 0, 0, 0, 0, 0], 80_000).expect_even(48)
-}
-
-// Tries each way to give `count` of six inks this tone.
-fn each_color(count: Int, tone: u8) -> List<u8> {
-  colors = List.filled_by(64, bits => List.filled_by(6, ink => tone * u8((bits >> ink) & 1)))
-  each(colors.filter(tones => tones.count(each => each > 0) == count))
-}
-
-test "any three equal inks of six are even, and lose alike" {
-  print = print_color(each_color(3, 88), 80_000)
-  print.expect_even()
-  print.expect_shares(68, 74)
-}
-
-test "any four equal inks of six are even, and lose alike" {
-  print = print_color(each_color(4, 80), 100_000)
-  print.expect_even()
-  print.expect_shares(83, 92)
+  expect_even(print_color([88, 88, 88, 0, 0, 0, 0, 0], 80_000), 48)
 }
 
 // Chance decides for an ink that averages under a quarter of its widest step at a spot.
@@ -104,7 +74,7 @@ test "on any printer with up to six inks, a flat color is even" (seed: u64) {
 
 test "a dark color is even on a printer with many inks" {
   tones = List.filled_by(each(7, 8, 12, 16), ink => [u8(230), 0, 180, 120, 0][ink % 5])
-  print_color(tones, u32(25_000 * tones.size)).expect_even()
+  expect_even(print_color(tones, u32(25_000 * tones.size)))
 }
 
 // The limit is the tightest under which no drop has to give way, so the inks' order can't matter.
@@ -141,10 +111,10 @@ test "a flat color is even where inks compete for room to shift into" {
   var ink = usual_ink([healthy_head(200)])
   for x in 0..200 by 3 { ink.heads[0].strengths[x] = 0 }
   printer = printer_with(List.filled(tones.size, ink), 120_000)
-  print_tile(printer, 200, 1200, (index, _, _) => tones[index]).expect_even()
+  expect_even(print_tile(printer, 200, 1200, (index, _, _) => tones[index]))
 }
 
 // Only one drop fits at a spot, and every nozzle is due in the same row.
 test "a flat color is even where due nozzles tie for room" {
-  print_color(each([60, 55, 29, 20, 34], [u8(24), 24, 24, 0, 24, 24]), 50_000, 1).expect_even()
+  expect_even(print_color(each([60, 55, 29, 20, 34], [u8(24), 24, 24, 0, 24, 24]), 50_000, 1))
 }
