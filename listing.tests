@@ -1,8 +1,8 @@
 // Judges the stripe list on any printer and artwork, by the plain plan and the drops that landed.
 import random
-import ./helpers { by_band, worst_run }
+import ./helpers { by_band, healthy_head, mix_of, printer_with, usual_ink, worst_run }
 import ./plan { Spot, ill_matched, nozzles_over, plan_of }
-import ./printer { Ink, StandIn }
+import ./printer { Head, Ink, Printer, StandIn }
 import ./scenes {
   Scene, any_printer, any_scene, broken_scene, flat_scene, lone_ink_scene, mixed_scene,
   overlap_scene, solid_scene, speckled_scene, tight_scene,
@@ -501,13 +501,12 @@ test "what drops make up in one part of a stripe doesn't hide what they lose in 
   )
 }
 
-// This doesn't ask whose ink a drop is. Each of the two nearest neighbors may begin 2 steps behind,
-// and so may each stand-in.
-test "a nozzle isn't listed if its ink is all shifted, and it and its neighbors keep up" (
-  seed: u64,
-) {
-  scene = lacking_scene(seed)
+// Checks that each column in a `nozzle` stripe is short, or that it, a neighbor or a stand-in fell
+// behind. Returns how many are listed for a stand-in alone. This doesn't ask whose ink a drop is.
+// Each of the two nearest neighbors may begin 2 steps behind, and so may each stand-in.
+fn listed_for_stand_ins(scene: Scene) -> Int {
   planes = planes_of(scene)
+  var count = 0
   for plane in planes {
     for x in 0..scene.width {
       if plane.stripe_at(:nozzle, x) is none { continue }
@@ -524,6 +523,30 @@ test "a nozzle isn't listed if its ink is all shifted, and it and its neighbors 
         other = Plane { ..planes[stand_in.ink], tolerance: 0 }
         worst_run(other.excesses(x)) > 8 * other.step
       })
+
+      count += 1
     }
   }
+
+  count
+}
+
+test "a nozzle isn't listed if its ink is all shifted, and it and its neighbors keep up" (
+  seed: u64,
+) {
+  _ = listed_for_stand_ins(lacking_scene(seed))
+}
+
+// The drawn scenes hardly ever do this. All of a hairline is replaced, by parts of 58.5 and 39
+// picoliters that fit the limit, though their drops often don't.
+test "a nozzle whose ink is all replaced is listed because a stand-in fell behind" {
+  sound = usual_ink([healthy_head(1)])
+  dead = Ink {
+    ..usual_ink([Head { overlap: 0, strengths: [0] }]),
+    mix: mix_of([(1, 150), (2, 100)]),
+  }
+
+  printer = Printer { ..printer_with([dead, sound, sound], 100_000), tolerance_percent: 5 }
+  tones = [u8(130), 0, 0].map(tone => List.filled(500, List.filled(1, tone)))
+  expect listed_for_stand_ins(Scene { printer, width: 1, rows: 500, tones }) == 1
 }
