@@ -3,11 +3,10 @@
 part specs/channel, proofs/channel
 
 import ./bar { Bar, Code, strength_over }
-import ./bids { Bid, are_from, drop_at }
 import ./diffusion { Diffusion, goes_right }
 import ./lacks { Covers }
-import ./limit { Scale, is_share, scaled }
-import ./options { Options, Wake }
+import ./limit { Scale, scaled }
+import ./options { Options }
 import ./packing { code_at }
 import ./printer { Ink, Printer, max_count }
 import ./sideways {
@@ -17,6 +16,7 @@ import ./sideways {
 import ./stripe_rules { Row, spots_in }
 import ./stripes { Watch, band_rows }
 import ./totals { total_of }
+import ./wakes { Bid, Wake, are_from, wake_at }
 import ./wetting { Wetting }
 
 // Where one ink has gone, in femtoliters. `requested` is always `placed + remainder`.
@@ -231,11 +231,11 @@ pub fn Channel.add_bids(
   List.filled(tones.size, Wake {})
 }
 
-// Takes the bids that were granted. `room` is what all inks' wakes have left.
+// Takes the wakes that were granted. `room` is what all inks' wakes have left.
 pub fn Channel.wake_row(edit self, take wakes: List<Wake>, tones: [u8], room: [u32], row: Size) {
   proved require @is_served_by(wakes, tones, room, row)
   claim @is_waking_of(old self, tones, row) and @leaves(room) and @has_taken(old wakes)
-  claim every x in 0..room.size { @reserved_at(x) == drop_at(old wakes, x) }
+  claim every x in 0..room.size { @wake_at(x) == wake_at(old wakes, x) }
 
   if edit @wetting is some(wetting) {
     spec offered = range_list(0, room.size).map(x => u32(room[x] + wakes[x].drop))
@@ -248,7 +248,7 @@ pub fn Channel.begin_drops(edit self, row: Size, ink: Size) {
   proved require @can_place() and @has_wakes(row)
   claim @is_partway(row) and @has_begun(old self, row) and @width() == (old self).width()
   claim @diffusion.edge == if goes_right(row) { 0 } else { @width() }
-  claim every x in 0..@width() { @held_at(x) == (old self).reserved_at(x) }
+  claim every x in 0..@width() { @next_volume_at(x) == (old self).wake_at(x) }
 
   if edit @wetting is some(wetting) {
     @added = total_of(@added + wetting.aim(@bar, @planned, @capacities))
@@ -264,7 +264,7 @@ pub fn Channel.begin_drops(edit self, row: Size, ink: Size) {
 pub fn Channel.place_strip(edit self, edit room: [u32], left: Size, right: Size, row: Size) {
   proved require room.size == @width() and left < right <= room.size
   proved require @is_partway(row) and @diffusion.edge == if goes_right(row) { left } else { right }
-  proved require every x, free in room { free + @held_at(x) <= u32.max_value() }
+  proved require every x, free in room { free + @next_volume_at(x) <= u32.max_value() }
   claim @is_partway(row) and @diffusion.edge == if goes_right(row) { right } else { left }
   claim @width() == room.size
   claim every woken: Channel {
@@ -272,11 +272,12 @@ pub fn Channel.place_strip(edit self, edit room: [u32], left: Size, right: Size,
   }
 
   claim every x, free in room {
-    free + @held_at(x) == (old room)[x] + (old self).held_at(x) and free <= (old room)[x]
+    free + @next_volume_at(x) == (old room)[x] + (old self).next_volume_at(x)
+      and free <= (old room)[x]
   }
 
   aims = if @wetting is some(wetting) { wetting.aims[..] } else { @planned[..] }
-  @options.narrow(@bar, aims, room, @diffusion.held, left, right)
+  @options.narrow(@bar, aims, room, @diffusion.next_volumes, left, right)
   @diffusion.place_strip(@options, aims, edit room, left, right, row)
 }
 
@@ -290,7 +291,7 @@ pub fn Channel.end_drops(edit self, spare: [u32], row: Size) {
     volumes_are_real(self)
   }
 
-  claim every x in 0..spare.size { @ink_at(x) == (old self).held_at(x) }
+  claim every x in 0..spare.size { @ink_at(x) == (old self).next_volume_at(x) }
 
   for index, shortfall in @shortfalls {
     invariant @watch.short_spots

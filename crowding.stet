@@ -2,7 +2,7 @@
 // is worth much less than a drop, so a sum of losses rises and falls there by chance. The sum says
 // whether a column is listed, and the bands that show a cause for it say where.
 
-import ./stripe_rules { last_run, largest_run }
+import ./stripe_rules { largest_run, last_run }
 import ./stripes { Gap, extend, is_above }
 import ./totals { total_of }
 

@@ -1,9 +1,10 @@
 // Turns amounts of ink into drops, by error diffusion. All amounts are in femtoliters.
 
 import ./bar { Code }
-import ./options { Options, Wake }
+import ./options { Options }
 import ./printer { max_count }
 import ./totals { total_of }
+import ./wakes { Wake, wake_at }
 
 type MaxError = Int where 0 <= it <= 2 * u32.max_value()
 
@@ -30,15 +31,14 @@ pub type Diffusion {
   // This is more than rounding errs by. Ink that can't be placed would pile up without it, and
   // then bleed into the next pale area.
   pub readonly max_error: MaxError,
-  // What each spot of the current row holds of its room. Until its drop is chosen, that's what was
-  // set aside for a due nozzle.
-  pub readonly held: List<u32>,
+  // The volumes of the row that's being chosen. A spot that hasn't been reached has just its wake.
+  pub readonly next_volumes: List<u32>,
   // The row's drops are chosen up to this column, or back to it if the row goes from right to left.
   pub readonly edge: Size = 0,
   carry: Carry = Carry {},
 }
   claim @owed.size <= max_count and @lags.size == @owed.size and @volumes.size == @owed.size
-  claim @heads.size == @owed.size and @codes.size == @owed.size and @held.size == @owed.size
+  claim @heads.size == @owed.size and @codes.size == @owed.size and @next_volumes.size == @owed.size
   claim are_within(@owed, 1 << 34) and are_within(@lags, 4 * @max_error)
 
 pub spec fn are_within(amounts: [Int], most: Int) -> Bool {
@@ -55,11 +55,11 @@ pub spec fn Diffusion.total(self) -> Int {
 
 // What that will be at the end of the row.
 pub spec fn Diffusion.total_with(self, planned: [u32], row: Size) -> Int {
-  if not 0 <= @edge <= min(planned.size, @held.size) { return 0 }
+  if not 0 <= @edge <= min(planned.size, @next_volumes.size) { return 0 }
   if goes_right(row) {
-    @total() + @held[..@edge].sum() + planned[@edge..].sum()
+    @total() + @next_volumes[..@edge].sum() + planned[@edge..].sum()
   } else {
-    @total() + planned[..@edge].sum() + @held[@edge..].sum()
+    @total() + planned[..@edge].sum() + @next_volumes[@edge..].sum()
   }
 }
 
@@ -72,12 +72,12 @@ spec fn can_take_share(owed: [Int], x: Int) -> Bool {
   not 0 <= x < owed.size or -(3 << 32) <= owed[x] <= 3 << 32
 }
 
-// Each spot that it has reached holds one of its options.
+// Each spot that it has reached has one of its options.
 pub spec fn Diffusion.is_partway(self, options: Options, row: Size) -> Bool {
-  options.has_width(@held.size)
-    and 0 <= @edge <= @held.size
+  options.has_width(@next_volumes.size)
+    and 0 <= @edge <= @next_volumes.size
     and can_take_share(@owed, if goes_right(row) { @edge - 1 } else { @edge })
-    and every x, volume in @held {
+    and every x, volume in @next_volumes {
       if @has_reached(x, row) { volume == options.smaller[x] or volume == options.larger[x] }
     }
 }
@@ -110,29 +110,27 @@ pub fn Diffusion.new(width: Size, step: u32) -> Diffusion {
     heads: List.filled(width, u32(0)),
     codes: List<Code>.filled(width, 0),
     volumes: List.filled(width, u32(0)),
-    held: List.filled(width, u32(0)),
+    next_volumes: List.filled(width, u32(0)),
     owed: List.filled(width, 0),
     lags: List.filled(width, 0),
     max_error: 2 * Int(step),
   }
 }
 
-// `wakes` has the drop that's set aside at each column, or is empty if there are none.
+// `wakes` has one for each column, or is empty if the ink has no idle limit.
 pub fn Diffusion.begin_row(edit self, wakes: [Wake], row: Size) {
-  proved require wakes.size <= @held.size
+  proved require wakes.size <= @next_volumes.size
   claim @has_drops_of(old self) and @total() == (old self).total()
-  claim @edge == if goes_right(row) { 0 } else { @held.size }
-  claim every x, drop in @held {
-    drop == if x < wakes.size { wakes[x].drop } else { 0 }
-  }
+  claim @edge == if goes_right(row) { 0 } else { @next_volumes.size }
+  claim every x, drop in @next_volumes { drop == wake_at(wakes, x) }
 
-  @held.fill(0)
-  for x, wake in wakes { @held[x] = wake.drop }
-  @edge = if goes_right(row) { 0 } else { @held.size }
+  @next_volumes.fill(0)
+  for x, wake in wakes { @next_volumes[x] = wake.drop }
+  @edge = if goes_right(row) { 0 } else { @next_volumes.size }
 }
 
 // Chooses the drops from column `left` up to `right`, to average the `planned` amounts. Each comes
-// out of its spot's `room`, and what that spot held.
+// out of its spot's `room`, and takes the place of any wake there.
 pub inline fn Diffusion.place_strip(
   edit self,
   options: Options,
@@ -147,14 +145,14 @@ pub inline fn Diffusion.place_strip(
     and left < right <= room.size
   proved require @is_partway(options, row) and @edge == if goes_right(row) { left } else { right }
   proved require every x in left..right {
-    options.smaller[x] <= options.larger[x] <= room[x] + @held[x] <= u32.max_value()
+    options.smaller[x] <= options.larger[x] <= room[x] + @next_volumes[x] <= u32.max_value()
   }
 
   claim @is_partway(options, row) and @edge == if goes_right(row) { right } else { left }
   claim @has_drops_of(old self) and @total_with(planned, row) == (old self).total_with(planned, row)
-  claim every x, volume in @held {
-    room[x] + volume == (old room)[x] + (old @held)[x]
-      and (left <= x < right or volume == (old @held)[x])
+  claim every x, volume in @next_volumes {
+    room[x] + volume == (old room)[x] + (old @next_volumes)[x]
+      and (left <= x < right or volume == (old @next_volumes)[x])
   }
 
   abandoned = if goes_right(row) {
@@ -168,7 +166,7 @@ pub inline fn Diffusion.place_strip(
       edit @carry,
       edit @owed,
       edit @lags,
-      edit @held,
+      edit @next_volumes,
       edit room,
     )
   } else {
@@ -182,7 +180,7 @@ pub inline fn Diffusion.place_strip(
       edit @carry,
       edit @owed,
       edit @lags,
-      edit @held,
+      edit @next_volumes,
       edit room,
     )
   }
@@ -191,9 +189,12 @@ pub inline fn Diffusion.place_strip(
   @edge = if goes_right(row) { right } else { left }
 
   // Whichever way the row goes, its sums split at the strip's two edges.
-  prove @held[..left] == (old @held)[..left] and @held[right..] == (old @held)[right..]
-  prove @held[..right].sum() == @held[..left].sum() + @held[left..right].sum()
-  prove @held[left..].sum() == @held[left..right].sum() + @held[right..].sum()
+  prove @next_volumes[..left] == (old @next_volumes)[..left]
+    and @next_volumes[right..] == (old @next_volumes)[right..]
+  prove @next_volumes[..right].sum()
+    == @next_volumes[..left].sum() + @next_volumes[left..right].sum()
+  prove @next_volumes[left..].sum()
+    == @next_volumes[left..right].sum() + @next_volumes[right..].sum()
   prove planned[..right].sum() == planned[..left].sum() + planned[left..right].sum()
   prove planned[left..].sum() == planned[left..right].sum() + planned[right..].sum()
 }
@@ -209,10 +210,10 @@ inline fn diffuse(
   edit carry: Carry,
   edit owed: [Int],
   edit lags: [Int],
-  edit held: [u32],
+  edit next_volumes: [u32],
   edit room: [u32],
 ) -> Int {
-  require owed.size == planned.size, lags.size == planned.size, held.size == planned.size
+  require owed.size == planned.size, lags.size == planned.size, next_volumes.size == planned.size
   require options.smaller.size == planned.size, options.larger.size == planned.size
   require options.thresholds.size == planned.size, room.size == planned.size
   require left < right <= planned.size
@@ -221,19 +222,19 @@ inline fn diffuse(
   proved require are_within(owed, 1 << 34) and are_within(lags, 4 * max_error)
   proved require can_take_share(owed, if direction > 0 { left - 1 } else { right })
   proved require every x in left..right {
-    options.smaller[x] <= options.larger[x] <= room[x] + held[x] <= u32.max_value()
+    options.smaller[x] <= options.larger[x] <= room[x] + next_volumes[x] <= u32.max_value()
   }
 
   claim are_within(owed, 1 << 34) and are_within(lags, 4 * max_error)
   claim can_take_share(owed, if direction > 0 { right - 1 } else { left })
-  claim held[left..right].sum() + owed.sum() + carry.ahead + carry.ahead_below + result
+  claim next_volumes[left..right].sum() + owed.sum() + carry.ahead + carry.ahead_below + result
     == (old owed).sum() + old carry.ahead + old carry.ahead_below + planned[left..right].sum()
-  claim every x, volume in held {
-    room[x] + volume == (old room)[x] + (old held)[x]
+  claim every x, volume in next_volumes {
+    room[x] + volume == (old room)[x] + (old next_volumes)[x]
       and if left <= x < right {
         volume == options.smaller[x] or volume == options.larger[x]
       } else {
-        volume == (old held)[x]
+        volume == (old next_volumes)[x]
       }
   }
 
@@ -247,14 +248,14 @@ inline fn diffuse(
     invariant can_take_share(owed, if direction > 0 { to - 1 } else { from })
     invariant -(1 << 32) <= ahead <= 1 << 32 and -(1 << 29) <= ahead_below <= 1 << 29
     invariant -(step << 35) <= abandoned <= step << 35
-    invariant held[from..to].sum() + owed.sum() + ahead + ahead_below + abandoned
+    invariant next_volumes[from..to].sum() + owed.sum() + ahead + ahead_below + abandoned
       == (old owed).sum() + carry.ahead + carry.ahead_below + planned[from..to].sum()
-    invariant every i, volume in held {
-      room[i] + volume == (old room)[i] + (old held)[i]
+    invariant every i, volume in next_volumes {
+      room[i] + volume == (old room)[i] + (old next_volumes)[i]
         and if from <= i < to {
           volume == options.smaller[i] or volume == options.larger[i]
         } else {
-          volume == (old held)[i]
+          volume == (old next_volumes)[i]
         }
     }
 
@@ -264,8 +265,8 @@ inline fn diffuse(
     smaller = options.smaller[x]
     larger = options.larger[x]
     volume = if due + (lags[x] >> 3) > options.thresholds[x] { larger } else { smaller }
-    room[x] = room[x] + held[x] - volume
-    held[x] = volume
+    room[x] = room[x] + next_volumes[x] - volume
+    next_volumes[x] = volume
 
     bound = if amount == 0 { 0 } else { max_error }
     error = min(max(due - volume, -bound), bound)
@@ -291,12 +292,12 @@ inline fn diffuse(
   abandoned
 }
 
-// Makes the drops that the spots hold into the latest row.
+// Makes the drops that were chosen into the latest row.
 pub fn Diffusion.end_row(edit self, options: Options) {
-  proved require options.has_width(@held.size)
-    and every x, volume in @held { volume == options.smaller[x] or options.codes[x] < 15 }
+  proved require options.has_width(@next_volumes.size)
+    and every x, volume in @next_volumes { volume == options.smaller[x] or options.codes[x] < 15 }
 
-  claim @max_error == old @max_error and @heads == options.heads and @volumes == old @held
+  claim @max_error == old @max_error and @heads == options.heads and @volumes == old @next_volumes
   claim @total() == (old self).total() + @volumes.sum()
   claim @placed == old @placed + @volumes.sum()
   claim every x, code in @codes {
@@ -304,7 +305,7 @@ pub fn Diffusion.end_row(edit self, options: Options) {
   }
 
   @heads.copy_from(options.heads)
-  swap(edit @volumes, edit @held)
+  swap(edit @volumes, edit @next_volumes)
   placed = fire(options.codes, options.smaller, @volumes, edit @codes)
   @placed = total_of(@placed + placed)
 }

@@ -8,10 +8,9 @@ must only panic explicitly
 
 part proofs/nozzles
 
-import ./bids { Bid, drop_at, grant }
 import ./channel {
-  Balance, Channel, planned_before, planned_by, plans_differ_in_one_ink, volumes_are_real,
-  wakes_keep_wet, ending_keeps_wet, ending_keeps_turns, grants_serve,
+  Balance, Channel, ending_keeps_turns, ending_keeps_wet, grants_serve, planned_before, planned_by,
+  plans_differ_in_one_ink, volumes_are_real, wakes_keep_wet,
 }
 import ./diffusion { goes_right }
 import ./limit { Scale, is_scale_for, is_share, scale_for, scaled, scaling_gives_share }
@@ -19,7 +18,6 @@ import ./mixing {
   are_mixes, can_mix, covers_of, have_parts, keeps_parts, parts_have_owners, replace_inks,
   stands_in_at,
 }
-import ./options { Wake }
 import ./order { Orders, is_order, row_order, strip_width, turn_of }
 import ./packing { buffer_size, code_in, pack }
 import ./printer { BadSetup, Printer, StandIn, max_count }
@@ -27,6 +25,7 @@ import ./sideways { are_capacities }
 import ./stripe_rules { are_in_order }
 import ./stripes { Replacement, Stripe, band_rows }
 import ./totals { too_many_rows, too_much_ink }
+import ./wakes { Bid, Wake, grant, wake_at }
 
 // Why a call on a job was refused. It has then changed nothing.
 pub type BadCall =
@@ -399,8 +398,7 @@ fn fire_inks(
   }
 }
 
-// Sets aside due nozzles' drops, out of each spot's `room`. The inks' order only settles equal
-// lots.
+// Chooses all inks' wakes, out of each spot's `room`. The inks' order only settles equal lots.
 fn wake_inks(edit channels: [Channel], order: [Size], planes: [[u8]], edit room: [u32], row: Size) {
   proved require is_order(order, channels.size)
   proved require planes.size == channels.size and every tones in planes { tones.size == room.size }
@@ -410,7 +408,7 @@ fn wake_inks(edit channels: [Channel], order: [Size], planes: [[u8]], edit room:
   }
 
   claim every x in 0..room.size {
-    channels.sum(channel => channel.reserved_at(x)) + room[x] == (old room)[x]
+    channels.sum(channel => channel.wake_at(x)) + room[x] == (old room)[x]
   }
 
   claim have_woken_in_turn(channels, old channels, planes, old room, row)
@@ -446,7 +444,7 @@ fn wake_inks(edit channels: [Channel], order: [Size], planes: [[u8]], edit room:
       channels[i].is_waking_of((old channels)[i], planes[i], row)
         and channels[i].leaves(room)
         and channels[i].has_taken(granted[i])
-        and every x in 0..room.size { channels[i].reserved_at(x) == drop_at(granted[i], x) }
+        and every x in 0..room.size { channels[i].wake_at(x) == wake_at(granted[i], x) }
     }
 
     invariant every i in ink..channels.size { identical(channels[i], (old channels)[i]) }
@@ -455,7 +453,7 @@ fn wake_inks(edit channels: [Channel], order: [Size], planes: [[u8]], edit room:
   }
 
   prove every x in 0..room.size {
-    channels.sum(channel => channel.reserved_at(x)) == granted.sum(each => drop_at(each, x))
+    channels.sum(channel => channel.wake_at(x)) == granted.sum(each => wake_at(each, x))
   }
 
   proof grants_take_turns(old channels, channels, made, granted, planes, old room, row)
@@ -475,13 +473,15 @@ fn place_inks(edit channels: [Channel], orders: Orders, spare: [u32], edit room:
   claim every ink, channel in channels { channel.has_placed((old channels)[ink], room, row) }
   claim every x in 0..room.size {
     channels.sum(channel => channel.ink_at(x)) + room[x]
-      == (old room)[x] + (old channels).sum(channel => channel.reserved_at(x))
+      == (old room)[x] + (old channels).sum(channel => channel.wake_at(x))
   }
 
   for ink, edit channel in channels {
     invariant every i in 0..ink {
       channels[i].is_at(if goes_right(row) { 0 } else { room.size }, (old channels)[i], room, row)
-        and every x in 0..room.size { channels[i].held_at(x) == (old channels)[i].reserved_at(x) }
+        and every x in 0..room.size {
+          channels[i].next_volume_at(x) == (old channels)[i].wake_at(x)
+        }
     }
 
     invariant every i in ink..channels.size { identical(channels[i], (old channels)[i]) }
@@ -495,8 +495,8 @@ fn place_inks(edit channels: [Channel], orders: Orders, spare: [u32], edit room:
 
     invariant every i, channel in channels { channel.is_at(edge, (old channels)[i], room, row) }
     invariant every x in 0..room.size {
-      channels.sum(channel => channel.held_at(x)) + room[x]
-        == (old room)[x] + (old channels).sum(channel => channel.reserved_at(x))
+      channels.sum(channel => channel.next_volume_at(x)) + room[x]
+        == (old room)[x] + (old channels).sum(channel => channel.wake_at(x))
     }
 
     strip = if goes_right(row) { step } else { strips - 1 - step }
@@ -517,7 +517,7 @@ fn place_inks(edit channels: [Channel], orders: Orders, spare: [u32], edit room:
   for ink, edit channel in channels {
     invariant every i in 0..ink {
       channels[i].has_placed((old channels)[i], room, row)
-        and every x in 0..room.size { channels[i].ink_at(x) == chosen[i].held_at(x) }
+        and every x in 0..room.size { channels[i].ink_at(x) == chosen[i].next_volume_at(x) }
     }
 
     invariant every i in ink..channels.size { identical(channels[i], chosen[i]) }
@@ -545,8 +545,8 @@ fn place_strip(
     and every ink, channel in channels { channel.is_at(from, woken[ink], room, row) }
   claim every ink, channel in channels { channel.is_at(to, woken[ink], room, row) }
   claim every x in 0..room.size {
-    channels.sum(channel => channel.held_at(x)) + room[x]
-      == (old channels).sum(channel => channel.held_at(x)) + (old room)[x]
+    channels.sum(channel => channel.next_volume_at(x)) + room[x]
+      == (old channels).sum(channel => channel.next_volume_at(x)) + (old room)[x]
   }
 
   for turn, ink in order {
@@ -554,10 +554,10 @@ fn place_strip(
       channel.is_at(if turn_of(i, order) < turn { to } else { from }, woken[i], room, row)
     }
 
-    // What the inks hold of a spot and the room that's left there always add up.
+    // What the inks have taken of a spot and the room that's left there always add up.
     invariant every x in 0..room.size {
-      channels.sum(channel => channel.held_at(x)) + room[x]
-        == (old channels).sum(channel => channel.held_at(x)) + (old room)[x]
+      channels.sum(channel => channel.next_volume_at(x)) + room[x]
+        == (old channels).sum(channel => channel.next_volume_at(x)) + (old room)[x]
     }
 
     channels[ink].place_strip(edit room, left, right, row)

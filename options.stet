@@ -2,7 +2,8 @@
 // other spots choose, so it's done for the whole row at once, with vector instructions. They're
 // narrowed later, to the room that the other inks' drops have left.
 
-import ./bar { Bar, Code, Column, DropTable, strength_over }
+import ./bar { Bar, Code, DropTable, strength_over }
+import ./wakes { Wake }
 
 // Each list has an item for each column. Volumes are in femtoliters, at the nozzle's own strength,
 // which is what evens out a weak one.
@@ -19,9 +20,6 @@ pub data Options {
   // The larger drop is chosen if more than this is due.
   thresholds: List<u32>,
 }
-
-// The due nozzle that has to fire at a spot, and its smallest drop. That's 0 if none has to.
-pub data Wake { drop: u32 = 0, is_right: Bool = false }
 
 // A spot's two drops are ones that its nozzle has. There are none if it's bare, or if its nozzle is
 // dead.
@@ -47,10 +45,6 @@ pub spec fn Options.are_for(self, bar: Bar, planned: [u32]) -> Bool {
     @strengths[x] == strength_over(bar.heads, @heads[x], x)
       and are_options(bar.drops, @strengths[x], amount, @codes[x], @smaller[x], @larger[x])
   }
-}
-
-pub spec fn Wake.is_over(self, bar: Bar, column: Column) -> Bool {
-  @drop == 0 or @drop == bar.drops.picoliters[1] * column.strength(@is_right)
 }
 
 pub spec fn Options.has_width(self, width: Int) -> Bool {
@@ -130,29 +124,29 @@ pub fn Options.find_with_wakes(
   set_thresholds(@smaller, @larger, row, ink, edit @thresholds)
 }
 
-// Leaves the spots from column `left` up to `right` only the drops that fit in their `room`, and in
-// what they have `held` of it.
+// Leaves the spots from column `left` up to `right` only the drops that fit. Each may use its
+// `room`, and what its own wake has taken of that, which is in `wake_drops`.
 pub inline fn Options.narrow(
   edit self,
   bar: Bar,
   planned: [u32],
   room: [u32],
-  held: [u32],
+  wake_drops: [u32],
   left: Size,
   right: Size,
 ) {
   require @smaller.size == room.size,
     @larger.size == room.size,
-    held.size == room.size,
+    wake_drops.size == room.size,
     right <= room.size
   proved require @are_for(bar, planned) and planned.size == room.size
   claim @are_for(bar, planned) and @heads == old @heads and @strengths == old @strengths
   claim every x in 0..room.size {
     if left <= x < right {
-      @larger[x] <= room[x] + held[x]
+      @larger[x] <= room[x] + wake_drops[x]
         and (@codes[x] > 0
           or (old @codes)[x] == 0
-          or bar.drops.picoliters[1] * @strengths[x] > held[x])
+          or bar.drops.picoliters[1] * @strengths[x] > wake_drops[x])
     } else {
       @codes[x] == (old @codes)[x]
         and @smaller[x] == (old @smaller)[x]
@@ -161,7 +155,7 @@ pub inline fn Options.narrow(
   }
 
   for x in left..right {
-    most = Int(room[x]) + held[x]
+    most = Int(room[x]) + wake_drops[x]
     var smaller = @smaller[x]
     if smaller > most {
       @codes[x] = code_within(bar.drops, @strengths[x], @codes[x], most)

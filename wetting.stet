@@ -7,11 +7,10 @@ part specs/wetting
 
 import ./advance { Advance }
 import ./bar { Bar, Code, Column, whole_share }
-import ./bids { Bid, DueRow, lot_of }
-import ./options { Wake }
 import ./packing { code_at }
 import ./printer { max_count }
 import ./scatter { early_row, is_hatched, most_early, phase_of }
+import ./wakes { Bid, DueRow, Wake, lot_of }
 
 // The row in which each of a column's nozzles is due, so the earlier one has the higher count.
 pub data DueRows { left: DueRow, right: DueRow }
@@ -176,7 +175,7 @@ fn Wetting.drop_for(self, bar: Bar, x: Size, is_right: Bool, planned: u32) -> u3
   u32(bar.drops.picoliters[1]) * column.strength(is_right)
 }
 
-// Takes the bids that were granted for a row of tones, each of which was judged by the room that's
+// Takes the wakes that were granted for a row of tones, each of which was judged by the room that's
 // `offered` at its column.
 pub fn Wetting.wake(
   edit self,

@@ -93,7 +93,7 @@ pub proof fn grants_serve(
     bid.is_served(bids, wakes, room) and (bid.ink != ink or channel.may_bid(bid, tones, row))
   }
 
-  require every x, left in room { left + drop_at(wakes[ink], x) <= u32.max_value() }
+  require every x, left in room { left + wake_at(wakes[ink], x) <= u32.max_value() }
   claim channel.is_served_by(wakes[ink], tones, room, row)
 }
 

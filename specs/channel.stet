@@ -60,14 +60,14 @@ spec fn Channel.has_wetting_of(self, other: Channel) -> Bool {
   identical(@wetting, other.wetting) and @added == other.added
 }
 
-// The smallest drop of the due nozzle that has to fire at column x in this row, or 0.
-pub spec fn Channel.reserved_at(self, x: Int) -> Int {
+// The drop of this row's wake at column x, whether it's due or early, or 0 if there's none.
+pub spec fn Channel.wake_at(self, x: Int) -> Int {
   claim result >= 0
 
   if @wetting is some(wetting) and 0 <= x < wetting.wakes.size { wetting.wakes[x].drop } else { 0 }
 }
 
-// The room that a due nozzle at column x was judged by.
+// The room that a wake at column x was judged by.
 pub spec fn Channel.offered_at(self, x: Int) -> Int {
   claim result <= u32.max_value()
 
@@ -78,11 +78,11 @@ pub spec fn Channel.offered_at(self, x: Int) -> Int {
   }
 }
 
-// Each spot that's over its column's handover has the head with the larger drops, unless a due
-// nozzle took it.
+// Each spot that's over its column's handover has the head with the larger drops, unless a wake
+// took it.
 pub spec fn Channel.has_handed_over(self) -> Bool {
   every x, column in @bar.columns {
-    if @planned[x] > column.handover and @reserved_at(x) == 0 {
+    if @planned[x] > column.handover and @wake_at(x) == 0 {
       @diffusion.heads[x] == column.head + Int(column.is_right_larger)
     }
   }
@@ -111,8 +111,8 @@ pub spec fn Channel.has_kept_wet(
       left = room[x] + @diffusion.volumes[x]
       was.is_served(@bar, x, false, tone, @planned[x], left, row, heads, codes)
         and was.is_served(@bar, x, true, tone, @planned[x], left, row, heads, codes)
-        and (@reserved_at(x) == 0
-          or @planned[x] < @reserved_at(x)
+        and (@wake_at(x) == 0
+          or @planned[x] < @wake_at(x)
           or was.due_rows[x].of(heads[x] != @bar.columns[x].head) <= row)
     }
 }
@@ -152,10 +152,10 @@ pub spec fn Channel.has_fired_due_by(self, before: Channel, x: Int, due_row: Int
       or (@code(@bar.columns[x].head + 1, x) != 0 and was.due_rows[x].right <= due_row))
 }
 
-// A due nozzle only takes a spot that asks for its ink, or where that stands in.
+// A wake only takes a spot that asks for its ink, or where that stands in.
 pub spec fn Channel.wakes_only_for(self, tones: [u8]) -> Bool {
   tones.size == @width()
-    and every x, tone in tones { @reserved_at(x) == 0 or tone > 0 or @planned[x] > 0 }
+    and every x, tone in tones { @wake_at(x) == 0 or tone > 0 or @planned[x] > 0 }
 }
 
 spec fn Channel.has_request_of(self, other: Channel) -> Bool {
@@ -317,7 +317,7 @@ pub spec fn Channel.has_taken(self, wakes: [Wake]) -> Bool {
   if @wetting is some(wetting) { wetting.wakes == wakes }
 }
 
-// This is `before` with its due nozzles chosen for a row of tones.
+// This is `before` with its wakes chosen for a row of tones.
 pub spec fn Channel.is_waking_of(self, before: Channel, tones: [u8], row: Int) -> Bool {
   @has_plan_of(before)
     and identical(@watch, before.watch)
@@ -337,25 +337,24 @@ spec fn Channel.aims(self) -> List<u32> {
 }
 
 // What it has taken of the room at column x, while its drops are being chosen.
-pub spec fn Channel.held_at(self, x: Int) -> Int {
+pub spec fn Channel.next_volume_at(self, x: Int) -> Int {
   claim result >= 0
 
-  if 0 <= x < @diffusion.held.size { @diffusion.held[x] } else { 0 }
+  if 0 <= x < @diffusion.next_volumes.size { @diffusion.next_volumes[x] } else { 0 }
 }
 
-// Its drops are chosen as far as its diffusion's edge. Every due nozzle will fire, and still holds
-// its room until then.
+// Its drops are chosen as far as its diffusion's edge. Every wake will be fired, and keeps its
+// room until then.
 pub spec fn Channel.is_partway(self, row: Size) -> Bool {
   opaque
 
   @options.are_for(@bar, @aims())
     and @diffusion.is_partway(@options, row)
-    and every x, held in @diffusion.held {
-      reserved = @reserved_at(x)
-      (@diffusion.has_reached(x, row) or held == reserved)
-        and (reserved == 0
-          or (@options.codes[x] > 0
-            and reserved == @bar.drops.picoliters[1] * @options.strengths[x]))
+    and every x, volume in @diffusion.next_volumes {
+      wake = @wake_at(x)
+      (@diffusion.has_reached(x, row) or volume == wake)
+        and (wake == 0
+          or (@options.codes[x] > 0 and wake == @bar.drops.picoliters[1] * @options.strengths[x]))
     }
 }
 
@@ -369,7 +368,7 @@ pub spec fn Channel.has_begun(self, before: Channel, row: Size) -> Bool {
     and @diffusion.total_with(@aims(), row) - @added
       == before.diffusion.total() - before.added + @planned.sum()
     and (every x, column in @bar.columns {
-      @reserved_at(x) > 0
+      @wake_at(x) > 0
         or ((@planned[x] > 0 or @aims()[x] == 0)
           and (@planned[x] <= column.handover
             or @options.heads[x] == column.head + Int(column.is_right_larger)))
@@ -386,7 +385,7 @@ pub spec fn Channel.has_begun(self, before: Channel, row: Size) -> Bool {
     }
 }
 
-// This is `before` with its chosen nozzles fired, and all of its drops counted.
+// This is `before` with its wakes fired, and all of its drops counted.
 pub spec fn Channel.has_fired_wakes(self, before: Channel, row: Int) -> Bool {
   was = before.wetting else return @wetting is none
   @wetting is some(wetting)
@@ -409,14 +408,12 @@ pub spec fn Channel.is_placing_of(self, before: Channel) -> Bool {
     and @has_handed_over()
     and @diffusion.placed == before.diffusion.placed + @ink_in_row()
     and @pending() == before.pending() - @planned.sum()
-    and every x, amount in @planned {
-      amount > 0 or @reserved_at(x) > 0 or @diffusion.codes[x] == 0
-    }
+    and every x, amount in @planned { amount > 0 or @wake_at(x) > 0 or @diffusion.codes[x] == 0 }
 }
 
-// Its due nozzles were offered all the room that the other inks have left so far.
+// Its wakes were offered all the room that the other inks have left so far.
 pub spec fn Channel.leaves(self, room: [u32]) -> Bool {
-  every x, left in room { left + @reserved_at(x) <= @offered_at(x) }
+  every x, left in room { left + @wake_at(x) <= @offered_at(x) }
 }
 
 // This is `before` with its drops chosen as far as `edge`, and the same is still true.
@@ -425,7 +422,7 @@ pub spec fn Channel.is_at(self, edge: Int, before: Channel, room: [u32], row: Si
     and @has_begun(before, row)
     and @width() == room.size
     and @diffusion.edge == edge
-    and every x, left in room { left + @held_at(x) <= before.offered_at(x) }
+    and every x, left in room { left + @next_volume_at(x) <= before.offered_at(x) }
 }
 
 // The same is still true once it has fired them, and placed the rest of its row.
@@ -461,7 +458,7 @@ pub spec fn Channel.has_printed(self, tones: [u8], before: Channel) -> Bool {
     // A spot that has no plan gets no drops, unless the limit took all that it asked for from a due
     // nozzle.
     and every x, amount in @planned {
-      amount > 0 or @reserved_at(x) > 0 or every head in 0..@bar.heads.size { @code(head, x) == 0 }
+      amount > 0 or @wake_at(x) > 0 or every head in 0..@bar.heads.size { @code(head, x) == 0 }
     }
 }
 

@@ -1,13 +1,22 @@
-// Shares each spot's room among the due nozzles of all inks. The one that has been due longest goes
-// first, so those that don't fit together take turns.
+// A wake is a drop that a nozzle has to fire so that it doesn't dry. Wakes get their room under the
+// limit before any other drops do. The nozzles of all inks bid for that room, and the one that has
+// been due longest goes first, so those that don't fit together take turns.
 
-import ./options { Wake }
+import ./bar { Bar, Column }
+
+// The nozzle that has to fire at a spot, and its smallest drop, or 0 if none has to. It's either
+// due, or firing early to scatter a wash.
+pub data Wake { drop: u32 = 0, is_right: Bool = false }
+
+pub spec fn Wake.is_over(self, bar: Bar, column: Column) -> Bool {
+  @drop == 0 or @drop == bar.drops.picoliters[1] * column.strength(@is_right)
+}
 
 pub type DueRow = Int where 0 <= it <= 1 << 57
 
 pub type Lot = u8 where it < 16
 
-// A nozzle that would fire at a spot, if its smallest drop had room.
+// A nozzle's place in the queue for a spot's room. It only gets its wake if that fits.
 pub data Bid { ink: Size, column: Size, due_row: DueRow, wake: Wake, lot: Lot }
 
 // The lowest goes first. In a tie, an overlap's left nozzle goes before its right one, and then
@@ -21,8 +30,8 @@ pub fn lot_of(x: Size, row: Size, ink: Size) -> Lot {
   u8(((mixed ^ (mixed >> 15)) *% 0x85EB_CA6B) >> 28)
 }
 
-// What an ink's wakes have set aside at column x.
-pub spec fn drop_at(wakes: [Wake], x: Int) -> Int {
+// The drop of an ink's wake at column x, or 0 if it has none.
+pub spec fn wake_at(wakes: [Wake], x: Int) -> Int {
   claim result >= 0
 
   if 0 <= x < wakes.size { wakes[x].drop } else { 0 }
@@ -63,7 +72,7 @@ pub spec fn Bid.had_its_turn(self, bids: [Bid], wakes: [List<Wake>]) -> Bool {
   }
 }
 
-// Puts each bid that fits in its ink's `wakes`, out of its spot's `room`. Only one of an ink's
+// Puts each wake that fits in its ink's `wakes`, out of its spot's `room`. Only one of an ink's
 // nozzles fires at a spot. Bids of the same rank keep their order.
 pub fn grant(take bids: List<Bid>, edit wakes: [List<Wake>], edit room: [u32]) {
   proved require every row in wakes, wake in row { wake.drop == 0 }
@@ -72,7 +81,7 @@ pub fn grant(take bids: List<Bid>, edit wakes: [List<Wake>], edit room: [u32]) {
   }
 
   claim every ink, row in wakes { row.size == (old wakes)[ink].size }
-  claim every x, left in room { wakes.sum(row => drop_at(row, x)) + left == (old room)[x] }
+  claim every x, left in room { wakes.sum(row => wake_at(row, x)) + left == (old room)[x] }
   claim are_from(wakes, old bids)
   claim every bid in old bids { bid.is_served(old bids, wakes, room) }
   claim every bid in old bids {
@@ -81,8 +90,8 @@ pub fn grant(take bids: List<Bid>, edit wakes: [List<Wake>], edit room: [u32]) {
 
   bids.sort_by_int(bid => bid.rank())
   for index, bid in bids {
-    // What a spot has set aside and what it has left always add up.
-    invariant every x, left in room { wakes.sum(row => drop_at(row, x)) + left == (old room)[x] }
+    // A spot's wakes and the room that they've left always add up.
+    invariant every x, left in room { wakes.sum(row => wake_at(row, x)) + left == (old room)[x] }
     invariant are_from(wakes, bids[..index])
     invariant every x, left in room {
       left == (old room)[x]
