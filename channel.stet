@@ -44,8 +44,7 @@ pub type Channel {
   pub readonly diffusion: Diffusion,
   pub readonly options: Options,
   pub readonly watch: Watch,
-  // This is none if the ink has no idle limit.
-  pub readonly wetting: Wetting?,
+  pub readonly wetting: Wetting,
   pub readonly tone_femtoliters: u16,
   pub readonly capacities: List<u32>,
   // What each spot of the current row asks for after the limit, what it has after shifting, and
@@ -53,6 +52,11 @@ pub type Channel {
   pub readonly own: ProofOnly<List<u32>> = proof_only([]),
   pub readonly shifted: ProofOnly<List<u32>> = proof_only([]),
   pub readonly planned: List<u32>,
+  // What its drops are chosen for. That's its plan, with room for a wake, or less what it gives up
+  // for earlier ones.
+  pub readonly aims: List<u32>,
+  // What it needed room for, to keep up with its plan. That's nearly always its aim.
+  needs: List<u32>,
   // The spots of the current row whose ink couldn't all be shifted, and how much is replaced at
   // each column.
   pub readonly shortfalls: List<Shortfall> = [],
@@ -67,11 +71,13 @@ pub type Channel {
 }
   claim @diffusion.owed.size == @width()
     and @planned.size == @width()
+    and @aims.size == @width()
+    and @needs.size == @width()
     and @capacities.size == @width()
     and @replacing.size == @width()
   claim @options.has_width(@width())
   claim @watch.width() == @width() and @diffusion.max_error == 2 * @watch.step()
-  claim if @wetting is some(wetting) { wetting.width() == @width() }
+  claim @wetting.is_over(@bar)
   claim every x, code in @diffusion.codes {
     is_drop(@bar, @diffusion.heads[x], x, code, @diffusion.volumes[x])
   }
@@ -101,10 +107,12 @@ pub fn Channel.new(printer: Printer, ink: Ink, index: Size, width: Size) -> Chan
     options: Options(width),
     capacities: capacities_of(bar, printer.limit_femtoliters),
     watch: Watch(width, printer.tolerance_percent, step, printer.limit_femtoliters),
-    wetting: if ink.idle_limit > 0 { Wetting(bar, ink.idle_limit, step, index) } else { none },
+    wetting: Wetting(bar, ink.idle_limit, step, index),
     bar,
     tone_femtoliters: ink.tone_femtoliters,
     planned: List.filled(width, u32(0)),
+    aims: List.filled(width, u32(0)),
+    needs: List.filled(width, u32(0)),
     replacing: List.filled(width, u32(0)),
   }
 }
@@ -209,16 +217,9 @@ pub fn Channel.stand_in(edit self, owner: Size, amounts: [u32], percent: Int, ed
   }
 }
 
-// Adds its due nozzles' bids, and returns an empty wake for each column that could have one.
-pub fn Channel.add_bids(
-  self,
-  tones: [u8],
-  row: Size,
-  ink: Size,
-  edit bids: List<Bid>,
-) -> List<Wake> {
+// Adds a bid for each nozzle that would fire a wake in this row if it had room.
+pub fn Channel.add_bids(self, tones: [u8], row: Size, ink: Size, edit bids: List<Bid>) {
   proved require tones.size == @width()
-  claim result.size == @wet_width() and every wake in result { wake.drop == 0 }
   claim every bid in old bids { bids.has(bid) }
   claim every bid in bids {
     (old bids).has(bid) or (bid.ink == ink and @may_bid(bid, tones, row))
@@ -226,38 +227,30 @@ pub fn Channel.add_bids(
 
   claim @has_bids(bids, ink, tones, row)
 
-  wetting = @wetting else return []
-  wetting.add_bids(@bar, tones, @planned, @diffusion.owed, row, ink, edit bids)
-  List.filled(tones.size, Wake {})
+  @wetting.add_bids(@bar, tones, @planned, @diffusion.owed, row, ink, edit bids)
 }
 
 // Takes the wakes that were granted. `room` is what all inks' wakes have left.
 pub fn Channel.wake_row(edit self, take wakes: List<Wake>, tones: [u8], room: [u32], row: Size) {
   proved require @is_served_by(wakes, tones, room, row)
-  claim @is_waking_of(old self, tones, row) and @leaves(room) and @has_taken(old wakes)
+  claim @is_waking_of(old self, tones, row) and @leaves(room) and @wetting.wakes == old wakes
   claim every x in 0..room.size { @wake_at(x) == wake_at(old wakes, x) }
 
-  if edit @wetting is some(wetting) {
-    spec offered = range_list(0, room.size).map(x => u32(room[x] + wakes[x].drop))
-    wetting.wake(wakes, proof_only(copy tones), proof_only(offered))
-  }
+  spec offered = range_list(0, room.size).map(x => u32(room[x] + wake_at(wakes, x)))
+  @wetting.wake(wakes, proof_only(copy tones), proof_only(offered))
 }
 
-// Finds the row's options. Its drops are then chosen a strip at a time, from one side to the other.
+// Finds the row's aims and options. Its drops are then chosen a strip at a time, from one side to
+// the other.
 pub fn Channel.begin_drops(edit self, row: Size, ink: Size) {
   proved require @can_place() and @has_wakes(row)
   claim @is_partway(row) and @has_begun(old self, row) and @width() == (old self).width()
   claim @diffusion.edge == if goes_right(row) { 0 } else { @width() }
   claim every x in 0..@width() { @next_volume_at(x) == (old self).wake_at(x) }
 
-  if edit @wetting is some(wetting) {
-    @added = total_of(@added + wetting.aim(@bar, @planned, @capacities))
-    @options.find_with_wakes(@bar, @planned, wetting.wakes, wetting.aims, row, ink)
-    @diffusion.begin_row(wetting.wakes, row)
-  } else {
-    @options.find(@bar, @planned, row, ink)
-    @diffusion.begin_row([], row)
-  }
+  @added = total_of(@added + @wetting.aim(@bar, @planned, @capacities, edit @aims))
+  @options.find(@bar, @planned, @aims, @wetting.wakes, row, ink)
+  @diffusion.begin_row(@wetting.wakes, row)
 }
 
 // Chooses the drops from column `left` up to `right`, out of each spot's `room`.
@@ -276,9 +269,8 @@ pub fn Channel.place_strip(edit self, edit room: [u32], left: Size, right: Size,
       and free <= (old room)[x]
   }
 
-  aims = if @wetting is some(wetting) { wetting.aims[..] } else { @planned[..] }
-  @options.narrow(@bar, aims, room, @diffusion.next_volumes, left, right)
-  @diffusion.place_strip(@options, aims, edit room, left, right, row)
+  @options.narrow(@bar, @aims, room, @diffusion.next_volumes, left, right)
+  @diffusion.place_strip(@options, @aims, edit room, left, right, row)
 }
 
 // Fires the row's drops, and tells the watch of them.
@@ -301,14 +293,9 @@ pub fn Channel.end_drops(edit self, spare: [u32], row: Size) {
   }
 
   @diffusion.end_row(@options)
-  if edit @wetting is some(wetting) {
-    wetting.note_drops(@bar, @diffusion.heads, @diffusion.codes, row)
-    wetting.excuse(@bar, @planned, @options.larger, row)
-    @watch.note_options(wetting.aims, @options.larger, spare)
-  } else {
-    @watch.note_options(@planned, @options.larger, spare)
-  }
-
+  @wetting.note_drops(@bar, @diffusion.heads, @diffusion.codes, row)
+  @wetting.find_needs(@bar, @planned, @aims, @options.larger, row, edit @needs)
+  @watch.note_options(@needs, @options.larger, spare)
   @watch.note_drops(@planned, @diffusion.volumes, row)
 }
 
@@ -319,13 +306,12 @@ pub fn Channel.end_band(edit self, covers: Covers) {
   @watch.end_band(@lags(), covers)
 }
 
-// How far each column is behind its plan. One that makes up for a due nozzle's drop only gives up
-// its lead, which mustn't be taken for crowding.
+// How far each column is behind its plan. One that makes up for a wake only gives up its lead,
+// which mustn't be taken for crowding.
 pub fn Channel.lags(self) -> List<Int> {
   claim @watch.are_lags(result)
 
-  wetting = @wetting else return @diffusion.lags
-  wetting.lags(@diffusion.lags, 4 * @diffusion.max_error)
+  @wetting.lags(@diffusion.lags, 4 * @diffusion.max_error)
 }
 
 pub fn Channel.balance(self) -> Balance {

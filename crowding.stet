@@ -121,16 +121,16 @@ pub fn Crowding.new(width: Size, step: u32, limit: u32) -> Crowding {
   }
 }
 
-pub simd fn Crowding.note_options(edit self, planned: [u32], largest: [u32], spare: [u32]) {
-  require largest.size == planned.size, spare.size == planned.size, @arrears.size == planned.size
-  require @is_squeezed.size == planned.size, @is_dark.size == planned.size
-  require @is_crowded.size == planned.size
+pub simd fn Crowding.note_options(edit self, needs: [u32], largest: [u32], spare: [u32]) {
+  require largest.size == needs.size, spare.size == needs.size, @arrears.size == needs.size
+  require @is_squeezed.size == needs.size, @is_dark.size == needs.size
+  require @is_crowded.size == needs.size
   claim @has_losses_of(old self)
 
-  for x, amount in planned {
+  for x, need in needs {
     // Arrears that saturate are over any `spare`, so the band is crowded either way.
-    short = amount.saturating_sub(largest[x])
-    arrears = @arrears[x].saturating_add(short).saturating_sub(largest[x].saturating_sub(amount))
+    short = need.saturating_sub(largest[x])
+    arrears = @arrears[x].saturating_add(short).saturating_sub(largest[x].saturating_sub(need))
     @arrears[x] = arrears
     @is_squeezed[x] = @is_squeezed[x] or short > 0
     @is_dark[x] = @is_dark[x] or spare[x] < @ample_spare

@@ -1,4 +1,4 @@
-// Turns amounts of ink into drops, by error diffusion. All amounts are in femtoliters.
+// Turns each spot's aim into a drop, by error diffusion. All amounts are in femtoliters.
 
 import ./bar { Code }
 import ./options { Options }
@@ -23,7 +23,7 @@ pub type Diffusion {
   pub readonly placed: Int = 0,
   // What was owed and has been given up, at a bare spot or for being more than `max_error`.
   pub readonly abandoned: Int = 0,
-  // How far each column has fallen behind its own plan. Diffusion alone settles into leaving some
+  // How far each column has fallen behind its own aims. Diffusion alone settles into leaving some
   // columns light and their neighbors dark, which shows as streaks, so this steers it back.
   // It's kept across bare spots, to make up for what's abandoned there. It starts again from 0
   // where more than `max_error` is owed.
@@ -54,12 +54,12 @@ pub spec fn Diffusion.total(self) -> Int {
 }
 
 // What that will be at the end of the row.
-pub spec fn Diffusion.total_with(self, planned: [u32], row: Size) -> Int {
-  if not 0 <= @edge <= min(planned.size, @next_volumes.size) { return 0 }
+pub spec fn Diffusion.total_with(self, aims: [u32], row: Size) -> Int {
+  if not 0 <= @edge <= min(aims.size, @next_volumes.size) { return 0 }
   if goes_right(row) {
-    @total() + @next_volumes[..@edge].sum() + planned[@edge..].sum()
+    @total() + @next_volumes[..@edge].sum() + aims[@edge..].sum()
   } else {
-    @total() + planned[..@edge].sum() + @next_volumes[@edge..].sum()
+    @total() + aims[..@edge].sum() + @next_volumes[@edge..].sum()
   }
 }
 
@@ -129,27 +129,25 @@ pub fn Diffusion.begin_row(edit self, wakes: [Wake], row: Size) {
   @edge = if goes_right(row) { 0 } else { @next_volumes.size }
 }
 
-// Chooses the drops from column `left` up to `right`, to average the `planned` amounts. Each comes
+// Chooses the drops from column `left` up to `right`, to average the `aims`. Each comes
 // out of its spot's `room`, and takes the place of any wake there.
 pub inline fn Diffusion.place_strip(
   edit self,
   options: Options,
-  planned: [u32],
+  aims: [u32],
   edit room: [u32],
   left: Size,
   right: Size,
   row: Size,
 ) {
-  proved require planned.size == @owed.size
-    and room.size == @owed.size
-    and left < right <= room.size
+  proved require aims.size == @owed.size and room.size == @owed.size and left < right <= room.size
   proved require @is_partway(options, row) and @edge == if goes_right(row) { left } else { right }
   proved require every x in left..right {
     options.smaller[x] <= options.larger[x] <= room[x] + @next_volumes[x] <= u32.max_value()
   }
 
   claim @is_partway(options, row) and @edge == if goes_right(row) { right } else { left }
-  claim @has_drops_of(old self) and @total_with(planned, row) == (old self).total_with(planned, row)
+  claim @has_drops_of(old self) and @total_with(aims, row) == (old self).total_with(aims, row)
   claim every x, volume in @next_volumes {
     room[x] + volume == (old room)[x] + (old @next_volumes)[x]
       and (left <= x < right or volume == (old @next_volumes)[x])
@@ -159,7 +157,7 @@ pub inline fn Diffusion.place_strip(
     diffuse(
       1,
       options,
-      planned,
+      aims,
       @max_error,
       left,
       right,
@@ -173,7 +171,7 @@ pub inline fn Diffusion.place_strip(
     diffuse(
       -1,
       options,
-      planned,
+      aims,
       @max_error,
       left,
       right,
@@ -195,15 +193,15 @@ pub inline fn Diffusion.place_strip(
     == @next_volumes[..left].sum() + @next_volumes[left..right].sum()
   prove @next_volumes[left..].sum()
     == @next_volumes[left..right].sum() + @next_volumes[right..].sum()
-  prove planned[..right].sum() == planned[..left].sum() + planned[left..right].sum()
-  prove planned[left..].sum() == planned[left..right].sum() + planned[right..].sum()
+  prove aims[..right].sum() == aims[..left].sum() + aims[left..right].sum()
+  prove aims[left..].sum() == aims[left..right].sum() + aims[right..].sum()
 }
 
 // Floyd and Steinberg's diffusion, in a direction of 1 or -1. Returns the ink that it abandoned.
 inline fn diffuse(
   direction: Int,
   options: Options,
-  planned: [u32],
+  aims: [u32],
   max_error: MaxError,
   left: Size,
   right: Size,
@@ -213,12 +211,12 @@ inline fn diffuse(
   edit next_volumes: [u32],
   edit room: [u32],
 ) -> Int {
-  require owed.size == planned.size, lags.size == planned.size, next_volumes.size == planned.size
-  require options.smaller.size == planned.size, options.larger.size == planned.size
-  require options.thresholds.size == planned.size, room.size == planned.size
-  require left < right <= planned.size
+  require owed.size == aims.size, lags.size == aims.size, next_volumes.size == aims.size
+  require options.smaller.size == aims.size, options.larger.size == aims.size
+  require options.thresholds.size == aims.size, room.size == aims.size
+  require left < right <= aims.size
   proved require direction == 1 or direction == -1
-  proved require planned.size <= max_count
+  proved require aims.size <= max_count
   proved require are_within(owed, 1 << 34) and are_within(lags, 4 * max_error)
   proved require can_take_share(owed, if direction > 0 { left - 1 } else { right })
   proved require every x in left..right {
@@ -228,7 +226,7 @@ inline fn diffuse(
   claim are_within(owed, 1 << 34) and are_within(lags, 4 * max_error)
   claim can_take_share(owed, if direction > 0 { right - 1 } else { left })
   claim next_volumes[left..right].sum() + owed.sum() + carry.ahead + carry.ahead_below + result
-    == (old owed).sum() + old carry.ahead + old carry.ahead_below + planned[left..right].sum()
+    == (old owed).sum() + old carry.ahead + old carry.ahead_below + aims[left..right].sum()
   claim every x, volume in next_volumes {
     room[x] + volume == (old room)[x] + (old next_volumes)[x]
       and if left <= x < right {
@@ -238,7 +236,7 @@ inline fn diffuse(
       }
   }
 
-  width = planned.size
+  width = aims.size
   var ahead = carry.ahead, ahead_below = carry.ahead_below, abandoned = 0
   for step in 0..right - left {
     spec from = if direction > 0 { left } else { right - step }
@@ -249,7 +247,7 @@ inline fn diffuse(
     invariant -(1 << 32) <= ahead <= 1 << 32 and -(1 << 29) <= ahead_below <= 1 << 29
     invariant -(step << 35) <= abandoned <= step << 35
     invariant next_volumes[from..to].sum() + owed.sum() + ahead + ahead_below + abandoned
-      == (old owed).sum() + carry.ahead + carry.ahead_below + planned[from..to].sum()
+      == (old owed).sum() + carry.ahead + carry.ahead_below + aims[from..to].sum()
     invariant every i, volume in next_volumes {
       room[i] + volume == (old room)[i] + (old next_volumes)[i]
         and if from <= i < to {
@@ -260,29 +258,29 @@ inline fn diffuse(
     }
 
     x = if direction > 0 { left + step } else { right - 1 - step }
-    amount = planned[x]
-    due = amount + owed[x] + ahead
+    aim = aims[x]
+    due = aim + owed[x] + ahead
     smaller = options.smaller[x]
     larger = options.larger[x]
     volume = if due + (lags[x] >> 3) > options.thresholds[x] { larger } else { smaller }
     room[x] = room[x] + next_volumes[x] - volume
     next_volumes[x] = volume
 
-    bound = if amount == 0 { 0 } else { max_error }
+    bound = if aim == 0 { 0 } else { max_error }
     error = min(max(due - volume, -bound), bound)
     abandoned += due - volume - error
-    lag = min(max(lags[x] + amount - volume, -4 * max_error), 4 * max_error)
-    lags[x] = if amount == 0 or error == due - volume { lag } else { 0 }
+    lag = min(max(lags[x] + aim - volume, -4 * max_error), 4 * max_error)
+    lags[x] = if aim == 0 or error == due - volume { lag } else { 0 }
 
     // The spot below takes what the other three shares leave, so their rounding loses nothing. It
     // also takes the shares of a column that prints nothing here, which keeps an edge's ink.
     var below = ahead_below + error
-    if 0 <= x - direction < width and planned[x - direction] > 0 {
+    if 0 <= x - direction < width and aims[x - direction] > 0 {
       owed[x - direction] += (error * 3) >> 4
       below -= (error * 3) >> 4
     }
 
-    has_ahead = 0 <= x + direction < width and planned[x + direction] > 0
+    has_ahead = 0 <= x + direction < width and aims[x + direction] > 0
     ahead = if has_ahead { (error * 7) >> 4 } else { 0 }
     ahead_below = if has_ahead { error >> 4 } else { 0 }
     owed[x] = below - ahead - ahead_below

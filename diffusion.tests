@@ -14,7 +14,7 @@ fn Diffusion.place_freely(
 ) {
   var room = List.filled(planned.size, u32.max_value())
   var options = Options(planned.size)
-  options.find(bar, planned, row, 0)
+  options.find(bar, planned, planned, [], row, 0)
   @begin_row([], row)
   lefts = List.filled_by(planned.size.ceil_div(strip_width), strip => strip * strip_width)
   for left in if goes_right(row) { lefts } else { lefts.reversed() } {

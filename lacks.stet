@@ -130,11 +130,11 @@ pub fn Ledger.note_part(edit self, owner: Size, x: Size, amount: u32) {
 }
 
 // `largest` is the largest drop that each spot of a row could choose.
-pub simd fn Ledger.note_options(edit self, planned: [u32], largest: [u32]) {
-  require largest.size == planned.size, @is_squeezed.size == planned.size
+pub simd fn Ledger.note_options(edit self, needs: [u32], largest: [u32]) {
+  require largest.size == needs.size, @is_squeezed.size == needs.size
   claim @cut == old @cut
 
-  for x, amount in planned { @is_squeezed[x] = @is_squeezed[x] or largest[x] < amount }
+  for x, need in needs { @is_squeezed[x] = @is_squeezed[x] or largest[x] < need }
 }
 
 // Adds the share of each column's extra that was laid for the ink `owner`, given each column's

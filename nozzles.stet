@@ -413,24 +413,21 @@ fn wake_inks(edit channels: [Channel], order: [Size], planes: [[u8]], edit room:
 
   claim have_woken_in_turn(channels, old channels, planes, old room, row)
 
-  var bids = List<Bid>(), wakes = List.filled(channels.size, List<Wake>())
+  var bids = List<Bid>()
   for turn, ink in order {
-    invariant wakes.size == channels.size
-      and every row_wakes in wakes, wake in row_wakes { wake.drop == 0 }
     invariant every i, channel in channels {
-      if turn_of(i, order) < turn {
-        wakes[i].size == channel.wet_width() and channel.has_bids(bids, i, planes[i], row)
-      }
+      if turn_of(i, order) < turn { channel.has_bids(bids, i, planes[i], row) }
     }
 
     invariant every bid in bids {
       bid.ink < channels.size and channels[bid.ink].may_bid(bid, planes[bid.ink], row)
     }
 
-    wakes[ink] = channels[ink].add_bids(planes[ink], row, ink, edit bids)
+    channels[ink].add_bids(planes[ink], row, ink, edit bids)
   }
 
   spec made = bids
+  var wakes = channels.map(channel => channel.wetting.blank_wakes())
   grant(bids, edit wakes, edit room)
   spec granted = wakes
   prove every ink, channel in channels {
@@ -443,7 +440,7 @@ fn wake_inks(edit channels: [Channel], order: [Size], planes: [[u8]], edit room:
     invariant every i in 0..ink {
       channels[i].is_waking_of((old channels)[i], planes[i], row)
         and channels[i].leaves(room)
-        and channels[i].has_taken(granted[i])
+        and channels[i].wetting.wakes == granted[i]
         and every x in 0..room.size { channels[i].wake_at(x) == wake_at(granted[i], x) }
     }
 

@@ -29,7 +29,7 @@ fn expect_same(a: Job, b: Job) {
     expect channel.bar == b.channels[ink].bar and channel.planned == b.channels[ink].planned
     expect channel.options == b.channels[ink].options
     expect channel.diffusion == b.channels[ink].diffusion
-    expect channel.wetting?.due_rows == b.channels[ink].wetting?.due_rows
+    expect channel.wetting.due_rows == b.channels[ink].wetting.due_rows
   }
 }
 

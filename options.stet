@@ -3,7 +3,7 @@
 // narrowed later, to the room that the other inks' drops have left.
 
 import ./bar { Bar, Code, DropTable, strength_over }
-import ./wakes { Wake }
+import ./wakes { Wake, wake_at }
 
 // Each list has an item for each column. Volumes are in femtoliters, at the nozzle's own strength,
 // which is what evens out a weak one.
@@ -11,7 +11,7 @@ pub data Options {
   // The nozzle whose turn it is. Only one of an ink's heads fires at a spot, even in an overlap.
   heads: List<u32>,
   strengths: List<u16>,
-  // The largest drop that's within the plan, and its code. Once it's narrowed, it fits the room
+  // The largest drop that's within the aim, and its code. Once it's narrowed, it fits the room
   // too.
   smaller: List<u32>,
   codes: List<Code>,
@@ -26,7 +26,7 @@ pub data Options {
 pub spec fn are_options(
   drops: DropTable,
   strength: Int,
-  planned: Int,
+  aim: Int,
   code: Int,
   smaller: Int,
   larger: Int,
@@ -36,14 +36,14 @@ pub spec fn are_options(
     and (larger == smaller
       or (code < drops.last_code and larger == drops.picoliters[code + 1] * strength))
     and smaller <= larger
-    and ((planned > 0 and strength > 0) or (code == 0 and larger == smaller))
+    and ((aim > 0 and strength > 0) or (code == 0 and larger == smaller))
 }
 
 // Each spot has two drops of the nozzle whose turn it is.
-pub spec fn Options.are_for(self, bar: Bar, planned: [u32]) -> Bool {
-  @has_width(planned.size) and every x, amount in planned {
+pub spec fn Options.are_for(self, bar: Bar, aims: [u32]) -> Bool {
+  @has_width(aims.size) and every x, aim in aims {
     @strengths[x] == strength_over(bar.heads, @heads[x], x)
-      and are_options(bar.drops, @strengths[x], amount, @codes[x], @smaller[x], @larger[x])
+      and are_options(bar.drops, @strengths[x], aim, @codes[x], @smaller[x], @larger[x])
   }
 }
 
@@ -69,36 +69,27 @@ pub fn Options.new(width: Size) -> Options {
   }
 }
 
-// `ink` only varies the pattern, so that inks with the same artwork don't land on the same spots.
-pub fn Options.find(edit self, bar: Bar, planned: [u32], row: Size, ink: Size) {
-  proved require @has_width(bar.columns.size) and planned.size == bar.columns.size
-  claim @are_for(bar, planned) and bar.has_handed_over(planned, @heads)
-
-  take_turns(bar, planned, row, edit @heads, edit @strengths)
-  find_drops(bar.drops, @strengths, planned, edit @codes, edit @smaller, edit @larger)
-  set_thresholds(@smaller, @larger, row, ink, edit @thresholds)
-}
-
-// The same for an ink with an idle limit. A nozzle in `wakes` takes its partner's turn, and the
-// drops are the ones around each spot's aim.
-pub fn Options.find_with_wakes(
+// The plan says whose turn each spot is, unless one of the `wakes` takes it. The drops are the ones
+// around its aim. `ink` only varies the pattern, so that inks with the same artwork don't land on
+// the same spots.
+pub fn Options.find(
   edit self,
   bar: Bar,
   planned: [u32],
-  wakes: [Wake],
   aims: [u32],
+  wakes: [Wake],
   row: Size,
   ink: Size,
 ) {
   proved require @has_width(bar.columns.size) and planned.size == bar.columns.size
-  proved require wakes.size == planned.size and aims.size == planned.size
+  proved require aims.size == planned.size and wakes.size <= planned.size
   proved require every x, wake in wakes {
     wake.is_over(bar, bar.columns[x]) and wake.drop <= aims[x]
   }
 
   claim @are_for(bar, aims)
   claim every x, column in bar.columns {
-    if wakes[x].drop > 0 {
+    if wake_at(wakes, x) > 0 {
       @heads[x] == column.head + Int(wakes[x].is_right)
         and @codes[x] > 0
         and wakes[x].drop == bar.drops.picoliters[1] * @strengths[x]
@@ -129,7 +120,7 @@ pub fn Options.find_with_wakes(
 pub inline fn Options.narrow(
   edit self,
   bar: Bar,
-  planned: [u32],
+  aims: [u32],
   room: [u32],
   wake_drops: [u32],
   left: Size,
@@ -139,8 +130,8 @@ pub inline fn Options.narrow(
     @larger.size == room.size,
     wake_drops.size == room.size,
     right <= room.size
-  proved require @are_for(bar, planned) and planned.size == room.size
-  claim @are_for(bar, planned) and @heads == old @heads and @strengths == old @strengths
+  proved require @are_for(bar, aims) and aims.size == room.size
+  claim @are_for(bar, aims) and @heads == old @heads and @strengths == old @strengths
   claim every x in 0..room.size {
     if left <= x < right {
       @larger[x] <= room[x] + wake_drops[x]
@@ -199,21 +190,21 @@ fn take_turns(bar: Bar, planned: [u32], row: Size, edit heads: [u32], edit stren
 simd fn find_drops(
   drops: DropTable,
   strengths: [u16],
-  planned: [u32],
+  aims: [u32],
   edit codes: [Code],
   edit smaller: [u32],
   edit larger: [u32],
 ) {
-  require planned.size == strengths.size, codes.size == strengths.size
+  require aims.size == strengths.size, codes.size == strengths.size
   require smaller.size == strengths.size, larger.size == strengths.size
   proved require drops.picoliters[0] == 0 and drops.are_rising()
   proved require drops.last_code > 0 or drops.picoliters[1] == 0
   claim every x in 0..strengths.size {
-    are_options(drops, strengths[x], planned[x], codes[x], smaller[x], larger[x])
+    are_options(drops, strengths[x], aims[x], codes[x], smaller[x], larger[x])
   }
 
   claim every x, strength in strengths {
-    if 0 < drops.picoliters[1] * strength <= planned[x] { codes[x] > 0 }
+    if 0 < drops.picoliters[1] * strength <= aims[x] { codes[x] > 0 }
   }
 
   // A pass for each drop size is faster than a search, which has to look a size up in every step.
@@ -221,13 +212,13 @@ simd fn find_drops(
   for code in 1..Int(drops.last_code) + 1 {
     size = u32(drops.picoliters[code])
     for x, strength in strengths {
-      codes[x] = if (strength > 0) & (size * strength <= planned[x]) { u8(code) } else { codes[x] }
+      codes[x] = if (strength > 0) & (size * strength <= aims[x]) { u8(code) } else { codes[x] }
     }
   }
 
   sizes = drops.picoliters
   for x, strength in strengths {
-    top = if planned[x] == 0 { 0 } else { u32(drops.last_code) }
+    top = if aims[x] == 0 { 0 } else { u32(drops.last_code) }
     code = u32(codes[x])
     smaller[x] = u32(sizes[code]) * strength
     larger[x] = u32(sizes[min(code + 1, top)]) * strength

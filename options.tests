@@ -22,7 +22,7 @@ fn expect_plain_options(drops: [u16], strengths: [u16], planned: [u32], room: [u
     no_limit,
   )
   var options = Options(room.size)
-  options.find(bar, planned, 0, 0)
+  options.find(bar, planned, planned, [], 0, 0)
   for x, threshold in options.thresholds {
     expect options.smaller[x] <= threshold <= options.larger[x]
   }

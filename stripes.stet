@@ -276,16 +276,16 @@ pub fn Watch.note_part(edit self, owner: Size, x: Size, amount: u32) {
   @ledger.note_part(owner, x, amount)
 }
 
-// `largest` is the largest drop that each spot of a row could choose, and `spare` is how far its
-// plan, for all inks, is under the limit.
-pub fn Watch.note_options(edit self, planned: [u32], largest: [u32], spare: [u32]) {
-  proved require planned.size == @width() and largest.size == @width() and spare.size == @width()
+// `needs` is what each spot of a row needed room for, and `largest` is the largest drop that it
+// could choose. `spare` is how far its plan, for all inks, is under the limit.
+pub fn Watch.note_options(edit self, needs: [u32], largest: [u32], spare: [u32]) {
+  proved require needs.size == @width() and largest.size == @width() and spare.size == @width()
   proved require @is_up_to(@rows + 1)
   claim @has_setup_of(old self) and @rows == old @rows and @is_up_to(@rows + 1)
   claim @has_shifts_of(old self) and @history() == (old self).history()
 
-  @ledger.note_options(planned, largest)
-  @crowding.note_options(planned, largest, spare)
+  @ledger.note_options(needs, largest)
+  @crowding.note_options(needs, largest, spare)
 }
 
 // Adds a row's plan and drops to the current band.

@@ -10,7 +10,7 @@ import ./bar { Bar, Code, Column, whole_share }
 import ./packing { code_at }
 import ./printer { max_count }
 import ./scatter { early_row, is_hatched, most_early, phase_of }
-import ./wakes { Bid, DueRow, Wake, lot_of }
+import ./wakes { Bid, DueRow, Wake, lot_of, wake_at }
 
 // The row in which each of a column's nozzles is due, so the earlier one has the higher count.
 pub data DueRows { left: DueRow, right: DueRow }
@@ -24,6 +24,7 @@ data Account {
   bare_rows: u64 = u64.max_value(),
 }
 
+// With no idle limit, it has no columns to look after, and so it changes nothing.
 pub type Wetting {
   pub readonly idle_limit: u16,
   // The farthest that a lesser nozzle may put its column behind. That leaves half of the
@@ -36,15 +37,14 @@ pub type Wetting {
   // settled needn't hear of a spot that's dark enough, and has no due drop.
   leasts: List<u32>,
   is_settled: List<Bool>,
-  // The nozzle that has to fire in the current row, and the amount that its drops are chosen for.
+  // The current row's wake at each column.
   pub readonly wakes: List<Wake>,
-  pub readonly aims: List<u32>,
   // The tones and the room that the wakes were chosen by.
   pub readonly tones: ProofOnly<List<u8>> = proof_only([]),
   pub readonly offered: ProofOnly<List<u32>> = proof_only([]),
 }
   claim @width() <= max_count and @accounts.size == @width()
-  claim @wakes.size == @width() and @aims.size == @width()
+  claim @wakes.size == @width()
   claim @leasts.size == @width() and @is_settled.size == @width()
   claim 0 <= @max_arrears <= 1 << 35
   claim every account in @accounts { 0 <= account.arrears <= @max_arrears }
@@ -58,12 +58,12 @@ pub fn DueRows.of(self, is_right: Bool) -> DueRow {
 // `step` is the most that two successive drop sizes differ by. `ink` only varies the counts, so
 // that inks with the same limit don't fire at the same spots.
 pub fn Wetting.new(bar: Bar, idle_limit: u16, step: u32, ink: Size) -> Wetting {
-  proved require idle_limit > 0
-  claim result.idle_limit == idle_limit and result.width() == bar.columns.size and result.is_fresh()
+  claim result.idle_limit == idle_limit and result.is_over(bar) and result.is_fresh()
   claim result.max_arrears == 6 * step
 
-  width = bar.columns.size
-  accounts = bar.columns.map(column => Account { advance: Advance(bar, column, idle_limit) })
+  width = if idle_limit == 0 { 0 } else { bar.columns.size }
+  accounts =
+    List.filled_by(width, x => Account { advance: Advance(bar, bar.columns[x], idle_limit) })
   Wetting {
     idle_limit,
     max_arrears: 6 * Int(step),
@@ -72,7 +72,6 @@ pub fn Wetting.new(bar: Bar, idle_limit: u16, step: u32, ink: Size) -> Wetting {
     accounts,
     is_settled: List.filled(width, false),
     wakes: List.filled(width, Wake {}),
-    aims: List.filled(width, u32(0)),
   }
 }
 
@@ -97,8 +96,8 @@ pub fn Wetting.add_bids(
   ink: Size,
   edit bids: List<Bid>,
 ) {
-  proved require bar.columns.size == @width() and tones.size == @width()
-  proved require planned.size == @width() and owed.size == @width()
+  proved require @is_over(bar) and tones.size == bar.columns.size
+  proved require planned.size == tones.size and owed.size == tones.size
   claim every bid in old bids { bids.has(bid) }
   claim every bid in bids {
     (old bids).has(bid) or (bid.ink == ink and @may_bid(bid, bar, tones, planned, row))
@@ -144,7 +143,7 @@ inline fn Wetting.add_bid(
   ink: Size,
   edit bids: List<Bid>,
 ) {
-  proved require x < @width() and bar.columns.size == @width()
+  proved require x < @width() <= bar.columns.size
 
   due_row = @due_rows[x].of(is_right)
   drop = @drop_for(bar, x, is_right, planned)
@@ -166,13 +165,20 @@ inline fn Wetting.add_bid(
 // Returns the smallest drop of a nozzle over column x, or 0 if it's dead, or would put the column
 // too far behind its plan.
 fn Wetting.drop_for(self, bar: Bar, x: Size, is_right: Bool, planned: u32) -> u32 {
-  proved require x < @width() and bar.columns.size == @width()
+  proved require x < @width() <= bar.columns.size
 
   column = bar.columns[x]
   leeway = @max_arrears - @accounts[x].arrears
   if column.is_too_dark_for(is_right, planned) and planned - column.handover > leeway { return 0 }
 
   u32(bar.drops.picoliters[1]) * column.strength(is_right)
+}
+
+// Returns a row with no wakes yet, for those that are granted to go in.
+pub fn Wetting.blank_wakes(self) -> List<Wake> {
+  claim result.size == @width() and every wake in result { wake.drop == 0 }
+
+  List.filled(@wakes.size, Wake {})
 }
 
 // Takes the wakes that were granted for a row of tones, each of which was judged by the room that's
@@ -192,33 +198,38 @@ pub fn Wetting.wake(
 }
 
 // Sets the row's aims, and returns how much more they are than its plan.
-pub fn Wetting.aim(edit self, bar: Bar, planned: [u32], capacities: [u32]) -> Int {
-  proved require bar.columns.size == @width()
-    and planned.size == @width()
-    and capacities.size == @width()
-  proved require every x, amount in planned {
-    amount <= capacities[x]
-      and @accounts[x].can_afford(bar.columns[x], amount, @wakes[x], @max_arrears)
+pub fn Wetting.aim(
+  edit self,
+  bar: Bar,
+  planned: [u32],
+  capacities: [u32],
+  edit aims: [u32],
+) -> Int {
+  proved require @is_over(bar) and planned.size == bar.columns.size
+  proved require capacities.size == planned.size and aims.size == planned.size
+  proved require every x, wake in @wakes {
+    planned[x] <= capacities[x]
+      and @accounts[x].can_afford(bar.columns[x], planned[x], wake, @max_arrears)
   }
 
   claim @has_wakes_of(old self) and @due_rows == old @due_rows
-  claim result == @aims.sum() - planned.sum()
-  claim every x, wake in @wakes {
-    @aims[x] >= wake.drop and (planned[x] > 0 or @aims[x] == wake.drop)
+  claim result == aims.sum() - planned.sum()
+  claim every x, aim in aims {
+    aim >= wake_at(@wakes, x) and (planned[x] > 0 or aim == wake_at(@wakes, x))
   }
 
+  aims.copy_from(planned)
   var added = 0
-  for x, amount in planned {
-    invariant added == @aims[..x].sum() - planned[..x].sum() and -(x << 32) <= added <= x << 32
+  for x, wake in @wakes {
+    invariant added == aims.sum() - planned.sum() and -(x << 32) <= added <= x << 32
+    invariant every later in x..aims.size { aims[later] == planned[later] }
 
-    if @is_settled[x] and amount >= @leasts[x] and @wakes[x].drop == 0 {
-      @aims[x] = amount
-      continue
-    }
+    amount = planned[x]
+    if @is_settled[x] and amount >= @leasts[x] and wake.drop == 0 { continue }
 
-    @aims[x] = @accounts[x].aim(bar.columns[x], amount, capacities[x], @wakes[x])
+    aims[x] = @accounts[x].aim(bar.columns[x], amount, capacities[x], wake)
     @is_settled[x] = @accounts[x].is_settled()
-    added += Int(@aims[x]) - amount
+    added += Int(aims[x]) - amount
   }
 
   added
@@ -260,47 +271,55 @@ fn Account.aim(edit self, column: Column, planned: u32, capacity: u32, wake: Wak
 
 // Starts the count again for each nozzle that fired in this row.
 pub fn Wetting.note_drops(edit self, bar: Bar, heads: [u32], codes: [Code], row: Size) {
-  proved require bar.columns.size == @width() and heads.size == @width() and codes.size == @width()
-  claim @has_wakes_of(old self)
-    and @aims == old @aims
-    and @has_counted(old self, bar, heads, codes, row)
+  proved require @is_over(bar) and heads.size == bar.columns.size and codes.size == heads.size
+  claim @has_wakes_of(old self) and @has_counted(old self, bar, heads, codes, row)
 
   next = row + @idle_limit + 1
-  for x, column in bar.columns {
+  for x, edit due in @due_rows {
     // Whether a spot has a drop is too hard to predict for a branch.
     fired = if codes[x] == 0 { -1 } else { Int(heads[x]) }
-    due = @due_rows[x]
-    @due_rows[x] = DueRows {
-      left: if fired == column.head { next } else { due.left },
-      right: if fired == Int(column.head) + 1 { next } else { due.right },
+    head = Int(bar.columns[x].head)
+    due = DueRows {
+      left: if fired == head { next } else { due.left },
+      right: if fired == head + 1 { next } else { due.right },
     }
   }
 }
 
-// A spot that's too pale gets all of its ink from due drops, as long as those are on time. So once
-// the row is placed, this clears such a spot's aim if its `largest` drop that fitted was less.
-pub fn Wetting.excuse(edit self, bar: Bar, planned: [u32], largest: [u32], row: Size) {
-  proved require bar.columns.size == @width()
-    and planned.size == @width()
-    and largest.size == @width()
-  claim @has_wakes_of(old self) and @has_counts_of(old self)
+// Finds what each spot of a placed row needed room for, given its `largest` drop that fitted.
+// That's its aim, but a spot that's too pale gets all of its ink from wakes. So as long as those
+// are on time, a drop that didn't fit there wasn't needed.
+pub fn Wetting.find_needs(
+  self,
+  bar: Bar,
+  planned: [u32],
+  aims: [u32],
+  largest: [u32],
+  row: Size,
+  edit needs: [u32],
+) {
+  proved require @is_over(bar) and planned.size == bar.columns.size
+  proved require aims.size == planned.size
+    and largest.size == planned.size
+    and needs.size == aims.size
 
-  for x, drop in largest {
-    if planned[x] >= @leasts[x] or drop >= @aims[x] { continue }
+  needs.copy_from(aims)
+  for x, least in @leasts {
+    if planned[x] >= least or largest[x] >= aims[x] { continue }
     (due, share) = (@due_rows[x], bar.columns[x].right_share)
-    if (due.left > row or share == whole_share) and (due.right > row or share == 0) { @aims[x] = 0 }
+    if (due.left > row or share == whole_share) and (due.right > row or share == 0) { needs[x] = 0 }
   }
 }
 
 // Returns the diffusion's lags, which are behind the aims, as lags behind the plan. None leads by
 // more than `most_lead`.
 pub fn Wetting.lags(self, behind_aims: [Int], most_lead: Int) -> List<Int> {
-  proved require behind_aims.size == @width() and most_lead >= 0
-  proved require every lag in behind_aims { lag >= -(1 << 40) }
-  claim result.size == @width() and every lag in result { lag >= -most_lead }
+  proved require behind_aims.size >= @width() and 0 <= most_lead <= 1 << 40
+  proved require every lag in behind_aims { lag >= -most_lead }
+  claim result.size == behind_aims.size and every lag in result { lag >= -most_lead }
 
-  List.filled_by(
-    behind_aims.size,
-    x => max(behind_aims[x] - @accounts[x].advance.amount, -most_lead),
-  )
+  var lags = copy behind_aims
+  for x, account in @accounts { lags[x] = max(lags[x] - account.advance.amount, -most_lead) }
+
+  lags
 }

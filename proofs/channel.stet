@@ -86,7 +86,7 @@ pub proof fn grants_serve(
   room: [u32],
   row: Int,
 ) {
-  require 0 <= ink < wakes.size, wakes[ink].size == channel.wet_width()
+  require 0 <= ink < wakes.size, wakes[ink].size == channel.wetting.width()
   require tones.size == channel.width(), room.size == channel.width()
   require channel.has_bids(bids, ink, tones, row), are_from(wakes, bids)
   require every bid in bids {

@@ -33,7 +33,7 @@ proof fn grants_take_turns(
     channel.has_bids(bids, ink, planes[ink], row)
       and woken[ink].is_waking_of(channel, planes[ink], row)
       and ink < wakes.size
-      and woken[ink].has_taken(wakes[ink])
+      and woken[ink].wetting.wakes == wakes[ink]
   }
 
   require every bid in bids {

@@ -64,18 +64,14 @@ spec fn Channel.has_wetting_of(self, other: Channel) -> Bool {
 pub spec fn Channel.wake_at(self, x: Int) -> Int {
   claim result >= 0
 
-  if @wetting is some(wetting) and 0 <= x < wetting.wakes.size { wetting.wakes[x].drop } else { 0 }
+  wake_at(@wetting.wakes, x)
 }
 
 // The room that a wake at column x was judged by.
 pub spec fn Channel.offered_at(self, x: Int) -> Int {
   claim result <= u32.max_value()
 
-  if @wetting is some(wetting) and 0 <= x < wetting.offered.size {
-    wetting.offered[x]
-  } else {
-    u32.max_value()
-  }
+  if 0 <= x < @wetting.offered.size { @wetting.offered[x] } else { u32.max_value() }
 }
 
 // Each spot that's over its column's handover has the head with the larger drops, unless a wake
@@ -100,15 +96,13 @@ pub spec fn Channel.has_kept_wet(
 ) -> Bool {
   opaque
 
-  was = before.wetting else return @wetting is none
-  (heads, codes) = (@diffusion.heads, @diffusion.codes)
-  @wetting is some(wetting)
-    and wetting.has_setup_of(was)
-    and wetting.has_counted(was, @bar, heads, codes, row)
+  (was, heads, codes) = (before.wetting, @diffusion.heads, @diffusion.codes)
+  @wetting.has_setup_of(was)
+    and @wetting.has_counted(was, @bar, heads, codes, row)
     and tones.size == @width()
     and room.size == @width()
-    and every x, tone in tones {
-      left = room[x] + @diffusion.volumes[x]
+    and every x in 0..was.width() {
+      (tone, left) = (tones[x], room[x] + @diffusion.volumes[x])
       was.is_served(@bar, x, false, tone, @planned[x], left, row, heads, codes)
         and was.is_served(@bar, x, true, tone, @planned[x], left, row, heads, codes)
         and (@wake_at(x) == 0
@@ -127,10 +121,9 @@ pub spec fn Channel.due_since(
   limit: Int,
   row: Int,
 ) -> Int? {
-  if @wetting is some(wetting)
-      and 0 <= x < min(@width(), min(tones.size, planned.size))
-      and wetting.could_fire(@bar, x, is_right, tones[x], planned[x], limit, row) {
-    wetting.due_rows[x].of(is_right)
+  if 0 <= x < min(@wetting.width(), min(tones.size, planned.size))
+      and @wetting.could_fire(@bar, x, is_right, tones[x], planned[x], limit, row) {
+    @wetting.due_rows[x].of(is_right)
   } else {
     none
   }
@@ -138,16 +131,13 @@ pub spec fn Channel.due_since(
 
 // The nozzle that's chosen to fire at column x was due by this row.
 pub spec fn Channel.has_woken_due_by(self, x: Int, due_row: Int) -> Bool {
-  @wetting is some(wetting)
-    and 0 <= x < @width()
-    and wetting.wakes[x].drop > 0
-    and wetting.due_rows[x].of(wetting.wakes[x].is_right) <= due_row
+  @wake_at(x) > 0 and @wetting.due_rows[x].of(@wetting.wakes[x].is_right) <= due_row
 }
 
 // A nozzle has fired at column x that was due by this row, as its count was `before`.
 pub spec fn Channel.has_fired_due_by(self, before: Channel, x: Int, due_row: Int) -> Bool {
-  before.wetting is some(was)
-    and 0 <= x < min(@width(), before.width())
+  was = before.wetting
+  0 <= x < min(@width(), was.width())
     and ((@code(@bar.columns[x].head, x) != 0 and was.due_rows[x].left <= due_row)
       or (@code(@bar.columns[x].head + 1, x) != 0 and was.due_rows[x].right <= due_row))
 }
@@ -283,38 +273,25 @@ pub spec fn Channel.can_place(self) -> Bool {
   }
 }
 
-pub spec fn Channel.has_wakes(self, row: Int) -> Bool {
-  if @wetting is some(wetting) { wetting.has_wakes(@bar, @planned, row) }
-}
+pub spec fn Channel.has_wakes(self, row: Int) -> Bool { @wetting.has_wakes(@bar, @planned, row) }
 
 pub spec fn Channel.may_bid(self, bid: Bid, tones: [u8], row: Int) -> Bool {
-  @wetting is some(wetting) and wetting.may_bid(bid, @bar, tones, @planned, row)
+  @wetting.may_bid(bid, @bar, tones, @planned, row)
 }
 
 pub spec fn Channel.has_bids(self, bids: [Bid], ink: Int, tones: [u8], row: Int) -> Bool {
-  if @wetting is some(wetting) { wetting.has_bids(bids, ink, @bar, tones, @planned, row) }
-}
-
-// How many columns could have a wake.
-pub spec fn Channel.wet_width(self) -> Int {
-  if @wetting is none { 0 } else { @width() }
+  @wetting.has_bids(bids, ink, @bar, tones, @planned, row)
 }
 
 // These wakes serve its due nozzles, given the `room` that all inks' wakes have left.
 pub spec fn Channel.is_served_by(self, wakes: [Wake], tones: [u8], room: [u32], row: Int) -> Bool {
-  wakes.size == @wet_width()
+  wakes.size == @wetting.width()
     and tones.size == @width()
     and room.size == @width()
-    and if @wetting is some(wetting) {
-      every x, wake in wakes {
-        room[x] + wake.drop <= u32.max_value()
-          and wetting.is_wake(wake, @bar, x, tones[x], @planned[x], room[x] + wake.drop, row)
-      }
+    and every x, wake in wakes {
+      room[x] + wake.drop <= u32.max_value()
+        and @wetting.is_wake(wake, @bar, x, tones[x], @planned[x], room[x] + wake.drop, row)
     }
-}
-
-pub spec fn Channel.has_taken(self, wakes: [Wake]) -> Bool {
-  if @wetting is some(wetting) { wetting.wakes == wakes }
 }
 
 // This is `before` with its wakes chosen for a row of tones.
@@ -324,16 +301,8 @@ pub spec fn Channel.is_waking_of(self, before: Channel, tones: [u8], row: Int) -
     and identical(@diffusion, before.diffusion)
     and @added == before.added
     and @has_wakes(row)
-    and if before.wetting is some(was) {
-      @wetting is some(wetting) and wetting.has_counts_of(was) and wetting.tones == tones
-    } else {
-      @wetting is none
-    }
-}
-
-// The amounts that the row's drops are chosen for.
-spec fn Channel.aims(self) -> List<u32> {
-  if @wetting is some(wetting) { wetting.aims } else { @planned }
+    and @wetting.has_counts_of(before.wetting)
+    and @wetting.tones == tones
 }
 
 // What it has taken of the room at column x, while its drops are being chosen.
@@ -348,7 +317,7 @@ pub spec fn Channel.next_volume_at(self, x: Int) -> Int {
 pub spec fn Channel.is_partway(self, row: Size) -> Bool {
   opaque
 
-  @options.are_for(@bar, @aims())
+  @options.are_for(@bar, @aims)
     and @diffusion.is_partway(@options, row)
     and every x, volume in @diffusion.next_volumes {
       wake = @wake_at(x)
@@ -365,33 +334,26 @@ pub spec fn Channel.has_begun(self, before: Channel, row: Size) -> Bool {
   @has_plan_of(before)
     and identical(@watch, before.watch)
     and @diffusion.placed == before.diffusion.placed
-    and @diffusion.total_with(@aims(), row) - @added
+    and @diffusion.total_with(@aims, row) - @added
       == before.diffusion.total() - before.added + @planned.sum()
     and (every x, column in @bar.columns {
       @wake_at(x) > 0
-        or ((@planned[x] > 0 or @aims()[x] == 0)
+        or ((@planned[x] > 0 or @aims[x] == 0)
           and (@planned[x] <= column.handover
             or @options.heads[x] == column.head + Int(column.is_right_larger)))
     })
-    and if before.wetting is some(was) {
-      @wetting is some(wetting)
-        and wetting.has_wakes_of(was)
-        and wetting.due_rows == was.due_rows
-        and every x, wake in wetting.wakes {
-          wake.drop == 0 or @options.heads[x] == @bar.columns[x].head + Int(wake.is_right)
-        }
-    } else {
-      @wetting is none
+    and @wetting.has_wakes_of(before.wetting)
+    and @wetting.due_rows == before.wetting.due_rows
+    and every x, wake in @wetting.wakes {
+      wake.drop == 0 or @options.heads[x] == @bar.columns[x].head + Int(wake.is_right)
     }
 }
 
 // This is `before` with its wakes fired, and all of its drops counted.
 pub spec fn Channel.has_fired_wakes(self, before: Channel, row: Int) -> Bool {
-  was = before.wetting else return @wetting is none
-  @wetting is some(wetting)
-    and wetting.has_wakes_of(was)
-    and wetting.has_counted(was, @bar, @diffusion.heads, @diffusion.codes, row)
-    and every x, wake in wetting.wakes {
+  @wetting.has_wakes_of(before.wetting)
+    and @wetting.has_counted(before.wetting, @bar, @diffusion.heads, @diffusion.codes, row)
+    and every x, wake in @wetting.wakes {
       if wake.drop > 0 {
         @diffusion.codes[x] > 0 and @diffusion.heads[x] == @bar.columns[x].head + Int(wake.is_right)
       }
@@ -464,8 +426,7 @@ pub spec fn Channel.has_printed(self, tones: [u8], before: Channel) -> Bool {
 
 // It has this idle limit, or none if that's 0, and its nozzles' counts begin under it.
 pub spec fn Channel.has_idle_limit(self, idle_limit: Int) -> Bool {
-  wetting = @wetting else return idle_limit == 0
-  wetting.idle_limit == idle_limit
-    and wetting.is_fresh()
-    and wetting.max_arrears == 6 * @watch.step()
+  @wetting.idle_limit == idle_limit
+    and @wetting.is_fresh()
+    and @wetting.max_arrears == 6 * @watch.step()
 }

@@ -3,6 +3,11 @@
 
 part of wetting
 
+// It has all of the bar's columns, unless it has no idle limit.
+pub spec fn Wetting.is_over(self, bar: Bar) -> Bool {
+  @width() == if @idle_limit == 0 { 0 } else { bar.columns.size }
+}
+
 // This nozzle has the higher count, or is the left one in a tie.
 spec fn DueRows.goes_first(self, is_right: Bool) -> Bool {
   if is_right { @right < @left } else { @left <= @right }
@@ -92,12 +97,12 @@ pub spec fn Wetting.has_bids(
   planned: [u32],
   row: Int,
 ) -> Bool {
-  bar.columns.size == @width()
-    and tones.size == @width()
-    and planned.size == @width()
-    and every x, tone in tones {
-      @has_bid(bids, ink, bar, x, false, tone, planned[x], row)
-        and @has_bid(bids, ink, bar, x, true, tone, planned[x], row)
+  @is_over(bar)
+    and tones.size == bar.columns.size
+    and planned.size == tones.size
+    and every x in 0..@width() {
+      @has_bid(bids, ink, bar, x, false, tones[x], planned[x], row)
+        and @has_bid(bids, ink, bar, x, true, tones[x], planned[x], row)
     }
 }
 
@@ -122,10 +127,10 @@ pub spec fn Wetting.is_wake(
 }
 
 pub spec fn Wetting.has_wakes(self, bar: Bar, planned: [u32], row: Int) -> Bool {
-  bar.columns.size == @width()
-    and planned.size == @width()
-    and @tones.size == @width()
-    and @offered.size == @width()
+  @is_over(bar)
+    and planned.size == bar.columns.size
+    and @tones.size == planned.size
+    and @offered.size == planned.size
     and every x, wake in @wakes {
       @is_wake(wake, bar, x, @tones[x], planned[x], @offered[x], row)
     }
@@ -158,7 +163,8 @@ pub spec fn Wetting.has_counted(
   codes: [Code],
   row: Int,
 ) -> Bool {
-  @width() == before.width() and @width() == bar.columns.size and every x, column in bar.columns {
+  @width() == before.width() and @is_over(bar) and every x in 0..@width() {
+    column = bar.columns[x]
     next = row + @idle_limit + 1
     @due_rows[x].left
         == (if code_at(heads, codes, column.head, x) != 0 { next } else { before.due_rows[x].left })
