@@ -77,7 +77,7 @@ pub type Crowding {
   arrears: List<u32>,
   // Somewhere in this band, no drop as large as its plan would fit. That happens now and then even
   // in a pale ground.
-  is_squeezed: List<Bool>,
+  pub readonly is_squeezed: List<Bool>,
   // Somewhere in this band, the spot had less than `ample_spare`.
   is_dark: List<Bool>,
   // Somewhere in this band, its arrears were more than the spot's plan left under the limit.

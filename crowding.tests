@@ -75,6 +75,14 @@ test "a band is crowded by its arrears, unless the spot is within a third of the
   expect crowding.is_crowded == [is_crowded]
 }
 
+test "a column is squeezed until the end of a band in which a drop that it needed didn't fit" {
+  var crowding = Crowding(2, 10, 900)
+  for largest in [49, 50] { crowding.note_options([50, 50], [u32(largest), 50], [0, 0]) }
+  expect crowding.is_squeezed == [true, false]
+  crowding.begin_band()
+  expect crowding.is_squeezed == [false, false]
+}
+
 test "larger drops that fit pay off a band's arrears" {
   (largest, is_crowded) = each((u32(349), true), (350, false))
   var crowding = Crowding(1, 10, 900)

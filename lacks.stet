@@ -52,7 +52,9 @@ pub type Ledger {
   // `replaced` is part of that.
   pub readonly cut: List<Int>,
   replaced: List<Int>,
-  is_squeezed: List<Bool>,
+  // Some of its ink found no place. As the band ends, that includes ink that it shifted to a column
+  // which was short or squeezed.
+  is_short: List<Bool>,
   help: List<Help>,
   // Its total in `parts`.
   stood_in: List<Int>,
@@ -60,7 +62,7 @@ pub type Ledger {
   // hides any ink, or its lucky bands would count and its unlucky ones wouldn't.
   arrears: List<Int>,
 }
-  claim @is_squeezed.size == @width() and @help.size == @width() and @arrears.size == @width()
+  claim @is_short.size == @width() and @help.size == @width() and @arrears.size == @width()
   claim @replaced.size == @width() and @stood_in.size == @width()
   claim every amount in @stood_in { amount >= 0 }
   claim every _, columns in @parts, x, part in columns { x < @width() and 0 < part <= @stood_in[x] }
@@ -86,7 +88,7 @@ pub fn Ledger.new(width: Size, step: u32) -> Ledger {
     max_arrears: 2 * Int(step),
     cut: List.filled(width, 0),
     replaced: List.filled(width, 0),
-    is_squeezed: List.filled(width, false),
+    is_short: List.filled(width, false),
     help: List.filled(width, Help {}),
     stood_in: List.filled(width, 0),
     arrears: List.filled(width, 0),
@@ -101,7 +103,7 @@ pub fn Ledger.note_shortfall(edit self, shortfall: Shortfall, replaced: u32) {
   x = shortfall.column
   @cut[x] = total_of(@cut[x] + shortfall.missing)
   @replaced[x] = total_of(@replaced[x] + replaced)
-  if replaced < shortfall.missing { @is_squeezed[x] = true }
+  if replaced < shortfall.missing { @is_short[x] = true }
 }
 
 pub fn Ledger.note_moves(edit self, moves: [Move]) {
@@ -129,24 +131,18 @@ pub fn Ledger.note_part(edit self, owner: Size, x: Size, amount: u32) {
   @parts.get_or_insert(owner, Map()).get_or_insert(x, 0) += amount
 }
 
-// `largest` is the largest drop that each spot of a row could choose.
-pub simd fn Ledger.note_options(edit self, needs: [u32], largest: [u32]) {
-  require largest.size == needs.size, @is_squeezed.size == needs.size
-  claim @cut == old @cut
-
-  for x, need in needs { @is_squeezed[x] = @is_squeezed[x] or largest[x] < need }
-}
-
 // Adds the share of each column's extra that was laid for the ink `owner`, given each column's
-// total plan and drops in a band that's about to end.
+// total plan and drops in a band that's about to end, and whether it was squeezed.
 pub fn Ledger.add_covers(
   self,
   owner: Size,
   planned: [Int],
   placed: [Int],
+  is_squeezed: [Bool],
   edit covers: Map<Size, Cover>,
 ) {
   proved require planned.size == @width() and placed.size == @width()
+  proved require is_squeezed.size == @width()
 
   parts = @parts.get(owner) else return
   for x, part in parts {
@@ -154,7 +150,7 @@ pub fn Ledger.add_covers(
     ahead = lead_of(total_of(planned[x] - taken), placed[x], @arrears[x])
     edit cover = covers.get_or_insert(x, Cover {})
     cover.laid = total_of(cover.laid + share_of(max(ahead, 0), part, taken))
-    if @is_squeezed[x] { cover.is_squeezed = true }
+    if is_squeezed[x] or @is_short[x] { cover.is_squeezed = true }
   }
 }
 
@@ -169,15 +165,18 @@ fn share_of(extra: Int, part: Int, taken: Int) -> Int {
   Int(i128(extra) * part / taken)
 }
 
-// Ends a band, given each column's total plan and drops. It takes what each column did for others
-// out of those totals, and counts the drops for the columns that the ink came from.
+// Ends a band, given each column's total plan and drops, and whether it was squeezed. It takes what
+// each column did for others out of those totals, and counts the drops for the columns that the ink
+// came from.
 pub fn Ledger.end_band(
   edit self,
   edit planned: [Int],
   edit placed: [Int],
+  is_squeezed: [Bool],
   covers: Covers,
 ) -> List<Lack> {
   proved require planned.size == @width() and placed.size == @width()
+  proved require is_squeezed.size == @width()
   claim @width() == (old self).width() and every cut in @cut { cut == 0 }
   claim every lack in result { lack.column < @width() and (old @cut)[lack.column] != 0 }
 
@@ -197,7 +196,7 @@ pub fn Ledger.end_band(
 
   divide_extras(@moves, edit @help, edit placed)
   for move in @moves {
-    if @is_squeezed[move.to] { @is_squeezed[move.from] = true }
+    if is_squeezed[move.to] or @is_short[move.to] { @is_short[move.from] = true }
   }
 
   var lacks = List<Lack>()
@@ -207,8 +206,8 @@ pub fn Ledger.end_band(
     missing = total_of(own - placed[column] - @replaced[column])
     cover = covers.columns.get(column) else Cover {}
     unhidden = total_of(@replaced[column] - covers.hidden_by(cover.laid))
-    is_squeezed = @is_squeezed[column] or cover.is_squeezed
-    lacks.push(Lack { column, own, missing, unhidden, is_squeezed })
+    had_no_room = @is_short[column] or is_squeezed[column] or cover.is_squeezed
+    lacks.push(Lack { column, own, missing, unhidden, is_squeezed: had_no_room })
     cut = 0
   }
 
@@ -216,7 +215,7 @@ pub fn Ledger.end_band(
   @parts.clear()
   @replaced.fill(0)
   @stood_in.fill(0)
-  @is_squeezed.fill(false)
+  @is_short.fill(false)
   lacks
 }
 

@@ -1,3 +1,4 @@
+import ./crowding { Crowding }
 import ./sideways { Move }
 
 // Ends a band in which every column asked for 100, and returns what each source of a move lacks.
@@ -9,7 +10,7 @@ fn Ledger.lacks_after(edit self, moves: [Move], placed: [Int]) -> List<Int> {
   }
 
   @note_moves(moves)
-  lacks = @end_band(edit planned, edit totals, Covers {})
+  lacks = @end_band(edit planned, edit totals, List.filled(placed.size, false), Covers {})
   expect lacks.all(lack => lack.own == 100)
   lacks.map(lack => lack.missing)
 }
@@ -52,17 +53,19 @@ test "a column is squeezed in a band where its ink found no place, or no drop th
       ledger.note_shortfall(Shortfall { column: 0, wanted: 100, missing: 1 }, 0)
     }
 
-    ledger.note_options(
+    var crowding = Crowding(2, 10, 900)
+    crowding.note_options(
       [50, 150],
       [
         if cause == "own drop" { 49 } else { 50 },
         if cause == "neighbor's drop" { 149 } else { 150 },
       ],
+      [0, 0],
     )
 
     var planned: List<Int> = [50, 150], placed: List<Int> = [50, 150]
-    expect ledger.end_band(edit planned, edit placed, Covers {}).map(lack => lack.is_squeezed)
-      == [cause != "nothing"]
+    lacks = ledger.end_band(edit planned, edit placed, crowding.is_squeezed, Covers {})
+    expect lacks.map(lack => lack.is_squeezed) == [cause != "nothing"]
   }
 }
 
@@ -75,11 +78,12 @@ test "a column's extra is divided among its neighbors and the inks that it stand
   var planned: List<Int> = [70, 160], placed: List<Int> = [70, 130]
   for (owner, laid) in [(5, 10), (6, 5)] {
     var covers = Map<Size, Cover>()
-    ledger.add_covers(owner, planned, placed, edit covers)
+    ledger.add_covers(owner, planned, placed, [false, false], edit covers)
     expect covers == Map.of_pairs([(1, Cover { laid })])
   }
 
-  expect ledger.end_band(edit planned, edit placed, Covers {}).map(lack => lack.missing) == [15]
+  lacks = ledger.end_band(edit planned, edit placed, [false, false], Covers {})
+  expect lacks.map(lack => lack.missing) == [15]
 }
 
 test "the parts of a mix count together, so that 80 of an 80% mix hides 100" {
@@ -87,6 +91,6 @@ test "the parts of a mix count together, so that 80 of an 80% mix hides 100" {
   var ledger = Ledger(1, 10), planned: List<Int> = [0], placed: List<Int> = [0]
   ledger.note_shortfall(Shortfall { column: 0, wanted: 100, missing: 100 }, 100)
   covers = Covers { percent: 80, columns: Map.of_pairs([(0, Cover { laid, is_squeezed })]) }
-  expect ledger.end_band(edit planned, edit placed, covers)
+  expect ledger.end_band(edit planned, edit placed, [false], covers)
     == [Lack { column: 0, own: 100, missing: 0, unhidden, is_squeezed }]
 }

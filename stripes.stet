@@ -284,7 +284,6 @@ pub fn Watch.note_options(edit self, needs: [u32], largest: [u32], spare: [u32])
   claim @has_setup_of(old self) and @rows == old @rows and @is_up_to(@rows + 1)
   claim @has_shifts_of(old self) and @history() == (old self).history()
 
-  @ledger.note_options(needs, largest)
   @crowding.note_options(needs, largest, spare)
 }
 
@@ -312,7 +311,7 @@ simd fn add_to(edit totals: [Int], amounts: [u32]) {
 
 // Adds what its columns have laid in the current band in place of the ink `owner`.
 pub fn Watch.add_covers(self, owner: Size, edit covers: Map<Size, Cover>) {
-  @ledger.add_covers(owner, @band_planned, @band_placed, edit covers)
+  @ledger.add_covers(owner, @band_planned, @band_placed, @crowding.is_squeezed, edit covers)
 }
 
 // `lags` are diffusion's, after the latest row.
@@ -338,7 +337,12 @@ pub fn Watch.end_band(edit self, lags: [Int], covers: Covers) {
   }
 
   leeway = covers.hidden_by(covers.allowance)
-  for lack in @ledger.end_band(edit @band_planned, edit @band_placed, covers) {
+  for lack in @ledger.end_band(
+    edit @band_planned,
+    edit @band_placed,
+    @crowding.is_squeezed,
+    covers,
+  ) {
     invariant are_within(@unlaid, @was_overasked, @rows)
 
     listed = @band_listed[lack.column]
