@@ -13,10 +13,10 @@ import ./sideways {
   Move, Shortfall, are_capacities, are_hemmed_in, are_parts_of, are_shortfalls, capacities_of,
   is_paid_from, keeps_bare, keeps_own, shift_row, total_missing,
 }
-import ./stripe_rules { Row, spots_in }
-import ./stripes { Watch, band_rows }
+import ./specs/bands { Row }
 import ./totals { total_of }
 import ./wakes { Bid, Wake, are_from, wake_at }
+import ./watch { Watch, band_rows, spots_in }
 import ./wetting { Wetting }
 
 // Where one ink has gone, in femtoliters. `requested` is always `placed + remainder`.

@@ -2,17 +2,17 @@
 // is worth much less than a drop, so a sum of losses rises and falls there by chance. The sum says
 // whether a column is listed, and the bands that show a cause for it say where.
 
-import ./stripe_rules { largest_run, last_run }
-import ./stripes { Gap, extend, is_above }
+import ./spans { Span, extend, is_above }
+import ./specs/bands { largest_run, last_run }
 import ./totals { total_of }
 
 // Adds up a column's losses, band by band, and lists them from one marked band to another.
 data Trail {
-  gap: Gap? = none,
+  span: Span? = none,
   // How much more it has lost than the tolerance allows.
   excess: Int = 0,
-  // The marked rows that will be added to `gap` if the excess passes the alarm.
-  pending: Gap? = none,
+  // The marked rows that will be added to `span` if the excess passes the alarm.
+  pending: Span? = none,
   // What it has lost since the last marked band, if it has had an excess ever since.
   missing_since: Int? = none,
 }
@@ -32,7 +32,7 @@ data Losses {
 }
 
 spec fn Trail.is_sound(self, rows: Int, alarm: Int) -> Bool {
-  is_above(@gap, rows) and is_above(@pending, rows) and 0 <= @excess <= alarm
+  is_above(@span, rows) and is_above(@pending, rows) and 0 <= @excess <= alarm
 }
 
 spec fn Losses.is_sound(self, rows: Int, alarm: Int) -> Bool {
@@ -42,15 +42,15 @@ spec fn Losses.is_sound(self, rows: Int, alarm: Int) -> Bool {
     and @any.is_sound(rows, alarm)
 }
 
-// A column has a gap just if some run of its bands has had an excess over the allowance. Until
+// A column has a span just if some run of its bands has had an excess over the allowance. Until
 // then, an excess with no marked rows is only lag, which can't grow past the allowance.
 spec fn Losses.follows(self, excesses: [Int], lag: Int, step: Int) -> Bool {
   @crowded.excess == @any.excess
     and if largest_run(excesses) > 12 * step {
-      @any.gap is not none
+      @any.span is not none
     } else {
-      @any.gap is none
-        and @crowded.gap is none
+      @any.span is none
+        and @crowded.span is none
         and @any.excess == last_run(excesses)
         and (@any.pending is not none or @any.excess <= lag + 8 * step)
     }
@@ -139,10 +139,10 @@ pub simd fn Crowding.note_options(edit self, needs: [u32], largest: [u32], spare
 }
 
 // Adds column x's band, given its loss, the part of that over the tolerance, and diffusion's lag.
-pub fn Crowding.add(edit self, x: Size, band: Gap, excess: Int, alarm: Int, lag: Int) {
+pub fn Crowding.add(edit self, x: Size, band: Span, excess: Int, alarm: Int, lag: Int) {
   proved require x < @width() and @is_within(band.last_row + 1)
   proved require alarm == 12 * @step and lag >= -8 * @step
-  proved require -(1 << 40) <= excess <= band.missing <= 1 << 40
+  proved require -(1 << 40) <= excess <= band.amount <= 1 << 40
   claim @width() == (old self).width() and @step == old @step and @is_within(band.last_row + 1)
   claim @excesses == (old @excesses).with_item_at(x, (old @excesses)[x] + [excess])
 
@@ -151,22 +151,22 @@ pub fn Crowding.add(edit self, x: Size, band: Gap, excess: Int, alarm: Int, lag:
   if excess <= 0 and not @has_excess[x] { return }
 
   edit losses = @losses[x]
-  lost_for_good: Gap? = if band.missing > @lags[x] - old_lag { band } else { none }
-  losses.any.add(band.missing, excess, alarm, lost_for_good)
+  lost_for_good: Span? = if band.amount > @lags[x] - old_lag { band } else { none }
+  losses.any.add(band.amount, excess, alarm, lost_for_good)
   @has_excess[x] = losses.any.excess > 0
   if @is_dark[x] { losses.pale = Trail {} }
   if @is_crowded[x] {
     losses.slight = Trail {}
-    losses.crowded.add(band.missing, excess, alarm, band)
+    losses.crowded.add(band.amount, excess, alarm, band)
   } else {
-    var marked: Gap? = if @is_squeezed[x] { lost_for_good } else { none }
+    var marked: Span? = if @is_squeezed[x] { lost_for_good } else { none }
     if not @is_dark[x] {
-      losses.pale.add(band.missing, excess, alarm, marked)
-      marked = losses.pale.gap.take()
+      losses.pale.add(band.amount, excess, alarm, marked)
+      marked = losses.pale.span.take()
     }
 
-    losses.slight.add(band.missing, excess, alarm, marked)
-    losses.crowded.add(band.missing, excess, alarm, losses.slight.gap.take())
+    losses.slight.add(band.amount, excess, alarm, marked)
+    losses.crowded.add(band.amount, excess, alarm, losses.slight.span.take())
   }
 }
 
@@ -179,36 +179,36 @@ pub fn Crowding.begin_band(edit self) {
   @is_crowded.fill(false)
 }
 
-pub fn Crowding.gaps(self) -> List<Gap?> {
+pub fn Crowding.spans(self) -> List<Span?> {
   claim result.size == @width()
-  claim every x, gap in result {
-    (gap is not none) == (largest_run(@excesses[x]) > 12 * @step)
+  claim every x, span in result {
+    (span is not none) == (largest_run(@excesses[x]) > 12 * @step)
   }
 
   claim every rows: Size {
     if @is_within(rows) {
-      every gap in result { is_above(gap, rows) }
+      every span in result { is_above(span, rows) }
     }
   }
 
-  @losses.map(losses => losses.crowded.gap else losses.any.gap)
+  @losses.map(losses => losses.crowded.span else losses.any.span)
 }
 
 // Adds a band's loss, and any marked rows that it brings.
-fn Trail.add(edit self, lost: Int, excess: Int, alarm: Int, marked: Gap?) {
+fn Trail.add(edit self, lost: Int, excess: Int, alarm: Int, marked: Span?) {
   proved require 0 <= @excess <= alarm <= 1 << 40 and -(1 << 40) <= excess <= 1 << 40
 
   if edit @missing_since is some(missing) { missing = total_of(missing + lost) }
   if marked is some(rows) {
-    extend(edit @pending, Gap { ..rows, missing: @missing_since else rows.missing })
+    extend(edit @pending, Span { ..rows, amount: @missing_since else rows.amount })
     @missing_since = 0
   }
 
   @excess += excess
   if @excess <= 0 {
-    self = Trail { gap: @gap }
+    self = Trail { span: @span }
   } else if @excess > alarm {
-    if @pending.take() is some(rows) { extend(edit @gap, rows) }
+    if @pending.take() is some(rows) { extend(edit @span, rows) }
     @excess = alarm
   }
 }

@@ -4,7 +4,7 @@ type Fit = roomy | pale_squeezed | squeezed | crowded
 data Band { fit: Fit, lost: Int, lag: Int = 0 }
 
 // There's no tolerance, a step is 10, and so the allowance is 120.
-fn gap_after(bands: [Band]) -> Gap? {
+fn span_after(bands: [Band]) -> Span? {
   var crowding = Crowding(1, 10, 900)
   for index, band in bands {
     match band.fit {
@@ -14,56 +14,56 @@ fn gap_after(bands: [Band]) -> Gap? {
       :crowded => crowding.note_options([50], [0], [49])
     }
 
-    rows = Gap { first_row: 16 * index, last_row: 16 * index + 15, missing: band.lost }
+    rows = Span { first_row: 16 * index, last_row: 16 * index + 15, amount: band.lost }
     crowding.add(0, rows, band.lost, 120, band.lag)
     crowding.begin_band()
   }
 
-  crowding.gaps()[0]
+  crowding.spans()[0]
 }
 
-fn in_bands(first: Size, last: Size, missing: Int) -> Gap {
-  Gap { first_row: 16 * first, last_row: 16 * last + 15, missing }
+fn in_bands(first: Size, last: Size, missing: Int) -> Span {
+  Span { first_row: 16 * first, last_row: 16 * last + 15, amount: missing }
 }
 
 fn losing(fit: Fit, lost: Int) -> Band { Band { fit, lost } }
 
 test "a loss is listed only if it's over the allowance" {
   fit = each(Fit.all)
-  expect gap_after([losing(fit, 60), losing(fit, 60)]) is none
-  expect gap_after([losing(fit, 60), losing(fit, 61)]) == in_bands(0, 1, 121)
+  expect span_after([losing(fit, 60), losing(fit, 60)]) is none
+  expect span_after([losing(fit, 60), losing(fit, 61)]) == in_bands(0, 1, 121)
 }
 
 test "a column that falls 12 steps behind is listed, even if diffusion has given nothing up" {
   lead = Band { fit: :roomy, lost: -80, lag: -80 }
-  expect gap_after([lead, Band { fit: :roomy, lost: 120, lag: 40 }]) is none
-  expect gap_after([lead, Band { fit: :roomy, lost: 121, lag: 41 }]) == in_bands(1, 1, 121)
+  expect span_after([lead, Band { fit: :roomy, lost: 120, lag: 40 }]) is none
+  expect span_after([lead, Band { fit: :roomy, lost: 121, lag: 41 }]) == in_bands(1, 1, 121)
 }
 
 test "a lag of up to 4 steps isn't part of a stripe, since the drops may yet catch up" {
   (lag, expected) = each((40, in_bands(0, 0, 100)), (41, in_bands(0, 1, 141)))
-  expect gap_after([losing(:roomy, 100), Band { fit: :roomy, lost: lag, lag }]) == expected
+  expect span_after([losing(:roomy, 100), Band { fit: :roomy, lost: lag, lag }]) == expected
 }
 
 test "slight crowding lengthens a stripe only if it's over the allowance by itself" {
   (slight, expected) = each((120, in_bands(0, 0, 200)), (121, in_bands(0, 1, 321)))
-  expect gap_after([losing(:crowded, 200), losing(:squeezed, slight)]) == expected
-  expect gap_after([losing(:crowded, 200), losing(:roomy, slight)]) == in_bands(0, 0, 200)
+  expect span_after([losing(:crowded, 200), losing(:squeezed, slight)]) == expected
+  expect span_after([losing(:crowded, 200), losing(:roomy, slight)]) == in_bands(0, 0, 200)
 }
 
 test "slight crowding on one side of a crowded band doesn't count toward the other side's" {
-  expect gap_after([losing(:squeezed, 70), losing(:crowded, 200), losing(:squeezed, 70)])
+  expect span_after([losing(:squeezed, 70), losing(:crowded, 200), losing(:squeezed, 70)])
     == in_bands(1, 1, 200)
 }
 
 test "a pale ground lengthens a slight stripe only if it's over the allowance by itself" {
   (pale, expected) = each((120, in_bands(1, 1, 200)), (121, in_bands(0, 2, 442)))
   ground = losing(:pale_squeezed, pale)
-  expect gap_after([ground, losing(:squeezed, 200), ground]) == expected
+  expect span_after([ground, losing(:squeezed, 200), ground]) == expected
 }
 
 test "a loss that's been made up doesn't begin the next stripe" {
-  expect gap_after([losing(:crowded, 100), losing(:roomy, -100), losing(:crowded, 200)])
+  expect span_after([losing(:crowded, 100), losing(:roomy, -100), losing(:crowded, 200)])
     == in_bands(2, 2, 200)
 }
 
@@ -91,6 +91,6 @@ test "larger drops that fit pay off a band's arrears" {
 }
 
 test "slight crowding that's been listed isn't carried on by the bands after it" {
-  expect gap_after([losing(:squeezed, 121), losing(:roomy, 50), losing(:roomy, 50)])
+  expect span_after([losing(:squeezed, 121), losing(:roomy, 50), losing(:roomy, 50)])
     == in_bands(0, 0, 121)
 }

@@ -22,10 +22,10 @@ import ./order { Orders, is_order, row_order, strip_width, turn_of }
 import ./packing { buffer_size, code_in, pack }
 import ./printer { BadSetup, Printer, StandIn, max_count }
 import ./sideways { are_capacities }
-import ./stripe_rules { are_in_order }
-import ./stripes { Replacement, Stripe, band_rows }
+import ./stripes { Replacement, Stripe, are_in_order }
 import ./totals { too_many_rows, too_much_ink }
 import ./wakes { Bid, Wake, grant, wake_at }
+import ./watch { band_rows }
 
 // Why a call on a job was refused. It has then changed nothing.
 pub type BadCall =

@@ -1,22 +1,13 @@
-test "adjacent columns are one stripe just if they have a row in common" {
-  (first_row, last_row, count) = each((0, 9, 2), (0, 10, 1), (19, 30, 1), (20, 30, 2))
-  gaps: List<Gap?> = [
-    Gap { first_row: 10, last_row: 19, missing: 1 },
-    Gap { first_row, last_row, missing: 1 },
-  ]
-  expect join_columns(gaps, 0, :nozzle, proof_only(31)).size == count
-}
-
 // One column can't lay all of its ink. Each band has what it lacks, and whether it was squeezed.
 // There's no tolerance, and the allowance is 120. Returns the first and last bands that are listed.
 fn listed_bands(bands: [(Int, Bool)]) -> (Int, Int)? {
   var tally = Tally {}
   for index, (missing, is_squeezed) in bands {
-    band = Gap { first_row: 16 * index, last_row: 16 * index + 15, missing }
+    band = Span { first_row: 16 * index, last_row: 16 * index + 15, amount: missing }
     tally.add_lack(band, missing, 120, is_squeezed)
   }
 
-  tally.gap.map(gap => (gap.first_row / 16, gap.last_row / 16))
+  tally.span.map(span => (span.first_row / 16, span.last_row / 16))
 }
 
 test "a lack is listed from where it was last made up, or from its first squeeze" {
@@ -37,12 +28,12 @@ test "rows after a squeeze are only added to its stripe if they lose the allowan
 fn listed_with_mix(bands: [(Int, Int)]) -> Int? {
   var tally = Tally {}
   for index, (unhidden, missing) in bands {
-    band = Gap { first_row: 16 * index, last_row: 16 * index + 15, missing }
+    band = Span { first_row: 16 * index, last_row: 16 * index + 15, amount: missing }
     lack = Lack { column: 0, own: 5000, missing, unhidden, is_squeezed: true }
     tally.add_with_mix(band, missing, 120, lack, 1000)
   }
 
-  tally.gap?.missing
+  tally.span?.amount
 }
 
 test "what stand-ins leave unhidden is listed if it's over the allowance and their own" {

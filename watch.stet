@@ -1,0 +1,334 @@
+// Finds the columns of one ink that come out visibly light, and those where it was replaced.
+
+part specs/watch
+
+import ./crowding { Crowding }
+import ./lacks { Cover, Covers, Lack, Ledger }
+import ./sideways { Move, Shortfall, are_moves }
+import ./spans { Span, extend, has_row, is_above }
+import ./specs/bands { Row, band_excesses, laid_in, largest_run, next_band, planned_in }
+import ./stripes {
+  Replacement, Stripe, are_in_order, has_column, has_replacement, has_spot, replacements_of,
+  stripes_of,
+}
+import ./totals { total_of }
+
+// Drops only average their plan, so a column's losses are added up until they're too large to be
+// chance.
+data Tally {
+  // The loss that's beyond chance.
+  span: Span? = none,
+  // The run of rows since then in which the column has been falling behind.
+  first_row: Size = 0,
+  missing: Int = 0,
+  // How much more it has lost than the tolerance allows.
+  excess: Int = 0,
+  // The part of that which was replaced, and not hidden.
+  unhidden: Int = 0,
+  // The column has been squeezed since it last had no excess.
+  was_squeezed: Bool = false,
+}
+
+spec fn Tally.is_within(self, rows: Int) -> Bool {
+  is_above(@span, rows) and @first_row <= max(rows - 1, 0)
+}
+
+// What a column lacks by its drops, in the bands where it's asked for more than it can lay, apart
+// from what's in `unshifted_spans`.
+data Unlaid {
+  all: Tally = Tally {},
+  // This leaves out the bands that added to `unshifted_spans`. Drops may beat their plan there,
+  // which offsets a loss elsewhere in `all`.
+  elsewhere: Tally = Tally {},
+}
+
+// Drops are judged in bands of this many rows, which is much faster than judging each row.
+pub const band_rows = 16
+
+pub type Watch {
+  pub readonly tolerance_percent: u8,
+  // The excess that rounding to drops can't explain.
+  pub readonly alarm: Int,
+  pub readonly rows: Size = 0,
+  // Those rows, in the bands that have ended and in the current one.
+  judged: ProofOnly<List<Row>> = proof_only([]),
+  band: ProofOnly<List<Row>> = proof_only([]),
+  // Every shortfall so far.
+  pub readonly short_spots: ProofOnly<List<ShortSpot>> = proof_only([]),
+  ledger: Ledger,
+  crowding: Crowding,
+  unlaid: Map<Size, Unlaid> = Map(),
+  // These have an item for each column. It's overasked where it's asked for more than it can lay.
+  pub readonly was_overasked: ProofOnly<List<Bool>>,
+  // The spots that lacked too much after shifting and replacing, which is known exactly.
+  unshifted_spans: List<Span?>,
+  // The spots where some ink was replaced.
+  replaced_spans: List<Span?>,
+  band_planned: List<Int>,
+  band_placed: List<Int>,
+  // What this band has added to `unshifted_spans`.
+  band_listed: List<Int>,
+}
+  claim @ledger.width() == @width() and @crowding.width() == @width()
+  claim @was_overasked.size == @width() and @band_listed.size == @width()
+  claim @band_planned.size == @width() and @band_placed.size == @width()
+  claim @alarm == 12 * @step()
+  claim @rows == @judged.size + @band.size and @band.size <= band_rows
+  claim every x, total in @band_planned { total == planned_in(@band, x) }
+  claim every x, total in @band_placed { total == laid_in(@band, x) }
+  claim every x, excesses in @crowding.excesses {
+    excesses == band_excesses(@judged, x, @tolerance_percent)
+  }
+  claim @crowding.is_within(@judged.size) and are_within(@unlaid, @was_overasked, @judged.size)
+  claim @has_short_spots_in(@unshifted_spans) and @replaced_spans.size == @width()
+  claim every spot in @short_spots {
+    if spot.replaced > 0 {
+      spot.shortfall.column < @width() and has_row(@replaced_spans[spot.shortfall.column], spot.row)
+    }
+  }
+  claim every x, span in @unshifted_spans { span is none or @was_overasked[x] }
+  claim every x, cut in @ledger.cut { cut == 0 or @was_overasked[x] }
+
+pub spec fn Watch.width(self) -> Int { @unshifted_spans.size }
+
+// `step` is the most that two successive drop sizes differ by.
+pub fn Watch.new(width: Size, tolerance_percent: u8, step: u32, limit: u32) -> Watch {
+  claim result.width() == width and result.step() == step
+  claim result.short_spots.size == 0 and not result.was_overasked.has(true)
+  claim result.tolerance_percent == tolerance_percent and result.rows == 0 and result.is_up_to(0)
+
+  Watch {
+    tolerance_percent,
+    alarm: 12 * Int(step),
+    ledger: Ledger(width, step),
+    crowding: Crowding(width, step, limit),
+    was_overasked: proof_only(range_list(0, width).map(_ => false)),
+    unshifted_spans: List<Span?>.filled(width, none),
+    replaced_spans: List<Span?>.filled(width, none),
+    band_planned: List.filled(width, 0),
+    band_placed: List.filled(width, 0),
+    band_listed: List.filled(width, 0),
+  }
+}
+
+// Begins a row. `was_overasked` counts that row as well as the earlier ones.
+pub fn Watch.note_moves(edit self, moves: [Move], was_overasked: ProofOnly<List<Bool>>) {
+  proved require are_moves(moves, @width(), 255) and @is_up_to(@rows + 1)
+  proved require was_overasked.size == @width() and every move in moves { was_overasked[move.from] }
+  proved require every x in 0..@width() {
+    if @was_overasked[x] { was_overasked[x] }
+  }
+
+  claim @was_overasked == was_overasked
+  claim @has_setup_of(old self) and @rows == old @rows and @is_up_to(@rows + 1)
+  claim @short_spots == old @short_spots and @history() == (old self).history()
+
+  @was_overasked = was_overasked
+  @ledger.note_moves(moves)
+}
+
+// Notes what a spot couldn't shift, and how much of that was replaced.
+pub fn Watch.note_shortfall(edit self, shortfall: Shortfall, replaced: u32, row: Size) {
+  proved require shortfall.column < @width() and @was_overasked[shortfall.column]
+  proved require row == @rows and @is_up_to(@rows + 1) and replaced <= shortfall.missing
+  claim @has_setup_of(old self) and @rows == old @rows and @is_up_to(@rows + 1)
+  claim @short_spots == old @short_spots + [ShortSpot { row, shortfall, replaced }]
+  claim @was_overasked == old @was_overasked and @history() == (old self).history()
+
+  @short_spots = proof_only(@short_spots + [ShortSpot { row, shortfall, replaced }])
+  @ledger.note_shortfall(shortfall, replaced)
+  if replaced > 0 {
+    span = Span { first_row: row, last_row: row, amount: replaced }
+    extend(edit @replaced_spans[shortfall.column], span)
+  }
+
+  missing = Int(shortfall.missing) - replaced
+  if missing * 100 > Int(shortfall.wanted) * @tolerance_percent {
+    @band_listed[shortfall.column] = total_of(@band_listed[shortfall.column] + missing)
+    extend(edit @unshifted_spans[shortfall.column], Span {
+      first_row: row,
+      last_row: row,
+      amount: missing,
+    })
+  }
+}
+
+// Notes that column x has planned this much in place of the ink `owner`.
+pub fn Watch.note_part(edit self, owner: Size, x: Size, amount: u32) {
+  proved require x < @width() and amount > 0 and @is_up_to(@rows + 1)
+  claim @has_setup_of(old self) and @rows == old @rows and @is_up_to(@rows + 1)
+  claim @has_shifts_of(old self) and @history() == (old self).history()
+
+  @ledger.note_part(owner, x, amount)
+}
+
+// `needs` is what each spot of a row needed room for, and `largest` is the largest drop that it
+// could choose. `spare` is how far its plan, for all inks, is under the limit.
+pub fn Watch.note_options(edit self, needs: [u32], largest: [u32], spare: [u32]) {
+  proved require needs.size == @width() and largest.size == @width() and spare.size == @width()
+  proved require @is_up_to(@rows + 1)
+  claim @has_setup_of(old self) and @rows == old @rows and @is_up_to(@rows + 1)
+  claim @has_shifts_of(old self) and @history() == (old self).history()
+
+  @crowding.note_options(needs, largest, spare)
+}
+
+// Adds a row's plan and drops to the current band.
+pub fn Watch.note_drops(edit self, planned: [u32], volumes: [u32], row: Size) {
+  proved require planned.size == @width() and volumes.size == @width()
+  proved require row == @rows and row < 1 << 56 and @is_up_to(@rows + 1)
+  claim @has_setup_of(old self) and @rows == old @rows + 1 and @is_in_band()
+  claim @has_shifts_of(old self)
+  claim @history() == (old self).history() + [Row { planned, laid: volumes }]
+
+  @band = proof_only(@band + [Row { planned, laid: volumes }])
+  add_to(edit @band_planned, planned)
+  add_to(edit @band_placed, volumes)
+  @rows = row + 1
+}
+
+simd fn add_to(edit totals: [Int], amounts: [u32]) {
+  require totals.size == amounts.size
+  proved require every total in totals { total <= 1 << 40 }
+  claim every x, amount in amounts { totals[x] == (old totals)[x] + amount }
+
+  for x, amount in amounts { totals[x] += amount }
+}
+
+// Adds what its columns have laid in the current band in place of the ink `owner`.
+pub fn Watch.add_covers(self, owner: Size, edit covers: Map<Size, Cover>) {
+  @ledger.add_covers(owner, @band_planned, @band_placed, @crowding.is_squeezed, edit covers)
+}
+
+// `lags` are diffusion's, after the latest row.
+pub fn Watch.end_band(edit self, lags: [Int], covers: Covers) {
+  proved require @is_in_band() and @are_lags(lags)
+  claim @has_setup_of(old self) and @rows == old @rows and @history() == (old self).history()
+  claim @judged == @history() and if @rows % band_rows == 0 { @is_up_to(@rows) }
+  claim @unshifted_spans == old @unshifted_spans and @has_shifts_of(old self)
+
+  last_row = @rows - 1
+  first_row = last_row - last_row % band_rows
+  for x, planned in @band_planned {
+    invariant every i, excesses in @crowding.excesses {
+      excesses
+        == band_excesses(if i < x { @judged + @band } else { @judged }, i, @tolerance_percent)
+    }
+
+    proof next_band(@judged, @band, x, @tolerance_percent)
+    lost = planned - @band_placed[x]
+    excess = lost - planned * @tolerance_percent / 100
+    band = Span { first_row, last_row, amount: lost }
+    @crowding.add(x, band, excess, @alarm, lags[x])
+  }
+
+  leeway = covers.hidden_by(covers.allowance)
+  for lack in @ledger.end_band(
+    edit @band_planned,
+    edit @band_placed,
+    @crowding.is_squeezed,
+    covers,
+  ) {
+    invariant are_within(@unlaid, @was_overasked, @rows)
+
+    listed = @band_listed[lack.column]
+    band = Span { first_row, last_row, amount: total_of(lack.missing - listed) }
+    excess = total_of(lack.missing - i128(lack.own) * @tolerance_percent / 100)
+    edit unlaid = @unlaid.get_or_insert(lack.column, Unlaid {})
+    unlaid.all.add_with_mix(band, excess, @alarm, lack, leeway)
+    if listed == 0 {
+      unlaid.elsewhere.add_with_mix(band, excess, @alarm, lack, leeway)
+    }
+  }
+
+  @crowding.begin_band()
+  @band_planned.fill(0)
+  @band_placed.fill(0)
+  @band_listed.fill(0)
+  @judged = proof_only(@judged + @band)
+  @band = proof_only([])
+}
+
+// Adds a band's loss, of which `excess` is over the tolerance.
+fn Tally.add(edit self, band: Span, excess: Int, alarm: Int) {
+  proved require @is_within(band.last_row + 1)
+  claim @is_within(band.last_row + 1)
+
+  if @excess == 0 { @first_row = band.first_row }
+  @missing = total_of(@missing + band.amount)
+  @excess = total_of(@excess + excess)
+  if @excess <= 0 {
+    @missing = 0
+    @excess = 0
+  } else if @excess > alarm {
+    extend(edit @span, Span { first_row: @first_row, last_row: band.last_row, amount: @missing })
+    @missing = 0
+    @excess = alarm
+  }
+}
+
+// Chance can begin a run long before a squeeze, or drag it on afterward. So the rows on either
+// side are only listed with it if they lose more than the allowance by themselves.
+fn Tally.add_lack(edit self, band: Span, excess: Int, alarm: Int, is_squeezed: Bool) {
+  proved require @is_within(band.last_row + 1)
+  claim @is_within(band.last_row + 1)
+
+  if is_squeezed and not @was_squeezed { @first_row = band.first_row }
+  is_after_stripe = not is_squeezed and @was_squeezed and @span is not none
+  @add(band, excess, if is_after_stripe { total_of(2 * alarm) } else { alarm })
+  @was_squeezed = @excess > 0 and (@was_squeezed or is_squeezed)
+}
+
+// Adds what the stand-ins didn't hide to a band's loss and excess. A faint mix's drop hides a lot
+// of ink, so their chance is kept from excusing any other loss. A lucky band only makes up for what
+// they've left unhidden, and only that much is added to the allowance, up to `leeway`.
+fn Tally.add_with_mix(edit self, band: Span, excess: Int, alarm: Int, lack: Lack, leeway: Int) {
+  proved require @is_within(band.last_row + 1)
+  claim @is_within(band.last_row + 1)
+
+  unhidden = max(total_of(@unhidden + lack.unhidden), 0)
+  lost = total_of(unhidden - @unhidden)
+  @add_lack(
+    Span { ..band, amount: total_of(band.amount + lost) },
+    total_of(excess + lost),
+    total_of(alarm + min(unhidden, leeway)),
+    lack.is_squeezed,
+  )
+  @unhidden = min(unhidden, @excess)
+}
+
+pub fn Watch.stripes(self, ink: Int, lags: [Int], covers: Covers) -> List<Stripe> {
+  proved require @is_up_to(@rows) and @are_lags(lags)
+  claim are_in_order(result, @width(), @rows) and every stripe in result { stripe.ink == ink }
+  claim @has_nozzles_in(result, ink) and @has_crowding_in(result, ink)
+
+  // The last band may be unfinished, and asking mustn't change what's listed later.
+  var ended = copy self
+  if @rows % band_rows != 0 { ended.end_band(lags, covers) }
+
+  // A span that's known exactly stays as it is, unless the drops add more than chance to it.
+  var nozzle_spans = copy @unshifted_spans
+  for x, unlaid in ended.unlaid {
+    invariant nozzle_spans.size == @width() and every span in nozzle_spans { is_above(span, @rows) }
+    invariant @has_short_spots_in(nozzle_spans)
+    invariant every i, span in nozzle_spans { span is none or @was_overasked[i] }
+
+    replaced = @replaced_spans[x]?.amount else 0
+    chance = total_of(@alarm + min(replaced, covers.hidden_by(covers.allowance)))
+    if unlaid.all.span is some(span) and span.amount > chance {
+      extend(edit nozzle_spans[x], span)
+    } else if unlaid.elsewhere.span is some(span) {
+      extend(edit nozzle_spans[x], span)
+    }
+  }
+
+  stripes_of(nozzle_spans, ink, :nozzle, proof_only(@rows))
+    + stripes_of(ended.crowding.spans(), ink, :crowding, proof_only(@rows))
+}
+
+pub fn Watch.replacements(self, ink: Int) -> List<Replacement> {
+  proved require @is_up_to(@rows)
+  claim @has_replaced_in(result, ink)
+
+  replacements_of(@replaced_spans, ink, proof_only(@rows))
+}
