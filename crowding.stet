@@ -2,55 +2,44 @@
 // is worth much less than a drop, so a sum of losses rises and falls there by chance. The sum says
 // whether a column is listed, and the bands that show a cause for it say where.
 
-import ./spans { Span, extend, is_above }
-import ./specs/bands { largest_run, last_run }
-import ./totals { total_of }
-
-// Adds up a column's losses, band by band, and lists them from one marked band to another.
-data Trail {
-  span: Span? = none,
-  // How much more it has lost than the tolerance allows.
-  excess: Int = 0,
-  // The marked rows that will be added to `span` if the excess passes the alarm.
-  pending: Span? = none,
-  // What it has lost since the last marked band, if it has had an excess ever since.
-  missing_since: Int? = none,
-}
+import ./spans { Span, is_above }
+import ./specs/bands { allowance_for, largest_run, last_run }
+import ./tally { Tally }
 
 data Losses {
   // This marks the crowded bands, and whatever `slight` lists.
-  crowded: Trail = Trail {},
+  crowded: Tally = Tally {},
   // This covers the bands since the last crowded one, and marks a squeeze that lost ink for good.
   // Where they're all pale, it marks whatever `pale` lists.
-  slight: Trail = Trail {},
+  slight: Tally = Tally {},
   // This covers the bands since the last dark one, and marks the same squeezes. Due drops make
   // those common in a pale ground, where chance mustn't carry on what a figure has lost.
-  pale: Trail = Trail {},
+  pale: Tally = Tally {},
   // This marks all ink that's lost for good, even with no squeeze. That may be chance, so this is
   // only used for a column that `crowded` doesn't list.
-  any: Trail = Trail {},
+  any: Tally = Tally {},
 }
 
-spec fn Trail.is_sound(self, rows: Int, alarm: Int) -> Bool {
-  is_above(@span, rows) and is_above(@pending, rows) and 0 <= @excess <= alarm
+spec fn is_sound(tally: Tally, rows: Int, allowance: Int) -> Bool {
+  tally.is_within(rows) and 0 <= tally.excess <= allowance
 }
 
-spec fn Losses.is_sound(self, rows: Int, alarm: Int) -> Bool {
-  @crowded.is_sound(rows, alarm)
-    and @slight.is_sound(rows, alarm)
-    and @pale.is_sound(rows, alarm)
-    and @any.is_sound(rows, alarm)
+spec fn Losses.is_sound(self, rows: Int, allowance: Int) -> Bool {
+  is_sound(@crowded, rows, allowance)
+    and is_sound(@slight, rows, allowance)
+    and is_sound(@pale, rows, allowance)
+    and is_sound(@any, rows, allowance)
 }
 
 // A column has a span just if some run of its bands has had an excess over the allowance. Until
 // then, an excess with no marked rows is only lag, which can't grow past the allowance.
 spec fn Losses.follows(self, excesses: [Int], lag: Int, step: Int) -> Bool {
   @crowded.excess == @any.excess
-    and if largest_run(excesses) > 12 * step {
-      @any.span is not none
+    and if largest_run(excesses) > allowance_for(step) {
+      @any.listed is not none
     } else {
-      @any.span is none
-        and @crowded.span is none
+      @any.listed is none
+        and @crowded.listed is none
         and @any.excess == last_run(excesses)
         and (@any.pending is not none or @any.excess <= lag + 8 * step)
     }
@@ -60,7 +49,7 @@ spec fn Losses.follows(self, excesses: [Int], lag: Int, step: Int) -> Bool {
 pub type Crowding {
   pub readonly step: u32,
   // Chance never gives a column a longer lag than this. Diffusion lets one lead by 8 steps at most,
-  // so none can fall 12 behind without losing some ink for good.
+  // so none can use up its allowance of 12 without losing some ink for good.
   max_lag: Int,
   // A spot with this much to spare asks for no more than a third of the limit, and isn't crowded.
   // A run of refused drops there is chance, unless it loses enough to count as slight crowding.
@@ -69,7 +58,7 @@ pub type Crowding {
   losses: List<Losses>,
   // Its excess in each band so far.
   pub readonly excesses: ProofOnly<List<List<Int>>>,
-  // Its trails have an excess. Most haven't, and this saves reading them from memory.
+  // Its tallies have an excess. Most haven't, and this saves reading them from memory.
   has_excess: List<Bool>,
   // The lag that its drops could still catch up, at the end of the last band.
   lags: List<Int>,
@@ -94,7 +83,7 @@ pub spec fn Crowding.width(self) -> Int { @losses.size }
 
 // All that it has noted is in the first `rows` rows.
 pub spec fn Crowding.is_within(self, rows: Int) -> Bool {
-  every losses in @losses { losses.is_sound(rows, 12 * @step) }
+  every losses in @losses { losses.is_sound(rows, allowance_for(@step)) }
 }
 
 pub spec fn Crowding.has_losses_of(self, other: Crowding) -> Bool {
@@ -139,9 +128,9 @@ pub simd fn Crowding.note_options(edit self, needs: [u32], largest: [u32], spare
 }
 
 // Adds column x's band, given its loss, the part of that over the tolerance, and diffusion's lag.
-pub fn Crowding.add(edit self, x: Size, band: Span, excess: Int, alarm: Int, lag: Int) {
+pub fn Crowding.add(edit self, x: Size, band: Span, excess: Int, allowance: Int, lag: Int) {
   proved require x < @width() and @is_within(band.last_row + 1)
-  proved require alarm == 12 * @step and lag >= -8 * @step
+  proved require allowance == allowance_for(@step) and lag >= -8 * @step
   proved require -(1 << 40) <= excess <= band.amount <= 1 << 40
   claim @width() == (old self).width() and @step == old @step and @is_within(band.last_row + 1)
   claim @excesses == (old @excesses).with_item_at(x, (old @excesses)[x] + [excess])
@@ -152,21 +141,21 @@ pub fn Crowding.add(edit self, x: Size, band: Span, excess: Int, alarm: Int, lag
 
   edit losses = @losses[x]
   lost_for_good: Span? = if band.amount > @lags[x] - old_lag { band } else { none }
-  losses.any.add(band.amount, excess, alarm, lost_for_good)
+  losses.any.add(band.amount, excess, allowance, lost_for_good)
   @has_excess[x] = losses.any.excess > 0
-  if @is_dark[x] { losses.pale = Trail {} }
+  if @is_dark[x] { losses.pale = Tally {} }
   if @is_crowded[x] {
-    losses.slight = Trail {}
-    losses.crowded.add(band.amount, excess, alarm, band)
+    losses.slight = Tally {}
+    losses.crowded.add(band.amount, excess, allowance, band)
   } else {
     var marked: Span? = if @is_squeezed[x] { lost_for_good } else { none }
     if not @is_dark[x] {
-      losses.pale.add(band.amount, excess, alarm, marked)
-      marked = losses.pale.span.take()
+      losses.pale.add(band.amount, excess, allowance, marked)
+      marked = losses.pale.listed.take()
     }
 
-    losses.slight.add(band.amount, excess, alarm, marked)
-    losses.crowded.add(band.amount, excess, alarm, losses.slight.span.take())
+    losses.slight.add(band.amount, excess, allowance, marked)
+    losses.crowded.add(band.amount, excess, allowance, losses.slight.listed.take())
   }
 }
 
@@ -182,7 +171,7 @@ pub fn Crowding.begin_band(edit self) {
 pub fn Crowding.spans(self) -> List<Span?> {
   claim result.size == @width()
   claim every x, span in result {
-    (span is not none) == (largest_run(@excesses[x]) > 12 * @step)
+    (span is not none) == (largest_run(@excesses[x]) > allowance_for(@step))
   }
 
   claim every rows: Size {
@@ -191,24 +180,5 @@ pub fn Crowding.spans(self) -> List<Span?> {
     }
   }
 
-  @losses.map(losses => losses.crowded.span else losses.any.span)
-}
-
-// Adds a band's loss, and any marked rows that it brings.
-fn Trail.add(edit self, lost: Int, excess: Int, alarm: Int, marked: Span?) {
-  proved require 0 <= @excess <= alarm <= 1 << 40 and -(1 << 40) <= excess <= 1 << 40
-
-  if edit @missing_since is some(missing) { missing = total_of(missing + lost) }
-  if marked is some(rows) {
-    extend(edit @pending, Span { ..rows, amount: @missing_since else rows.amount })
-    @missing_since = 0
-  }
-
-  @excess += excess
-  if @excess <= 0 {
-    self = Trail { span: @span }
-  } else if @excess > alarm {
-    if @pending.take() is some(rows) { extend(edit @span, rows) }
-    @excess = alarm
-  }
+  @losses.map(losses => losses.crowded.listed else losses.any.listed)
 }

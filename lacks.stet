@@ -38,6 +38,9 @@ pub type MixPercent = Int where it > 0
 // Returns how much of the ink is hidden by this much of its stand-ins. The parts count together.
 pub fn Covers.hidden_by(self, amount: Int) -> Int { total_of(i128(amount) * 100 / @percent) }
 
+// The most that the stand-ins' chance adds to the ink's own allowance.
+pub fn Covers.mix_allowance(self) -> Int { @hidden_by(@allowance) }
+
 // What a column has taken from its neighbors in this band, and the extra that it has laid for them.
 data Help { taken: Int = 0, extra: Int = 0 }
 

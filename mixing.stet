@@ -271,7 +271,7 @@ fn covers_for(owner: Size, mix: [StandIn], channels: [Channel]) -> Covers {
   var covers = Covers { percent: percent_in_all(mix) }
   for stand_in in mix {
     watch = channels[stand_in.ink].watch
-    covers.allowance = total_of(covers.allowance + watch.alarm)
+    covers.allowance = total_of(covers.allowance + watch.allowance)
     watch.add_covers(owner, edit covers.columns)
   }
 

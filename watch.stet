@@ -3,52 +3,27 @@
 part specs/watch
 
 import ./crowding { Crowding }
-import ./lacks { Cover, Covers, Lack, Ledger }
+import ./lacks { Cover, Covers, Ledger }
 import ./sideways { Move, Shortfall, are_moves }
 import ./spans { Span, extend, has_row, is_above }
-import ./specs/bands { Row, band_excesses, laid_in, largest_run, next_band, planned_in }
+import ./specs/bands {
+  Row, allowance_for, band_excesses, laid_in, largest_run, next_band, planned_in,
+}
 import ./stripes {
   Replacement, Stripe, are_in_order, has_column, has_replacement, has_spot, replacements_of,
   stripes_of,
 }
+import ./tally { allowance_steps }
 import ./totals { total_of }
-
-// Drops only average their plan, so a column's losses are added up until they're too large to be
-// chance.
-data Tally {
-  // The loss that's beyond chance.
-  span: Span? = none,
-  // The run of rows since then in which the column has been falling behind.
-  first_row: Size = 0,
-  missing: Int = 0,
-  // How much more it has lost than the tolerance allows.
-  excess: Int = 0,
-  // The part of that which was replaced, and not hidden.
-  unhidden: Int = 0,
-  // The column has been squeezed since it last had no excess.
-  was_squeezed: Bool = false,
-}
-
-spec fn Tally.is_within(self, rows: Int) -> Bool {
-  is_above(@span, rows) and @first_row <= max(rows - 1, 0)
-}
-
-// What a column lacks by its drops, in the bands where it's asked for more than it can lay, apart
-// from what's in `unshifted_spans`.
-data Unlaid {
-  all: Tally = Tally {},
-  // This leaves out the bands that added to `unshifted_spans`. Drops may beat their plan there,
-  // which offsets a loss elsewhere in `all`.
-  elsewhere: Tally = Tally {},
-}
+import ./unlaid { Unlaid }
 
 // Drops are judged in bands of this many rows, which is much faster than judging each row.
 pub const band_rows = 16
 
 pub type Watch {
   pub readonly tolerance_percent: u8,
-  // The excess that rounding to drops can't explain.
-  pub readonly alarm: Int,
+  // The most excess that rounding to drops can explain.
+  pub readonly allowance: Int,
   pub readonly rows: Size = 0,
   // Those rows, in the bands that have ended and in the current one.
   judged: ProofOnly<List<Row>> = proof_only([]),
@@ -72,7 +47,7 @@ pub type Watch {
   claim @ledger.width() == @width() and @crowding.width() == @width()
   claim @was_overasked.size == @width() and @band_listed.size == @width()
   claim @band_planned.size == @width() and @band_placed.size == @width()
-  claim @alarm == 12 * @step()
+  claim @allowance == allowance_for(@step())
   claim @rows == @judged.size + @band.size and @band.size <= band_rows
   claim every x, total in @band_planned { total == planned_in(@band, x) }
   claim every x, total in @band_placed { total == laid_in(@band, x) }
@@ -99,7 +74,7 @@ pub fn Watch.new(width: Size, tolerance_percent: u8, step: u32, limit: u32) -> W
 
   Watch {
     tolerance_percent,
-    alarm: 12 * Int(step),
+    allowance: allowance_steps * Int(step),
     ledger: Ledger(width, step),
     crowding: Crowding(width, step, limit),
     was_overasked: proof_only(range_list(0, width).map(_ => false)),
@@ -219,10 +194,10 @@ pub fn Watch.end_band(edit self, lags: [Int], covers: Covers) {
     lost = planned - @band_placed[x]
     excess = lost - planned * @tolerance_percent / 100
     band = Span { first_row, last_row, amount: lost }
-    @crowding.add(x, band, excess, @alarm, lags[x])
+    @crowding.add(x, band, excess, @allowance, lags[x])
   }
 
-  leeway = covers.hidden_by(covers.allowance)
+  mix_allowance = covers.mix_allowance()
   for lack in @ledger.end_band(
     edit @band_planned,
     edit @band_placed,
@@ -234,11 +209,8 @@ pub fn Watch.end_band(edit self, lags: [Int], covers: Covers) {
     listed = @band_listed[lack.column]
     band = Span { first_row, last_row, amount: total_of(lack.missing - listed) }
     excess = total_of(lack.missing - i128(lack.own) * @tolerance_percent / 100)
-    edit unlaid = @unlaid.get_or_insert(lack.column, Unlaid {})
-    unlaid.all.add_with_mix(band, excess, @alarm, lack, leeway)
-    if listed == 0 {
-      unlaid.elsewhere.add_with_mix(band, excess, @alarm, lack, leeway)
-    }
+    edit unlaid = @unlaid.get_or_insert(lack.column, Unlaid())
+    unlaid.add(band, excess, lack, listed != 0, @allowance, mix_allowance)
   }
 
   @crowding.begin_band()
@@ -247,54 +219,6 @@ pub fn Watch.end_band(edit self, lags: [Int], covers: Covers) {
   @band_listed.fill(0)
   @judged = proof_only(@judged + @band)
   @band = proof_only([])
-}
-
-// Adds a band's loss, of which `excess` is over the tolerance.
-fn Tally.add(edit self, band: Span, excess: Int, alarm: Int) {
-  proved require @is_within(band.last_row + 1)
-  claim @is_within(band.last_row + 1)
-
-  if @excess == 0 { @first_row = band.first_row }
-  @missing = total_of(@missing + band.amount)
-  @excess = total_of(@excess + excess)
-  if @excess <= 0 {
-    @missing = 0
-    @excess = 0
-  } else if @excess > alarm {
-    extend(edit @span, Span { first_row: @first_row, last_row: band.last_row, amount: @missing })
-    @missing = 0
-    @excess = alarm
-  }
-}
-
-// Chance can begin a run long before a squeeze, or drag it on afterward. So the rows on either
-// side are only listed with it if they lose more than the allowance by themselves.
-fn Tally.add_lack(edit self, band: Span, excess: Int, alarm: Int, is_squeezed: Bool) {
-  proved require @is_within(band.last_row + 1)
-  claim @is_within(band.last_row + 1)
-
-  if is_squeezed and not @was_squeezed { @first_row = band.first_row }
-  is_after_stripe = not is_squeezed and @was_squeezed and @span is not none
-  @add(band, excess, if is_after_stripe { total_of(2 * alarm) } else { alarm })
-  @was_squeezed = @excess > 0 and (@was_squeezed or is_squeezed)
-}
-
-// Adds what the stand-ins didn't hide to a band's loss and excess. A faint mix's drop hides a lot
-// of ink, so their chance is kept from excusing any other loss. A lucky band only makes up for what
-// they've left unhidden, and only that much is added to the allowance, up to `leeway`.
-fn Tally.add_with_mix(edit self, band: Span, excess: Int, alarm: Int, lack: Lack, leeway: Int) {
-  proved require @is_within(band.last_row + 1)
-  claim @is_within(band.last_row + 1)
-
-  unhidden = max(total_of(@unhidden + lack.unhidden), 0)
-  lost = total_of(unhidden - @unhidden)
-  @add_lack(
-    Span { ..band, amount: total_of(band.amount + lost) },
-    total_of(excess + lost),
-    total_of(alarm + min(unhidden, leeway)),
-    lack.is_squeezed,
-  )
-  @unhidden = min(unhidden, @excess)
 }
 
 pub fn Watch.stripes(self, ink: Int, lags: [Int], covers: Covers) -> List<Stripe> {
@@ -306,7 +230,6 @@ pub fn Watch.stripes(self, ink: Int, lags: [Int], covers: Covers) -> List<Stripe
   var ended = copy self
   if @rows % band_rows != 0 { ended.end_band(lags, covers) }
 
-  // A span that's known exactly stays as it is, unless the drops add more than chance to it.
   var nozzle_spans = copy @unshifted_spans
   for x, unlaid in ended.unlaid {
     invariant nozzle_spans.size == @width() and every span in nozzle_spans { is_above(span, @rows) }
@@ -314,12 +237,8 @@ pub fn Watch.stripes(self, ink: Int, lags: [Int], covers: Covers) -> List<Stripe
     invariant every i, span in nozzle_spans { span is none or @was_overasked[i] }
 
     replaced = @replaced_spans[x]?.amount else 0
-    chance = total_of(@alarm + min(replaced, covers.hidden_by(covers.allowance)))
-    if unlaid.all.span is some(span) and span.amount > chance {
-      extend(edit nozzle_spans[x], span)
-    } else if unlaid.elsewhere.span is some(span) {
-      extend(edit nozzle_spans[x], span)
-    }
+    allowance = total_of(@allowance + min(replaced, covers.mix_allowance()))
+    if unlaid.listed(allowance) is some(span) { extend(edit nozzle_spans[x], span) }
   }
 
   stripes_of(nozzle_spans, ink, :nozzle, proof_only(@rows))

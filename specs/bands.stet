@@ -16,6 +16,9 @@ pub spec fn laid_in(rows: [Row], x: Int) -> Int {
   rows.sum(row => Int(row.laid.get(x) else 0))
 }
 
+// How much excess is put down to chance, for an ink whose widest step is this.
+pub spec fn allowance_for(step: Int) -> Int { 12 * step }
+
 // How much more than the tolerance column x falls behind its plan in these rows.
 pub spec fn excess_in(rows: [Row], x: Int, tolerance_percent: Int) -> Int {
   planned_in(rows, x) - laid_in(rows, x) - planned_in(rows, x) * tolerance_percent / 100

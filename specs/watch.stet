@@ -22,10 +22,7 @@ pub spec fn Watch.step(self) -> Int { @crowding.step }
 
 spec fn are_within(unlaid: Map<Size, Unlaid>, was_overasked: [Bool], rows: Int) -> Bool {
   every x, column in unlaid {
-    x < was_overasked.size
-      and was_overasked[x]
-      and column.all.is_within(rows)
-      and column.elsewhere.is_within(rows)
+    x < was_overasked.size and was_overasked[x] and column.is_within(rows)
   }
 }
 
@@ -60,11 +57,11 @@ pub spec fn Watch.has_replaced_in(self, replacements: [Replacement], ink: Int) -
 }
 
 // A column is in a `crowding` stripe just if, over some run of bands, its drops fell behind their
-// plan by more than the tolerance and 12 steps.
+// plan by more than the tolerance and the allowance.
 pub spec fn Watch.has_crowding_in(self, stripes: [Stripe], ink: Int) -> Bool {
   every x in 0..@width() {
     has_column(stripes, ink, :crowding, x)
-      == (largest_run(band_excesses(@history(), x, @tolerance_percent)) > 12 * @step())
+      == (largest_run(band_excesses(@history(), x, @tolerance_percent)) > allowance_for(@step()))
   }
 }
 

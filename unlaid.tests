@@ -1,13 +1,13 @@
 // One column can't lay all of its ink. Each band has what it lacks, and whether it was squeezed.
 // There's no tolerance, and the allowance is 120. Returns the first and last bands that are listed.
 fn listed_bands(bands: [(Int, Bool)]) -> (Int, Int)? {
-  var tally = Tally {}
+  var lacks = LackTally {}
   for index, (missing, is_squeezed) in bands {
     band = Span { first_row: 16 * index, last_row: 16 * index + 15, amount: missing }
-    tally.add_lack(band, missing, 120, is_squeezed)
+    lacks.add(band, missing, 120, is_squeezed)
   }
 
-  tally.span.map(span => (span.first_row / 16, span.last_row / 16))
+  lacks.tally.listed.map(span => (span.first_row / 16, span.last_row / 16))
 }
 
 test "a lack is listed from where it was last made up, or from its first squeeze" {
@@ -26,14 +26,14 @@ test "rows after a squeeze are only added to its stripe if they lose the allowan
 // Each band has what stand-ins left unhidden, and what else was lost. There's no tolerance, the
 // allowance is 120, and they may add 1,000 to it. Returns what's listed as missing.
 fn listed_with_mix(bands: [(Int, Int)]) -> Int? {
-  var tally = Tally {}
+  var lacks = LackTally {}
   for index, (unhidden, missing) in bands {
     band = Span { first_row: 16 * index, last_row: 16 * index + 15, amount: missing }
     lack = Lack { column: 0, own: 5000, missing, unhidden, is_squeezed: true }
-    tally.add_with_mix(band, missing, 120, lack, 1000)
+    lacks.add_with_mix(band, missing, 120, lack, 1000)
   }
 
-  tally.span?.amount
+  lacks.tally.listed?.amount
 }
 
 test "what stand-ins leave unhidden is listed if it's over the allowance and their own" {
