@@ -63,16 +63,16 @@ pub type Crowding {
   // The lag that its drops could still catch up, at the end of the last band.
   lags: List<Int>,
   // How far behind its plan it would be in this band, if it always chose the largest drop that fit.
-  arrears: List<u32>,
+  backlogs: List<u32>,
   // Somewhere in this band, no drop as large as its plan would fit. That happens now and then even
   // in a pale ground.
   pub readonly is_squeezed: List<Bool>,
   // Somewhere in this band, the spot had less than `ample_spare`.
   is_dark: List<Bool>,
-  // Somewhere in this band, its arrears were more than the spot's plan left under the limit.
+  // Somewhere in this band, its backlog was more than the spot's plan left under the limit.
   is_crowded: List<Bool>,
 }
-  claim @has_excess.size == @width() and @lags.size == @width() and @arrears.size == @width()
+  claim @has_excess.size == @width() and @lags.size == @width() and @backlogs.size == @width()
   claim @is_squeezed.size == @width() and @is_dark.size == @width() and @is_crowded.size == @width()
   claim @max_lag == 4 * @step and every lag in @lags { -8 * @step <= lag <= @max_lag }
   claim @excesses.size == @width() and every x, losses in @losses {
@@ -103,7 +103,7 @@ pub fn Crowding.new(width: Size, step: u32, limit: u32) -> Crowding {
     excesses: proof_only(range_list(0, width).map(_ => List<Int>())),
     has_excess: List.filled(width, false),
     lags: List.filled(width, 0),
-    arrears: List.filled(width, u32(0)),
+    backlogs: List.filled(width, u32(0)),
     is_squeezed: List.filled(width, false),
     is_dark: List.filled(width, false),
     is_crowded: List.filled(width, false),
@@ -111,19 +111,19 @@ pub fn Crowding.new(width: Size, step: u32, limit: u32) -> Crowding {
 }
 
 pub simd fn Crowding.note_options(edit self, needs: [u32], largest: [u32], spare: [u32]) {
-  require largest.size == needs.size, spare.size == needs.size, @arrears.size == needs.size
+  require largest.size == needs.size, spare.size == needs.size, @backlogs.size == needs.size
   require @is_squeezed.size == needs.size, @is_dark.size == needs.size
   require @is_crowded.size == needs.size
   claim @has_losses_of(old self)
 
   for x, need in needs {
-    // Arrears that saturate are over any `spare`, so the band is crowded either way.
+    // A backlog that saturates is over any `spare`, so the band is crowded either way.
     short = need.saturating_sub(largest[x])
-    arrears = @arrears[x].saturating_add(short).saturating_sub(largest[x].saturating_sub(need))
-    @arrears[x] = arrears
+    backlog = @backlogs[x].saturating_add(short).saturating_sub(largest[x].saturating_sub(need))
+    @backlogs[x] = backlog
     @is_squeezed[x] = @is_squeezed[x] or short > 0
     @is_dark[x] = @is_dark[x] or spare[x] < @ample_spare
-    @is_crowded[x] = @is_crowded[x] or spare[x] < min(arrears, @ample_spare)
+    @is_crowded[x] = @is_crowded[x] or spare[x] < min(backlog, @ample_spare)
   }
 }
 
@@ -162,7 +162,7 @@ pub fn Crowding.add(edit self, x: Size, band: Span, excess: Int, allowance: Int,
 pub fn Crowding.begin_band(edit self) {
   claim @has_losses_of(old self)
 
-  @arrears.fill(0)
+  @backlogs.fill(0)
   @is_squeezed.fill(false)
   @is_dark.fill(false)
   @is_crowded.fill(false)

@@ -67,7 +67,7 @@ test "a loss that's been made up doesn't begin the next stripe" {
     == in_bands(2, 2, 200)
 }
 
-test "a band is crowded by its arrears, unless the spot is within a third of the limit" {
+test "a band is crowded by its backlog, unless the spot is within a third of the limit" {
   (rows, spare, is_crowded) =
     each((1, 300, false), (2, 300, true), (2, 599, true), (16, 600, false))
   var crowding = Crowding(1, 10, 900)
@@ -83,7 +83,7 @@ test "a column is squeezed until the end of a band in which a drop that it neede
   expect crowding.is_squeezed == [false, false]
 }
 
-test "larger drops that fit pay off a band's arrears" {
+test "larger drops that fit pay off a band's backlog" {
   (largest, is_crowded) = each((u32(349), true), (350, false))
   var crowding = Crowding(1, 10, 900)
   for drop in [0, largest, 0] { crowding.note_options([300], [u32(drop)], [550]) }

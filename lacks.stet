@@ -47,7 +47,7 @@ data Help { taken: Int = 0, extra: Int = 0 }
 // The shifting and replacing of one ink in the current band.
 pub type Ledger {
   // A neighbor that's farther behind than this is crowded, and its later drops won't catch up.
-  max_arrears: Int,
+  max_debt: Int,
   moves: List<Move> = [],
   // What it has planned in place of other inks, by their indexes and then the column.
   parts: Map<Size, Map<Size, Int>> = Map(),
@@ -63,9 +63,9 @@ pub type Ledger {
   stood_in: List<Int>,
   // How far its drops are behind its own amounts, from earlier bands. It has to catch up before it
   // hides any ink, or its lucky bands would count and its unlucky ones wouldn't.
-  arrears: List<Int>,
+  debts: List<Int>,
 }
-  claim @is_short.size == @width() and @help.size == @width() and @arrears.size == @width()
+  claim @is_short.size == @width() and @help.size == @width() and @debts.size == @width()
   claim @replaced.size == @width() and @stood_in.size == @width()
   claim every amount in @stood_in { amount >= 0 }
   claim every _, columns in @parts, x, part in columns { x < @width() and 0 < part <= @stood_in[x] }
@@ -88,13 +88,13 @@ pub fn Ledger.new(width: Size, step: u32) -> Ledger {
   claim result.width() == width and every cut in result.cut { cut == 0 }
 
   Ledger {
-    max_arrears: 2 * Int(step),
+    max_debt: 2 * Int(step),
     cut: List.filled(width, 0),
     replaced: List.filled(width, 0),
     is_short: List.filled(width, false),
     help: List.filled(width, Help {}),
     stood_in: List.filled(width, 0),
-    arrears: List.filled(width, 0),
+    debts: List.filled(width, 0),
   }
 }
 
@@ -150,15 +150,15 @@ pub fn Ledger.add_covers(
   parts = @parts.get(owner) else return
   for x, part in parts {
     taken = total_of(@help[x].taken + @stood_in[x])
-    ahead = lead_of(total_of(planned[x] - taken), placed[x], @arrears[x])
+    ahead = lead_of(total_of(planned[x] - taken), placed[x], @debts[x])
     edit cover = covers.get_or_insert(x, Cover {})
     cover.laid = total_of(cover.laid + share_of(max(ahead, 0), part, taken))
     if is_squeezed[x] or @is_short[x] { cover.is_squeezed = true }
   }
 }
 
-// How far a column's drops are ahead of its own amounts, once it has caught up its arrears.
-fn lead_of(own: Int, placed: Int, arrears: Int) -> Int { total_of(placed - own - arrears) }
+// How far a column's drops are ahead of its own amounts, once it has paid its debt.
+fn lead_of(own: Int, placed: Int, debt: Int) -> Int { total_of(placed - own - debt) }
 
 // An extra is divided in proportion to what was taken.
 fn share_of(extra: Int, part: Int, taken: Int) -> Int {
@@ -187,9 +187,9 @@ pub fn Ledger.end_band(
     taken = total_of(help.taken + @stood_in[x])
     if taken == 0 { continue }
     planned[x] = total_of(planned[x] - taken)
-    ahead = lead_of(planned[x], placed[x], @arrears[x])
+    ahead = lead_of(planned[x], placed[x], @debts[x])
     extra = max(ahead, 0)
-    @arrears[x] = min(total_of(extra - ahead), @max_arrears)
+    @debts[x] = min(total_of(extra - ahead), @max_debt)
 
     // This is in the other inks' covers, so it can't count here too.
     for_other_inks = share_of(extra, @stood_in[x], taken)
