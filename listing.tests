@@ -240,6 +240,12 @@ fn ends_in_ground(seed: u64, is_idle: Bool = false) -> Int {
     scene = scene.with_idle_limits(seed)
   }
 
+  stray_ends(ground, scene)
+}
+
+// Returns how many ends of the scene's stripes are far from anything that isn't its ground. None
+// may be where that's pale and prints in full.
+fn stray_ends(ground: Scene, scene: Scene) -> Int {
   is_dark = List.filled_by(scene.rows, row => {
     any ink, plane in ground.tones { plane[row] != scene.tones[ink][row] }
   })
@@ -280,9 +286,47 @@ test "making up for a due nozzle's drop doesn't draw a stripe out into a pale gr
   expect ends_in_ground(each(18_106, 27_982, 55_275), is_idle: true) == 0
 }
 
-// Each figure is only slightly crowded, and its ground has a refused drop now and then. In the
-// first, another ink's due drops fill half of the limit, and this ink keeps up by its own.
+// Returns a ground of 800 rows, and the same with a figure in rows 200 to 599. Each ink has its
+// idle limit, its tone in the ground and its tone in the figure.
+fn one_figure(limit: u32, inks: [(Int, Int, Int)]) -> (Scene, Scene) {
+  printer = Printer {
+    ..printer_with(inks.map(ink => usual_ink(idle_limit: u16(ink.0))), limit),
+    tolerance_percent: 0,
+  }
+
+  tones = inks.map(ink => List.filled(800, List.filled(15, u8(ink.1))))
+  ground = Scene { printer, width: 15, rows: 800, tones }
+  var scene = copy ground
+  for ink, edit plane in scene.tones {
+    for row in 200..600 { plane[row].fill(u8(inks[ink].2)) }
+  }
+
+  (ground, scene)
+}
+
+// Only one drop fits at a spot, and the second ink's wakes take every other row. The first ink's
+// figure asks for a little more than the rest, and its drops are often refused in the ground too.
+// Each case fails without the rule that pale bands have to lose the allowance by themselves, which
+// is `pale` in crowding.stet.
 test "a slightly crowded figure's stripe keeps out of a ground that prints in full" {
+  (limit, inks, fingerprint) = each(
+    (50_000, [(0, 11, 49), (1, 4, 15)], 804_056_200),
+    (55_000, [(0, 13, 49), (1, 17, 41)], 545_715_356),
+    (45_000, [(20, 15, 49), (1, 4, 15)], 762_960_388),
+  )
+
+  (ground, scene) = one_figure(u32(limit), inks)
+  print = scene.print()
+  expect stray_ends(ground, scene) == 0
+  expect print.job.stripes().any(stripe => stripe.cause == :crowding)
+
+  // Few scenes need the rule. If these drops change, check that they still fail without it.
+  expect print.fingerprint() == fingerprint
+}
+
+// In the first, another ink's due drops fill half of the limit, and this ink keeps up by its own.
+// That one fails if `Wetting.find_needs` counts the drops that didn't fit there.
+test "a ground that has a refused drop now and then is left out of a slight stripe" {
   (seed, is_idle) = each((10_545, true), (147_913, true), (147_913, false))
   expect ends_in_ground(u64(seed), is_idle) == 0
 }
