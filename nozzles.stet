@@ -6,26 +6,20 @@
 // A failed check would end the caller's process, so each has to be proved safe.
 must only panic explicitly
 
-part proofs/nozzles
-
-import ./channel {
-  Balance, Channel, ending_keeps_turns, ending_keeps_wet, grants_serve, planned_before, planned_by,
-  plans_differ_in_one_ink, volumes_are_real, wakes_keep_wet,
-}
-import ./diffusion { goes_right }
-import ./limit { Scale, is_scale_for, is_share, scale_for, scaled, scaling_gives_share }
-import ./mixing {
-  are_mixes, can_mix, covers_of, have_parts, keeps_parts, parts_have_owners, replace_inks,
-  stands_in_at,
-}
-import ./order { Orders, is_order, row_order, strip_width, turn_of }
+import ./channel { Balance, Channel, planned_before }
+import ./limit { Scale, is_share }
+import ./mixing { are_mixes, covers_of, have_parts, keeps_parts, replace_inks }
+import ./order { Orders, row_order }
 import ./packing { buffer_size, code_in, pack }
 import ./printer { BadSetup, Printer, StandIn, max_count }
 import ./sideways { are_capacities }
+import ./stages {
+  are_asked_for, can_be_mixed, can_be_placed, end_row, fire_inks, have_taken_turns, have_used_room,
+  keeps_room_used, keeps_turns, limit_inks, only_stand_ins_are_unasked, request_at, request_of,
+  same_drops, same_plans, shift_inks, stages_print, stays_wet,
+}
 import ./stripes { Replacement, Stripe, are_in_order }
 import ./totals { too_many_rows, too_much_ink }
-import ./wakes { Bid, Wake, grant, wake_at }
-import ./watch { band_rows }
 
 // Why a call on a job was refused. It has then changed nothing.
 pub type BadCall =
@@ -61,70 +55,6 @@ pub type Job {
   claim @spare.size == @width and @room.size == @width and are_mixes(@mixes, @channels.size)
   // No spot receives more than the total ink limit.
   claim every x in 0..@width { @channels.sum(channel => channel.ink_at(x)) <= @limit }
-
-// What the first `inks` planes ask for at column x, together.
-spec fn request_at(channels: [Channel], planes: [[u8]], inks: Int, x: Int) -> Int {
-  range_list(0, inks).sum(ink => request_of(channels, planes, ink, x))
-}
-
-spec fn request_of(channels: [Channel], planes: [[u8]], ink: Int, x: Int) -> Int {
-  claim 0 <= result < 1 << 24
-
-  if 0 <= ink < min(channels.size, planes.size) and 0 <= x < planes[ink].size {
-    planes[ink][x] * channels[ink].tone_femtoliters
-  } else {
-    0
-  }
-}
-
-// `spare` is what all inks' shifted plans leave under the limit, and it has no room for a
-// shortfall.
-spec fn have_used_room(channels: [Channel], spare: [u32], reach: Int, limit: Int) -> Bool {
-  opaque
-
-  (every x, left in spare { shifted_before(channels.size, channels, x) + left == limit })
-    and every channel in channels {
-      channel.width() == spare.size and channel.has_used_room(spare, reach)
-    }
-}
-
-// What's replaced at a spot was asked for there, and is more than its column can lay. A spot whose
-// tone is 0 only has a drop of that ink if it stands in for one of those.
-spec fn are_asked_for(channels: [Channel], mixes: [List<StandIn>], planes: [[u8]]) -> Bool {
-  opaque
-
-  planes.size == channels.size and every ink, channel in channels {
-    planes[ink].size == channel.width()
-      and channel.own.size == channel.width()
-      and every x, tone in planes[ink] {
-        (channel.replacing[x] == 0 or (tone > 0 and channel.own[x] > channel.capacities[x]))
-          and (tone > 0
-            or stands_in_at(ink, x, channels, mixes)
-            or every head in 0..channel.bar.heads.size { channel.code(head, x) == 0 })
-      }
-  }
-}
-
-// Wherever a due nozzle could have fired by itself, it did, or one that had been due as long did.
-// So it waits for each other nozzle at most once.
-spec fn have_taken_turns(
-  channels: [Channel],
-  before: [Channel],
-  planes: [[u8]],
-  limits: [u32],
-  row: Int,
-) -> Bool {
-  opaque
-
-  before.size == channels.size
-    and planes.size == channels.size
-    and every ink, channel in channels, x, limit in limits, is_right: Bool {
-      if before[ink].due_since(x, is_right, planes[ink], channel.planned, limit, row)
-          is some(due_row) {
-        any other, fired in channels { fired.has_fired_due_by(before[other], x, due_row) }
-      }
-    }
-}
 
 // Begins a tile that's `width` columns wide. The job keeps its own copy of what it needs.
 export fn Job.new(printer: Printer, width: Int) -> Job fails BadSetup {
@@ -236,39 +166,7 @@ export fn Job.add_row(edit self, planes: [[u8]]) fails BadCall {
   if planes.any(tones => tones.size != @width) { fail :wrong_plane_width }
 
   next_row = Size.of(@rows + 1) else too_many_rows()
-  @totals.fill(0)
-  for ink, tones in planes {
-    invariant every x, total in @totals {
-      total == request_at(@channels, planes, ink, x) and total <= ink << 24
-    }
-
-    @channels[ink].add_request(tones, edit @totals)
-  }
-
-  for x, total in @totals { @scales[x] = scale_for(total, @limit) }
-
-  @spare.fill(@limit)
-  for ink, tones in planes {
-    invariant @channels.size == planes.size
-    invariant every i in 0..ink { @channels[i].has_planned(planes[i], (old @channels)[i]) }
-    invariant every i in ink..planes.size { identical(@channels[i], (old @channels)[i]) }
-    invariant every i in 0..ink, x in 0..@width {
-      is_share(@channels[i].own[x], request_of(old @channels, planes, i, x), @totals[x], @limit)
-    }
-
-    invariant every x in 0..@width { planned_before(ink, @channels, x) + @spare[x] == @limit }
-    invariant has_only_shared(old @channels, planes, ink, @limit, @scales, @spare)
-
-    proof next_plane_has_room(old @channels, planes, ink, @limit, @scales, @spare)
-    spec before = @channels
-    @channels[ink].plan_row(tones, @scales, edit @spare)
-    prove every x in 0..@width {
-      planned_before(ink, @channels, x) == planned_before(ink, before, x)
-    } by {
-      plans_differ_in_one_ink(ink, before, @channels, x, ink)
-    }
-  }
-
+  limit_inks(edit @channels, planes, @limit, edit @totals, edit @scales, edit @spare)
   spec limited = @channels
   order = row_order(planes.size, @rows)
   shift_inks(edit @channels, order, edit @spare, @reach, @rows)
@@ -313,272 +211,6 @@ export fn Job.add_row(edit self, planes: [[u8]]) fails BadCall {
   }
 
   @rows = next_row
-}
-
-// The inks take turns to shift what their nozzles can't lay, into each spot's `spare`.
-fn shift_inks(edit channels: [Channel], order: [Size], edit spare: [u32], reach: u8, row: Size) {
-  proved require is_order(order, channels.size)
-  proved require every channel in channels {
-    channel.width() == spare.size and channel.planned == channel.own and channel.has_rows(row)
-  }
-
-  claim every ink, channel in channels {
-    channel.is_shift_of((old channels)[ink]) and channel.has_used_room(spare, reach)
-  }
-
-  claim every x in 0..spare.size {
-    planned_before(channels.size, channels, x) + spare[x]
-      == planned_before(channels.size, old channels, x) + (old spare)[x]
-  }
-
-  for turn, ink in order {
-    invariant every i, channel in channels {
-      if turn_of(i, order) < turn {
-        channel.is_shift_of((old channels)[i]) and channel.has_used_room(spare, reach)
-      } else {
-        identical(channel, (old channels)[i])
-      }
-    }
-
-    invariant every x in 0..spare.size {
-      planned_before(channels.size, channels, x) + spare[x]
-        == planned_before(channels.size, old channels, x) + (old spare)[x]
-    }
-
-    spec before = channels
-    channels[ink].shift_row(edit spare, reach, row)
-    prove every x in 0..spare.size {
-      planned_before(channels.size, channels, x) - planned_before(channels.size, before, x)
-        == planned_by(channels, ink, x) - planned_by(before, ink, x)
-    } by {
-      plans_differ_in_one_ink(channels.size, before, channels, x, ink)
-    }
-  }
-}
-
-// Due nozzles get their `room` before any drop is chosen, or an ink that's often last could dry.
-fn fire_inks(
-  edit channels: [Channel],
-  order: [Size],
-  planes: [[u8]],
-  orders: Orders,
-  spare: [u32],
-  edit room: [u32],
-  row: Size,
-) {
-  proved require is_order(order, channels.size) and orders.inks == channels.size
-  proved require spare.size == room.size and row < 1 << 56
-  proved require planes.size == channels.size and every tones in planes { tones.size == room.size }
-  proved require every channel in channels {
-    channel.width() == room.size and channel.is_in(row) and channel.can_place()
-  }
-
-  claim every ink, channel in channels {
-    channel.is_placing_of((old channels)[ink])
-      and channel.wakes_only_for(planes[ink])
-      and channel.has_kept_wet(planes[ink], (old channels)[ink], room, row)
-  }
-
-  claim every x in 0..room.size {
-    channels.sum(channel => channel.ink_at(x)) + room[x] == (old room)[x]
-  }
-
-  claim have_taken_turns(channels, old channels, planes, old room, row)
-
-  wake_inks(edit channels, order, planes, edit room, row)
-  spec woken = channels
-  place_inks(edit channels, orders, spare, edit room, row)
-  proof wakes_take_turns(old channels, woken, channels, planes, old room, row)
-  prove every ink, channel in channels {
-    channel.is_placing_of((old channels)[ink])
-      and channel.wakes_only_for(planes[ink])
-      and channel.has_kept_wet(planes[ink], (old channels)[ink], room, row)
-  } by {
-    wakes_keep_wet((old channels)[ink], woken[ink], channel, planes[ink], room, row)
-  }
-}
-
-// Chooses all inks' wakes, out of each spot's `room`. The inks' order only settles equal lots.
-fn wake_inks(edit channels: [Channel], order: [Size], planes: [[u8]], edit room: [u32], row: Size) {
-  proved require is_order(order, channels.size)
-  proved require planes.size == channels.size and every tones in planes { tones.size == room.size }
-  proved require every channel in channels { channel.width() == room.size }
-  claim every ink, channel in channels {
-    channel.is_waking_of((old channels)[ink], planes[ink], row) and channel.leaves(room)
-  }
-
-  claim every x in 0..room.size {
-    channels.sum(channel => channel.wake_at(x)) + room[x] == (old room)[x]
-  }
-
-  claim have_woken_in_turn(channels, old channels, planes, old room, row)
-
-  var bids = List<Bid>()
-  for turn, ink in order {
-    invariant every i, channel in channels {
-      if turn_of(i, order) < turn { channel.has_bids(bids, i, planes[i], row) }
-    }
-
-    invariant every bid in bids {
-      bid.ink < channels.size and channels[bid.ink].may_bid(bid, planes[bid.ink], row)
-    }
-
-    channels[ink].add_bids(planes[ink], row, ink, edit bids)
-  }
-
-  spec made = bids
-  var wakes = channels.map(channel => channel.wetting.blank_wakes())
-  grant(bids, edit wakes, edit room)
-  spec granted = wakes
-  prove every ink, channel in channels {
-    channel.is_served_by(granted[ink], planes[ink], room, row)
-  } by {
-    grants_serve(channel, ink, made, granted, planes[ink], room, row)
-  }
-
-  for ink, taken in take wakes {
-    invariant every i in 0..ink {
-      channels[i].is_waking_of((old channels)[i], planes[i], row)
-        and channels[i].leaves(room)
-        and channels[i].wetting.wakes == granted[i]
-        and every x in 0..room.size { channels[i].wake_at(x) == wake_at(granted[i], x) }
-    }
-
-    invariant every i in ink..channels.size { identical(channels[i], (old channels)[i]) }
-
-    channels[ink].wake_row(taken, planes[ink], room, row)
-  }
-
-  prove every x in 0..room.size {
-    channels.sum(channel => channel.wake_at(x)) == granted.sum(each => wake_at(each, x))
-  }
-
-  proof grants_take_turns(old channels, channels, made, granted, planes, old room, row)
-}
-
-// Chooses all inks' drops out of each spot's `room`, a strip at a time.
-fn place_inks(edit channels: [Channel], orders: Orders, spare: [u32], edit room: [u32], row: Size) {
-  proved require orders.inks == channels.size and spare.size == room.size and row < 1 << 56
-  proved require every channel in channels {
-    channel.width() == room.size
-      and channel.is_in(row)
-      and channel.can_place()
-      and channel.has_wakes(row)
-      and channel.leaves(room)
-  }
-
-  claim every ink, channel in channels { channel.has_placed((old channels)[ink], room, row) }
-  claim every x in 0..room.size {
-    channels.sum(channel => channel.ink_at(x)) + room[x]
-      == (old room)[x] + (old channels).sum(channel => channel.wake_at(x))
-  }
-
-  for ink, edit channel in channels {
-    invariant every i in 0..ink {
-      channels[i].is_at(if goes_right(row) { 0 } else { room.size }, (old channels)[i], room, row)
-        and every x in 0..room.size {
-          channels[i].next_volume_at(x) == (old channels)[i].wake_at(x)
-        }
-    }
-
-    invariant every i in ink..channels.size { identical(channels[i], (old channels)[i]) }
-
-    channel.begin_drops(row, ink)
-  }
-
-  strips = room.size.ceil_div(strip_width)
-  for step in 0..strips {
-    spec edge = min(strip_width * if goes_right(row) { step } else { strips - step }, room.size)
-
-    invariant every i, channel in channels { channel.is_at(edge, (old channels)[i], room, row) }
-    invariant every x in 0..room.size {
-      channels.sum(channel => channel.next_volume_at(x)) + room[x]
-        == (old room)[x] + (old channels).sum(channel => channel.wake_at(x))
-    }
-
-    strip = if goes_right(row) { step } else { strips - 1 - step }
-    left = strip * strip_width
-    right = min(left + strip_width, room.size)
-    place_strip(
-      edit channels,
-      orders.for_strip(strip, row),
-      edit room,
-      left,
-      right,
-      row,
-      proof_only(old channels),
-    )
-  }
-
-  spec chosen = channels
-  for ink, edit channel in channels {
-    invariant every i in 0..ink {
-      channels[i].has_placed((old channels)[i], room, row)
-        and every x in 0..room.size { channels[i].ink_at(x) == chosen[i].next_volume_at(x) }
-    }
-
-    invariant every i in ink..channels.size { identical(channels[i], chosen[i]) }
-
-    channel.end_drops(spare, row)
-  }
-}
-
-// The inks take turns to choose their drops from column `left` up to `right`. `woken` has them as
-// they were before they began the row's drops.
-fn place_strip(
-  edit channels: [Channel],
-  order: [Size],
-  edit room: [u32],
-  left: Size,
-  right: Size,
-  row: Size,
-  woken: ProofOnly<List<Channel>>,
-) {
-  spec from = if goes_right(row) { left } else { right }
-  spec to = if goes_right(row) { right } else { left }
-
-  proved require is_order(order, channels.size) and left < right <= room.size
-  proved require woken.size == channels.size
-    and every ink, channel in channels { channel.is_at(from, woken[ink], room, row) }
-  claim every ink, channel in channels { channel.is_at(to, woken[ink], room, row) }
-  claim every x in 0..room.size {
-    channels.sum(channel => channel.next_volume_at(x)) + room[x]
-      == (old channels).sum(channel => channel.next_volume_at(x)) + (old room)[x]
-  }
-
-  for turn, ink in order {
-    invariant every i, channel in channels {
-      channel.is_at(if turn_of(i, order) < turn { to } else { from }, woken[i], room, row)
-    }
-
-    // What the inks have taken of a spot and the room that's left there always add up.
-    invariant every x in 0..room.size {
-      channels.sum(channel => channel.next_volume_at(x)) + room[x]
-        == (old channels).sum(channel => channel.next_volume_at(x)) + (old room)[x]
-    }
-
-    channels[ink].place_strip(edit room, left, right, row)
-  }
-}
-
-// Ends the band if it's whole. An ink is judged by its stand-ins' drops too, so those are counted
-// before any ink's band ends.
-fn end_row(edit channels: [Channel], mixes: [List<StandIn>], rows: Size) {
-  proved require are_mixes(mixes, channels.size)
-  proved require every channel in channels {
-    channel.watch.rows == rows and channel.watch.is_in_band()
-  }
-
-  claim every ink, channel in channels { channel.is_ending_of((old channels)[ink]) }
-
-  if rows % band_rows != 0 { return }
-  covers = covers_of(channels, mixes)
-  for ink, edit channel in channels {
-    invariant every i in 0..ink { channels[i].is_ending_of((old channels)[i]) }
-    invariant every i in ink..channels.size { identical(channels[i], (old channels)[i]) }
-
-    channel.end_band(covers[ink])
-  }
 }
 
 // Fills one head's firing buffer for the latest row. Each byte has the codes of two nozzles, with

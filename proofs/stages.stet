@@ -1,23 +1,6 @@
-// Why a spot's plan and its drops stay under the limit, whatever order the inks take turns in.
+// Why what each stage of a row has done is still true at the row's end.
 
-part of nozzles
-
-// Wherever a due nozzle could fire by itself, one that has been due as long is chosen to.
-spec fn have_woken_in_turn(
-  woken: [Channel],
-  before: [Channel],
-  planes: [[u8]],
-  limits: [u32],
-  row: Int,
-) -> Bool {
-  opaque
-
-  planes.size == before.size and every ink, channel in before, x, limit in limits, is_right: Bool {
-    if channel.due_since(x, is_right, planes[ink], channel.planned, limit, row) is some(due_row) {
-      any other in woken { other.has_woken_due_by(x, due_row) }
-    }
-  }
-}
+part of stages
 
 proof fn grants_take_turns(
   before: [Channel],
@@ -73,7 +56,7 @@ proof fn wakes_take_turns(
   }
 }
 
-proof fn keeps_turns(
+pub proof fn keeps_turns(
   start: [Channel],
   limited: [Channel],
   shifted: [Channel],
@@ -121,105 +104,6 @@ proof fn same_turns(
   claim have_taken_turns(done, start, planes, limits, row)
 }
 
-proof fn requests_add_up(channels: [Channel], planes: [[u8]], some_inks: Int, inks: Int, x: Int) {
-  require 0 <= some_inks <= inks
-  claim 0 <= request_at(channels, planes, some_inks, x) <= request_at(channels, planes, inks, x)
-}
-
-// A request's share fits in `spare`, and leaves enough for the inks after those that ask for
-// `asked`.
-spec fn has_room_for(
-  request: u32,
-  asked: Int,
-  total: Int,
-  limit: u32,
-  scale: Scale,
-  spare: u32,
-) -> Bool {
-  scaled(request, scale) <= spare
-    and is_share(scaled(request, scale), request, total, limit)
-    and (limit - spare + scaled(request, scale)) << 31 <= asked * scale
-}
-
-proof fn next_ink_has_room(
-  request: u32,
-  asked: Int,
-  total: Int,
-  limit: u32,
-  scale: Scale,
-  spare: u32,
-) {
-  require request < 1 << 24, 0 <= asked, asked + request <= total, is_scale_for(scale, total, limit)
-  require (limit - spare) << 31 <= asked * scale
-  claim has_room_for(request, asked + request, total, limit, scale, spare)
-
-  scaling_gives_share(request, total, limit, scale)
-}
-
-// The first `inks` planes have taken no more of any spot than their scaled requests.
-spec fn has_only_shared(
-  channels: [Channel],
-  planes: [[u8]],
-  inks: Int,
-  limit: u32,
-  scales: [Scale],
-  spare: [u32],
-) -> Bool {
-  scales.size == spare.size and every x, scale in scales {
-    (limit - spare[x]) << 31 <= request_at(channels, planes, inks, x) * scale
-  }
-}
-
-proof fn next_plane_has_room(
-  channels: [Channel],
-  planes: [[u8]],
-  ink: Int,
-  limit: u32,
-  scales: [Scale],
-  spare: [u32],
-) {
-  require 0 <= ink < planes.size, channels.size == planes.size, planes[ink].size == scales.size
-  require has_only_shared(channels, planes, ink, limit, scales, spare)
-  require every x, scale in scales {
-    is_scale_for(scale, request_at(channels, planes, planes.size, x), limit)
-  }
-
-  claim every x, tone in planes[ink] {
-    has_room_for(
-      u32(tone) * channels[ink].tone_femtoliters,
-      request_at(channels, planes, ink + 1, x),
-      request_at(channels, planes, planes.size, x),
-      limit,
-      scales[x],
-      spare[x],
-    )
-  } by {
-    requests_add_up(channels, planes, ink + 1, planes.size, x)
-    requests_add_up(channels, planes, 0, ink, x)
-    next_ink_has_room(
-      u32(tone) * channels[ink].tone_femtoliters,
-      request_at(channels, planes, ink, x),
-      request_at(channels, planes, planes.size, x),
-      limit,
-      scales[x],
-      spare[x],
-    )
-  }
-}
-
-// What the first `inks` channels have at column x after shifting.
-spec fn shifted_before(inks: Int, channels: [Channel], x: Int) -> Int {
-  range_list(0, inks).sum(ink => shifted_by(channels, ink, x))
-}
-
-spec fn shifted_by(channels: [Channel], ink: Int, x: Int) -> Int {
-  if 0 <= ink < channels.size and 0 <= x < channels[ink].shifted.size {
-    channels[ink].shifted[x]
-  } else {
-    0
-  }
-}
-
 proof fn shifted_was_planned(inks: Int, shifted: [Channel], done: [Channel], x: Int) {
   require 0 <= inks <= shifted.size, done.size == shifted.size
   require every ink, channel in shifted {
@@ -231,7 +115,7 @@ proof fn shifted_was_planned(inks: Int, shifted: [Channel], done: [Channel], x: 
   if inks > 0 { shifted_was_planned(inks - 1, shifted, done, x) }
 }
 
-proof fn keeps_room_used(
+pub proof fn keeps_room_used(
   shifted: [Channel],
   done: [Channel],
   spare: [u32],
@@ -259,7 +143,7 @@ proof fn keeps_room_used(
   }
 }
 
-proof fn same_plans(inks: Int, before: [Channel], after: [Channel], x: Int) {
+pub proof fn same_plans(inks: Int, before: [Channel], after: [Channel], x: Int) {
   require 0 <= inks <= before.size, after.size == before.size
   require every ink, channel in after { channel.has_plan_of(before[ink]) }
   claim planned_before(inks, after, x) == planned_before(inks, before, x)
@@ -267,7 +151,7 @@ proof fn same_plans(inks: Int, before: [Channel], after: [Channel], x: Int) {
   if inks > 0 { same_plans(inks - 1, before, after, x) }
 }
 
-proof fn same_drops(before: [Channel], after: [Channel], x: Int) {
+pub proof fn same_drops(before: [Channel], after: [Channel], x: Int) {
   require after.size == before.size
   require every ink, channel in after { channel.is_ending_of(before[ink]) }
   claim after.sum(channel => channel.ink_at(x)) == before.sum(channel => channel.ink_at(x))
@@ -275,7 +159,7 @@ proof fn same_drops(before: [Channel], after: [Channel], x: Int) {
   prove every ink, channel in after { channel.ink_at(x) == before[ink].ink_at(x) }
 }
 
-proof fn can_be_mixed(
+pub proof fn can_be_mixed(
   start: [Channel],
   limited: [Channel],
   shifted: [Channel],
@@ -294,7 +178,7 @@ proof fn can_be_mixed(
   claim can_mix(shifted, width)
 }
 
-proof fn can_be_placed(
+pub proof fn can_be_placed(
   limited: [Channel],
   shifted: [Channel],
   mixed: [Channel],
@@ -315,7 +199,7 @@ proof fn can_be_placed(
 }
 
 // Each list has the channels after one more stage of a row.
-proof fn stages_print(
+pub proof fn stages_print(
   start: [Channel],
   limited: [Channel],
   shifted: [Channel],
@@ -371,7 +255,7 @@ proof fn stages_print_ink(
   volumes_are_real(done)
 }
 
-proof fn stays_wet(
+pub proof fn stays_wet(
   start: [Channel],
   limited: [Channel],
   shifted: [Channel],
@@ -397,7 +281,7 @@ proof fn stays_wet(
   }
 }
 
-proof fn only_stand_ins_are_unasked(
+pub proof fn only_stand_ins_are_unasked(
   start: [Channel],
   done: [Channel],
   mixes: [List<StandIn>],
