@@ -8,15 +8,14 @@ must only panic explicitly
 
 import ./channel { Balance, Channel, planned_before }
 import ./limit { Scale, is_share }
-import ./mixing { are_mixes, covers_of, have_parts, keeps_parts, replace_inks }
+import ./mixing { are_mixes, covers_of, have_parts, replace_inks }
 import ./order { Orders, row_order }
 import ./packing { buffer_size, code_in, pack }
 import ./printer { BadSetup, Printer, StandIn, max_count }
 import ./sideways { are_capacities }
 import ./stages {
-  are_asked_for, can_be_mixed, can_be_placed, end_row, fire_inks, have_taken_turns, have_used_room,
-  keeps_room_used, keeps_turns, limit_inks, only_stand_ins_are_unasked, request_at, request_of,
-  same_drops, same_plans, shift_inks, stages_print, stays_wet,
+  Stages, are_asked_for, end_row, have_taken_turns, have_used_room, limit_inks, place_inks,
+  request_at, request_of, row_is_printed, row_keeps_its_plan, row_keeps_wet, shift_inks, wake_inks,
 }
 import ./stripes { Replacement, Stripe, are_in_order }
 import ./totals { too_many_rows, too_much_ink }
@@ -166,48 +165,42 @@ export fn Job.add_row(edit self, planes: [[u8]]) fails BadCall {
   if planes.any(tones => tones.size != @width) { fail :wrong_plane_width }
 
   next_row = Size.of(@rows + 1) else too_many_rows()
+  order = row_order(planes.size, @rows)
+  @room.fill(@limit)
+
+  // Each `spec` line keeps the channels as they are then, for the proof alone.
   limit_inks(edit @channels, planes, @limit, edit @totals, edit @scales, edit @spare)
   spec limited = @channels
-  order = row_order(planes.size, @rows)
   shift_inks(edit @channels, order, edit @spare, @reach, @rows)
   spec shifted = @channels
   @shifted_spare = proof_only(@spare)
-  proof can_be_mixed(old @channels, limited, shifted, planes, @width, @rows)
   replace_inks(edit @channels, @mixes, edit @spare)
   spec mixed = @channels
-  proof can_be_placed(limited, shifted, mixed, @width, @rows)
-  @room.fill(@limit)
   spec limits = @room
-  prove limits == range_list(0, @width).map(_ => @limit)
-  fire_inks(edit @channels, order, planes, @orders, @spare, edit @room, @rows)
+  wake_inks(edit @channels, order, planes, edit @room, @rows)
+  spec woken = @channels
+  place_inks(edit @channels, @orders, @spare, edit @room, @rows)
   spec placed = @channels
   end_row(edit @channels, @mixes, next_row)
-  proof stages_print(old @channels, limited, shifted, mixed, placed, @channels, planes)
-  proof stays_wet(old @channels, limited, shifted, mixed, placed, @channels, planes, @room, @rows)
-  proof keeps_turns(
-    old @channels,
-    limited,
-    shifted,
-    mixed,
-    placed,
-    @channels,
-    planes,
-    limits,
-    @rows,
-  )
-  proof keeps_parts(mixed, @channels, @mixes)
-  proof keeps_room_used(shifted, @channels, @shifted_spare, @reach, @limit)
-  proof only_stand_ins_are_unasked(old @channels, @channels, @mixes, planes)
-  prove every x in 0..@width {
-    planned_before(planes.size, @channels, x) == planned_before(planes.size, mixed, x)
-  } by {
-    same_plans(planes.size, mixed, @channels, x)
-  }
 
-  prove every x in 0..@width {
-    @channels.sum(channel => channel.ink_at(x)) == placed.sum(channel => channel.ink_at(x))
-  } by {
-    same_drops(placed, @channels, x)
+  proof {
+    stages = Stages {
+      planes,
+      row: @rows,
+      room: @room,
+      start: old @channels,
+      limited,
+      shifted,
+      mixed,
+      woken,
+      placed,
+      done: @channels,
+    }
+
+    prove limits == range_list(0, @width).map(_ => @limit)
+    row_is_printed(stages, @mixes)
+    row_keeps_its_plan(stages, @shifted_spare, @reach, @limit)
+    row_keeps_wet(stages, limits)
   }
 
   @rows = next_row

@@ -1,7 +1,7 @@
 // The stages of a row, each of which takes all of the inks one step from tones to drops.
 // `Job.add_row` runs them in this order, with mixing.stet's `replace_inks` after shifting.
 
-part specs/stages, proofs/limiting, proofs/stages
+part specs/stages, proofs/limiting, proofs/waking, proofs/stages
 
 import ./channel {
   Channel, ending_keeps_turns, ending_keeps_wet, grants_serve, planned_before, planned_by,
@@ -9,7 +9,7 @@ import ./channel {
 }
 import ./diffusion { goes_right }
 import ./limit { Scale, is_scale_for, is_share, scale_for, scaled, scaling_gives_share }
-import ./mixing { are_mixes, can_mix, covers_of, have_parts, parts_have_owners, stands_in_at }
+import ./mixing { are_mixes, covers_of, have_parts, keeps_parts, parts_have_owners, stands_in_at }
 import ./order { Orders, is_order, strip_width, turn_of }
 import ./printer { StandIn, max_count }
 import ./wakes { Bid, Wake, grant, wake_at }
@@ -126,50 +126,15 @@ pub fn shift_inks(
   }
 }
 
-// Due nozzles get their `room` before any drop is chosen, or an ink that's often last could dry.
-pub fn fire_inks(
+// Chooses all inks' wakes, out of each spot's `room`. They get that before any other drop is
+// chosen, or an ink that's often last could dry. The inks' order only settles equal lots.
+pub fn wake_inks(
   edit channels: [Channel],
   order: [Size],
   planes: [[u8]],
-  orders: Orders,
-  spare: [u32],
   edit room: [u32],
   row: Size,
 ) {
-  proved require is_order(order, channels.size) and orders.inks == channels.size
-  proved require spare.size == room.size and row < 1 << 56
-  proved require planes.size == channels.size and every tones in planes { tones.size == room.size }
-  proved require every channel in channels {
-    channel.width() == room.size and channel.is_in(row) and channel.can_place()
-  }
-
-  claim every ink, channel in channels {
-    channel.is_placing_of((old channels)[ink])
-      and channel.wakes_only_for(planes[ink])
-      and channel.has_kept_wet(planes[ink], (old channels)[ink], room, row)
-  }
-
-  claim every x in 0..room.size {
-    channels.sum(channel => channel.ink_at(x)) + room[x] == (old room)[x]
-  }
-
-  claim have_taken_turns(channels, old channels, planes, old room, row)
-
-  wake_inks(edit channels, order, planes, edit room, row)
-  spec woken = channels
-  place_inks(edit channels, orders, spare, edit room, row)
-  proof wakes_take_turns(old channels, woken, channels, planes, old room, row)
-  prove every ink, channel in channels {
-    channel.is_placing_of((old channels)[ink])
-      and channel.wakes_only_for(planes[ink])
-      and channel.has_kept_wet(planes[ink], (old channels)[ink], room, row)
-  } by {
-    wakes_keep_wet((old channels)[ink], woken[ink], channel, planes[ink], room, row)
-  }
-}
-
-// Chooses all inks' wakes, out of each spot's `room`. The inks' order only settles equal lots.
-fn wake_inks(edit channels: [Channel], order: [Size], planes: [[u8]], edit room: [u32], row: Size) {
   proved require is_order(order, channels.size)
   proved require planes.size == channels.size and every tones in planes { tones.size == room.size }
   proved require every channel in channels { channel.width() == room.size }
@@ -227,7 +192,13 @@ fn wake_inks(edit channels: [Channel], order: [Size], planes: [[u8]], edit room:
 }
 
 // Chooses all inks' drops out of each spot's `room`, a strip at a time.
-fn place_inks(edit channels: [Channel], orders: Orders, spare: [u32], edit room: [u32], row: Size) {
+pub fn place_inks(
+  edit channels: [Channel],
+  orders: Orders,
+  spare: [u32],
+  edit room: [u32],
+  row: Size,
+) {
   proved require orders.inks == channels.size and spare.size == room.size and row < 1 << 56
   proved require every channel in channels {
     channel.width() == room.size

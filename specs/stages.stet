@@ -60,7 +60,7 @@ pub spec fn are_asked_for(channels: [Channel], mixes: [List<StandIn>], planes: [
 }
 
 // Wherever a due nozzle could fire by itself, one that has been due as long is chosen to.
-spec fn have_woken_in_turn(
+pub spec fn have_woken_in_turn(
   woken: [Channel],
   before: [Channel],
   planes: [[u8]],
