@@ -9,7 +9,7 @@ must only panic explicitly
 import ./channel { Balance, Channel, planned_before }
 import ./limit { Scale, is_share }
 import ./mixing { are_mixes, covers_of, have_parts, replace_inks }
-import ./order { Orders, row_order }
+import ./order { DropOrders, shifting_order }
 import ./packing { buffer_size, code_in, pack }
 import ./printer { BadSetup, Printer, StandIn, max_count }
 import ./sideways { are_capacities }
@@ -46,11 +46,11 @@ pub type Job {
   room: List<u32>,
   // What `spare` was once all inks were shifted, and before any was replaced.
   shifted_spare: ProofOnly<List<u32>> = proof_only([]),
-  orders: Orders,
+  drop_orders: DropOrders,
 }
   claim every channel in @channels { channel.width() == @width and channel.pending() == 0 }
   claim @channels.size <= max_count and every channel in @channels { channel.has_rows(@rows) }
-  claim @totals.size == @width and @scales.size == @width and @orders.inks == @channels.size
+  claim @totals.size == @width and @scales.size == @width and @drop_orders.inks == @channels.size
   claim @spare.size == @width and @room.size == @width and are_mixes(@mixes, @channels.size)
   // No spot receives more than the total ink limit.
   claim every x in 0..@width { @channels.sum(channel => channel.ink_at(x)) <= @limit }
@@ -97,7 +97,7 @@ export fn Job.new(printer: Printer, width: Int) -> Job fails BadSetup {
     scales: List<Scale>.filled(width, 0),
     spare: List.filled(width, printer.limit_femtoliters),
     room: List.filled(width, printer.limit_femtoliters),
-    orders: Orders(printer.inks.size),
+    drop_orders: DropOrders(printer.inks.size),
   }
 }
 
@@ -165,21 +165,22 @@ export fn Job.add_row(edit self, planes: [[u8]]) fails BadCall {
   if planes.any(tones => tones.size != @width) { fail :wrong_plane_width }
 
   next_row = Size.of(@rows + 1) else too_many_rows()
-  order = row_order(planes.size, @rows)
-  @room.fill(@limit)
+  shift_order = shifting_order(planes.size, @rows)
 
   // Each `spec` line keeps the channels as they are then, for the proof alone.
   limit_inks(edit @channels, planes, @limit, edit @totals, edit @scales, edit @spare)
   spec limited = @channels
-  shift_inks(edit @channels, order, edit @spare, @reach, @rows)
+  shift_inks(edit @channels, shift_order, edit @spare, @reach, @rows)
   spec shifted = @channels
   @shifted_spare = proof_only(@spare)
   replace_inks(edit @channels, @mixes, edit @spare)
   spec mixed = @channels
+
+  @room.fill(@limit)
   spec limits = @room
-  wake_inks(edit @channels, order, planes, edit @room, @rows)
+  wake_inks(edit @channels, planes, edit @room, @rows, tie_order: shift_order)
   spec woken = @channels
-  place_inks(edit @channels, @orders, @spare, edit @room, @rows)
+  place_inks(edit @channels, @drop_orders, @spare, edit @room, @rows)
   spec placed = @channels
   end_row(edit @channels, @mixes, next_row)
 

@@ -1,4 +1,4 @@
-// The order in which the inks take their turns.
+// The orders in which the inks take their turns: one to choose drops, and one to shift ink.
 //
 // Amounts that fit the limit can still round to drops that don't, and then the inks that go last
 // get less. So the inks sit in a circle, and each goes first in one pair of steps, whose second
@@ -31,18 +31,18 @@ pub spec fn is_order(order: [Size], inks: Int) -> Bool {
     and every turn, ink in order { ink < inks and turn_of(ink, order) == turn }
 }
 
-// The order at each step of the cycle.
-pub type Orders { pub readonly inks: Size, steps: List<List<Size>> }
+// The order in which the inks choose their drops, at each step of the cycle.
+pub type DropOrders { pub readonly inks: Size, steps: List<List<Size>> }
   claim @steps.size == cycle and every order in @steps { is_order(order, @inks) }
 
-pub fn Orders.new(inks: Size) -> Orders {
+pub fn DropOrders.new(inks: Size) -> DropOrders {
   claim result.inks == inks
 
-  Orders { inks, steps: List.filled_by(cycle, step => order_at(inks, step)) }
+  DropOrders { inks, steps: List.filled_by(cycle, step => order_at(inks, step)) }
 }
 
-// The order in which the inks choose their drops in one strip of a row, counting from the left.
-pub fn Orders.for_strip(self, strip: Size, row: Size) -> [Size] {
+// The order in one strip of a row, counting from the left.
+pub fn DropOrders.for_strip(self, strip: Size, row: Size) -> [Size] {
   claim is_order(result, @inks)
 
   @steps[(row + lead * strip) % cycle]
@@ -84,7 +84,7 @@ fn seats_for(inks: Size, round: Size) -> List<Size> {
 // Each row has the turn of each of twelve inks. They were found by a search. Any two, three or four
 // of the first six have each place among themselves equally often, as do all six. Other choices of
 // inks come as near to that as the search could get.
-pub const row_turns: [[u8; 12]; 24] = [
+pub const shifting_turns: [[u8; 12]; 24] = [
   [8, 2, 4, 7, 0, 1, 9, 5, 3, 11, 10, 6],
   [11, 10, 4, 8, 6, 9, 7, 1, 3, 2, 0, 5],
   [2, 4, 3, 1, 8, 9, 5, 10, 6, 0, 7, 11],
@@ -113,7 +113,7 @@ pub const row_turns: [[u8; 12]; 24] = [
 
 // Ink is shifted from one strip to another, so that takes one order for the whole row. It repeats
 // within 24 rows, since any slower change would print as bands.
-pub fn row_order(inks: Size, row: Size) -> List<Size> {
+pub fn shifting_order(inks: Size, row: Size) -> List<Size> {
   claim is_order(result, inks)
 
   if inks <= 3 { return order_at(inks, row) }
@@ -121,6 +121,6 @@ pub fn row_order(inks: Size, row: Size) -> List<Size> {
   // Inks that share a column of the table go first by turns.
   var order = List<Size>.filled_by(inks, ink => ink)
   if row % 2 == 1 { order.reverse() }
-  order.sort_by_int(ink => Int(row_turns[row % 24][ink % 12]))
+  order.sort_by_int(ink => Int(shifting_turns[row % 24][ink % 12]))
   order
 }

@@ -30,12 +30,12 @@ fn expect_fair(orders: [List<Size>], most: fn(Int) -> Int) {
 }
 
 test "down a strip, any few of six inks have each place among themselves about equally often" {
-  orders = Orders(each(4..7))
+  orders = DropOrders(each(4..7))
   expect_fair(List.filled_by(6000, row => copy orders.for_strip(3, row)), _ => 150)
 }
 
 test "any 24 rows of 200 columns have the same orders" {
-  (orders, left, top) = (Orders(each(4, 7, 12)), each(0, 7), each(0, 1, 590, 1 << 40))
+  (orders, left, top) = (DropOrders(each(4, 7, 12)), each(0, 7), each(0, 1, 590, 1 << 40))
   area = List.filled_by(25 * 24, i => copy orders.for_strip(left + i / 24, top + i % 24))
   expect area.sorted() == orders.steps.sorted()
 }
@@ -43,20 +43,20 @@ test "any 24 rows of 200 columns have the same orders" {
 test "up to three inks have the same order all along a row" {
   (inks, row) = (each(0..4), each(0, 1, 2, 3, 599, 600, 1 << 40))
   for strip in 0..30 {
-    expect Orders(inks).for_strip(strip, row) == row_order(inks, row)
+    expect DropOrders(inks).for_strip(strip, row) == shifting_order(inks, row)
   }
 }
 
-test "a row's order has each ink once, and repeats every 24 rows" (row: u32) {
+test "the shifting order has each ink once, and repeats every 24 rows" (row: u32) {
   inks = each(0..30)
-  expect_permutation(row_order(inks, row), inks)
-  expect row_order(inks, row) == row_order(inks, Int(row) + 24)
+  expect_permutation(shifting_order(inks, row), inks)
+  expect shifting_order(inks, row) == shifting_order(inks, Int(row) + 24)
 }
 
 // Five inks can't share 24 rows equally.
 test "in 24 rows, any few of six inks have each place among themselves equally often, but five" {
   inks = each(4..7)
-  expect_fair(List.filled_by(24, row => row_order(inks, row)), count => if count == 5 {
+  expect_fair(List.filled_by(24, row => shifting_order(inks, row)), count => if count == 5 {
     4
   } else {
     0

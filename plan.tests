@@ -1,6 +1,6 @@
 // A plain version of the plan that the drops follow, worked out from just the printer and the
 // artwork. The tests judge the balances and the stripe list by this, and by the drops that landed.
-import ./order { row_turns }
+import ./order { shifting_turns }
 import ./printer { Ink }
 import ./scenes { Scene, any_scene, mixed_scene }
 import ./stripes { Replacement }
@@ -129,7 +129,7 @@ pub fn plan_of(scene: Scene) -> List<List<List<Spot>>> {
 // that follow a table.
 fn turns_in(row: Int, inks: Int) -> List<Int> {
   if inks > 3 {
-    return List.filled_by(inks, ink => Int(ink)).sorted_by(ink => row_turns[row % 24][ink])
+    return List.filled_by(inks, ink => Int(ink)).sorted_by(ink => shifting_turns[row % 24][ink])
   }
 
   order = List.filled_by(inks, turn => (row / 2 + turn) % inks)

@@ -10,7 +10,7 @@ import ./channel {
 import ./diffusion { goes_right }
 import ./limit { Scale, is_scale_for, is_share, scale_for, scaled, scaling_gives_share }
 import ./mixing { are_mixes, covers_of, have_parts, keeps_parts, parts_have_owners, stands_in_at }
-import ./order { Orders, is_order, strip_width, turn_of }
+import ./order { DropOrders, is_order, strip_width, turn_of }
 import ./printer { StandIn, max_count }
 import ./wakes { Bid, Wake, grant, wake_at }
 import ./watch { band_rows }
@@ -127,15 +127,16 @@ pub fn shift_inks(
 }
 
 // Chooses all inks' wakes, out of each spot's `room`. They get that before any other drop is
-// chosen, or an ink that's often last could dry. The inks' order only settles equal lots.
+// chosen, or an ink that's often last could dry. `tie_order` only settles bids whose lots are
+// equal.
 pub fn wake_inks(
   edit channels: [Channel],
-  order: [Size],
   planes: [[u8]],
   edit room: [u32],
   row: Size,
+  tie_order: [Size],
 ) {
-  proved require is_order(order, channels.size)
+  proved require is_order(tie_order, channels.size)
   proved require planes.size == channels.size and every tones in planes { tones.size == room.size }
   proved require every channel in channels { channel.width() == room.size }
   claim every ink, channel in channels {
@@ -149,9 +150,9 @@ pub fn wake_inks(
   claim have_woken_in_turn(channels, old channels, planes, old room, row)
 
   var bids = List<Bid>()
-  for turn, ink in order {
+  for turn, ink in tie_order {
     invariant every i, channel in channels {
-      if turn_of(i, order) < turn { channel.has_bids(bids, i, planes[i], row) }
+      if turn_of(i, tie_order) < turn { channel.has_bids(bids, i, planes[i], row) }
     }
 
     invariant every bid in bids {
@@ -194,12 +195,12 @@ pub fn wake_inks(
 // Chooses all inks' drops out of each spot's `room`, a strip at a time.
 pub fn place_inks(
   edit channels: [Channel],
-  orders: Orders,
+  drop_orders: DropOrders,
   spare: [u32],
   edit room: [u32],
   row: Size,
 ) {
-  proved require orders.inks == channels.size and spare.size == room.size and row < 1 << 56
+  proved require drop_orders.inks == channels.size and spare.size == room.size and row < 1 << 56
   proved require every channel in channels {
     channel.width() == room.size
       and channel.is_in(row)
@@ -242,7 +243,7 @@ pub fn place_inks(
     right = min(left + strip_width, room.size)
     place_strip(
       edit channels,
-      orders.for_strip(strip, row),
+      drop_orders.for_strip(strip, row),
       edit room,
       left,
       right,
