@@ -123,7 +123,8 @@ pub simd fn Channel.add_request(self, tones: [u8], edit totals: [Int]) {
   proved require every total in totals { total <= 1 << 62 }
   claim every x, tone in tones { totals[x] == (old totals)[x] + tone * @tone_femtoliters }
 
-  for x, tone in tones { totals[x] += u32(tone) * @tone_femtoliters }
+  // The claim shows that this never wraps. With a guard, it couldn't use vector instructions.
+  for x, tone in tones { totals[x] = totals[x] +% Int(u32(tone) * @tone_femtoliters) }
 }
 
 // Begins a row, whose plan comes out of each spot's `spare`. What its nozzles can't lay takes no
