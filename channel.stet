@@ -55,8 +55,8 @@ pub type Channel {
   // What its drops are chosen for. That's its plan, with room for a wake, or less what it gives up
   // for earlier ones.
   pub readonly aims: List<u32>,
-  // What it needed room for, to keep up with its plan. That's nearly always its aim.
-  needs: List<u32>,
+  // It had no need of a drop as large as its aim, so it isn't squeezed if none fitted.
+  is_excused: List<Bool>,
   // The spots of the current row whose ink couldn't all be shifted, and how much is replaced at
   // each column.
   pub readonly shortfalls: List<Shortfall> = [],
@@ -72,7 +72,7 @@ pub type Channel {
   claim @diffusion.owed.size == @width()
     and @planned.size == @width()
     and @aims.size == @width()
-    and @needs.size == @width()
+    and @is_excused.size == @width()
     and @capacities.size == @width()
     and @replacing.size == @width()
   claim @options.has_width(@width())
@@ -112,7 +112,7 @@ pub fn Channel.new(printer: Printer, ink: Ink, index: Size, width: Size) -> Chan
     tone_femtoliters: ink.tone_femtoliters,
     planned: List.filled(width, u32(0)),
     aims: List.filled(width, u32(0)),
-    needs: List.filled(width, u32(0)),
+    is_excused: List.filled(width, false),
     replacing: List.filled(width, u32(0)),
   }
 }
@@ -295,8 +295,8 @@ pub fn Channel.end_drops(edit self, spare: [u32], row: Size) {
 
   @diffusion.end_row(@options)
   @wetting.note_drops(@bar, @diffusion.heads, @diffusion.codes, row)
-  @wetting.find_needs(@bar, @planned, @aims, @options.larger, row, edit @needs)
-  @watch.note_options(@needs, @options.larger, spare)
+  @wetting.excuse(@bar, @planned, @aims, @options.larger, row, edit @is_excused)
+  @watch.note_options(@aims, @is_excused, @options.larger, spare)
   @watch.note_drops(@planned, @diffusion.volumes, row)
 }
 

@@ -110,13 +110,21 @@ pub fn Crowding.new(width: Size, step: u32, limit: u32) -> Crowding {
   }
 }
 
-pub simd fn Crowding.note_options(edit self, needs: [u32], largest: [u32], spare: [u32]) {
-  require largest.size == needs.size, spare.size == needs.size, @backlogs.size == needs.size
-  require @is_squeezed.size == needs.size, @is_dark.size == needs.size
-  require @is_crowded.size == needs.size
+pub simd fn Crowding.note_options(
+  edit self,
+  aims: [u32],
+  is_excused: [Bool],
+  largest: [u32],
+  spare: [u32],
+) {
+  require largest.size == aims.size, spare.size == aims.size, @backlogs.size == aims.size
+  require @is_squeezed.size == aims.size, @is_dark.size == aims.size
+  require @is_crowded.size == aims.size, is_excused.size == aims.size
   claim @has_losses_of(old self)
 
-  for x, need in needs {
+  for x, aim in aims {
+    need = if is_excused[x] { 0 } else { aim }
+
     // A backlog that saturates is over any `spare`, so the band is crowded either way.
     short = need.saturating_sub(largest[x])
     backlog = @backlogs[x].saturating_add(short).saturating_sub(largest[x].saturating_sub(need))

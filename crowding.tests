@@ -8,10 +8,10 @@ fn span_after(bands: [Band]) -> Span? {
   var crowding = Crowding(1, 10, 900)
   for index, band in bands {
     match band.fit {
-      :roomy => crowding.note_options([50], [50], [0])
-      :pale_squeezed => crowding.note_options([50], [0], [600])
-      :squeezed => crowding.note_options([50], [0], [50])
-      :crowded => crowding.note_options([50], [0], [49])
+      :roomy => crowding.note_options([50], [false], [50], [0])
+      :pale_squeezed => crowding.note_options([50], [false], [0], [600])
+      :squeezed => crowding.note_options([50], [false], [0], [50])
+      :crowded => crowding.note_options([50], [false], [0], [49])
     }
 
     rows = Span { first_row: 16 * index, last_row: 16 * index + 15, amount: band.lost }
@@ -71,22 +71,31 @@ test "a band is crowded by its backlog, unless the spot is within a third of the
   (rows, spare, is_crowded) =
     each((1, 300, false), (2, 300, true), (2, 599, true), (16, 600, false))
   var crowding = Crowding(1, 10, 900)
-  for _ in 0..rows { crowding.note_options([300], [0], [u32(spare)]) }
+  for _ in 0..rows { crowding.note_options([300], [false], [0], [u32(spare)]) }
   expect crowding.is_crowded == [is_crowded]
 }
 
 test "a column is squeezed until the end of a band in which a drop that it needed didn't fit" {
   var crowding = Crowding(2, 10, 900)
-  for largest in [49, 50] { crowding.note_options([50, 50], [u32(largest), 50], [0, 0]) }
+  for largest in [49, 50] {
+    crowding.note_options([50, 50], [false, false], [u32(largest), 50], [0, 0])
+  }
+
   expect crowding.is_squeezed == [true, false]
   crowding.begin_band()
   expect crowding.is_squeezed == [false, false]
 }
 
+test "a spot that's excused isn't squeezed by a drop that didn't fit" {
+  var crowding = Crowding(2, 10, 900)
+  crowding.note_options([50, 50], [false, true], [0, 0], [0, 0])
+  expect crowding.is_squeezed == [true, false] and crowding.is_crowded == [true, false]
+}
+
 test "larger drops that fit pay off a band's backlog" {
   (largest, is_crowded) = each((u32(349), true), (350, false))
   var crowding = Crowding(1, 10, 900)
-  for drop in [0, largest, 0] { crowding.note_options([300], [u32(drop)], [550]) }
+  for drop in [0, largest, 0] { crowding.note_options([300], [false], [u32(drop)], [550]) }
   expect crowding.is_crowded == [is_crowded]
 }
 

@@ -56,6 +56,7 @@ test "a column is squeezed in a band where its ink found no place, or no drop th
     var crowding = Crowding(2, 10, 900)
     crowding.note_options(
       [50, 150],
+      [false, false],
       [
         if cause == "own drop" { 49 } else { 50 },
         if cause == "neighbor's drop" { 149 } else { 150 },

@@ -325,7 +325,7 @@ test "a slightly crowded figure's stripe keeps out of a ground that prints in fu
 }
 
 // In the first, another ink's due drops fill half of the limit, and this ink keeps up by its own.
-// That one fails if `Wetting.find_needs` counts the drops that didn't fit there.
+// That one fails without `Wetting.excuse`.
 test "a ground that has a refused drop now and then is left out of a slight stripe" {
   (seed, is_idle) = each((10_545, true), (147_913, true), (147_913, false))
   expect ends_in_ground(u64(seed), is_idle) == 0

@@ -137,15 +137,21 @@ pub fn Watch.note_part(edit self, owner: Size, x: Size, amount: u32) {
   @ledger.note_part(owner, x, amount)
 }
 
-// `needs` is what each spot of a row needed room for, and `largest` is the largest drop that it
-// could choose. `spare` is how far its plan, for all inks, is under the limit.
-pub fn Watch.note_options(edit self, needs: [u32], largest: [u32], spare: [u32]) {
-  proved require needs.size == @width() and largest.size == @width() and spare.size == @width()
-  proved require @is_up_to(@rows + 1)
+// `largest` is the largest drop that each spot of a row could choose, and `spare` is how far its
+// plan, for all inks, is under the limit. A spot that's excused needed no room for its aim.
+pub fn Watch.note_options(
+  edit self,
+  aims: [u32],
+  is_excused: [Bool],
+  largest: [u32],
+  spare: [u32],
+) {
+  proved require aims.size == @width() and is_excused.size == @width() and largest.size == @width()
+  proved require spare.size == @width() and @is_up_to(@rows + 1)
   claim @has_setup_of(old self) and @rows == old @rows and @is_up_to(@rows + 1)
   claim @has_shifts_of(old self) and @history() == (old self).history()
 
-  @crowding.note_options(needs, largest, spare)
+  @crowding.note_options(aims, is_excused, largest, spare)
 }
 
 // Adds a row's plan and drops to the current band.
@@ -198,12 +204,8 @@ pub fn Watch.end_band(edit self, lags: [Int], covers: Covers) {
   }
 
   mix_allowance = covers.mix_allowance()
-  for lack in @ledger.end_band(
-    edit @band_planned,
-    edit @band_placed,
-    @crowding.is_squeezed,
-    covers,
-  ) {
+  lacks = @ledger.end_band(edit @band_planned, edit @band_placed, @crowding.is_squeezed, covers)
+  for lack in lacks {
     invariant are_within(@unlaid, @was_overasked, @rows)
 
     listed = @band_listed[lack.column]

@@ -286,28 +286,25 @@ pub fn Wetting.note_drops(edit self, bar: Bar, heads: [u32], codes: [Code], row:
   }
 }
 
-// Finds what each spot of a placed row needed room for, given its `largest` drop that fitted.
-// That's its aim, but a spot that's too pale gets all of its ink from wakes. So as long as those
-// are on time, a drop that didn't fit there wasn't needed.
-pub fn Wetting.find_needs(
+// A spot that's too pale gets all of its ink from wakes, as long as those are on time. So once the
+// row is placed, this excuses such a spot if its `largest` drop that fitted was less than its aim.
+pub fn Wetting.excuse(
   self,
   bar: Bar,
   planned: [u32],
   aims: [u32],
   largest: [u32],
   row: Size,
-  edit needs: [u32],
+  edit is_excused: [Bool],
 ) {
-  proved require @is_over(bar) and planned.size == bar.columns.size
-  proved require aims.size == planned.size
-    and largest.size == planned.size
-    and needs.size == aims.size
+  proved require @is_over(bar) and planned.size == bar.columns.size and aims.size == planned.size
+  proved require largest.size == planned.size and is_excused.size == planned.size
 
-  needs.copy_from(aims)
+  is_excused[..@leasts.size].fill(false)
   for x, least in @leasts {
     if planned[x] >= least or largest[x] >= aims[x] { continue }
     (due, share) = (@due_rows[x], bar.columns[x].right_share)
-    if (due.left > row or share == whole_share) and (due.right > row or share == 0) { needs[x] = 0 }
+    is_excused[x] = (due.left > row or share == whole_share) and (due.right > row or share == 0)
   }
 }
 
