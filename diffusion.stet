@@ -193,6 +193,8 @@ pub inline fn Diffusion.place_strip(
     == @next_volumes[..left].sum() + @next_volumes[left..right].sum()
   prove @next_volumes[left..].sum()
     == @next_volumes[left..right].sum() + @next_volumes[right..].sum()
+
+  // So do the sums of its aims.
   prove aims[..right].sum() == aims[..left].sum() + aims[left..right].sum()
   prove aims[left..].sum() == aims[left..right].sum() + aims[right..].sum()
 }

@@ -153,11 +153,6 @@ fn replace_ink(edit channels: [Channel], owner: Size, mix: [StandIn], edit spare
 
   amounts = replaceable(channels[owner].shortfalls, mix, channels, spare)
   channels[owner].replace(amounts)
-  prove every x in 0..spare.size {
-    planned_before(channels.size, channels, x) == planned_before(channels.size, old channels, x)
-  } by {
-    plans_differ_in_one_ink(channels.size, old channels, channels, x, owner)
-  }
 
   for index, stand_in in mix {
     invariant every ink, channel in channels {

@@ -60,7 +60,6 @@ pub fn limit_inks(
   spare.fill(limit)
   for ink, tones in planes {
     invariant every i in 0..ink { channels[i].has_planned(planes[i], (old channels)[i]) }
-    invariant every i in ink..planes.size { identical(channels[i], (old channels)[i]) }
     invariant every i in 0..ink, x in 0..spare.size {
       is_share(channels[i].own[x], request_of(old channels, planes, i, x), totals[x], limit)
     }

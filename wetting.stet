@@ -221,9 +221,6 @@ pub fn Wetting.aim(
   aims.copy_from(planned)
   var added = 0
   for x, wake in @wakes {
-    invariant added == aims.sum() - planned.sum() and -(x << 32) <= added <= x << 32
-    invariant every later in x..aims.size { aims[later] == planned[later] }
-
     amount = planned[x]
     if @is_settled[x] and amount >= @leasts[x] and wake.drop == 0 { continue }
 

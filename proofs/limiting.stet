@@ -76,7 +76,6 @@ proof fn next_plane_has_room(
     )
   } by {
     requests_add_up(channels, planes, ink + 1, planes.size, x)
-    requests_add_up(channels, planes, 0, ink, x)
     next_ink_has_room(
       u32(tone) * channels[ink].tone_femtoliters,
       request_at(channels, planes, ink, x),
