@@ -52,7 +52,7 @@ pub type Channel {
   pub readonly own: ProofOnly<List<u32>> = proof_only([]),
   pub readonly shifted: ProofOnly<List<u32>> = proof_only([]),
   pub readonly planned: List<u32>,
-  // What its drops are chosen for. That's its plan, with room for a wake, or less what it gives up
+  // What its drops are chosen for. That's its plan, raised to fit a wake, or lowered to make up
   // for earlier ones.
   pub readonly aims: List<u32>,
   // It had no need of a drop as large as its aim, so it isn't squeezed if none fitted.

@@ -34,7 +34,7 @@ pub type Wetting {
   pub readonly due_rows: List<DueRows>,
   accounts: List<Account>,
   // These save reading most accounts from memory. The first has each one's `least`. One that's
-  // settled needn't hear of a spot that's dark enough, and has no due drop.
+  // settled needn't hear of a spot that's dark enough, and has no wake.
   leasts: List<u32>,
   is_settled: List<Bool>,
   // The current row's wake at each column.
